@@ -28,7 +28,7 @@ A row is a series of items, and an empty row is a single 0.
 | 7 | | After this row, the song ends |
 | `1NIVEEEE` | channel, and then the note if N, the instrument if I, the volume if V and the effect's amount if E isn't 0 | A cell |
 
-A row has at most one speed, one tempo, and one of 5, 6 and 7. Its cells go from the lowest channel to the highest. Repeats pair up like brackets inside their pattern, and nest up to 8 deep. A note is a MIDI note number, below 128.
+A row has at most one speed, one tempo, and one of 5, 6 and 7. Its cells go from the lowest channel to the highest. Repeats pair up like brackets inside their pattern, and nest up to 8 deep. Within a row, those that begin come before those that end. A note is a MIDI note number, below 128.
 
 | E | Effect | Amount |
 |-|-|-|

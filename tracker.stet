@@ -3,18 +3,7 @@
 pub module
 
 import ./src/score
-
-pub type Nibble = score.Nibble
-
-pub type Note = score.Note
-
-pub type Plays = score.Plays
-
-pub type Tempo = score.Tempo
-
-pub type Speed = score.Speed
-
-pub type Count = score.Count
+import ./src/sheet
 
 // For writing a song. `Score.pack` turns one into bytes.
 pub type Score = score.Score
@@ -26,3 +15,13 @@ pub type Exit = score.Exit
 pub type Place = score.Place
 pub type Instrument = score.Instrument
 pub type Wave = score.Wave
+pub type Count = score.Count
+pub type Speed = score.Speed
+pub type Tempo = score.Tempo
+pub type Plays = score.Plays
+pub type Note = score.Note
+pub type Nibble = score.Nibble
+
+// Why a song's bytes were refused.
+pub type Damaged = sheet.Damaged
+pub type Problem = sheet.Problem

@@ -1,0 +1,260 @@
+// Reads the bytes that FORMAT.md describes into flat lists that are quick to play, and checks that
+// everything in them refers to something that's there.
+
+// No input can crash the reader.
+must not panic
+
+import ./score { Cell, Command, Count, Effect, Exit, Instrument, Note, Place }
+import ./score { Plays, Speed, Tempo, Wave }
+
+pub const max_nesting = 8
+
+// How many other repeats one is inside.
+pub type Depth = u8 where it < max_nesting
+
+pub data Repeat { first_row: u8, plays: Plays, depth: Depth }
+
+// A range of one of a Sheet's lists.
+pub data Span { start: Size, end: Size }
+
+// Where a pattern's rows are in a Sheet's list of them.
+pub data PatternRows { start: u16, size: Count }
+
+pub data Row {
+  cells: Span,
+  repeats: Span,  // Those that end with this row, innermost first.
+  speed: Speed?,
+  tempo: Tempo?,
+  exit: Exit,
+}
+
+pub data Sheet {
+  channel_count: Count,
+  speed: Speed,
+  tempo: Tempo,
+  gain: u8,
+  instruments: List<Instrument>,
+  orders: List<PatternRows>,
+  restart: u8?,
+  rows: List<Row>,
+  cells: List<Cell>,
+  repeats: List<Repeat>,
+}
+
+pub table Problem    | description: Str {
+  not_a_song         | "this isn't a packed song"
+  truncated          | "the song is cut short"
+  trailing_bytes     | "there's more data after the last row"
+  out_of_range       | "a number is outside its range"
+  no_such_channel    | "a cell is for a channel that the song doesn't have"
+  no_such_instrument | "a cell names an instrument that the song doesn't have"
+  no_such_pattern    | "an order names a pattern that the song doesn't have"
+  no_such_place      | "a jump or the restart leads outside the song"
+  cells_out_of_order | "a row's cells don't go from the lowest channel to the highest"
+  conflict           | "a row has two speeds, two tempos or two exits"
+  unpaired_repeat    | "a repeat's beginning and end don't pair up inside its pattern"
+  nested_too_deep    | "repeats are nested more than 8 deep"
+}
+
+pub data Damaged { problem: Problem, offset: Size }
+
+Damaged is Shown {
+  fn text(self) -> Text { "{@problem.description}, at byte {@offset}" }
+}
+
+type Reader { bytes: [u8], offset: Size } where offset <= bytes.size
+
+// Describes a problem with the byte that was just read.
+fn Reader.damage(self, problem: Problem) -> Damaged {
+  Damaged { problem, offset: max(@offset - 1, 0) }
+}
+
+fn Reader.byte(edit self) -> u8 fails Damaged {
+  if @offset == @bytes.size { fail Damaged { problem: :truncated, offset: @offset } }
+  @offset += 1
+  @bytes[@offset - 1]
+}
+
+fn Reader.count(edit self) -> Count fails Damaged { Int(@byte()) + 1 }
+
+fn Reader.below(edit self, limit: Int, problem: Problem) -> u8 fails Damaged {
+  claim if succeeds { result < limit }
+
+  number = @byte()
+  if number >= limit { fail @damage(problem) }
+  number
+}
+
+fn Reader.speed(edit self) -> Speed fails Damaged {
+  Speed.of(@byte()) else fail @damage(:out_of_range)
+}
+
+fn Reader.tempo(edit self) -> Tempo fails Damaged {
+  Tempo.of(@byte()) else fail @damage(:out_of_range)
+}
+
+pub fn unpack(bytes: [u8]) -> Sheet fails Damaged {
+  var reader = Reader { bytes, offset: 0 }
+  for expected in score.magic.bytes {
+    if reader.byte() != expected { fail reader.damage(:not_a_song) }
+  }
+
+  channel_count = reader.count()
+  speed = reader.speed()
+  tempo = reader.tempo()
+  gain = reader.byte()
+  instruments = read_instruments(edit reader)
+  patterns = read_pattern_sizes(edit reader)
+
+  var orders = List<PatternRows>()
+  for _ in 0..reader.count() {
+    orders.push(patterns[reader.below(patterns.size, :no_such_pattern)])
+  }
+
+  has_restart = reader.below(2, :out_of_range) == 1
+  restart = if has_restart { some(reader.below(orders.size, :no_such_place)) } else { none }
+
+  var sheet = Sheet {
+    channel_count,
+    speed,
+    tempo,
+    gain,
+    instruments,
+    orders,
+    restart,
+    rows: [],
+    cells: [],
+    repeats: [],
+  }
+
+  for pattern in patterns {
+    var open_repeats = List<u8>()
+    for number in 0..pattern.size {
+      row = read_row(edit reader, edit sheet, u8(number), edit open_repeats)
+      sheet.rows.push(row)
+    }
+
+    if not open_repeats.is_empty() { fail reader.damage(:unpaired_repeat) }
+  }
+
+  if reader.offset < bytes.size {
+    fail Damaged { problem: :trailing_bytes, offset: reader.offset }
+  }
+
+  sheet
+}
+
+fn read_instruments(edit reader: Reader) -> List<Instrument> fails Damaged {
+  var instruments = List<Instrument>()
+  for _ in 0..reader.count() {
+    wave = Wave.all[reader.below(Wave.all.size, :out_of_range)]
+    volume = reader.byte()
+    fade = reader.byte()
+    instruments.push(Instrument { wave, volume, fade, pan: reader.byte() })
+  }
+
+  instruments
+}
+
+// Returns where each pattern's rows will be, once they're all in one list.
+fn read_pattern_sizes(edit reader: Reader) -> List<PatternRows> fails Damaged {
+  var patterns = List<PatternRows>(), start = 0
+  for number in 0..reader.count() {
+    invariant 0 <= start <= number * score.max_count
+
+    size = reader.count()
+    patterns.push(PatternRows { start: u16(start), size })
+    start += size
+  }
+
+  patterns
+}
+
+// Adds the row's cells and repeats to the sheet. open_repeats has the first row of each repeat that
+// has begun and not yet ended.
+fn read_row(edit reader: Reader, edit sheet: Sheet, number: u8, edit open_repeats: List<u8>) -> Row
+    fails Damaged {
+  require open_repeats.size <= max_nesting
+  claim open_repeats.size <= max_nesting
+
+  first_cell = sheet.cells.size
+  first_repeat = sheet.repeats.size
+  var speed: Speed? = none, tempo: Tempo? = none, exit = Exit.next_row, lowest_channel = 0
+  loop {
+    code = reader.byte()
+    if code & score.cell_flag != 0 {
+      cell = read_cell(edit reader, sheet, code, lowest_channel)
+      lowest_channel = Int(cell.channel) + 1
+      sheet.cells.push(cell)
+      continue
+    }
+
+    command = Command.all.get(code) else fail reader.damage(:out_of_range)
+    match command {
+      :end_row => break
+      :speed if speed is not none => fail reader.damage(:conflict)
+      :speed => speed = reader.speed()
+      :tempo if tempo is not none => fail reader.damage(:conflict)
+      :tempo => tempo = reader.tempo()
+      :begin_repeat => {
+        // It would share this row with a repeat that it's neither inside nor around.
+        if sheet.repeats.size > first_repeat { fail reader.damage(:unpaired_repeat) }
+        if open_repeats.size >= max_nesting { fail reader.damage(:nested_too_deep) }
+        open_repeats.push(number)
+      }
+      :end_repeat => {
+        first_row = open_repeats.pop() else fail reader.damage(:unpaired_repeat)
+        plays = Plays.of(reader.byte()) else fail reader.damage(:out_of_range)
+        sheet.repeats.push(Repeat { first_row, plays, depth: u8(open_repeats.size) })
+      }
+      :next_order | :jump | :stop if exit is not :next_row => fail reader.damage(:conflict)
+      :next_order => exit = :next_order
+      :jump => exit = :jump(read_place(edit reader, sheet.orders))
+      :stop => exit = :stop
+    }
+  }
+
+  cells = Span { start: first_cell, end: sheet.cells.size }
+  Row { cells, repeats: Span { start: first_repeat, end: sheet.repeats.size }, speed, tempo, exit }
+}
+
+fn read_place(edit reader: Reader, orders: [PatternRows]) -> Place fails Damaged {
+  order = reader.below(orders.size, :no_such_place)
+  Place { order, row: reader.below(orders[order].size, :no_such_place) }
+}
+
+fn read_cell(edit reader: Reader, sheet: Sheet, flags: u8, lowest_channel: Int) -> Cell
+    fails Damaged {
+  kind = flags & score.effect_mask
+  if kind > last_effect { fail reader.damage(:out_of_range) }
+
+  var cell = Cell { channel: reader.below(sheet.channel_count, :no_such_channel) }
+  if cell.channel < lowest_channel { fail reader.damage(:cells_out_of_order) }
+  if flags & score.note_flag != 0 {
+    cell.note = Note.of(reader.byte()) else fail reader.damage(:out_of_range)
+  }
+
+  if flags & score.instrument_flag != 0 {
+    cell.instrument = reader.below(sheet.instruments.size, :no_such_instrument)
+  }
+
+  if flags & score.volume_flag != 0 { cell.volume = reader.byte() }
+  if kind != 0 { cell.effect = effect_of(kind, reader.byte()) }
+  cell
+}
+
+const last_effect = 7
+
+fn effect_of(kind: u8, amount: u8) -> Effect {
+  require 1 <= kind <= last_effect
+
+  match kind {
+    1 => :arpeggio(amount / 16, amount % 16)
+    2 => :slide_up(amount)
+    3 => :slide_down(amount)
+    4 => :glide(amount)
+    5 => :vibrato(amount / 16, amount % 16)
+    6 => :volume_up(amount)
+    else => :volume_down(amount)
+  }
+}
