@@ -1,5 +1,6 @@
 // Songs for the tests of every module.
-import ./score { Cell, Instrument, Pattern, Place, Row, Score }
+import random
+import ./score { Cell, Effect, Instrument, Pattern, Place, Row, Score, Wave }
 
 // A song of two channels that plays each of the patterns once.
 pub fn song_of(patterns: [List<Row>], restart: u8? = none) -> Score {
@@ -51,4 +52,90 @@ pub fn sampler() -> Score {
     ],
     restart: 1,
   )
+}
+
+// A small song that's crowded with repeats, jumps and effects.
+pub fn random_song(seed: u32) -> Score {
+  var rng = random.new(seed)
+  sizes = List.filled_by(1 + rng.below(4), _ => 1 + rng.below(12))
+  orders = List.filled_by(1 + rng.below(8), _ => u8(rng.below(sizes.size)))
+  order_sizes = orders.map(pattern => sizes[pattern])
+  Score {
+    channel_count: 3,
+    instruments: Wave.all.map(wave => Instrument {
+      wave,
+      volume: any_byte(edit rng),
+      fade: u8(rng.below(3) * rng.below(4)),
+      pan: any_byte(edit rng),
+    }),
+    patterns: sizes.map(size => random_pattern(edit rng, size, order_sizes)),
+    orders,
+    restart: if rng.below(3) > 0 { u8(rng.below(orders.size)) } else { none },
+    speed: u8(1 + rng.below(6)),
+    tempo: u8(200 + rng.below(56)),
+  }
+}
+
+fn random_pattern(edit rng: random.Rng, size: Int, order_sizes: [Int]) -> Pattern {
+  var rows = List<Row>(), open = 0
+  for number in 0..size {
+    var row = Row {}
+    while open < 3 and rng.below(4) == 0 {
+      row.repeats_begun += 1
+      open += 1
+    }
+
+    while open > 0 and (number == size - 1 or rng.below(3) == 0) {
+      row.repeats_ended.push(u8(1 + rng.below(4)))
+      open -= 1
+    }
+
+    if rng.below(12) == 0 { row.speed = u8(1 + rng.below(7)) }
+    if rng.below(12) == 0 { row.tempo = u8(150 + rng.below(106)) }
+    order = rng.below(order_sizes.size)
+    row.exit = match rng.below(60) {
+      0 => :stop
+      1 | 2 => :next_order
+      3..=5 => :jump(Place { order: u8(order), row: u8(rng.below(order_sizes[order])) })
+      else => :next_row
+    }
+
+    for channel in 0..3 {
+      if rng.below(2) == 0 { row.cells.push(random_cell(edit rng, u8(channel))) }
+    }
+
+    rows.push(row)
+  }
+
+  Pattern { rows }
+}
+
+fn random_cell(edit rng: random.Rng, channel: u8) -> Cell {
+  var cell = Cell { channel }
+  if rng.below(3) == 0 { cell.note = any_byte(edit rng) / 2 }
+  if rng.below(5) == 0 { cell.instrument = u8(rng.below(Wave.all.size)) }
+  if rng.below(5) == 0 { cell.volume = any_byte(edit rng) }
+  amount = any_byte(edit rng)
+  effects: List<Effect> = [
+    :arpeggio(amount / 16, amount % 16),
+    :slide_up(amount),
+    :slide_down(amount),
+    :glide(amount),
+    :vibrato(amount / 16, amount % 16),
+    :volume_up(amount),
+    :volume_down(amount),
+  ]
+
+  cell.effect = effects.get(rng.below(9))
+  cell
+}
+
+// It's often 0, small or 255.
+fn any_byte(edit rng: random.Rng) -> u8 {
+  match rng.below(8) {
+    0 | 1 => 0
+    2 | 3 => u8(rng.below(16))
+    4 => 255
+    else => u8(rng.below(256))
+  }
 }

@@ -1,0 +1,71 @@
+// Decides which row follows which: orders, jumps and counted repeats.
+
+import ./score { Place, Speed, Tempo }
+import ./sheet { Row, Sheet, max_nesting }
+
+// A song's control state during one row. It holds all that decides which rows follow and how long
+// they last, so if it ever recurs, the song goes round forever. A counted repeat comes back to the
+// same place, but with a different count.
+pub data Flow {
+  place: Place,
+
+  // These include the row's own changes. If they didn't, a song whose first row sets its tempo
+  // would seem to loop from its second.
+  speed: Speed,
+  tempo: Tempo,
+
+  // How often the repeat at each depth has gone back. It's 0 at a depth that has no open repeat.
+  returns: [u8; max_nesting],
+}
+
+const no_returns = [u8(0); max_nesting]
+
+pub fn first(sheet: Sheet) -> Flow {
+  top = Place { order: 0, row: 0 }
+  Flow { place: top, speed: sheet.speed, tempo: sheet.tempo, returns: no_returns }.at(sheet, top)
+}
+
+// Returns the state during the next row, or none if the song ends with this one.
+pub fn Flow.next(self, sheet: Sheet) -> Flow? {
+  row = @row(sheet)
+  var flow = self
+  for repeat in sheet.repeats[row.repeats.start..row.repeats.end] {
+    edit returns = flow.returns[repeat.depth]
+    if returns < repeat.plays - 1 {
+      returns += 1
+      return flow.at(sheet, Place { ..@place, row: repeat.first_row })
+    }
+
+    returns = 0
+  }
+
+  is_last_row = Int(@place.row) + 1 >= sheet.orders[@place.order].size
+  if row.exit is :next_row and not is_last_row {
+    return flow.at(sheet, Place { ..@place, row: @place.row + 1 })
+  }
+
+  // Any other exit gives up the repeats that are still open.
+  flow.returns = no_returns
+  match row.exit {
+    :next_row | :next_order => {
+      flow.at(sheet, Place { order: try order_after(sheet, @place.order), row: 0 })
+    }
+    :jump(place) => flow.at(sheet, place)
+    :stop => none
+  }
+}
+
+pub fn Flow.row(self, sheet: Sheet) -> read Row {
+  sheet.rows[Int(sheet.orders[@place.order].start) + @place.row]
+}
+
+// Moves to a row, and takes on its speed and tempo.
+fn Flow.at(self, sheet: Sheet, place: Place) -> Flow {
+  moved = Flow { ..self, place }
+  row = moved.row(sheet)
+  Flow { ..moved, speed: row.speed else @speed, tempo: row.tempo else @tempo }
+}
+
+fn order_after(sheet: Sheet, order: u8) -> u8? {
+  if Int(order) + 1 < sheet.orders.size { order + 1 } else { sheet.restart }
+}

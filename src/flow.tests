@@ -1,0 +1,81 @@
+import ./model
+import ./score { Score }
+import ./songs { blank, jump_to, random_song, song_of }
+
+type Written = score.Row
+
+fn flows(written: Score, limit: Int) -> List<Flow> {
+  unpacked = sheet.unpack(written.pack())
+  var found: List<Flow> = [first(unpacked)]
+  while found.size < limit { found.push(found[found.size - 1].next(unpacked) else break) }
+
+  found
+}
+
+// Each place is written as its order and then its row.
+fn route(written: Score, limit: Int = 99) -> Text {
+  flows(written, limit).map(flow => "{flow.place.order}{flow.place.row}").join(" ")
+}
+
+test "orders follow one another, and may share a pattern" {
+  written = song_of([blank(2), blank(1)])
+  expect route(Score { ..written, orders: [0, 1, 0] }) == "00 01 10 20 21"
+  expect route(Score { ..written, restart: 1 }, 5) == "00 01 10 10 10"
+}
+
+test "each kind of exit" {
+  expect route(song_of([[Written { exit: :next_order }, Written {}], blank(1)])) == "00 10"
+  expect route(song_of([[Written { exit: :next_order }, Written {}]])) == "00"
+  expect route(song_of([[jump_to(1, 1)], blank(3)])) == "00 11 12"
+  expect route(song_of([[Written { exit: :stop }], blank(1)], 0)) == "00"
+}
+
+test "an inner repeat starts afresh each time round the outer one" {
+  rows: List<Written> = [
+    Written { repeats_begun: 1 },
+    Written { repeats_begun: 1, repeats_ended: [3] },
+    Written { repeats_ended: [2] },
+    Written {},
+  ]
+
+  expect route(song_of([rows])) == "00 01 01 01 02 00 01 01 01 02 03"
+}
+
+test "repeats may end on the same row, and its exit waits for them" {
+  rows: List<Written> = [
+    Written { repeats_begun: 1 },
+    Written { repeats_begun: 1, repeats_ended: [2, 2], exit: :stop },
+    Written {},
+  ]
+
+  expect route(song_of([rows])) == "00 01 01 00 01 01"
+}
+
+test "a jump into a repeat counts as its first play" {
+  rows: List<Written> = [Written { repeats_begun: 1 }, Written { repeats_ended: [2] }]
+  expect route(song_of([[jump_to(1, 1)], rows])) == "00 11 10 11"
+}
+
+test "a jump out of a repeat leaves no count behind" {
+  left: List<Written> = [
+    Written { repeats_begun: 1, exit: :next_order },
+    Written { repeats_ended: [9] },
+  ]
+  twice = Written { repeats_begun: 1, repeats_ended: [2] }
+  expect route(song_of([[jump_to(1, 1)], left, [twice]])) == "00 11 10 20 20"
+}
+
+test "a repeat can be played 255 times" {
+  expect flows(song_of([[Written { repeats_begun: 1, repeats_ended: [255] }]]), 999).size == 255
+}
+
+test "a change of speed or tempo starts with its own row, and lasts" {
+  found = flows(song_of([[Written { speed: 2 }, Written { tempo: 90 }, Written {}]]), 9)
+  expect found.map(flow => (Int(flow.speed), Int(flow.tempo))) == [(2, 125), (2, 90), (2, 90)]
+}
+
+test "the rows come in the same order as in the model" (seed: u32) {
+  written = random_song(seed)
+  expect flows(written, 300).map(flow => (flow.place, Int(flow.speed), Int(flow.tempo)))
+    == model.controls(written, 300).map(control => (control.place(), control.speed, control.tempo))
+}
