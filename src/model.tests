@@ -70,3 +70,21 @@ fn opening_bracket(rows: [Row], last_row: Int, which: Int) -> Int {
 
   row
 }
+
+// Returns the number of rows before the song ends or a control state comes again, and the row that
+// first had that state.
+pub fn shape(score: Score) -> (Int, Int?) {
+  var limit = 16
+  loop {
+    all = controls(score, limit)
+    var seen = Map<(Int, Int, Int, Int, List<((Int, Int), Int)>), Int>()
+    for row, now in all {
+      counts = now.plays_done.map((repeat, done) => (repeat, done)).sorted()
+      first_seen = seen.get_or_insert((now.order, now.row, now.speed, now.tempo, counts), row)
+      if first_seen < row { return (row, first_seen) }
+    }
+
+    if all.size < limit { return (all.size, none) }
+    limit *= 4
+  }
+}
