@@ -3,7 +3,14 @@
 pub module
 
 import ./src/score
+import ./src/shape
 import ./src/sheet
+import ./src/song
+
+// For playing a song.
+pub type Song = song.Song
+pub type SampleRate = song.SampleRate
+pub type Time = song.Time
 
 // For writing a song. `Score.pack` turns one into bytes.
 pub type Score = score.Score
@@ -25,3 +32,4 @@ pub type Nibble = score.Nibble
 // Why a song's bytes were refused.
 pub type Damaged = sheet.Damaged
 pub type Problem = sheet.Problem
+pub type TooLong = shape.TooLong

@@ -1,6 +1,7 @@
 // A slow and plain player for the tests to compare with. It works on the score as it was written,
 // and calls none of the package's code.
-import ./score { Place, Row, Score }
+import ./channel { Channel }
+import ./score { Cell, Effect, Place, Row, Score }
 
 pub data Control {
   order: Int,
@@ -87,4 +88,118 @@ pub fn shape(score: Score) -> (Int, Int?) {
     if all.size < limit { return (all.size, none) }
     limit *= 4
   }
+}
+
+pub data Voice {
+  instrument: Int = 0,
+  pitch: Int = 60 * 64,
+  target: Int = 60 * 64,
+  volume: Int = 0,
+  vibrato_phase: Int = 0,
+
+  // The last amounts of the arpeggio (two), slide, glide, vibrato (two) and volume slide.
+  memory: [Int; 7] = [0; 7],
+}
+
+// Plays the song one tick at a time, and returns every channel as it is on each tick of each row.
+pub fn ticks(score: Score, row_limit: Int) -> List<List<List<Voice>>> {
+  var voices = List.filled(score.channel_count, Voice {}), rows = List<List<List<Voice>>>()
+  for now in controls(score, row_limit) {
+    cells = rows_of(score, now.order)[now.row].cells
+    for cell in cells { read_cell(score, cell, edit voices[cell.channel]) }
+
+    var row = List<List<Voice>>()
+    for _ in 0..now.speed {
+      row.push(voices)
+      for channel in 0..voices.size {
+        effect = cells.first_where(cell => cell.channel == channel)?.effect
+        end_tick(score, effect, edit voices[channel])
+      }
+    }
+
+    rows.push(row)
+  }
+
+  rows
+}
+
+fn read_cell(score: Score, cell: Cell, edit voice: Voice) {
+  if cell.instrument is some(instrument) { voice.instrument = instrument }
+  if cell.note is some(note) {
+    voice.target = Int(note) * 64
+    is_gliding = cell.effect is some(:glide(_)) and voice.volume > 0
+    if not is_gliding {
+      voice.pitch = voice.target
+      voice.volume = score.instruments[voice.instrument].volume
+      voice.vibrato_phase = 0
+    }
+  }
+
+  if cell.volume is some(volume) { voice.volume = volume }
+  effect = cell.effect else return
+  match effect {
+    :arpeggio(0, 0) | :slide_up(0) | :slide_down(0) | :glide(0) => {}
+    :volume_up(0) | :volume_down(0) => {}
+    :arpeggio(first, second) => (voice.memory[0], voice.memory[1]) = (Int(first), Int(second))
+    :slide_up(amount) | :slide_down(amount) => voice.memory[2] = amount
+    :glide(amount) => voice.memory[3] = amount
+    :vibrato(rate, depth) => {
+      if rate > 0 { voice.memory[4] = rate }
+      if depth > 0 { voice.memory[5] = depth }
+    }
+    :volume_up(amount) | :volume_down(amount) => voice.memory[6] = amount
+  }
+}
+
+fn end_tick(score: Score, effect: Effect?, edit voice: Voice) {
+  voice.volume -= score.instruments[voice.instrument].fade
+  match effect {
+    some(:slide_up(_)) => voice.pitch += 4 * voice.memory[2]
+    some(:slide_down(_)) => voice.pitch -= 4 * voice.memory[2]
+    some(:glide(_)) => {
+      voice.pitch += (voice.target - voice.pitch).clamp(-4 * voice.memory[3], 4 * voice.memory[3])
+    }
+    some(:vibrato(_, _)) => voice.vibrato_phase = (voice.vibrato_phase + 4 * voice.memory[4]) % 256
+    some(:volume_up(_)) => voice.volume += voice.memory[6]
+    some(:volume_down(_)) => voice.volume -= voice.memory[6]
+    else => {}
+  }
+
+  voice.pitch = voice.pitch.clamp(0, 127 * 64)
+  voice.volume = voice.volume.clamp(0, 255)
+}
+
+// Whether the package's channels are the same as the model's.
+pub fn agree(score: Score, channels: [Channel], voices: [Voice]) -> Bool {
+  channels.size == voices.size and every i, channel in channels {
+    voice = voices[i]
+    memory = channel.memory
+    amounts: [Int; 7] = [
+      memory.arpeggio.0,
+      memory.arpeggio.1,
+      memory.slide,
+      memory.glide,
+      memory.vibrato_rate,
+      memory.vibrato_depth,
+      memory.volume_slide,
+    ]
+
+    channel.instrument == score.instruments[voice.instrument]
+      and channel.pitch == voice.pitch
+      and channel.glide_target == voice.target
+      and channel.volume == voice.volume
+      and channel.vibrato_phase == voice.vibrato_phase
+      and amounts == voice.memory
+  }
+}
+
+// Returns the frame at which each row starts, and then the one after the last.
+pub fn row_starts(score: Score, row_limit: Int, sample_rate: Int) -> List<Int> {
+  var starts: List<Int> = [0]
+  for row, now in controls(score, row_limit) {
+    tick = (F64(sample_rate) * 2.5 / F64(now.tempo)).round().to_int() else panic("it's finite")
+    starts.push(starts[row] + now.speed * tick)
+  }
+
+  starts
 }

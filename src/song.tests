@@ -1,0 +1,50 @@
+import ./model
+import ./score { Cell, Row }
+import ./songs { blank, random_song, sampler, song_of }
+
+test "at the usual speed and tempo, a row lasts 120 ms" {
+  song = Song.load(song_of([blank(10), blank(40)], 1).pack(), 48_000)
+  expect song.length == Time { rows: 50, frames: 6 * 48_000 }
+  expect song.loop_start == Time { rows: 10, frames: 57_600 }
+}
+
+test "a change of tempo or speed changes the length" {
+  song = Song.load(song_of([[Row {}, Row { tempo: 250 }, Row { speed: 1 }]]).pack(), 8000)
+  expect song.length.frames == 960 + 480 + 80 and song.loop_start is none
+}
+
+test "a tick is rounded to the nearest frame" {
+  expect tick_frames(130, 44_100) == 848 and tick_frames(140, 44_100) == 788
+}
+
+test "a song that's too long or damaged isn't loaded" {
+  bytes = sampler().pack()
+  expect Song.load(bytes, 8000, max_rows: 20).length.rows == 20
+  expect Song.load(bytes, 8000, max_rows: 19) fails TooLong { max_rows: 19 }
+  expect Song.load(bytes[1..], 8000) fails Damaged { problem: :not_a_song, offset: 0 }
+}
+
+test "the length and the loop point are the model's" (seed: u32, sample_rate: SampleRate) {
+  written = random_song(seed)
+  song = Song.load(written.pack(), sample_rate)
+  (rows, loop_row) = model.shape(written)
+  starts = model.row_starts(written, rows, sample_rate)
+  expect song.length == Time { rows, frames: starts[rows] }
+  expect song.loop_start == loop_row.map(row => Time { rows: row, frames: starts[row] })
+}
+
+test "an effect's memory reaches a row many checkpoints later" {
+  early = Row { cells: [Cell { channel: 1, note: 60, effect: :slide_up(2) }] }
+  late = Row { cells: [Cell { channel: 1, effect: :slide_down(0) }] }
+  song = Song.load(song_of([[early], blank(256), [late, Row {}]]).pack(), 8000)
+  expect song.state_at(257).channels[1].pitch == 60 * 64 + 48
+  expect song.state_at(258).channels[1].pitch == 60 * 64
+}
+
+test "each row's state is what the model gets by playing every tick" (seed: u32) {
+  written = random_song(seed)
+  song = Song.load(written.pack(), 8000)
+  for row, ticks in model.ticks(written, song.length.rows) {
+    expect model.agree(written, song.state_at(row).channels, ticks[0])
+  }
+}
