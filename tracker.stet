@@ -2,6 +2,8 @@
 
 pub module
 
+import ./src/channel
+import ./src/player
 import ./src/score
 import ./src/shape
 import ./src/sheet
@@ -11,6 +13,11 @@ import ./src/song
 pub type Song = song.Song
 pub type SampleRate = song.SampleRate
 pub type Time = song.Time
+pub type Player = player.Player
+pub type Channel = channel.Channel
+pub type Memory = channel.Memory
+pub type Pitch = channel.Pitch
+pub type Ticks = channel.Ticks
 
 // For writing a song. `Score.pack` turns one into bytes.
 pub type Score = score.Score

@@ -1,0 +1,99 @@
+// Plays a song into the caller's buffers, and seeks in it.
+
+import ./channel { Channel, Ticks }
+import ./score { Place }
+import ./song { Song }
+import ./state { State }
+import ./tone { Block, BlockSize, TickFrames, block_frames }
+import ./voice { Voice }
+
+pub type Player {
+  pub readonly song: Frozen<Song>,
+
+  // Where the next frame comes from. Rows keep counting up as the song goes round its loop.
+  pub readonly row: Int,
+  pub readonly tick: Ticks,
+  frames_into_tick: TickFrames,
+
+  // This is always as it was at the start of the row. Each tick's channels are worked out from it.
+  state: State,
+  voices: List<Voice>,
+}
+
+// The song is shared, so any number of players can play it.
+pub fn Player.new(take song: Frozen<Song>) -> Player {
+  state = song.state_at(0)
+  voices = List.filled(state.channels.size, Voice.new())
+  var player = Player { song, row: 0, tick: 0, frames_into_tick: 0, state, voices }
+  player.begin_tick()
+  player
+}
+
+// A song with no loop ends just after the last tick of its last row.
+pub fn Player.has_ended(self) -> Bool { @tick == @state.flow.speed }
+
+// The order and the row of its pattern that are being played.
+pub fn Player.place(self) -> Place { @state.flow.place }
+
+// Each channel's pitch, volume and effect memory, on the tick that's being played.
+pub fn Player.channels(self) -> List<Channel> {
+  @state.channels.map(channel => channel.after(@tick))
+}
+
+// Writes samples for the left and the right in turn, and returns how many frames it wrote. That
+// fills the buffer unless the song ends, and then the rest of the buffer is silence.
+pub fn Player.render(edit self, edit samples: [i16]) -> Size {
+  require samples.size % 2 == 0
+
+  var written = 0
+  while written < samples.size / 2 and not @has_ended() {
+    tick_frames = song.tick_frames(@state.flow.tempo, @song.sample_rate)
+    size = min(min(samples.size / 2 - written, tick_frames - @frames_into_tick), block_frames)
+    @mix(edit samples[2 * written..2 * (written + size)], size)
+    written += size
+    @frames_into_tick += size
+    if @frames_into_tick == tick_frames { @next_tick() }
+  }
+
+  samples[2 * written..].fill(0)
+  written
+}
+
+fn Player.mix(self, edit samples: [i16], size: BlockSize) {
+  ramp_frames = @song.sample_rate / 500  // That's 2 ms, and the shortest tick is nearly 10.
+  var block = Block { left: [0.0; block_frames], right: [0.0; block_frames] }
+  for voice in @voices {
+    voice.add_to(edit block, @frames_into_tick, size, ramp_frames)
+  }
+
+  interleave(block, size, edit samples)
+}
+
+// A mix that's too loud is clipped.
+simd fn interleave(block: Block, size: BlockSize, edit samples: [i16]) {
+  require samples.size == 2 * size
+
+  for i in 0..size {
+    samples[2 * i] = i16(block.left[i].to_int_clamped(-32_767, 32_767))
+    samples[2 * i + 1] = i16(block.right[i].to_int_clamped(-32_767, 32_767))
+  }
+}
+
+fn Player.next_tick(edit self) {
+  for edit voice in @voices { voice.end_tick(@frames_into_tick) }
+  @frames_into_tick = 0
+  @tick += 1
+  if @tick == @state.flow.speed {
+    if not @state.step(@song.sheet) { return }
+    @row += 1
+    @tick = 0
+  }
+
+  @begin_tick()
+}
+
+fn Player.begin_tick(edit self) {
+  for i, channel in @state.channels {
+    @voices[i].begin_tick(channel.after(@tick), @tick, @song.sheet.gain, @song.sample_rate)
+  }
+}

@@ -1,0 +1,123 @@
+import math { tau }
+import ./model
+import ./score { Cell, Instrument, Note, Row, Score }
+import ./songs { blank, random_song, song_of }
+
+fn player_of(written: Score, sample_rate: song.SampleRate = 8000) -> Player {
+  Player.new(Frozen.of(Song.load(written.pack(), sample_rate)))
+}
+
+// Returns the samples of up to this many frames.
+fn Player.listen(edit self, frames: Size) -> List<i16> {
+  var samples = List.filled(2 * frames, i16(99))
+  written = @render(edit samples)
+  expect samples[2 * written..].all(sample => sample == 0)
+  samples.truncate(2 * written)
+  samples
+}
+
+fn samples_of(written: Score, frames: Size, sample_rate: song.SampleRate = 8000) -> List<i16> {
+  var player = player_of(written, sample_rate)
+  player.listen(frames)
+}
+
+fn strike(note: Note) -> Row { Row { cells: [Cell { channel: 0, note }] } }
+
+fn solo(instrument: Instrument, rows: List<Row>) -> Score {
+  Score { ..song_of([rows]), instruments: [instrument], gain: 255 }
+}
+
+test "note 69 is an unbroken 440 Hz, across ticks and rows" {
+  rate = each(8000, 44_100)
+  samples = samples_of(solo(Instrument { wave: :sine }, [strike(69), Row {}]), 1900, rate)
+  for frame in 100..1900 {
+    expected = 32_767.0 * (tau * 440.0 * F64(frame) / F64(rate)).sin()
+    expect F64(samples[2 * frame]).is_near(expected, 2.0)
+    expect samples[2 * frame + 1] == samples[2 * frame]
+  }
+}
+
+test "an arpeggio is heard, tick by tick" {
+  row = Row { tempo: 50, cells: [Cell { channel: 0, note: 69, effect: :arpeggio(12, 7) }] }
+  samples = samples_of(solo(Instrument { wave: :sine }, [row]), 1600)
+  for tick, cycles in [22, 44, 33, 22] {
+    frames = List.filled_by(399, i => 400 * tick + i)
+    rises = frames.count(frame => samples[2 * frame] <= 0 and samples[2 * frame + 2] > 0)
+    expect (rises - cycles).abs() <= 1
+  }
+}
+
+test "volume, gain and pan set the level" {
+  instrument = Instrument { wave: :square, volume: 51, pan: 64 }
+  samples = samples_of(Score { ..solo(instrument, [strike(0)]), gain: 85 }, 100)
+  expect samples[198..] == [32_767 / 15, 32_767 / 30]
+}
+
+test "a mix that's too loud is clipped" {
+  both = Row { cells: [Cell { channel: 0, note: 30 }, Cell { channel: 1, note: 30 }] }
+  samples = samples_of(solo(Instrument { wave: :square }, [both]), 900)
+  expect samples.max() == 32_767 and samples.min() == -32_767
+}
+
+test "a note that's too high for the sample rate is silent" {
+  expect samples_of(solo(Instrument { wave: :saw }, [strike(120)]), 900).all(sample => sample == 0)
+}
+
+test "striking or silencing a note doesn't click" {
+  off = Row { cells: [Cell { channel: 0, volume: 0 }] }
+  written = solo(Instrument { wave: :sine }, [strike(40), strike(43), strike(38), off])
+  samples = samples_of(written, 30_000, 48_000)
+  for i in 2..samples.size { expect (Int(samples[i]) - samples[i - 2]).abs() < 900 }
+}
+
+test "a song with no loop gives exactly its length, and then silence" {
+  var player = player_of(song_of([[strike(60), Row { tempo: 77 }]]))
+  expect player.listen(player.song.length.frames - 1).size == 2 * (960 + 6 * 260 - 1)
+  expect not player.has_ended()
+  expect player.listen(50).size == 2 and player.has_ended()
+  expect player.listen(50).is_empty() and player.row == 1
+}
+
+test "a loop whose notes all start afresh repeats sample for sample" {
+  off = Row { cells: [Cell { channel: 0, volume: 0 }] }
+  written = song_of(
+    [blank(1), [strike(60), Row { ..strike(67), tempo: 133 }, Row { ..off, tempo: 125 }]],
+    1,
+  )
+  var player = player_of(written)
+  start = player.song.loop_start else panic("it has a restart")
+  _ = player.listen(start.frames)
+  lap = player.listen(player.song.length.frames - start.frames)
+  for _ in 0..3 { expect player.listen(lap.size / 2) == lap }
+}
+
+test "the sound doesn't depend on the sizes of the buffers" (seed: u32, sizes: List<u8>) {
+  var player = player_of(random_song(seed)), pieces = List<i16>(), total = 0
+  for size in sizes.first_items(20) {
+    for frames in [1, Int(size), 300] {
+      pieces.append(player.listen(frames))
+      total += frames
+    }
+  }
+
+  expect pieces == samples_of(random_song(seed), total)
+}
+
+test "every tick is the model's, and starts on its frame" (seed: u32) {
+  written = random_song(seed)
+  var player = player_of(written)
+  controls = model.controls(written, 30)
+  starts = model.row_starts(written, 30, 8000)
+  for row, ticks in model.ticks(written, 30) {
+    frames = (starts[row + 1] - starts[row]) / ticks.size
+    for tick, voices in ticks {
+      for part in [frames - 1, 1] {
+        expect (player.row, player.tick, player.place()) == (row, tick, controls[row].place())
+        expect model.agree(written, player.channels(), voices)
+        expect player.listen(part).size == 2 * part
+      }
+    }
+  }
+
+  if controls.size < 30 { expect player.has_ended() }
+}
