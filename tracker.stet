@@ -14,6 +14,7 @@ pub type Song = song.Song
 pub type SampleRate = song.SampleRate
 pub type Time = song.Time
 pub type Player = player.Player
+pub type OutsideSong = player.OutsideSong
 pub type Channel = channel.Channel
 pub type Memory = channel.Memory
 pub type Pitch = channel.Pitch

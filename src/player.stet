@@ -20,6 +20,12 @@ pub type Player {
   voices: List<Voice>,
 }
 
+pub data OutsideSong {}
+
+OutsideSong is Shown {
+  fn text(self) -> Text { "the song never gets to that point" }
+}
+
 // The song is shared, so any number of players can play it.
 pub fn Player.new(take song: Frozen<Song>) -> Player {
   state = song.state_at(0)
@@ -38,6 +44,16 @@ pub fn Player.place(self) -> Place { @state.flow.place }
 // Each channel's pitch, volume and effect memory, on the tick that's being played.
 pub fn Player.channels(self) -> List<Channel> {
   @state.channels.map(channel => channel.after(@tick))
+}
+
+// Goes to the start of a row, with every channel as it would be if the song had played to there.
+// Notes that are still sounding begin their waves afresh.
+pub fn Player.seek(edit self, row: Int) fails OutsideSong {
+  if not @song.has_row(row) { fail OutsideSong {} }
+  @state = @song.state_at(row)
+  (@row, @tick, @frames_into_tick) = (row, 0, 0)
+  @voices.fill(Voice.new())
+  @begin_tick()
 }
 
 // Writes samples for the left and the right in turn, and returns how many frames it wrote. That

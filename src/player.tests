@@ -121,3 +121,43 @@ test "every tick is the model's, and starts on its frame" (seed: u32) {
 
   if controls.size < 30 { expect player.has_ended() }
 }
+
+test "seeking to a row gives the channels that playing there does" (seed: u32) {
+  var playing = player_of(random_song(seed)), seeking = player_of(random_song(seed))
+  while playing.row < 80 and not playing.has_ended() {
+    row = playing.row
+    seeking.seek(row)
+    expect (seeking.row, seeking.tick, seeking.place()) == (row, 0, playing.place())
+    expect seeking.channels() == playing.channels()
+
+    // The seeking player is left partway through a tick.
+    _ = seeking.listen(7)
+    tick_frames = song.tick_frames(playing.state.flow.tempo, 8000)
+    _ = playing.listen(playing.state.flow.speed * tick_frames)
+  }
+}
+
+test "after a seek, the samples are the same too once each note has been struck again" {
+  written = song_of([[strike(60), Row {}, strike(64), Row {}]])
+  var player = player_of(written)
+  whole = player.listen(4 * 960)
+  player.seek(1)
+  expect player.listen(3 * 960)[2 * (960 + 16)..] == whole[2 * (2 * 960 + 16)..]
+  player.seek(0)
+  expect player.listen(4 * 960) == whole
+}
+
+test "a seek outside the song is refused, and changes nothing" {
+  var player = player_of(song_of([[strike(60), Row {}]]))
+  _ = player.listen(100)
+  before = player
+  expect player.seek(each(-1, 2, Int.min_value(), Int.max_value())) fails OutsideSong {}
+  expect player == before
+}
+
+test "a song that loops can be sought as far as frames can be counted" {
+  var player = player_of(song_of([[strike(60), Row {}]], 0))
+  player.seek(1 << 40)
+  expect player.listen(1000).size == 2000 and player.row == (1 << 40) + 1
+  expect player.seek(Int.max_value()) fails OutsideSong {}
+}

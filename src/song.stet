@@ -45,7 +45,7 @@ pub fn Song.load(
   var checkpoints = List<Checkpoint>(), loop_start: Time? = none
   var current = state.first(unpacked), frame = 0
   for row in 0..found.row_count {
-    if row > 0 { step_on(edit current, unpacked) }
+    if row > 0 { step_by(edit current, unpacked, 1) }
     if row % checkpoint_rows == 0 { checkpoints.push(Checkpoint { state: current, frame }) }
     if found.loop_start == row { loop_start = Time { rows: row, frames: frame } }
     frame += row_frames(current.flow, sample_rate)
@@ -64,14 +64,49 @@ fn row_frames(flow: Flow, sample_rate: SampleRate) -> Int {
   flow.speed * tick_frames(flow.tempo, sample_rate)
 }
 
-fn step_on(edit current: State, sheet: Sheet) {
-  if not current.step(sheet) { panic("the song's shape says that it has this row") }
+// A song that loops has rows without end, but any later row's frame might not fit in an Int. The
+// quickest song takes 340 years to get this far.
+const last_countable_row = 1 << 40
+
+// Whether the song ever gets to this row, on any lap of its loop.
+pub fn Song.has_row(self, row: Int) -> Bool {
+  row >= 0 and if @loop_start is none { row < @length.rows } else { row <= last_countable_row }
 }
 
 internal fn Song.state_at(self, row: Int) -> State {
-  require 0 <= row < @length.rows
+  require @has_row(row)
 
-  var current = copy @checkpoints[row / checkpoint_rows].state
-  for _ in 0..row % checkpoint_rows { step_on(edit current, @sheet) }
+  index = min(row / checkpoint_rows, @checkpoints.size - 1)
+  var current = copy @checkpoints[index].state, rows_left = row - index * checkpoint_rows
+  if @loop_start is some(start) {
+    rows_left = skip_laps(edit current, @sheet, @length.rows - start.rows, rows_left)
+  }
+
+  step_by(edit current, @sheet, rows_left)
   current
+}
+
+// Moves on by whole laps, and returns how many of the rows are left. The channels needn't be the
+// same on each lap, since notes and effect memory carry over, so laps are stepped through until the
+// whole state recurs (by Brent's method again). Only then can the rest be skipped. That takes one
+// lap in most songs.
+fn skip_laps(edit current: State, sheet: Sheet, lap: Int, rows: Int) -> Int {
+  if rows < lap { return rows }
+
+  var marker = copy current, marker_row = 0, row = 0
+  while rows - row >= lap {
+    step_by(edit current, sheet, lap)
+    row += lap
+    distance = row - marker_row
+    if current == marker { return (rows - row) % distance }
+    if distance > marker_row { (marker, marker_row) = (current, row) }
+  }
+
+  rows - row
+}
+
+fn step_by(edit current: State, sheet: Sheet, rows: Int) {
+  for _ in 0..rows {
+    if not current.step(sheet) { panic("the song's shape says that it has this row") }
+  }
 }
