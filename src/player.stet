@@ -41,6 +41,13 @@ pub fn Player.has_ended(self) -> Bool { @tick == @state.flow.speed }
 // The order and the row of its pattern that are being played.
 pub fn Player.place(self) -> Place { @state.flow.place }
 
+// The number of frames that come before the next one, counting from the start of the song.
+pub fn Player.frame(self) -> Int {
+  @song.start_of(@row) + @tick * @tick_frames() + @frames_into_tick
+}
+
+fn Player.tick_frames(self) -> Int { song.tick_frames(@state.flow.tempo, @song.sample_rate) }
+
 // Each channel's pitch, volume and effect memory, on the tick that's being played.
 pub fn Player.channels(self) -> List<Channel> {
   @state.channels.map(channel => channel.after(@tick))
@@ -50,8 +57,20 @@ pub fn Player.channels(self) -> List<Channel> {
 // Notes that are still sounding begin their waves afresh.
 pub fn Player.seek(edit self, row: Int) fails OutsideSong {
   if not @song.has_row(row) { fail OutsideSong {} }
+  @go_to(row, 0)
+}
+
+// Like `seek`, but goes to any frame, even partway through a tick.
+pub fn Player.seek_frame(edit self, frame: Int) fails OutsideSong {
+  start = @song.row_around(frame) else fail OutsideSong {}
+  @go_to(start.rows, frame - start.frames)
+}
+
+fn Player.go_to(edit self, row: Int, frames_into_row: Int) {
   @state = @song.state_at(row)
-  (@row, @tick, @frames_into_tick) = (row, 0, 0)
+  @row = row
+  @tick = frames_into_row / @tick_frames()
+  @frames_into_tick = frames_into_row % @tick_frames()
   @voices.fill(Voice.new())
   @begin_tick()
 }
@@ -63,7 +82,7 @@ pub fn Player.render(edit self, edit samples: [i16]) -> Size {
 
   var written = 0
   while written < samples.size / 2 and not @has_ended() {
-    tick_frames = song.tick_frames(@state.flow.tempo, @song.sample_rate)
+    tick_frames = @tick_frames()
     size = min(min(samples.size / 2 - written, tick_frames - @frames_into_tick), block_frames)
     @mix(edit samples[2 * written..2 * (written + size)], size)
     written += size

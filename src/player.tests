@@ -132,8 +132,7 @@ test "seeking to a row gives the channels that playing there does" (seed: u32) {
 
     // The seeking player is left partway through a tick.
     _ = seeking.listen(7)
-    tick_frames = song.tick_frames(playing.state.flow.tempo, 8000)
-    _ = playing.listen(playing.state.flow.speed * tick_frames)
+    _ = playing.listen(playing.state.flow.speed * playing.tick_frames())
   }
 }
 
@@ -152,6 +151,7 @@ test "a seek outside the song is refused, and changes nothing" {
   _ = player.listen(100)
   before = player
   expect player.seek(each(-1, 2, Int.min_value(), Int.max_value())) fails OutsideSong {}
+  expect player.seek_frame(each(-1, 2 * 960, Int.max_value())) fails OutsideSong {}
   expect player == before
 }
 
@@ -159,5 +159,25 @@ test "a song that loops can be sought as far as frames can be counted" {
   var player = player_of(song_of([[strike(60), Row {}]], 0))
   player.seek(1 << 40)
   expect player.listen(1000).size == 2000 and player.row == (1 << 40) + 1
+  expect player.frame() == (960 << 40) + 1000
   expect player.seek(Int.max_value()) fails OutsideSong {}
+  expect player.seek_frame(Int.max_value()) fails OutsideSong {}
+}
+
+test "the slowest song's last countable row still has a frame" {
+  var player = player_of(song_of([[Row { speed: 255, tempo: 32 }]], 0), 384_000)
+  player.seek(1 << 40)
+  expect player.frame() == (255 * 30_000) << 40 and player.listen(30_001).size == 60_002
+}
+
+test "seeking to a frame gives what playing there does" (seed: u32, steps: List<u8>) {
+  var playing = player_of(random_song(seed)), seeking = player_of(random_song(seed)), frame = 0
+  for step in steps.first_items(20) {
+    frame += playing.listen(5 * Int(step)).size / 2
+    expect playing.frame() == frame
+    if playing.has_ended() { return }
+    seeking.seek_frame(frame)
+    expect (seeking.row, seeking.tick, seeking.frame()) == (playing.row, playing.tick, frame)
+    expect seeking.channels() == playing.channels()
+  }
 }

@@ -3,7 +3,7 @@
 
 import system
 import ./flow { Flow }
-import ./score { Tempo }
+import ./score { Place, Tempo }
 import ./shape { TooLong }
 import ./sheet { Damaged, Sheet }
 import ./state { State }
@@ -30,6 +30,7 @@ pub type Song {
 
   internal readonly sheet: Sheet,
   checkpoints: List<Checkpoint>,
+  first_rows: List<List<Int?>>,  // When each row of each order is first heard.
 }
 
 // Time and memory grow with the number of rows that are heard, and nested repeats can ask for
@@ -43,16 +44,19 @@ pub fn Song.load(
   found = shape.find(unpacked, max_rows)
 
   var checkpoints = List<Checkpoint>(), loop_start: Time? = none
+  var first_rows = unpacked.orders.map(order => List<Int?>.filled(order.size, none))
   var current = state.first(unpacked), frame = 0
   for row in 0..found.row_count {
     if row > 0 { step_by(edit current, unpacked, 1) }
     if row % checkpoint_rows == 0 { checkpoints.push(Checkpoint { state: current, frame }) }
     if found.loop_start == row { loop_start = Time { rows: row, frames: frame } }
+    edit first_row = first_rows[current.flow.place.order][current.flow.place.row]
+    if first_row is none { first_row = row }
     frame += row_frames(current.flow, sample_rate)
   }
 
   length = Time { rows: found.row_count, frames: frame }
-  Song { sample_rate, length, loop_start, sheet: unpacked, checkpoints }
+  Song { sample_rate, length, loop_start, sheet: unpacked, checkpoints, first_rows }
 }
 
 // A tick is a whole number of frames, so that every lap of the loop is exactly as long as the last.
@@ -71,6 +75,58 @@ const last_countable_row = 1 << 40
 // Whether the song ever gets to this row, on any lap of its loop.
 pub fn Song.has_row(self, row: Int) -> Bool {
   row >= 0 and if @loop_start is none { row < @length.rows } else { row <= last_countable_row }
+}
+
+// Returns the row at which a place in the grid is first heard, or none if it never is.
+pub fn Song.first_row_at(self, place: Place) -> Int? {
+  order = try @first_rows.get(place.order)
+  try order.get(place.row)
+}
+
+// Returns the frame on which a row starts, or none if the song never gets to it.
+pub fn Song.frame_of(self, row: Int) -> Int? {
+  if not @has_row(row) { return none }
+  @start_of(row)
+}
+
+internal fn Song.start_of(self, row: Int) -> Int {
+  require row >= 0
+
+  laps = @laps_before(row, time => time.rows)
+  first_time = row - laps.rows
+  laps.frames + @walk(first_time / checkpoint_rows, time => time.rows <= first_time).frames
+}
+
+// Returns the start of the row that a frame is in, or none if the song never gets to it.
+pub fn Song.row_around(self, frame: Int) -> Time? {
+  if frame < 0 or (@loop_start is none and frame >= @length.frames) { return none }
+  laps = @laps_before(frame, time => time.frames)
+  first_time = frame - laps.frames
+  checkpoint = @checkpoints.partition_point(each => each.frame <= first_time) - 1
+  found = @walk(checkpoint, time => time.frames <= first_time)
+  if not @has_row(laps.rows + found.rows) { return none }
+  Time { rows: laps.rows + found.rows, frames: laps.frames + found.frames }
+}
+
+// Returns the length of the whole laps that lie between a point and the first time that it was
+// heard. The point is in the unit that `measure` picks.
+fn Song.laps_before(self, point: Int, measure: fn(Time) -> Int) -> Time {
+  start = @loop_start else return Time { rows: 0, frames: 0 }
+  lap = Time { rows: @length.rows - start.rows, frames: @length.frames - start.frames }
+  count = max(point - measure(start), 0) / measure(lap)
+  Time { rows: count * lap.rows, frames: count * lap.frames }
+}
+
+// Returns the start of the last row that has begun, going on from a checkpoint whose row has.
+fn Song.walk(self, checkpoint: Int, has_begun: fn(Time) -> Bool) -> Time {
+  var current = @checkpoints[checkpoint].state.flow
+  var time = Time { rows: checkpoint * checkpoint_rows, frames: @checkpoints[checkpoint].frame }
+  loop {
+    next = Time { rows: time.rows + 1, frames: time.frames + row_frames(current, @sample_rate) }
+    if not has_begun(next) { return time }
+    current = current.next(@sheet) else panic("the point is inside the song")
+    time = next
+  }
 }
 
 internal fn Song.state_at(self, row: Int) -> State {

@@ -74,3 +74,30 @@ test "a vibrato that's out of step with the loop is followed for any number of l
     expect song.state_at(row).channels[0].vibrato_phase == 12 * row % 256
   }
 }
+
+test "rows and frames convert both ways, on every lap" (seed: u32) {
+  written = random_song(seed)
+  song = Song.load(written.pack(), 11_025)
+  starts = model.row_starts(written, 3 * song.length.rows, 11_025)
+  for row in 0..starts.size - 1 {
+    start = Time { rows: row, frames: starts[row] }
+    expect song.frame_of(row) == start.frames
+    expect song.row_around(start.frames) == start and song.row_around(starts[row + 1] - 1) == start
+  }
+
+  expect song.frame_of(-1) is none and song.row_around(-1) is none
+  expect (song.frame_of(song.length.rows) is none) == (song.loop_start is none)
+  expect (song.row_around(song.length.frames) is none) == (song.loop_start is none)
+}
+
+test "a place is found the first time that it's heard, if it ever is" (seed: u32) {
+  written = random_song(seed)
+  song = Song.load(written.pack(), 8000)
+  places = model.controls(written, 2 * song.length.rows).map(control => control.place())
+  for order in 0..=written.orders.size {
+    for row in 0..=12 {
+      place = Place { order: u8(order), row: u8(row) }
+      expect song.first_row_at(place) == places.find(place)
+    }
+  }
+}
