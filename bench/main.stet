@@ -1,0 +1,76 @@
+// Times loading, seeking and rendering, on songs in which every channel is busy on every row.
+import random
+import tracker { Cell, Count, Effect, Instrument, Pattern, Player, Plays, Row, Score, Song, Wave }
+
+const sample_rate = 48_000
+
+// Each order has 256 rows, which are played `plays` times.
+fn busy_song(channel_count: Count, order_count: Count, plays: Plays) -> Score {
+  var rng = random.new(1)
+  effects: List<Effect> = [
+    :arpeggio(4, 7),
+    :slide_up(3),
+    :glide(9),
+    :vibrato(5, 4),
+    :volume_down(1),
+  ]
+  patterns = List.filled_by(order_count, _ => {
+    var rows = List.filled_by(256, _ => Row {
+      cells: List.filled_by(channel_count, channel => Cell {
+        channel: u8(channel),
+        note: u8(36 + rng.below(48)),
+        instrument: u8(channel % Wave.all.size),
+        effect: rng.choice(effects),
+      }),
+    })
+
+    rows[0].repeats_begun = 1
+    rows[255].repeats_ended = [plays]
+    Pattern { rows }
+  })
+
+  Score {
+    channel_count,
+    instruments: Wave.all.map(wave => Instrument { wave }),
+    patterns,
+    orders: List.filled_by(order_count, i => u8(i)),
+    restart: 0,
+    gain: 8,
+  }
+}
+
+// Returns how long the work takes, on average.
+fn time<E>(runs: Int, work: fn() fails E) -> Duration fails E {
+  start = Clock.monotonic()
+  for _ in 0..runs { work() }
+  (Clock.monotonic() - start) / runs
+}
+
+fn measure(score: Score) {
+  bytes = score.pack()
+  start = Clock.monotonic()
+  song = Frozen.of(Song.load(bytes, sample_rate))
+  load = Clock.monotonic() - start
+
+  var player = Player.new(song), rng = random.new(2), buffer = [i16(0); 2 * 480]
+  rows = song.length.rows
+  seek = time(1000, () => player.seek_frame(rng.below(song.length.frames)))
+  later_seek = time(10, () => player.seek(rows + rng.below(1000 * rows)))
+  render = time(10, () => {
+    for _ in 0..100 { _ = player.render(edit buffer) }
+  })
+
+  minutes = song.length.frames / sample_rate / 60
+  Console.print(
+    "{score.channel_count} channels, {rows} rows, {minutes} minutes, {bytes.size} bytes"
+  )
+  Console.print("  load {load}, seek {seek}, seek to a later lap {later_seek}")
+  Console.print("  a second of sound {render} (last sample {buffer[959]})")
+}
+
+fn main() {
+  measure(busy_song(8, 8, 1))
+  measure(busy_song(32, 32, 4))
+  measure(busy_song(32, 64, 64))
+  measure(busy_song(256, 256, 1))  // The largest file that has no repeats.
+}
