@@ -28,7 +28,7 @@ OutsideSong is Shown {
 
 // The song is shared, so any number of players can play it.
 pub fn Player.new(take song: Frozen<Song>) -> Player {
-  state = song.state_at(0)
+  state = song.checkpoints.state_at(0)
   voices = List.filled(state.channels.size, Voice.new())
   var player = Player { song, row: 0, tick: 0, frames_into_tick: 0, state, voices }
   player.begin_tick()
@@ -67,7 +67,7 @@ pub fn Player.seek_frame(edit self, frame: Int) fails OutsideSong {
 }
 
 fn Player.go_to(edit self, row: Int, frames_into_row: Int) {
-  @state = @song.state_at(row)
+  @state = @song.checkpoints.state_at(row)
   @row = row
   @tick = frames_into_row / @tick_frames()
   @frames_into_tick = frames_into_row % @tick_frames()
@@ -119,7 +119,7 @@ fn Player.next_tick(edit self) {
   @frames_into_tick = 0
   @tick += 1
   if @tick == @state.flow.speed {
-    if not @state.step(@song.sheet) { return }
+    if not @state.step(@song.checkpoints.sheet) { return }
     @row += 1
     @tick = 0
   }
@@ -129,6 +129,11 @@ fn Player.next_tick(edit self) {
 
 fn Player.begin_tick(edit self) {
   for i, channel in @state.channels {
-    @voices[i].begin_tick(channel.after(@tick), @tick, @song.sheet.gain, @song.sample_rate)
+    @voices[i].begin_tick(
+      channel.after(@tick),
+      @tick,
+      @song.checkpoints.sheet.gain,
+      @song.sample_rate,
+    )
   }
 }

@@ -1,5 +1,5 @@
 import ./model
-import ./score { Cell, Row }
+import ./score { Row }
 import ./songs { blank, random_song, sampler, song_of }
 
 test "at the usual speed and tempo, a row lasts 120 ms" {
@@ -31,48 +31,6 @@ test "the length and the loop point are the model's" (seed: u32, sample_rate: Sa
   starts = model.row_starts(written, rows, sample_rate)
   expect song.length == Time { rows, frames: starts[rows] }
   expect song.loop_start == loop_row.map(row => Time { rows: row, frames: starts[row] })
-}
-
-test "an effect's memory reaches a row many checkpoints later" {
-  early = Row { cells: [Cell { channel: 1, note: 60, effect: :slide_up(2) }] }
-  late = Row { cells: [Cell { channel: 1, effect: :slide_down(0) }] }
-  song = Song.load(song_of([[early], blank(256), [late, Row {}]]).pack(), 8000)
-  expect song.state_at(257).channels[1].pitch == 60 * 64 + 48
-  expect song.state_at(258).channels[1].pitch == 60 * 64
-}
-
-test "each row's state is what the model gets by playing every tick" (seed: u32) {
-  written = random_song(seed)
-  song = Song.load(written.pack(), 8000)
-  for row, ticks in model.ticks(written, song.length.rows) {
-    expect model.agree(written, song.state_at(row).channels, ticks[0])
-  }
-}
-
-test "so is a row's state on the later laps of the loop" (seed: u32) {
-  written = random_song(seed)
-  song = Song.load(written.pack(), 8000)
-  played = model.ticks(written, 64 + 5 * song.length.rows)
-  for row in 0..played.size by 1 + played.size / 40 {
-    expect model.agree(written, song.state_at(row).channels, played[row][0])
-  }
-}
-
-test "a note that slides a little further on each lap is followed until it stops" {
-  note = Row { speed: 1, cells: [Cell { channel: 0, note: 0 }] }
-  slide = Row { cells: [Cell { channel: 0, effect: :slide_up(1) }] }
-  song = Song.load(song_of([[note], [slide, Row {}]], 1).pack(), 8000)
-  for laps in [0, 1, 2, 100, 2031, 2032, 2033, 1 << 38] {
-    expect song.state_at(1 + 2 * laps).channels[0].pitch == min(4 * laps, 127 * 64)
-  }
-}
-
-test "a vibrato that's out of step with the loop is followed for any number of laps" {
-  drone = Row { speed: 1, cells: [Cell { channel: 0, volume: 9, effect: :vibrato(3, 5) }] }
-  song = Song.load(song_of([[drone]], 0).pack(), 8000)
-  for row in [0, 1, 63, 64, 65, 1000, 999_999_999_999] {
-    expect song.state_at(row).channels[0].vibrato_phase == 12 * row % 256
-  }
 }
 
 test "rows and frames convert both ways, on every lap" (seed: u32) {
