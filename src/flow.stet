@@ -69,3 +69,11 @@ fn Flow.at(self, sheet: Sheet, place: Place) -> Flow {
 fn order_after(sheet: Sheet, order: u8) -> u8? {
   if Int(order) + 1 < sheet.orders.size { order + 1 } else { sheet.restart }
 }
+
+// The control state that playing from the start gives a row, or none if the song has ended by then.
+pub spec fn of_row(sheet: Sheet, row: Int) -> Flow? {
+  if row <= 0 { known_first(sheet) } else { (try of_row(sheet, row - 1)).next(sheet) }
+}
+
+// A recursive spec can only call code whose result is optional.
+fn known_first(sheet: Sheet) -> Flow? { first(sheet) }

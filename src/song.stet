@@ -4,7 +4,7 @@ import system
 import ./checkpoints { Checkpoints, spacing }
 import ./flow { Flow }
 import ./score { Place, Tempo }
-import ./shape { TooLong }
+import ./shape { Shape, TooLong }
 import ./sheet { Damaged }
 
 // In frames a second. A frame is a sample for the left and one for the right.
@@ -37,6 +37,12 @@ pub fn Song.load(
   sample_rate: SampleRate,
   max_rows: Size = system.default_decode_limit,
 ) -> Song fails Damaged | TooLong {
+  // A counted repeat is never mistaken for the loop: a song has one only if it really never ends.
+  claim if succeeds {
+    result.checkpoints.sheet == sheet.unpack(bytes)
+      and result.shape().describes(result.checkpoints.sheet)
+  }
+
   unpacked = sheet.unpack(bytes)
   found = shape.find(unpacked, max_rows)
 
@@ -44,6 +50,12 @@ pub fn Song.load(
   var first_rows = unpacked.orders.map(order => List<Int?>.filled(order.size, none))
   var current = flow.first(unpacked), frame = 0
   for row in 0..found.row_count {
+    invariant if found.loop_start is some(start) and start < row {
+      loop_start is some(time) and time.rows == start
+    } else {
+      loop_start is none
+    }
+
     if row > 0 {
       current = current.next(unpacked) else panic("the shape has this row")
     }
@@ -58,6 +70,13 @@ pub fn Song.load(
   length = Time { rows: found.row_count, frames: frame }
   recorded = Checkpoints.record(unpacked, found)
   Song { sample_rate, length, loop_start, checkpoints: recorded, milestones, first_rows }
+}
+
+spec fn Song.shape(self) -> Shape {
+  Shape {
+    row_count: @length.rows,
+    loop_start: if @loop_start is some(start) { start.rows } else { none },
+  }
 }
 
 // A tick is a whole number of frames, so that every lap of the loop is exactly as long as the last.
