@@ -100,6 +100,12 @@ pub fn Channel.after(self, ticks: Ticks) -> Channel {
   later
 }
 
+// Crossing a row in one step, as the silent pass does, is the same as crossing it tick by tick.
+pub proof fn one_more_tick(channel: Channel, ticks: Ticks) {
+  require ticks < 255
+  claim channel.after(0) == channel and channel.after(ticks + 1) == channel.after(ticks).after(1)
+}
+
 fn moved_toward(pitch: Pitch, target: Pitch, sixteenths: u8, ticks: Ticks) -> Pitch {
   distance = ticks * sixteenths * (semitone / 16)
   u16(if pitch < target { min(pitch + distance, target) } else { max(pitch - distance, target) })

@@ -19,13 +19,25 @@ pub type Checkpoints {
   lap: Int?,          // The rows in the loop.
   settled_row: Int?,  // From this row on, the whole state is the same on every lap.
 }
+  claim @states.size >= 1 and if @lap is some(lap) { lap >= 1 }
+  claim every i, kept in @states { state.of_row(@sheet, i * spacing) == some(kept) }
+  claim if @settled_row is some(row) and @lap is some(lap) {
+    row >= 0 and state.of_row(@sheet, row) == state.of_row(@sheet, row + lap)
+  }
 
 pub fn Checkpoints.record(take sheet: Sheet, shape: Shape) -> Checkpoints {
+  require if shape.loop_start is some(start) { start < shape.row_count }
+  claim result.sheet == old sheet
+
   lap = shape.loop_start.map(start => shape.row_count - start)
   end = shape.row_count + if lap is some(rows) { extra_laps * rows + spacing } else { 0 }
   var current = state.first(sheet), states: List<State> = [current]
   for row in 1..end {
-    step_by(edit current, sheet, 1)
+    invariant state.of_row(sheet, row - 1) == some(current)
+    invariant states.size == (row - 1) / spacing + 1
+    invariant every i, kept in states { state.of_row(sheet, i * spacing) == some(kept) }
+
+    step_between(edit current, sheet, row - 1, row)
     if row % spacing == 0 { states.push(current) }
     if lap is some(rows) and row >= rows and (row - rows) % spacing == 0 {
       if current == states[(row - rows) / spacing] {
@@ -40,18 +52,23 @@ pub fn Checkpoints.record(take sheet: Sheet, shape: Shape) -> Checkpoints {
 // The row has to be one that the song gets to.
 pub fn Checkpoints.state_at(self, row: Int) -> State {
   require row >= 0
+  claim state.of_row(@sheet, row) == some(result)
 
   same_row = @earliest_like(row)
   index = min(same_row / spacing, @states.size - 1)
-  var current = copy @states[index], rows_left = same_row - index * spacing
-  if @lap is some(lap) { rows_left = skip_laps(edit current, @sheet, lap, rows_left) }
-  step_by(edit current, @sheet, rows_left)
+  var current = copy @states[index], from = index * spacing
+  if @lap is some(lap) { from = skip_laps(edit current, @sheet, lap, from, same_row) }
+  step_between(edit current, @sheet, from, same_row)
   current
 }
 
 // Returns the earliest row that's known to have the same state as this one.
 fn Checkpoints.earliest_like(self, row: Int) -> Int {
+  require row >= 0
+  claim result >= 0 and state.of_row(@sheet, result) == state.of_row(@sheet, row)
+
   if @settled_row is some(start) and @lap is some(lap) and row > start {
+    proof state.periods_drop_out(@sheet, start, lap, row - start)
     start + (row - start) % lap
   } else {
     row
@@ -59,25 +76,42 @@ fn Checkpoints.earliest_like(self, row: Int) -> Int {
 }
 
 // This is for a row far beyond the checkpoints of a song that hadn't settled. It steps through
-// whole laps until the state recurs (by Brent's method), and returns how many rows are left once
-// all the recurrences are skipped.
-fn skip_laps(edit current: State, sheet: Sheet, lap: Int, rows: Int) -> Int {
-  if rows < max(lap, spacing) { return rows }
+// whole laps until the state recurs (by Brent's method), and then skips all the recurrences that it
+// can. It returns the row that it got to.
+fn skip_laps(edit current: State, sheet: Sheet, lap: Int, from: Int, to: Int) -> Int {
+  proved require 0 <= from <= to and lap >= 1 and state.of_row(sheet, from) == some(current)
+  claim 0 <= result <= to and state.of_row(sheet, result) == some(current)
 
-  var marker = copy current, marker_row = 0, row = 0
-  while rows - row >= lap {
-    step_by(edit current, sheet, lap)
+  if to - from < max(lap, spacing) { return from }
+
+  var marker = copy current, marker_row = from, row = from
+  while to - row >= lap {
+    invariant from <= marker_row <= row <= to
+    invariant state.of_row(sheet, marker_row) == some(marker)
+    invariant state.of_row(sheet, row) == some(current)
+
+    step_between(edit current, sheet, row, row + lap)
     row += lap
-    distance = row - marker_row
-    if current == marker { return (rows - row) % distance }
-    if distance > marker_row { (marker, marker_row) = (current, row) }
+    period = row - marker_row
+    if current == marker {
+      skipped = (to - marker_row) / period * period
+      proof state.periods_drop_out(sheet, marker_row, period, skipped)
+      return marker_row + skipped
+    }
+
+    if period > marker_row - from { (marker, marker_row) = (current, row) }
   }
 
-  rows - row
+  row
 }
 
-fn step_by(edit current: State, sheet: Sheet, rows: Int) {
-  for _ in 0..rows {
-    if not current.step(sheet) { panic("the song's shape says that it has this row") }
+fn step_between(edit current: State, sheet: Sheet, from: Int, to: Int) {
+  proved require 0 <= from <= to and state.of_row(sheet, from) == some(current)
+  claim state.of_row(sheet, to) == some(current)
+
+  for row in from..to {
+    invariant state.of_row(sheet, row) == some(current)
+
+    if not current.step(sheet) { panic("the song's shape says that it has row {row + 1}") }
   }
 }

@@ -19,6 +19,8 @@ pub type Player {
   state: State,
   voices: List<Voice>,
 }
+  // However it came to its row, by playing or by seeking, it has the state that playing gives.
+  claim @row >= 0 and state.of_row(@song.checkpoints.sheet, @row) == some(@state)
 
 pub data OutsideSong {}
 
@@ -28,9 +30,9 @@ OutsideSong is Shown {
 
 // The song is shared, so any number of players can play it.
 pub fn Player.new(take song: Frozen<Song>) -> Player {
-  state = song.checkpoints.state_at(0)
-  voices = List.filled(state.channels.size, Voice.new())
-  var player = Player { song, row: 0, tick: 0, frames_into_tick: 0, state, voices }
+  first = song.checkpoints.state_at(0)
+  voices = List.filled(first.channels.size, Voice.new())
+  var player = Player { song, row: 0, tick: 0, frames_into_tick: 0, state: first, voices }
   player.begin_tick()
   player
 }
@@ -50,12 +52,18 @@ fn Player.tick_frames(self) -> Int { song.tick_frames(@state.flow.tempo, @song.s
 
 // Each channel's pitch, volume and effect memory, on the tick that's being played.
 pub fn Player.channels(self) -> List<Channel> {
+  claim state.of_row(@song.checkpoints.sheet, @row) is some(played)
+    and result == played.channels.map(channel => channel.after(@tick))
+
   @state.channels.map(channel => channel.after(@tick))
 }
 
 // Goes to the start of a row, with every channel as it would be if the song had played to there.
 // Notes that are still sounding begin their waves afresh.
 pub fn Player.seek(edit self, row: Int) fails OutsideSong {
+  claim succeeds == @song.has_row(row) and identical(@song, old @song)
+  claim if succeeds { @row == row and @tick == 0 } else { identical(self, old self) }
+
   if not @song.has_row(row) { fail OutsideSong {} }
   @go_to(row, 0)
 }
@@ -67,8 +75,7 @@ pub fn Player.seek_frame(edit self, frame: Int) fails OutsideSong {
 }
 
 fn Player.go_to(edit self, row: Int, frames_into_row: Int) {
-  @state = @song.checkpoints.state_at(row)
-  @row = row
+  (@row, @state) = (row, @song.checkpoints.state_at(row))
   @tick = frames_into_row / @tick_frames()
   @frames_into_tick = frames_into_row % @tick_frames()
   @voices.fill(Voice.new())
@@ -79,6 +86,8 @@ fn Player.go_to(edit self, row: Int, frames_into_row: Int) {
 // fills the buffer unless the song ends, and then the rest of the buffer is silence.
 pub fn Player.render(edit self, edit samples: [i16]) -> Size {
   require samples.size % 2 == 0
+  claim never allocates
+  claim never frees
 
   var written = 0
   while written < samples.size / 2 and not @has_ended() {

@@ -17,6 +17,8 @@ pub fn first(sheet: Sheet) -> State {
 
 // Moves to the next row. If the song ends with this one, it returns false and changes nothing.
 pub fn State.step(edit self, sheet: Sheet) -> Bool {
+  claim result or self == old self
+
   next = @flow.next(sheet) else return false
   for edit channel in @channels {
     channel = channel.after(@flow.speed)
@@ -32,5 +34,36 @@ fn State.play_cells(edit self, sheet: Sheet) {
   span = @flow.row(sheet).cells
   for cell in sheet.cells[span.start..span.end] {
     @channels[cell.channel].play(cell, sheet.instruments)
+  }
+}
+
+// The state that playing from the start gives a row, or none if the song has ended by then.
+pub spec fn of_row(sheet: Sheet, row: Int) -> State? {
+  if row <= 0 { known_first(sheet) } else { stepped(try of_row(sheet, row - 1), sheet) }
+}
+
+// A recursive spec can only call code that edits nothing, and whose result is optional.
+fn known_first(sheet: Sheet) -> State? { first(sheet) }
+
+pub fn stepped(before: State, sheet: Sheet) -> State? {
+  var after = copy before
+  if after.step(sheet) { after } else { none }
+}
+
+// If two rows have the same state, so do the rows that are as far after each.
+pub proof fn go_on_alike(sheet: Sheet, a: Int, b: Int, rows: Int) {
+  require a >= 0, b >= 0, rows >= 0, of_row(sheet, a) == of_row(sheet, b)
+  claim of_row(sheet, a + rows) == of_row(sheet, b + rows)
+}
+
+// Once a state has recurred, whole periods can be left out.
+pub proof fn periods_drop_out(sheet: Sheet, start: Int, period: Int, rows: Int) {
+  require start >= 0, period >= 1, rows >= 0, of_row(sheet, start) == of_row(sheet, start + period)
+  claim of_row(sheet, start + rows) == of_row(sheet, start + rows % period)
+  decreases rows
+
+  if rows >= period {
+    go_on_alike(sheet, start, start + period, rows - period)
+    periods_drop_out(sheet, start, period, rows - period)
   }
 }
