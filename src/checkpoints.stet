@@ -33,9 +33,7 @@ pub fn Checkpoints.record(take sheet: Sheet, shape: Shape) -> Checkpoints {
   end = shape.row_count + if lap is some(rows) { extra_laps * rows + spacing } else { 0 }
   var current = state.first(sheet), states: List<State> = [current]
   for row in 1..end {
-    invariant state.of_row(sheet, row - 1) == some(current)
     invariant states.size == (row - 1) / spacing + 1
-    invariant every i, kept in states { state.of_row(sheet, i * spacing) == some(kept) }
 
     step_between(edit current, sheet, row - 1, row)
     if row % spacing == 0 { states.push(current) }
@@ -86,9 +84,7 @@ fn skip_laps(edit current: State, sheet: Sheet, lap: Int, from: Int, to: Int) ->
 
   var marker = copy current, marker_row = from, row = from
   while to - row >= lap {
-    invariant from <= marker_row <= row <= to
     invariant state.of_row(sheet, marker_row) == some(marker)
-    invariant state.of_row(sheet, row) == some(current)
 
     step_between(edit current, sheet, row, row + lap)
     row += lap

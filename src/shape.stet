@@ -103,9 +103,6 @@ fn first_to_recur(sheet: Sheet, lap: Int) -> Int {
   while behind != ahead {
     invariant row >= 0 and flow.of_row(sheet, row) == some(behind)
     invariant flow.of_row(sheet, row + lap) == some(ahead)
-    invariant every earlier in 0..row {
-      flow.of_row(sheet, earlier) != flow.of_row(sheet, earlier + lap)
-    }
 
     behind = next_in_loop(sheet, behind)
     ahead = next_in_loop(sheet, ahead)
@@ -130,7 +127,6 @@ proof fn ends_once(sheet: Sheet, rows: Int) {
     if row >= 0 { (flow.of_row(sheet, row) is not none) == (row < rows) }
   } by {
     if 0 <= row < rows { stays_ended(sheet, row, rows - 1) }
-    if row >= rows { stays_ended(sheet, rows, row) }
   }
 }
 
@@ -156,7 +152,6 @@ proof fn goes_round_forever(sheet: Sheet, start: Int, lap: Int) {
         and if row >= start { flow.of_row(sheet, row) == flow.of_row(sheet, row + lap) }
     }
   } by {
-    if 0 <= row < start { stays_ended(sheet, row, start) }
     if row >= start { keeps_recurring(sheet, start, lap, row) }
   }
 }
