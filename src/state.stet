@@ -67,3 +67,8 @@ pub proof fn periods_drop_out(sheet: Sheet, start: Int, period: Int, rows: Int) 
     periods_drop_out(sheet, start, period, rows - period)
   }
 }
+
+// What's proved of a song's length and loop is about the very rows that the player goes through.
+pub proof fn follows_the_flow(sheet: Sheet, row: Int) {
+  claim if of_row(sheet, row) is some(played) { flow.of_row(sheet, row) == some(played.flow) }
+}
