@@ -94,7 +94,8 @@ fn lead_cell(word: Str) -> Cell {
 }
 
 fn note_named(name: Str) -> Note? {
-  letter = try "C.D.EF.G.A.B".bytes.find_where(each => each != '.' and each == name[0])
+  initial = try name.get(0)
+  letter = try "C.D.EF.G.A.B".bytes.find_where(each => each != '.' and each == initial)
   octave = try name.last_bytes(1).to_int()
   u8(12 * (octave + 1) + letter + Int(name.has('#')))
 }
