@@ -2,12 +2,28 @@
 
 ## Open questions
 - **Which packed format?** SPEC.md names none, so the package has its own, and a `pack` that writes it. It doesn't read MOD, XM or IT files.
-- **What is the "control state"?** It's taken to be all that decides which rows come next and how long they last: the place in the song, the repeat counters, the speed and the tempo. Channels aren't part of it, so a note that rings on across the loop doesn't move the loop point.
+- **What is the "control state"?** It's taken to be all that decides which rows come next and how long they last: the place in the song, the repeat counters, the speed and the tempo. Channels aren't part of it, so a note that rings on across the loop doesn't move the loop point. The player carries such a note over, and a seek to a later lap does too, but a program that loops one lap's samples by itself won't.
+- **How long may a song be?** SPEC.md gives no limit, so `max_rows` has none unless the caller sets it.
 
 ## Rules that always hold
 1. Seeking to a row gives every channel the same pitch, volume and effect memory as playing there from the start.
 2. A counted repeat is never mistaken for the song's endless loop. A song that ends has no loop, and a song that has a loop really does go round it forever.
 3. The length and the loop point are exact: they match the samples that the player returns, and the loop is the earliest and shortest there is.
-4. Seeking feels instant, however long the song is.
+4. Seeking to any row of the song feels instant, however long the song is.
 5. The sound doesn't depend on the sizes of the buffers that I ask for.
 6. A damaged song is refused when it's loaded. It never crashes my game, then or later.
+
+## Other rules
+- A repeat that ends on a row is finished before that row's jump or stop is taken. A jump or a skip to the next order gives up any repeats that are still open, and a jump into a repeat counts as its first play.
+- If the first lap is played at another speed or tempo than later ones, the loop starts at the row from which they agree.
+- A tick is rounded to a whole number of frames, so that every lap has the same length. At 44.1 kHz, that's within 0.12% of the tempo.
+- An effect lasts for its row. Slides, vibrato and fades move after every tick, including the first, so they carry on evenly from row to row. An arpeggio starts again with each row.
+- An amount of 0 means the channel's last amount for that effect. Slides up and down share one, and so do volume up and down. Vibrato remembers its rate and depth separately, and an arpeggio its two intervals together.
+- A note starts at its instrument's volume, unless the cell has one, and restarts the wave and the vibrato. A volume of 0 ends a note. An instrument with no note changes the wave, fade and pan at once.
+- A glide doesn't strike its note, unless the channel is silent.
+- A channel begins silent, at middle C, with instrument 0.
+- Pitch stops at notes 0 and 127, and volume at 0 and 255. A note at or above half the sample rate is silent, apart from noise. A mix that's too loud is clipped.
+- Changes of level, and from one note to the next, take 2 ms so that they don't click. A seek, and the end of a song, cut the sound at once.
+- A seek doesn't restore where each wave was in its cycle, so a channel's samples only match those of playing from the start once it has struck its next note.
+- The frame just after a song's end can't be sought, and nor can a row past 2^40 in one that loops.
+- The sample rate is from 8,000 to 384,000.
