@@ -97,7 +97,7 @@ fn note_named(name: Str) -> Note? {
   initial = try name.get(0)
   letter = try "C.D.EF.G.A.B".bytes.find_where(each => each != '.' and each == initial)
   octave = try name.last_bytes(1).to_int()
-  u8(12 * (octave + 1) + letter + Int(name.has('#')))
+  Note.of(12 * (octave + 1) + letter + Int(name.has('#')))
 }
 
 fn drum(letter: u8) -> Cell {
