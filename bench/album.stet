@@ -11,7 +11,12 @@ pub fn packed_songs() -> List<List<u8>> {
   List.filled_by(41, number => {
     var rng = random.new(number)
     seconds = if number == 40 { 3600 } else { 120 + rng.below(440) }
-    drone: Drone? = match number % 16 { 0 => :vibrato; 8 => :slide; else => none }
+    drone: Drone? = match number % 16 {
+      0 => :vibrato
+      8 => :slide
+      else => none
+    }
+
     compose(edit rng, seconds, drone, has_loop: number % 7 != 6).pack()
   })
 }

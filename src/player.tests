@@ -1,5 +1,6 @@
 import math { tau }
 import ./model
+import ./plain
 import ./score { Cell, Instrument, Note, Row, Score }
 import ./songs { blank, random_song, song_of }
 
@@ -101,6 +102,23 @@ test "the sound doesn't depend on the sizes of the buffers" (seed: u32, sizes: L
   }
 
   expect pieces == samples_of(random_song(seed), total)
+}
+
+test "every sample is the plain version's" (seed: u32, rate: song.SampleRate) {
+  written = random_song(seed)
+  for sample_rate in [8000, rate] {
+    expect samples_of(written, 4000, sample_rate) == plain.samples(written, sample_rate, 4000)
+  }
+}
+
+test "so is every sample after a seek to any frame" (seed: u32, point: u16) {
+  written = random_song(seed)
+  var player = player_of(written, 48_000)
+  _ = player.listen(700)
+  player.seek_frame(8 * Int(point) % player.song.length.frames)
+  (row, tick, skipped) = (player.row, player.tick, player.frames_into_tick)
+  expected = plain.samples(written, 48_000, skipped + 2000, row, tick)
+  expect player.listen(300) + player.listen(1700) == expected[2 * skipped..]
 }
 
 test "every tick is the model's, and starts on its frame" (seed: u32) {
