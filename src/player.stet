@@ -4,7 +4,7 @@ import ./channel { Channel, Ticks }
 import ./score { Place }
 import ./song { Song }
 import ./state { State }
-import ./tone { Block, BlockSize, TickFrames, block_frames }
+import ./tone { Samples, TickFrames, block_frames, strip_frames }
 import ./voice { Voice }
 
 pub type Player {
@@ -18,6 +18,16 @@ pub type Player {
   // This is always as it was at the start of the row. Each tick's channels are worked out from it.
   state: State,
   voices: List<Voice>,
+  ramp: List<F32>,
+
+  // Mixing is quicker in long runs, so it goes ahead of the caller, as far as the end of the tick.
+  // These are the samples of the tick's frames from mixed_start up to mixed_end.
+  mixed: Samples = [0; 2 * block_frames],
+  mixed_start: TickFrames = 0,
+  mixed_end: TickFrames = 0,
+
+  // The first buffer after a seek isn't mixed ahead, as another seek may well follow it.
+  has_just_sought: Bool = false,
 }
   // However it came to its row, by playing or by seeking, it has the state that playing gives.
   claim @row >= 0 and state.of_row(@song.checkpoints.sheet, @row) == some(@state)
@@ -32,7 +42,8 @@ OutsideSong is Shown {
 pub fn Player.new(take song: Frozen<Song>) -> Player {
   first = song.checkpoints.state_at(0)
   voices = List.filled(first.channels.size, Voice.new())
-  var player = Player { song, row: 0, tick: 0, frames_into_tick: 0, state: first, voices }
+  ramp = tone.ramp_of(song.sample_rate / 500)  // That's 2 ms, and the shortest tick is nearly 10.
+  var player = Player { song, row: 0, tick: 0, frames_into_tick: 0, state: first, voices, ramp }
   player.begin_tick()
   player
 }
@@ -79,6 +90,7 @@ fn Player.go_to(edit self, row: Int, frames_into_row: Int) {
   @tick = frames_into_row / @tick_frames()
   @frames_into_tick = frames_into_row % @tick_frames()
   @voices.fill(Voice.new())
+  @has_just_sought = true
   @begin_tick()
 }
 
@@ -92,39 +104,33 @@ pub fn Player.render(edit self, edit samples: [i16]) -> Size {
   var written = 0
   while written < samples.size / 2 and not @has_ended() {
     tick_frames = @tick_frames()
-    size = min(min(samples.size / 2 - written, tick_frames - @frames_into_tick), block_frames)
-    @mix(edit samples[2 * written..2 * (written + size)], size)
+    wanted = min(samples.size / 2 - written, tick_frames - @frames_into_tick)
+    if @frames_into_tick >= @mixed_end {
+      @mix_until(if @has_just_sought { @frames_into_tick + wanted } else { tick_frames })
+    }
+
+    (first, size) = (@frames_into_tick - @mixed_start, min(wanted, @mixed_end - @frames_into_tick))
+    samples[2 * written..2 * (written + size)].copy_from(@mixed[2 * first..2 * (first + size)])
     written += size
     @frames_into_tick += size
     if @frames_into_tick == tick_frames { @next_tick() }
   }
 
+  @has_just_sought = false
   samples[2 * written..].fill(0)
   written
 }
 
-fn Player.mix(self, edit samples: [i16], size: BlockSize) {
-  ramp_frames = @song.sample_rate / 500  // That's 2 ms, and the shortest tick is nearly 10.
-  var block = Block { left: [0.0; block_frames], right: [0.0; block_frames] }
-  for voice in @voices {
-    voice.add_to(edit block, @frames_into_tick, size, ramp_frames)
-  }
-
-  interleave(block, size, edit samples)
-}
-
-// A mix that's too loud is clipped.
-simd fn interleave(block: Block, size: BlockSize, edit samples: [i16]) {
-  require samples.size == 2 * size
-
-  for i in 0..size {
-    samples[2 * i] = i16(block.left[i].to_int_clamped(-32_767, 32_767))
-    samples[2 * i + 1] = i16(block.right[i].to_int_clamped(-32_767, 32_767))
-  }
+// Mixes from the next frame up to `end`, or as far as there's room for.
+fn Player.mix_until(edit self, end: TickFrames) {
+  @mixed_start = @frames_into_tick - @frames_into_tick % strip_frames
+  @mixed_end = min(end, @mixed_start + block_frames)
+  strips = (@mixed_end - @mixed_start).ceil_div(strip_frames)
+  voice.mix(@voices, @ramp, @mixed_start, strips, edit @mixed)
 }
 
 fn Player.next_tick(edit self) {
-  for edit voice in @voices { voice.end_tick(@frames_into_tick) }
+  for edit each in @voices { each.end_tick(@frames_into_tick) }
   @frames_into_tick = 0
   @tick += 1
   if @tick == @state.flow.speed {
@@ -137,6 +143,7 @@ fn Player.next_tick(edit self) {
 }
 
 fn Player.begin_tick(edit self) {
+  @mixed_end = 0
   for i, channel in @state.channels {
     @voices[i].begin_tick(
       channel.after(@tick),

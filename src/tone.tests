@@ -7,9 +7,9 @@ fn steady(wave: Wave, frequency: F64) -> Tone {
   Tone { wave, step, from: full, to: full }
 }
 
-fn mixed(tone: Tone, start: TickFrames, size: BlockSize) -> Block {
-  var block = Block { left: [0.0; block_frames], right: [0.0; block_frames] }
-  tone.add_to(edit block, start, size, 16)
+fn mixed(tone: Tone, start: TickFrames, frames: TickFrames) -> Block {
+  var block = Block {}
+  tone.add_to(edit block, start, frames / strip_frames, ramp_of(16)[min(start, 16)..])
   block
 }
 
@@ -27,7 +27,7 @@ fn plain_wave(wave: Wave, phase: F64) -> F64 {
 
 test "each wave has its shape, away from its edges" {
   wave = each(Wave.square, :pulse, :saw, :triangle, :sine)
-  for i, sample in mixed(steady(wave, 1.0 / 256.0), 0, 256).left {
+  for i, sample in mixed(steady(wave, 1.0 / 256.0), 0, 256).left[..256] {
     if i % 64 != 0 {
       expect F64(sample).is_near(plain_wave(wave, F64(i) / 256.0), 0.00001)
     }
@@ -65,14 +65,16 @@ test "the level ramps in each speaker, and then holds" {
     to: Level { right: 32.0 },
   }
 
-  block = mixed(tone, 0, 20)
-  expect [0, 4, 16, 19, 20].map(i => (block.left[i], block.right[i]))
+  block = mixed(tone, 0, 32)
+  expect [0, 4, 16, 31, 32].map(i => (block.left[i], block.right[i]))
     == [(16.0, 0.0), (12.0, 8.0), (0.0, 32.0), (0.0, 32.0), (0.0, 0.0)]
 }
 
-test "a tick sounds the same from any frame on" (wave: Wave, start: BlockSize) {
+test "a tick sounds the same from any strip on" (wave: Wave, skipped: Strips) {
+  start = skipped * strip_frames
+  size = block_frames - start
   tone = Tone { ..steady(wave, 0.013), from: Level {} }
-  expect mixed(tone, start, 256 - start).left[..256 - start] == mixed(tone, 0, 256).left[start..]
+  expect mixed(tone, start, size).left[..size] == mixed(tone, 0, block_frames).left[start..]
 }
 
 test "a note that's too high for the sample rate has no step, unless it's noise" {

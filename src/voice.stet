@@ -1,7 +1,7 @@
 // Turns a channel's state into sound, one tick at a time.
 
 import ./channel { Channel, Pitch, Ticks, semitone }
-import ./tone { Block, BlockSize, Level, TickFrames, Tone }
+import ./tone { Block, Level, Samples, Strips, TickFrames, Tone }
 
 // When a note is struck, the one that it replaces fades out beside it, since a cut would click.
 pub type Voice { current: Tone = Tone {}, replaced: Tone = Tone {} }
@@ -30,9 +30,22 @@ pub fn Voice.end_tick(edit self, frames: TickFrames) {
   @replaced = Tone {}
 }
 
-pub fn Voice.add_to(self, edit block: Block, start: TickFrames, size: BlockSize, ramp: TickFrames) {
-  @current.add_to(edit block, start, size, ramp)
-  @replaced.add_to(edit block, start, size, ramp)
+// Writes some strips of a tick, from frame `start` on, which has to begin a strip.
+pub simd fn mix(
+  voices: [Voice],
+  ramp: [F32],
+  start: TickFrames,
+  size: Strips,
+  edit samples: Samples,
+) {
+  ramp_left = ramp[min(start, ramp.size)..]
+  var block = Block {}
+  for voice in voices {
+    voice.current.add_to(edit block, start, size, ramp_left)
+    voice.replaced.add_to(edit block, start, size, ramp_left)
+  }
+
+  block.write(size, edit samples)
 }
 
 fn hertz(pitch: Pitch) -> F64 {
