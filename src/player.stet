@@ -1,10 +1,11 @@
 // Plays a song into the caller's buffers, and seeks in it.
 
 import ./channel { Channel, Ticks }
+import ./mixer { Mixer }
 import ./score { Place }
 import ./song { Song }
 import ./state { State }
-import ./tone { Samples, TickFrames, block_frames, strip_frames }
+import ./tone { TickFrames }
 import ./voice { Voice }
 
 pub type Player {
@@ -18,12 +19,9 @@ pub type Player {
   // This is always as it was at the start of the row. Each tick's channels are worked out from it.
   state: State,
   voices: List<Voice>,
-  ramp: List<F32>,
 
   // Mixing is quicker in long runs, so it goes ahead of the caller, as far as the end of the tick.
-  // These are the samples of the tick's frames from mixed_start up to mixed_end.
-  mixed: Samples = [0; 2 * block_frames],
-  mixed_start: TickFrames = 0,
+  mixer: Box<Mixer>,
   mixed_end: TickFrames = 0,
 
   // The first buffer after a seek isn't mixed ahead, as another seek may well follow it.
@@ -42,8 +40,10 @@ OutsideSong is Shown {
 pub fn Player.new(take song: Frozen<Song>) -> Player {
   first = song.checkpoints.state_at(0)
   voices = List.filled(first.channels.size, Voice.new())
-  ramp = tone.ramp_of(song.sample_rate / 500)  // That's 2 ms, and the shortest tick is nearly 10.
-  var player = Player { song, row: 0, tick: 0, frames_into_tick: 0, state: first, voices, ramp }
+
+  // A ramp takes 2 ms, and the shortest tick is nearly 10.
+  mixer = Box.of(Mixer.new(song.sample_rate / 500))
+  var player = Player { song, row: 0, tick: 0, frames_into_tick: 0, state: first, voices, mixer }
   player.begin_tick()
   player
 }
@@ -109,8 +109,10 @@ pub fn Player.render(edit self, edit samples: [i16]) -> Size {
       @mix_until(if @has_just_sought { @frames_into_tick + wanted } else { tick_frames })
     }
 
-    (first, size) = (@frames_into_tick - @mixed_start, min(wanted, @mixed_end - @frames_into_tick))
-    samples[2 * written..2 * (written + size)].copy_from(@mixed[2 * first..2 * (first + size)])
+    (first, size) = (@frames_into_tick - @mixer.start, min(wanted, @mixed_end - @frames_into_tick))
+    samples[2 * written..2 * (written + size)].copy_from(
+      @mixer.samples[2 * first..2 * (first + size)]
+    )
     written += size
     @frames_into_tick += size
     if @frames_into_tick == tick_frames { @next_tick() }
@@ -123,14 +125,13 @@ pub fn Player.render(edit self, edit samples: [i16]) -> Size {
 
 // Mixes from the next frame up to `end`, or as far as there's room for.
 fn Player.mix_until(edit self, end: TickFrames) {
-  @mixed_start = @frames_into_tick - @frames_into_tick % strip_frames
-  @mixed_end = min(end, @mixed_start + block_frames)
-  strips = (@mixed_end - @mixed_start).ceil_div(strip_frames)
-  voice.mix(@voices, @ramp, @mixed_start, strips, edit @mixed)
+  @mixed_end = @mixer.begin(@frames_into_tick, end)
+  for voice in @voices { voice.add_to(edit @mixer) }
+  @mixer.finish()
 }
 
 fn Player.next_tick(edit self) {
-  for edit each in @voices { each.end_tick(@frames_into_tick) }
+  for edit voice in @voices { voice.end_tick(@frames_into_tick) }
   @frames_into_tick = 0
   @tick += 1
   if @tick == @state.flow.speed {

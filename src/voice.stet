@@ -1,7 +1,8 @@
 // Turns a channel's state into sound, one tick at a time.
 
 import ./channel { Channel, Pitch, Ticks, semitone }
-import ./tone { Block, Level, Samples, Strips, TickFrames, Tone }
+import ./mixer { Mixer }
+import ./tone { Level, TickFrames, Tone }
 
 // When a note is struck, the one that it replaces fades out beside it, since a cut would click.
 pub type Voice { current: Tone = Tone {}, replaced: Tone = Tone {} }
@@ -30,22 +31,9 @@ pub fn Voice.end_tick(edit self, frames: TickFrames) {
   @replaced = Tone {}
 }
 
-// Writes some strips of a tick, from frame `start` on, which has to begin a strip.
-pub simd fn mix(
-  voices: [Voice],
-  ramp: [F32],
-  start: TickFrames,
-  size: Strips,
-  edit samples: Samples,
-) {
-  ramp_left = ramp[min(start, ramp.size)..]
-  var block = Block {}
-  for voice in voices {
-    voice.current.add_to(edit block, start, size, ramp_left)
-    voice.replaced.add_to(edit block, start, size, ramp_left)
-  }
-
-  block.write(size, edit samples)
+pub fn Voice.add_to(self, edit mixer: Mixer) {
+  mixer.add(@current)
+  mixer.add(@replaced)
 }
 
 fn hertz(pitch: Pitch) -> F64 {
