@@ -1,5 +1,6 @@
 // Decides which row follows which: orders, jumps and counted repeats.
 
+import ./bank { Change }
 import ./score { Place, Speed, Tempo }
 import ./sheet { Row, Sheet, max_nesting }
 
@@ -55,8 +56,17 @@ pub fn Flow.next(self, sheet: Sheet) -> Flow? {
   }
 }
 
-pub fn Flow.row(self, sheet: Sheet) -> read Row {
-  sheet.rows[Int(sheet.orders[@place.order].start) + @place.row]
+// Which of the sheet's rows this is.
+pub fn Flow.row_index(self, sheet: Sheet) -> Int {
+  Int(sheet.orders[@place.order].start) + @place.row
+}
+
+fn Flow.row(self, sheet: Sheet) -> read Row { sheet.rows[@row_index(sheet)] }
+
+// What the row's cells say to one bank of channels.
+pub inline fn Flow.changes(self, sheet: Sheet, bank_number: Int) -> [Change] {
+  run = @row_index(sheet) * sheet.bank_count() + bank_number
+  sheet.changes[sheet.bounds[run]..sheet.bounds[run + 1]]
 }
 
 // Moves to a row, and takes on its speed and tempo.

@@ -1,9 +1,9 @@
-// The sound, worked out one sample of one channel at a time. The player has to give exactly these
-// samples, so the order of each float's sums and products matters here.
+// The channels, stepped one at a time, and the sound, worked out one sample of one channel at a
+// time. The player has to give exactly these samples, so the order of float arithmetic matters
+// here.
 import ./channel { Channel, Ticks }
+import ./model
 import ./score { Score, Wave }
-import ./sheet
-import ./state
 
 pub data Level { left: F32 = 0.0, right: F32 = 0.0 }
 
@@ -15,18 +15,33 @@ pub data Tone {
   to: Level = Level {},
 }
 
+// Returns the channels at the start of each row, up to a limit.
+pub fn channels(score: Score, row_limit: Int) -> List<List<Channel>> {
+  var now = List.filled(score.channel_count, Channel { instrument: score.instruments[0] })
+  var rows = List<List<Channel>>()
+  for control in model.controls(score, row_limit) {
+    for edit channel in now { channel.begin_row() }
+    for cell in score.patterns[score.orders[control.order]].rows[control.row].cells {
+      now[cell.channel].play(cell, score.instruments)
+    }
+
+    rows.push(now)
+    for edit channel in now { channel = channel.after(control.speed) }
+  }
+
+  rows
+}
+
 // Returns up to this many frames, from a seek to the given tick of a row.
 pub fn samples(score: Score, rate: Int, frames: Int, row: Int = 0, tick: Ticks = 0) -> List<i16> {
-  unpacked = sheet.unpack(score.pack())
-  var now = state.first(unpacked), first_tick = tick, out = List<i16>()
-  for _ in 0..row { expect now.step(unpacked) }
-
-  var current = List.filled(score.channel_count, Tone {})
-  loop {
-    tick_frames = (5 * rate + now.flow.tempo) / (2 * Int(now.flow.tempo))
-    for number in first_tick..now.flow.speed {
+  row_limit = row + frames / (rate / 103) + 2  // No row is shorter than a 103rd of a second.
+  rows = channels(score, row_limit)
+  var current = List.filled(score.channel_count, Tone {}), first_tick = tick, out = List<i16>()
+  for later, control in model.controls(score, row_limit)[row..] {
+    tick_frames = (5 * rate + control.tempo) / (2 * control.tempo)
+    for number in first_tick..control.speed {
       var tones = List<Tone>()
-      for i, channel in now.channels {
+      for i, channel in rows[row + later] {
         replaced = retune(edit current[i], channel.after(number), number, score.gain, rate)
         tones.extend([current[i], replaced])
         current[i].phase +%= current[i].step *% u32(tick_frames)
@@ -37,9 +52,10 @@ pub fn samples(score: Score, rate: Int, frames: Int, row: Int = 0, tick: Ticks =
       if out.size == 2 * frames { return out }
     }
 
-    if not now.step(unpacked) { return out }
     first_tick = 0
   }
+
+  out
 }
 
 // Returns the tone that fades out during this tick, which is silent unless a note was replaced.

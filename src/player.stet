@@ -39,7 +39,7 @@ OutsideSong is Shown {
 // The song is shared, so any number of players can play it.
 pub fn Player.new(take song: Frozen<Song>) -> Player {
   first = song.checkpoints.state_at(0)
-  voices = List.filled(first.channels.size, Voice.new())
+  voices = List.filled(song.checkpoints.sheet.channel_count, Voice.new())
 
   // A ramp takes 2 ms, and the shortest tick is nearly 10.
   mixer = Box.of(Mixer.new(song.sample_rate / 500))
@@ -64,9 +64,9 @@ fn Player.tick_frames(self) -> Int { song.tick_frames(@state.flow.tempo, @song.s
 // Each channel's pitch, volume and effect memory, on the tick that's being played.
 pub fn Player.channels(self) -> List<Channel> {
   claim state.of_row(@song.checkpoints.sheet, @row) is some(played)
-    and result == played.channels.map(channel => channel.after(@tick))
+    and result == played.channels(@song.checkpoints.sheet).map(channel => channel.after(@tick))
 
-  @state.channels.map(channel => channel.after(@tick))
+  @state.channels(@song.checkpoints.sheet).map(channel => channel.after(@tick))
 }
 
 // Goes to the start of a row, with every channel as it would be if the song had played to there.
@@ -145,12 +145,8 @@ fn Player.next_tick(edit self) {
 
 fn Player.begin_tick(edit self) {
   @mixed_end = 0
-  for i, channel in @state.channels {
-    @voices[i].begin_tick(
-      channel.after(@tick),
-      @tick,
-      @song.checkpoints.sheet.gain,
-      @song.sample_rate,
-    )
+  for i, edit voice in @voices {
+    channel = @state.banks[i / 16].channel(i % 16, @song.checkpoints.sheet.instruments)
+    voice.begin_tick(channel.after(@tick), @tick, @song.checkpoints.sheet.gain, @song.sample_rate)
   }
 }

@@ -111,6 +111,11 @@ test "every sample is the plain version's" (seed: u32, rate: song.SampleRate) {
   }
 }
 
+test "so it is with many channels" (seed: u32) {
+  written = Score { ..random_song(seed, 16 + seed % 20), gain: 20 }
+  expect samples_of(written, 900) == plain.samples(written, 8000, 900)
+}
+
 test "so is every sample after a seek to any frame" (seed: u32, point: u16) {
   written = random_song(seed)
   var player = player_of(written, 48_000)

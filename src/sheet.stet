@@ -4,8 +4,8 @@
 // No input can crash the reader.
 must not panic
 
-import ./score { Cell, Command, Count, Effect, Exit, Instrument, Note, Place }
-import ./score { Plays, Speed, Tempo, Wave }
+import ./bank { Change, Instruments, lanes }
+import ./score { Command, Count, Exit, Instrument, Place, Plays, Speed, Tempo, Wave }
 
 pub const max_nesting = 8
 
@@ -20,8 +20,8 @@ pub data Span { start: Size, end: Size }
 // Where a pattern's rows are in a Sheet's list of them.
 pub data PatternRows { start: u16, size: Count }
 
+// All that a row has apart from its cells.
 pub data Row {
-  cells: Span,
   repeats: Span,  // Those that end with this row, innermost first.
   speed: Speed?,
   tempo: Tempo?,
@@ -33,13 +33,19 @@ pub data Sheet {
   speed: Speed,
   tempo: Tempo,
   gain: u8,
-  instruments: List<Instrument>,
+  instrument_count: Count,
+  instruments: Box<Instruments>,
   orders: List<PatternRows>,
   restart: u8?,
   rows: List<Row>,
-  cells: List<Cell>,
   repeats: List<Repeat>,
+
+  // The cells, by row and then by bank. `bounds` has where each of those runs starts, and the end.
+  changes: List<Change>,
+  bounds: List<u32>,
 }
+
+pub fn Sheet.bank_count(self) -> Int { @channel_count.ceil_div(lanes) }
 
 pub table Problem    | description: Str {
   not_a_song         | "this isn't a packed song"
@@ -103,7 +109,8 @@ pub fn unpack(bytes: [u8]) -> Sheet fails Damaged {
   speed = reader.speed()
   tempo = reader.tempo()
   gain = reader.byte()
-  instruments = read_instruments(edit reader)
+  instrument_count = reader.count()
+  instruments = read_instruments(edit reader, instrument_count)
   patterns = read_pattern_sizes(edit reader)
 
   var orders = List<PatternRows>()
@@ -119,12 +126,14 @@ pub fn unpack(bytes: [u8]) -> Sheet fails Damaged {
     speed,
     tempo,
     gain,
+    instrument_count,
     instruments,
     orders,
     restart,
     rows: [],
-    cells: [],
     repeats: [],
+    changes: [],
+    bounds: [0],
   }
 
   for pattern in patterns {
@@ -144,13 +153,13 @@ pub fn unpack(bytes: [u8]) -> Sheet fails Damaged {
   sheet
 }
 
-fn read_instruments(edit reader: Reader) -> List<Instrument> fails Damaged {
-  var instruments = List<Instrument>()
-  for _ in 0..reader.count() {
+fn read_instruments(edit reader: Reader, count: Count) -> Box<Instruments> fails Damaged {
+  var instruments = Box.of([Instrument { wave: :square }; 256])
+  for number in 0..count {
     wave = Wave.all[reader.below(Wave.all.size, :out_of_range)]
     volume = reader.byte()
     fade = reader.byte()
-    instruments.push(Instrument { wave, volume, fade, pan: reader.byte() })
+    instruments[number] = Instrument { wave, volume, fade, pan: reader.byte() }
   }
 
   instruments
@@ -177,15 +186,18 @@ fn read_row(edit reader: Reader, edit sheet: Sheet, number: u8, edit open_repeat
   require open_repeats.size <= max_nesting
   claim open_repeats.size <= max_nesting
 
-  first_cell = sheet.cells.size
+  first_bound = sheet.bounds.size
   first_repeat = sheet.repeats.size
   var speed: Speed? = none, tempo: Tempo? = none, exit = Exit.next_row, lowest_channel = 0
   loop {
     code = reader.byte()
     if code & score.cell_flag != 0 {
-      cell = read_cell(edit reader, sheet, code, lowest_channel)
-      lowest_channel = Int(cell.channel) + 1
-      sheet.cells.push(cell)
+      if code & score.effect_mask > bank.volume_down { fail reader.damage(:out_of_range) }
+      channel = reader.below(sheet.channel_count, :no_such_channel)
+      if channel < lowest_channel { fail reader.damage(:cells_out_of_order) }
+      lowest_channel = Int(channel) + 1
+      sheet.end_banks(first_bound + channel / lanes)
+      read_cell(edit reader, edit sheet, code, channel % lanes)
       continue
     }
 
@@ -214,8 +226,8 @@ fn read_row(edit reader: Reader, edit sheet: Sheet, number: u8, edit open_repeat
     }
   }
 
-  cells = Span { start: first_cell, end: sheet.cells.size }
-  Row { cells, repeats: Span { start: first_repeat, end: sheet.repeats.size }, speed, tempo, exit }
+  sheet.end_banks(first_bound + sheet.bank_count())
+  Row { repeats: Span { start: first_repeat, end: sheet.repeats.size }, speed, tempo, exit }
 }
 
 fn read_place(edit reader: Reader, orders: [PatternRows]) -> Place fails Damaged {
@@ -223,38 +235,26 @@ fn read_place(edit reader: Reader, orders: [PatternRows]) -> Place fails Damaged
   Place { order, row: reader.below(orders[order].size, :no_such_place) }
 }
 
-fn read_cell(edit reader: Reader, sheet: Sheet, flags: u8, lowest_channel: Int) -> Cell
-    fails Damaged {
-  kind = flags & score.effect_mask
-  if kind > last_effect { fail reader.damage(:out_of_range) }
+// Ends runs of changes until there are this many bounds. The largest song has 2^26 changes.
+fn Sheet.end_banks(edit self, bound_count: Int) { @bounds.grow_to(bound_count, u32(@changes.size)) }
 
-  var cell = Cell { channel: reader.below(sheet.channel_count, :no_such_channel) }
-  if cell.channel < lowest_channel { fail reader.damage(:cells_out_of_order) }
+// Reads the part of a cell that follows its channel.
+fn read_cell(edit reader: Reader, edit sheet: Sheet, flags: u8, lane: bank.Lane) fails Damaged {
   if flags & score.note_flag != 0 {
-    cell.note = Note.of(reader.byte()) else fail reader.damage(:out_of_range)
+    sheet.changes.push(Change(bank.note_part, lane, reader.below(128, :out_of_range)))
   }
 
   if flags & score.instrument_flag != 0 {
-    cell.instrument = reader.below(sheet.instruments.size, :no_such_instrument)
+    number = reader.below(sheet.instrument_count, :no_such_instrument)
+    sheet.changes.push(Change(bank.instrument_part, lane, number))
   }
 
-  if flags & score.volume_flag != 0 { cell.volume = reader.byte() }
-  if kind != 0 { cell.effect = effect_of(kind, reader.byte()) }
-  cell
-}
+  if flags & score.volume_flag != 0 {
+    sheet.changes.push(Change(bank.volume_part, lane, reader.byte()))
+  }
 
-const last_effect = 7
-
-fn effect_of(kind: u8, amount: u8) -> Effect {
-  require 1 <= kind <= last_effect
-
-  match kind {
-    1 => :arpeggio(amount / 16, amount % 16)
-    2 => :slide_up(amount)
-    3 => :slide_down(amount)
-    4 => :glide(amount)
-    5 => :vibrato(amount / 16, amount % 16)
-    6 => :volume_up(amount)
-    else => :volume_down(amount)
+  kind = flags & score.effect_mask
+  if bank.arpeggio <= kind <= bank.volume_down {
+    sheet.changes.push(Change(kind, lane, reader.byte()))
   }
 }

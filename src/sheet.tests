@@ -1,10 +1,42 @@
+import ./score { Cell, Effect }
 import ./songs { blank, jump_to, sampler, song_of }
+
+// Puts a row's cells back together from its changes.
+fn Sheet.cells(self, row: Int) -> List<Cell> {
+  var cells = List<Cell>()
+  for number in 0..@bank_count() {
+    run = row * @bank_count() + number
+    for change in @changes[@bounds[run]..@bounds[run + 1]] {
+      (channel, value) = (u8(number * lanes + change.lane()), change.value)
+      if cells.last()?.channel != channel { cells.push(Cell { channel }) }
+      edit cell = cells[cells.size - 1]
+      effects: List<Effect> = [
+        :arpeggio(value / 16, value % 16),
+        :slide_up(value),
+        :slide_down(value),
+        :glide(value),
+        :vibrato(value / 16, value % 16),
+        :volume_up(value),
+        :volume_down(value),
+      ]
+
+      match change.part() {
+        bank.note_part => cell.note = value
+        bank.instrument_part => cell.instrument = value
+        bank.volume_part => cell.volume = value
+        else => cell.effect = effects[change.part() - 1]
+      }
+    }
+  }
+
+  cells
+}
 
 test "a song is read as it was written" {
   written = sampler()
   sheet = unpack(written.pack())
   expect (sheet.channel_count, sheet.speed, sheet.tempo, sheet.gain) == (2, 6, 125, 64)
-  expect sheet.instruments == written.instruments and sheet.restart == 1
+  expect sheet.instruments[..sheet.instrument_count] == written.instruments and sheet.restart == 1
   expect sheet.orders.map(order => (Int(order.start), order.size)) == [(0, 3), (3, 4), (7, 3)]
   expect sheet.repeats
     == [Repeat { first_row: 0, plays: 2, depth: 1 }, Repeat { first_row: 0, plays: 3, depth: 0 }]
@@ -13,7 +45,7 @@ test "a song is read as it was written" {
   expect sheet.rows.size == rows.size
   for i, row in sheet.rows {
     expect (row.speed, row.tempo, row.exit) == (rows[i].speed, rows[i].tempo, rows[i].exit)
-    expect sheet.cells[row.cells.start..row.cells.end] == rows[i].cells
+    expect sheet.cells(i) == rows[i].cells
     expect row.repeats.end - row.repeats.start == rows[i].repeats_ended.size
   }
 }
@@ -22,7 +54,10 @@ test "any cell is read as it was written" (cell: Cell) {
   var written = song_of([[score.Row { cells: [cell] }]])
   written.channel_count = 256
   written.instruments = List.filled(256, Instrument { wave: :saw })
-  expect unpack(written.pack()).cells == [cell]
+
+  // A cell that says nothing isn't kept.
+  is_empty = cell == Cell { channel: cell.channel }
+  expect unpack(written.pack()).cells(0) == [cell].filter(_ => not is_empty)
 }
 
 test "the most patterns, with the most rows" {

@@ -1,6 +1,6 @@
 // Songs for the tests of every module.
 import random
-import ./score { Cell, Effect, Instrument, Pattern, Place, Row, Score, Wave }
+import ./score { Cell, Count, Effect, Instrument, Pattern, Place, Row, Score, Wave }
 
 // A song of two channels that plays each of the patterns once.
 pub fn song_of(patterns: [List<Row>], restart: u8? = none) -> Score {
@@ -55,20 +55,20 @@ pub fn sampler() -> Score {
 }
 
 // A small song that's crowded with repeats, jumps and effects.
-pub fn random_song(seed: u32) -> Score {
+pub fn random_song(seed: u32, channel_count: Count = 3) -> Score {
   var rng = random.new(seed)
   sizes = List.filled_by(1 + rng.below(4), _ => 1 + rng.below(12))
   orders = List.filled_by(1 + rng.below(8), _ => u8(rng.below(sizes.size)))
   order_sizes = orders.map(pattern => sizes[pattern])
   Score {
-    channel_count: 3,
+    channel_count,
     instruments: Wave.all.map(wave => Instrument {
       wave,
       volume: any_byte(edit rng),
       fade: u8(rng.below(3) * rng.below(4)),
       pan: any_byte(edit rng),
     }),
-    patterns: sizes.map(size => random_pattern(edit rng, size, order_sizes)),
+    patterns: sizes.map(size => random_pattern(edit rng, size, order_sizes, channel_count)),
     orders,
     restart: if rng.below(3) > 0 { u8(rng.below(orders.size)) } else { none },
     speed: u8(1 + rng.below(6)),
@@ -76,7 +76,12 @@ pub fn random_song(seed: u32) -> Score {
   }
 }
 
-fn random_pattern(edit rng: random.Rng, size: Int, order_sizes: [Int]) -> Pattern {
+fn random_pattern(
+  edit rng: random.Rng,
+  size: Int,
+  order_sizes: [Int],
+  channel_count: Count,
+) -> Pattern {
   var rows = List<Row>(), open = 0
   for number in 0..size {
     var row = Row {}
@@ -100,7 +105,7 @@ fn random_pattern(edit rng: random.Rng, size: Int, order_sizes: [Int]) -> Patter
       else => :next_row
     }
 
-    for channel in 0..3 {
+    for channel in 0..channel_count {
       if rng.below(2) == 0 { row.cells.push(random_cell(edit rng, u8(channel))) }
     }
 

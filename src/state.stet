@@ -1,17 +1,19 @@
 // Moves all of a song's channels from one row to the next, without making any sound. The first
 // pass, a seek and the player all take this same step.
 
+import ./bank { Bank, lanes }
 import ./channel { Channel }
 import ./flow { Flow }
 import ./sheet { Sheet }
 
-// A song at the start of a row, with that row's cells already played.
-pub data State { flow: Flow, channels: List<Channel> }
+// A song at the start of a row, with that row's cells already played. The last bank may have lanes
+// to spare, which stay silent.
+pub data State { flow: Flow, banks: List<Bank> }
 
 pub fn first(sheet: Sheet) -> State {
-  silent = Channel { instrument: sheet.instruments[0] }
-  var state = State { flow: flow.first(sheet), channels: List.filled(sheet.channel_count, silent) }
-  state.play_cells(sheet)
+  silent = Bank { fade: [0; lanes] }
+  var state = State { flow: flow.first(sheet), banks: List.filled(sheet.bank_count(), silent) }
+  state.begin_row(sheet, 0)
   state
 }
 
@@ -19,22 +21,24 @@ pub fn first(sheet: Sheet) -> State {
 pub fn State.step(edit self, sheet: Sheet) -> Bool {
   claim result or self == old self
 
-  next = @flow.next(sheet) else return false
-  for edit channel in @channels {
-    channel = channel.after(@flow.speed)
-    channel.begin_row()
-  }
-
-  @flow = next
-  @play_cells(sheet)
+  ticks = @flow.speed
+  @flow = @flow.next(sheet) else return false
+  @begin_row(sheet, ticks)
   true
 }
 
-fn State.play_cells(edit self, sheet: Sheet) {
-  span = @flow.row(sheet).cells
-  for cell in sheet.cells[span.start..span.end] {
-    @channels[cell.channel].play(cell, sheet.instruments)
+// Passes the ticks of the last row, and plays the cells of the one that the flow is on.
+simd fn State.begin_row(edit self, sheet: Sheet, ticks: u8) {
+  for number, edit each in @banks {
+    var moved = each
+    moved.pass(ticks)
+    moved.play(@flow.changes(sheet, number), sheet.instruments)
+    each = moved
   }
+}
+
+pub fn State.channels(self, sheet: Sheet) -> List<Channel> {
+  List.filled_by(sheet.channel_count, i => @banks[i / lanes].channel(i % lanes, sheet.instruments))
 }
 
 // The state that playing from the start gives a row, or none if the song has ended by then.
