@@ -112,7 +112,7 @@ fn moved_toward(pitch: Pitch, target: Pitch, sixteenths: u8, ticks: Ticks) -> Pi
 }
 
 // One cycle of a vibrato whose depth is a semitone.
-const vibrato_wave: List<Int> = List.filled_by(256, phase => {
+internal const vibrato_wave: List<Int> = List.filled_by(256, phase => {
   (F64(semitone) * (tau * F64(phase) / 256.0).sin()).round().to_int_clamped(-semitone, semitone)
 })
 

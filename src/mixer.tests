@@ -8,7 +8,7 @@ import ./tone { block_strips, half_cycle, step_for }
 const full = Level { left: 1.0, right: 1.0 }
 
 fn steady(wave: Wave, frequency: F64) -> Tone {
-  step = step_for(wave, frequency) else panic("the tests' notes are low enough")
+  step = step_for(wave is :noise, frequency)
   Tone { wave, step, from: full, to: full }
 }
 
@@ -85,8 +85,8 @@ test "a tick sounds the same from any strip on" (wave: Wave, skipped: Strips) {
 }
 
 test "a note that's too high for the sample rate has no step, unless it's noise" {
-  expect step_for(:sine, 0.25) == 1 << 30 and step_for(:sine, 0.5) is none
-  expect step_for(:noise, 1.5) is not none
+  expect step_for(false, 0.25) == 1 << 30 and step_for(false, 0.5) == 0
+  expect step_for(true, 1.5) > 0
 }
 
 // Whether the mixer's heights are exactly the plain ones, before they're rounded to samples.

@@ -6,7 +6,7 @@ import ./score { Place }
 import ./song { Song }
 import ./state { State }
 import ./tone { TickFrames }
-import ./voice { Voice }
+import ./voice { Voices }
 
 pub type Player {
   pub readonly song: Frozen<Song>,
@@ -18,7 +18,7 @@ pub type Player {
 
   // This is always as it was at the start of the row. Each tick's channels are worked out from it.
   state: State,
-  voices: List<Voice>,
+  voices: List<Voices>,  // For each bank.
 
   // Mixing is quicker in long runs, so it goes ahead of the caller, as far as the end of the tick.
   mixer: Box<Mixer>,
@@ -39,12 +39,12 @@ OutsideSong is Shown {
 // The song is shared, so any number of players can play it.
 pub fn Player.new(take song: Frozen<Song>) -> Player {
   first = song.checkpoints.state_at(0)
-  voices = List.filled(song.checkpoints.sheet.channel_count, Voice.new())
+  voices = List.filled(first.banks.size, Voices.new())
 
   // A ramp takes 2 ms, and the shortest tick is nearly 10.
   mixer = Box.of(Mixer.new(song.sample_rate / 500))
   var player = Player { song, row: 0, tick: 0, frames_into_tick: 0, state: first, voices, mixer }
-  player.begin_tick()
+  player.begin_row(0)
   player
 }
 
@@ -89,9 +89,9 @@ fn Player.go_to(edit self, row: Int, frames_into_row: Int) {
   (@row, @state) = (row, @song.checkpoints.state_at(row))
   @tick = frames_into_row / @tick_frames()
   @frames_into_tick = frames_into_row % @tick_frames()
-  @voices.fill(Voice.new())
+  @voices.fill(Voices.new())
   @has_just_sought = true
-  @begin_tick()
+  @begin_row(0)
 }
 
 // Writes samples for the left and the right in turn, and returns how many frames it wrote. That
@@ -126,27 +126,35 @@ pub fn Player.render(edit self, edit samples: [i16]) -> Size {
 // Mixes from the next frame up to `end`, or as far as there's room for.
 fn Player.mix_until(edit self, end: TickFrames) {
   @mixed_end = @mixer.begin(@frames_into_tick, end)
-  for voice in @voices { voice.add_to(edit @mixer) }
+  for voices in @voices { voices.add_to(edit @mixer) }
   @mixer.finish()
 }
 
 fn Player.next_tick(edit self) {
-  for edit voice in @voices { voice.end_tick(@frames_into_tick) }
-  @frames_into_tick = 0
+  frames = replace(edit @frames_into_tick, 0)
   @tick += 1
-  if @tick == @state.flow.speed {
-    if not @state.step(@song.checkpoints.sheet) { return }
+  if @tick < @state.flow.speed {
+    @begin_tick(frames)
+  } else if @state.step(@song.checkpoints.sheet) {
     @row += 1
     @tick = 0
+    @begin_row(frames)
   }
-
-  @begin_tick()
 }
 
-fn Player.begin_tick(edit self) {
+fn Player.begin_row(edit self, frames_passed: TickFrames) {
+  for i, bank in @state.banks {
+    @voices[i].begin_row(bank, @song.checkpoints.sheet.instruments)
+  }
+
+  @begin_tick(frames_passed)
+}
+
+// The waves move on by the frames of the tick that came before.
+fn Player.begin_tick(edit self, frames_passed: TickFrames) {
   @mixed_end = 0
-  for i, edit voice in @voices {
-    channel = @state.banks[i / 16].channel(i % 16, @song.checkpoints.sheet.instruments)
-    voice.begin_tick(channel.after(@tick), @tick, @song.checkpoints.sheet.gain, @song.sample_rate)
+  gain = @song.checkpoints.sheet.gain
+  for i, bank in @state.banks {
+    @voices[i].begin_tick(frames_passed, bank, @tick, gain, @song.sample_rate)
   }
 }

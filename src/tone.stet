@@ -30,11 +30,12 @@ pub const half_cycle: u32 = 1 << 31
 // note's, so that it goes through 65,536 values before they come again.
 const noise_slowdown = 4096.0
 
-// Returns the step for a frequency, which is given in cycles a frame. It's none for a note that's
-// too high for the sample rate, which would otherwise be heard as some other note.
-pub fn step_for(wave: Wave, frequency: F64) -> u32? {
-  cycles = if wave is :noise { frequency / noise_slowdown } else { frequency }
-  u32(try (cycles * 4_294_967_296.0).round().to_int(1, half_cycle - 1))
+// Returns the step for a frequency, which is given in cycles a frame. It's 0 for a note that's too
+// high for the sample rate, which would otherwise be heard as some other note.
+pub inline fn step_for(is_noise: Bool, frequency: F64) -> u32 {
+  cycle = if is_noise { 4_294_967_296.0 / noise_slowdown } else { 4_294_967_296.0 }
+  step = (frequency * cycle).round()
+  u32((if step < F64(half_cycle) { step } else { 0.0 }).to_int_clamped(0, half_cycle - 1))
 }
 
 // The waves that are made from `rising` go up to this, and not 1, which saves scaling each frame.
