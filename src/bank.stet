@@ -141,14 +141,28 @@ pub inline fn Bank.pitch_after(self, k: Lane, ticks: Ticks) -> Pitch {
 }
 
 pub inline fn Bank.volume_after(self, k: Lane, ticks: Ticks) -> u8 {
-  rise = if @effect[k] == volume_up { i16(@volume_memory[k]) } else { 0 }
-  fall = if @effect[k] == volume_down { i16(@volume_memory[k]) } else { 0 }
-  u8((i32(@volume[k]) + i32(ticks) * i32(rise - fall - @fade[k])).clamp(0, 255))
+  u8((i32(@volume[k]) + i32(ticks) * @volume_rate(k)).clamp(0, 255))
 }
 
 pub inline fn Bank.vibrato_after(self, k: Lane, ticks: Ticks) -> VibratoStep {
-  rate = if @effect[k] == vibrato { @vibrato_memory[k] >> 4 } else { 0 }
-  u8((@vibrato_step[k] + u16(ticks) * rate) % vibrato_steps)
+  u8((@vibrato_step[k] + u16(ticks) * @vibrato_rate(k)) % vibrato_steps)
+}
+
+// These three are the changes that each tick of the row makes.
+pub inline fn Bank.volume_rate(self, k: Lane) -> i16 {
+  rise = if @effect[k] == volume_up { i16(@volume_memory[k]) } else { 0 }
+  fall = if @effect[k] == volume_down { i16(@volume_memory[k]) } else { 0 }
+  rise - fall - @fade[k]
+}
+
+pub inline fn Bank.vibrato_rate(self, k: Lane) -> u8 {
+  if @effect[k] == vibrato { @vibrato_memory[k] >> 4 } else { 0 }
+}
+
+// It leaves out a glide, whose direction depends on the pitch.
+pub fn Bank.slide_rate(self, k: Lane) -> Int {
+  direction = Int(@effect[k] == slide_up) - Int(@effect[k] == slide_down)
+  direction * @slide_memory[k] * (semitone / 16)
 }
 
 pub fn Bank.channel(self, k: Lane, instruments: Instruments) -> Channel {

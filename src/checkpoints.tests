@@ -1,6 +1,8 @@
+import random
 import ./channel { Channel }
 import ./model
-import ./score { Cell, Row, Score }
+import ./plain
+import ./score { Cell, Effect, Pattern, Row, Score }
 import ./songs { blank, random_song, song_of }
 
 fn checkpoints_of(written: Score) -> Checkpoints {
@@ -62,5 +64,66 @@ test "a song that settles has a checkpoint close to every row of every lap" {
   expect [1, 201, 401].map(row => Int(recorded.channels_at(row)[0].pitch)) == [3840, 3864, 3864]
   for row in 0..100_000 by 77 {
     expect recorded.earliest_like(row) / spacing < recorded.states.size
+  }
+}
+
+// A random song whose notes are all in an intro of one row. Some channels lose their volumes and
+// their glides too, and effects are often gentle, so that they take many laps to reach a limit.
+fn held_song(seed: u32) -> Score {
+  var written = random_song(seed, 18), rng = random.new(seed)
+  for edit pattern in written.patterns {
+    for edit row in pattern.rows {
+      row.exit = :next_row
+      for edit cell in row.cells {
+        cell.note = none
+        if cell.channel % 3 != 0 { cell.volume = none }
+        is_glide = cell.effect is some(:glide(_))
+        if (is_glide and (seed % 4 != 0 or cell.channel != 1)) or cell.channel % 2 == 0 {
+          gentle: List<Effect> = [:slide_up(1), :slide_down(1), :volume_up(2), :vibrato(1, 1)]
+          cell.effect = gentle.get(rng.below(12))
+        }
+      }
+    }
+  }
+
+  notes = List.filled_by(18, i => Cell { channel: u8(i), note: u8(7 * i), volume: u8(15 * i) })
+  written.orders = [u8(written.patterns.size)] + written.orders.first_items(2)
+  written.patterns.push(Pattern { rows: [Row { cells: notes }] })
+  Score { ..written, restart: 1 }
+}
+
+test "notes that are held from lap to lap are where stepping there leaves them" (seed: u32) {
+  written = held_song(seed)
+  recorded = checkpoints_of(written)
+  stepped = plain.channels(written, 1500)
+  for row in 0..stepped.size by 37 { expect recorded.channels_at(row) == stepped[row] }
+}
+
+test "a held note's slide, fade and vibrato need no laps to be stepped through" {
+  var rows = blank(100)
+  rows[3].cells = [Cell { channel: 1, effect: :slide_down(2) }]
+  rows[50].cells = [Cell { channel: 1, effect: :vibrato(1, 1) }]
+  rows[70].cells = [Cell { channel: 1, effect: :volume_down(1) }]
+  rows[99].cells = [Cell { channel: 1, effect: :slide_up(1) }]
+  recorded = checkpoints_of(song_of([[Row { cells: [Cell { channel: 1, note: 60 }] }], rows], 1))
+  expect recorded.settled_row is not none and recorded.drifts.size == 3
+  for laps in [1, 20, 42, 43, 158, 159, 160, 1 << 30] {
+    held = recorded.channels_at(1 + 100 * laps)[1]
+    expect held.pitch == max(60 * 64 - 24 * laps, 24) and held.volume == max(255 - 6 * laps, 0)
+    expect held.vibrato_phase == 24 * laps % 256
+  }
+}
+
+test "a note that glides a little further on each lap is followed until it arrives" {
+  notes = [0, 127].map(note => Row {
+    speed: 1,
+    cells: [Cell { channel: 0, note: u8(note), effect: :glide(1) }],
+  })
+
+  glide = Row { cells: [Cell { channel: 0, effect: :glide(0) }] }
+  recorded = checkpoints_of(song_of([notes, [glide, Row {}]], 1))
+  expect recorded.settled_row is none
+  for laps in [0, 1, 2, 100, 2030, 2031, 2032, 1 << 38] {
+    expect recorded.channels_at(2 + 2 * laps)[0].pitch == min(4 + 4 * laps, 127 * 64)
   }
 }

@@ -45,6 +45,7 @@ pub data Sheet {
   bounds: List<u32>,
 }
 
+pub fn Sheet.row_count(self) -> Int { @rows.size }
 pub fn Sheet.bank_count(self) -> Int { @channel_count.ceil_div(lanes) }
 
 pub table Problem    | description: Str {
