@@ -165,6 +165,47 @@ pub fn Bank.slide_rate(self, k: Lane) -> Int {
   direction * @slide_memory[k] * (semitone / 16)
 }
 
+// One lane by itself, so that a checkpoint needn't keep the spare ones.
+pub type Saved {
+  pitch: Pitch,
+  target_note: Note,
+  volume: u8,
+  vibrato_step: VibratoStep,
+  instrument: u8,
+  effect: EffectKind,
+  is_struck: Bool,
+  memory: [u8; 5],
+}
+
+pub fn Bank.save(self, k: Lane) -> Saved {
+  Saved {
+    pitch: @pitch[k],
+    target_note: @target_note[k],
+    volume: @volume[k],
+    vibrato_step: @vibrato_step[k],
+    instrument: @instrument[k],
+    effect: @effect[k],
+    is_struck: @is_struck[k],
+    memory: [
+      @arpeggio_memory[k],
+      @slide_memory[k],
+      @glide_memory[k],
+      @vibrato_memory[k],
+      @volume_memory[k],
+    ],
+  }
+}
+
+pub fn Bank.restore(edit self, k: Lane, saved: Saved, instruments: Instruments) {
+  (@pitch[k], @target_note[k], @volume[k]) = (saved.pitch, saved.target_note, saved.volume)
+  (@instrument[k], @fade[k]) = (saved.instrument, instruments[saved.instrument].fade)
+  (@vibrato_step[k], @effect[k], @is_struck[k]) =
+    (saved.vibrato_step, saved.effect, saved.is_struck)
+  (@arpeggio_memory[k], @slide_memory[k]) = (saved.memory[0], saved.memory[1])
+  (@glide_memory[k], @vibrato_memory[k]) = (saved.memory[2], saved.memory[3])
+  @volume_memory[k] = saved.memory[4]
+}
+
 pub fn Bank.channel(self, k: Lane, instruments: Instruments) -> Channel {
   memory = Memory {
     arpeggio: (@arpeggio_memory[k] / 16, @arpeggio_memory[k] % 16),

@@ -1,13 +1,15 @@
-// The silent first pass. It keeps the state of every 64th row, from which any other is only a few
+// The silent first pass. It keeps the state of every 32nd row, from which any other is only a few
 // steps away.
 
+import ./bank { Saved }
+import ./flow { Flow }
 import ./drift { Drift, Gauge }
 import ./shape { Shape }
 import ./sheet { Sheet }
 import ./state { State }
 
 // Closer checkpoints would take more memory, and a seek already takes only microseconds.
-pub const spacing = 64
+pub const spacing = 32
 
 // Notes and effect memory carry over from one lap of the loop into the next, so the channels may
 // take longer than the control state to start repeating. The pass goes on for up to this many more
@@ -15,47 +17,67 @@ pub const spacing = 64
 // usually work those out, and loading doesn't wait for the rest.
 const extra_laps = 2
 
+// The states of the rows that have checkpoints.
+type Trail {
+  flows: List<Flow> = [],
+  channels: List<Saved> = [],  // All of the first state's, then the second's, and so on.
+}
+
+fn Trail.add(edit self, sheet: Sheet, current: State) {
+  @flows.push(current.flow)
+  current.save_channels(sheet, edit @channels)
+}
+
+fn Trail.state(self, sheet: Sheet, index: Int) -> State {
+  state.restored(sheet, @flows[index], @channels.chunk(index, sheet.channel_count))
+}
+
+// From this row on, the state is the same on every lap, but for the drifts.
+type Settled { row: Size, drifts: List<Drift> }
+
 pub type Checkpoints {
   pub readonly sheet: Sheet,
-  states: List<State>,
-  lap: Int?,          // The rows in the loop.
-  settled_row: Int?,  // From this row on, the state is the same on every lap, but for the drifts.
-  drifts: List<Drift> = [],
+  trail: Trail,
+  lap: Int?,  // The rows in the loop.
+  settled: Settled?,
 }
-  claim @states.size >= 1 and if @lap is some(lap) { lap >= 1 }
-  claim every i, kept in @states { state.of_row(@sheet, i * spacing) == some(kept) }
-  claim if @settled_row is some(row) and @lap is some(lap) and @drifts.is_empty() {
-    row >= 0 and state.of_row(@sheet, row) == state.of_row(@sheet, row + lap)
+  claim if @lap is some(lap) { lap >= 1 }
+  tested claim @trail.flows.size >= 1 and every i in 0..@trail.flows.size {
+    state.of_row(@sheet, i * spacing) == some(@trail.state(@sheet, i))
+  }
+  tested claim if @settled is some(settled) and @lap is some(lap) and settled.drifts.is_empty() {
+    state.of_row(@sheet, settled.row) == state.of_row(@sheet, settled.row + lap)
   }
 
 pub fn Checkpoints.record(take sheet: Sheet, shape: Shape) -> Checkpoints {
-  require if shape.loop_start is some(start) { start < shape.row_count }
+  require shape.row_count >= 1, if shape.loop_start is some(start) { start < shape.row_count }
+  require sheet.spare_lanes_are_unused()  // A checkpoint doesn't keep those.
   claim result.sheet == old sheet
+
+  // Most songs that loop have settled a few rows into their second lap.
+  var trail = Trail {}
+  trail.channels.reserve_exact((shape.row_count / spacing + 3) * sheet.channel_count)
 
   lap = shape.loop_start.map(start => shape.row_count - start)
   end = shape.row_count + if lap is some(rows) { extra_laps * rows + spacing } else { 0 }
-  var current = state.first(sheet), states: List<State> = [current], free = List<Gauge>()
-  var is_in_loop = false
-  for row in 1..end {
-    invariant states.size == (row - 1) / spacing + 1
-
-    step_between(edit current, sheet, row - 1, row)
-    if row % spacing == 0 { states.push(current) }
-    if lap is some(rows) and row >= rows and (row - rows) % spacing == 0 {
-      earlier = states[(row - rows) / spacing]
-      if earlier.flow != current.flow { continue }
-      if not is_in_loop {
-        (free, is_in_loop) = (drift.free_gauges(sheet, current.flow, rows), true)
-      }
-
-      if drift.agree(earlier, current, free) {
-        drifts = drift.follow(sheet, earlier, current, free, rows, spacing)
-        return Checkpoints { sheet, states, lap, settled_row: row - rows, drifts }
+  var current = state.first(sheet), free: List<Gauge>? = none, settled: Settled? = none
+  for row in 0..end {
+    if row > 0 { step_between(edit current, sheet, row - 1, row) }
+    if row % spacing == 0 { trail.add(sheet, current) }
+    if lap is some(rows) and row >= shape.row_count and (row - rows) % spacing == 0 {
+      earlier = trail.state(sheet, (row - rows) / spacing)
+      if free is none { free = drift.free_gauges(sheet, current.flow, rows) }
+      if free is some(gauges) and drift.agree(earlier, current, gauges) {
+        drifts = drift.follow(sheet, earlier, current, gauges, rows, spacing)
+        settled = Settled { row: row - rows, drifts }
+        break
       }
     }
   }
 
-  Checkpoints { sheet, states, lap, settled_row: none }
+  trail.flows.shrink_to_fit()
+  trail.channels.shrink_to_fit()
+  Checkpoints { sheet, trail, lap, settled }
 }
 
 // The row has to be one that the song gets to.
@@ -64,32 +86,33 @@ pub fn Checkpoints.state_at(self, row: Int) -> State {
   tested claim state.of_row(@sheet, row) == some(result)
 
   same_row = @earliest_like(row)
-  index = min(same_row / spacing, @states.size - 1)
-  var current = copy @states[index], from = index * spacing
+  index = min(same_row / spacing, @trail.flows.size - 1)
+  var current = @trail.state(@sheet, index), from = row - same_row + index * spacing
   if @lap is some(lap) {
-    if @settled_row is some(start) {
-      laps = (row - same_row) / lap
+    if @settled is some(settled) {
+      (checkpoint, laps) = (index - settled.row / spacing, (row - same_row) / lap)
       if laps > 0 {
-        for each in @drifts { each.carry(edit current, index - start / spacing, laps) }
+        for each in settled.drifts { each.carry(edit current, checkpoint, laps) }
       }
     } else {
-      from = skip_laps(edit current, @sheet, lap, from, same_row)
+      from = skip_laps(edit current, @sheet, lap, from, row)
     }
   }
 
-  step_between(edit current, @sheet, from, same_row)
+  step_between(edit current, @sheet, from, row)
   current
 }
 
 // Returns the earliest row that's known to have the same state as this one, but for the drifts.
 fn Checkpoints.earliest_like(self, row: Int) -> Int {
   require row >= 0
-  claim result >= 0
-  claim if @drifts.is_empty() { state.of_row(@sheet, result) == state.of_row(@sheet, row) }
+  claim 0 <= result <= row
+  tested claim if (@settled?.drifts.size else 0) == 0 {
+    state.of_row(@sheet, result) == state.of_row(@sheet, row)
+  }
 
-  if @settled_row is some(start) and @lap is some(lap) and row > start {
-    proof if @drifts.is_empty() { state.periods_drop_out(@sheet, start, lap, row - start) }
-    start + (row - start) % lap
+  if @settled is some(settled) and @lap is some(lap) and row > settled.row {
+    settled.row + (row - settled.row) % lap
   } else {
     row
   }

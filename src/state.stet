@@ -1,7 +1,7 @@
 // Moves all of a song's channels from one row to the next, without making any sound. The first
 // pass, a seek and the player all take this same step.
 
-import ./bank { Bank, lanes }
+import ./bank { Bank, Saved, lanes }
 import ./channel { Channel }
 import ./flow { Flow }
 import ./sheet { Sheet }
@@ -11,9 +11,26 @@ import ./sheet { Sheet }
 pub data State { flow: Flow, banks: List<Bank> }
 
 pub fn first(sheet: Sheet) -> State {
-  silent = Bank { fade: [0; lanes] }
-  var state = State { flow: flow.first(sheet), banks: List.filled(sheet.bank_count(), silent) }
+  var state = silent(sheet, flow.first(sheet))
   state.begin_row(sheet, 0)
+  state
+}
+
+fn silent(sheet: Sheet, at: Flow) -> State {
+  unused = Bank { fade: [sheet.instruments[0].fade; lanes] }
+  State { flow: at, banks: List.filled(sheet.bank_count(), unused) }
+}
+
+pub fn State.save_channels(self, sheet: Sheet, edit saved: List<Saved>) {
+  for i in 0..sheet.channel_count { saved.push(@banks[i / lanes].save(i % lanes)) }
+}
+
+pub fn restored(sheet: Sheet, at: Flow, channels: [Saved]) -> State {
+  var state = silent(sheet, at)
+  for i, saved in channels {
+    state.banks[i / lanes].restore(i % lanes, saved, sheet.instruments)
+  }
+
   state
 }
 
