@@ -28,6 +28,13 @@ pub data Row {
   exit: Exit,
 }
 
+const plain_row = Row {
+  repeats: Span { start: 0, end: 0 },
+  speed: none,
+  tempo: none,
+  exit: :next_row,
+}
+
 pub data Sheet {
   channel_count: Count,
   speed: Speed,
@@ -37,6 +44,9 @@ pub data Sheet {
   instruments: Box<Instruments>,
   orders: List<PatternRows>,
   restart: u8?,
+
+  // Most rows have nothing but cells. Those all have the number of the first in `rows`.
+  row_numbers: List<u32>,
   rows: List<Row>,
   repeats: List<Repeat>,
 
@@ -45,7 +55,8 @@ pub data Sheet {
   bounds: List<u32>,
 }
 
-pub fn Sheet.row_count(self) -> Int { @rows.size }
+pub fn Sheet.row_count(self) -> Int { @row_numbers.size }
+pub fn Sheet.row(self, index: Int) -> read Row { @rows[@row_numbers[index]] }
 pub fn Sheet.bank_count(self) -> Int { @channel_count.ceil_div(lanes) }
 
 // It's true of any sheet that was read, since a cell has to be for a channel that the song has.
@@ -143,17 +154,25 @@ pub fn unpack(bytes: [u8]) -> Sheet fails Damaged {
     instruments,
     orders,
     restart,
-    rows: [],
+    row_numbers: [],
+    rows: [plain_row],
     repeats: [],
     changes: [],
     bounds: [0],
   }
 
+  // A row takes at least one byte, and a change one and a half.
+  row_count = min(patterns.sum(pattern => pattern.size), bytes.size)
+  sheet.row_numbers.reserve_exact(row_count)
+  sheet.bounds.reserve_exact(row_count * sheet.bank_count())
+  sheet.changes.reserve_exact(min(bytes.size * 2 / 3, 4 * row_count * channel_count))
+
   for pattern in patterns {
     var open_repeats = List<u8>()
     for number in 0..pattern.size {
       row = read_row(edit reader, edit sheet, u8(number), edit open_repeats)
-      sheet.rows.push(row)
+      sheet.row_numbers.push(if row == plain_row { 0 } else { u32(sheet.rows.size) })
+      if row != plain_row { sheet.rows.push(row) }
     }
 
     if not open_repeats.is_empty() { fail reader.damage(:unpaired_repeat) }
@@ -163,6 +182,7 @@ pub fn unpack(bytes: [u8]) -> Sheet fails Damaged {
     fail Damaged { problem: :trailing_bytes, offset: reader.offset }
   }
 
+  sheet.changes.shrink_to_fit()
   sheet
 }
 
@@ -240,7 +260,13 @@ fn read_row(edit reader: Reader, edit sheet: Sheet, number: u8, edit open_repeat
   }
 
   sheet.end_banks(first_bound + sheet.bank_count())
-  Row { repeats: Span { start: first_repeat, end: sheet.repeats.size }, speed, tempo, exit }
+  repeats = Span { start: first_repeat, end: sheet.repeats.size }
+  Row {
+    repeats: if repeats.end > first_repeat { repeats } else { plain_row.repeats },
+    speed,
+    tempo,
+    exit,
+  }
 }
 
 fn read_place(edit reader: Reader, orders: [PatternRows]) -> Place fails Damaged {

@@ -42,8 +42,9 @@ test "a song is read as it was written" {
     == [Repeat { first_row: 0, plays: 2, depth: 1 }, Repeat { first_row: 0, plays: 3, depth: 0 }]
 
   rows = written.patterns.flat_map(pattern => pattern.rows)
-  expect sheet.rows.size == rows.size
-  for i, row in sheet.rows {
+  expect sheet.row_count() == rows.size
+  for i in 0..rows.size {
+    row = sheet.row(i)
     expect (row.speed, row.tempo, row.exit) == (rows[i].speed, rows[i].tempo, rows[i].exit)
     expect sheet.cells(i) == rows[i].cells
     expect row.repeats.end - row.repeats.start == rows[i].repeats_ended.size
@@ -62,7 +63,7 @@ test "any cell is read as it was written" (cell: Cell) {
 
 test "the most patterns, with the most rows" {
   sheet = unpack(song_of(List.filled(256, blank(256))).pack())
-  expect sheet.rows.size == 65_536 and sheet.orders[255].start == 65_280
+  expect sheet.row_count() == 65_536 and sheet.orders[255].start == 65_280
 }
 
 test "a song that's cut short anywhere is refused" {

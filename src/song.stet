@@ -2,6 +2,7 @@
 
 import system
 import ./checkpoints { Checkpoints, spacing }
+import ./first_rows { FirstRows, Recorder }
 import ./flow { Flow }
 import ./score { Place, Tempo }
 import ./shape { Shape, TooLong }
@@ -27,7 +28,7 @@ pub type Song {
 
   internal readonly checkpoints: Checkpoints,
   milestones: List<Milestone>,
-  first_rows: List<List<Int?>>,  // When each row of each order is first heard.
+  first_rows: FirstRows,
 }
 
 // Time and memory grow with the number of rows that are heard, and nested repeats can ask for
@@ -47,7 +48,8 @@ pub fn Song.load(
   found = shape.find(unpacked, max_rows)
 
   var milestones = List<Milestone>(), loop_start: Time? = none
-  var first_rows = unpacked.orders.map(order => List<Int?>.filled(order.size, none))
+  milestones.reserve_exact(found.row_count.ceil_div(spacing))
+  var places = Recorder(unpacked.orders.size)
   var current = flow.first(unpacked), frame = 0
   for row in 0..found.row_count {
     invariant if found.loop_start is some(start) and start < row {
@@ -62,14 +64,20 @@ pub fn Song.load(
 
     if row % spacing == 0 { milestones.push(Milestone { flow: current, frame }) }
     if found.loop_start == row { loop_start = Time { rows: row, frames: frame } }
-    edit first_row = first_rows[current.place.order][current.place.row]
-    if first_row is none { first_row = row }
+    places.add(row, current.place)
     frame += row_frames(current, sample_rate)
   }
 
   length = Time { rows: found.row_count, frames: frame }
   recorded = Checkpoints.record(unpacked, found)
-  Song { sample_rate, length, loop_start, checkpoints: recorded, milestones, first_rows }
+  Song {
+    sample_rate,
+    length,
+    loop_start,
+    checkpoints: recorded,
+    milestones,
+    first_rows: places.finish(),
+  }
 }
 
 spec fn Song.shape(self) -> Shape {
@@ -98,10 +106,7 @@ pub fn Song.has_row(self, row: Int) -> Bool {
 }
 
 // Returns the row at which a place in the grid is first heard, or none if it never is.
-pub fn Song.first_row_at(self, place: Place) -> Int? {
-  order = try @first_rows.get(place.order)
-  try order.get(place.row)
-}
+pub fn Song.first_row_at(self, place: Place) -> Int? { @first_rows.get(place) }
 
 // Returns the frame on which a row starts, or none if the song never gets to it.
 pub fn Song.frame_of(self, row: Int) -> Int? {
