@@ -96,8 +96,9 @@ pub simd fn Mixer.add(edit self, sound: Tone) {
     :noise if sound.step > max_slow_noise_step => @add_wave(run, phase, peak, tone.noise)
     :noise => {
       var first = phase
-      @add_strips(run, phase, peak, (_, _, phases) => {
-        heights = slow_noise(first, phases)
+      offsets = tone.strip_of_phases(0, sound.step)
+      @add_strips(run, phase, peak, (_, _, _) => {
+        heights = slow_noise(first, offsets)
         first +%= sound.step *% strip_frames
         heights
       })
@@ -145,18 +146,16 @@ inline fn Mixer.add_strips(
   }
 }
 
-const noise_values: [F32; 1 << 16] = arrays.filled_by(i => tone.noise(u32(i) << 16))
+// Its first values come again at the end, so that any 16 in a row are side by side.
+const noise_values: [F32; (1 << 16) + 15] = arrays.filled_by(i => tone.noise(u32.wrap(i << 16)))
 
-// Up to this step, a strip's last frame is at most 16 values of noise after its first.
-pub const max_slow_noise_step = (16 << 16) / (strip_frames - 1)
+// Up to this step, a strip's last frame is at most 15 values of noise after its first.
+pub const max_slow_noise_step = (15 << 16) / (strip_frames - 1)
 
-// The strip's values are in one group of 16 and the next. With the even group first, the low bits
-// of a value's number say where it is, so one shuffle can find them all.
-inline fn slow_noise(first: u32, phases: Phases) -> Heights {
-  even = Int((first +% (16 << 16)) >> 21) * 32
-  odd = Int(first >> 21) * 32 + 16
-  var near = [F32(0); 32]
-  for k in 0..16 { near[k] = noise_values[even + k] }
-  for k in 0..16 { near[16 + k] = noise_values[odd + k] }
-  strip_of(k => near[Int((phases[k] >> 16) & 31)])
+// Returns the strip that begins at a phase. Its values are so close that one shuffle finds them
+// all.
+inline fn slow_noise(phase: u32, offsets: Phases) -> Heights {
+  (first, fraction) = (Int(phase >> 16), phase & 0xffff)
+  near = strip_of(k => noise_values[first + k])
+  strip_of(k => near[Int(((fraction +% offsets[k]) >> 16) & 15)])
 }
