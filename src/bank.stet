@@ -65,6 +65,11 @@ const given: u16 = 0x100
 
 // Begins a row that has these changes.
 pub inline fn Bank.play(edit self, changes: [Change], instruments: Instruments) {
+  if changes.is_empty() {
+    (@effect, @is_struck) = ([no_effect; lanes], [false; lanes])
+    return
+  }
+
   var grid = [u16(0); part_count * lanes]
   for change in changes { grid[change.slot] = given | change.value }
 

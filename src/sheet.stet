@@ -182,7 +182,8 @@ pub fn unpack(bytes: [u8]) -> Sheet fails Damaged {
     fail Damaged { problem: :trailing_bytes, offset: reader.offset }
   }
 
-  sheet.changes.shrink_to_fit()
+  // Shrinking copies the list. A large one's spare pages are never touched, so it's left as it is.
+  if sheet.changes.size < 1 << 20 { sheet.changes.shrink_to_fit() }
   sheet
 }
 

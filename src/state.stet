@@ -47,10 +47,8 @@ pub fn State.step(edit self, sheet: Sheet) -> Bool {
 // Passes the ticks of the last row, and plays the cells of the one that the flow is on.
 simd fn State.begin_row(edit self, sheet: Sheet, ticks: u8) {
   for number, edit each in @banks {
-    var moved = each
-    moved.pass(ticks)
-    moved.play(@flow.changes(sheet, number), sheet.instruments)
-    each = moved
+    each.pass(ticks)
+    each.play(@flow.changes(sheet, number), sheet.instruments)
   }
 }
 
