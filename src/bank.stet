@@ -1,42 +1,13 @@
 // Sixteen channels side by side, so that vector instructions can move them all at once. Each lane
 // does just what a Channel does in channel.stet, which is the plain version.
 
+import ./change { Change, Instruments, Lane, arpeggio, glide, instrument_part, lanes, no_effect }
+import ./change { note_part, part_count, slide_down, slide_up, vibrato, volume_down, volume_part }
+import ./change { volume_up }
 import ./channel { Channel, Memory, Pitch, Ticks, max_pitch, semitone }
-import ./score { Effect, Instrument, Note }
+import ./score { Effect, Note }
 
-pub const lanes = 16
-pub type Lane = Int where 0 <= it < lanes
-
-// The parts of a cell. Each effect has the number that FORMAT.md gives it.
-pub const no_effect = 0
-pub const arpeggio = 1
-pub const slide_up = 2
-pub const slide_down = 3
-pub const glide = 4
-pub const vibrato = 5
-pub const volume_up = 6
-pub const volume_down = 7
-pub const note_part = 8
-pub const instrument_part = 9
-pub const volume_part = 10
-const part_count = 11
-
-pub type Part = Int where 1 <= it < part_count
 pub type EffectKind = u8 where it <= volume_down
-type Slot = u8 where it < part_count * lanes
-
-// One part of one channel's cell. A row's changes are scattered into a grid of parts and lanes.
-pub data Change { slot: Slot, value: u8 }
-
-pub fn Change.new(part: Part, lane: Lane, value: u8) -> Change {
-  Change { slot: u8(part * lanes + lane), value }
-}
-
-pub fn Change.part(self) -> Int { @slot / lanes }
-pub fn Change.lane(self) -> Lane { @slot % lanes }
-
-// A song's instruments, filled out so that any byte is the number of one.
-pub type Instruments = [Instrument; 256]
 
 // A vibrato's phase only moves in 64ths of a cycle.
 pub const vibrato_steps = 64
@@ -71,7 +42,7 @@ pub inline fn Bank.play(edit self, changes: [Change], instruments: Instruments) 
   }
 
   var grid = [u16(0); part_count * lanes]
-  for change in changes { grid[change.slot] = given | change.value }
+  for each in changes { grid[each.slot] = given | each.value }
 
   for k in 0..lanes {
     @instrument[k] = or_else(grid[instrument_part * lanes + k], @instrument[k])
@@ -222,13 +193,13 @@ pub fn Bank.channel(self, k: Lane, instruments: Instruments) -> Channel {
   }
 
   effect: Effect? = match @effect[k] {
-    bank.arpeggio => :arpeggio(memory.arpeggio.0, memory.arpeggio.1)
-    bank.slide_up => :slide_up(memory.slide)
-    bank.slide_down => :slide_down(memory.slide)
-    bank.glide => :glide(memory.glide)
-    bank.vibrato => :vibrato(memory.vibrato_rate, memory.vibrato_depth)
-    bank.volume_up => :volume_up(memory.volume_slide)
-    bank.volume_down => :volume_down(memory.volume_slide)
+    change.arpeggio => :arpeggio(memory.arpeggio.0, memory.arpeggio.1)
+    change.slide_up => :slide_up(memory.slide)
+    change.slide_down => :slide_down(memory.slide)
+    change.glide => :glide(memory.glide)
+    change.vibrato => :vibrato(memory.vibrato_rate, memory.vibrato_depth)
+    change.volume_up => :volume_up(memory.volume_slide)
+    change.volume_down => :volume_down(memory.volume_slide)
     else => none
   }
 

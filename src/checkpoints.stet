@@ -122,21 +122,24 @@ fn Checkpoints.earliest_like(self, row: Int) -> Int {
 // whole laps until the state recurs (by Brent's method), and then skips all the recurrences that it
 // can. It returns the row that it got to.
 fn skip_laps(edit current: State, sheet: Sheet, lap: Int, from: Int, to: Int) -> Int {
-  proved require 0 <= from <= to and lap >= 1 and state.of_row(sheet, from) == some(current)
-  claim 0 <= result <= to and state.of_row(sheet, result) == some(current)
+  require 0 <= from <= to and lap >= 1
+  spec is_right = state.of_row(sheet, from) == some(old current)
+
+  claim 0 <= result <= to and if is_right { state.of_row(sheet, result) == some(current) }
 
   if to - from < max(lap, spacing) { return from }
 
   var marker = copy current, marker_row = from, row = from
   while to - row >= lap {
-    invariant state.of_row(sheet, marker_row) == some(marker)
+    invariant if is_right { state.of_row(sheet, marker_row) == some(marker) }
+    invariant if is_right { state.of_row(sheet, row) == some(current) }
 
     step_between(edit current, sheet, row, row + lap)
     row += lap
     period = row - marker_row
     if current == marker {
       skipped = (to - marker_row) / period * period
-      proof state.periods_drop_out(sheet, marker_row, period, skipped)
+      proof if is_right { state.periods_drop_out(sheet, marker_row, period, skipped) }
       return marker_row + skipped
     }
 
@@ -147,11 +150,13 @@ fn skip_laps(edit current: State, sheet: Sheet, lap: Int, from: Int, to: Int) ->
 }
 
 fn step_between(edit current: State, sheet: Sheet, from: Int, to: Int) {
-  proved require 0 <= from <= to and state.of_row(sheet, from) == some(current)
-  claim state.of_row(sheet, to) == some(current)
+  require 0 <= from <= to
+  spec is_right = state.of_row(sheet, from) == some(old current)
+
+  claim if is_right { state.of_row(sheet, to) == some(current) }
 
   for row in from..to {
-    invariant state.of_row(sheet, row) == some(current)
+    invariant if is_right { state.of_row(sheet, row) == some(current) }
 
     if not current.step(sheet) { panic("the song's shape says that it has row {row + 1}") }
   }

@@ -2,7 +2,8 @@
 // before it. If nothing in the loop sets a channel's pitch, say, then every row just moves it by a
 // fixed amount and stops it at its limits. Any number of such moves add up to a single one.
 
-import ./bank { Bank, Lane, lanes, vibrato_steps }
+import ./bank { vibrato_steps }
+import ./change { Lane, lanes }
 import ./channel { max_pitch }
 import ./flow { Flow }
 import ./sheet { Sheet }
@@ -51,8 +52,8 @@ pub fn free_gauges(sheet: Sheet, start: Flow, lap: Int) -> List<Gauge> {
   for _ in 0..lap {
     if not replace(edit is_seen[now.row_index(sheet)], true) {
       for number in 0..sheet.bank_count() {
-        for change in now.changes(sheet, number) {
-          parts[number * lanes + change.lane()] |= 1 << change.part()
+        for each in now.changes(sheet, number) {
+          parts[number * lanes + each.lane()] |= 1 << each.part()
         }
       }
     }
@@ -62,11 +63,11 @@ pub fn free_gauges(sheet: Sheet, start: Flow, lap: Int) -> List<Gauge> {
 
   var free = List<Gauge>()
   for number, found in parts {
-    if found & (1 << bank.note_part) != 0 { continue }
+    if found & (1 << change.note_part) != 0 { continue }
     gauge = Gauge { bank: number / lanes, lane: number % lanes, quantity: :vibrato }
     free.push(gauge)
-    if found & (1 << bank.glide) == 0 { free.push(Gauge { ..gauge, quantity: :pitch }) }
-    if found & (1 << bank.volume_part) == 0 { free.push(Gauge { ..gauge, quantity: :volume }) }
+    if found & (1 << change.glide) == 0 { free.push(Gauge { ..gauge, quantity: :pitch }) }
+    if found & (1 << change.volume_part) == 0 { free.push(Gauge { ..gauge, quantity: :volume }) }
   }
 
   free

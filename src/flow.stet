@@ -1,6 +1,6 @@
 // Decides which row follows which: orders, jumps and counted repeats.
 
-import ./bank { Change }
+import ./change { Change }
 import ./score { Place, Speed, Tempo }
 import ./sheet { Row, Sheet, max_nesting }
 
@@ -61,7 +61,7 @@ pub fn Flow.row_index(self, sheet: Sheet) -> Int {
   Int(sheet.orders[@place.order].start) + @place.row
 }
 
-fn Flow.row(self, sheet: Sheet) -> read Row { sheet.row(@row_index(sheet)) }
+fn Flow.row(self, sheet: Sheet) -> read Row { sheet.rows[sheet.row_numbers[@row_index(sheet)]] }
 
 // What the row's cells say to one bank of channels.
 pub inline fn Flow.changes(self, sheet: Sheet, bank_number: Int) -> [Change] {

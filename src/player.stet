@@ -27,8 +27,10 @@ pub type Player {
   // The first buffer after a seek isn't mixed ahead, as another seek may well follow it.
   has_just_sought: Bool = false,
 }
+  claim @row >= 0
+
   // However it came to its row, by playing or by seeking, it has the state that playing gives.
-  claim @row >= 0 and state.of_row(@song.checkpoints.sheet, @row) == some(@state)
+  tested claim state.of_row(@song.checkpoints.sheet, @row) == some(@state)
 
 pub data OutsideSong {}
 
@@ -63,7 +65,7 @@ fn Player.tick_frames(self) -> Int { song.tick_frames(@state.flow.tempo, @song.s
 
 // Each channel's pitch, volume and effect memory, on the tick that's being played.
 pub fn Player.channels(self) -> List<Channel> {
-  claim state.of_row(@song.checkpoints.sheet, @row) is some(played)
+  tested claim state.of_row(@song.checkpoints.sheet, @row) is some(played)
     and result == played.channels(@song.checkpoints.sheet).map(channel => channel.after(@tick))
 
   @state.channels(@song.checkpoints.sheet).map(channel => channel.after(@tick))

@@ -4,7 +4,7 @@
 // No input can crash the reader.
 must not panic
 
-import ./bank { Change, Instruments, lanes }
+import ./change { Change, Instruments, lanes }
 import ./score { Command, Count, Exit, Instrument, Place, Plays, Speed, Tempo, Wave }
 
 pub const max_nesting = 8
@@ -56,7 +56,6 @@ pub data Sheet {
 }
 
 pub fn Sheet.row_count(self) -> Int { @row_numbers.size }
-pub fn Sheet.row(self, index: Int) -> read Row { @rows[@row_numbers[index]] }
 pub fn Sheet.bank_count(self) -> Int { @channel_count.ceil_div(lanes) }
 
 // It's true of any sheet that was read, since a cell has to be for a channel that the song has.
@@ -65,7 +64,7 @@ pub fn Sheet.spare_lanes_are_unused(self) -> Bool {
   used = @channel_count - (banks - 1) * lanes
   for run in banks..@bounds.size by banks {
     changes = @changes.slice(@bounds[run - 1], @bounds[run]) else return false
-    if changes.any(change => change.lane() >= used) { return false }
+    if changes.any(each => each.lane() >= used) { return false }
   }
 
   true
@@ -123,6 +122,14 @@ fn Reader.tempo(edit self) -> Tempo fails Damaged {
   Tempo.of(@byte()) else fail @damage(:out_of_range)
 }
 
+// A cell has up to four changes.
+const max_row_changes = 4 * score.max_count
+
+// Whether the lists are no longer than this many rows could make them, which keeps indexes in u32s.
+spec fn Sheet.fits(self, rows: Int) -> Bool {
+  @changes.size <= rows * max_row_changes and @rows.size <= rows + 1
+}
+
 pub fn unpack(bytes: [u8]) -> Sheet fails Damaged {
   var reader = Reader { bytes, offset: 0 }
   for expected in score.magic.bytes {
@@ -167,9 +174,13 @@ pub fn unpack(bytes: [u8]) -> Sheet fails Damaged {
   sheet.bounds.reserve_exact(row_count * sheet.bank_count())
   sheet.changes.reserve_exact(min(bytes.size * 2 / 3, 4 * row_count * channel_count))
 
-  for pattern in patterns {
+  for done, pattern in patterns {
+    invariant sheet.fits(done * score.max_count)
+
     var open_repeats = List<u8>()
     for number in 0..pattern.size {
+      invariant sheet.fits(done * score.max_count + number)
+
       row = read_row(edit reader, edit sheet, u8(number), edit open_repeats)
       sheet.row_numbers.push(if row == plain_row { 0 } else { u32(sheet.rows.size) })
       if row != plain_row { sheet.rows.push(row) }
@@ -218,15 +229,21 @@ fn read_pattern_sizes(edit reader: Reader) -> List<PatternRows> fails Damaged {
 fn read_row(edit reader: Reader, edit sheet: Sheet, number: u8, edit open_repeats: List<u8>) -> Row
     fails Damaged {
   require open_repeats.size <= max_nesting
+  require sheet.changes.size < 1 << 26
   claim open_repeats.size <= max_nesting
+  claim sheet.changes.size <= old sheet.changes.size + max_row_changes
+  claim sheet.rows.size == old sheet.rows.size
 
   first_bound = sheet.bounds.size
   first_repeat = sheet.repeats.size
   var speed: Speed? = none, tempo: Tempo? = none, exit = Exit.next_row, lowest_channel = 0
   loop {
+    invariant sheet.changes.size <= old sheet.changes.size + 4 * lowest_channel
+    invariant lowest_channel <= score.max_count
+
     code = reader.byte()
     if code & score.cell_flag != 0 {
-      if code & score.effect_mask > bank.volume_down { fail reader.damage(:out_of_range) }
+      if code & score.effect_mask > change.volume_down { fail reader.damage(:out_of_range) }
       channel = reader.below(sheet.channel_count, :no_such_channel)
       if channel < lowest_channel { fail reader.damage(:cells_out_of_order) }
       lowest_channel = Int(channel) + 1
@@ -275,26 +292,30 @@ fn read_place(edit reader: Reader, orders: [PatternRows]) -> Place fails Damaged
   Place { order, row: reader.below(orders[order].size, :no_such_place) }
 }
 
-// Ends runs of changes until there are this many bounds. The largest song has 2^26 changes.
-fn Sheet.end_banks(edit self, bound_count: Int) { @bounds.grow_to(bound_count, u32(@changes.size)) }
+// Ends runs of changes until there are this many bounds.
+fn Sheet.end_banks(edit self, bound_count: Int) {
+  require @changes.size < 1 << 32
+
+  @bounds.grow_to(bound_count, u32(@changes.size))
+}
 
 // Reads the part of a cell that follows its channel.
-fn read_cell(edit reader: Reader, edit sheet: Sheet, flags: u8, lane: bank.Lane) fails Damaged {
+fn read_cell(edit reader: Reader, edit sheet: Sheet, flags: u8, lane: change.Lane) fails Damaged {
   if flags & score.note_flag != 0 {
-    sheet.changes.push(Change(bank.note_part, lane, reader.below(128, :out_of_range)))
+    sheet.changes.push(Change(change.note_part, lane, reader.below(128, :out_of_range)))
   }
 
   if flags & score.instrument_flag != 0 {
     number = reader.below(sheet.instrument_count, :no_such_instrument)
-    sheet.changes.push(Change(bank.instrument_part, lane, number))
+    sheet.changes.push(Change(change.instrument_part, lane, number))
   }
 
   if flags & score.volume_flag != 0 {
-    sheet.changes.push(Change(bank.volume_part, lane, reader.byte()))
+    sheet.changes.push(Change(change.volume_part, lane, reader.byte()))
   }
 
   kind = flags & score.effect_mask
-  if bank.arpeggio <= kind <= bank.volume_down {
+  if change.arpeggio <= kind <= change.volume_down {
     sheet.changes.push(Change(kind, lane, reader.byte()))
   }
 }

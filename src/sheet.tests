@@ -6,8 +6,8 @@ fn Sheet.cells(self, row: Int) -> List<Cell> {
   var cells = List<Cell>()
   for number in 0..@bank_count() {
     run = row * @bank_count() + number
-    for change in @changes[@bounds[run]..@bounds[run + 1]] {
-      (channel, value) = (u8(number * lanes + change.lane()), change.value)
+    for each in @changes[@bounds[run]..@bounds[run + 1]] {
+      (channel, value) = (u8(number * lanes + each.lane()), each.value)
       if cells.last()?.channel != channel { cells.push(Cell { channel }) }
       edit cell = cells[cells.size - 1]
       effects: List<Effect> = [
@@ -20,11 +20,11 @@ fn Sheet.cells(self, row: Int) -> List<Cell> {
         :volume_down(value),
       ]
 
-      match change.part() {
-        bank.note_part => cell.note = value
-        bank.instrument_part => cell.instrument = value
-        bank.volume_part => cell.volume = value
-        else => cell.effect = effects[change.part() - 1]
+      match each.part() {
+        change.note_part => cell.note = value
+        change.instrument_part => cell.instrument = value
+        change.volume_part => cell.volume = value
+        else => cell.effect = effects[each.part() - 1]
       }
     }
   }
@@ -44,7 +44,7 @@ test "a song is read as it was written" {
   rows = written.patterns.flat_map(pattern => pattern.rows)
   expect sheet.row_count() == rows.size
   for i in 0..rows.size {
-    row = sheet.row(i)
+    row = sheet.rows[sheet.row_numbers[i]]
     expect (row.speed, row.tempo, row.exit) == (rows[i].speed, rows[i].tempo, rows[i].exit)
     expect sheet.cells(i) == rows[i].cells
     expect row.repeats.end - row.repeats.start == rows[i].repeats_ended.size

@@ -1,7 +1,8 @@
 // Moves all of a song's channels from one row to the next, without making any sound. The first
 // pass, a seek and the player all take this same step.
 
-import ./bank { Bank, Saved, lanes }
+import ./bank { Bank, Saved }
+import ./change { lanes }
 import ./channel { Channel }
 import ./flow { Flow }
 import ./sheet { Sheet }

@@ -1,7 +1,8 @@
 // Turns a bank's channels into sound, one tick at a time.
 
 import arrays
-import ./bank { Bank, Instruments, Lane, lanes, vibrato_steps }
+import ./bank { Bank, vibrato_steps }
+import ./change { Instruments, Lane, lanes }
 import ./channel { Pitch, Ticks, max_pitch, semitone }
 import ./mixer { Mixer }
 import ./score { Wave }
@@ -119,9 +120,9 @@ inline fn heard_pitch(channels: Bank, k: Lane, tick: Ticks) -> Pitch {
   interval = if tick % 3 == 1 { intervals >> 4 } else if tick % 3 == 2 { intervals & 15 } else { 0 }
   swing = i16(vibrato_wave[channels.vibrato_after(k, tick)]) * (channels.vibrato_memory[k] & 15) / 8
   effect = channels.effect[k]
-  offset = if effect == bank.arpeggio {
+  offset = if effect == change.arpeggio {
     semitone * i16(interval)
-  } else if effect == bank.vibrato {
+  } else if effect == change.vibrato {
     swing
   } else {
     0
