@@ -175,8 +175,6 @@ pub fn unpack(bytes: [u8]) -> Sheet fails Damaged {
   sheet.changes.reserve_exact(min(bytes.size * 2 / 3, 4 * row_count * channel_count))
 
   for done, pattern in patterns {
-    invariant sheet.fits(done * score.max_count)
-
     var open_repeats = List<u8>()
     for number in 0..pattern.size {
       invariant sheet.fits(done * score.max_count + number)
@@ -239,7 +237,6 @@ fn read_row(edit reader: Reader, edit sheet: Sheet, number: u8, edit open_repeat
   var speed: Speed? = none, tempo: Tempo? = none, exit = Exit.next_row, lowest_channel = 0
   loop {
     invariant sheet.changes.size <= old sheet.changes.size + 4 * lowest_channel
-    invariant lowest_channel <= score.max_count
 
     code = reader.byte()
     if code & score.cell_flag != 0 {
