@@ -1,10 +1,8 @@
 // Adds tones up into 16-bit samples, a block of a tick at a time.
 
-import arrays
-import hint
 import ./sketch { Sketch }
 import ./tone { Heights, Level, Phases, Strips, TickFrames, Tone, block_frames, peak }
-import ./tone { quarter_cycle, strip_frames }
+import ./tone { array_of, quarter_cycle, strip_frames }
 
 // The ramp lasts 2 ms, at up to 384 kHz.
 const max_ramp_strips = 48
@@ -33,7 +31,7 @@ pub fn Mixer.new(ramp_frames: TickFrames) -> Mixer {
   Mixer {
     left: [0.0; block_frames],
     right: [0.0; block_frames],
-    unfinished: arrays.filled_by(i => F32(max(ramp_frames - i, 0)) * (1.0 / F32(ramp_frames))),
+    unfinished: array_of(F32(0), i => F32(max(ramp_frames - i, 0)) * (1.0 / F32(ramp_frames))),
     sketch: Sketch.new(),
     samples: [0; 2 * block_frames],
     ramp_strips: ramp_frames.ceil_div(strip_frames),
@@ -77,8 +75,6 @@ type Run {
 } where skipped + ramped <= max_ramp_strips
 
 pub simd fn Mixer.add(edit self, sound: Tone) {
-  hint.no_inline()
-
   skipped = min(@start / strip_frames, @ramp_strips)
   ramped = if sound.from == sound.to { 0 } else { min(@ramp_strips - skipped, @strips) }
   strips = if sound.to == Level {} { ramped } else { @strips }
@@ -106,11 +102,7 @@ pub simd fn Mixer.add(edit self, sound: Tone) {
   }
 }
 
-inline fn strip_of(height: fn(Int) -> F32) -> Heights {
-  var heights = [F32(0); strip_frames]
-  for k in 0..strip_frames { heights[k] = height(k) }
-  heights
-}
+inline fn strip_of(height: fn(Int) -> F32) -> Heights { array_of(F32(0), height) }
 
 inline fn Mixer.add_wave(edit self, run: Run, phase: u32, top: F32, wave: fn(u32) -> F32) {
   @add_strips(run, phase, top, (_, _, phases) => strip_of(k => wave(phases[k])))
@@ -147,13 +139,12 @@ inline fn Mixer.add_strips(
 }
 
 // Its first values come again at the end, so that any 16 in a row are side by side.
-const noise_values: [F32; (1 << 16) + 15] = arrays.filled_by(i => tone.noise(u32.wrap(i << 16)))
+const noise_values: [F32; (1 << 16) + 15] = array_of(F32(0), i => tone.noise(u32.wrap(i << 16)))
 
 // Up to this step, a strip's last frame is at most 15 values of noise after its first.
 pub const max_slow_noise_step = (15 << 16) / (strip_frames - 1)
 
-// Returns the strip that begins at a phase. Its values are so close that one shuffle finds them
-// all.
+// Returns the strip that begins at a phase. One shuffle can pick all of its values.
 inline fn slow_noise(phase: u32, offsets: Phases) -> Heights {
   (first, fraction) = (Int(phase >> 16), phase & 0xffff)
   near = strip_of(k => noise_values[first + k])

@@ -1,9 +1,8 @@
 // Draws the waves that have edges. Rounding an edge off takes most of their arithmetic, but changes
 // only the frame on either side of it. So a wave is drawn sheer, and those frames are then patched.
 
-import arrays
 import ./tone { Heights, Phases, Strips, Tone, block_frames, half_cycle, peak, quarter_cycle }
-import ./tone { strip_frames }
+import ./tone { array_of, strip_frames }
 
 // With a smaller step, a phase's rounding to a float lets an edge reach a third frame.
 pub const min_patched_step = 1 << 19
@@ -101,10 +100,10 @@ type Edges {
 fn edges_of(cycle: [Edge]) -> Edges {
   Edges {
     per_cycle: cycle.size,
-    cycles: arrays.filled_by(k => F32(k / 2 / cycle.size)),
-    phases: arrays.filled_by(k => cycle[k / 2 % cycle.size].phase),
-    leads: arrays.filled_by(k => cycle[k / 2 % cycle.size].lead),
-    scales: arrays.filled_by(k => cycle[k / 2 % cycle.size].scale),
+    cycles: array_of(F32(0), k => F32(k / 2 / cycle.size)),
+    phases: array_of(u32(0), k => cycle[k / 2 % cycle.size].phase),
+    leads: array_of(u32(0), k => cycle[k / 2 % cycle.size].lead),
+    scales: array_of(F32(0), k => cycle[k / 2 % cycle.size].scale),
   }
 }
 
@@ -120,7 +119,7 @@ const pulse_edges = edges_of([
   Edge { phase: quarter_cycle, lead: quarter_cycle, scale: tone.pulse_scale },
 ])
 
-const sides: Phases = arrays.filled_by(k => u32(k % 2))
+const sides: Phases = array_of(u32(0), k => u32(k % 2))
 
 // Works out the patches, and returns how many batches they fill. The last may go past the end.
 inline fn Sketch.find_patches(

@@ -99,7 +99,12 @@ pub const block_frames = block_strips * strip_frames
 pub type Strips = Int where 0 <= it <= block_strips
 
 pub inline fn strip_of_phases(first: u32, step: u32) -> Phases {
-  var phases = [u32(0); strip_frames]
-  for k in 0..strip_frames { phases[k] = first +% step *% u32(k) }
-  phases
+  array_of(u32(0), k => first +% step *% u32(k))
+}
+
+// The blank is only what the array holds until it's filled.
+pub inline fn array_of<T: Plain, n>(blank: T, item: fn(Int) -> T) -> [T; n] {
+  var items = [blank; n]
+  for i in 0..n { items[i] = item(i) }
+  items
 }

@@ -1,12 +1,11 @@
 // Turns a bank's channels into sound, one tick at a time.
 
-import arrays
 import ./bank { Bank, vibrato_steps }
 import ./change { Instruments, Lane, lanes }
 import ./channel { Pitch, Ticks, max_pitch, semitone }
 import ./mixer { Mixer }
 import ./score { Wave }
-import ./tone { Level, TickFrames, Tone }
+import ./tone { Level, TickFrames, Tone, array_of }
 
 type WaveNumber = u8 where it <= Int(Wave.noise)
 
@@ -108,12 +107,12 @@ fn Tones.tone(self, k: Lane, to: Level) -> Tone {
   Tone { wave: Wave.all[@wave[k]], phase: @phase[k], step: @step[k], from, to }
 }
 
-const hertz: [F64; max_pitch + 1] = arrays.filled_by(pitch => {
+const hertz: [F64; max_pitch + 1] = array_of(0.0, pitch => {
   440.0 * (F64(pitch - 69 * semitone) / F64(12 * semitone)).exp2()
 })
 
 const vibrato_wave: [i8; vibrato_steps] =
-  arrays.filled_by(step => i8(channel.vibrato_wave[4 * step]))
+  array_of(i8(0), step => i8(channel.vibrato_wave[4 * step]))
 
 inline fn heard_pitch(channels: Bank, k: Lane, tick: Ticks) -> Pitch {
   intervals = channels.arpeggio_memory[k]
