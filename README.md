@@ -56,27 +56,32 @@ It plays the tune in demo/tune.stet, or a packed song that you name after the ou
     tmp/demo tmp/tune.wav
 
 ## Speed
-These come from bench/main.stet, on one x86-64 core at 48 kHz, with a note and an effect in every cell.
+These come from bench/main.stet, on one 2.1 GHz x86-64 core with AVX-512, at 48 kHz, with a note and an effect in every cell. With only AVX2, rendering takes about half as long again.
 
 | Song | Load | Seek | Render a second |
 |-|-:|-:|-:|
-| 8 channels, 4 minutes | 0.8 ms | 5 µs | 0.12 ms |
-| 32 channels, an hour | 24 ms | 20 µs | 0.4 ms |
-| 32 channels, 35 hours of repeats | 0.6 s | 20 µs | 0.4 ms |
-| 256 channels, 65,536 rows, 84 MB | 0.6 s | 0.2 ms | 3 ms |
+| 8 channels, 4 minutes | 0.6 ms | 1 µs | 0.07 ms |
+| 32 channels, an hour | 11 ms | 2 µs | 0.25 ms |
+| 32 channels, 35 hours of repeats | 0.3 s | 4 µs | 0.25 ms |
+| 256 channels, 65,536 rows, 84 MB | 0.25 s | 23 µs | 2 ms |
 
-A seek to a later lap is as quick, unless a channel is still changing from lap to lap after the third, as a note that's never struck again may. Then the seek steps silently through the laps until they repeat, at less than the cost of a load for each.
+bench/soundtrack.stet loads 41 songs, seeks 82,000 times and plays nine hours of sound in about 6 s and 5 MB.
+
+A seek to a later lap is as quick, even if a note is held from lap to lap under a slide, a fade or a vibrato. The exception is a channel that glides in the loop and is still changing from lap to lap after the third. Then the seek steps silently through the laps until they repeat, at less than the cost of a load for each.
+
+A player takes about 32 KB. `render` mixes ahead to the end of the tick, by at most 1,536 frames, so with small buffers some calls do the work of several.
 
 ## What's proved
-- After any mix of playing and seeking, a player's channels have the pitch, volume and effect memory that stepping through every row from the start gives its row and tick. Crossing a row in one step is the same as crossing it tick by tick.
-- `seek` lands on the start of the row that was asked for, or fails and changes nothing.
+- `seek` puts the player on the first tick of the row that was asked for, or fails and changes nothing.
 - A song is given a loop only if it never ends, so a counted repeat is never mistaken for one. Its places, repeat counts, speeds and tempos then recur from `loop_start.rows` on, and from no earlier row. A song with no loop ends after exactly `length.rows`.
 - No bytes can crash the reader of the format.
 - `render` never allocates or frees memory, so it suits an audio callback.
 
-The first three are about calls that return, and take the step from one row to the next as given.
+The first two are about calls that return, and take the step from one row to the next as given. The second is about the rows that this step leads through. That a player is always on one of them is only tested.
 
 ## What's only tested
+- That after any mix of playing and seeking, a player's channels have the pitch, volume and effect memory that stepping through every row from the start gives its row and tick. The claims that say so are marked `tested`.
 - That the step does what FORMAT.md and NOTES.md say, that the loop is the shortest one, and all that's counted in frames, including where `seek_frame` lands. These are compared on random songs with a plain player that goes tick by tick (src/model.tests).
+- That the vector code gives exactly the channels and samples of a plain version, which takes one channel and one sample at a time (src/plain.tests).
 - The sound: wave shapes, tuning, levels, the lack of clicks, and that buffer sizes make no difference.
 - That damage is refused, and that a song which was accepted then loads, seeks and plays without a panic. Outside the reader, indexes and sums that aren't proved are checked at run time.
