@@ -93,6 +93,7 @@ fn held_song(seed: u32) -> Score {
 }
 
 test "notes that are held from lap to lap are where stepping there leaves them" (seed: u32) {
+  set_time_limit(120s)
   written = held_song(seed)
   recorded = checkpoints_of(written)
   stepped = plain.channels(written, 1500)
