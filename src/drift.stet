@@ -50,9 +50,9 @@ pub fn free_gauges(sheet: Sheet, start: Flow, lap: Int) -> List<Gauge> {
   var parts = List.filled(sheet.channel_count, 0), is_seen = List.filled(sheet.row_count(), false)
   var now = start
   for _ in 0..lap {
-    if not replace(edit is_seen[now.row_index(sheet)], true) {
+    if not replace(edit is_seen[sheet.row_index(now.place)], true) {
       for number in 0..sheet.bank_count() {
-        for each in now.changes(sheet, number) {
+        for each in sheet.changes_at(now.place, number) {
           parts[number * lanes + each.lane()] |= 1 << each.part()
         }
       }

@@ -1,8 +1,9 @@
 // Decides which row follows which: orders, jumps and counted repeats.
 
-import ./change { Change }
+must not panic
+
 import ./score { Place, Speed, Tempo }
-import ./sheet { Row, Sheet, max_nesting }
+import ./sheet { Sheet, has_place, max_nesting }
 
 // A song's control state during one row. It holds all that decides which rows follow and how long
 // they last, so if it ever recurs, the song goes round forever. A counted repeat comes back to the
@@ -21,14 +22,23 @@ pub data Flow {
 
 const no_returns = [u8(0); max_nesting]
 
+pub spec fn Flow.is_in(self, sheet: Sheet) -> Bool { has_place(sheet.orders, @place) }
+
 pub fn first(sheet: Sheet) -> Flow {
+  claim result.is_in(sheet)
+
   top = Place { order: 0, row: 0 }
   Flow { place: top, speed: sheet.speed, tempo: sheet.tempo, returns: no_returns }.at(sheet, top)
 }
 
 // Returns the state during the next row, or none if the song ends with this one.
 pub fn Flow.next(self, sheet: Sheet) -> Flow? {
-  row = @row(sheet)
+  proved require @is_in(sheet)
+  claim never panics
+  claim terminates
+  claim if result is some(next) { next.is_in(sheet) }
+
+  row = sheet.row(@place)
   var flow = self
   for repeat in sheet.repeats[row.repeats.start..row.repeats.end] {
     edit returns = flow.returns[repeat.depth]
@@ -56,24 +66,12 @@ pub fn Flow.next(self, sheet: Sheet) -> Flow? {
   }
 }
 
-// Which of the sheet's rows this is.
-pub fn Flow.row_index(self, sheet: Sheet) -> Int {
-  Int(sheet.orders[@place.order].start) + @place.row
-}
-
-fn Flow.row(self, sheet: Sheet) -> read Row { sheet.rows[sheet.row_numbers[@row_index(sheet)]] }
-
-// What the row's cells say to one bank of channels.
-pub inline fn Flow.changes(self, sheet: Sheet, bank_number: Int) -> [Change] {
-  run = @row_index(sheet) * sheet.bank_count() + bank_number
-  sheet.changes[sheet.bounds[run]..sheet.bounds[run + 1]]
-}
-
 // Moves to a row, and takes on its speed and tempo.
 fn Flow.at(self, sheet: Sheet, place: Place) -> Flow {
-  moved = Flow { ..self, place }
-  row = moved.row(sheet)
-  Flow { ..moved, speed: row.speed else @speed, tempo: row.tempo else @tempo }
+  proved require has_place(sheet.orders, place)
+
+  row = sheet.row(place)
+  Flow { ..self, place, speed: row.speed else @speed, tempo: row.tempo else @tempo }
 }
 
 fn order_after(sheet: Sheet, order: u8) -> u8? {
@@ -82,6 +80,8 @@ fn order_after(sheet: Sheet, order: u8) -> u8? {
 
 // The control state that playing from the start gives a row, or none if the song has ended by then.
 pub spec fn of_row(sheet: Sheet, row: Int) -> Flow? {
+  claim if result is some(found) { found.is_in(sheet) }
+
   if row <= 0 { known_first(sheet) } else { (try of_row(sheet, row - 1)).next(sheet) }
 }
 

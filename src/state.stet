@@ -49,7 +49,7 @@ pub fn State.step(edit self, sheet: Sheet) -> Bool {
 simd fn State.begin_row(edit self, sheet: Sheet, ticks: u8) {
   for number, edit each in @banks {
     each.pass(ticks)
-    each.play(@flow.changes(sheet, number), sheet.instruments)
+    each.play(sheet.changes_at(@flow.place, number), sheet.instruments)
   }
 }
 
