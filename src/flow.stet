@@ -66,6 +66,14 @@ pub fn Flow.next(self, sheet: Sheet) -> Flow? {
   }
 }
 
+// Like `next`, for a row that's known not to be the last.
+pub fn Flow.following(self, sheet: Sheet) -> Flow {
+  proved require @is_in(sheet) and @next(sheet) is not none
+  claim @next(sheet) == some(result)
+
+  @next(sheet) else panic("the song has another row")
+}
+
 // Moves to a row, and takes on its speed and tempo.
 fn Flow.at(self, sheet: Sheet, place: Place) -> Flow {
   proved require has_place(sheet.orders, place)
@@ -87,3 +95,30 @@ pub spec fn of_row(sheet: Sheet, row: Int) -> Flow? {
 
 // A recursive spec can only call code whose result is optional.
 fn known_first(sheet: Sheet) -> Flow? { first(sheet) }
+
+// Whether the control state of a row comes again a lap later.
+pub spec fn recurs(sheet: Sheet, row: Int, lap: Int) -> Bool {
+  row >= 0
+    and lap >= 1
+    and of_row(sheet, row) is not none
+    and of_row(sheet, row) == of_row(sheet, row + lap)
+}
+
+pub proof fn stays_ended(sheet: Sheet, row: Int, later: Int) {
+  require 0 <= row <= later
+  claim if of_row(sheet, row) is none { of_row(sheet, later) is none }
+}
+
+// Once a state has recurred, the song has every row, and each later one recurs too.
+pub proof fn keeps_recurring(sheet: Sheet, start: Int, lap: Int, row: Int) {
+  require recurs(sheet, start, lap), row >= 0
+  claim of_row(sheet, row) is not none and if row >= start { recurs(sheet, row, lap) }
+  decreases row
+
+  if row > start {
+    keeps_recurring(sheet, start, lap, row - 1)
+    stays_ended(sheet, row, row - 1 + lap)
+  } else {
+    stays_ended(sheet, row, start)
+  }
+}

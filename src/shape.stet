@@ -1,5 +1,7 @@
 // Finds how many rows a song has, and where it loops, from when its control state recurs.
 
+must not panic
+
 import ./flow { Flow }
 import ./sheet { Sheet }
 
@@ -16,11 +18,11 @@ TooLong is Shown {
 }
 
 // Whether playing from the start really does this: ends after row_count rows, or never ends and
-// repeats from loop_start, and from no earlier row.
+// repeats from loop_start, and from no earlier row and in no shorter laps.
 pub spec fn Shape.describes(self, sheet: Sheet) -> Bool {
   if @loop_start is some(start) {
     lap = @row_count - start
-    0 <= start and lap > 0 and every row: Int {
+    0 <= start and lap > 0 and has_no_loop_below(sheet, lap) and every row: Int {
       if row >= 0 {
         flow.of_row(sheet, row) is not none
           and (flow.of_row(sheet, row) == flow.of_row(sheet, row + lap)) == (row >= start)
@@ -33,7 +35,19 @@ pub spec fn Shape.describes(self, sheet: Sheet) -> Bool {
   }
 }
 
+spec fn has_no_loop_below(sheet: Sheet, lap: Int) -> Bool {
+  every row: Int {
+    every period in 1..lap { not flow.recurs(sheet, row, period) }
+  }
+}
+
+// Whether a row's state takes at least this many rows to come again.
+spec fn is_new_for(sheet: Sheet, row: Int, rows: Int) -> Bool {
+  every later in row + 1..row + rows { flow.of_row(sheet, later) != flow.of_row(sheet, row) }
+}
+
 pub fn find(sheet: Sheet, max_rows: Size) -> Shape fails TooLong {
+  claim terminates
   claim if succeeds {
     result.describes(sheet) and 1 <= result.row_count <= max_rows
   }
@@ -43,8 +57,9 @@ pub fn find(sheet: Sheet, max_rows: Size) -> Shape fails TooLong {
       proof ends_once(sheet, row_count)
       Shape { row_count, loop_start: none }
     }
-    :recurs(lap) => {
-      start = first_to_recur(sheet, lap)
+    :recurs(row, lap) => {
+      start = first_to_recur(sheet, row, lap)
+      proof first_return_is_shortest(sheet, row, lap)
       proof goes_round_forever(sheet, start, lap)
       Shape { row_count: start + lap, loop_start: start }
     }
@@ -54,8 +69,9 @@ pub fn find(sheet: Sheet, max_rows: Size) -> Shape fails TooLong {
   shape
 }
 
-// Each case holds a number of rows: those of the whole song, or those of one lap of its loop.
-type Outcome = ends(Int) | recurs(Int)
+type Outcome =
+  | ends(Int)         // The number of rows in the song.
+  | recurs(Int, Int)  // A row of the loop, and the number in a lap.
 
 // This is Brent's method, which needs no list of the states that it has seen. It keeps one state as
 // a marker, looks for it in the rows that follow, and moves it up after twice as many each time.
@@ -64,7 +80,9 @@ fn search(sheet: Sheet, max_rows: Size) -> Outcome fails TooLong {
     match result {
       :ends(rows) =>
         rows >= 1 and flow.of_row(sheet, rows - 1) is not none and flow.of_row(sheet, rows) is none
-      :recurs(lap) => lap >= 1
+      :recurs(row, lap) => flow.recurs(sheet, row, lap)
+        and is_new_for(sheet, row, lap)
+        and row + lap <= 4 * max_rows + 1
     }
   }
 
@@ -72,11 +90,15 @@ fn search(sheet: Sheet, max_rows: Size) -> Outcome fails TooLong {
   var marker = current, marker_row = 0
   loop {
     invariant 0 <= marker_row <= row and flow.of_row(sheet, row) == some(current)
+    invariant row <= 2 * marker_row <= 4 * max_rows
+    invariant flow.of_row(sheet, marker_row) == some(marker)
+    invariant is_new_for(sheet, marker_row, row - marker_row + 1)
+    decreases 4 * max_rows - row
 
     row += 1
     current = current.next(sheet) else return :ends(row)
     distance = row - marker_row
-    if current == marker { return :recurs(distance) }
+    if current == marker { return :recurs(marker_row, distance) }
     if distance > marker_row {
       // If the intro and the loop together were this short, the marker would have been met again.
       if distance >= max_rows { fail TooLong { max_rows } }
@@ -85,40 +107,33 @@ fn search(sheet: Sheet, max_rows: Size) -> Outcome fails TooLong {
   }
 }
 
-// Returns the first row whose state comes again a lap later.
-fn first_to_recur(sheet: Sheet, lap: Int) -> Int {
-  require lap >= 1
-  claim result >= 0 and flow.of_row(sheet, result) is not none
-  claim flow.of_row(sheet, result) == flow.of_row(sheet, result + lap)
+// Returns the first row whose state comes again a lap later, given one whose state does.
+fn first_to_recur(sheet: Sheet, known: Int, lap: Int) -> Int {
+  proved require flow.recurs(sheet, known, lap)
+  claim result <= known and flow.recurs(sheet, result, lap)
   claim every row in 0..result { flow.of_row(sheet, row) != flow.of_row(sheet, row + lap) }
 
   var behind = flow.first(sheet), ahead = behind
   for row in 0..lap {
     invariant flow.of_row(sheet, row) == some(ahead)
 
-    ahead = next_in_loop(sheet, ahead)
+    proof flow.keeps_recurring(sheet, known, lap, row + 1)
+    ahead = ahead.following(sheet)
   }
 
-  var row = 0
-  while behind != ahead {
-    invariant row >= 0 and flow.of_row(sheet, row) == some(behind)
+  for row in 0..known {
+    invariant flow.of_row(sheet, row) == some(behind)
     invariant flow.of_row(sheet, row + lap) == some(ahead)
+    invariant every past in 0..row { flow.of_row(sheet, past) != flow.of_row(sheet, past + lap) }
 
-    behind = next_in_loop(sheet, behind)
-    ahead = next_in_loop(sheet, ahead)
-    row += 1
+    if behind == ahead { return row }
+    proof flow.keeps_recurring(sheet, known, lap, row + 1)
+    proof flow.keeps_recurring(sheet, known, lap, row + 1 + lap)
+    behind = behind.following(sheet)
+    ahead = ahead.following(sheet)
   }
 
-  row
-}
-
-fn next_in_loop(sheet: Sheet, current: Flow) -> Flow {
-  current.next(sheet) else panic("a song whose state recurs never ends")
-}
-
-proof fn stays_ended(sheet: Sheet, row: Int, later: Int) {
-  require 0 <= row <= later
-  claim if flow.of_row(sheet, row) is none { flow.of_row(sheet, later) is none }
+  known
 }
 
 proof fn ends_once(sheet: Sheet, rows: Int) {
@@ -126,32 +141,44 @@ proof fn ends_once(sheet: Sheet, rows: Int) {
   claim every row: Int {
     if row >= 0 { (flow.of_row(sheet, row) is not none) == (row < rows) }
   } by {
-    if 0 <= row < rows { stays_ended(sheet, row, rows - 1) }
-  }
-}
-
-proof fn keeps_recurring(sheet: Sheet, start: Int, lap: Int, row: Int) {
-  require 0 <= start <= row, lap >= 1, flow.of_row(sheet, start) is not none
-  require flow.of_row(sheet, start) == flow.of_row(sheet, start + lap)
-  claim flow.of_row(sheet, row) == flow.of_row(sheet, row + lap)
-  claim flow.of_row(sheet, row) is not none
-  decreases row
-
-  if row > start {
-    keeps_recurring(sheet, start, lap, row - 1)
-    stays_ended(sheet, row, row - 1 + lap)
+    if 0 <= row < rows { flow.stays_ended(sheet, row, rows - 1) }
   }
 }
 
 proof fn goes_round_forever(sheet: Sheet, start: Int, lap: Int) {
-  require start >= 0, lap >= 1, flow.of_row(sheet, start) is not none
-  require flow.of_row(sheet, start) == flow.of_row(sheet, start + lap)
+  require flow.recurs(sheet, start, lap)
   claim every row: Int {
     if row >= 0 {
       flow.of_row(sheet, row) is not none
         and if row >= start { flow.of_row(sheet, row) == flow.of_row(sheet, row + lap) }
     }
   } by {
-    if row >= start { keeps_recurring(sheet, start, lap, row) }
+    if row >= 0 { flow.keeps_recurring(sheet, start, lap, row) }
+  }
+}
+
+// If any row's state comes again after some period, so does that of each row in the loop.
+proof fn shares_period(sheet: Sheet, in_loop: Int, lap: Int, row: Int, period: Int) {
+  require flow.recurs(sheet, in_loop, lap), flow.recurs(sheet, row, period)
+  claim flow.recurs(sheet, in_loop, period)
+  decreases max(row - in_loop, 0)
+
+  if in_loop >= row {
+    flow.keeps_recurring(sheet, row, period, in_loop)
+  } else {
+    flow.keeps_recurring(sheet, in_loop, lap, in_loop + lap)
+    flow.keeps_recurring(sheet, in_loop, lap, in_loop + period)
+    shares_period(sheet, in_loop + lap, lap, row, period)
+  }
+}
+
+proof fn first_return_is_shortest(sheet: Sheet, in_loop: Int, lap: Int) {
+  require flow.recurs(sheet, in_loop, lap), is_new_for(sheet, in_loop, lap)
+  claim has_no_loop_below(sheet, lap)
+
+  prove every row: Int {
+    every period in 1..lap { not flow.recurs(sheet, row, period) }
+  } by {
+    if flow.recurs(sheet, row, period) { shares_period(sheet, in_loop, lap, row, period) }
   }
 }
