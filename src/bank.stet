@@ -1,17 +1,14 @@
 // Sixteen channels side by side, so that vector instructions can move them all at once. Each lane
-// does just what a Channel does in channel.stet, which is the plain version.
+// does just what a Track does in track.stet, which is the plain version.
+
+must not panic
 
 import ./change { Change, Instruments, Lane, arpeggio, glide, instrument_part, lanes, no_effect }
 import ./change { note_part, part_count, slide_down, slide_up, vibrato, volume_down, volume_part }
-import ./change { volume_up }
-import ./channel { Channel, Memory, Pitch, Ticks, max_pitch, semitone }
-import ./score { Effect, Note }
-
-pub type EffectKind = u8 where it <= volume_down
-
-// A vibrato's phase only moves in 64ths of a cycle.
-pub const vibrato_steps = 64
-pub type VibratoStep = u8 where it < vibrato_steps
+import ./change { given, volume_up }
+import ./channel { Pitch, Ticks, max_pitch, semitone }
+import ./score { Note }
+import ./track { EffectKind, Parts, Track, VibratoStep, parts_of, vibrato_steps }
 
 pub data Bank {
   pitch: [Pitch; lanes] = [60 * semitone; lanes],
@@ -20,8 +17,6 @@ pub data Bank {
   vibrato_step: [VibratoStep; lanes] = [0; lanes],
   instrument: [u8; lanes] = [0; lanes],
   fade: [u8; lanes],  // The instrument's.
-
-  // An effect's amount is always the one in its memory. Those with two have a nibble for each.
   effect: [EffectKind; lanes] = [0; lanes],
   arpeggio_memory: [u8; lanes] = [0; lanes],
   slide_memory: [u8; lanes] = [0; lanes],
@@ -31,18 +26,90 @@ pub data Bank {
   is_struck: [Bool; lanes] = [false; lanes],
 }
 
-// Marks a slot of the grid that has a change, above its value.
-const given: u16 = 0x100
+pub spec fn Bank.has_fades_of(self, instruments: Instruments) -> Bool {
+  every k in 0..lanes { @fade[k] == instruments[@instrument[k]].fade }
+}
+
+// Whether each lane has done what a Track would, from the start of one row to the start of the
+// next.
+pub spec fn Bank.follows(
+  self,
+  before: Bank,
+  ticks: Ticks,
+  changes: [Change],
+  instruments: Instruments,
+) -> Bool {
+  @has_fades_of(instruments) and every k in 0..lanes {
+    @track(k)
+      == before.track(k).after(ticks, instruments).playing(parts_of(changes, k), instruments)
+  }
+}
+
+// Passes the ticks of one row, and plays the changes of the next.
+pub inline fn Bank.step(edit self, ticks: Ticks, changes: [Change], instruments: Instruments) {
+  proved require @has_fades_of(instruments)
+  claim @follows(old self, ticks, changes, instruments)
+
+  prove every k in 0..lanes {
+    @track_after(k, ticks) == @track(k).after(ticks, instruments)
+  } by {
+    passes_plainly(self, k, ticks, instruments)
+  }
+
+  @pass(ticks)
+  @play(changes, instruments)
+}
 
 // Begins a row that has these changes.
-pub inline fn Bank.play(edit self, changes: [Change], instruments: Instruments) {
+inline fn Bank.play(edit self, changes: [Change], instruments: Instruments) {
+  proved require @has_fades_of(instruments)
+  claim @has_fades_of(instruments)
+  claim every k in 0..lanes {
+    @track(k) == (old self).track(k).playing(parts_of(changes, k), instruments)
+  }
+
   if changes.is_empty() {
     (@effect, @is_struck) = ([no_effect; lanes], [false; lanes])
     return
   }
 
   var grid = [u16(0); part_count * lanes]
-  for each in changes { grid[each.slot] = given | each.value }
+  for done, each in changes {
+    invariant every slot in 0..grid.size { grid[slot] == change.in_slot(changes[..done], slot) }
+
+    grid[each.slot] = given | each.value
+  }
+
+  prove every k in 0..lanes { cell_in(grid, k) == parts_of(changes, k) }
+  @play_notes(grid, instruments)
+  @choose_effects(grid)
+  @remember_amounts(grid)
+}
+
+// A row's cells, with a slot for each part and lane.
+type Grid = [u16; part_count * lanes]
+
+spec fn cell_in(grid: Grid, k: Lane) -> Parts {
+  [
+    grid[no_effect * lanes + k],
+    grid[arpeggio * lanes + k],
+    grid[slide_up * lanes + k],
+    grid[slide_down * lanes + k],
+    grid[glide * lanes + k],
+    grid[vibrato * lanes + k],
+    grid[volume_up * lanes + k],
+    grid[volume_down * lanes + k],
+    grid[note_part * lanes + k],
+    grid[instrument_part * lanes + k],
+    grid[volume_part * lanes + k],
+  ]
+}
+
+inline fn Bank.play_notes(edit self, grid: Grid, instruments: Instruments) {
+  claim @has_fades_of(instruments)
+  claim every k in 0..lanes {
+    @has_note_of(k, (old self).track(k).playing(cell_in(grid, k), instruments))
+  }
 
   for k in 0..lanes {
     @instrument[k] = or_else(grid[instrument_part * lanes + k], @instrument[k])
@@ -53,6 +120,14 @@ pub inline fn Bank.play(edit self, changes: [Change], instruments: Instruments) 
   for k in 0..lanes { @fade[k] = instruments[@instrument[k]].fade }
 
   for k in 0..lanes {
+    invariant every j in 0..k {
+      @has_note_of(j, (old self).track(j).playing(cell_in(grid, j), instruments))
+    }
+
+    invariant every j in k..lanes {
+      @has_note_of(j, Track { ..(old self).track(j), instrument: @instrument[j] })
+    }
+
     note = grid[note_part * lanes + k]
 
     // A silent channel has no note to glide from.
@@ -65,8 +140,23 @@ pub inline fn Bank.play(edit self, changes: [Change], instruments: Instruments) 
       or_else(grid[volume_part * lanes + k], if is_struck { full_volume[k] } else { @volume[k] })
     @is_struck[k] = is_struck
   }
+}
+
+spec fn Bank.has_note_of(self, k: Lane, plain: Track) -> Bool {
+  @instrument[k] == plain.instrument
+    and @target_note[k] == plain.target_note
+    and @pitch[k] == plain.pitch
+    and @vibrato_step[k] == plain.vibrato_step
+    and @volume[k] == plain.volume
+    and @is_struck[k] == plain.is_struck
+}
+
+inline fn Bank.choose_effects(edit self, grid: Grid) {
+  claim every k in 0..lanes { @effect[k] == track.effect_of(cell_in(grid, k)) }
 
   for k in 0..lanes {
+    invariant every j in 0..k { @effect[j] == track.effect_of(cell_in(grid, j)) }
+
     var effect: EffectKind = no_effect
     for kind in arpeggio..=volume_down {
       effect = if grid[kind * lanes + k] != 0 { u8(kind) } else { effect }
@@ -74,8 +164,20 @@ pub inline fn Bank.play(edit self, changes: [Change], instruments: Instruments) 
 
     @effect[k] = effect
   }
+}
+
+inline fn Bank.remember_amounts(edit self, grid: Grid) {
+  claim every k in 0..lanes {
+    @has_memory_of(k, (old self).track(k).remembering(cell_in(grid, k)))
+  }
 
   for k in 0..lanes {
+    invariant every j in 0..k {
+      @has_memory_of(j, (old self).track(j).remembering(cell_in(grid, j)))
+    }
+
+    invariant every j in k..lanes { @has_memory_of(j, (old self).track(j)) }
+
     slide = grid[slide_up * lanes + k] | grid[slide_down * lanes + k]
     volume_slide = grid[volume_up * lanes + k] | grid[volume_down * lanes + k]
     shake = grid[vibrato * lanes + k]
@@ -88,6 +190,14 @@ pub inline fn Bank.play(edit self, changes: [Change], instruments: Instruments) 
   }
 }
 
+spec fn Bank.has_memory_of(self, k: Lane, plain: Track) -> Bool {
+  @arpeggio_memory[k] == plain.arpeggio_memory
+    and @slide_memory[k] == plain.slide_memory
+    and @glide_memory[k] == plain.glide_memory
+    and @vibrato_memory[k] == plain.vibrato_memory
+    and @volume_memory[k] == plain.volume_memory
+}
+
 inline fn or_else(slot: u16, last: u8) -> u8 {
   if slot != 0 { u8.wrap(slot) } else { last }
 }
@@ -97,12 +207,30 @@ inline fn remembered(slot: u16, last: u8) -> u8 {
 }
 
 // Moves on by some ticks within the row.
-pub inline fn Bank.pass(edit self, ticks: Ticks) {
+inline fn Bank.pass(edit self, ticks: Ticks) {
+  claim self == Bank { ..old self, pitch: @pitch, volume: @volume, vibrato_step: @vibrato_step }
+  claim every k in 0..lanes { @track(k) == (old self).track_after(k, ticks) }
+
   for k in 0..lanes {
     (pitch, volume, step) =
       (@pitch_after(k, ticks), @volume_after(k, ticks), @vibrato_after(k, ticks))
     (@pitch[k], @volume[k], @vibrato_step[k]) = (pitch, volume, step)
   }
+}
+
+spec fn Bank.track_after(self, k: Lane, ticks: Ticks) -> Track {
+  Track {
+    ..@track(k),
+    pitch: @pitch_after(k, ticks),
+    volume: @volume_after(k, ticks),
+    vibrato_step: @vibrato_after(k, ticks),
+  }
+}
+
+// The narrow numbers of the next three functions give the plain answers.
+proof fn passes_plainly(bank: Bank, k: Lane, ticks: Ticks, instruments: Instruments) {
+  require bank.has_fades_of(instruments)
+  claim bank.track_after(k, ticks) == bank.track(k).after(ticks, instruments)
 }
 
 pub inline fn Bank.pitch_after(self, k: Lane, ticks: Ticks) -> Pitch {
@@ -141,76 +269,35 @@ pub fn Bank.slide_rate(self, k: Lane) -> Int {
   direction * @slide_memory[k] * (semitone / 16)
 }
 
-// One lane by itself, so that a checkpoint needn't keep the spare ones.
-pub type Saved {
-  pitch: Pitch,
-  target_note: Note,
-  volume: u8,
-  vibrato_step: VibratoStep,
-  instrument: u8,
-  effect: EffectKind,
-  is_struck: Bool,
-  memory: [u8; 5],
-}
-
-pub fn Bank.save(self, k: Lane) -> Saved {
-  Saved {
+pub fn Bank.track(self, k: Lane) -> Track {
+  Track {
     pitch: @pitch[k],
     target_note: @target_note[k],
     volume: @volume[k],
     vibrato_step: @vibrato_step[k],
     instrument: @instrument[k],
     effect: @effect[k],
+    arpeggio_memory: @arpeggio_memory[k],
+    slide_memory: @slide_memory[k],
+    glide_memory: @glide_memory[k],
+    vibrato_memory: @vibrato_memory[k],
+    volume_memory: @volume_memory[k],
     is_struck: @is_struck[k],
-    memory: [
-      @arpeggio_memory[k],
-      @slide_memory[k],
-      @glide_memory[k],
-      @vibrato_memory[k],
-      @volume_memory[k],
-    ],
   }
 }
 
-pub fn Bank.restore(edit self, k: Lane, saved: Saved, instruments: Instruments) {
+pub fn Bank.restore(edit self, k: Lane, saved: Track, instruments: Instruments) {
+  claim every j in 0..lanes {
+    @track(j) == if j == k { saved } else { (old self).track(j) }
+  }
+
+  claim if (old self).has_fades_of(instruments) { @has_fades_of(instruments) }
+
   (@pitch[k], @target_note[k], @volume[k]) = (saved.pitch, saved.target_note, saved.volume)
   (@instrument[k], @fade[k]) = (saved.instrument, instruments[saved.instrument].fade)
   (@vibrato_step[k], @effect[k], @is_struck[k]) =
     (saved.vibrato_step, saved.effect, saved.is_struck)
-  (@arpeggio_memory[k], @slide_memory[k]) = (saved.memory[0], saved.memory[1])
-  (@glide_memory[k], @vibrato_memory[k]) = (saved.memory[2], saved.memory[3])
-  @volume_memory[k] = saved.memory[4]
-}
-
-pub fn Bank.channel(self, k: Lane, instruments: Instruments) -> Channel {
-  memory = Memory {
-    arpeggio: (@arpeggio_memory[k] / 16, @arpeggio_memory[k] % 16),
-    slide: @slide_memory[k],
-    glide: @glide_memory[k],
-    vibrato_rate: @vibrato_memory[k] / 16,
-    vibrato_depth: @vibrato_memory[k] % 16,
-    volume_slide: @volume_memory[k],
-  }
-
-  effect: Effect? = match @effect[k] {
-    change.arpeggio => :arpeggio(memory.arpeggio.0, memory.arpeggio.1)
-    change.slide_up => :slide_up(memory.slide)
-    change.slide_down => :slide_down(memory.slide)
-    change.glide => :glide(memory.glide)
-    change.vibrato => :vibrato(memory.vibrato_rate, memory.vibrato_depth)
-    change.volume_up => :volume_up(memory.volume_slide)
-    change.volume_down => :volume_down(memory.volume_slide)
-    else => none
-  }
-
-  Channel {
-    instrument: instruments[@instrument[k]],
-    pitch: @pitch[k],
-    glide_target: u16(@target_note[k]) * semitone,
-    volume: @volume[k],
-    vibrato_phase: 4 * @vibrato_step[k],
-    memory,
-    effect,
-    is_struck: @is_struck[k],
-  }
+  (@arpeggio_memory[k], @slide_memory[k]) = (saved.arpeggio_memory, saved.slide_memory)
+  (@glide_memory[k], @vibrato_memory[k]) = (saved.glide_memory, saved.vibrato_memory)
+  @volume_memory[k] = saved.volume_memory
 }

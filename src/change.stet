@@ -32,5 +32,14 @@ pub fn Change.new(part: Part, lane: Lane, value: u8) -> Change {
 pub fn Change.part(self) -> Int { @slot / lanes }
 pub fn Change.lane(self) -> Lane { @slot % lanes }
 
+// Marks a slot of the grid that has a change, above its value.
+pub const given: u16 = 0x100
+
+// What a row's changes leave in a slot of the grid.
+pub spec fn in_slot(changes: [Change], slot: Int) -> u16 {
+  last = changes.last() else return 0
+  if last.slot == slot { given | last.value } else { in_slot(changes[..changes.size - 1], slot) }
+}
+
 // A song's instruments, filled out so that any byte is the number of one.
 pub type Instruments = [Instrument; 256]

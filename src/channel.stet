@@ -39,6 +39,8 @@ pub fn Channel.begin_row(edit self) {
 }
 
 pub fn Channel.play(edit self, cell: Cell, instruments: [Instrument]) {
+  require if cell.instrument is some(number) { number < instruments.size }
+
   if cell.instrument is some(number) { @instrument = instruments[number] }
   if cell.note is some(note) {
     @glide_target = u16(note) * semitone

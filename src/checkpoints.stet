@@ -1,12 +1,12 @@
 // The silent first pass. It keeps the state of every 32nd row, from which any other is only a few
 // steps away.
 
-import ./bank { Saved }
 import ./flow { Flow }
 import ./drift { Drift, Gauge }
 import ./shape { Shape }
 import ./sheet { Sheet }
 import ./state { State }
+import ./track { Track }
 
 // Closer checkpoints would take more memory, and a seek already takes only microseconds.
 pub const spacing = 32
@@ -20,7 +20,7 @@ const extra_laps = 2
 // The states of the rows that have checkpoints.
 type Trail {
   flows: List<Flow> = [],
-  channels: List<Saved> = [],  // All of the first state's, then the second's, and so on.
+  channels: List<Track> = [],  // All of the first state's, then the second's, and so on.
 }
 
 fn Trail.add(edit self, sheet: Sheet, current: State) {

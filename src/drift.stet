@@ -2,7 +2,7 @@
 // before it. If nothing in the loop sets a channel's pitch, say, then every row just moves it by a
 // fixed amount and stops it at its limits. Any number of such moves add up to a single one.
 
-import ./bank { vibrato_steps }
+import ./track { vibrato_steps }
 import ./change { Lane, lanes }
 import ./channel { max_pitch }
 import ./flow { Flow }

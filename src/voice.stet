@@ -1,11 +1,12 @@
 // Turns a bank's channels into sound, one tick at a time.
 
-import ./bank { Bank, vibrato_steps }
+import ./bank { Bank }
 import ./change { Instruments, Lane, lanes }
 import ./channel { Pitch, Ticks, max_pitch, semitone }
 import ./mixer { Mixer }
 import ./score { Wave }
 import ./tone { Level, TickFrames, Tone, array_of }
+import ./track { vibrato_steps }
 
 type WaveNumber = u8 where it <= Int(Wave.noise)
 
