@@ -1,4 +1,5 @@
-// Times loading, seeking and rendering, on songs in which every channel is busy on every row.
+// Times loading, seeking and rendering, on songs in which every channel is busy on every row, and
+// on some whose channels take many laps to settle.
 import random
 import tracker { Cell, Count, Effect, Instrument, Pattern, Player, Plays, Row, Score, Song, Wave }
 
@@ -39,6 +40,30 @@ fn busy_song(channel_count: Count, order_count: Count, plays: Plays) -> Score {
   }
 }
 
+// A loop of 16,320 rows, in which some notes from the intro creep upward for a thousand laps.
+fn drifting_song(held_notes: Count) -> Score {
+  var top = List.filled(64, Row {}), intro = Row { speed: 1 }
+  for number in 0..held_notes {
+    channel = u8(number)
+    intro.cells.push(Cell { channel, note: 60 })
+    top[0].cells.push(Cell { channel, effect: :slide_up(2) })
+    top[1].cells.push(Cell { channel, effect: :glide(1) })
+  }
+
+  Score {
+    channel_count: 16,
+    instruments: [Instrument { wave: :saw }],
+    patterns: [
+      Pattern { rows: [intro] },
+      Pattern { rows: top },
+      Pattern { rows: List.filled(64, Row {}) },
+    ],
+    orders: [0, 1] + List.filled(254, u8(2)),
+    restart: 1,
+    gain: 8,
+  }
+}
+
 // Returns how long the work takes, on average.
 fn time<E>(runs: Int, work: fn() fails E) -> Duration fails E {
   start = Clock.monotonic()
@@ -73,4 +98,6 @@ fn main() {
   measure(busy_song(32, 32, 4))
   measure(busy_song(32, 64, 64))
   measure(busy_song(256, 256, 1))  // The largest file that has no repeats.
+  measure(drifting_song(1))
+  measure(drifting_song(16))
 }

@@ -1,21 +1,14 @@
 // The silent first pass. It keeps the state of every 32nd row, from which any other is only a few
 // steps away.
 
-import ./flow { Flow }
-import ./drift { Drift, Gauge }
+must not panic
+
+import ./drift { Drift, Laps, begin_alike }
+import ./flow { Flow, last_countable_row, spacing }
 import ./shape { Shape }
 import ./sheet { Sheet }
 import ./state { State }
 import ./track { Track }
-
-// Closer checkpoints would take more memory, and a seek already takes only microseconds.
-pub const spacing = 32
-
-// Notes and effect memory carry over from one lap of the loop into the next, so the channels may
-// take longer than the control state to start repeating. The pass goes on for up to this many more
-// laps to see them do it. A note that's never struck again may take hundreds, but drift.stet can
-// usually work those out, and loading doesn't wait for the rest.
-const extra_laps = 2
 
 // The states of the rows that have checkpoints.
 type Trail {
@@ -23,141 +16,250 @@ type Trail {
   channels: List<Track> = [],  // All of the first state's, then the second's, and so on.
 }
 
+spec fn Trail.is_of(self, sheet: Sheet) -> Bool {
+  @channels.size == @flows.size * sheet.channel_count
+    and (every i, each in @flows { flow.of_row(sheet, i * spacing) == some(each) })
+    and every i, each in @channels { each == saved_at(sheet, i) }
+}
+
+// What belongs at an index of a trail's channels.
+spec fn saved_at(sheet: Sheet, index: Int) -> Track {
+  opaque
+
+  require index >= 0
+
+  track.of_row(sheet, u8(index % sheet.channel_count), index / sheet.channel_count * spacing)
+}
+
+proof fn saved_in_order(sheet: Sheet, index: Int, number: Int) {
+  require index >= 0, 0 <= number < sheet.channel_count
+  claim saved_at(sheet, index * sheet.channel_count + number)
+    == track.of_row(sheet, u8(number), index * spacing)
+}
+
 fn Trail.add(edit self, sheet: Sheet, current: State) {
+  proved require @is_of(sheet) and current.is_at(sheet, @flows.size * spacing)
+  claim @is_of(sheet) and @flows.size == old @flows.size + 1
+
   @flows.push(current.flow)
   current.save_channels(sheet, edit @channels)
+  prove every i in old @channels.size..@channels.size { @channels[i] == saved_at(sheet, i) } by {
+    saved_in_order(sheet, old @flows.size, i - old @channels.size)
+  }
 }
 
 fn Trail.state(self, sheet: Sheet, index: Int) -> State {
-  state.restored(sheet, @flows[index], @channels.chunk(index, sheet.channel_count))
+  proved require @is_of(sheet) and 0 <= index < @flows.size
+  claim result.is_at(sheet, index * spacing)
+
+  tracks = @channels.chunk(index, sheet.channel_count)
+  prove every i in 0..tracks.size { tracks[i] == track.of_row(sheet, u8(i), index * spacing) } by {
+    saved_in_order(sheet, index, i)
+  }
+
+  state.restored(sheet, @flows[index], tracks)
 }
 
-// From this row on, the state is the same on every lap, but for the drifts.
-type Settled { row: Size, drifts: List<Drift> }
+// On each of these laps, every channel is the same as on the first, but for those that drift.
+type Settled { laps: Laps, drifts: List<Drift> }
+
+spec fn Settled.describes(self, sheet: Sheet) -> Bool {
+  @laps.are_of(sheet) and account_for(@drifts, sheet, @laps, sheet.channel_count)
+}
+
+// Whether each of the first channels either comes again after a lap, or has a drift that's right.
+spec fn account_for(drifts: [Drift], sheet: Sheet, laps: Laps, count: Int) -> Bool {
+  drifts.size <= count <= sheet.channel_count
+    and (every each in drifts { each.describes(sheet, laps) })
+    and every i in 0..count {
+      begin_alike(sheet, u8(i), laps, 0, 1) or any each in drifts { each.number == i }
+    }
+}
+
+// The states are those at the start of the first two laps.
+fn Settled.new(sheet: Sheet, laps: Laps, first: State, second: State) -> Settled {
+  proved require laps.are_of(sheet)
+  proved require first.is_at(sheet, laps.first_row)
+    and second.is_at(sheet, laps.first_row + laps.rows)
+  claim result.laps == laps and result.describes(sheet)
+
+  var drifts = List<Drift>()
+  for number in 0..sheet.channel_count {
+    invariant account_for(drifts, sheet, laps, number)
+
+    if first.track(number) != second.track(number) {
+      drifts.push(drift.follow(sheet, u8(number), laps, first.flow, first.track(number)))
+    }
+  }
+
+  Settled { laps, drifts }
+}
 
 pub type Checkpoints {
   pub readonly sheet: Sheet,
   trail: Trail,
-  lap: Int?,  // The rows in the loop.
-  settled: Settled?,
+  settled: Settled?,  // It's none if the song ends.
 }
-  claim if @lap is some(lap) { lap >= 1 }
-  tested claim @trail.flows.size >= 1 and every i in 0..@trail.flows.size {
-    state.of_row(@sheet, i * spacing) == some(@trail.state(@sheet, i))
-  }
-  tested claim if @settled is some(settled) and @lap is some(lap) and settled.drifts.is_empty() {
-    state.of_row(@sheet, settled.row) == state.of_row(@sheet, settled.row + lap)
+  claim @trail.is_of(@sheet)
+  claim if @settled is some(settled) { settled.describes(@sheet) }
+
+  // The trail covers a whole lap, or else the whole song.
+  claim if @settled is some(settled) {
+    settled.laps.first_row % spacing == 0
+      and settled.laps.start_of(1) <= @trail.flows.size * spacing
+  } else {
+    flow.of_row(@sheet, @trail.flows.size * spacing) is none
   }
 
 pub fn Checkpoints.record(take sheet: Sheet, shape: Shape) -> Checkpoints {
-  require shape.row_count >= 1, if shape.loop_start is some(start) { start < shape.row_count }
-  require sheet.spare_lanes_are_unused()  // A checkpoint doesn't keep those.
+  proved require shape.describes(sheet) and 1 <= shape.row_count <= last_countable_row
   claim result.sheet == old sheet
 
   // Most songs that loop have settled a few rows into their second lap.
-  var trail = Trail {}
+  var trail = Trail {}, current = state.first(sheet), settled: Settled? = none
   trail.channels.reserve_exact((shape.row_count / spacing + 3) * sheet.channel_count)
-
-  lap = shape.loop_start.map(start => shape.row_count - start)
-  end = shape.row_count + if lap is some(rows) { extra_laps * rows + spacing } else { 0 }
-  var current = state.first(sheet), free: List<Gauge>? = none, settled: Settled? = none
-  for row in 0..end {
-    if row > 0 { step_between(edit current, sheet, row - 1, row) }
-    if row % spacing == 0 { trail.add(sheet, current) }
-    if lap is some(rows) and row >= shape.row_count and (row - rows) % spacing == 0 {
-      earlier = trail.state(sheet, (row - rows) / spacing)
-      if free is none { free = drift.free_gauges(sheet, current.flow, rows) }
-      if free is some(gauges) and drift.agree(earlier, current, gauges) {
-        drifts = drift.follow(sheet, earlier, current, gauges, rows, spacing)
-        settled = Settled { row: row - rows, drifts }
-        break
-      }
-    }
+  trail.add(sheet, current)
+  trail.extend(sheet, edit current, 0, shape.row_count - 1)
+  if shape.loop_start is some(start) {
+    prove flow.recurs(sheet, start, shape.row_count - start)
+    settled = trail.settle(sheet, edit current, start, shape.row_count - start)
   }
 
   trail.flows.shrink_to_fit()
   trail.channels.shrink_to_fit()
-  Checkpoints { sheet, trail, lap, settled }
+  Checkpoints { sheet, trail, settled }
 }
 
-// The row has to be one that the song gets to.
-pub fn Checkpoints.state_at(self, row: Int) -> State {
-  require row >= 0
-  tested claim state.of_row(@sheet, row) == some(result)
+// Whether the pass has got to this row, and has kept each checkpoint so far.
+spec fn Trail.has_reached(self, sheet: Sheet, current: State, row: Int) -> Bool {
+  @is_of(sheet) and current.is_at(sheet, row) and @flows.size == row / spacing + 1
+}
 
-  same_row = @earliest_like(row)
-  index = min(same_row / spacing, @trail.flows.size - 1)
-  var current = @trail.state(@sheet, index), from = row - same_row + index * spacing
-  if @lap is some(lap) {
-    if @settled is some(settled) {
-      (checkpoint, laps) = (index - settled.row / spacing, (row - same_row) / lap)
-      if laps > 0 {
-        for each in settled.drifts { each.carry(edit current, checkpoint, laps) }
-      }
-    } else {
-      from = skip_laps(edit current, @sheet, lap, from, row)
+fn Trail.extend(edit self, sheet: Sheet, edit current: State, from: Int, to: Int) {
+  proved require @has_reached(sheet, current, from)
+    and from <= to
+    and flow.of_row(sheet, to) is not none
+  claim @has_reached(sheet, current, to)
+
+  for row in from..to {
+    invariant @has_reached(sheet, current, row)
+
+    proof flow.stays_ended(sheet, row + 1, to)
+    step_between(edit current, sheet, row, row + 1)
+    if (row + 1) % spacing == 0 { @add(sheet, current) }
+  }
+}
+
+// Notes and effect memory carry over from one lap of the loop into the next, so the channels may
+// take longer than the control state to start repeating. The pass goes on for up to one more lap to
+// see them do it, and leaves any that haven't to drift.stet.
+fn Trail.settle(edit self, sheet: Sheet, edit current: State, start: Int, lap: Int) -> Settled {
+  proved require flow.recurs(sheet, start, lap) and start + lap <= last_countable_row
+  proved require @has_reached(sheet, current, start + lap - 1)
+  claim @is_of(sheet) and result.describes(sheet)
+  claim result.laps.first_row % spacing == 0 and result.laps.start_of(1) <= @flows.size * spacing
+
+  var row = start + lap - 1, index = start.ceil_div(spacing)
+  loop {
+    invariant @has_reached(sheet, current, row) and row <= index * spacing + lap
+    invariant start <= index * spacing < start + lap + spacing
+    decreases start + lap + spacing - index * spacing
+
+    first_row = index * spacing
+    proof flow.keeps_recurring(sheet, start, lap, first_row)
+    @extend(sheet, edit current, row, first_row + lap)
+    earlier = @state(sheet, index)
+    if earlier == current or first_row >= start + lap {
+      return Settled(sheet, Laps { first_row, rows: lap }, earlier, current)
     }
+
+    (row, index) = (first_row + lap, index + 1)
+  }
+}
+
+pub fn Checkpoints.state_at(self, row: Int) -> State {
+  proved require 0 <= row <= last_countable_row and flow.of_row(@sheet, row) is not none
+  claim result.is_at(@sheet, row)
+
+  like = @earliest_like(row)
+  var current = @trail.state(@sheet, like.row / spacing)
+  if like.lap > 0 and @settled is some(settled) {
+    settled.carry(edit current, @sheet, like.lap, (like.row - settled.laps.first_row) / spacing)
   }
 
-  step_between(edit current, @sheet, from, row)
+  step_between(edit current, @sheet, row - like.row % spacing, row)
   current
 }
 
+// A row that the trail covers, and how many laps later it's meant.
+data Likeness { row: Int, lap: Int }
+
 // Returns the earliest row that's known to have the same state as this one, but for the drifts.
-fn Checkpoints.earliest_like(self, row: Int) -> Int {
-  require row >= 0
-  claim 0 <= result <= row
-  tested claim if (@settled?.drifts.size else 0) == 0 {
-    state.of_row(@sheet, result) == state.of_row(@sheet, row)
+fn Checkpoints.earliest_like(self, row: Int) -> Likeness {
+  proved require row >= 0 and flow.of_row(@sheet, row) is not none
+  claim 0 <= result.row < @trail.flows.size * spacing and 0 <= result.lap <= row
+  claim if result.lap == 0 {
+    result.row == row
+  } else {
+    @settled is some(settled)
+      and settled.laps.start_of(0) <= result.row < settled.laps.start_of(1)
+      and row == result.row + result.lap * settled.laps.rows
   }
 
-  if @settled is some(settled) and @lap is some(lap) and row > settled.row {
-    settled.row + (row - settled.row) % lap
+  proof if row >= @trail.flows.size * spacing {
+    flow.stays_ended(@sheet, @trail.flows.size * spacing, row)
+  }
+
+  if @settled is some(settled) and row > settled.laps.first_row {
+    Laps { first_row, rows } = settled.laps
+    Likeness { row: first_row + (row - first_row) % rows, lap: (row - first_row) / rows }
   } else {
-    row
+    Likeness { row, lap: 0 }
   }
 }
 
-// This is for a row far beyond the checkpoints of a song that hadn't settled. It steps through
-// whole laps until the state recurs (by Brent's method), and then skips all the recurrences that it
-// can. It returns the row that it got to.
-fn skip_laps(edit current: State, sheet: Sheet, lap: Int, from: Int, to: Int) -> Int {
-  require 0 <= from <= to and lap >= 1
-  spec is_right = state.of_row(sheet, from) == some(old current)
+// Takes the state at one of the first lap's checkpoints on to the same point of a later lap.
+fn Settled.carry(self, edit current: State, sheet: Sheet, lap: Int, checkpoint: Int) {
+  spec rows = checkpoint * spacing
+  spec row = @laps.start_of(lap) + rows
+  proved require @describes(sheet) and 0 <= lap <= last_countable_row and 0 <= rows < @laps.rows
+  proved require current.is_at(sheet, @laps.first_row + rows)
+  claim current.is_at(sheet, row)
 
-  claim 0 <= result <= to and if is_right { state.of_row(sheet, result) == some(current) }
-
-  if to - from < max(lap, spacing) { return from }
-
-  var marker = copy current, marker_row = from, row = from
-  while to - row >= lap {
-    invariant if is_right { state.of_row(sheet, marker_row) == some(marker) }
-    invariant if is_right { state.of_row(sheet, row) == some(current) }
-
-    step_between(edit current, sheet, row, row + lap)
-    row += lap
-    period = row - marker_row
-    if current == marker {
-      skipped = (to - marker_row) / period * period
-      proof if is_right { state.periods_drop_out(sheet, marker_row, period, skipped) }
-      return marker_row + skipped
+  proof drift.laps_flow_alike(sheet, @laps, lap, rows)
+  prove every i in 0..sheet.channel_count {
+    if begin_alike(sheet, u8(i), @laps, 0, 1) {
+      current.track(i) == track.of_row(sheet, u8(i), row)
     }
-
-    if period > marker_row - from { (marker, marker_row) = (current, row) }
+  } by {
+    drift.periods_drop_out(sheet, u8(i), @laps, 0, 1, lap, rows)
   }
 
-  row
+  for done, each in @drifts {
+    invariant current.fits(sheet) and current.flow == old current.flow
+    invariant every i in 0..sheet.channel_count {
+      current.track(i) == track.of_row(sheet, u8(i), row)
+        or any j in done..@drifts.size { @drifts[j].number == i }
+    }
+
+    current.restore(
+      sheet,
+      each.number,
+      each.track_at(proof_only(sheet), proof_only(@laps), lap, checkpoint),
+    )
+  }
 }
 
 fn step_between(edit current: State, sheet: Sheet, from: Int, to: Int) {
-  require 0 <= from <= to
-  spec is_right = state.of_row(sheet, from) == some(old current)
-
-  claim if is_right { state.of_row(sheet, to) == some(current) }
+  proved require current.is_at(sheet, from) and from <= to and flow.of_row(sheet, to) is not none
+  claim current.is_at(sheet, to)
 
   for row in from..to {
-    invariant if is_right { state.of_row(sheet, row) == some(current) }
+    invariant current.is_at(sheet, row)
 
+    spec before = current
+    proof flow.stays_ended(sheet, row + 1, to)
     if not current.step(sheet) { panic("the song's shape says that it has row {row + 1}") }
+    proof state.steps_to_next_row(before, current, sheet, row)
   }
 }

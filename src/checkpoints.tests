@@ -63,7 +63,7 @@ test "a song that settles has a checkpoint close to every row of every lap" {
   recorded = checkpoints_of(song_of([rows], 0))
   expect [1, 201, 401].map(row => Int(recorded.channels_at(row)[0].pitch)) == [3840, 3864, 3864]
   for row in 0..100_000 by 77 {
-    expect recorded.earliest_like(row) / spacing < recorded.trail.flows.size
+    expect recorded.earliest_like(row).row / spacing < recorded.trail.flows.size
   }
 }
 
@@ -107,7 +107,7 @@ test "a held note's slide, fade and vibrato need no laps to be stepped through" 
   rows[70].cells = [Cell { channel: 1, effect: :volume_down(1) }]
   rows[99].cells = [Cell { channel: 1, effect: :slide_up(1) }]
   recorded = checkpoints_of(song_of([[Row { cells: [Cell { channel: 1, note: 60 }] }], rows], 1))
-  expect recorded.settled?.drifts.size == 3
+  expect recorded.settled?.drifts.size == 1
   for laps in [1, 20, 42, 43, 158, 159, 160, 1 << 30] {
     held = recorded.channels_at(1 + 100 * laps)[1]
     expect held.pitch == max(60 * 64 - 24 * laps, 24) and held.volume == max(255 - 6 * laps, 0)
@@ -123,8 +123,24 @@ test "a note that glides a little further on each lap is followed until it arriv
 
   glide = Row { cells: [Cell { channel: 0, effect: :glide(0) }] }
   recorded = checkpoints_of(song_of([notes, [glide, Row {}]], 1))
-  expect recorded.settled is none
+  expect recorded.settled?.drifts.size == 1
   for laps in [0, 1, 2, 100, 2030, 2031, 2032, 1 << 38] {
     expect recorded.channels_at(2 + 2 * laps)[0].pitch == min(4 + 4 * laps, 127 * 64)
+  }
+}
+
+test "a note that's held under a slide and a glide is found on any lap of a long loop" {
+  var rows = blank(64)
+  rows[0].cells = [Cell { channel: 15, effect: :slide_up(2) }]
+  rows[1].cells = [Cell { channel: 15, effect: :glide(1) }]
+  intro = Row { speed: 1, cells: [Cell { channel: 15, note: 60 }] }
+  written = song_of([[intro], rows, blank(64)], 1)
+  recorded =
+    checkpoints_of(Score { ..written, channel_count: 16, orders: [0, 1] + List.filled(254, u8(2)) })
+  for laps in [1, 20, 1000, 1070, 1071, 1072, 1 << 25] {
+    for row in [0, -8000] {
+      expect recorded.channels_at(1 + 16_320 * laps + row)[15].pitch
+        == min(60 * 64 + 4 * laps, 127 * 64 - 4)
+    }
   }
 }

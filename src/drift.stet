@@ -1,150 +1,335 @@
-// Follows a note that's held from lap to lap, so that a seek to any lap needn't step through those
-// before it. If nothing in the loop sets a channel's pitch, say, then every row just moves it by a
-// fixed amount and stops it at its limits. Any number of such moves add up to a single one.
+// Follows a channel that differs from one lap of the loop to the next, so that a seek to any lap
+// needn't step through those before it.
+//
+// While a channel stays within its slack, each lap is a copy of the last one, shifted by the same
+// amount. So one lap is enough to describe a whole stretch of them. Most channels need only a few
+// stretches, after which the last goes on forever, or they come round to an earlier one.
 
-import ./track { vibrato_steps }
-import ./change { Lane, lanes }
-import ./channel { max_pitch }
-import ./flow { Flow }
+must not panic
+
+import ./flow { Flow, last_countable_row, spacing }
 import ./sheet { Sheet }
-import ./state { State }
+import ./slack { Shift, Slack, Times }
+import ./track { Track }
 
-table Quantity | top: Int {
-  pitch        | max_pitch
-  volume       | 255
-  vibrato      | vibrato_steps - 1  // It wraps, where the others stop.
-}
+// The laps of a song's loop, counted from one of its rows.
+pub data Laps { first_row: Size, rows: Size } where rows >= 1
 
-// One quantity of one channel.
-pub type Gauge { bank: Int, lane: Lane, quantity: Quantity }
+pub spec fn Laps.are_of(self, sheet: Sheet) -> Bool { flow.recurs(sheet, @first_row, @rows) }
+pub spec fn Laps.start_of(self, lap: Int) -> Int { @first_row + lap * @rows }
 
-fn Gauge.value(self, state: State) -> Int {
-  match @quantity {
-    :pitch => state.banks[@bank].pitch[@lane]
-    :volume => state.banks[@bank].volume[@lane]
-    :vibrato => state.banks[@bank].vibrato_step[@lane]
-  }
-}
+// `tracks` has the channel at each checkpoint of the first lap, and `copies` more laps follow that.
+type Stretch { first_lap: Times, copies: Times, shift: Shift, tracks: List<Track> }
 
-fn Gauge.set(self, edit state: State, value: Int) {
-  match @quantity {
-    :pitch => state.banks[@bank].pitch[@lane] = u16(value)
-    :volume => state.banks[@bank].volume[@lane] = u8(value)
-    :vibrato => state.banks[@bank].vibrato_step[@lane] = u8(value)
-  }
-}
+fn Stretch.end(self) -> Int { @first_lap + @copies + 1 }
 
-// How far it would move during the state's row, if it had no limits.
-fn Gauge.move(self, state: State) -> Int {
-  rate: Int = match @quantity {
-    :pitch => state.banks[@bank].slide_rate(@lane)
-    :volume => state.banks[@bank].volume_rate(@lane)
-    :vibrato => state.banks[@bank].vibrato_rate(@lane)
-  }
-
-  rate * state.flow.speed
-}
-
-// Returns the gauges that nothing in the loop sets or depends on. `start` is a row of the loop.
-pub fn free_gauges(sheet: Sheet, start: Flow, lap: Int) -> List<Gauge> {
-  var parts = List.filled(sheet.channel_count, 0), is_seen = List.filled(sheet.row_count(), false)
-  var now = start
-  for _ in 0..lap {
-    if not replace(edit is_seen[sheet.row_index(now.place)], true) {
-      for number in 0..sheet.bank_count() {
-        for each in sheet.changes_at(now.place, number) {
-          parts[number * lanes + each.lane()] |= 1 << each.part()
-        }
+spec fn Stretch.describes(self, sheet: Sheet, number: u8, laps: Laps) -> Bool {
+  number < sheet.channel_count
+    and @tracks.size * spacing >= laps.rows
+    and every times in 0..=@copies {
+      every i in 0..@tracks.size {
+        @shift.applied(@tracks[i], times)
+          == track.of_row(sheet, number, laps.start_of(@first_lap + times) + i * spacing)
       }
     }
-
-    now = now.next(sheet) else panic("a loop never ends")
-  }
-
-  var free = List<Gauge>()
-  for number, found in parts {
-    if found & (1 << change.note_part) != 0 { continue }
-    gauge = Gauge { bank: number / lanes, lane: number % lanes, quantity: :vibrato }
-    free.push(gauge)
-    if found & (1 << change.glide) == 0 { free.push(Gauge { ..gauge, quantity: :pitch }) }
-    if found & (1 << change.volume_part) == 0 { free.push(Gauge { ..gauge, quantity: :volume }) }
-  }
-
-  free
 }
 
-// Whether the states are the same, apart from these gauges.
-pub fn agree(earlier: State, later: State, free: [Gauge]) -> Bool {
-  var rewound = copy later
-  for gauge in free { gauge.set(edit rewound, gauge.value(earlier)) }
-  rewound == earlier
+// After its last stretch, the channel goes on as it did from `return_lap`. That's none if no seek
+// can get so far.
+pub type Drift { pub readonly number: u8, stretches: List<Stretch>, return_lap: Times? }
+
+spec fn laps_in(stretches: [Stretch], count: Int) -> Int {
+  if 0 < count <= stretches.size { stretches[count - 1].end() } else { 0 }
 }
 
-// What some rows do to a quantity: they add `shift`, and leave it between `low` and `high`.
-type Course { shift: i16, low: u16, high: u16 }
-
-fn Course.new(quantity: Quantity) -> Course { Course { shift: 0, low: 0, high: u16(quantity.top) } }
-
-fn Course.then(self, quantity: Quantity, move: Int) -> Course {
-  if quantity is :vibrato {
-    return Course { ..self, shift: i16((@shift + move) % vibrato_steps) }
-  }
-
-  // Once the shift has crossed the whole range, low and high have met, and it no longer matters.
-  top = quantity.top
-  Course {
-    shift: i16((@shift + move).clamp(-top, top)),
-    low: u16((@low + move).clamp(0, top)),
-    high: u16((@high + move).clamp(0, top)),
+spec fn describe(stretches: [Stretch], sheet: Sheet, number: u8, laps: Laps) -> Bool {
+  every i in 0..stretches.size {
+    stretches[i].first_lap == laps_in(stretches, i) and stretches[i].describes(sheet, number, laps)
   }
 }
 
-// Returns the value after going through the course some number of times.
-fn Course.apply(self, quantity: Quantity, value: Int, times: Int) -> Int {
-  if quantity is :vibrato { return (value + times * @shift) % vibrato_steps }
-  if times == 0 { return value }
-  once = (value + @shift).clamp(@low, @high)
-  (once + (times - 1) * @shift).clamp(@low, @high)
+pub spec fn Drift.describes(self, sheet: Sheet, laps: Laps) -> Bool {
+  end = laps_in(@stretches, @stretches.size)
+  @number < sheet.channel_count
+    and describe(@stretches, sheet, @number, laps)
+    and if @return_lap is some(lap) {
+      lap < end and begin_alike(sheet, @number, laps, lap, end)
+    } else {
+      end > last_countable_row
+    }
 }
 
-// A gauge that differs from one lap to the next. Laps are counted from the row that it's first
-// followed from, which has a checkpoint.
-pub type Drift { gauge: Gauge, start: Int, lap: Course, to_checkpoint: List<Course> }
+// Whether a channel is the same at the start of two laps.
+pub spec fn begin_alike(sheet: Sheet, number: u8, laps: Laps, a: Int, b: Int) -> Bool {
+  number < sheet.channel_count
+    and track.of_row(sheet, number, laps.start_of(a))
+      == track.of_row(sheet, number, laps.start_of(b))
+}
 
-// `first` and `second` are a lap apart, and agree but for the free gauges.
-pub fn follow(
-  sheet: Sheet,
-  first: State,
-  second: State,
-  free: [Gauge],
-  lap: Int,
-  spacing: Int,
-) -> List<Drift> {
-  var drifts = free.filter(gauge => gauge.value(first) != gauge.value(second)).map(gauge => Drift {
-    gauge,
-    start: gauge.value(first),
-    lap: Course(gauge.quantity),
-    to_checkpoint: [],
-  })
+// `top` and `first` are the control state and the channel on the first row of the laps.
+pub fn follow(sheet: Sheet, number: u8, laps: Laps, top: Flow, first: Track) -> Drift {
+  proved require laps.are_of(sheet) and flow.of_row(sheet, laps.first_row) == some(top)
+  proved require number < sheet.channel_count
+    and first == track.of_row(sheet, number, laps.first_row)
+  claim result.number == number and result.describes(sheet, laps)
 
-  if drifts.is_empty() { return drifts }
-  for edit drift in drifts { drift.to_checkpoint.reserve_exact(lap.ceil_div(spacing)) }
-  var now = copy first
-  for row in 0..lap {
-    for edit drift in drifts {
-      if row % spacing == 0 { drift.to_checkpoint.push(drift.lap) }
-      drift.lap = drift.lap.then(drift.gauge.quantity, drift.gauge.move(now))
+  var stretches = List<Stretch>(), lap = 0, current = first
+  while lap <= last_countable_row {
+    invariant lap >= 0 and lap == laps_in(stretches, stretches.size)
+    invariant describe(stretches, sheet, number, laps)
+    invariant current == track.of_row(sheet, number, laps.start_of(lap))
+    decreases last_countable_row - lap
+
+    if stretches.find_where(each => each.tracks.first() == current) is some(i) {
+      prove stretches[i].shift.applied(stretches[i].tracks[0], 0) == current
+      return_lap = stretches[i].first_lap
+      return Drift { number, stretches, return_lap }
     }
 
-    if not now.step(sheet) { panic("a loop never ends") }
+    stretch = cross_stretch(edit current, sheet, number, laps, top, lap)
+    lap = stretch.end()
+    stretches.push(stretch)
   }
 
-  drifts
+  Drift { number, stretches, return_lap: none }
 }
 
-// Takes the state at one of the lap's checkpoints on to the same point, some laps later.
-pub fn Drift.carry(self, edit state: State, checkpoint: Int, laps: Int) {
-  quantity = @gauge.quantity
-  at_lap_start = @lap.apply(quantity, @start, laps)
-  @gauge.set(edit state, @to_checkpoint[checkpoint].apply(quantity, at_lap_start, 1))
+// Takes a channel from the start of a lap to the end of the stretch that begins there.
+fn cross_stretch(
+  edit current: Track,
+  sheet: Sheet,
+  number: u8,
+  laps: Laps,
+  top: Flow,
+  first_lap: Times,
+) -> Stretch {
+  proved require laps.are_of(sheet) and flow.of_row(sheet, laps.first_row) == some(top)
+  proved require number < sheet.channel_count
+    and current == track.of_row(sheet, number, laps.start_of(first_lap))
+  claim result.first_lap == first_lap and result.describes(sheet, number, laps)
+  claim current == track.of_row(sheet, number, laps.start_of(result.end()))
+
+  first = current
+  (tracks, room) = cross_lap(edit current, sheet, number, laps, top, first_lap)
+  shift = Shift.between(first, current)
+  copies = if shift.applied(first, 1) == current { room.times_allowed(shift) } else { 0 }
+
+  prove is_stretch(sheet, number, laps, first_lap, copies, shift)
+  prove every times in 0..=copies {
+    every i in 0..tracks.size {
+      shift.applied(tracks[i], times)
+        == track.of_row(sheet, number, laps.start_of(first_lap + times) + i * spacing)
+    }
+  } by {
+    copies_first_lap(sheet, number, laps, first_lap, times, shift, i * spacing)
+  }
+
+  proof copies_first_lap(sheet, number, laps, first_lap, copies, shift, laps.rows)
+
+  current = shift.applied(current, copies)
+  Stretch { first_lap, copies, shift, tracks }
+}
+
+// Steps a channel through a lap, and returns it at each checkpoint, along with the lap's slack.
+fn cross_lap(
+  edit current: Track,
+  sheet: Sheet,
+  number: u8,
+  laps: Laps,
+  top: Flow,
+  lap: Times,
+) -> (List<Track>, Slack) {
+  spec start = laps.start_of(lap)
+  proved require laps.are_of(sheet) and flow.of_row(sheet, laps.first_row) == some(top)
+  proved require number < sheet.channel_count and current == track.of_row(sheet, number, start)
+  claim current == track.of_row(sheet, number, start + laps.rows)
+  claim result.0.size == laps.rows.ceil_div(spacing)
+  claim every i, each in result.0 { each == track.of_row(sheet, number, start + i * spacing) }
+  claim result.1 == slack_of(sheet, number, start, laps.rows)
+
+  var tracks = List<Track>(), room = Slack(), now = top
+  tracks.reserve_exact(laps.rows.ceil_div(spacing))
+  proof laps_flow_alike(sheet, laps, lap, 0)
+  for row in 0..laps.rows {
+    invariant flow.of_row(sheet, start + row) == some(now)
+    invariant current == track.of_row(sheet, number, start + row)
+    invariant room == slack_of(sheet, number, start, row)
+    invariant tracks.size == row.ceil_div(spacing)
+    invariant every i, each in tracks { each == track.of_row(sheet, number, start + i * spacing) }
+
+    if row % spacing == 0 { tracks.push(current) }
+    proof laps_flow_alike(sheet, laps, lap, row + 1)
+    ticks = now.speed
+    now = now.following(sheet)
+    cell = track.cell_at(sheet, now, number)
+    room = room.then(current, ticks, cell, sheet.instruments)
+    current = current.after(ticks, sheet.instruments).playing(cell, sheet.instruments)
+  }
+
+  (tracks, room)
+}
+
+// Returns the channel at one of the checkpoints of any lap.
+pub fn Drift.track_at(
+  self,
+  sheet: ProofOnly<Sheet>,
+  laps: ProofOnly<Laps>,
+  lap: Int,
+  checkpoint: Int,
+) -> Track {
+  proved require laps.are_of(sheet) and @describes(sheet, laps)
+  proved require 0 <= lap <= last_countable_row and 0 <= checkpoint * spacing < laps.rows
+  claim result == track.of_row(sheet, @number, laps.start_of(lap) + checkpoint * spacing)
+
+  var same_lap = lap
+  if @return_lap is some(from) and lap > from {
+    period = @stretches[@stretches.size - 1].end() - from
+    same_lap = from + (lap - from) % period
+    proof periods_drop_out(sheet, @number, laps, from, period, lap - from, checkpoint * spacing)
+  }
+
+  stretch = @stretches[@stretches.partition_point(each => each.first_lap <= same_lap) - 1]
+  prove stretch.first_lap <= same_lap < stretch.end() and stretch.describes(sheet, @number, laps)
+  stretch.shift.applied(stretch.tracks[checkpoint], same_lap - stretch.first_lap)
+}
+
+// The slack of some rows that follow one another.
+spec fn slack_of(sheet: Sheet, number: u8, start: Int, rows: Int) -> Slack {
+  require number < sheet.channel_count
+
+  if rows <= 0 { return Slack() }
+  last = flow.of_row(sheet, start + rows - 1) else return Slack()
+  next = flow.of_row(sheet, start + rows) else return Slack()
+  before = track.of_row(sheet, number, start + rows - 1)
+  slack_of(sheet, number, start, rows - 1)
+    .then(before, last.speed, track.cell_at(sheet, next, number), sheet.instruments)
+}
+
+// Every lap goes through the same control states.
+pub proof fn laps_flow_alike(sheet: Sheet, laps: Laps, lap: Int, rows: Int) {
+  require laps.are_of(sheet), lap >= 0, rows >= 0
+  claim laps.start_of(lap) >= laps.first_row
+    and flow.of_row(sheet, laps.first_row + rows) is not none
+  claim flow.of_row(sheet, laps.start_of(lap) + rows) == flow.of_row(sheet, laps.first_row + rows)
+  decreases lap
+
+  flow.keeps_recurring(sheet, laps.first_row, laps.rows, laps.first_row + rows)
+  if lap > 0 {
+    laps_flow_alike(sheet, laps, lap - 1, rows)
+    flow.keeps_recurring(sheet, laps.first_row, laps.rows, laps.start_of(lap - 1) + rows)
+  }
+}
+
+// If one lap begins as a shifted copy of another, it stays one for as long as the slack allows.
+proof fn stays_shifted(
+  sheet: Sheet,
+  number: u8,
+  a: Int,
+  b: Int,
+  shift: Shift,
+  times: Times,
+  rows: Int,
+  until: Int,
+) {
+  require number < sheet.channel_count, a >= 0, b >= 0, 0 <= rows <= until
+  require flow.of_row(sheet, a) == flow.of_row(sheet, b), flow.of_row(sheet, a + until) is not none
+  require slack_of(sheet, number, a, until).allows(shift, times)
+  require track.of_row(sheet, number, b) == shift.applied(track.of_row(sheet, number, a), times)
+  claim flow.of_row(sheet, a + rows) == flow.of_row(sheet, b + rows)
+  claim track.of_row(sheet, number, b + rows)
+    == shift.applied(track.of_row(sheet, number, a + rows), times)
+  decreases until
+
+  if until > 0
+      and flow.of_row(sheet, a + until - 1) is some(last)
+      and flow.of_row(sheet, a + until) is some(next) {
+    (room, before) =
+      (slack_of(sheet, number, a, until - 1), track.of_row(sheet, number, a + until - 1))
+    cell = track.cell_at(sheet, next, number)
+    slack.keeps_shift(room, before, last.speed, cell, sheet.instruments, shift, times)
+    stays_shifted(sheet, number, a, b, shift, times, min(rows, until - 1), until - 1)
+  }
+}
+
+// Whether a lap ends as a shifted copy of its start, and has the slack for this many more shifts.
+spec fn is_stretch(
+  sheet: Sheet,
+  number: u8,
+  laps: Laps,
+  lap: Int,
+  copies: Int,
+  shift: Shift,
+) -> Bool {
+  require number < sheet.channel_count
+
+  first = track.of_row(sheet, number, laps.start_of(lap))
+  second = track.of_row(sheet, number, laps.start_of(lap) + laps.rows)
+  room = slack_of(sheet, number, laps.start_of(lap), laps.rows)
+  copies == 0
+    or (shift == Shift.between(first, second)
+      and shift.applied(first, 1) == second
+      and every times in 0..=copies { room.allows(shift, times) })
+}
+
+proof fn copies_first_lap(
+  sheet: Sheet,
+  number: u8,
+  laps: Laps,
+  lap: Int,
+  times: Times,
+  shift: Shift,
+  rows: Int,
+) {
+  spec start = laps.start_of(lap)
+
+  require laps.are_of(sheet), number < sheet.channel_count, lap >= 0, 0 <= rows <= laps.rows
+  require is_stretch(sheet, number, laps, lap, times, shift)
+
+  claim track.of_row(sheet, number, laps.start_of(lap + times) + rows)
+    == shift.applied(track.of_row(sheet, number, start + rows), times)
+
+  decreases times
+
+  if times > 0 {
+    copies_first_lap(sheet, number, laps, lap, times - 1, shift, laps.rows)
+    slack.shifts_add_up(
+      track.of_row(sheet, number, start),
+      track.of_row(sheet, number, start + laps.rows),
+      times,
+    )
+    laps_flow_alike(sheet, laps, lap, 0)
+    laps_flow_alike(sheet, laps, lap, laps.rows)
+    laps_flow_alike(sheet, laps, lap + times, 0)
+    stays_shifted(sheet, number, start, laps.start_of(lap + times), shift, times, rows, laps.rows)
+  }
+}
+
+// Once a channel has begun two laps alike, whole periods of that many laps can be left out.
+pub proof fn periods_drop_out(
+  sheet: Sheet,
+  number: u8,
+  laps: Laps,
+  from: Int,
+  period: Int,
+  more: Int,
+  rows: Int,
+) {
+  require laps.are_of(sheet), from >= 0, period >= 1, more >= 0, rows >= 0
+  require begin_alike(sheet, number, laps, from, from + period)
+  claim track.of_row(sheet, number, laps.start_of(from + more) + rows)
+    == track.of_row(sheet, number, laps.start_of(from + more % period) + rows)
+  decreases more
+
+  if more >= period {
+    laps_flow_alike(sheet, laps, from, 0)
+    laps_flow_alike(sheet, laps, from + period, 0)
+    track.go_on_alike(
+      sheet,
+      number,
+      laps.start_of(from),
+      laps.start_of(from + period),
+      (more - period) * laps.rows + rows,
+    )
+    periods_drop_out(sheet, number, laps, from, period, more - period, rows)
+  }
 }

@@ -20,6 +20,14 @@ pub data Flow {
   returns: [u8; max_nesting],
 }
 
+// A song that loops has rows without end, but any later row's frame might not fit in an Int. The
+// quickest song takes 340 years to get this far.
+pub const last_countable_row = 1 << 40
+
+// The rows from one checkpoint to the next. Closer ones would take more memory, and a seek already
+// takes only microseconds.
+pub const spacing = 32
+
 const no_returns = [u8(0); max_nesting]
 
 pub spec fn Flow.is_in(self, sheet: Sheet) -> Bool { has_place(sheet.orders, @place) }

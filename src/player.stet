@@ -6,6 +6,7 @@ import ./score { Place }
 import ./song { Song }
 import ./state { State }
 import ./tone { TickFrames }
+import ./track
 import ./voice { Voices }
 
 pub type Player {
@@ -27,10 +28,8 @@ pub type Player {
   // The first buffer after a seek isn't mixed ahead, as another seek may well follow it.
   has_just_sought: Bool = false,
 }
-  claim @row >= 0
-
   // However it came to its row, by playing or by seeking, it has the state that playing gives.
-  tested claim state.of_row(@song.checkpoints.sheet, @row) == some(@state)
+  claim @state.is_at(@song.checkpoints.sheet, @row)
 
 pub data OutsideSong {}
 
@@ -65,8 +64,11 @@ fn Player.tick_frames(self) -> Int { song.tick_frames(@state.flow.tempo, @song.s
 
 // Each channel's pitch, volume and effect memory, on the tick that's being played.
 pub fn Player.channels(self) -> List<Channel> {
-  tested claim state.of_row(@song.checkpoints.sheet, @row) is some(played)
-    and result == played.channels(@song.checkpoints.sheet).map(channel => channel.after(@tick))
+  spec sheet = @song.checkpoints.sheet
+  claim result.size == sheet.channel_count
+  claim every i, each in result {
+    each == track.of_row(sheet, u8(i), @row).channel(sheet.instruments).after(@tick)
+  }
 
   @state.channels(@song.checkpoints.sheet).map(channel => channel.after(@tick))
 }
@@ -88,6 +90,8 @@ pub fn Player.seek_frame(edit self, frame: Int) fails OutsideSong {
 }
 
 fn Player.go_to(edit self, row: Int, frames_into_row: Int) {
+  proved require @song.has_row(row)
+
   (@row, @state) = (row, @song.checkpoints.state_at(row))
   @tick = frames_into_row / @tick_frames()
   @frames_into_tick = frames_into_row % @tick_frames()
@@ -134,10 +138,12 @@ fn Player.mix_until(edit self, end: TickFrames) {
 
 fn Player.next_tick(edit self) {
   frames = replace(edit @frames_into_tick, 0)
+  spec before = @state
   @tick += 1
   if @tick < @state.flow.speed {
     @begin_tick(frames)
   } else if @state.step(@song.checkpoints.sheet) {
+    proof state.steps_to_next_row(before, @state, @song.checkpoints.sheet, @row)
     @row += 1
     @tick = 0
     @begin_row(frames)

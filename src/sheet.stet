@@ -132,18 +132,6 @@ pub inline fn Sheet.changes_at(self, place: Place, bank_number: Int) -> [Change]
   @changes[@bounds[run]..@bounds[run + 1]]
 }
 
-// It's true of any sheet that was read, since a cell has to be for a channel that the song has.
-pub fn Sheet.spare_lanes_are_unused(self) -> Bool {
-  banks = @bank_count()
-  used = @channel_count - (banks - 1) * lanes
-  for run in banks..@bounds.size by banks {
-    changes = @changes.slice(@bounds[run - 1], @bounds[run]) else return false
-    if changes.any(each => each.lane() >= used) { return false }
-  }
-
-  true
-}
-
 pub table Problem    | description: Str {
   not_a_song         | "this isn't a packed song"
   truncated          | "the song is cut short"

@@ -1,9 +1,9 @@
 // A loaded song: how long it is, where it loops, and when each of its rows is heard.
 
 import system
-import ./checkpoints { Checkpoints, spacing }
+import ./checkpoints { Checkpoints }
 import ./first_rows { FirstRows, Recorder }
-import ./flow { Flow }
+import ./flow { Flow, last_countable_row, spacing }
 import ./score { Place, Tempo }
 import ./shape { Shape, TooLong }
 import ./sheet { Damaged }
@@ -30,6 +30,9 @@ pub type Song {
   milestones: List<Milestone>,
   first_rows: FirstRows,
 }
+  // A counted repeat is never mistaken for the loop: a song has one only if it really never ends.
+  claim shape_of(@length, @loop_start).describes(@checkpoints.sheet)
+  claim 1 <= @length.rows <= last_countable_row
 
 // Time and memory grow with the number of rows that are heard, and nested repeats can ask for
 // trillions in a few bytes. So pass max_rows for a song that you didn't write.
@@ -38,14 +41,12 @@ pub fn Song.load(
   sample_rate: SampleRate,
   max_rows: Size = system.default_decode_limit,
 ) -> Song fails Damaged | TooLong {
-  // A counted repeat is never mistaken for the loop: a song has one only if it really never ends.
   claim if succeeds {
-    result.checkpoints.sheet == sheet.unpack(bytes)
-      and result.shape().describes(result.checkpoints.sheet)
+    result.checkpoints.sheet == sheet.unpack(bytes) and result.sample_rate == sample_rate
   }
 
   unpacked = sheet.unpack(bytes)
-  found = shape.find(unpacked, max_rows)
+  found = shape.find(unpacked, min(max_rows, last_countable_row))
 
   var milestones = List<Milestone>(), loop_start: Time? = none
   milestones.reserve_exact(found.row_count.ceil_div(spacing))
@@ -80,10 +81,10 @@ pub fn Song.load(
   }
 }
 
-spec fn Song.shape(self) -> Shape {
+spec fn shape_of(length: Time, loop_start: Time?) -> Shape {
   Shape {
-    row_count: @length.rows,
-    loop_start: if @loop_start is some(start) { start.rows } else { none },
+    row_count: length.rows,
+    loop_start: if loop_start is some(start) { start.rows } else { none },
   }
 }
 
@@ -95,10 +96,6 @@ pub fn tick_frames(tempo: Tempo, sample_rate: SampleRate) -> Int {
 fn row_frames(during: Flow, sample_rate: SampleRate) -> Int {
   during.speed * tick_frames(during.tempo, sample_rate)
 }
-
-// A song that loops has rows without end, but any later row's frame might not fit in an Int. The
-// quickest song takes 340 years to get this far.
-const last_countable_row = 1 << 40
 
 // Whether the song ever gets to this row, on any lap of its loop.
 pub fn Song.has_row(self, row: Int) -> Bool {

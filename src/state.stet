@@ -137,39 +137,3 @@ pub fn State.channels(self, sheet: Sheet) -> List<Channel> {
 
   List.filled_by(sheet.channel_count, i => @track(i).channel(sheet.instruments))
 }
-
-// The state that playing from the start gives a row, or none if the song has ended by then.
-pub spec fn of_row(sheet: Sheet, row: Int) -> State? {
-  if row <= 0 { known_first(sheet) } else { stepped(try of_row(sheet, row - 1), sheet) }
-}
-
-// A recursive spec can only call code that edits nothing, and whose result is optional.
-fn known_first(sheet: Sheet) -> State? { first(sheet) }
-
-pub fn stepped(before: State, sheet: Sheet) -> State? {
-  var after = copy before
-  if after.step(sheet) { after } else { none }
-}
-
-// If two rows have the same state, so do the rows that are as far after each.
-pub proof fn go_on_alike(sheet: Sheet, a: Int, b: Int, rows: Int) {
-  require a >= 0, b >= 0, rows >= 0, of_row(sheet, a) == of_row(sheet, b)
-  claim of_row(sheet, a + rows) == of_row(sheet, b + rows)
-}
-
-// Once a state has recurred, whole periods can be left out.
-pub proof fn periods_drop_out(sheet: Sheet, start: Int, period: Int, rows: Int) {
-  require start >= 0, period >= 1, rows >= 0, of_row(sheet, start) == of_row(sheet, start + period)
-  claim of_row(sheet, start + rows) == of_row(sheet, start + rows % period)
-  decreases rows
-
-  if rows >= period {
-    go_on_alike(sheet, start, start + period, rows - period)
-    periods_drop_out(sheet, start, period, rows - period)
-  }
-}
-
-// What's proved of a song's length and loop is about the very rows that the player goes through.
-pub proof fn follows_the_flow(sheet: Sheet, row: Int) {
-  claim if of_row(sheet, row) is some(played) { flow.of_row(sheet, row) == some(played.flow) }
-}

@@ -29,3 +29,12 @@ test "so they do with any cells, at any speed" (cells: List<Cell>, speeds: List<
 
   expect_plain_channels(Score { ..song_of([rows]), channel_count: 17, instruments }, 100)
 }
+
+test "spare lanes stay silent" (seed: u32) {
+  unpacked = sheet.unpack(random_song(seed, 19).pack())
+  var state = first(unpacked)
+  for _ in 0..60 {
+    for number in 19..2 * lanes { expect state.track(number) == Track {} }
+    _ = state.step(unpacked)
+  }
+}

@@ -206,3 +206,15 @@ pub spec fn of_row(sheet: Sheet, number: u8, row: Int) -> Track {
 
   before.playing(cell_at(sheet, now, number), sheet.instruments)
 }
+
+// If a channel and the control state are the same on two rows, so they are as far after each.
+pub proof fn go_on_alike(sheet: Sheet, number: u8, a: Int, b: Int, rows: Int) {
+  require number < sheet.channel_count, a >= 0, b >= 0, rows >= 0
+  require flow.of_row(sheet, a) == flow.of_row(sheet, b),
+    of_row(sheet, number, a) == of_row(sheet, number, b)
+  claim flow.of_row(sheet, a + rows) == flow.of_row(sheet, b + rows)
+  claim of_row(sheet, number, a + rows) == of_row(sheet, number, b + rows)
+  decreases rows
+
+  if rows > 0 { go_on_alike(sheet, number, a, b, rows - 1) }
+}
