@@ -8,10 +8,11 @@ import ./src/score
 import ./src/shape
 import ./src/sheet
 import ./src/song
+import ./src/timing
 
 // For playing a song.
 pub type Song = song.Song
-pub type SampleRate = song.SampleRate
+pub type SampleRate = timing.SampleRate
 pub type Time = song.Time
 pub type Player = player.Player
 pub type OutsideSong = player.OutsideSong

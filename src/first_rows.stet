@@ -1,9 +1,9 @@
 // Finds the row at which a place in the grid is first heard.
 
-import ./score { Place, max_count }
+import ./score { Count, Place, max_count }
 
 // Places that follow one another in an order, and are first heard one after another too.
-type Run { start: Place, size: u16, first_heard: Int }
+type Run { start: Place, size: u16, first_heard: Size }
 
 pub type FirstRows { runs: List<Run> }  // They're sorted by place.
 
@@ -16,13 +16,16 @@ pub fn FirstRows.get(self, place: Place) -> Int? {
 fn number_of(place: Place) -> Int { Int(place.order) * max_count + place.row }
 
 // Makes a FirstRows from each row of a song in turn.
-pub type Recorder { runs: List<Run> = [], is_heard: List<Bool> }
+pub type Recorder { pub readonly order_count: Count, runs: List<Run> = [], is_heard: List<Bool> }
+  where is_heard.size == order_count * max_count
 
-pub fn Recorder.new(order_count: Size) -> Recorder {
-  Recorder { is_heard: List.filled(order_count * max_count, false) }
+pub fn Recorder.new(order_count: Count) -> Recorder {
+  Recorder { order_count, is_heard: List.filled(order_count * max_count, false) }
 }
 
-pub fn Recorder.add(edit self, row: Int, place: Place) {
+pub fn Recorder.add(edit self, row: Size, place: Place) {
+  proved require place.order < @order_count
+
   if replace(edit @is_heard[number_of(place)], true) { return }
   if edit @runs.last() is some(run)
       and run.start.order == place.order

@@ -5,6 +5,7 @@ import ./mixer { Mixer }
 import ./score { Place }
 import ./song { Song }
 import ./state { State }
+import ./timing
 import ./tone { TickFrames }
 import ./track
 import ./voice { Voices }
@@ -57,10 +58,12 @@ pub fn Player.place(self) -> Place { @state.flow.place }
 
 // The number of frames that come before the next one, counting from the start of the song.
 pub fn Player.frame(self) -> Int {
-  @song.start_of(@row) + @tick * @tick_frames() + @frames_into_tick
+  (@song.start_of(@row) else panic("too many frames to count"))
+    + @tick * @tick_frames()
+    + @frames_into_tick
 }
 
-fn Player.tick_frames(self) -> Int { song.tick_frames(@state.flow.tempo, @song.sample_rate) }
+fn Player.tick_frames(self) -> Int { timing.tick_frames(@state.flow.tempo, @song.sample_rate) }
 
 // Each channel's pitch, volume and effect memory, on the tick that's being played.
 pub fn Player.channels(self) -> List<Channel> {

@@ -4,7 +4,7 @@ import ./plain
 import ./score { Cell, Instrument, Note, Row, Score }
 import ./songs { blank, random_song, song_of }
 
-fn player_of(written: Score, sample_rate: song.SampleRate = 8000) -> Player {
+fn player_of(written: Score, sample_rate: timing.SampleRate = 8000) -> Player {
   Player.new(Frozen.of(Song.load(written.pack(), sample_rate)))
 }
 
@@ -17,7 +17,7 @@ fn Player.listen(edit self, frames: Size) -> List<i16> {
   samples
 }
 
-fn samples_of(written: Score, frames: Size, sample_rate: song.SampleRate = 8000) -> List<i16> {
+fn samples_of(written: Score, frames: Size, sample_rate: timing.SampleRate = 8000) -> List<i16> {
   var player = player_of(written, sample_rate)
   player.listen(frames)
 }
@@ -104,7 +104,7 @@ test "the sound doesn't depend on the sizes of the buffers" (seed: u32, sizes: L
   expect pieces == samples_of(random_song(seed), total)
 }
 
-test "every sample is the plain version's" (seed: u32, rate: song.SampleRate) {
+test "every sample is the plain version's" (seed: u32, rate: timing.SampleRate) {
   written = random_song(seed)
   for sample_rate in [8000, rate] {
     expect samples_of(written, 4000, sample_rate) == plain.samples(written, sample_rate, 4000)

@@ -1,21 +1,28 @@
 // A loaded song: how long it is, where it loops, and when each of its rows is heard.
 
+must not panic
+
 import system
 import ./checkpoints { Checkpoints }
 import ./first_rows { FirstRows, Recorder }
 import ./flow { Flow, last_countable_row, spacing }
-import ./score { Place, Tempo }
+import ./score { Place }
 import ./shape { Shape, TooLong }
-import ./sheet { Damaged }
-
-// In frames a second. A frame is a sample for the left and one for the right.
-pub type SampleRate = Int where 8000 <= it <= 384_000
+import ./sheet { Damaged, Sheet }
+import ./timing { SampleRate, frames_before, row_frames }
 
 // A distance from the start of a song. Rows are counted as they're heard, with every repeat.
 pub data Time { rows: Int, frames: Int }
 
 // The control state of a row that has a checkpoint, and the frame on which it starts.
 data Milestone { flow: Flow, frame: Int }
+
+spec fn mark_rows(milestones: [Milestone], sheet: Sheet, rate: SampleRate, rows: Int) -> Bool {
+  milestones.size == (rows + spacing - 1) / spacing and every i, each in milestones {
+    flow.of_row(sheet, i * spacing) == some(each.flow)
+      and each.frame == frames_before(sheet, rate, i * spacing)
+  }
+}
 
 pub type Song {
   pub readonly sample_rate: SampleRate,
@@ -33,6 +40,23 @@ pub type Song {
   // A counted repeat is never mistaken for the loop: a song has one only if it really never ends.
   claim shape_of(@length, @loop_start).describes(@checkpoints.sheet)
   claim 1 <= @length.rows <= last_countable_row
+
+  // Each count of frames is that of the rows that are played up to that point.
+  claim @length.frames == frames_before(@checkpoints.sheet, @sample_rate, @length.rows)
+  claim if @loop_start is some(start) {
+    start.frames == frames_before(@checkpoints.sheet, @sample_rate, start.rows)
+  }
+  claim mark_rows(@milestones, @checkpoints.sheet, @sample_rate, @length.rows)
+
+// The frame on which a row starts when the song is played from the top.
+pub spec fn Song.frames_to(self, row: Int) -> Int {
+  frames_before(@checkpoints.sheet, @sample_rate, row)
+}
+
+// Whether a frame is in a row that can be sought.
+pub spec fn Song.has_frame(self, frame: Int) -> Bool {
+  0 <= frame < @frames_to(if @loop_start is none { @length.rows } else { last_countable_row + 1 })
+}
 
 // Time and memory grow with the number of rows that are heard, and nested repeats can ask for
 // trillions in a few bytes. So pass max_rows for a song that you didn't write.
@@ -54,15 +78,20 @@ pub fn Song.load(
   var current = flow.first(unpacked), frame = 0
   for row in 0..found.row_count {
     invariant if found.loop_start is some(start) and start < row {
-      loop_start is some(time) and time.rows == start
+      loop_start is some(time)
+        and time.rows == start
+        and time.frames == frames_before(unpacked, sample_rate, start)
     } else {
       loop_start is none
     }
 
-    if row > 0 {
-      current = current.next(unpacked) else panic("the shape has this row")
-    }
+    invariant flow.of_row(unpacked, max(row - 1, 0)) == some(current)
+    invariant frame == frames_before(unpacked, sample_rate, row)
+    invariant mark_rows(milestones, unpacked, sample_rate, row)
+    invariant places.order_count == unpacked.orders.size
 
+    prove flow.of_row(unpacked, row) is not none
+    if row > 0 { current = current.following(unpacked) }
     if row % spacing == 0 { milestones.push(Milestone { flow: current, frame }) }
     if found.loop_start == row { loop_start = Time { rows: row, frames: frame } }
     places.add(row, current.place)
@@ -88,17 +117,11 @@ spec fn shape_of(length: Time, loop_start: Time?) -> Shape {
   }
 }
 
-// A tick is a whole number of frames, so that every lap of the loop is exactly as long as the last.
-pub fn tick_frames(tempo: Tempo, sample_rate: SampleRate) -> Int {
-  (5 * sample_rate + tempo) / (2 * Int(tempo))
-}
-
-fn row_frames(during: Flow, sample_rate: SampleRate) -> Int {
-  during.speed * tick_frames(during.tempo, sample_rate)
-}
-
 // Whether the song ever gets to this row, on any lap of its loop.
 pub fn Song.has_row(self, row: Int) -> Bool {
+  claim result
+    == (0 <= row <= last_countable_row and flow.of_row(@checkpoints.sheet, row) is not none)
+
   row >= 0 and if @loop_start is none { row < @length.rows } else { row <= last_countable_row }
 }
 
@@ -107,46 +130,133 @@ pub fn Song.first_row_at(self, place: Place) -> Int? { @first_rows.get(place) }
 
 // Returns the frame on which a row starts, or none if the song never gets to it.
 pub fn Song.frame_of(self, row: Int) -> Int? {
+  claim (result is not none) == @has_row(row)
+  claim if result is some(frame) { frame == @frames_to(row) }
+
   if not @has_row(row) { return none }
   @start_of(row)
 }
 
-internal fn Song.start_of(self, row: Int) -> Int {
-  require row >= 0
+// A player can go on past the last row that can be sought. This is none if its frame is too large.
+internal fn Song.start_of(self, row: Int) -> Int? {
+  proved require row >= 0 and flow.of_row(@checkpoints.sheet, row) is not none
+  claim if result is some(frame) {
+    frame == @frames_to(row)
+  } else {
+    @frames_to(row) > Int.max_value()
+  }
 
-  laps = @laps_before(row, time => time.rows)
-  first_time = row - laps.rows
-  laps.frames + @walk(first_time / spacing, time => time.rows <= first_time).frames
+  var first_time = row, skipped = 0
+  if @loop_start is some(start) and row >= @length.rows {
+    lap = @lap_from(start)
+    count = (row - start.rows) / lap.rows
+    first_time = start.rows + (row - start.rows) % lap.rows
+    proof skips_laps(self, start, first_time, count)
+    skipped = try count.checked_mul(lap.frames)
+  }
+
+  skipped.checked_add(@walk(first_time, Int.max_value()).frames)
 }
 
 // Returns the start of the row that a frame is in, or none if the song never gets to it.
 pub fn Song.row_around(self, frame: Int) -> Time? {
-  if frame < 0 or (@loop_start is none and frame >= @length.frames) { return none }
-  laps = @laps_before(frame, time => time.frames)
-  first_time = frame - laps.frames
-  milestone = @milestones.partition_point(each => each.frame <= first_time) - 1
-  found = @walk(milestone, time => time.frames <= first_time)
-  if not @has_row(laps.rows + found.rows) { return none }
-  Time { rows: laps.rows + found.rows, frames: laps.frames + found.frames }
-}
+  claim (result is not none) == @has_frame(frame)
+  claim if result is some(start) { @has_row(start.rows) and @is_start_around(start, frame) }
 
-// Returns the length of the whole laps that lie between a point and the first time that it was
-// heard. The point is in the unit that `measure` picks.
-fn Song.laps_before(self, point: Int, measure: fn(Time) -> Int) -> Time {
-  start = @loop_start else return Time { rows: 0, frames: 0 }
-  lap = Time { rows: @length.rows - start.rows, frames: @length.frames - start.frames }
-  count = max(point - measure(start), 0) / measure(lap)
-  Time { rows: count * lap.rows, frames: count * lap.frames }
-}
-
-// Returns the start of the last row that has begun, going on from a milestone whose row has.
-fn Song.walk(self, milestone: Int, has_begun: fn(Time) -> Bool) -> Time {
-  var current = @milestones[milestone].flow
-  var time = Time { rows: milestone * spacing, frames: @milestones[milestone].frame }
-  loop {
-    next = Time { rows: time.rows + 1, frames: time.frames + row_frames(current, @sample_rate) }
-    if not has_begun(next) { return time }
-    current = current.next(@checkpoints.sheet) else panic("the point is inside the song")
-    time = next
+  if frame < 0 { return none }
+  var found = Time { rows: 0, frames: 0 }
+  if frame < @length.frames {
+    found = @early_row_around(frame)
+  } else {
+    start = try @loop_start
+    lap = @lap_from(start)
+    count = (frame - start.frames) / lap.frames
+    first = @early_row_around(start.frames + (frame - start.frames) % lap.frames)
+    proof rows_are_in_order(self, first.rows + 1, start.rows)
+    proof skips_laps(self, start, first.rows, count)
+    proof skips_laps(self, start, first.rows + 1, count)
+    proof rows_are_in_order(self, 0, first.rows + count * lap.rows)
+    found = Time { rows: first.rows + count * lap.rows, frames: first.frames + count * lap.frames }
   }
+
+  proof rows_are_in_order(self, found.rows + 1, last_countable_row + 1)
+  proof rows_are_in_order(self, last_countable_row + 1, found.rows)
+  if @has_row(found.rows) { found } else { none }
+}
+
+pub spec fn Song.is_start_around(self, start: Time, frame: Int) -> Bool {
+  start.rows >= 0
+    and start.frames == @frames_to(start.rows)
+    and start.frames <= frame < @frames_to(start.rows + 1)
+}
+
+// Like `row_around`, for a frame that comes before the song ends or goes round again.
+fn Song.early_row_around(self, frame: Int) -> Time {
+  proved require 0 <= frame < @length.frames
+  claim result.rows < @length.rows and @is_start_around(result, frame)
+
+  next_milestone = @milestones.partition_point(each => each.frame <= frame)
+  prove @milestones[0].frame == 0
+  @walk(min(next_milestone * spacing, @length.rows) - 1, frame)
+}
+
+// Returns the length of the loop.
+fn Song.lap_from(self, start: Time) -> Time {
+  proved require @loop_start == some(start)
+  claim result.rows == @length.rows - start.rows and result.frames == @length.frames - start.frames
+  claim result.rows >= 1 and result.frames >= 1
+
+  proof rows_are_in_order(self, start.rows, @length.rows)
+  Time { rows: @length.rows - start.rows, frames: @length.frames - start.frames }
+}
+
+// Goes from the milestone before a row toward that row, but not into one that starts after
+// last_frame. It returns the start of the row that it got to.
+fn Song.walk(self, last_row: Int, last_frame: Int) -> Time {
+  proved require 0 <= last_row < @length.rows
+    and @frames_to(last_row / spacing * spacing) <= last_frame
+  claim 0 <= result.rows <= last_row and result.frames == @frames_to(result.rows) <= last_frame
+  claim result.rows == last_row or last_frame < @frames_to(result.rows + 1)
+
+  milestone = last_row / spacing
+  var current = @milestones[milestone].flow, frames = @milestones[milestone].frame
+  for row in milestone * spacing..last_row {
+    invariant flow.of_row(@checkpoints.sheet, row) == some(current)
+    invariant frames == @frames_to(row) <= last_frame
+
+    next = frames + row_frames(current, @sample_rate)
+    if next > last_frame { return Time { rows: row, frames } }
+    prove flow.of_row(@checkpoints.sheet, row + 1) is not none
+    (current, frames) = (current.following(@checkpoints.sheet), next)
+  }
+
+  Time { rows: last_row, frames }
+}
+
+proof fn rows_are_in_order(song: Song, row: Int, later: Int) {
+  claim if 0 <= row <= later and song.loop_start is not none {
+    song.frames_to(later) - song.frames_to(row) >= later - row
+  }
+
+  if 0 <= row < later and song.loop_start is some(start) {
+    flow.keeps_recurring(
+      song.checkpoints.sheet,
+      start.rows,
+      song.length.rows - start.rows,
+      later - 1,
+    )
+    timing.rows_take_time(song.checkpoints.sheet, song.sample_rate, row, later)
+  }
+}
+
+// Every lap has the frames that lie between the song's loop point and its length.
+pub proof fn skips_laps(song: Song, start: Time, row: Int, count: Int) {
+  spec lap = song.length.rows - start.rows
+
+  require song.loop_start == some(start), row >= start.rows, count >= 0
+
+  claim song.frames_to(row + count * lap)
+    == song.frames_to(row) + count * (song.length.frames - start.frames)
+
+  timing.laps_are_as_long(song.checkpoints.sheet, song.sample_rate, start.rows, lap, row, count)
 }

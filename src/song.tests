@@ -1,6 +1,7 @@
 import ./model
 import ./score { Row }
 import ./songs { blank, random_song, sampler, song_of }
+import ./timing { tick_frames }
 
 test "at the usual speed and tempo, a row lasts 120 ms" {
   song = Song.load(song_of([blank(10), blank(40)], 1).pack(), 48_000)
