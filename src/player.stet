@@ -1,12 +1,13 @@
 // Plays a song into the caller's buffers, and seeks in it.
 
 import ./channel { Channel, Ticks }
+import ./flow
 import ./mixer { Mixer }
 import ./score { Place }
 import ./song { Song }
 import ./state { State }
 import ./timing
-import ./tone { TickFrames }
+import ./tone { TickFrames, block_frames }
 import ./track
 import ./voice { Voices }
 
@@ -32,6 +33,28 @@ pub type Player {
   // However it came to its row, by playing or by seeking, it has the state that playing gives.
   claim @state.is_at(@song.checkpoints.sheet, @row)
 
+  // It's inside a tick of that row, or else just past the end of the song.
+  claim @frames_into_tick < timing.tick_frames(@state.flow.tempo, @song.sample_rate)
+  claim @tick < @state.flow.speed
+    or (@tick == @state.flow.speed
+      and @frames_into_tick == 0
+      and flow.of_row(@song.checkpoints.sheet, @row + 1) is none)
+
+  claim @voices.size == @state.banks.size
+
+  // Any frames that were mixed ahead are in the mixer's block.
+  claim if @frames_into_tick < @mixed_end {
+    @mixer.start <= @frames_into_tick and @mixed_end <= @mixer.start + block_frames
+  }
+
+// How many frames playing from the start returns before it gets to where the player is.
+pub spec fn Player.position(self) -> Int {
+  @song.frames_to(@row) + @tick * @tick_frames() + @frames_into_tick
+}
+
+// From the furthest seek, it takes over 60,000 years of playing to get here.
+fn count_overflowed() -> never { panic("the song has played for too long to count") }
+
 pub data OutsideSong {}
 
 OutsideSong is Shown {
@@ -40,6 +63,8 @@ OutsideSong is Shown {
 
 // The song is shared, so any number of players can play it.
 pub fn Player.new(take song: Frozen<Song>) -> Player {
+  claim identical(result.song, old song) and result.row == 0 and result.position() == 0
+
   first = song.checkpoints.state_at(0)
   voices = List.filled(first.banks.size, Voices.new())
 
@@ -51,16 +76,39 @@ pub fn Player.new(take song: Frozen<Song>) -> Player {
 }
 
 // A song with no loop ends just after the last tick of its last row.
-pub fn Player.has_ended(self) -> Bool { @tick == @state.flow.speed }
+pub fn Player.has_ended(self) -> Bool {
+  claim result == (@song.loop_start is none and @position() == @song.length.frames)
+
+  proof if @song.loop_start is none {
+    prove flow.of_row(@song.checkpoints.sheet, @song.length.rows - 1) is not none
+    timing.rows_take_time(@song.checkpoints.sheet, @song.sample_rate, @row + 1, @song.length.rows)
+  }
+
+  proof if @song.loop_start is some(start) {
+    flow.keeps_recurring(
+      @song.checkpoints.sheet,
+      start.rows,
+      @song.length.rows - start.rows,
+      @row + 1,
+    )
+  }
+
+  @tick == @state.flow.speed
+}
 
 // The order and the row of its pattern that are being played.
-pub fn Player.place(self) -> Place { @state.flow.place }
+pub fn Player.place(self) -> Place {
+  claim flow.of_row(@song.checkpoints.sheet, @row) is some(played) and result == played.place
+
+  @state.flow.place
+}
 
 // The number of frames that come before the next one, counting from the start of the song.
 pub fn Player.frame(self) -> Int {
-  (@song.start_of(@row) else panic("too many frames to count"))
-    + @tick * @tick_frames()
-    + @frames_into_tick
+  claim result == @position()
+
+  start = @song.start_of(@row) else count_overflowed()
+  start.checked_add(@tick * @tick_frames() + @frames_into_tick) else count_overflowed()
 }
 
 fn Player.tick_frames(self) -> Int { timing.tick_frames(@state.flow.tempo, @song.sample_rate) }
@@ -80,7 +128,11 @@ pub fn Player.channels(self) -> List<Channel> {
 // Notes that are still sounding begin their waves afresh.
 pub fn Player.seek(edit self, row: Int) fails OutsideSong {
   claim succeeds == @song.has_row(row) and identical(@song, old @song)
-  claim if succeeds { @row == row and @tick == 0 } else { identical(self, old self) }
+  claim if succeeds {
+    @row == row and @tick == 0 and @position() == @song.frames_to(row)
+  } else {
+    identical(self, old self)
+  }
 
   if not @song.has_row(row) { fail OutsideSong {} }
   @go_to(row, 0)
@@ -88,16 +140,25 @@ pub fn Player.seek(edit self, row: Int) fails OutsideSong {
 
 // Like `seek`, but goes to any frame, even partway through a tick.
 pub fn Player.seek_frame(edit self, frame: Int) fails OutsideSong {
+  claim succeeds == @song.has_frame(frame) and identical(@song, old @song)
+  claim if succeeds { @position() == frame } else { identical(self, old self) }
+
   start = @song.row_around(frame) else fail OutsideSong {}
   @go_to(start.rows, frame - start.frames)
 }
 
 fn Player.go_to(edit self, row: Int, frames_into_row: Int) {
   proved require @song.has_row(row)
+    and 0 <= frames_into_row < @song.frames_to(row + 1) - @song.frames_to(row)
+  claim identical(@song, old @song)
+    and @row == row
+    and @position() == @song.frames_to(row) + frames_into_row
 
-  (@row, @state) = (row, @song.checkpoints.state_at(row))
-  @tick = frames_into_row / @tick_frames()
-  @frames_into_tick = frames_into_row % @tick_frames()
+  found = @song.checkpoints.state_at(row)
+  tick_frames = timing.tick_frames(found.flow.tempo, @song.sample_rate)
+  (@row, @state, @mixed_end) = (row, found, 0)
+  @tick = frames_into_row / tick_frames
+  @frames_into_tick = frames_into_row % tick_frames
   @voices.fill(Voices.new())
   @has_just_sought = true
   @begin_row(0)
@@ -110,21 +171,24 @@ pub fn Player.render(edit self, edit samples: [i16]) -> Size {
   claim never allocates
   claim never frees
 
+  // The player moves on by just the frames that it returns.
+  claim identical(@song, old @song) and @position() == (old self).position() + result
+  claim 2 * result == samples.size or (2 * result < samples.size and @has_ended())
+  claim every i in 2 * result..samples.size { samples[i] == 0 }
+
   var written = 0
   while written < samples.size / 2 and not @has_ended() {
-    tick_frames = @tick_frames()
-    wanted = min(samples.size / 2 - written, tick_frames - @frames_into_tick)
-    if @frames_into_tick >= @mixed_end {
-      @mix_until(if @has_just_sought { @frames_into_tick + wanted } else { tick_frames })
-    }
+    invariant identical(@song, old @song) and @position() == (old self).position() + written
+    invariant 0 <= written <= samples.size / 2
+    decreases samples.size - written
 
-    (first, size) = (@frames_into_tick - @mixer.start, min(wanted, @mixed_end - @frames_into_tick))
+    size = @mix_up_to(samples.size / 2 - written)
+    first = @frames_into_tick - @mixer.start
     samples[2 * written..2 * (written + size)].copy_from(
       @mixer.samples[2 * first..2 * (first + size)]
     )
     written += size
-    @frames_into_tick += size
-    if @frames_into_tick == tick_frames { @next_tick() }
+    @advance(size)
   }
 
   @has_just_sought = false
@@ -132,24 +196,41 @@ pub fn Player.render(edit self, edit samples: [i16]) -> Size {
   written
 }
 
-// Mixes from the next frame up to `end`, or as far as there's room for.
-fn Player.mix_until(edit self, end: TickFrames) {
-  @mixed_end = @mixer.begin(@frames_into_tick, end)
-  for voices in @voices { voices.add_to(edit @mixer) }
-  @mixer.finish()
+// Sees that the mixer has the next frame, and returns how many of those that are wanted it has.
+fn Player.mix_up_to(edit self, frames: Int) -> Int {
+  proved require frames >= 1
+  claim 1 <= result <= frames and @frames_into_tick + result <= min(@mixed_end, @tick_frames())
+
+  tick_frames = @tick_frames()
+  wanted = min(frames, tick_frames - @frames_into_tick)
+  if @frames_into_tick >= @mixed_end {
+    end = if @has_just_sought { @frames_into_tick + wanted } else { tick_frames }
+    @mixed_end = @mixer.begin(@frames_into_tick, end)
+    for voices in @voices { voices.add_to(edit @mixer) }
+    @mixer.finish()
+  }
+
+  min(wanted, @mixed_end - @frames_into_tick)
 }
 
-fn Player.next_tick(edit self) {
-  frames = replace(edit @frames_into_tick, 0)
+// Moves on by some frames, as far as the start of the next tick.
+fn Player.advance(edit self, frames: Int) {
+  proved require @tick < @state.flow.speed and 0 <= frames <= @tick_frames() - @frames_into_tick
+  claim identical(@song, old @song) and @position() == (old self).position() + frames
+
+  tick_frames = @tick_frames()
+  @frames_into_tick += frames
+  if @frames_into_tick < tick_frames { return }
+
   spec before = @state
-  @tick += 1
+  (@tick, @frames_into_tick, @mixed_end) = (@tick + 1, 0, 0)
   if @tick < @state.flow.speed {
-    @begin_tick(frames)
+    @begin_tick(tick_frames)
   } else if @state.step(@song.checkpoints.sheet) {
     proof state.steps_to_next_row(before, @state, @song.checkpoints.sheet, @row)
-    @row += 1
+    @row = @row.checked_add(1) else count_overflowed()
     @tick = 0
-    @begin_row(frames)
+    @begin_row(tick_frames)
   }
 }
 
