@@ -2,6 +2,8 @@
 
 pub module
 
+must only panic explicitly
+
 import ./src/channel
 import ./src/player
 import ./src/score

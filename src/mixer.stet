@@ -28,6 +28,8 @@ pub type Mixer {
 }
 
 pub fn Mixer.new(ramp_frames: TickFrames) -> Mixer {
+  proved require ramp_frames <= max_ramp_strips * strip_frames
+
   Mixer {
     left: [0.0; block_frames],
     right: [0.0; block_frames],
@@ -41,6 +43,8 @@ pub fn Mixer.new(ramp_frames: TickFrames) -> Mixer {
 // Begins a block that has the tick's frames from `first` up to `end`, or as many as there's room
 // for. It returns the frame after the last of those.
 pub fn Mixer.begin(edit self, first: TickFrames, end: TickFrames) -> TickFrames {
+  proved require first <= end
+
   @start = first - first % strip_frames
   reached = min(end, @start + block_frames)
   @strips = (reached - @start).ceil_div(strip_frames)

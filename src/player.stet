@@ -63,6 +63,8 @@ OutsideSong is Shown {
 
 // The song is shared, so any number of players can play it.
 pub fn Player.new(take song: Frozen<Song>) -> Player {
+  claim never panics
+  claim terminates
   claim identical(result.song, old song) and result.row == 0 and result.position() == 0
 
   first = song.checkpoints.state_at(0)
@@ -105,6 +107,8 @@ pub fn Player.place(self) -> Place {
 
 // The number of frames that come before the next one, counting from the start of the song.
 pub fn Player.frame(self) -> Int {
+  claim never panics except [count_overflowed]
+  claim terminates
   claim result == @position()
 
   start = @song.start_of(@row) else count_overflowed()
@@ -115,6 +119,8 @@ fn Player.tick_frames(self) -> Int { timing.tick_frames(@state.flow.tempo, @song
 
 // Each channel's pitch, volume and effect memory, on the tick that's being played.
 pub fn Player.channels(self) -> List<Channel> {
+  claim never panics
+  claim terminates
   spec sheet = @song.checkpoints.sheet
   claim result.size == sheet.channel_count
   claim every i, each in result {
@@ -127,6 +133,8 @@ pub fn Player.channels(self) -> List<Channel> {
 // Goes to the start of a row, with every channel as it would be if the song had played to there.
 // Notes that are still sounding begin their waves afresh.
 pub fn Player.seek(edit self, row: Int) fails OutsideSong {
+  claim never panics
+  claim terminates
   claim succeeds == @song.has_row(row) and identical(@song, old @song)
   claim if succeeds {
     @row == row and @tick == 0 and @position() == @song.frames_to(row)
@@ -140,6 +148,8 @@ pub fn Player.seek(edit self, row: Int) fails OutsideSong {
 
 // Like `seek`, but goes to any frame, even partway through a tick.
 pub fn Player.seek_frame(edit self, frame: Int) fails OutsideSong {
+  claim never panics
+  claim terminates
   claim succeeds == @song.has_frame(frame) and identical(@song, old @song)
   claim if succeeds { @position() == frame } else { identical(self, old self) }
 
@@ -168,6 +178,8 @@ fn Player.go_to(edit self, row: Int, frames_into_row: Int) {
 // fills the buffer unless the song ends, and then the rest of the buffer is silence.
 pub fn Player.render(edit self, edit samples: [i16]) -> Size {
   require samples.size % 2 == 0
+  claim never panics except [count_overflowed]
+  claim terminates
   claim never allocates
   claim never frees
 

@@ -34,7 +34,11 @@ pub fn Sketch.new() -> Sketch {
   }
 }
 
-pub inline fn Sketch.height(self, frame: Int) -> F32 { @heights[strip_frames + frame] }
+pub inline fn Sketch.height(self, frame: Int) -> F32 {
+  require 0 <= frame < block_frames
+
+  @heights[strip_frames + frame]
+}
 
 // The tone has to be a square, a pulse or a saw.
 pub inline fn Sketch.draw(edit self, sound: Tone, strips: Strips) {
@@ -98,6 +102,8 @@ type Edges {
 }
 
 fn edges_of(cycle: [Edge]) -> Edges {
+  require not cycle.is_empty()
+
   Edges {
     per_cycle: cycle.size,
     cycles: array_of(F32(0), k => F32(k / 2 / cycle.size)),

@@ -65,6 +65,7 @@ pub fn Song.load(
   sample_rate: SampleRate,
   max_rows: Size = system.default_decode_limit,
 ) -> Song fails Damaged | TooLong {
+  claim terminates
   claim if succeeds {
     result.checkpoints.sheet == sheet.unpack(bytes) and result.sample_rate == sample_rate
   }
@@ -130,6 +131,7 @@ pub fn Song.first_row_at(self, place: Place) -> Int? { @first_rows.get(place) }
 
 // Returns the frame on which a row starts, or none if the song never gets to it.
 pub fn Song.frame_of(self, row: Int) -> Int? {
+  claim terminates
   claim (result is not none) == @has_row(row)
   claim if result is some(frame) { frame == @frames_to(row) }
 
@@ -160,6 +162,7 @@ internal fn Song.start_of(self, row: Int) -> Int? {
 
 // Returns the start of the row that a frame is in, or none if the song never gets to it.
 pub fn Song.row_around(self, frame: Int) -> Time? {
+  claim terminates
   claim (result is not none) == @has_frame(frame)
   claim if result is some(start) { @has_row(start.rows) and @is_start_around(start, frame) }
 

@@ -9,6 +9,7 @@ import ./tone { Level, TickFrames, Tone, array_of }
 import ./track { vibrato_steps }
 
 type WaveNumber = u8 where it <= Int(Wave.noise)
+type LaneBits = u32 where it < 1 << lanes
 
 // A tone for each lane.
 type Tones {
@@ -32,8 +33,8 @@ pub type Voices {
   replaced: Tones = Tones {},
 
   // These have a bit for each lane in which that tone can be heard.
-  current_heard: u32 = 0,
-  replaced_heard: u32 = 0,
+  current_heard: LaneBits = 0,
+  replaced_heard: LaneBits = 0,
 }
 
 pub fn Voices.new() -> Voices { Voices {} }
@@ -73,6 +74,8 @@ pub simd fn Voices.begin_tick(
 
   var current_heard: u32 = 0, replaced_heard: u32 = 0
   for k in 0..lanes {
+    invariant current_heard < 1 << lanes and replaced_heard < 1 << lanes
+
     is_new = (channels.is_struck[k] & (tick == 0)) | (wave[k] != carried.wave[k])
     was_heard = carried.from_left[k] + carried.from_right[k] > 0.0
     is_heard = (volume[k] != 0) & (step[k] != 0)
@@ -96,6 +99,9 @@ pub simd fn Voices.begin_tick(
 pub fn Voices.add_to(self, edit mixer: Mixer) {
   var waiting = @current_heard | @replaced_heard
   while waiting != 0 {
+    invariant waiting < 1 << lanes
+    decreases waiting
+
     k = waiting.trailing_zeros()
     waiting &= waiting - 1
     mixer.add(@current.tone(k, Level { left: @to_left[k], right: @to_right[k] }))
