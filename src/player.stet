@@ -1,5 +1,6 @@
 // Plays a song into the caller's buffers, and seeks in it.
 
+import cost
 import ./channel { Channel, Ticks }
 import ./flow
 import ./mixer { Mixer }
@@ -130,9 +131,14 @@ pub fn Player.channels(self) -> List<Channel> {
   @state.channels(@song.checkpoints.sheet).map(channel => channel.after(@tick))
 }
 
+// A limit on a seek's work for each bank of channels, whatever the song's length and whichever the
+// lap. A step is about one iteration of a loop, on one lane.
+const max_seek_steps = 25_000
+
 // Goes to the start of a row, with every channel as it would be if the song had played to there.
 // Notes that are still sounding begin their waves afresh.
 pub fn Player.seek(edit self, row: Int) fails OutsideSong {
+  claim cost.steps() <= max_seek_steps * @song.checkpoints.sheet.bank_count()
   claim never panics
   claim terminates
   claim succeeds == @song.has_row(row) and identical(@song, old @song)
@@ -148,6 +154,7 @@ pub fn Player.seek(edit self, row: Int) fails OutsideSong {
 
 // Like `seek`, but goes to any frame, even partway through a tick.
 pub fn Player.seek_frame(edit self, frame: Int) fails OutsideSong {
+  claim cost.steps() <= max_seek_steps * @song.checkpoints.sheet.bank_count()
   claim never panics
   claim terminates
   claim succeeds == @song.has_frame(frame) and identical(@song, old @song)
@@ -166,6 +173,10 @@ fn Player.go_to(edit self, row: Int, frames_into_row: Int) {
 
   found = @song.checkpoints.state_at(row)
   tick_frames = timing.tick_frames(found.flow.tempo, @song.sample_rate)
+
+  // The frame is in one of the row's ticks.
+  prove frames_into_row < found.flow.speed * tick_frames
+  prove frames_into_row / tick_frames < found.flow.speed
   (@row, @state, @mixed_end) = (row, found, 0)
   @tick = frames_into_row / tick_frames
   @frames_into_tick = frames_into_row % tick_frames

@@ -67,6 +67,10 @@ pub type Sheet {
     and @bounds.size == @row_numbers.size * banks_for(@channel_count) + 1
   claim are_bounds(@bounds, @changes.size)
 
+// A cell has up to four changes.
+const max_run_changes = 4 * lanes
+const max_row_changes = 4 * score.max_count
+
 const max_rows = score.max_count * score.max_count
 
 pub spec fn has_place(orders: [PatternRows], place: Place) -> Bool {
@@ -74,7 +78,7 @@ pub spec fn has_place(orders: [PatternRows], place: Place) -> Bool {
 }
 
 pub spec fn Row.is_within(self, orders: [PatternRows], repeat_count: Int) -> Bool {
-  @repeats.start <= @repeats.end <= repeat_count
+  @repeats.start <= @repeats.end <= min(repeat_count, @repeats.start + max_nesting)
     and if @exit is :jump(place) { has_place(orders, place) }
 }
 
@@ -98,8 +102,9 @@ pub spec fn begin_by(repeats: [Repeat], span: Span, row: Int) -> Bool {
 }
 
 spec fn are_bounds(bounds: [u32], size: Int) -> Bool {
-  (every bound in bounds { bound <= size })
-    and every i in 1..bounds.size { bounds[i - 1] <= bounds[i] }
+  (every bound in bounds { bound <= size }) and every i in 1..bounds.size {
+    bounds[i - 1] <= bounds[i] <= bounds[i - 1] + max_run_changes
+  }
 }
 
 pub type BankCount = Int where 1 <= it <= score.max_count / lanes
@@ -127,6 +132,7 @@ pub fn Sheet.row(self, place: Place) -> read Row {
 // What a row's cells say to one bank of channels.
 pub inline fn Sheet.changes_at(self, place: Place, bank_number: Int) -> [Change] {
   proved require has_place(@orders, place) and 0 <= bank_number < @bank_count()
+  claim result.size <= max_run_changes
 
   run = @row_index(place) * @bank_count() + bank_number
   @changes[@bounds[run]..@bounds[run + 1]]
@@ -183,9 +189,6 @@ fn Reader.speed(edit self) -> Speed fails Damaged {
 fn Reader.tempo(edit self) -> Tempo fails Damaged {
   Tempo.of(@byte()) else fail @damage(:out_of_range)
 }
-
-// A cell has up to four changes.
-const max_row_changes = 4 * score.max_count
 
 // A sheet's rows as they're read, and what they may refer to.
 type Draft {
@@ -261,7 +264,11 @@ spec fn Draft.is_sound(self) -> Bool {
     and (every number in @row_numbers { number < @rows.size })
     and (every row in @rows { row.is_within(@orders, @repeats.size) })
     and @bounds.size == @row_numbers.size * banks_for(@channel_count) + 1
-    and are_bounds(@bounds, @changes.size)
+    and @has_ended_runs()
+}
+
+spec fn Draft.has_ended_runs(self) -> Bool {
+  are_bounds(@bounds, @changes.size) and @bounds.last() is some(end) and end == @changes.size
 }
 
 // Whether the first rows of the pattern that starts here have been read.
@@ -367,7 +374,7 @@ fn read_row(edit reader: Reader, edit draft: Draft, number: u8, edit open_repeat
     fails Damaged {
   require open_repeats.size <= max_nesting
   require draft.changes.size < 1 << 26
-  proved require are_bounds(draft.bounds, draft.changes.size)
+  proved require draft.has_ended_runs()
   proved require every first in open_repeats { first <= number }
   claim open_repeats.size <= max_nesting
   claim draft.changes.size <= old draft.changes.size + max_row_changes
@@ -379,7 +386,7 @@ fn read_row(edit reader: Reader, edit draft: Draft, number: u8, edit open_repeat
   claim if succeeds {
     result.is_within(draft.orders, draft.repeats.size)
       and begin_by(draft.repeats, result.repeats, number)
-      and are_bounds(draft.bounds, draft.changes.size)
+      and draft.has_ended_runs()
       and draft.bounds.size == old draft.bounds.size + banks_for(draft.channel_count)
   }
 
@@ -387,6 +394,11 @@ fn read_row(edit reader: Reader, edit draft: Draft, number: u8, edit open_repeat
   first_repeat = draft.repeats.size
   var speed: Speed? = none, tempo: Tempo? = none, exit = Exit.next_row, lowest_channel = 0
   loop {
+    spec lanes_passed = lowest_channel - lanes * (draft.bounds.size - first_bound)
+
+    invariant draft.bounds.size >= first_bound and 0 <= lanes_passed <= lanes
+    invariant draft.changes.size <= draft.bounds[draft.bounds.size - 1] + 4 * lanes_passed
+    invariant draft.repeats.size - first_repeat + open_repeats.size <= max_nesting
     invariant draft.changes.size <= old draft.changes.size + 4 * lowest_channel
     invariant are_bounds(draft.bounds, draft.changes.size)
     invariant draft.bounds.size <= first_bound + banks_for(draft.channel_count)
