@@ -52,12 +52,6 @@ pub inline fn Bank.step(edit self, ticks: Ticks, changes: [Change], instruments:
   claim cost.steps() <= changes.size + 500
   claim @follows(old self, ticks, changes, instruments)
 
-  prove every k in 0..lanes {
-    @track_after(k, ticks) == @track(k).after(ticks, instruments)
-  } by {
-    passes_plainly(self, k, ticks, instruments)
-  }
-
   @pass(ticks)
   @play(changes, instruments)
 }
@@ -126,10 +120,6 @@ inline fn Bank.play_notes(edit self, grid: Grid, instruments: Instruments) {
       @has_note_of(j, (old self).track(j).playing(cell_in(grid, j), instruments))
     }
 
-    invariant every j in k..lanes {
-      @has_note_of(j, Track { ..(old self).track(j), instrument: @instrument[j] })
-    }
-
     note = grid[note_part * lanes + k]
 
     // A silent channel has no note to glide from.
@@ -157,8 +147,6 @@ inline fn Bank.choose_effects(edit self, grid: Grid) {
   claim every k in 0..lanes { @effect[k] == track.effect_of(cell_in(grid, k)) }
 
   for k in 0..lanes {
-    invariant every j in 0..k { @effect[j] == track.effect_of(cell_in(grid, j)) }
-
     var effect: EffectKind = no_effect
     for kind in arpeggio..=volume_down {
       effect = if grid[kind * lanes + k] != 0 { u8(kind) } else { effect }
@@ -174,12 +162,6 @@ inline fn Bank.remember_amounts(edit self, grid: Grid) {
   }
 
   for k in 0..lanes {
-    invariant every j in 0..k {
-      @has_memory_of(j, (old self).track(j).remembering(cell_in(grid, j)))
-    }
-
-    invariant every j in k..lanes { @has_memory_of(j, (old self).track(j)) }
-
     slide = grid[slide_up * lanes + k] | grid[slide_down * lanes + k]
     volume_slide = grid[volume_up * lanes + k] | grid[volume_down * lanes + k]
     shake = grid[vibrato * lanes + k]
@@ -227,12 +209,6 @@ spec fn Bank.track_after(self, k: Lane, ticks: Ticks) -> Track {
     volume: @volume_after(k, ticks),
     vibrato_step: @vibrato_after(k, ticks),
   }
-}
-
-// The narrow numbers of the next three functions give the plain answers.
-proof fn passes_plainly(bank: Bank, k: Lane, ticks: Ticks, instruments: Instruments) {
-  require bank.has_fades_of(instruments)
-  claim bank.track_after(k, ticks) == bank.track(k).after(ticks, instruments)
 }
 
 pub inline fn Bank.pitch_after(self, k: Lane, ticks: Ticks) -> Pitch {

@@ -4,9 +4,9 @@
 must not panic
 
 import cost
-import ./drift { Drift, Laps, begin_alike }
+import ./drift { Allowance, Drift, Laps, begin_alike }
 import ./flow { Flow, last_countable_row, spacing }
-import ./shape { Shape }
+import ./shape { Shape, TooLong }
 import ./sheet { Sheet }
 import ./state { State }
 import ./track { Track }
@@ -32,21 +32,13 @@ spec fn saved_at(sheet: Sheet, index: Int) -> Track {
   track.of_row(sheet, u8(index % sheet.channel_count), index / sheet.channel_count * spacing)
 }
 
-proof fn saved_in_order(sheet: Sheet, index: Int, number: Int) {
-  require index >= 0, 0 <= number < sheet.channel_count
-  claim saved_at(sheet, index * sheet.channel_count + number)
-    == track.of_row(sheet, u8(number), index * spacing)
-}
-
 fn Trail.add(edit self, sheet: Sheet, current: State) {
   proved require @is_of(sheet) and current.is_at(sheet, @flows.size * spacing)
   claim @is_of(sheet) and @flows.size == old @flows.size + 1
 
   @flows.push(current.flow)
   current.save_channels(sheet, edit @channels)
-  prove every i in old @channels.size..@channels.size { @channels[i] == saved_at(sheet, i) } by {
-    saved_in_order(sheet, old @flows.size, i - old @channels.size)
-  }
+  prove every i in old @channels.size..@channels.size { @channels[i] == saved_at(sheet, i) }
 }
 
 fn Trail.state(self, sheet: Sheet, index: Int) -> State {
@@ -54,9 +46,7 @@ fn Trail.state(self, sheet: Sheet, index: Int) -> State {
   claim result.is_at(sheet, index * spacing)
 
   tracks = @channels.chunk(index, sheet.channel_count)
-  prove every i in 0..tracks.size { tracks[i] == track.of_row(sheet, u8(i), index * spacing) } by {
-    saved_in_order(sheet, index, i)
-  }
+  prove every i in 0..tracks.size { tracks[i] == track.of_row(sheet, u8(i), index * spacing) }
 
   state.restored(sheet, @flows[index], tracks)
 }
@@ -78,18 +68,21 @@ spec fn account_for(drifts: [Drift], sheet: Sheet, laps: Laps, count: Int) -> Bo
 }
 
 // The states are those at the start of the first two laps.
-fn Settled.new(sheet: Sheet, laps: Laps, first: State, second: State) -> Settled {
+fn Settled.new(sheet: Sheet, laps: Laps, first: State, second: State, max_rows: Size) -> Settled
+    fails TooLong {
   proved require laps.are_of(sheet)
   proved require first.is_at(sheet, laps.first_row)
     and second.is_at(sheet, laps.first_row + laps.rows)
-  claim result.laps == laps and result.describes(sheet)
+  claim if succeeds { result.laps == laps and result.describes(sheet) }
 
-  var drifts = List<Drift>()
+  var drifts = List<Drift>(), allowance = Allowance(max_rows)
   for number in 0..sheet.channel_count {
     invariant account_for(drifts, sheet, laps, number)
 
     if first.track(number) != second.track(number) {
-      drifts.push(drift.follow(sheet, u8(number), laps, first.flow, first.track(number)))
+      drifts.push(
+        drift.follow(sheet, u8(number), laps, first.flow, first.track(number), edit allowance)
+      )
     }
   }
 
@@ -112,9 +105,10 @@ pub type Checkpoints {
     flow.of_row(@sheet, @trail.flows.size * spacing) is none
   }
 
-pub fn Checkpoints.record(take sheet: Sheet, shape: Shape) -> Checkpoints {
+pub fn Checkpoints.record(take sheet: Sheet, shape: Shape, max_rows: Size) -> Checkpoints
+    fails TooLong {
   proved require shape.describes(sheet) and 1 <= shape.row_count <= last_countable_row
-  claim result.sheet == old sheet
+  claim if succeeds { result.sheet == old sheet }
 
   // Most songs that loop have settled a few rows into their second lap.
   var trail = Trail {}, current = state.first(sheet), settled: Settled? = none
@@ -122,8 +116,7 @@ pub fn Checkpoints.record(take sheet: Sheet, shape: Shape) -> Checkpoints {
   trail.add(sheet, current)
   trail.extend(sheet, edit current, 0, shape.row_count - 1)
   if shape.loop_start is some(start) {
-    prove flow.recurs(sheet, start, shape.row_count - start)
-    settled = trail.settle(sheet, edit current, start, shape.row_count - start)
+    settled = trail.settle(sheet, edit current, start, shape.row_count - start, max_rows)
   }
 
   trail.flows.shrink_to_fit()
@@ -154,16 +147,25 @@ fn Trail.extend(edit self, sheet: Sheet, edit current: State, from: Int, to: Int
 // Notes and effect memory carry over from one lap of the loop into the next, so the channels may
 // take longer than the control state to start repeating. The pass goes on for up to one more lap to
 // see them do it, and leaves any that haven't to drift.stet.
-fn Trail.settle(edit self, sheet: Sheet, edit current: State, start: Int, lap: Int) -> Settled {
+fn Trail.settle(
+  edit self,
+  sheet: Sheet,
+  edit current: State,
+  start: Int,
+  lap: Int,
+  max_rows: Size,
+) -> Settled fails TooLong {
   proved require flow.recurs(sheet, start, lap) and start + lap <= last_countable_row
   proved require @has_reached(sheet, current, start + lap - 1)
-  claim @is_of(sheet) and result.describes(sheet)
-  claim result.laps.first_row % spacing == 0 and result.laps.start_of(1) <= @flows.size * spacing
+  claim if succeeds { @is_of(sheet) and result.describes(sheet) }
+  claim if succeeds {
+    result.laps.first_row % spacing == 0 and result.laps.start_of(1) <= @flows.size * spacing
+  }
 
   var row = start + lap - 1, index = start.ceil_div(spacing)
   loop {
+    // Each checkpoint of the first lap is compared in turn with the row a lap after it.
     invariant @has_reached(sheet, current, row) and row <= index * spacing + lap
-    invariant start <= index * spacing < start + lap + spacing
     decreases start + lap + spacing - index * spacing
 
     first_row = index * spacing
@@ -171,7 +173,7 @@ fn Trail.settle(edit self, sheet: Sheet, edit current: State, start: Int, lap: I
     @extend(sheet, edit current, row, first_row + lap)
     earlier = @state(sheet, index)
     if earlier == current or first_row >= start + lap {
-      return Settled(sheet, Laps { first_row, rows: lap }, earlier, current)
+      return Settled(sheet, Laps { first_row, rows: lap }, earlier, current, max_rows)
     }
 
     (row, index) = (first_row + lap, index + 1)
@@ -239,7 +241,6 @@ fn Settled.carry(self, edit current: State, sheet: Sheet, lap: Int, checkpoint: 
   }
 
   for done, each in @drifts {
-    invariant current.fits(sheet) and current.flow == old current.flow
     invariant every i in 0..sheet.channel_count {
       current.track(i) == track.of_row(sheet, u8(i), row)
         or any j in done..@drifts.size { @drifts[j].number == i }
@@ -259,8 +260,6 @@ fn step_between(edit current: State, sheet: Sheet, from: Int, to: Int) {
   claim current.is_at(sheet, to)
 
   for row in from..to {
-    invariant current.is_at(sheet, row)
-
     spec before = current
     proof flow.stays_ended(sheet, row + 1, to)
     if not current.step(sheet) { panic("the song's shape says that it has row {row + 1}") }

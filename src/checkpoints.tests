@@ -8,7 +8,7 @@ import ./songs { blank, random_song, song_of }
 fn checkpoints_of(written: Score) -> Checkpoints {
   unpacked = sheet.unpack(written.pack())
   found = shape.find(unpacked, 1_000_000)
-  Checkpoints.record(unpacked, found)
+  Checkpoints.record(unpacked, found, 1_000_000)
 }
 
 fn Checkpoints.channels_at(self, row: Int) -> List<Channel> { @state_at(row).channels(@sheet) }

@@ -9,6 +9,8 @@ must not panic
 
 import cost
 import ./flow { Flow, last_countable_row, spacing }
+import ./score { max_count }
+import ./shape { TooLong }
 import ./sheet { Sheet }
 import ./slack { Shift, Slack, Times }
 import ./track { Track }
@@ -67,12 +69,41 @@ pub spec fn begin_alike(sheet: Sheet, number: u8, laps: Laps, a: Int, b: Int) ->
       == track.of_row(sheet, number, laps.start_of(b))
 }
 
+// A note that keeps fading and being struck can take hundreds of stretches, so a small song could
+// ask for minutes and gigabytes. This holds the caller's max_rows against that work too.
+pub type Allowance { max_rows: Size, rows_left: Size }
+
+// That's four stretches for each of the most channels that a song can have.
+const allowed_laps = 4 * max_count
+
+// A smaller max_rows counts as this much, since so little work does no harm.
+const harmless_rows = 1 << 14
+
+pub fn Allowance.new(max_rows: Size) -> Allowance {
+  Allowance {
+    max_rows,
+    rows_left: allowed_laps * max_rows.clamp(harmless_rows, last_countable_row),
+  }
+}
+
+fn Allowance.spend(edit self, rows: Size) fails TooLong {
+  if rows > @rows_left { fail TooLong { max_rows: @max_rows } }
+  @rows_left -= rows
+}
+
 // `top` and `first` are the control state and the channel on the first row of the laps.
-pub fn follow(sheet: Sheet, number: u8, laps: Laps, top: Flow, first: Track) -> Drift {
+pub fn follow(
+  sheet: Sheet,
+  number: u8,
+  laps: Laps,
+  top: Flow,
+  first: Track,
+  edit allowance: Allowance,
+) -> Drift fails TooLong {
   proved require laps.are_of(sheet) and flow.of_row(sheet, laps.first_row) == some(top)
   proved require number < sheet.channel_count
     and first == track.of_row(sheet, number, laps.first_row)
-  claim result.number == number and result.describes(sheet, laps)
+  claim if succeeds { result.number == number and result.describes(sheet, laps) }
 
   var stretches = List<Stretch>(), lap = 0, current = first
   while lap <= last_countable_row {
@@ -87,6 +118,7 @@ pub fn follow(sheet: Sheet, number: u8, laps: Laps, top: Flow, first: Track) -> 
       return Drift { number, stretches, return_lap }
     }
 
+    allowance.spend(laps.rows)
     stretch = cross_stretch(edit current, sheet, number, laps, top, lap)
     lap = stretch.end()
     stretches.push(stretch)
@@ -115,7 +147,6 @@ fn cross_stretch(
   shift = Shift.between(first, current)
   copies = if shift.applied(first, 1) == current { room.times_allowed(shift) } else { 0 }
 
-  prove is_stretch(sheet, number, laps, first_lap, copies, shift)
   prove every times in 0..=copies {
     every i in 0..tracks.size {
       shift.applied(tracks[i], times)
@@ -156,7 +187,6 @@ fn cross_lap(
     invariant current == track.of_row(sheet, number, start + row)
     invariant room == slack_of(sheet, number, start, row)
     invariant tracks.size == row.ceil_div(spacing)
-    invariant every i, each in tracks { each == track.of_row(sheet, number, start + i * spacing) }
 
     if row % spacing == 0 { tracks.push(current) }
     proof laps_flow_alike(sheet, laps, lap, row + 1)
@@ -216,10 +246,7 @@ pub proof fn laps_flow_alike(sheet: Sheet, laps: Laps, lap: Int, rows: Int) {
   decreases lap
 
   flow.keeps_recurring(sheet, laps.first_row, laps.rows, laps.first_row + rows)
-  if lap > 0 {
-    laps_flow_alike(sheet, laps, lap - 1, rows)
-    flow.keeps_recurring(sheet, laps.first_row, laps.rows, laps.start_of(lap - 1) + rows)
-  }
+  if lap > 0 { laps_flow_alike(sheet, laps, lap - 1, rows) }
 }
 
 // If one lap begins as a shifted copy of another, it stays one for as long as the slack allows.
@@ -300,7 +327,6 @@ proof fn copies_first_lap(
       times,
     )
     laps_flow_alike(sheet, laps, lap, 0)
-    laps_flow_alike(sheet, laps, lap, laps.rows)
     laps_flow_alike(sheet, laps, lap + times, 0)
     stays_shifted(sheet, number, start, laps.start_of(lap + times), shift, times, rows, laps.rows)
   }

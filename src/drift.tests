@@ -1,6 +1,6 @@
 import random
 import ./plain
-import ./score { Cell, Effect, Row, Score }
+import ./score { Cell, Effect, Instrument, Row, Score }
 import ./songs { blank, song_of }
 import ./state
 
@@ -18,12 +18,13 @@ fn row_with(effect: Effect) -> Row { Row { cells: [Cell { channel: 0, effect }] 
 
 // Expects the drift to agree with playing, and returns how many stretches it took. That's how many
 // laps a load has to step through, which the proofs don't limit.
-fn stretches_of(written: Score, laps_compared: Int) -> Int {
+fn stretches_of(written: Score, laps_compared: Int, rows_allowed: Size = 10_000) -> Int {
   unpacked = sheet.unpack(written.pack())
   var top = state.first(unpacked)
   for _ in 0..2 { _ = top.step(unpacked) }
   laps = Laps { first_row: 2, rows: written.patterns[1].rows.size }
-  drift = follow(unpacked, 0, laps, top.flow, top.track(0))
+  var allowance = Allowance { max_rows: 7, rows_left: rows_allowed }
+  drift = follow(unpacked, 0, laps, top.flow, top.track(0), edit allowance)
   played = plain.channels(written, 2 + laps_compared * laps.rows)
   for lap in 0..laps_compared {
     for checkpoint in 0..laps.rows.ceil_div(spacing) {
@@ -78,3 +79,16 @@ test "any gentle loop is followed, in a few dozen stretches at most" (seed: u32)
 
   expect stretches_of(held_over(rows, u8(rng.below(128))), 400) <= 40
 }
+
+test "a note that's struck on a different row of each lap is followed, if that's allowed" {
+  glide = Row { cells: [Cell { channel: 0, note: 60, effect: :glide(1) }] }
+  written = Score {
+    ..held_over(List.filled(256, glide)),
+    instruments: [Instrument { wave: :saw, fade: 1 }],
+  }
+
+  expect stretches_of(written, 3, rows_allowed: 255 * 256) == 255
+  expect stretches_of(written, 3, rows_allowed: 255 * 256 - 1) fails TooLong { max_rows: 7 }
+}
+
+expect Allowance(100_000).rows_left == 102_400_000 and Allowance(1).rows_left == 1 << 24

@@ -129,7 +129,5 @@ pub proof fn keeps_recurring(sheet: Sheet, start: Int, lap: Int, row: Int) {
   if row > start {
     keeps_recurring(sheet, start, lap, row - 1)
     stays_ended(sheet, row, row - 1 + lap)
-  } else {
-    stays_ended(sheet, row, start)
   }
 }

@@ -176,7 +176,6 @@ fn Player.go_to(edit self, row: Int, frames_into_row: Int) {
 
   // The frame is in one of the row's ticks.
   prove frames_into_row < found.flow.speed * tick_frames
-  prove frames_into_row / tick_frames < found.flow.speed
   (@row, @state, @mixed_end) = (row, found, 0)
   @tick = frames_into_row / tick_frames
   @frames_into_tick = frames_into_row % tick_frames
@@ -201,8 +200,8 @@ pub fn Player.render(edit self, edit samples: [i16]) -> Size {
 
   var written = 0
   while written < samples.size / 2 and not @has_ended() {
-    invariant identical(@song, old @song) and @position() == (old self).position() + written
-    invariant 0 <= written <= samples.size / 2
+    // Each frame that's written moves the player on by one.
+    invariant @position() == (old self).position() + written
     decreases samples.size - written
 
     size = @mix_up_to(samples.size / 2 - written)

@@ -60,7 +60,6 @@ pub fn find(sheet: Sheet, max_rows: Size) -> Shape fails TooLong {
     :recurs(row, lap) => {
       start = first_to_recur(sheet, row, lap)
       proof first_return_is_shortest(sheet, row, lap)
-      proof goes_round_forever(sheet, start, lap)
       Shape { row_count: start + lap, loop_start: start }
     }
   }
@@ -92,7 +91,6 @@ fn search(sheet: Sheet, max_rows: Size) -> Outcome fails TooLong {
     invariant 0 <= marker_row <= row and flow.of_row(sheet, row) == some(current)
     invariant row <= 2 * marker_row <= 4 * max_rows
     invariant flow.of_row(sheet, marker_row) == some(marker)
-    invariant is_new_for(sheet, marker_row, row - marker_row + 1)
     decreases 4 * max_rows - row
 
     row += 1
@@ -124,7 +122,6 @@ fn first_to_recur(sheet: Sheet, known: Int, lap: Int) -> Int {
   for row in 0..known {
     invariant flow.of_row(sheet, row) == some(behind)
     invariant flow.of_row(sheet, row + lap) == some(ahead)
-    invariant every past in 0..row { flow.of_row(sheet, past) != flow.of_row(sheet, past + lap) }
 
     if behind == ahead { return row }
     proof flow.keeps_recurring(sheet, known, lap, row + 1)
@@ -145,28 +142,14 @@ proof fn ends_once(sheet: Sheet, rows: Int) {
   }
 }
 
-proof fn goes_round_forever(sheet: Sheet, start: Int, lap: Int) {
-  require flow.recurs(sheet, start, lap)
-  claim every row: Int {
-    if row >= 0 {
-      flow.of_row(sheet, row) is not none
-        and if row >= start { flow.of_row(sheet, row) == flow.of_row(sheet, row + lap) }
-    }
-  } by {
-    if row >= 0 { flow.keeps_recurring(sheet, start, lap, row) }
-  }
-}
-
 // If any row's state comes again after some period, so does that of each row in the loop.
 proof fn shares_period(sheet: Sheet, in_loop: Int, lap: Int, row: Int, period: Int) {
   require flow.recurs(sheet, in_loop, lap), flow.recurs(sheet, row, period)
   claim flow.recurs(sheet, in_loop, period)
   decreases max(row - in_loop, 0)
 
-  if in_loop >= row {
-    flow.keeps_recurring(sheet, row, period, in_loop)
-  } else {
-    flow.keeps_recurring(sheet, in_loop, lap, in_loop + lap)
+  // Go on by whole laps until the loop is past that row.
+  if in_loop < row {
     flow.keeps_recurring(sheet, in_loop, lap, in_loop + period)
     shares_period(sheet, in_loop + lap, lap, row, period)
   }

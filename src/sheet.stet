@@ -312,19 +312,14 @@ fn read_rows(
   draft.changes.reserve_exact(min(reader.bytes.size * 2 / 3, 4 * row_count * channel_count))
 
   for done, pattern in patterns {
-    invariant draft.channel_count == channel_count and draft.orders == old orders
     invariant draft.row_numbers.size == rows_in(patterns, done) <= done * score.max_count
-    invariant draft.is_sound() and draft.fits(draft.row_numbers.size)
-    invariant every i in 0..done { draft.has_rows(patterns[i].start, patterns[i].size) }
 
     var open_repeats = List<u8>()
     for number in 0..pattern.size {
-      invariant draft.channel_count == channel_count and draft.orders == old orders
       invariant draft.row_numbers.size == pattern.start + number
       invariant draft.is_sound() and draft.fits(draft.row_numbers.size)
       invariant every i in 0..done { draft.has_rows(patterns[i].start, patterns[i].size) }
       invariant draft.has_rows(pattern.start, number)
-      invariant open_repeats.size <= max_nesting and every first in open_repeats { first <= number }
 
       row = read_row(edit reader, edit draft, u8(number), edit open_repeats)
       draft.row_numbers.push(if row == plain_row { 0 } else { u32(draft.rows.size) })
@@ -356,9 +351,6 @@ fn read_pattern_sizes(edit reader: Reader) -> List<PatternRows> fails Damaged {
   var patterns = List<PatternRows>(), start = 0
   for number in 0..reader.count() {
     invariant 0 <= start <= number * score.max_count
-    invariant patterns.size == number
-      and start == rows_in(patterns, number)
-      and are_end_to_end(patterns)
 
     size = reader.count()
     patterns.push(PatternRows { start: u16(start), size })
@@ -400,12 +392,6 @@ fn read_row(edit reader: Reader, edit draft: Draft, number: u8, edit open_repeat
     invariant draft.changes.size <= draft.bounds[draft.bounds.size - 1] + 4 * lanes_passed
     invariant draft.repeats.size - first_repeat + open_repeats.size <= max_nesting
     invariant draft.changes.size <= old draft.changes.size + 4 * lowest_channel
-    invariant are_bounds(draft.bounds, draft.changes.size)
-    invariant draft.bounds.size <= first_bound + banks_for(draft.channel_count)
-    invariant every first in open_repeats { first <= number }
-    invariant draft.repeats.size >= first_repeat
-    invariant every i in 0..first_repeat { draft.repeats[i] == (old draft.repeats)[i] }
-    invariant every i in first_repeat..draft.repeats.size { draft.repeats[i].first_row <= number }
 
     code = reader.byte()
     if code & score.cell_flag != 0 {

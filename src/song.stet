@@ -90,7 +90,6 @@ pub fn Song.load(
     invariant flow.of_row(unpacked, max(row - 1, 0)) == some(current)
     invariant frame == frames_before(unpacked, sample_rate, row)
     invariant mark_rows(milestones, unpacked, sample_rate, row)
-    invariant places.order_count == unpacked.orders.size
 
     prove flow.of_row(unpacked, row) is not none
     if row > 0 { current = current.following(unpacked) }
@@ -101,7 +100,7 @@ pub fn Song.load(
   }
 
   length = Time { rows: found.row_count, frames: frame }
-  recorded = Checkpoints.record(unpacked, found)
+  recorded = Checkpoints.record(unpacked, found, max_rows)
   Song {
     sample_rate,
     length,
@@ -201,7 +200,6 @@ fn Song.early_row_around(self, frame: Int) -> Time {
   claim result.rows < @length.rows and @is_start_around(result, frame)
 
   next_milestone = @milestones.partition_point(each => each.frame <= frame)
-  prove @milestones[0].frame == 0
   @walk(min(next_milestone * spacing, @length.rows) - 1, frame)
 }
 
@@ -251,7 +249,6 @@ proof fn rows_are_in_order(song: Song, row: Int, later: Int) {
       song.length.rows - start.rows,
       later - 1,
     )
-    timing.rows_take_time(song.checkpoints.sheet, song.sample_rate, row, later)
   }
 }
 

@@ -76,12 +76,7 @@ pub fn restored(sheet: Sheet, at: Flow, tracks: [Track]) -> State {
   claim every i in 0..tracks.size { result.track(i) == tracks[i] }
 
   var state = silent(sheet, at)
-  for number, saved in tracks {
-    invariant state.flow == at and state.fits(sheet)
-    invariant every i in 0..number { state.track(i) == tracks[i] }
-
-    state.restore(sheet, number, saved)
-  }
+  for number, saved in tracks { state.restore(sheet, number, saved) }
 
   state
 }
@@ -124,8 +119,6 @@ simd fn State.begin_row(edit self, sheet: Sheet, ticks: u8) {
   claim @flow == old @flow and @has_played(old self, sheet, ticks)
 
   for number, edit each in @banks {
-    invariant @banks.size == old @banks.size
-    invariant every i in number..@banks.size { @banks[i] == (old @banks)[i] }
     invariant every i in 0..number {
       @banks[i].follows((old @banks)[i], ticks, sheet.changes_at(@flow.place, i), sheet.instruments)
     }

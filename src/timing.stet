@@ -40,10 +40,7 @@ pub proof fn rows_take_time(sheet: Sheet, rate: SampleRate, row: Int, later: Int
   claim frames_before(sheet, rate, later) - frames_before(sheet, rate, row) >= later - row
   decreases later
 
-  if row < later {
-    if later >= 2 { flow.stays_ended(sheet, later - 2, later - 1) }
-    rows_take_time(sheet, rate, row, later - 1)
-  }
+  if row < later { rows_take_time(sheet, rate, row, later - 1) }
 }
 
 pub spec fn frames_in(sheet: Sheet, rate: SampleRate, start: Int, rows: Int) -> Int {

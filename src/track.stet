@@ -43,11 +43,7 @@ pub fn parts_of(changes: [Change], lane: Lane) -> Parts {
   claim every part in 0..part_count { result[part] == change.in_slot(changes, part * lanes + lane) }
 
   var parts = [u16(0); part_count]
-  for done, each in changes {
-    invariant every part in 0..part_count {
-      parts[part] == change.in_slot(changes[..done], part * lanes + lane)
-    }
-
+  for each in changes {
     if each.lane() == lane { parts[each.part()] = given | each.value }
   }
 

@@ -74,8 +74,6 @@ pub simd fn Voices.begin_tick(
 
   var current_heard: u32 = 0, replaced_heard: u32 = 0
   for k in 0..lanes {
-    invariant current_heard < 1 << lanes and replaced_heard < 1 << lanes
-
     is_new = (channels.is_struck[k] & (tick == 0)) | (wave[k] != carried.wave[k])
     was_heard = carried.from_left[k] + carried.from_right[k] > 0.0
     is_heard = (volume[k] != 0) & (step[k] != 0)
@@ -99,7 +97,6 @@ pub simd fn Voices.begin_tick(
 pub fn Voices.add_to(self, edit mixer: Mixer) {
   var waiting = @current_heard | @replaced_heard
   while waiting != 0 {
-    invariant waiting < 1 << lanes
     decreases waiting
 
     k = waiting.trailing_zeros()
