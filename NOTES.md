@@ -3,7 +3,8 @@
 ## Open questions
 - **Which packed format?** SPEC.md names none, so the package has its own, and a `pack` that writes it. It doesn't read MOD, XM or IT files.
 - **What is the "control state"?** It's taken to be all that decides which rows come next and how long they last: the place in the song, the repeat counters, the speed and the tempo. Channels aren't part of it, so a note that rings on across the loop doesn't move the loop point. The player carries such a note over, and a seek to a later lap does too, but a program that loops one lap's samples by itself won't.
-- **How long may a song be?** SPEC.md gives no limit, so `max_rows` has none unless the caller sets it.
+- **How long may a song be?** SPEC.md gives no limit, so `max_rows` has none unless the caller sets it. Frames can't be counted past 2^40 rows, so a longer song is always too long.
+- **Should `max_rows` also limit the work on channels that don't settle?** It's taken to, since rule 4 moves that work into the load, and a song of a kilobyte could then take minutes and gigabytes. So a song within `max_rows` is still refused as too long if following those channels takes more than 1,024 rows of one channel for each of `max_rows`, and more than 2^24 in all. The alternative is to accept it, with slow seeks.
 
 ## Rules that always hold
 1. Seeking to a row gives every channel the same pitch, volume and effect memory as playing there from the start.

@@ -67,21 +67,30 @@ These come from bench/main.stet, on one 2.1 GHz x86-64 core with AVX-512, at 48 
 
 bench/soundtrack.stet loads 41 songs, seeks 82,000 times and plays nine hours of sound in about 6 s and 5 MB.
 
-A seek to a later lap is as quick, even if a note is held from lap to lap under a slide, a fade or a vibrato. The exception is a channel that glides in the loop and is still changing from lap to lap after the third. Then the seek steps silently through the laps until they repeat, at less than the cost of a load for each.
+A seek to a later lap is as quick, whatever the channels do, because the load follows each channel that's still changing from lap to lap. A note that's held under slides, glides, fades or vibrato takes a few more passes over the loop, for that channel alone. With one such note, a loop of 16,320 rows and 16 channels loads in 3 ms, and a seek to any lap takes 1 µs. A note that keeps fading out and being struck again by a glide, on a different row of each lap, can take a few hundred passes. `max_rows` limits that work too.
 
 A player takes about 32 KB. `render` mixes ahead to the end of the tick, by at most 1,536 frames, so with small buffers some calls do the work of several.
 
 ## What's proved
-- `seek` puts the player on the first tick of the row that was asked for, or fails and changes nothing.
-- A song is given a loop only if it never ends, so a counted repeat is never mistaken for one. Its places, repeat counts, speeds and tempos then recur from `loop_start.rows` on, and from no earlier row. A song with no loop ends after exactly `length.rows`.
-- No bytes can crash the reader of the format.
+`stet prove --list-claims` lists the claims. They take two steps as the definition of playing: `Flow.next`, which says what row follows another, and `track.of_row`, which takes one channel through each row in turn.
+
+- **Seeking matches playing.** After any mix of playing and seeking, on any lap, a player is at the place that playing from the start gives its row. Each of its channels has the pitch, volume and effect memory that playing gives that row and tick. This covers the vector code that steps the channels, the checkpoints, and notes that are held from lap to lap.
+- **A seek lands where it's asked to.** `seek` goes to the first frame of the row, and `seek_frame` to that very frame. They fail only for a point that's outside the song or past row 2^40, and then change nothing.
+- **A counted repeat is never mistaken for the loop.** A song is given a loop only if it never ends. Its places, repeat counts, speeds and tempos then recur from `loop_start.rows` on, from no earlier row, and in no shorter lap. A song with no loop ends after exactly `length.rows`.
+- **Frames are exact.** `length`, `loop_start`, `frame_of`, `row_around` and `frame()` all count the frames of the rows that are played, and every lap has as many. A tick is within half a frame of 2.5 / tempo seconds. `render` moves on by just the frames that it returns. It fills the buffer until `length.frames` of a song with no loop, and leaves silence after that.
+- **A seek's work is limited,** to 25,000 steps for every 16 channels, whatever the song's length and whichever the lap. A step is about one iteration of a loop, as Stet's model counts them, and isn't a measure of time.
+- **No song can crash or hang the player.** For any bytes, loading, seeking, rendering and asking where the player is all come to an end, without a panic. That leaves out running out of memory, and the checks below.
 - `render` never allocates or frees memory, so it suits an audio callback.
 
-The first two are about calls that return, and take the step from one row to the next as given. The second is about the rows that this step leads through. That a player is always on one of them is only tested.
+`stet add` still reports guards, loops and calls of `panic`, since it doesn't use the claims that rule them out.
+
+## What's checked at run time
+- `render` panics if its buffer's size is odd.
+- `frame()` and `render` panic if the count of frames or of rows outgrows an Int. From the furthest seek, that takes over 60,000 years of playing.
+- `Channel.play`, which the player doesn't call, panics if its cell names an instrument that it isn't given.
 
 ## What's only tested
-- That after any mix of playing and seeking, a player's channels have the pitch, volume and effect memory that stepping through every row from the start gives its row and tick. The claims that say so are marked `tested`.
-- That the step does what FORMAT.md and NOTES.md say, that the loop is the shortest one, and all that's counted in frames, including where `seek_frame` lands. These are compared on random songs with a plain player that goes tick by tick (src/model.tests).
-- That the vector code gives exactly the channels and samples of a plain version, which takes one channel and one sample at a time (src/plain.tests).
-- The sound: wave shapes, tuning, levels, the lack of clicks, and that buffer sizes make no difference.
-- That damage is refused, and that a song which was accepted then loads, seeks and plays without a panic. Outside the reader, indexes and sums that aren't proved are checked at run time.
+- That those two steps do what FORMAT.md and NOTES.md say. They're compared on random songs with a plain player that goes tick by tick (src/model.tests).
+- That a song is read as it was written, and which songs are refused, as damaged or as too long. The proofs are about those that were accepted.
+- How much time and memory a load takes (src/drift.tests and test/unsettled.stet check the passes and their limit), and the answers of `first_row_at`.
+- The values of the samples: wave shapes, tuning, levels, the lack of clicks, the silence of a bank's spare lanes, and that buffer sizes make no difference. The vector code is compared exactly with a plain version, which takes one channel and one sample at a time (src/plain.tests).
