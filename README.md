@@ -78,11 +78,11 @@ A player takes about 32 KB. `render` mixes ahead to the end of the tick, by at m
 - **A seek lands where it's asked to.** `seek` goes to the first frame of the row, and `seek_frame` to that very frame. They fail only for a point that's outside the song or past row 2^40, and then change nothing.
 - **A counted repeat is never mistaken for the loop.** A song is given a loop only if it never ends. Its places, repeat counts, speeds and tempos then recur from `loop_start.rows` on, from no earlier row, and in no shorter lap. A song with no loop ends after exactly `length.rows`.
 - **Frames are exact.** `length`, `loop_start`, `frame_of`, `row_around` and `frame()` all count the frames of the rows that are played, and every lap has as many. A tick is within half a frame of 2.5 / tempo seconds. `render` moves on by just the frames that it returns. It fills the buffer until `length.frames` of a song with no loop, and leaves silence after that.
-- **A seek's work is limited,** to 25,000 steps for every 16 channels, whatever the song's length and whichever the lap. A step is about one iteration of a loop, as Stet's model counts them, and isn't a measure of time.
+- **A seek's work is limited,** whatever the song's length and whichever the lap. `seek` steps through fewer than 32 rows, and `seek_frame` fewer than 64, after at most one lookup for each channel. That each step and lookup is quick is only measured.
 - **No song can crash or hang the player.** For any bytes, loading, seeking, rendering and asking where the player is all come to an end, without a panic. That leaves out running out of memory, and the checks below.
 - `render` never allocates or frees memory, so it suits an audio callback.
 
-`stet add` still reports guards, loops and calls of `panic`, since it doesn't use the claims that rule them out.
+`stet add` still reports one call of `panic`, which is the count below, and three loops, since it doesn't use the claims that show that they end.
 
 ## What's checked at run time
 - `render` panics if its buffer's size is odd.

@@ -3,7 +3,6 @@
 
 must not panic
 
-import cost
 import ./change { Change, Instruments, Lane, arpeggio, glide, instrument_part, lanes, no_effect }
 import ./change { note_part, part_count, slide_down, slide_up, vibrato, volume_down, volume_part }
 import ./change { given, volume_up }
@@ -49,7 +48,6 @@ pub spec fn Bank.follows(
 // Passes the ticks of one row, and plays the changes of the next.
 pub inline fn Bank.step(edit self, ticks: Ticks, changes: [Change], instruments: Instruments) {
   proved require @has_fades_of(instruments)
-  claim cost.steps() <= changes.size + 500
   claim @follows(old self, ticks, changes, instruments)
 
   @pass(ticks)

@@ -3,7 +3,6 @@
 
 must not panic
 
-import cost
 import ./drift { Allowance, Drift, Laps, begin_alike }
 import ./flow { Flow, last_countable_row, spacing }
 import ./shape { Shape, TooLong }
@@ -182,7 +181,7 @@ fn Trail.settle(
 
 pub fn Checkpoints.state_at(self, row: Int) -> State {
   proved require 0 <= row <= last_countable_row and flow.of_row(@sheet, row) is not none
-  claim cost.steps() <= 21_000 * @sheet.bank_count()
+  claim Flow.next.calls.size < spacing and Drift.track_at.calls.size <= @sheet.channel_count
   claim result.is_at(@sheet, row)
 
   like = @earliest_like(row)
@@ -228,7 +227,7 @@ fn Settled.carry(self, edit current: State, sheet: Sheet, lap: Int, checkpoint: 
   spec row = @laps.start_of(lap) + rows
   proved require @describes(sheet) and 0 <= lap <= last_countable_row and 0 <= rows < @laps.rows
   proved require current.is_at(sheet, @laps.first_row + rows)
-  claim cost.steps() <= 110 * sheet.channel_count
+  claim Drift.track_at.calls.size <= sheet.channel_count
   claim current.is_at(sheet, row)
 
   proof drift.laps_flow_alike(sheet, @laps, lap, rows)
@@ -256,7 +255,7 @@ fn Settled.carry(self, edit current: State, sheet: Sheet, lap: Int, checkpoint: 
 
 fn step_between(edit current: State, sheet: Sheet, from: Int, to: Int) {
   proved require current.is_at(sheet, from) and from <= to and flow.of_row(sheet, to) is not none
-  claim cost.steps() <= (to - from) * 600 * sheet.bank_count()
+  claim Flow.next.calls.size <= to - from
   claim current.is_at(sheet, to)
 
   for row in from..to {

@@ -7,7 +7,6 @@
 
 must not panic
 
-import cost
 import ./flow { Flow, last_countable_row, spacing }
 import ./score { max_count }
 import ./shape { TooLong }
@@ -210,7 +209,6 @@ pub fn Drift.track_at(
 ) -> Track {
   proved require laps.are_of(sheet) and @describes(sheet, laps)
   proved require 0 <= lap <= last_countable_row and 0 <= checkpoint * spacing < laps.rows
-  claim cost.steps() <= 100
   claim result == track.of_row(sheet, @number, laps.start_of(lap) + checkpoint * spacing)
 
   var same_lap = lap

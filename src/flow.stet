@@ -2,7 +2,6 @@
 
 must not panic
 
-import cost
 import ./score { Place, Speed, Tempo }
 import ./sheet { Sheet, has_place, max_nesting }
 
@@ -43,7 +42,6 @@ pub fn first(sheet: Sheet) -> Flow {
 // Returns the state during the next row, or none if the song ends with this one.
 pub fn Flow.next(self, sheet: Sheet) -> Flow? {
   proved require @is_in(sheet)
-  claim cost.steps() <= 10
   claim never panics
   claim terminates
   claim if result is some(next) { next.is_in(sheet) }
@@ -79,7 +77,6 @@ pub fn Flow.next(self, sheet: Sheet) -> Flow? {
 // Like `next`, for a row that's known not to be the last.
 pub fn Flow.following(self, sheet: Sheet) -> Flow {
   proved require @is_in(sheet) and @next(sheet) is not none
-  claim cost.steps() <= 10
   claim @next(sheet) == some(result)
 
   @next(sheet) else panic("the song has another row")

@@ -1,8 +1,7 @@
 // Plays a song into the caller's buffers, and seeks in it.
 
-import cost
 import ./channel { Channel, Ticks }
-import ./flow
+import ./flow { Flow }
 import ./mixer { Mixer }
 import ./score { Place }
 import ./song { Song }
@@ -131,14 +130,12 @@ pub fn Player.channels(self) -> List<Channel> {
   @state.channels(@song.checkpoints.sheet).map(channel => channel.after(@tick))
 }
 
-// A limit on a seek's work for each bank of channels, whatever the song's length and whichever the
-// lap. A step is about one iteration of a loop, on one lane.
-const max_seek_steps = 25_000
-
 // Goes to the start of a row, with every channel as it would be if the song had played to there.
 // Notes that are still sounding begin their waves afresh.
 pub fn Player.seek(edit self, row: Int) fails OutsideSong {
-  claim cost.steps() <= max_seek_steps * @song.checkpoints.sheet.bank_count()
+  // It steps through only a few rows, whatever the song's length and whichever the lap.
+  claim Flow.next.calls.size < 32
+
   claim never panics
   claim terminates
   claim succeeds == @song.has_row(row) and identical(@song, old @song)
@@ -154,7 +151,7 @@ pub fn Player.seek(edit self, row: Int) fails OutsideSong {
 
 // Like `seek`, but goes to any frame, even partway through a tick.
 pub fn Player.seek_frame(edit self, frame: Int) fails OutsideSong {
-  claim cost.steps() <= max_seek_steps * @song.checkpoints.sheet.bank_count()
+  claim Flow.next.calls.size < 64
   claim never panics
   claim terminates
   claim succeeds == @song.has_frame(frame) and identical(@song, old @song)

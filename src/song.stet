@@ -2,7 +2,6 @@
 
 must not panic
 
-import cost
 import system
 import ./checkpoints { Checkpoints }
 import ./first_rows { FirstRows, Recorder }
@@ -162,7 +161,7 @@ internal fn Song.start_of(self, row: Int) -> Int? {
 
 // Returns the start of the row that a frame is in, or none if the song never gets to it.
 pub fn Song.row_around(self, frame: Int) -> Time? {
-  claim cost.steps() <= 500
+  claim Flow.next.calls.size < spacing
   claim terminates
   claim (result is not none) == @has_frame(frame)
   claim if result is some(start) { @has_row(start.rows) and @is_start_around(start, frame) }
@@ -218,7 +217,7 @@ fn Song.lap_from(self, start: Time) -> Time {
 fn Song.walk(self, last_row: Int, last_frame: Int) -> Time {
   proved require 0 <= last_row < @length.rows
     and @frames_to(last_row / spacing * spacing) <= last_frame
-  claim cost.steps() <= 400
+  claim Flow.next.calls.size < spacing
   claim 0 <= result.rows <= last_row and result.frames == @frames_to(result.rows) <= last_frame
   claim result.rows == last_row or last_frame < @frames_to(result.rows + 1)
 

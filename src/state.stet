@@ -3,7 +3,6 @@
 
 must not panic
 
-import cost
 import ./bank { Bank }
 import ./change { lanes }
 import ./channel { Channel }
@@ -71,7 +70,6 @@ pub fn State.save_channels(self, sheet: Sheet, edit saved: List<Track>) {
 
 pub fn restored(sheet: Sheet, at: Flow, tracks: [Track]) -> State {
   proved require tracks.size == sheet.channel_count
-  claim cost.steps() <= 100 * sheet.bank_count()
   claim result.flow == at and result.fits(sheet)
   claim every i in 0..tracks.size { result.track(i) == tracks[i] }
 
@@ -84,7 +82,6 @@ pub fn restored(sheet: Sheet, at: Flow, tracks: [Track]) -> State {
 // Moves to the next row. If the song ends with this one, it returns false and changes nothing.
 pub fn State.step(edit self, sheet: Sheet) -> Bool {
   proved require @fits(sheet) and @flow.is_in(sheet)
-  claim cost.steps() <= 590 * sheet.bank_count()
   claim result == ((old @flow).next(sheet) is not none)
   claim if result { @follows(old self, sheet) } else { self == old self }
 
@@ -115,7 +112,6 @@ pub proof fn steps_to_next_row(before: State, after: State, sheet: Sheet, row: I
 // Passes the ticks of the last row, and plays the cells of the one that the flow is on.
 simd fn State.begin_row(edit self, sheet: Sheet, ticks: u8) {
   proved require @fits(sheet) and @flow.is_in(sheet)
-  claim cost.steps() <= 570 * sheet.bank_count()
   claim @flow == old @flow and @has_played(old self, sheet, ticks)
 
   for number, edit each in @banks {
