@@ -26,6 +26,12 @@ test "counted repeats aren't the loop" {
   expect shape_of(song_of([[nested], blank(2)], 1)) == (255 * 7 * 3 + 2, 255 * 7 * 3)
 }
 
+test "a repeat that jumps over one of its rows isn't the loop" {
+  rows: List<Row> = [Row { ..jump_to(0, 2), repeats_begun: 1 }, Row {}, Row { repeats_ended: [3] }]
+  expect shape_of(song_of([rows, blank(1)])) == (7, none)
+  expect shape_of(song_of([rows, blank(1)], 1)) == (7, 6)
+}
+
 test "repeats nested as deep as they go" {
   deepest = Row { repeats_begun: 8, repeats_ended: List.filled(8, 2) }
   expect shape_of(song_of([[deepest]])) == (256, none)
