@@ -1,6 +1,6 @@
 import ./model
 import ./score { Score }
-import ./songs { blank, jump_to, random_song, song_of }
+import ./songs { blank, jump_to, jumpy_song, random_song, song_of, straight_song }
 
 type Written = score.Row
 
@@ -65,6 +65,10 @@ test "a jump out of a repeat leaves no count behind" {
   expect route(song_of([[jump_to(1, 1)], left, [twice]])) == "00 11 10 20 20"
 }
 
+test "a jump to the very next row changes nothing" (seed: u32) {
+  expect route(jumpy_song(seed, (row, _) => row + 1), 300) == route(straight_song(seed), 300)
+}
+
 test "a repeat can be played 255 times" {
   expect flows(song_of([[Written { repeats_begun: 1, repeats_ended: [255] }]]), 999).size == 255
 }
@@ -75,7 +79,8 @@ test "a change of speed or tempo starts with its own row, and lasts" {
 }
 
 test "the rows come in the same order as in the model" (seed: u32) {
-  written = random_song(seed)
-  expect flows(written, 300).map(flow => (flow.place, Int(flow.speed), Int(flow.tempo)))
-    == model.controls(written, 300).map(control => (control.place(), control.speed, control.tempo))
+  for written in [random_song(seed), jumpy_song(seed, (_, any_row) => any_row)] {
+    expect flows(written, 300).map(flow => (flow.place, Int(flow.speed), Int(flow.tempo)))
+      == model.controls(written, 300).map(now => (now.place(), now.speed, now.tempo))
+  }
 }

@@ -49,7 +49,13 @@ fn move_on(score: Score, edit now: Control) -> Bool {
     return true
   }
 
-  now.plays_done = Map()
+  // A repeat's count lasts for as long as the song stays between its brackets.
+  now.plays_done.retain(((last_row, which), _) => {
+    row.exit is :jump(place)
+      and place.order == now.order
+      and opening_bracket(rows, last_row, which) <= place.row <= last_row
+  })
+
   if row.exit is :jump(place) {
     (now.order, now.row) = (Int(place.order), Int(place.row))
   } else if now.order + 1 < score.orders.size {

@@ -1,6 +1,6 @@
 import ./model
 import ./score { Row, Score }
-import ./songs { blank, jump_to, random_song, song_of }
+import ./songs { blank, jump_to, jumpy_song, random_song, song_of, straight_song }
 
 fn shape_of(written: Score, max_rows: Size = 1_000_000) -> (Int, Int?) {
   shape = find(sheet.unpack(written.pack()), max_rows)
@@ -32,6 +32,11 @@ test "a repeat that jumps over one of its rows isn't the loop" {
   expect shape_of(song_of([rows, blank(1)], 1)) == (7, 6)
 }
 
+test "a song that only goes back for its counted repeats always ends" (seed: u32) {
+  (rows, loop_start) = shape_of(jumpy_song(seed, (row, any_row) => row + 1 + any_row / 2))
+  expect loop_start is none and rows <= shape_of(straight_song(seed)).0
+}
+
 test "repeats nested as deep as they go" {
   deepest = Row { repeats_begun: 8, repeats_ended: List.filled(8, 2) }
   expect shape_of(song_of([[deepest]])) == (256, none)
@@ -49,8 +54,9 @@ test "the loop starts once the tempo is what it will always be" {
 }
 
 test "the length and the loop are the model's" (seed: u32) {
-  written = random_song(seed)
-  expect shape_of(written) == model.shape(written)
+  for written in [random_song(seed), jumpy_song(seed, (_, any_row) => any_row)] {
+    expect shape_of(written) == model.shape(written)
+  }
 }
 
 test "max_rows refuses exactly the songs that are longer" {

@@ -76,6 +76,32 @@ pub fn random_song(seed: u32, channel_count: Count = 3) -> Score {
   }
 }
 
+// A random song with no jumps and no restart, in which each order has a pattern to itself.
+pub fn straight_song(seed: u32) -> Score {
+  written = random_song(seed)
+  var straight = song_of(written.orders.map(pattern => written.patterns[pattern].rows))
+  for edit pattern in straight.patterns {
+    for edit row in pattern.rows { (row.exit, row.cells) = (:next_row, []) }
+  }
+
+  straight
+}
+
+// A straight song in which a third of the rows jump within their order. `target` is given a row and
+// a random one, and says where to. There's no jump if that's past the end of the pattern.
+pub fn jumpy_song(seed: u32, target: fn(Int, Int) -> Int) -> Score {
+  var written = straight_song(seed), rng = random.new(seed)
+  for order, edit pattern in written.patterns {
+    size = pattern.rows.size
+    for number, edit row in pattern.rows {
+      to = target(number, rng.below(size))
+      if to < size and rng.below(3) == 0 { row.exit = jump_to(u8(order), u8(to)).exit }
+    }
+  }
+
+  written
+}
+
 fn random_pattern(
   edit rng: random.Rng,
   size: Int,
