@@ -15,7 +15,7 @@
 6. A damaged song is refused when it's loaded. It never crashes my game, then or later.
 
 ## Other rules
-- A repeat that ends on a row is finished before that row's jump or stop is taken. A jump or a skip to the next order gives up any repeats that are still open, and a jump into a repeat counts as its first play.
+- A repeat that ends on a row is finished before that row's jump or stop is taken. A jump from one row of a repeat to another, in the same order, keeps its count. A jump or a skip that leaves a repeat gives it up, and a jump into one counts as its first play.
 - If the first lap is played at another speed or tempo than later ones, the loop starts at the row from which they agree.
 - A tick is rounded to a whole number of frames, so that every lap has the same length. At 44.1 kHz, that's within 0.12% of the tempo.
 - An effect lasts for its row. Slides, vibrato and fades move after every tick, including the first, so they carry on evenly from row to row. An arpeggio starts again with each row.

@@ -63,8 +63,11 @@ pub fn Flow.next(self, sheet: Sheet) -> Flow? {
     return flow.at(sheet, Place { ..@place, row: @place.row + 1 })
   }
 
-  // Any other exit gives up the repeats that are still open.
-  flow.returns = no_returns
+  // Any other exit gives up the repeats that it leaves. One that it stays inside has to keep its
+  // count, or it would never finish.
+  stays_in_order = row.exit is :jump(place) and place.order == @place.order
+  kept = if stays_in_order { row.repeats_kept } else { 0 }
+  flow.returns[kept..].fill(0)
   match row.exit {
     :next_row | :next_order => {
       flow.at(sheet, Place { order: try order_after(sheet, @place.order), row: 0 })

@@ -65,6 +65,26 @@ test "a jump out of a repeat leaves no count behind" {
   expect route(song_of([[jump_to(1, 1)], left, [twice]])) == "00 11 10 20 20"
 }
 
+test "a jump out of an inner repeat keeps the count of the outer one" {
+  rows: List<Written> = [
+    Written { ..jump_to(0, 2), repeats_begun: 1 },
+    Written { ..jump_to(0, 3), repeats_begun: 1 },
+    Written { repeats_ended: [9] },
+    Written { repeats_begun: 1, repeats_ended: [2, 2] },
+  ]
+
+  expect route(song_of([rows])) == "00 02 01 03 03 00 02 01 03 03"
+}
+
+test "a jump to another order leaves a repeat, even if the pattern is the same" {
+  rows: List<Written> = [
+    Written { ..jump_to(2, 1), repeats_begun: 1 },
+    Written { repeats_ended: [2] },
+  ]
+  written = Score { ..song_of([[jump_to(1, 1)], rows]), orders: [0, 1, 1] }
+  expect route(written) == "00 11 10 21 20 21"
+}
+
 test "a jump to the very next row changes nothing" (seed: u32) {
   expect route(jumpy_song(seed, (row, _) => row + 1), 300) == route(straight_song(seed), 300)
 }

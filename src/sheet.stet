@@ -12,6 +12,9 @@ pub const max_nesting = 8
 // How many other repeats one is inside.
 pub type Depth = u8 where it < max_nesting
 
+// How many repeats are open at once.
+type Nesting = u8 where it <= max_nesting
+
 pub data Repeat { first_row: u8, plays: Plays, depth: Depth }
 
 // A range of one of a Sheet's lists.
@@ -26,6 +29,9 @@ pub data Row {
   speed: Speed?,
   tempo: Tempo?,
   exit: Exit,
+
+  // How many of the open repeats, from the outermost, have the row that this one jumps to.
+  repeats_kept: Nesting = 0,
 }
 
 const plain_row = Row {
@@ -314,7 +320,7 @@ fn read_rows(
   for done, pattern in patterns {
     invariant draft.row_numbers.size == rows_in(patterns, done) <= done * score.max_count
 
-    var open_repeats = List<u8>()
+    var open_repeats = List<u8>(), open_after = List<Nesting>()
     for number in 0..pattern.size {
       invariant draft.row_numbers.size == pattern.start + number
       invariant draft.is_sound() and draft.fits(draft.row_numbers.size)
@@ -324,12 +330,29 @@ fn read_rows(
       row = read_row(edit reader, edit draft, u8(number), edit open_repeats)
       draft.row_numbers.push(if row == plain_row { 0 } else { u32(draft.rows.size) })
       if row != plain_row { draft.rows.push(row) }
+      open_after.push(u8(open_repeats.size))
     }
 
     if not open_repeats.is_empty() { fail reader.damage(:unpaired_repeat) }
+    draft.count_kept_repeats(pattern, open_after)
   }
 
   draft
+}
+
+// Sets repeats_kept for a pattern's jumps, given how many repeats are open after each of its rows.
+fn Draft.count_kept_repeats(edit self, pattern: PatternRows, open_after: [Nesting]) {
+  proved require @is_sound() and pattern.start + pattern.size <= @row_numbers.size
+  proved require open_after.size == pattern.size
+
+  for from in 0..pattern.size {
+    edit row = @rows[@row_numbers[pattern.start + from]]
+    if row.exit is :jump(to) and @orders[to.order] == pattern {
+      // A repeat has both rows if it's open all the way from one to the other.
+      passed = open_after[min(from, to.row)..max(from + 1, to.row)]
+      row.repeats_kept = passed.min() else panic("it has the row that jumps")
+    }
+  }
 }
 
 fn read_instruments(edit reader: Reader, count: Count) -> Box<Instruments> fails Damaged {
