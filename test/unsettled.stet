@@ -24,6 +24,10 @@ fn main() {
   }
 
   // Following all of these would take a minute and 400 MB.
-  _ = Song.load(restless_song(256), 48_000, max_rows: lap) catch TooLong(_) { return }
+  _ = Song.load(restless_song(256), 48_000, max_rows: lap) catch TooLong(refusal) {
+    if "{refusal}".contains("plays for more than") { panic("it has {lap} rows, but: {refusal}") }
+    return
+  }
+
   panic("max_rows didn't stop the load")
 }
