@@ -44,3 +44,4 @@ pub type Nibble = score.Nibble
 pub type Damaged = sheet.Damaged
 pub type Problem = sheet.Problem
 pub type TooLong = shape.TooLong
+pub type Excess = shape.Excess

@@ -86,7 +86,7 @@ pub fn Allowance.new(max_rows: Size) -> Allowance {
 }
 
 fn Allowance.spend(edit self, rows: Size) fails TooLong {
-  if rows > @rows_left { fail TooLong { max_rows: @max_rows } }
+  if rows > @rows_left { fail TooLong { max_rows: @max_rows, excess: :rows } }
   @rows_left -= rows
 }
 

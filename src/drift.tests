@@ -88,7 +88,10 @@ test "a note that's struck on a different row of each lap is followed, if that's
   }
 
   expect stretches_of(written, 3, rows_allowed: 255 * 256) == 255
-  expect stretches_of(written, 3, rows_allowed: 255 * 256 - 1) fails TooLong { max_rows: 7 }
+  expect stretches_of(written, 3, rows_allowed: 255 * 256 - 1) fails TooLong {
+    max_rows: 7,
+    excess: :unsettled_channels,
+  }
 }
 
 expect Allowance(100_000).rows_left == 102_400_000 and Allowance(1).rows_left == 1 << 24

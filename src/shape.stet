@@ -9,12 +9,25 @@ import ./sheet { Sheet }
 // time. After the last, the song either ends or goes on exactly as it did from loop_start.
 pub data Shape { row_count: Int, loop_start: Int? }
 
-pub data TooLong { max_rows: Size }
+// What a song has too much of: rows, or work on channels that keep changing from lap to lap.
+pub type Excess = rows | unsettled_channels
+
+pub data TooLong { max_rows: Size, excess: Excess }
 
 TooLong is Shown {
   fn text(self) -> Text {
-    "the song plays for more than max_rows, which is {@max_rows}"
+    match @excess {
+      :rows => "the song plays for more than max_rows, which is {@max_rows}"
+      :unsettled_channels =>
+        "the song's channels change for more laps than max_rows allows, which is {@max_rows}"
+    }
   }
+}
+
+// Whether after this many rows the song has neither ended nor come back to an earlier state.
+pub spec fn outlasts(sheet: Sheet, rows: Int) -> Bool {
+  flow.of_row(sheet, rows) is not none
+    and every earlier in 0..rows { flow.of_row(sheet, earlier) != flow.of_row(sheet, rows) }
 }
 
 // Whether playing from the start really does this: ends after row_count rows, or never ends and
@@ -52,6 +65,10 @@ pub fn find(sheet: Sheet, max_rows: Size) -> Shape fails TooLong {
     result.describes(sheet) and 1 <= result.row_count <= max_rows
   }
 
+  claim if fails TooLong(refusal) {
+    refusal == TooLong { max_rows, excess: :rows } and outlasts(sheet, max_rows)
+  }
+
   shape = match search(sheet, max_rows) {
     :ends(row_count) => {
       proof ends_once(sheet, row_count)
@@ -64,7 +81,11 @@ pub fn find(sheet: Sheet, max_rows: Size) -> Shape fails TooLong {
     }
   }
 
-  if shape.row_count > max_rows { fail TooLong { max_rows } }
+  if shape.row_count > max_rows {
+    proof outlasts_fewer_rows(sheet, shape, max_rows)
+    fail TooLong { max_rows, excess: :rows }
+  }
+
   shape
 }
 
@@ -85,6 +106,10 @@ fn search(sheet: Sheet, max_rows: Size) -> Outcome fails TooLong {
     }
   }
 
+  claim if fails TooLong(refusal) {
+    refusal == TooLong { max_rows, excess: :rows } and outlasts(sheet, max_rows)
+  }
+
   var current = flow.first(sheet), row = 0
   var marker = current, marker_row = 0
   loop {
@@ -99,7 +124,11 @@ fn search(sheet: Sheet, max_rows: Size) -> Outcome fails TooLong {
     if current == marker { return :recurs(marker_row, distance) }
     if distance > marker_row {
       // If the intro and the loop together were this short, the marker would have been met again.
-      if distance >= max_rows { fail TooLong { max_rows } }
+      if distance >= max_rows {
+        proof outlasts_if_new(sheet, marker_row, max_rows)
+        fail TooLong { max_rows, excess: :rows }
+      }
+
       (marker, marker_row) = (current, row)
     }
   }
@@ -163,5 +192,33 @@ proof fn first_return_is_shortest(sheet: Sheet, in_loop: Int, lap: Int) {
     every period in 1..lap { not flow.recurs(sheet, row, period) }
   } by {
     if flow.recurs(sheet, row, period) { shares_period(sheet, in_loop, lap, row, period) }
+  }
+}
+
+proof fn outlasts_if_new(sheet: Sheet, row: Int, rows: Int) {
+  require 0 <= rows <= row + 1, row >= 0, is_new_for(sheet, row, rows + 1)
+  require flow.of_row(sheet, row + 1) is not none
+  claim outlasts(sheet, rows)
+
+  flow.stays_ended(sheet, rows, row + 1)
+  prove every earlier in 0..rows { not flow.recurs(sheet, earlier, rows - earlier) } by {
+    if flow.recurs(sheet, earlier, rows - earlier) {
+      flow.keeps_recurring(sheet, earlier, rows - earlier, row)
+    }
+  }
+}
+
+proof fn outlasts_fewer_rows(sheet: Sheet, shape: Shape, rows: Int) {
+  require shape.describes(sheet), 0 <= rows < shape.row_count
+  claim outlasts(sheet, rows)
+
+  prove every earlier in 0..rows { not flow.recurs(sheet, earlier, rows - earlier) } by {
+    if flow.recurs(sheet, earlier, rows - earlier) {
+      if shape.loop_start is some(start) {
+        shares_period(sheet, earlier, rows - earlier, start, shape.row_count - start)
+      } else {
+        flow.keeps_recurring(sheet, earlier, rows - earlier, shape.row_count)
+      }
+    }
   }
 }

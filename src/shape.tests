@@ -72,5 +72,5 @@ test "max_rows refuses exactly the songs that are longer" {
 
 test "max_rows stops the search in a song that would outlast the sun" {
   endless = Row { repeats_begun: 8, repeats_ended: List.filled(8, 255) }
-  expect shape_of(song_of([[endless]]), 1000) fails TooLong { max_rows: 1000 }
+  expect shape_of(song_of([[endless]]), 1000) fails TooLong { max_rows: 1000, excess: :rows }
 }

@@ -70,6 +70,11 @@ pub fn Song.load(
     result.checkpoints.sheet == sheet.unpack(bytes) and result.sample_rate == sample_rate
   }
 
+  // A song is only told that it has too many rows if it does.
+  claim if fails TooLong { excess: :rows, max_rows: limit } {
+    limit == min(max_rows, last_countable_row) and shape.outlasts(sheet.unpack(bytes), limit)
+  }
+
   unpacked = sheet.unpack(bytes)
   found = shape.find(unpacked, min(max_rows, last_countable_row))
 

@@ -21,7 +21,7 @@ test "a tick is rounded to the nearest frame" {
 test "a song that's too long or damaged isn't loaded" {
   bytes = sampler().pack()
   expect Song.load(bytes, 8000, max_rows: 20).length.rows == 20
-  expect Song.load(bytes, 8000, max_rows: 19) fails TooLong { max_rows: 19 }
+  expect Song.load(bytes, 8000, max_rows: 19) fails TooLong { max_rows: 19, excess: :rows }
   expect Song.load(bytes[1..], 8000) fails Damaged { problem: :not_a_song, offset: 0 }
 }
 
