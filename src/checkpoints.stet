@@ -72,6 +72,7 @@ fn Settled.new(sheet: Sheet, laps: Laps, first: State, second: State, max_rows: 
   proved require laps.are_of(sheet)
   proved require first.is_at(sheet, laps.first_row)
     and second.is_at(sheet, laps.first_row + laps.rows)
+  claim never fails TooLong { excess: :rows, .. }
   claim if succeeds { result.laps == laps and result.describes(sheet) }
 
   var drifts = List<Drift>(), allowance = Allowance(max_rows)
@@ -107,6 +108,7 @@ pub type Checkpoints {
 pub fn Checkpoints.record(take sheet: Sheet, shape: Shape, max_rows: Size) -> Checkpoints
     fails TooLong {
   proved require shape.describes(sheet) and 1 <= shape.row_count <= last_countable_row
+  claim never fails TooLong { excess: :rows, .. }
   claim if succeeds { result.sheet == old sheet }
 
   // Most songs that loop have settled a few rows into their second lap.
@@ -156,6 +158,7 @@ fn Trail.settle(
 ) -> Settled fails TooLong {
   proved require flow.recurs(sheet, start, lap) and start + lap <= last_countable_row
   proved require @has_reached(sheet, current, start + lap - 1)
+  claim never fails TooLong { excess: :rows, .. }
   claim if succeeds { @is_of(sheet) and result.describes(sheet) }
   claim if succeeds {
     result.laps.first_row % spacing == 0 and result.laps.start_of(1) <= @flows.size * spacing

@@ -86,7 +86,10 @@ pub fn Allowance.new(max_rows: Size) -> Allowance {
 }
 
 fn Allowance.spend(edit self, rows: Size) fails TooLong {
-  if rows > @rows_left { fail TooLong { max_rows: @max_rows, excess: :rows } }
+  if rows > @rows_left {
+    fail TooLong { max_rows: @max_rows, excess: :unsettled_channels }
+  }
+
   @rows_left -= rows
 }
 
@@ -102,6 +105,7 @@ pub fn follow(
   proved require laps.are_of(sheet) and flow.of_row(sheet, laps.first_row) == some(top)
   proved require number < sheet.channel_count
     and first == track.of_row(sheet, number, laps.first_row)
+  claim never fails TooLong { excess: :rows, .. }
   claim if succeeds { result.number == number and result.describes(sheet, laps) }
 
   var stretches = List<Stretch>(), lap = 0, current = first

@@ -19,7 +19,7 @@ TooLong is Shown {
     match @excess {
       :rows => "the song plays for more than max_rows, which is {@max_rows}"
       :unsettled_channels =>
-        "the song's channels change for more laps than max_rows allows, which is {@max_rows}"
+        "the song's channels take more laps to settle than a max_rows of {@max_rows} allows"
     }
   }
 }

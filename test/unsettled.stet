@@ -25,7 +25,8 @@ fn main() {
 
   // Following all of these would take a minute and 400 MB.
   _ = Song.load(restless_song(256), 48_000, max_rows: lap) catch TooLong(refusal) {
-    if "{refusal}".contains("plays for more than") { panic("it has {lap} rows, but: {refusal}") }
+    expected = "the song's channels take more laps to settle than a max_rows of {lap} allows"
+    if "{refusal}" != expected { panic("it has {lap} rows, but: {refusal}") }
     return
   }
 
