@@ -109,7 +109,7 @@ pub fn Checkpoints.record(take sheet: Sheet, shape: Shape, max_rows: Size) -> Ch
     fails TooLong {
   proved require shape.describes(sheet) and 1 <= shape.row_count <= last_countable_row
   claim never fails TooLong { excess: :rows, .. }
-  claim if succeeds { result.sheet == old sheet }
+  claim if succeeds { result.sheet == old sheet } else { shape.loop_start is not none }
 
   // Most songs that loop have settled a few rows into their second lap.
   var trail = Trail {}, current = state.first(sheet), settled: Settled? = none

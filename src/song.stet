@@ -75,6 +75,12 @@ pub fn Song.load(
     limit == min(max_rows, last_countable_row) and shape.outlasts(sheet.unpack(bytes), limit)
   }
 
+  // So one that ends within max_rows is only refused if its bytes can't be read.
+  claim if fails Damaged(_) { sheet.unpack(bytes) fails Damaged(_) }
+  claim if fails TooLong { excess: :unsettled_channels, .. } {
+    flow.of_row(sheet.unpack(bytes), max_rows) is not none
+  }
+
   unpacked = sheet.unpack(bytes)
   found = shape.find(unpacked, min(max_rows, last_countable_row))
 
