@@ -1,4 +1,5 @@
 import math { tau }
+import random
 import ./model
 import ./plain
 import ./score { Cell, Instrument, Note, Row, Score }
@@ -124,6 +125,28 @@ test "so is every sample after a seek to any frame" (seed: u32, point: u16) {
   (row, tick, skipped) = (player.row, player.tick, player.frames_into_tick)
   expected = plain.samples(written, 48_000, skipped + 2000, row, tick)
   expect player.listen(300) + player.listen(1700) == expected[2 * skipped..]
+}
+
+test "so it is in the longest ticks and rows, in buffers of any size" (seed: u32) {
+  set_time_limit(120s)
+  var written = random_song(seed), rng = random.new(seed)
+  for edit pattern in written.patterns {
+    for edit row in pattern.rows { (row.speed, row.tempo) = (none, none) }
+  }
+
+  for (speed, tempo, rate) in [(1, 32, 384_000), (255, 255, 8000)] {
+    (written.speed, written.tempo) = (u8(speed), u8(tempo))
+    var player = player_of(written, rate), pieces = List<i16>(), total = 0
+    player.seek_frame(rng.below(player.song.length.frames))
+    (row, tick, skipped) = (player.row, player.tick, player.frames_into_tick)
+    while total < 31_000 {
+      frames = rng.below(1 << rng.below(13))
+      pieces.append(player.listen(frames))
+      total += frames
+    }
+
+    expect pieces == plain.samples(written, rate, skipped + total, row, tick)[2 * skipped..]
+  }
 }
 
 test "every tick is the model's, and starts on its frame" (seed: u32) {
