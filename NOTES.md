@@ -1,10 +1,12 @@
 # Notes
 
 ## Open questions
+- **Should a repeat keep its count while the song jumps out of it and back in?** It's taken not to, so a repeat that makes such a detour on every play never finishes, and becomes the song's loop along with the jump back. The alternative is to remember each unfinished repeat's count. Then a song that left a repeat for good would play it too few times on its next lap.
 - **Which packed format?** SPEC.md names none, so the package has its own, and a `pack` that writes it. It doesn't read MOD, XM or IT files.
-- **What is the "control state"?** It's taken to be all that decides which rows come next and how long they last: the place in the song, the repeat counters, the speed and the tempo. Channels aren't part of it, so a note that rings on across the loop doesn't move the loop point. The player carries such a note over, and a seek to a later lap does too, but a program that loops one lap's samples by itself won't.
-- **How long may a song be?** SPEC.md gives no limit, so `max_rows` has none unless the caller sets it. Frames can't be counted past 2^40 rows, so a longer song is always too long.
-- **Should `max_rows` also limit the work on channels that don't settle?** It's taken to, since rule 4 moves that work into the load, and a song of a kilobyte could then take minutes and gigabytes. So a song within `max_rows` is still refused as too long if following those channels takes more than 1,024 rows of one channel for each of `max_rows`, and more than 2^24 in all. The alternative is to accept it, with slow seeks.
+- **What is the "control state"?** It's taken to be all that decides which rows come next and how long they last: the place in the song, the repeat counters, the speed and the tempo. Channels aren't part of it, so a note that rings on across the loop doesn't move the loop point. The player carries such a note over, and a seek to a later lap does too, but a program that loops one lap's samples by itself won't. A repeat's counter is part of it even if a jump is about to give that repeat up, so the loop can start later than the ear would put it.
+- **How long may a song be?** SPEC.md gives no limit, so `max_rows` has none unless the caller sets it. Frames can't be counted past 2^40 rows, so a longer song is always too long. Without `max_rows`, rule 6 doesn't hold for a hostile song: 43 bytes of nested repeats take many hours to refuse, and fewer can ask for more memory than there is. The alternative is a default limit.
+- **Should `max_rows` also limit the work on channels that don't settle?** It's taken to, since rule 4 moves that work into the load, and a song of a kilobyte could then take minutes and gigabytes. So a song within `max_rows` is still refused as too long if following those channels takes more than 1,024 rows of one channel for each of `max_rows`, and more than 2^24 in all. That still lets a song of under 200 bytes keep a load busy for about 7 s at a `max_rows` of 100,000. The alternatives are a lower limit, which refuses more songs, or to accept them all, with slow seeks.
+- **Should a seek to the very end of a song succeed?** It's taken not to, since nothing is heard there. So a game that saves `frame()` after the song has ended gets `OutsideSong` when it seeks back to it. The alternative is to leave the player ended.
 
 ## Rules that always hold
 1. Seeking to a row gives every channel the same pitch, volume and effect memory as playing there from the start.
@@ -20,11 +22,11 @@
 - A tick is rounded to a whole number of frames, so that every lap has the same length. At 44.1 kHz, that's within 0.12% of the tempo.
 - An effect lasts for its row. Slides, vibrato and fades move after every tick, including the first, so they carry on evenly from row to row. An arpeggio starts again with each row.
 - An amount of 0 means the channel's last amount for that effect. Slides up and down share one, and so do volume up and down. Vibrato remembers its rate and depth separately, and an arpeggio its two intervals together.
-- A note starts at its instrument's volume, unless the cell has one, and restarts the wave and the vibrato. A volume of 0 ends a note. An instrument with no note changes the wave, fade and pan at once.
+- A note starts at its instrument's volume, unless the cell has one, and restarts the wave and the vibrato. A volume of 0 silences a note, until a later volume or volume slide brings it back. An instrument with no note changes the wave, fade and pan at once.
 - A glide doesn't strike its note, unless the channel is silent.
 - A channel begins silent, at middle C, with instrument 0.
 - Pitch stops at notes 0 and 127, and volume at 0 and 255. A note at or above half the sample rate is silent, apart from noise. A mix that's too loud is clipped.
 - Changes of level, and from one note to the next, take 2 ms so that they don't click. A seek, and the end of a song, cut the sound at once.
 - A seek doesn't restore where each wave was in its cycle, so a channel's samples only match those of playing from the start once it has struck its next note.
-- The frame just after a song's end can't be sought, and nor can a row past 2^40 in one that loops.
+- A row past 2^40 can't be sought, even in a song that loops.
 - The sample rate is from 8,000 to 384,000.

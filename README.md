@@ -33,7 +33,7 @@ fn main() {
 }
 ```
 
-Pass `max_rows` for any song that you didn't write. There's no limit without it, and a few bytes of nested repeats can ask for more rows than there's time or memory for.
+Pass `max_rows` for any song that you didn't write. There's no limit without it, and a few bytes of nested repeats can ask for more rows than there's time or memory for. Keep it low, since the worst song can still take about 7 s to load at 100,000.
 
 | Call | What it does |
 |-|-|
@@ -67,7 +67,7 @@ These come from bench/main.stet, on one 2.1 GHz x86-64 core with AVX-512, at 48 
 
 bench/soundtrack.stet loads 41 songs, seeks 82,000 times and plays nine hours of sound in about 6 s and 5 MB.
 
-A seek to a later lap is as quick, whatever the channels do, because the load follows each channel that's still changing from lap to lap. A note that's held under slides, glides, fades or vibrato takes a few more passes over the loop, for that channel alone. With one such note, a loop of 16,320 rows and 16 channels loads in 3 ms, and a seek to any lap takes 1 µs. A note that keeps fading out and being struck again by a glide, on a different row of each lap, can take a few hundred passes. `max_rows` limits that work too.
+A seek to a later lap is as quick, whatever the channels do, because the load follows each channel that's still changing from lap to lap. A note that's held under slides, glides, fades or vibrato takes a few more passes over the loop, for that channel alone. With one such note, a loop of 16,320 rows and 16 channels loads in 3 ms, and a seek to any lap takes 1 µs. A note that keeps fading out and being struck again by a glide, on a different row of each lap, can take a few hundred passes. `max_rows` limits that work too, and a song that needs more is refused for its `:unsettled_channels`.
 
 A player takes about 32 KB. `render` mixes ahead to the end of the tick, by at most 1,536 frames, so with small buffers some calls do the work of several.
 
@@ -76,10 +76,11 @@ A player takes about 32 KB. `render` mixes ahead to the end of the tick, by at m
 
 - **Seeking matches playing.** After any mix of playing and seeking, on any lap, a player is at the place that playing from the start gives its row. Each of its channels has the pitch, volume and effect memory that playing gives that row and tick. This covers the vector code that steps the channels, the checkpoints, and notes that are held from lap to lap.
 - **A seek lands where it's asked to.** `seek` goes to the first frame of the row, and `seek_frame` to that very frame. They fail only for a point that's outside the song or past row 2^40, and then change nothing.
-- **A counted repeat is never mistaken for the loop.** A song is given a loop only if it never ends. Its places, repeat counts, speeds and tempos then recur from `loop_start.rows` on, from no earlier row, and in no shorter lap. A song with no loop ends after exactly `length.rows`.
+- **A song is given a loop only if it never ends.** So coming back to a row in a counted repeat isn't taken for the loop. That the repeat then finishes is only tested. A looping song's places, repeat counts, speeds and tempos recur from `loop_start.rows` on, from no earlier row, and in no shorter lap. A song with no loop ends after exactly `length.rows`.
 - **Frames are exact.** `length`, `loop_start`, `frame_of`, `row_around` and `frame()` all count the frames of the rows that are played, and every lap has as many. A tick is within half a frame of 2.5 / tempo seconds. `render` moves on by just the frames that it returns. It fills the buffer until `length.frames` of a song with no loop, and leaves silence after that.
 - **A seek's work is limited,** whatever the song's length and whichever the lap. `seek` steps through fewer than 32 rows, and `seek_frame` fewer than 64, after at most one lookup for each channel. That each step and lookup is quick is only measured.
-- **No song can crash or hang the player.** For any bytes, loading, seeking, rendering and asking where the player is all come to an end, without a panic. That leaves out running out of memory, and the checks below.
+- **A song is only refused for having too many rows if it has more than `max_rows`** (or 2^40). One that ends within that many is only refused if it's damaged.
+- **No song can make the player panic or run forever.** For any bytes, loading, seeking, rendering and asking where the player is all come to an end, without a panic. That leaves out how long a load takes, running out of memory, and the checks below.
 - `render` never allocates or frees memory, so it suits an audio callback.
 
 `stet add` still reports one call of `panic`, which is the count below, and three loops, since it doesn't use the claims that show that they end.
@@ -90,7 +91,8 @@ A player takes about 32 KB. `render` mixes ahead to the end of the tick, by at m
 - `Channel.play`, which the player doesn't call, panics if its cell names an instrument that it isn't given.
 
 ## What's only tested
-- That those two steps do what FORMAT.md and NOTES.md say. They're compared on random songs with a plain player that goes tick by tick (src/model.tests).
-- That a song is read as it was written, and which songs are refused, as damaged or as too long. The proofs are about those that were accepted.
+- That those two steps do what FORMAT.md and NOTES.md say. They, and the fields that `channels()` returns, are compared on random songs with a plain player that goes tick by tick (src/model.tests).
+- That a counted repeat finishes, even with jumps inside it. Random songs with no restart and no jump back have to end (src/shape.tests).
+- That a song is read as it was written, and which songs are refused as damaged or for their unsettled channels.
 - How much time and memory a load takes (src/drift.tests and test/unsettled.stet check the passes and their limit), and the answers of `first_row_at`.
 - The values of the samples: wave shapes, tuning, levels, the lack of clicks, the silence of a bank's spare lanes, and that buffer sizes make no difference. The vector code is compared exactly with a plain version, which takes one channel and one sample at a time (src/plain.tests).

@@ -47,6 +47,14 @@ test "a jump that always leaves a repeat unfinished is a loop" {
     == (2, 0)
 }
 
+test "so is a repeat that's left and jumped back into on every play" {
+  rows: List<Row> = [Row { ..jump_to(1, 0), repeats_begun: 1 }, Row { repeats_ended: [2] }]
+  written = song_of([rows, [jump_to(0, 1)]])
+
+  // Row 0 isn't in the loop, since the repeat has a count each later time that it's there.
+  expect shape_of(written) == (4, 1) and model.shape(written) == (4, 1)
+}
+
 test "the loop starts once the tempo is what it will always be" {
   // The first two rows are heard at one tempo the first time, and at another ever after.
   expect shape_of(song_of([[Row {}, Row {}, Row { tempo: 200 }, Row {}]], 0)) == (6, 2)
