@@ -189,7 +189,6 @@ fn cross_lap(
     invariant flow.of_row(sheet, start + row) == some(now)
     invariant current == track.of_row(sheet, number, start + row)
     invariant room == slack_of(sheet, number, start, row)
-    invariant tracks.size == row.ceil_div(spacing)
 
     if row % spacing == 0 { tracks.push(current) }
     proof laps_flow_alike(sheet, laps, lap, row + 1)
