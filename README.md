@@ -33,7 +33,7 @@ fn main() {
 }
 ```
 
-Pass `max_rows` for any song that you didn't write. There's no limit without it, and a few bytes of nested repeats can ask for more rows than there's time or memory for. Keep it low, since the worst song can still take about 7 s to load at 100,000.
+Pass `max_rows` for any song that you didn't write. There's no limit without it, and a few bytes of nested repeats can ask for more rows than there's time or memory for. Keep it low, since a hostile song can still take 7 s or more to load at 100,000.
 
 | Call | What it does |
 |-|-|
