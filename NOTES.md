@@ -1,9 +1,6 @@
 # Notes
 
 ## Open questions
-- **Should a repeat keep its count while the song jumps out of it and back in?** It's taken not to, so a repeat that makes such a detour on every play never finishes, and becomes the song's loop along with the jump back. The alternative is to remember each unfinished repeat's count. Then a song that left a repeat for good would play it too few times on its next lap.
-- **Which packed format?** SPEC.md names none, so the package has its own, and a `pack` that writes it. It doesn't read MOD, XM or IT files.
-- **What is the "control state"?** It's taken to be all that decides which rows come next and how long they last: the place in the song, the repeat counters, the speed and the tempo. Channels aren't part of it, so a note that rings on across the loop doesn't move the loop point. The player carries such a note over, and a seek to a later lap does too, but a program that loops one lap's samples by itself won't. A repeat's counter is part of it even if a jump is about to give that repeat up, so the loop can start later than the ear would put it.
 - **How long may a song be?** SPEC.md gives no limit, so `max_rows` has none unless the caller sets it. Frames can't be counted past 2^40 rows, so a longer song is always too long. Without `max_rows`, rule 6 doesn't hold for a hostile song: 43 bytes of nested repeats take many hours to refuse, and fewer can ask for more memory than there is. The alternative is a default limit.
 - **Should `max_rows` also limit the work on channels that don't settle?** It's taken to, since rule 4 moves that work into the load, and a song of a kilobyte could then take minutes and gigabytes. So a song within `max_rows` is still refused as too long if following those channels takes more than 1,024 rows of one channel for each of `max_rows`, and more than 2^24 in all. That still lets a song of under 200 bytes keep a load busy for about 7 s at a `max_rows` of 100,000. The alternatives are a lower limit, which refuses more songs, or to accept them all, with slow seeks.
 - **Should a seek to the very end of a song succeed?** It's taken not to, since nothing is heard there. So a game that saves `frame()` after the song has ended gets `OutsideSong` when it seeks back to it. The alternative is to leave the player ended.
@@ -17,7 +14,9 @@
 6. A damaged song is refused when it's loaded. It never crashes my game, then or later.
 
 ## Other rules
-- A repeat that ends on a row is finished before that row's jump or stop is taken. A jump from one row of a repeat to another, in the same order, keeps its count. A jump or a skip that leaves a repeat gives it up, and a jump into one counts as its first play.
+- The package has its own packed format, and doesn't read MOD, XM or IT files.
+- The control state is the place in the song, the repeat counters, the speed and the tempo. It leaves out the channels, so a note that rings on across the loop doesn't move the loop point. The player carries such a note over, and a seek to a later lap does too, but a program that loops one lap's samples by itself won't. A repeat's counter is part of it even if a jump is about to give that repeat up, so the loop can start later than the ear would put it.
+- A repeat that ends on a row is finished before that row's jump or stop is taken. A jump from one row of a repeat to another, in the same order, keeps its count. A jump or a skip that leaves a repeat gives up its count, even if the song jumps back in, and a jump into one counts as its first play.
 - If the first lap is played at another speed or tempo than later ones, the loop starts at the row from which they agree.
 - A tick is rounded to a whole number of frames, so that every lap has the same length. At 44.1 kHz, that's within 0.12% of the tempo.
 - An effect lasts for its row. Slides, vibrato and fades move after every tick, including the first, so they carry on evenly from row to row. An arpeggio starts again with each row.

@@ -49,6 +49,8 @@ Pass `max_rows` for any song that you didn't write. There's no limit without it,
 
 Rows are numbered as they're heard, so each play of a repeat and each lap of the loop has new ones. [NOTES.md](NOTES.md) has the finer rules of the effects.
 
+**A warning for composers:** a jump that leaves a repeat gives up its count, even if the song jumps back in. So a repeat that makes such a detour on every play never finishes. That's a real endless loop, and nothing after it is heard.
+
 ## The demo
 It plays the tune in demo/tune.stet, or a packed song that you name after the output, into a WAV file.
 
