@@ -1,6 +1,6 @@
 import ./model
-import ./score { Row }
-import ./songs { blank, random_song, sampler, song_of }
+import ./score { Instrument, Row, Score }
+import ./songs { blank, random_song, repeated, sampler, song_of }
 import ./timing { tick_frames }
 
 test "at the usual speed and tempo, a row lasts 120 ms" {
@@ -23,6 +23,23 @@ test "a song that's too long or damaged isn't loaded" {
   expect Song.load(bytes, 8000, max_rows: 20).length.rows == 20
   expect Song.load(bytes, 8000, max_rows: 19) fails TooLong { max_rows: 19, excess: :rows }
   expect Song.load(bytes[1..], 8000) fails Damaged { problem: :not_a_song, offset: 0 }
+}
+
+test "a load that names no limit takes 100,000 rows, and no more" {
+  longest = song_of([[repeated([250, 200, 2])]]).pack()
+  expect Song.load(longest, 48_000).length == Time { rows: 100_000, frames: 576_000_000 }
+
+  longer = song_of([[repeated([250, 200, 2]), Row {}]]).pack()
+  expect Song.load(longer, 48_000) fails TooLong { max_rows: 100_000, excess: :rows }
+  expect Song.load(longer, 48_000, max_rows: 100_001).length.frames == 576_005_760
+
+  // The first would take 15 GB, and the second many hours.
+  for (size, row) in [(31, repeated([255, 255, 255, 8])), (43, repeated(List.filled(8, 255)))] {
+    instruments: List<Instrument> = [Instrument { wave: :saw }]
+    tiny = Score { ..song_of([[row]]), channel_count: 256, instruments }.pack()
+    expect tiny.size == size
+    expect Song.load(tiny, 48_000) fails TooLong { max_rows: 100_000, excess: :rows }
+  }
 }
 
 test "the length and the loop point are the model's" (seed: u32, sample_rate: SampleRate) {

@@ -1,6 +1,6 @@
 // Songs for the tests of every module.
 import random
-import ./score { Cell, Count, Effect, Instrument, Pattern, Place, Row, Score, Wave }
+import ./score { Cell, Count, Effect, Instrument, Pattern, Place, Plays, Row, Score, Wave }
 
 // A song of two channels that plays each of the patterns once.
 pub fn song_of(patterns: [List<Row>], restart: u8? = none) -> Score {
@@ -16,6 +16,11 @@ pub fn song_of(patterns: [List<Row>], restart: u8? = none) -> Score {
 pub fn blank(count: Size) -> List<Row> { List.filled(count, Row {}) }
 
 pub fn jump_to(order: u8, row: u8) -> Row { Row { exit: :jump(Place { order, row }) } }
+
+// An empty row inside these repeats.
+pub fn repeated(plays: List<Plays>) -> Row {
+  Row { repeats_begun: u8(plays.size), repeats_ended: plays }
+}
 
 // A song that has every part of the format.
 pub fn sampler() -> Score {
