@@ -60,6 +60,9 @@ spec fn is_new_for(sheet: Sheet, row: Int, rows: Int) -> Bool {
 }
 
 pub fn find(sheet: Sheet, max_rows: Size) -> Shape fails TooLong {
+  // However long the song is, it's measured or refused in a few passes over max_rows.
+  claim Flow.next.calls.size <= 12 * max_rows + 3
+
   claim terminates
   claim if succeeds {
     result.describes(sheet) and 1 <= result.row_count <= max_rows
@@ -96,6 +99,7 @@ type Outcome =
 // This is Brent's method, which needs no list of the states that it has seen. It keeps one state as
 // a marker, looks for it in the rows that follow, and moves it up after twice as many each time.
 fn search(sheet: Sheet, max_rows: Size) -> Outcome fails TooLong {
+  claim Flow.next.calls.size <= 4 * max_rows + 1
   claim if succeeds {
     match result {
       :ends(rows) =>
@@ -137,6 +141,7 @@ fn search(sheet: Sheet, max_rows: Size) -> Outcome fails TooLong {
 // Returns the first row whose state comes again a lap later, given one whose state does.
 fn first_to_recur(sheet: Sheet, known: Int, lap: Int) -> Int {
   proved require flow.recurs(sheet, known, lap)
+  claim Flow.next.calls.size <= lap + 2 * known
   claim result <= known and flow.recurs(sheet, result, lap)
   claim every row in 0..result { flow.of_row(sheet, row) != flow.of_row(sheet, row + lap) }
 

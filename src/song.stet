@@ -70,7 +70,8 @@ pub fn Song.load(
     result.checkpoints.sheet == sheet.unpack(bytes) and result.sample_rate == sample_rate
   }
 
-  // A song is only told that it has too many rows if it does.
+  // No song gets past max_rows, and one is only told that it has too many rows if it does.
+  claim if succeeds { result.length.rows <= max_rows }
   claim if fails TooLong { excess: :rows, max_rows: limit } {
     limit == min(max_rows, last_countable_row) and shape.outlasts(sheet.unpack(bytes), limit)
   }
@@ -118,6 +119,13 @@ pub fn Song.load(
     checkpoints: recorded,
     milestones,
     first_rows: places.finish(),
+  }
+}
+
+// A caller who names no limit still has one.
+pub proof fn plain_load_is_limited(bytes: [u8], sample_rate: SampleRate) {
+  claim if Song.load(bytes, sample_rate) succeeds {
+    Song.load(bytes, sample_rate).length.rows <= 100_000
   }
 }
 
