@@ -1,7 +1,6 @@
 # Notes
 
 ## Open questions
-- **How long may a song be?** SPEC.md gives no limit, so `max_rows` has none unless the caller sets it. Frames can't be counted past 2^40 rows, so a longer song is always too long. Without `max_rows`, rule 6 doesn't hold for a hostile song: 43 bytes of nested repeats take many hours to refuse, and fewer can ask for more memory than there is. The alternative is a default limit.
 - **Should `max_rows` also limit the work on channels that don't settle?** It's taken to, since rule 4 moves that work into the load, and a song of a kilobyte could then take minutes and gigabytes. So a song within `max_rows` is still refused as too long if following those channels takes more than 1,024 rows of one channel for each of `max_rows`, and more than 2^24 in all. That still lets a song of under 200 bytes keep a load busy for about 7 s at a `max_rows` of 100,000. The alternatives are a lower limit, which refuses more songs, or to accept them all, with slow seeks.
 - **Should a seek to the very end of a song succeed?** It's taken not to, since nothing is heard there. So a game that saves `frame()` after the song has ended gets `OutsideSong` when it seeks back to it. The alternative is to leave the player ended.
 
@@ -11,7 +10,7 @@
 3. The length and the loop point are exact: they match the samples that the player returns, and the loop is the earliest and shortest there is.
 4. Seeking to any row of the song feels instant, however long the song is.
 5. The sound doesn't depend on the sizes of the buffers that I ask for.
-6. A damaged song is refused when it's loaded. It never crashes my game, then or later.
+6. A damaged song is refused when it's loaded. It never crashes my game, then or later. No bytes can hang or crash my game when I load them without naming a limit.
 
 ## Other rules
 - The package has its own packed format, and doesn't read MOD, XM or IT files.

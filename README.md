@@ -22,7 +22,7 @@ fn main() {
     restart: 1,
   }.pack()
 
-  song = Frozen.of(Song.load(bytes, 48_000, max_rows: 100_000))
+  song = Frozen.of(Song.load(bytes, 48_000))
   Console.print("{song.length.rows} rows, {song.length.frames} frames")  // 14 rows, 80640 frames
   if song.loop_start is some(start) { Console.print("loops from row {start.rows}") }  // 7
 
@@ -33,7 +33,7 @@ fn main() {
 }
 ```
 
-Pass `max_rows` for any song that you didn't write. There's no limit without it, and a few bytes of nested repeats can ask for more rows than there's time or memory for. Keep it low, since a hostile song can still take 7 s or more to load at 100,000.
+`max_rows` is 100,000 unless you pass another limit, higher or lower, and no song can have more than 2^40 rows. Only raise it for a song that you trust, since a few bytes of nested repeats can ask for more rows than there's time or memory for. A hostile song can still take 7 s or more to load at 100,000.
 
 | Call | What it does |
 |-|-|
@@ -64,7 +64,7 @@ These come from bench/main.stet, on one 2.1 GHz x86-64 core with AVX-512, at 48 
 |-|-:|-:|-:|
 | 8 channels, 4 minutes | 0.6 ms | 1 µs | 0.07 ms |
 | 32 channels, an hour | 11 ms | 2 µs | 0.25 ms |
-| 32 channels, 35 hours of repeats | 0.3 s | 4 µs | 0.25 ms |
+| 32 channels, 35 hours of repeats, with `max_rows` raised | 0.3 s | 4 µs | 0.25 ms |
 | 256 channels, 65,536 rows, 84 MB | 0.25 s | 23 µs | 2 ms |
 
 bench/soundtrack.stet loads 41 songs, seeks 82,000 times and plays nine hours of sound in about 6 s and 5 MB.
@@ -81,6 +81,7 @@ A player takes about 32 KB. `render` mixes ahead to the end of the tick, by at m
 - **A song is given a loop only if it never ends.** So coming back to a row in a counted repeat isn't taken for the loop. That the repeat then finishes is only tested. A looping song's places, repeat counts, speeds and tempos recur from `loop_start.rows` on, from no earlier row, and in no shorter lap. A song with no loop ends after exactly `length.rows`.
 - **Frames are exact.** `length`, `loop_start`, `frame_of`, `row_around` and `frame()` all count the frames of the rows that are played, and every lap has as many. A tick is within half a frame of 2.5 / tempo seconds. `render` moves on by just the frames that it returns. It fills the buffer until `length.frames` of a song with no loop, and leaves silence after that.
 - **A seek's work is limited,** whatever the song's length and whichever the lap. `seek` steps through fewer than 32 rows, and `seek_frame` fewer than 64, after at most one lookup for each channel. That each step and lookup is quick is only measured.
+- **No song gets past `max_rows`,** which is 100,000 if you leave it out. A song of any length is measured or refused in at most about 12 steps for each of those rows.
 - **A song is only refused for having too many rows if it has more than `max_rows`** (or 2^40). One that ends within that many is only refused if it's damaged.
 - **No song can make the player panic or run forever.** For any bytes, loading, seeking, rendering and asking where the player is all come to an end, without a panic. That leaves out how long a load takes, running out of memory, and the checks below.
 - `render` never allocates or frees memory, so it suits an audio callback.

@@ -71,10 +71,10 @@ fn time<E>(runs: Int, work: fn() fails E) -> Duration fails E {
   (Clock.monotonic() - start) / runs
 }
 
-fn measure(score: Score) {
+fn measure(score: Score, max_rows: Size = 100_000) {
   bytes = score.pack()
   start = Clock.monotonic()
-  song = Frozen.of(Song.load(bytes, sample_rate))
+  song = Frozen.of(Song.load(bytes, sample_rate, max_rows))
   load = Clock.monotonic() - start
 
   var player = Player.new(song), rng = random.new(2), buffer = [i16(0); 2 * 480]
@@ -96,7 +96,7 @@ fn measure(score: Score) {
 fn main() {
   measure(busy_song(8, 8, 1))
   measure(busy_song(32, 32, 4))
-  measure(busy_song(32, 64, 64))
+  measure(busy_song(32, 64, 64), max_rows: 1 << 20)
   measure(busy_song(256, 256, 1))  // The largest file that has no repeats.
   measure(drifting_song(1))
   measure(drifting_song(16))

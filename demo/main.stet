@@ -17,7 +17,7 @@ fn main() -> u8 {
   }
 
   bytes = if args.size == 2 { io.read("{args[1]}") } else { tune.score().pack() }
-  song = Frozen.of(Song.load(bytes, sample_rate, max_rows: 100_000))
+  song = Frozen.of(Song.load(bytes, sample_rate))
   Console.print("length: {describe(song.length)}")
   var frames = song.length.frames
   if song.loop_start is some(start) {

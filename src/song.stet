@@ -2,7 +2,6 @@
 
 must not panic
 
-import system
 import ./checkpoints { Checkpoints }
 import ./first_rows { FirstRows, Recorder }
 import ./flow { Flow, last_countable_row, spacing }
@@ -58,13 +57,13 @@ pub spec fn Song.has_frame(self, frame: Int) -> Bool {
   0 <= frame < @frames_to(if @loop_start is none { @length.rows } else { last_countable_row + 1 })
 }
 
+// That's over three hours at the usual speed and tempo.
+const default_max_rows = 100_000
+
 // Time and memory grow with the number of rows that are heard, and nested repeats can ask for
-// trillions in a few bytes. So pass max_rows for a song that you didn't write.
-pub fn Song.load(
-  bytes: [u8],
-  sample_rate: SampleRate,
-  max_rows: Size = system.default_decode_limit,
-) -> Song fails Damaged | TooLong {
+// trillions in a few bytes. So only raise max_rows for a song that you trust.
+pub fn Song.load(bytes: [u8], sample_rate: SampleRate, max_rows: Size = default_max_rows) -> Song
+    fails Damaged | TooLong {
   claim terminates
   claim if succeeds {
     result.checkpoints.sheet == sheet.unpack(bytes) and result.sample_rate == sample_rate
