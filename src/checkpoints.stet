@@ -72,12 +72,14 @@ fn Settled.new(sheet: Sheet, laps: Laps, first: State, second: State, max_rows: 
   proved require laps.are_of(sheet)
   proved require first.is_at(sheet, laps.first_row)
     and second.is_at(sheet, laps.first_row + laps.rows)
+  claim Flow.next.calls.size <= drift.most_rows(max_rows)
   claim never fails TooLong { excess: :rows, .. }
   claim if succeeds { result.laps == laps and result.describes(sheet) }
 
   var drifts = List<Drift>(), allowance = Allowance(max_rows)
   for number in 0..sheet.channel_count {
     invariant account_for(drifts, sheet, laps, number)
+    invariant Flow.next.calls.size + allowance.rows_left <= drift.most_rows(max_rows)
 
     if first.track(number) != second.track(number) {
       drifts.push(
@@ -108,6 +110,7 @@ pub type Checkpoints {
 pub fn Checkpoints.record(take sheet: Sheet, shape: Shape, max_rows: Size) -> Checkpoints
     fails TooLong {
   proved require shape.describes(sheet) and 1 <= shape.row_count <= last_countable_row
+  claim Flow.next.calls.size <= 2 * shape.row_count + spacing + drift.most_rows(max_rows)
   claim never fails TooLong { excess: :rows, .. }
   claim if succeeds { result.sheet == old sheet } else { shape.loop_start is not none }
 
@@ -134,6 +137,7 @@ fn Trail.extend(edit self, sheet: Sheet, edit current: State, from: Int, to: Int
   proved require @has_reached(sheet, current, from)
     and from <= to
     and flow.of_row(sheet, to) is not none
+  claim Flow.next.calls.size <= to - from
   claim @has_reached(sheet, current, to)
 
   for row in from..to {
@@ -158,6 +162,7 @@ fn Trail.settle(
 ) -> Settled fails TooLong {
   proved require flow.recurs(sheet, start, lap) and start + lap <= last_countable_row
   proved require @has_reached(sheet, current, start + lap - 1)
+  claim Flow.next.calls.size <= lap + spacing + drift.most_rows(max_rows)
   claim never fails TooLong { excess: :rows, .. }
   claim if succeeds { @is_of(sheet) and result.describes(sheet) }
   claim if succeeds {
@@ -168,6 +173,8 @@ fn Trail.settle(
   loop {
     // Each checkpoint of the first lap is compared in turn with the row a lap after it.
     invariant @has_reached(sheet, current, row) and row <= index * spacing + lap
+    invariant index * spacing < start + lap + spacing
+    invariant Flow.next.calls.size <= row - (start + lap - 1)
     decreases start + lap + spacing - index * spacing
 
     first_row = index * spacing

@@ -70,7 +70,7 @@ pub spec fn begin_alike(sheet: Sheet, number: u8, laps: Laps, a: Int, b: Int) ->
 
 // A note that keeps fading and being struck can take hundreds of stretches, so a small song could
 // ask for minutes and gigabytes. This holds the caller's max_rows against that work too.
-pub type Allowance { max_rows: Size, rows_left: Size }
+pub type Allowance { max_rows: Size, pub readonly rows_left: Size }
 
 // That's four stretches for each of the most channels that a song can have.
 const allowed_laps = 4 * max_count
@@ -78,7 +78,13 @@ const allowed_laps = 4 * max_count
 // A smaller max_rows counts as this much, since so little work does no harm.
 const harmless_rows = 1 << 14
 
+// The most rows that any song's channels may be followed through, in all. A row of one channel
+// takes at least 35 ns, so there's no time for many more.
+pub spec fn most_rows(max_rows: Int) -> Int { 114 * max(max_rows, 100_000) }
+
 pub fn Allowance.new(max_rows: Size) -> Allowance {
+  claim result.rows_left <= most_rows(max_rows)
+
   Allowance {
     max_rows,
     rows_left: allowed_laps * max_rows.clamp(harmless_rows, last_countable_row),
@@ -105,6 +111,7 @@ pub fn follow(
   proved require laps.are_of(sheet) and flow.of_row(sheet, laps.first_row) == some(top)
   proved require number < sheet.channel_count
     and first == track.of_row(sheet, number, laps.first_row)
+  claim Flow.next.calls.size <= old allowance.rows_left - allowance.rows_left
   claim never fails TooLong { excess: :rows, .. }
   claim if succeeds { result.number == number and result.describes(sheet, laps) }
 
@@ -113,6 +120,7 @@ pub fn follow(
     invariant lap >= 0 and lap == laps_in(stretches, stretches.size)
     invariant describe(stretches, sheet, number, laps)
     invariant current == track.of_row(sheet, number, laps.start_of(lap))
+    invariant Flow.next.calls.size <= old allowance.rows_left - allowance.rows_left
     decreases last_countable_row - lap
 
     if stretches.find_where(each => each.tracks.first() == current) is some(i) {
@@ -142,6 +150,7 @@ fn cross_stretch(
   proved require laps.are_of(sheet) and flow.of_row(sheet, laps.first_row) == some(top)
   proved require number < sheet.channel_count
     and current == track.of_row(sheet, number, laps.start_of(first_lap))
+  claim Flow.next.calls.size <= laps.rows
   claim result.first_lap == first_lap and result.describes(sheet, number, laps)
   claim current == track.of_row(sheet, number, laps.start_of(result.end()))
 
@@ -177,6 +186,7 @@ fn cross_lap(
   spec start = laps.start_of(lap)
   proved require laps.are_of(sheet) and flow.of_row(sheet, laps.first_row) == some(top)
   proved require number < sheet.channel_count and current == track.of_row(sheet, number, start)
+  claim Flow.next.calls.size <= laps.rows
   claim current == track.of_row(sheet, number, start + laps.rows)
   claim result.0.size == laps.rows.ceil_div(spacing)
   claim every i, each in result.0 { each == track.of_row(sheet, number, start + i * spacing) }

@@ -63,7 +63,10 @@ const default_max_rows = 100_000
 // Time and memory grow with the number of rows that are heard, and nested repeats can ask for
 // trillions in a few bytes. So only raise max_rows for a song that you trust.
 pub fn Song.load(bytes: [u8], sample_rate: SampleRate, max_rows: Size = default_max_rows) -> Song
-    fails Damaged | TooLong {
+    fails Damaged | TooLong uses nothing {
+  // Whatever the bytes, it steps through no more rows than this, counting all of its passes.
+  claim Flow.next.calls.size <= 130 * max(max_rows, 100_000)
+
   claim terminates
   claim if succeeds {
     result.checkpoints.sheet == sheet.unpack(bytes) and result.sample_rate == sample_rate

@@ -1,4 +1,5 @@
 // Times the slowest loads that we know of, and panics if one takes 2 s.
+import random
 import tracker { Song, TooLong }
 import ./songs
 
@@ -22,5 +23,16 @@ fn check(name: Str, bytes: [u8]) {
 fn main() {
   for channel_count in [16, 32] {
     check("one row of {channel_count} channels", songs.restless_song(channel_count))
+  }
+
+  // The last of these is about the largest file that there can be.
+  var rng = random.new(1)
+  for (channel_count, fullness) in [(2, 0), (16, 2), (256, 2), (256, 4)] {
+    for pattern_count in [16, 32, 64, 256] {
+      check(
+        "{256 * pattern_count} scattered rows of {channel_count} channels",
+        songs.scattered_song(edit rng, channel_count, pattern_count, fullness),
+      )
+    }
   }
 }
