@@ -1,7 +1,6 @@
 # Notes
 
 ## Open questions
-- **Should `max_rows` also limit the work on channels that don't settle?** It's taken to, since rule 4 moves that work into the load, and a song of a kilobyte could then take minutes and gigabytes. So a song within `max_rows` is still refused as too long if following those channels takes more than 1,024 rows of one channel for each of `max_rows`, and more than 2^24 in all. That still lets a song of under 200 bytes keep a load busy for about 7 s at a `max_rows` of 100,000. The alternatives are a lower limit, which refuses more songs, or to accept them all, with slow seeks.
 - **Should a seek to the very end of a song succeed?** It's taken not to, since nothing is heard there. So a game that saves `frame()` after the song has ended gets `OutsideSong` when it seeks back to it. The alternative is to leave the player ended.
 
 ## Rules that always hold
@@ -11,6 +10,7 @@
 4. Seeking to any row of the song feels instant, however long the song is.
 5. The sound doesn't depend on the sizes of the buffers that I ask for.
 6. A damaged song is refused when it's loaded. It never crashes my game, then or later. No bytes can hang or crash my game when I load them without naming a limit.
+7. With `max_rows` at 100,000 or less, a load succeeds or is refused in under 2 s, on the machine of README.md's table. Whether a song is refused depends only on its bytes and `max_rows`.
 
 ## Other rules
 - The package has its own packed format, and doesn't read MOD, XM or IT files.

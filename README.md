@@ -33,7 +33,7 @@ fn main() {
 }
 ```
 
-`max_rows` is 100,000 unless you pass another limit, higher or lower, and no song can have more than 2^40 rows. Only raise it for a song that you trust, since a few bytes of nested repeats can ask for more rows than there's time or memory for. A hostile song can still take 7 s or more to load at 100,000.
+`max_rows` is 100,000 unless you pass another limit, higher or lower, and no song can have more than 2^40 rows. Only raise it for a song that you trust, since a few bytes of nested repeats can ask for more rows than there's time or memory for. At 100,000 or less, any load succeeds or is refused in under 2 s (see Speed).
 
 | Call | What it does |
 |-|-|
@@ -69,7 +69,21 @@ These come from bench/main.stet, on one 2.1 GHz x86-64 core with AVX-512, at 48 
 
 bench/soundtrack.stet loads 41 songs, seeks 82,000 times and plays nine hours of sound in about 6 s and 5 MB.
 
-A seek to a later lap is as quick, whatever the channels do, because the load follows each channel that's still changing from lap to lap. A note that's held under slides, glides, fades or vibrato takes a few more passes over the loop, for that channel alone. With one such note, a loop of 16,320 rows and 16 channels loads in 3 ms, and a seek to any lap takes 1 µs. A note that keeps fading out and being struck again by a glide, on a different row of each lap, can take a few hundred passes. `max_rows` limits that work too, and a song that needs more is refused for its `:unsettled_channels`.
+A seek to a later lap is as quick, whatever the channels do, because the load follows each channel that's still changing from lap to lap. A note that's held under slides, glides, fades or vibrato takes a few more passes over the loop, for that channel alone. With one such note, a loop of 16,320 rows and 16 channels loads in 3 ms, and a seek to any lap takes 1 µs. A note that keeps fading out and being struck again by a glide, on a different row of each lap, can take a few hundred passes.
+
+`max_rows` limits that work too. A song that needs more is refused for its `:unsettled_channels`, and **raising `max_rows` is the way past that.** A pass counts as the rows of the loop, and the limit is on all the passes of all the channels. It's lower for a wide or a large song, whose rows take longer to step through:
+
+    max(max_rows, 100,000) × (1,024 / (8 + min(channels, 16) + min(rows in all patterns / 512, 64)))
+
+Both divisions round down. So at 100,000 or less, the limit is:
+
+| Rows in all patterns | 2 channels | 8 channels | 16 or more |
+|-|-:|-:|-:|
+| Under 512 | 10.2 million | 6.4 million | 4.2 million |
+| 4,096 | 5.6 million | 4.2 million | 3.2 million |
+| 32,768 or more | 1.3 million | 1.2 million | 1.1 million |
+
+The slowest load that we've found at 100,000 takes about 1.2 s, and is of a 69 MB file (test/hostile).
 
 A player takes about 32 KB. `render` mixes ahead to the end of the tick, by at most 1,536 frames, so with small buffers some calls do the work of several.
 
@@ -81,7 +95,8 @@ A player takes about 32 KB. `render` mixes ahead to the end of the tick, by at m
 - **A song is given a loop only if it never ends.** So coming back to a row in a counted repeat isn't taken for the loop. That the repeat then finishes is only tested. A looping song's places, repeat counts, speeds and tempos recur from `loop_start.rows` on, from no earlier row, and in no shorter lap. A song with no loop ends after exactly `length.rows`.
 - **Frames are exact.** `length`, `loop_start`, `frame_of`, `row_around` and `frame()` all count the frames of the rows that are played, and every lap has as many. A tick is within half a frame of 2.5 / tempo seconds. `render` moves on by just the frames that it returns. It fills the buffer until `length.frames` of a song with no loop, and leaves silence after that.
 - **A seek's work is limited,** whatever the song's length and whichever the lap. `seek` steps through fewer than 32 rows, and `seek_frame` fewer than 64, after at most one lookup for each channel. That each step and lookup is quick is only measured.
-- **No song gets past `max_rows`,** which is 100,000 if you leave it out. A song of any length is measured or refused in at most about 12 steps for each of those rows.
+- **No song gets past `max_rows`,** which is 100,000 if you leave it out.
+- **A load's work is limited.** Once the bytes are read, it steps through at most 13 million rows, counting all its passes, or 130 for each of a higher `max_rows`. It reads no clock. How long the reading and the steps take is only measured.
 - **A song is only refused for having too many rows if it has more than `max_rows`** (or 2^40). One that ends within that many is only refused if it's damaged.
 - **No song can make the player panic or run forever.** For any bytes, loading, seeking, rendering and asking where the player is all come to an end, without a panic. That leaves out how long a load takes, running out of memory, and the checks below.
 - `render` never allocates or frees memory, so it suits an audio callback.
@@ -97,5 +112,5 @@ A player takes about 32 KB. `render` mixes ahead to the end of the tick, by at m
 - That those two steps do what FORMAT.md and NOTES.md say. They, and the fields that `channels()` returns, are compared on random songs with a plain player that goes tick by tick (src/model.tests).
 - That a counted repeat finishes, even with jumps inside it. Random songs with no restart and no jump back have to end (src/shape.tests).
 - That a song is read as it was written, and which songs are refused as damaged or for their unsettled channels.
-- How much time and memory a load takes (src/drift.tests and test/unsettled.stet check the passes and their limit), and the answers of `first_row_at`.
+- How much time and memory a load takes (src/drift.tests and test/unsettled.stet check the passes and their limit, and test/load_time.sh times the slowest songs that we know of), and the answers of `first_row_at`.
 - The values of the samples: wave shapes, tuning, levels, the lack of clicks, the silence of a bank's spare lanes, and that buffer sizes make no difference. The vector code is compared exactly with a plain version, which takes one channel and one sample at a time (src/plain.tests).

@@ -76,7 +76,7 @@ fn Settled.new(sheet: Sheet, laps: Laps, first: State, second: State, max_rows: 
   claim never fails TooLong { excess: :rows, .. }
   claim if succeeds { result.laps == laps and result.describes(sheet) }
 
-  var drifts = List<Drift>(), allowance = Allowance(max_rows)
+  var drifts = List<Drift>(), allowance = Allowance(sheet, max_rows)
   for number in 0..sheet.channel_count {
     invariant account_for(drifts, sheet, laps, number)
     invariant Flow.next.calls.size + allowance.rows_left <= drift.most_rows(max_rows)

@@ -7,8 +7,8 @@
 
 must not panic
 
+import ./change { lanes }
 import ./flow { Flow, last_countable_row, spacing }
-import ./score { max_count }
 import ./shape { TooLong }
 import ./sheet { Sheet }
 import ./slack { Shift, Slack, Times }
@@ -70,25 +70,31 @@ pub spec fn begin_alike(sheet: Sheet, number: u8, laps: Laps, a: Int, b: Int) ->
 
 // A note that keeps fading and being struck can take hundreds of stretches, so a small song could
 // ask for minutes and gigabytes. This holds the caller's max_rows against that work too.
-pub type Allowance { max_rows: Size, pub readonly rows_left: Size }
+pub type Allowance { max_rows: Size, pub readonly rows_left: Int } where rows_left >= 0
 
-// That's four stretches for each of the most channels that a song can have.
-const allowed_laps = 4 * max_count
+// For each of max_rows, in the units of `row_cost`. At 100,000, they take up to about a second.
+const allowed_cost = 1024
 
 // A smaller max_rows counts as this much, since so little work does no harm.
-const harmless_rows = 1 << 14
+const harmless_rows = 100_000
+
+// About how long it can take to follow one channel through a row, in tens of nanoseconds. Its cell
+// has to be found among the others of its bank, and a large song's rows don't stay in the cache.
+fn row_cost(sheet: Sheet) -> Int {
+  8 + min(sheet.channel_count, lanes) + min(sheet.row_count() / 512, 64)
+}
 
 // The most rows that any song's channels may be followed through, in all. A row of one channel
 // takes at least 35 ns, so there's no time for many more.
 pub spec fn most_rows(max_rows: Int) -> Int { 114 * max(max_rows, 100_000) }
 
-pub fn Allowance.new(max_rows: Size) -> Allowance {
+pub fn Allowance.new(sheet: Sheet, max_rows: Size) -> Allowance {
   claim result.rows_left <= most_rows(max_rows)
 
-  Allowance {
-    max_rows,
-    rows_left: allowed_laps * max_rows.clamp(harmless_rows, last_countable_row),
-  }
+  // Whatever the song, raising max_rows allows more.
+  claim result.rows_left >= 11 * max_rows
+
+  Allowance { max_rows, rows_left: allowed_cost / row_cost(sheet) * max(max_rows, harmless_rows) }
 }
 
 fn Allowance.spend(edit self, rows: Size) fails TooLong {

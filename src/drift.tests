@@ -1,6 +1,6 @@
 import random
 import ./plain
-import ./score { Cell, Effect, Instrument, Row, Score }
+import ./score { Cell, Count, Effect, Instrument, Row, Score }
 import ./songs { blank, song_of }
 import ./state
 
@@ -94,4 +94,15 @@ test "a note that's struck on a different row of each lap is followed, if that's
   }
 }
 
-expect Allowance(100_000).rows_left == 102_400_000 and Allowance(1).rows_left == 1 << 24
+fn allowed_rows(channel_count: Count, pattern_count: Count, max_rows: Size) -> Int {
+  written = Score { ..song_of(List.filled(pattern_count, blank(256))), channel_count }
+  Allowance(sheet.unpack(written.pack()), max_rows).rows_left
+}
+
+test "a wider or larger song is followed for fewer rows, and a higher max_rows allows more" {
+  expect allowed_rows(1, 1, 100_000) == 11_300_000 and allowed_rows(1, 1, 1) == 11_300_000
+  expect allowed_rows(16, 1, 100_000) == 4_200_000 and allowed_rows(256, 1, 100_000) == 4_200_000
+  expect allowed_rows(32, 16, 100_000) == 3_200_000 and allowed_rows(256, 256, 100_000) == 1_100_000
+  expect allowed_rows(256, 256, 1_000_000) == 11_000_000
+    and allowed_rows(1, 1, 1 << 56) == 113 << 56
+}
