@@ -201,6 +201,40 @@ test "a seek outside the song is refused, and changes nothing" {
   expect player == before
 }
 
+// A note fades for two rows, and slides up in the second.
+fn fading_slide(restart: u8?) -> Score {
+  slide = Row { cells: [Cell { channel: 0, effect: :slide_up(8) }] }
+  written = solo(Instrument { wave: :saw, fade: 2 }, [strike(60), slide])
+  Score { ..written, channel_count: 1, restart }
+}
+
+test "a seek to the end of a song leaves the player ended, and it can go back from there" {
+  var player = player_of(fading_slide(none), 48_000)
+  expect player.song.length.frames == 11_520
+  player.seek_frame(11_520)
+  expect (player.row, player.tick, player.frame()) == (1, 6, 11_520) and player.has_ended()
+  expect player.place() == Place { order: 0, row: 1 }
+  held = player.channels()[0]
+  expect held.pitch == 4032 and held.volume == 231 and held.memory.slide == 8
+  expect player.listen(512).is_empty()
+
+  ended = player
+  expect player.seek_frame(11_521) fails OutsideSong {}
+  expect player.seek(2) fails OutsideSong {}
+  expect player == ended
+  expect player.song.row_around(11_520) is none and player.song.frame_of(2) is none
+
+  player.seek_frame(11_519)
+  expect not player.has_ended() and player.listen(512).size == 2
+}
+
+test "in a song that loops, that frame begins the next lap" {
+  var player = player_of(fading_slide(0), 48_000)
+  player.seek_frame(11_520)
+  expect (player.row, player.tick) == (2, 0) and not player.has_ended()
+  expect player.channels()[0].pitch == 3840 and player.channels()[0].volume == 255
+}
+
 test "a song that loops can be sought as far as frames can be counted" {
   var player = player_of(song_of([[strike(60), Row {}]], 0))
   player.seek(1 << 40)
