@@ -1,7 +1,7 @@
 // Plays a song into the caller's buffers, and seeks in it.
 
 import ./channel { Channel, Ticks }
-import ./flow { Flow }
+import ./flow { Flow, last_countable_row }
 import ./mixer { Mixer }
 import ./score { Place }
 import ./song { Song }
@@ -267,5 +267,49 @@ fn Player.begin_tick(edit self, frames_passed: TickFrames) {
   gain = @song.checkpoints.sheet.gain
   for i, bank in @state.banks {
     @voices[i].begin_tick(frames_passed, bank, @tick, gain, @song.sample_rate)
+  }
+}
+
+// A player is never at a frame that can't be sought, until it has played past the last such row.
+pub proof fn is_within_reach(player: Player) {
+  spec sheet = player.song.checkpoints.sheet
+
+  require player.row <= last_countable_row
+
+  claim player.song.has_frame(player.position())
+
+  end = if player.song.loop_start is none {
+    player.song.length.rows
+  } else {
+    last_countable_row + 1
+  }
+
+  prove flow.of_row(sheet, end - 1) is not none
+  prove if player.song.loop_start is not none { flow.of_row(sheet, player.row + 1) is not none }
+  timing.rows_take_time(sheet, player.song.sample_rate, player.row + 1, end)
+}
+
+// Each frame of a song is in only one row and tick.
+pub proof fn meet_on_a_frame(a: Player, b: Player) {
+  require identical(a.song, b.song), a.position() == b.position()
+
+  claim a.row == b.row and a.tick == b.tick
+
+  comes_before(a, b)
+  comes_before(b, a)
+}
+
+proof fn comes_before(early: Player, late: Player) {
+  spec sheet = early.song.checkpoints.sheet
+
+  require identical(early.song, late.song)
+
+  claim if early.row < late.row { early.position() < late.position() }
+
+  if early.row < late.row {
+    flow.stays_ended(sheet, early.row + 1, late.row)
+    flow.stays_ended(sheet, late.row - 1, late.row)
+    prove early.position() < early.song.frames_to(early.row + 1)
+    timing.rows_take_time(sheet, early.song.sample_rate, early.row + 1, late.row)
   }
 }

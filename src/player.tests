@@ -255,9 +255,22 @@ test "seeking to a frame gives what playing there does" (seed: u32, steps: List<
   for step in steps.first_items(20) {
     frame += playing.listen(5 * Int(step)).size / 2
     expect playing.frame() == frame
-    if playing.has_ended() { return }
     seeking.seek_frame(frame)
     expect (seeking.row, seeking.tick, seeking.frame()) == (playing.row, playing.tick, frame)
     expect seeking.channels() == playing.channels()
   }
+}
+
+test "so does seeking to the frame after its length, whether it ends or loops" (seed: u32) {
+  var playing = player_of(random_song(seed)), seeking = player_of(random_song(seed))
+  length = playing.song.length
+  playing.seek(max(length.rows - 3, 0))
+  _ = playing.listen(length.frames - playing.frame())
+  _ = seeking.listen(7)
+  seeking.seek_frame(playing.frame())
+  expect (seeking.row, seeking.tick, seeking.frame()) == (playing.row, playing.tick, length.frames)
+  expect (seeking.place(), seeking.has_ended())
+    == (playing.place(), playing.song.loop_start is none)
+  expect seeking.channels() == playing.channels()
+  expect seeking.listen(100).size == playing.listen(100).size
 }
