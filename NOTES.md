@@ -1,7 +1,7 @@
 # Notes
 
 ## Open questions
-- **Should a seek to the very end of a song succeed?** It's taken not to, since nothing is heard there. So a game that saves `frame()` after the song has ended gets `OutsideSong` when it seeks back to it. The alternative is to leave the player ended.
+None.
 
 ## Rules that always hold
 1. Seeking to a row gives every channel the same pitch, volume and effect memory as playing there from the start.
@@ -11,6 +11,7 @@
 5. The sound doesn't depend on the sizes of the buffers that I ask for.
 6. A damaged song is refused when it's loaded. It never crashes my game, then or later. No bytes can hang or crash my game when I load them without naming a limit.
 7. With `max_rows` at 100,000 or less, a load succeeds or is refused in under 2 s, on the machine of README.md's table. Whether a song is refused depends only on its bytes and `max_rows`.
+8. Any frame that a player reports, as far as row 2^40, can be sought, and the seek gives the channels that the player had there.
 
 ## Other rules
 - The package has its own packed format, and doesn't read MOD, XM or IT files.

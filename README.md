@@ -42,7 +42,7 @@ fn main() {
 | `song.frame_of(row)`, `song.row_around(frame)` | Convert between rows and frames. |
 | `song.first_row_at(place)` | Finds when a row of an order is first heard, for a seek to a place in the grid. |
 | `player.render(edit samples)` | Fills a buffer of even size with 16-bit stereo, and returns the number of frames. It goes round the loop forever, or returns fewer at the song's end. |
-| `player.seek(row)`, `player.seek_frame(frame)` | Go anywhere, on any lap of the loop, or fail with `OutsideSong`. |
+| `player.seek(row)`, `player.seek_frame(frame)` | Go anywhere, on any lap of the loop, or fail with `OutsideSong`. In a song with no loop, `seek_frame(song.length.frames)` leaves the player ended, as playing there does. |
 | `player.row`, `tick`, `frame()`, `place()`, `has_ended()` | Say where the player is. |
 | `player.channels()` | Returns each channel's pitch, volume and effect memory. |
 | `score.pack()` | Writes a song in the format that [FORMAT.md](FORMAT.md) describes. src/score.stet has the fields. |
@@ -91,7 +91,8 @@ A player takes about 32 KB. `render` mixes ahead to the end of the tick, by at m
 `stet prove --list-claims` lists the claims. They take two steps as the definition of playing: `Flow.next`, which says what row follows another, and `track.of_row`, which takes one channel through each row in turn.
 
 - **Seeking matches playing.** After any mix of playing and seeking, on any lap, a player is at the place that playing from the start gives its row. Each of its channels has the pitch, volume and effect memory that playing gives that row and tick. This covers the vector code that steps the channels, the checkpoints, and notes that are held from lap to lap.
-- **A seek lands where it's asked to.** `seek` goes to the first frame of the row, and `seek_frame` to that very frame. They fail only for a point that's outside the song or past row 2^40, and then change nothing.
+- **A seek lands where it's asked to.** `seek` goes to the first frame of the row, and `seek_frame` to that very frame. They fail only for a point that's outside the song or past row 2^40, and then change nothing. The end of a song with no loop is a frame that can be sought, but isn't in any row.
+- **A saved position can be restored.** `seek_frame` accepts any `frame()` that a player of the same song reports, as far as row 2^40, even after the song has ended. It gives the row, tick, place, channels and `has_ended()` that the player had there.
 - **A song is given a loop only if it never ends.** So coming back to a row in a counted repeat isn't taken for the loop. That the repeat then finishes is only tested. A looping song's places, repeat counts, speeds and tempos recur from `loop_start.rows` on, from no earlier row, and in no shorter lap. A song with no loop ends after exactly `length.rows`.
 - **Frames are exact.** `length`, `loop_start`, `frame_of`, `row_around` and `frame()` all count the frames of the rows that are played, and every lap has as many. A tick is within half a frame of 2.5 / tempo seconds. `render` moves on by just the frames that it returns. It fills the buffer until `length.frames` of a song with no loop, and leaves silence after that.
 - **A seek's work is limited,** whatever the song's length and whichever the lap. `seek` steps through fewer than 32 rows, and `seek_frame` fewer than 64, after at most one lookup for each channel. That each step and lookup is quick is only measured.

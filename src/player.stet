@@ -149,21 +149,40 @@ pub fn Player.seek(edit self, row: Int) fails OutsideSong {
   @go_to(row, 0)
 }
 
-// Like `seek`, but goes to any frame, even partway through a tick.
+// Like `seek`, but goes to any frame, even partway through a tick, or to the end of a song that
+// has no loop.
 pub fn Player.seek_frame(edit self, frame: Int) fails OutsideSong {
   claim Flow.next.calls.size < 64
   claim never panics
   claim terminates
-  claim succeeds == @song.has_frame(frame) and identical(@song, old @song)
+  claim succeeds == (@song.has_frame(frame) or @song.ends_at(frame))
+  claim identical(@song, old @song)
   claim if succeeds { @position() == frame } else { identical(self, old self) }
 
-  start = @song.row_around(frame) else fail OutsideSong {}
+  // The end is in no row, and playing to it leaves the player on that of the frame before.
+  frame_in_row = if @song.ends_at(frame) { frame - 1 } else { frame }
+  start = @song.row_around(frame_in_row) else fail OutsideSong {}
+  proof if @song.ends_at(frame) {
+    prove flow.of_row(@song.checkpoints.sheet, @song.length.rows - 1) is not none
+    timing.rows_take_time(
+      @song.checkpoints.sheet,
+      @song.sample_rate,
+      start.rows + 1,
+      @song.length.rows,
+    )
+    prove start.rows + 1 == @song.length.rows
+  }
+
   @go_to(start.rows, frame - start.frames)
 }
 
 fn Player.go_to(edit self, row: Int, frames_into_row: Int) {
   proved require @song.has_row(row)
-    and 0 <= frames_into_row < @song.frames_to(row + 1) - @song.frames_to(row)
+    and 0 <= frames_into_row <= @song.frames_to(row + 1) - @song.frames_to(row)
+  proved require if flow.of_row(@song.checkpoints.sheet, row + 1) is not none {
+    frames_into_row < @song.frames_to(row + 1) - @song.frames_to(row)
+  }
+
   claim identical(@song, old @song)
     and @row == row
     and @position() == @song.frames_to(row) + frames_into_row
@@ -171,8 +190,10 @@ fn Player.go_to(edit self, row: Int, frames_into_row: Int) {
   found = @song.checkpoints.state_at(row)
   tick_frames = timing.tick_frames(found.flow.tempo, @song.sample_rate)
 
-  // The frame is in one of the row's ticks.
-  prove frames_into_row < found.flow.speed * tick_frames
+  // The frame is in one of the row's ticks, or else just after the last.
+  prove @song.frames_to(row + 1) - @song.frames_to(row) == found.flow.speed * tick_frames
+  prove (frames_into_row / tick_frames < found.flow.speed)
+    == (frames_into_row < found.flow.speed * tick_frames)
   (@row, @state, @mixed_end) = (row, found, 0)
   @tick = frames_into_row / tick_frames
   @frames_into_tick = frames_into_row % tick_frames
@@ -276,7 +297,7 @@ pub proof fn is_within_reach(player: Player) {
 
   require player.row <= last_countable_row
 
-  claim player.song.has_frame(player.position())
+  claim player.song.has_frame(player.position()) or player.song.ends_at(player.position())
 
   end = if player.song.loop_start is none {
     player.song.length.rows

@@ -197,7 +197,7 @@ test "a seek outside the song is refused, and changes nothing" {
   _ = player.listen(100)
   before = player
   expect player.seek(each(-1, 2, Int.min_value(), Int.max_value())) fails OutsideSong {}
-  expect player.seek_frame(each(-1, 2 * 960, Int.max_value())) fails OutsideSong {}
+  expect player.seek_frame(each(-1, 2 * 960 + 1, Int.max_value())) fails OutsideSong {}
   expect player == before
 }
 

@@ -57,6 +57,11 @@ pub spec fn Song.has_frame(self, frame: Int) -> Bool {
   0 <= frame < @frames_to(if @loop_start is none { @length.rows } else { last_countable_row + 1 })
 }
 
+// Whether the song has no loop, and this frame is the one after its last.
+internal fn Song.ends_at(self, frame: Int) -> Bool {
+  @loop_start is none and frame == @length.frames
+}
+
 // That's over three hours at the usual speed and tempo.
 const default_max_rows = 100_000
 
