@@ -329,8 +329,9 @@ proof fn comes_before(early: Player, late: Player) {
 
   if early.row < late.row {
     flow.stays_ended(sheet, early.row + 1, late.row)
-    flow.stays_ended(sheet, late.row - 1, late.row)
     prove early.position() < early.song.frames_to(early.row + 1)
+
+    // The rows between them only add frames.
     timing.rows_take_time(sheet, early.song.sample_rate, early.row + 1, late.row)
   }
 }
