@@ -10,8 +10,11 @@ None.
 4. Seeking to any row of the song feels instant, however long the song is.
 5. The sound doesn't depend on the sizes of the buffers that I ask for.
 6. A damaged song is refused when it's loaded. It never crashes my game, then or later. No bytes can hang or crash my game when I load them without naming a limit.
-7. With `max_rows` at 100,000 or less, a load succeeds or is refused in under 2 s, on the machine of README.md's table. Whether a song is refused depends only on its bytes and `max_rows`.
+7. With `max_rows` at 100,000 or less, a load succeeds or is refused in under 2 s, on the machine of README.md's table. Whether a song is refused depends only on its bytes, its first order and `max_rows`.
 8. Any frame that a player reports, as far as row 2^40, can be sought, and the seek gives the channels that the player had there.
+9. Every rule for a song holds for each section, which is a song that's loaded from any of its file's orders.
+10. A cue is taken on exactly the frame that it answered, whatever the buffers' sizes, with the channels that playing the target from its start gives that row.
+11. A cue is as instant as a seek, and rendering never allocates or frees memory.
 
 ## Other rules
 - The package has its own packed format, and doesn't read MOD, XM or IT files.
@@ -29,3 +32,13 @@ None.
 - A seek doesn't restore where each wave was in its cycle, so a channel's samples only match those of playing from the start once it has struck its next note.
 - A row past 2^40 can't be sought, even in a song that loops.
 - The sample rate is from 8,000 to 384,000.
+- A section begins at its order's top row, with the file's opening speed and tempo, and with channels as at any song's start. Its rows and frames count from 0 there, and `max_rows` counts only its rows. Jumps, the restart and places keep the file's order numbers.
+- Damage anywhere in a file is refused, from any order. Only a sound file is refused for an order that isn't there.
+- A cue on a grid waits for the next row whose number in its pattern is a multiple of the grid. If none of the next 256 rows is, it takes the last of those.
+- A cue for the end waits for the next time that the song comes round to its loop point. Reaching it the first time doesn't count.
+- For either, a row counts as next if it begins at or after the player's frame, and at or after the end of any running fade. If the song ends first, the cue answers with its length and is taken there, or at once if it has already ended.
+- A cue is taken as soon as the player is at its frame, even if that's when it's given or at the very end of a buffer. From then on, all that the player reports is the target's, and seeks are in the target.
+- A fade lasts F frames, which is its time at the sample rate, rounded down. The old song plays on under it as if there had been no cue. In frame k, from 0, each old sample is multiplied by (F − k) / F and rounded toward zero. It's added to that of a new player that has sought the target's row, and the sum is clipped to ±32,767, as any mix is.
+- The target's end also ends the fade. The old song's end doesn't, so a fade of silence still holds the next cue back.
+- Only one cue waits, so a new one replaces it. Canceling it leaves any running fade alone. A seek that succeeds cancels the cue and cuts the fade. A failed cue or seek changes nothing.
+- A cue fails if its row can't be sought in the target, or else if the target has another sample rate. A player that has played on past row 2^40 can still be cued.
