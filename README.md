@@ -37,7 +37,7 @@ fn main() {
 
 | Call | What it does |
 |-|-|
-| `Song.load(bytes, sample_rate, max_rows)` | Checks and measures a song. It fails with `Damaged`, which says what's wrong and at which byte, or `TooLong`, whose `excess` is `:rows` or `:unsettled_channels` (see Speed). |
+| `Song.load(bytes, sample_rate, max_rows, first_order)` | Checks and measures a song, which begins at order 0 unless you name another. It fails with `Damaged`, which says what's wrong and at which byte, `NoSuchOrder`, or `TooLong`, whose `excess` is `:rows` or `:unsettled_channels` (see Speed). |
 | `song.length`, `song.loop_start` | Each is in rows and in frames. After `length`, the song ends, or carries on from `loop_start`. |
 | `song.frame_of(row)`, `song.row_around(frame)` | Convert between rows and frames. |
 | `song.first_row_at(place)` | Finds when a row of an order is first heard, for a seek to a place in the grid. |

@@ -43,5 +43,6 @@ pub type Nibble = score.Nibble
 // Why a song's bytes were refused.
 pub type Damaged = sheet.Damaged
 pub type Problem = sheet.Problem
+pub type NoSuchOrder = sheet.NoSuchOrder
 pub type TooLong = shape.TooLong
 pub type Excess = shape.Excess

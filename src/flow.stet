@@ -35,7 +35,7 @@ pub spec fn Flow.is_in(self, sheet: Sheet) -> Bool { has_place(sheet.orders, @pl
 pub fn first(sheet: Sheet) -> Flow {
   claim result.is_in(sheet)
 
-  top = Place { order: 0, row: 0 }
+  top = Place { order: sheet.first_order, row: 0 }
   Flow { place: top, speed: sheet.speed, tempo: sheet.tempo, returns: no_returns }.at(sheet, top)
 }
 

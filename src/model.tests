@@ -14,9 +14,16 @@ pub data Control {
 pub fn Control.place(self) -> Place { Place { order: u8(@order), row: u8(@row) } }
 
 // Returns the control state of each row that's played, up to a limit.
-pub fn controls(score: Score, limit: Int) -> List<Control> {
+pub fn controls(score: Score, limit: Int, first_order: Int = 0) -> List<Control> {
   var found = List<Control>()
-  var now = Control { order: 0, row: 0, speed: score.speed, tempo: score.tempo, plays_done: Map() }
+  var now = Control {
+    order: first_order,
+    row: 0,
+    speed: score.speed,
+    tempo: score.tempo,
+    plays_done: Map(),
+  }
+
   while found.size < limit {
     row = rows_of(score, now.order)[now.row]
     if row.speed is some(speed) { now.speed = speed }
@@ -80,10 +87,10 @@ fn opening_bracket(rows: [Row], last_row: Int, which: Int) -> Int {
 
 // Returns the number of rows before the song ends or a control state comes again, and the row that
 // first had that state.
-pub fn shape(score: Score) -> (Int, Int?) {
+pub fn shape(score: Score, first_order: Int = 0) -> (Int, Int?) {
   var limit = 16
   loop {
-    all = controls(score, limit)
+    all = controls(score, limit, first_order)
     var seen = Map<(Int, Int, Int, Int, List<((Int, Int), Int)>), Int>()
     for row, now in all {
       counts = now.plays_done.map((repeat, done) => (repeat, done)).sorted()
@@ -108,9 +115,9 @@ pub data Voice {
 }
 
 // Plays the song one tick at a time, and returns every channel as it is on each tick of each row.
-pub fn ticks(score: Score, row_limit: Int) -> List<List<List<Voice>>> {
+pub fn ticks(score: Score, row_limit: Int, first_order: Int = 0) -> List<List<List<Voice>>> {
   var voices = List.filled(score.channel_count, Voice {}), rows = List<List<List<Voice>>>()
-  for now in controls(score, row_limit) {
+  for now in controls(score, row_limit, first_order) {
     cells = rows_of(score, now.order)[now.row].cells
     for cell in cells { read_cell(score, cell, edit voices[cell.channel]) }
 
@@ -200,9 +207,14 @@ pub fn agree(score: Score, channels: [Channel], voices: [Voice]) -> Bool {
 }
 
 // Returns the frame at which each row starts, and then the one after the last.
-pub fn row_starts(score: Score, row_limit: Int, sample_rate: Int) -> List<Int> {
+pub fn row_starts(
+  score: Score,
+  row_limit: Int,
+  sample_rate: Int,
+  first_order: Int = 0,
+) -> List<Int> {
   var starts: List<Int> = [0]
-  for row, now in controls(score, row_limit) {
+  for row, now in controls(score, row_limit, first_order) {
     tick = (F64(sample_rate) * 2.5 / F64(now.tempo)).round().to_int() else panic("it's finite")
     starts.push(starts[row] + now.speed * tick)
   }

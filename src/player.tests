@@ -2,8 +2,8 @@ import math { tau }
 import random
 import ./model
 import ./plain
-import ./score { Cell, Instrument, Note, Row, Score }
-import ./songs { blank, random_song, song_of }
+import ./score { Cell, Instrument, Row, Score }
+import ./songs { blank, random_song, song_of, strike }
 
 fn player_of(written: Score, sample_rate: timing.SampleRate = 8000) -> Player {
   Player.new(Frozen.of(Song.load(written.pack(), sample_rate)))
@@ -22,8 +22,6 @@ fn samples_of(written: Score, frames: Size, sample_rate: timing.SampleRate = 800
   var player = player_of(written, sample_rate)
   player.listen(frames)
 }
-
-fn strike(note: Note) -> Row { Row { cells: [Cell { channel: 0, note }] } }
 
 fn solo(instrument: Instrument, rows: List<Row>) -> Score {
   Score { ..song_of([rows]), instruments: [instrument], gain: 255 }
@@ -179,6 +177,23 @@ test "seeking to a row gives the channels that playing there does" (seed: u32) {
     // The seeking player is left partway through a tick.
     _ = seeking.listen(7)
     _ = playing.listen(playing.state.flow.speed * playing.tick_frames())
+  }
+}
+
+test "a section has the model's channels, whether it's played or sought" (seed: u32, order: u8) {
+  written = random_song(seed)
+  first_order = order % written.orders.size
+  section = Frozen.of(Song.load(written.pack(), 8000, first_order: first_order))
+  var playing = Player.new(section), seeking = Player.new(section)
+  controls = model.controls(written, 80, first_order)
+  starts = model.row_starts(written, 80, 8000, first_order)
+  for row, ticks in model.ticks(written, 80, first_order) {
+    seeking.seek(row)
+    expect (playing.row, playing.frame()) == (row, starts[row]) and seeking.frame() == starts[row]
+    expect playing.place() == controls[row].place() and seeking.place() == playing.place()
+    expect model.agree(written, playing.channels(), ticks[0])
+    expect seeking.channels() == playing.channels()
+    _ = playing.listen(starts[row + 1] - starts[row])
   }
 }
 

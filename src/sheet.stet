@@ -50,6 +50,7 @@ pub type Sheet {
   pub readonly instruments: Box<Instruments>,
   pub readonly orders: List<PatternRows>,
   pub readonly restart: u8?,
+  pub readonly first_order: u8,  // Where playing begins. The caller chooses it, and not the file.
 
   // Most rows have nothing but cells. Those all have the number of the first in `rows`.
   pub readonly row_numbers: List<u32>,
@@ -63,6 +64,7 @@ pub type Sheet {
   // Everything in a song that was accepted refers to something that's there.
   claim 1 <= @orders.size <= score.max_count
   claim if @restart is some(order) { order < @orders.size }
+  claim @first_order < @orders.size
   claim every number in @row_numbers { number < @rows.size }
   claim every row in @rows { row.is_within(@orders, @repeats.size) }
   claim every order in @orders { order.start + order.size <= @row_numbers.size }
@@ -165,6 +167,14 @@ Damaged is Shown {
   fn text(self) -> Text { "{@problem.description}, at byte {@offset}" }
 }
 
+pub data NoSuchOrder { order: Int, order_count: Count }
+
+NoSuchOrder is Shown {
+  fn text(self) -> Text {
+    "the song has no order {@order}, as its last is {@order_count - 1}"
+  }
+}
+
 type Reader { bytes: [u8], offset: Size } where offset <= bytes.size
 
 // Describes a problem with the byte that was just read.
@@ -213,8 +223,12 @@ spec fn Draft.fits(self, rows: Int) -> Bool {
   @changes.size <= rows * max_row_changes and @rows.size <= rows + 1
 }
 
-pub fn unpack(bytes: [u8]) -> Sheet fails Damaged {
+pub fn unpack(bytes: [u8], first_order: Int = 0) -> Sheet fails Damaged | NoSuchOrder {
   claim terminates
+  claim if succeeds { result.first_order == first_order }
+  claim if fails NoSuchOrder { order, order_count } {
+    order == first_order and not (0 <= order < order_count)
+  }
 
   var reader = Reader { bytes, offset: 0 }
   for expected in score.magic.bytes {
@@ -244,6 +258,11 @@ pub fn unpack(bytes: [u8]) -> Sheet fails Damaged {
     fail Damaged { problem: :trailing_bytes, offset: reader.offset }
   }
 
+  // This comes last, so that a damaged file is refused as damaged from any order.
+  if not (0 <= first_order < draft.orders.size) {
+    fail NoSuchOrder { order: first_order, order_count: draft.orders.size }
+  }
+
   // Shrinking copies the list. A large one's spare pages are never touched, so it's left as it is.
   if draft.changes.size < 1 << 20 { draft.changes.shrink_to_fit() }
   Sheet {
@@ -255,6 +274,7 @@ pub fn unpack(bytes: [u8]) -> Sheet fails Damaged {
     instruments,
     orders: take draft.orders,
     restart,
+    first_order: u8(first_order),
     row_numbers: take draft.row_numbers,
     rows: take draft.rows,
     repeats: take draft.repeats,

@@ -75,7 +75,7 @@ test "a song that's cut short anywhere is refused" {
 
 // Returns what's wrong with the bytes, and where.
 fn damage_in(bytes: [u8]) -> (Problem, Int)? {
-  _ = unpack(bytes) catch e { return (e.problem, e.offset) }
+  _ = unpack(bytes) catch Damaged(e) { return (e.problem, e.offset) }
   none
 }
 

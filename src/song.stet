@@ -7,7 +7,7 @@ import ./first_rows { FirstRows, Recorder }
 import ./flow { Flow, last_countable_row, spacing }
 import ./score { Place }
 import ./shape { Shape, TooLong }
-import ./sheet { Damaged, Sheet }
+import ./sheet { Damaged, NoSuchOrder, Sheet }
 import ./timing { SampleRate, frames_before, row_frames }
 
 // A distance from the start of a song. Rows are counted as they're heard, with every repeat.
@@ -67,29 +67,45 @@ const default_max_rows = 100_000
 
 // Time and memory grow with the number of rows that are heard, and nested repeats can ask for
 // trillions in a few bytes. So only raise max_rows for a song that you trust.
-pub fn Song.load(bytes: [u8], sample_rate: SampleRate, max_rows: Size = default_max_rows) -> Song
-    fails Damaged | TooLong uses nothing {
+//
+// The song begins at the top of first_order, and its rows and frames count from 0 there.
+pub fn Song.load(
+  bytes: [u8],
+  sample_rate: SampleRate,
+  max_rows: Size = default_max_rows,
+  first_order: Int = 0,
+) -> Song fails Damaged | NoSuchOrder | TooLong uses nothing {
   // Whatever the bytes, it steps through no more rows than this, counting all of its passes.
   claim Flow.next.calls.size <= 130 * max(max_rows, 100_000)
 
   claim terminates
   claim if succeeds {
-    result.checkpoints.sheet == sheet.unpack(bytes) and result.sample_rate == sample_rate
+    result.checkpoints.sheet == sheet.unpack(bytes, first_order)
+      and result.sample_rate == sample_rate
+  }
+
+  claim if succeeds {
+    flow.of_row(result.checkpoints.sheet, 0) is some(top)
+      and top.place.order == first_order
+      and top.place.row == 0
   }
 
   // No song gets past max_rows, and one is only told that it has too many rows if it does.
   claim if succeeds { result.length.rows <= max_rows }
   claim if fails TooLong { excess: :rows, max_rows: limit } {
-    limit == min(max_rows, last_countable_row) and shape.outlasts(sheet.unpack(bytes), limit)
+    limit == min(max_rows, last_countable_row)
+      and shape.outlasts(sheet.unpack(bytes, first_order), limit)
   }
 
-  // So one that ends within max_rows is only refused if its bytes can't be read.
-  claim if fails Damaged(_) { sheet.unpack(bytes) fails Damaged(_) }
+  // So one that ends within max_rows is only refused if its bytes can't be read, or lack that
+  // order.
+  claim if fails Damaged(_) { sheet.unpack(bytes, first_order) fails Damaged(_) }
+  claim if fails NoSuchOrder(_) { sheet.unpack(bytes, first_order) fails NoSuchOrder(_) }
   claim if fails TooLong { excess: :unsettled_channels, .. } {
-    flow.of_row(sheet.unpack(bytes), max_rows) is not none
+    flow.of_row(sheet.unpack(bytes, first_order), max_rows) is not none
   }
 
-  unpacked = sheet.unpack(bytes)
+  unpacked = sheet.unpack(bytes, first_order)
   found = shape.find(unpacked, min(max_rows, last_countable_row))
 
   var milestones = List<Milestone>(), loop_start: Time? = none
@@ -130,9 +146,9 @@ pub fn Song.load(bytes: [u8], sample_rate: SampleRate, max_rows: Size = default_
 }
 
 // A caller who names no limit still has one.
-pub proof fn plain_load_is_limited(bytes: [u8], sample_rate: SampleRate) {
-  claim if Song.load(bytes, sample_rate) succeeds {
-    Song.load(bytes, sample_rate).length.rows <= 100_000
+pub proof fn plain_load_is_limited(bytes: [u8], sample_rate: SampleRate, first_order: Int) {
+  claim if Song.load(bytes, sample_rate, first_order: first_order) succeeds {
+    Song.load(bytes, sample_rate, first_order: first_order).length.rows <= 100_000
   }
 }
 

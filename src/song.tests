@@ -1,6 +1,6 @@
 import ./model
 import ./score { Instrument, Row, Score }
-import ./songs { blank, random_song, repeated, sampler, song_of }
+import ./songs { blank, level_music, random_song, repeated, sampler, song_of }
 import ./timing { tick_frames }
 
 test "at the usual speed and tempo, a row lasts 120 ms" {
@@ -75,5 +75,59 @@ test "a place is found the first time that it's heard, if it ever is" (seed: u32
       place = Place { order: u8(order), row: u8(row) }
       expect song.first_row_at(place) == places.find(place)
     }
+  }
+}
+
+test "each section of a file has its own length, loop and rows" {
+  bytes = level_music().pack()
+  calm = Song.load(bytes, 48_000)
+  expect calm.length == Time { rows: 10, frames: 57_600 } and calm.loop_start?.rows == 2
+
+  battle = Song.load(bytes, 48_000, max_rows: 6, first_order: 2)
+  expect battle.length == Time { rows: 6, frames: 28_800 } and battle.loop_start?.rows == 0
+  expect Song.load(bytes, 48_000, 5, first_order: 2) fails TooLong { max_rows: 5, excess: :rows }
+
+  fanfare = Song.load(bytes, 48_000, first_order: 3)
+  expect fanfare.length == Time { rows: 3, frames: 17_280 } and fanfare.loop_start is none
+
+  place = Place { order: 2, row: 3 }
+  expect battle.first_row_at(place) == 5 and calm.first_row_at(place) is none
+}
+
+test "an order that isn't there is refused" {
+  missing = each(4, -1, 256, 258, Int.min_value(), Int.max_value())
+  _ = Song.load(level_music().pack(), 48_000, first_order: missing) catch NoSuchOrder(refusal) {
+    expect "{refusal}" == "the song has no order {missing}, as its last is 3"
+    return
+  }
+
+  panic("it was loaded")
+}
+
+test "damage is refused from any order, even one that isn't there" {
+  bytes = level_music().pack()
+  order = each(2, 4)
+  expect Song.load(bytes[..bytes.size - 1], 48_000, first_order: order) fails Damaged {
+    problem: :truncated,
+    ..,
+  }
+
+  expect Song.load(bytes + [0], 48_000, first_order: order) fails Damaged {
+    problem: :trailing_bytes,
+    ..,
+  }
+}
+
+test "every section's length, loop point and places are the model's" (seed: u32) {
+  written = random_song(seed)
+  for order in 0..written.orders.size {
+    section = Song.load(written.pack(), 8000, first_order: order)
+    (rows, loop_row) = model.shape(written, order)
+    starts = model.row_starts(written, rows, 8000, order)
+    expect section.length == Time { rows, frames: starts[rows] }
+    expect section.loop_start == loop_row.map(row => Time { rows: row, frames: starts[row] })
+
+    places = model.controls(written, rows, order).map(control => control.place())
+    for place in places { expect section.first_row_at(place) == places.find(place) }
   }
 }

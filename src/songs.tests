@@ -1,6 +1,6 @@
 // Songs for the tests of every module.
 import random
-import ./score { Cell, Count, Effect, Instrument, Pattern, Place, Plays, Row, Score, Wave }
+import ./score { Cell, Count, Effect, Instrument, Note, Pattern, Place, Plays, Row, Score, Wave }
 
 // A song of two channels that plays each of the patterns once.
 pub fn song_of(patterns: [List<Row>], restart: u8? = none) -> Score {
@@ -14,6 +14,8 @@ pub fn song_of(patterns: [List<Row>], restart: u8? = none) -> Score {
 }
 
 pub fn blank(count: Size) -> List<Row> { List.filled(count, Row {}) }
+
+pub fn strike(note: Note) -> Row { Row { cells: [Cell { channel: 0, note }] } }
 
 pub fn jump_to(order: u8, row: u8) -> Row { Row { exit: :jump(Place { order, row }) } }
 
@@ -57,6 +59,25 @@ pub fn sampler() -> Score {
     ],
     restart: 1,
   )
+}
+
+// A level's music in one file: an intro and a calm loop, a battle loop, and a fanfare that ends.
+pub fn level_music() -> Score {
+  battle: List<Row> = [
+    Row { ..strike(72), tempo: 150 },
+    Row { repeats_begun: 1, cells: [Cell { channel: 0, effect: :slide_up(8) }] },
+    Row { repeats_ended: [2] },
+    jump_to(2, 0),
+  ]
+
+  written = song_of([
+    [strike(60), Row {}],
+    [strike(64)] + blank(6) + [jump_to(1, 0)],
+    battle,
+    [strike(84), Row {}, Row {}],
+  ])
+
+  Score { ..written, channel_count: 1, instruments: [Instrument { wave: :sine }] }
 }
 
 // A small song that's crowded with repeats, jumps and effects.
