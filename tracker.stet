@@ -5,6 +5,7 @@ pub module
 must only panic explicitly
 
 import ./src/channel
+import ./src/deck
 import ./src/player
 import ./src/score
 import ./src/shape
@@ -17,7 +18,7 @@ pub type Song = song.Song
 pub type SampleRate = timing.SampleRate
 pub type Time = song.Time
 pub type Player = player.Player
-pub type OutsideSong = player.OutsideSong
+pub type OutsideSong = deck.OutsideSong
 pub type Channel = channel.Channel
 pub type Memory = channel.Memory
 pub type Pitch = channel.Pitch

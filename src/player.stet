@@ -1,15 +1,11 @@
-// Plays a song into the caller's buffers, and seeks in it.
+// What a game plays its songs with. The playing itself is done by a deck.
 
 import ./channel { Channel, Ticks }
-import ./flow { Flow, last_countable_row }
-import ./mixer { Mixer }
+import ./deck { Deck, OutsideSong, count_overflowed }
+import ./flow { Flow }
 import ./score { Place }
 import ./song { Song }
-import ./state { State }
-import ./timing
-import ./tone { TickFrames, block_frames }
 import ./track
-import ./voice { Voices }
 
 pub type Player {
   pub readonly song: Frozen<Song>,
@@ -17,49 +13,14 @@ pub type Player {
   // Where the next frame comes from. Rows keep counting up as the song goes round its loop.
   pub readonly row: Int,
   pub readonly tick: Ticks,
-  frames_into_tick: TickFrames,
 
-  // This is always as it was at the start of the row. Each tick's channels are worked out from it.
-  state: State,
-  voices: List<Voices>,  // For each bank.
-
-  // Mixing is quicker in long runs, so it goes ahead of the caller, as far as the end of the tick.
-  mixer: Box<Mixer>,
-  mixed_end: TickFrames = 0,
-
-  // The first buffer after a seek isn't mixed ahead, as another seek may well follow it.
-  has_just_sought: Bool = false,
+  deck: Deck,
 }
-  // However it came to its row, by playing or by seeking, it has the state that playing gives.
-  claim @state.is_at(@song.checkpoints.sheet, @row)
-
-  // It's inside a tick of that row, or else just past the end of the song.
-  claim @frames_into_tick < timing.tick_frames(@state.flow.tempo, @song.sample_rate)
-  claim @tick < @state.flow.speed
-    or (@tick == @state.flow.speed
-      and @frames_into_tick == 0
-      and flow.of_row(@song.checkpoints.sheet, @row + 1) is none)
-
-  claim @voices.size == @state.banks.size
-
-  // Any frames that were mixed ahead are in the mixer's block.
-  claim if @frames_into_tick < @mixed_end {
-    @mixer.start <= @frames_into_tick and @mixed_end <= @mixer.start + block_frames
-  }
+  // The fields that a game reads are the deck's.
+  claim identical(@song, @deck.song) and @row == @deck.row and @tick == @deck.tick
 
 // How many frames playing from the start returns before it gets to where the player is.
-pub spec fn Player.position(self) -> Int {
-  @song.frames_to(@row) + @tick * @tick_frames() + @frames_into_tick
-}
-
-// From the furthest seek, it takes over 60,000 years of playing to get here.
-fn count_overflowed() -> never { panic("the song has played for too long to count") }
-
-pub data OutsideSong {}
-
-OutsideSong is Shown {
-  fn text(self) -> Text { "the song never gets to that point" }
-}
+pub spec fn Player.position(self) -> Int { @deck.position() }
 
 // The song is shared, so any number of players can play it.
 pub fn Player.new(take song: Frozen<Song>) -> Player {
@@ -67,42 +28,21 @@ pub fn Player.new(take song: Frozen<Song>) -> Player {
   claim terminates
   claim identical(result.song, old song) and result.row == 0 and result.position() == 0
 
-  first = song.checkpoints.state_at(0)
-  voices = List.filled(first.banks.size, Voices.new())
-
-  // A ramp takes 2 ms, and the shortest tick is nearly 10.
-  mixer = Box.of(Mixer.new(song.sample_rate / 500))
-  var player = Player { song, row: 0, tick: 0, frames_into_tick: 0, state: first, voices, mixer }
-  player.begin_row(0)
-  player
+  Player { song, row: 0, tick: 0, deck: Deck.new(song) }
 }
 
 // A song with no loop ends just after the last tick of its last row.
 pub fn Player.has_ended(self) -> Bool {
   claim result == (@song.loop_start is none and @position() == @song.length.frames)
 
-  proof if @song.loop_start is none {
-    prove flow.of_row(@song.checkpoints.sheet, @song.length.rows - 1) is not none
-    timing.rows_take_time(@song.checkpoints.sheet, @song.sample_rate, @row + 1, @song.length.rows)
-  }
-
-  proof if @song.loop_start is some(start) {
-    flow.keeps_recurring(
-      @song.checkpoints.sheet,
-      start.rows,
-      @song.length.rows - start.rows,
-      @row + 1,
-    )
-  }
-
-  @tick == @state.flow.speed
+  @deck.has_ended()
 }
 
 // The order and the row of its pattern that are being played.
 pub fn Player.place(self) -> Place {
   claim flow.of_row(@song.checkpoints.sheet, @row) is some(played) and result == played.place
 
-  @state.flow.place
+  @deck.place()
 }
 
 // The number of frames that come before the next one, counting from the start of the song.
@@ -111,11 +51,8 @@ pub fn Player.frame(self) -> Int {
   claim terminates
   claim result == @position()
 
-  start = @song.start_of(@row) else count_overflowed()
-  start.checked_add(@tick * @tick_frames() + @frames_into_tick) else count_overflowed()
+  @deck.frame()
 }
-
-fn Player.tick_frames(self) -> Int { timing.tick_frames(@state.flow.tempo, @song.sample_rate) }
 
 // Each channel's pitch, volume and effect memory, on the tick that's being played.
 pub fn Player.channels(self) -> List<Channel> {
@@ -127,7 +64,7 @@ pub fn Player.channels(self) -> List<Channel> {
     each == track.of_row(sheet, u8(i), @row).channel(sheet.instruments).after(@tick)
   }
 
-  @state.channels(@song.checkpoints.sheet).map(channel => channel.after(@tick))
+  @deck.channels()
 }
 
 // Goes to the start of a row, with every channel as it would be if the song had played to there.
@@ -145,8 +82,8 @@ pub fn Player.seek(edit self, row: Int) fails OutsideSong {
     identical(self, old self)
   }
 
-  if not @song.has_row(row) { fail OutsideSong {} }
-  @go_to(row, 0)
+  @deck.seek(row)
+  (@row, @tick) = (@deck.row, @deck.tick)
 }
 
 // Like `seek`, but goes to any frame, even partway through a tick, or to the end of a song that
@@ -159,47 +96,8 @@ pub fn Player.seek_frame(edit self, frame: Int) fails OutsideSong {
   claim identical(@song, old @song)
   claim if succeeds { @position() == frame } else { identical(self, old self) }
 
-  // The end is in no row, and playing to it leaves the player on that of the frame before.
-  frame_in_row = if @song.ends_at(frame) { frame - 1 } else { frame }
-  start = @song.row_around(frame_in_row) else fail OutsideSong {}
-  proof if @song.ends_at(frame) {
-    prove flow.of_row(@song.checkpoints.sheet, @song.length.rows - 1) is not none
-    timing.rows_take_time(
-      @song.checkpoints.sheet,
-      @song.sample_rate,
-      start.rows + 1,
-      @song.length.rows,
-    )
-    prove start.rows + 1 == @song.length.rows
-  }
-
-  @go_to(start.rows, frame - start.frames)
-}
-
-fn Player.go_to(edit self, row: Int, frames_into_row: Int) {
-  proved require @song.has_row(row)
-    and 0 <= frames_into_row <= @song.frames_to(row + 1) - @song.frames_to(row)
-  proved require if flow.of_row(@song.checkpoints.sheet, row + 1) is not none {
-    frames_into_row < @song.frames_to(row + 1) - @song.frames_to(row)
-  }
-
-  claim identical(@song, old @song)
-    and @row == row
-    and @position() == @song.frames_to(row) + frames_into_row
-
-  found = @song.checkpoints.state_at(row)
-  tick_frames = timing.tick_frames(found.flow.tempo, @song.sample_rate)
-
-  // The frame is in one of the row's ticks, or else just after the last.
-  prove @song.frames_to(row + 1) - @song.frames_to(row) == found.flow.speed * tick_frames
-  prove (frames_into_row / tick_frames < found.flow.speed)
-    == (frames_into_row < found.flow.speed * tick_frames)
-  (@row, @state, @mixed_end) = (row, found, 0)
-  @tick = frames_into_row / tick_frames
-  @frames_into_tick = frames_into_row % tick_frames
-  @voices.fill(Voices.new())
-  @has_just_sought = true
-  @begin_row(0)
+  @deck.seek_frame(frame)
+  (@row, @tick) = (@deck.row, @deck.tick)
 }
 
 // Writes samples for the left and the right in turn, and returns how many frames it wrote. That
@@ -216,98 +114,18 @@ pub fn Player.render(edit self, edit samples: [i16]) -> Size {
   claim 2 * result == samples.size or (2 * result < samples.size and @has_ended())
   claim every i in 2 * result..samples.size { samples[i] == 0 }
 
-  var written = 0
-  while written < samples.size / 2 and not @has_ended() {
-    // Each frame that's written moves the player on by one.
-    invariant @position() == (old self).position() + written
-    decreases samples.size - written
-
-    size = @mix_up_to(samples.size / 2 - written)
-    first = @frames_into_tick - @mixer.start
-    samples[2 * written..2 * (written + size)].copy_from(
-      @mixer.samples[2 * first..2 * (first + size)]
-    )
-    written += size
-    @advance(size)
-  }
-
-  @has_just_sought = false
-  samples[2 * written..].fill(0)
+  written = @deck.render(edit samples)
+  (@row, @tick) = (@deck.row, @deck.tick)
   written
-}
-
-// Sees that the mixer has the next frame, and returns how many of those that are wanted it has.
-fn Player.mix_up_to(edit self, frames: Int) -> Int {
-  proved require frames >= 1
-  claim 1 <= result <= frames and @frames_into_tick + result <= min(@mixed_end, @tick_frames())
-
-  tick_frames = @tick_frames()
-  wanted = min(frames, tick_frames - @frames_into_tick)
-  if @frames_into_tick >= @mixed_end {
-    end = if @has_just_sought { @frames_into_tick + wanted } else { tick_frames }
-    @mixed_end = @mixer.begin(@frames_into_tick, end)
-    for voices in @voices { voices.add_to(edit @mixer) }
-    @mixer.finish()
-  }
-
-  min(wanted, @mixed_end - @frames_into_tick)
-}
-
-// Moves on by some frames, as far as the start of the next tick.
-fn Player.advance(edit self, frames: Int) {
-  proved require @tick < @state.flow.speed and 0 <= frames <= @tick_frames() - @frames_into_tick
-  claim identical(@song, old @song) and @position() == (old self).position() + frames
-
-  tick_frames = @tick_frames()
-  @frames_into_tick += frames
-  if @frames_into_tick < tick_frames { return }
-
-  spec before = @state
-  (@tick, @frames_into_tick, @mixed_end) = (@tick + 1, 0, 0)
-  if @tick < @state.flow.speed {
-    @begin_tick(tick_frames)
-  } else if @state.step(@song.checkpoints.sheet) {
-    proof state.steps_to_next_row(before, @state, @song.checkpoints.sheet, @row)
-    @row = @row.checked_add(1) else count_overflowed()
-    @tick = 0
-    @begin_row(tick_frames)
-  }
-}
-
-fn Player.begin_row(edit self, frames_passed: TickFrames) {
-  for i, bank in @state.banks {
-    @voices[i].begin_row(bank, @song.checkpoints.sheet.instruments)
-  }
-
-  @begin_tick(frames_passed)
-}
-
-// The waves move on by the frames of the tick that came before.
-fn Player.begin_tick(edit self, frames_passed: TickFrames) {
-  @mixed_end = 0
-  gain = @song.checkpoints.sheet.gain
-  for i, bank in @state.banks {
-    @voices[i].begin_tick(frames_passed, bank, @tick, gain, @song.sample_rate)
-  }
 }
 
 // A player is never at a frame that can't be sought, until it has played past the last such row.
 pub proof fn is_within_reach(player: Player) {
-  spec sheet = player.song.checkpoints.sheet
-
-  require player.row <= last_countable_row
+  require player.row <= flow.last_countable_row
 
   claim player.song.has_frame(player.position()) or player.song.ends_at(player.position())
 
-  end = if player.song.loop_start is none {
-    player.song.length.rows
-  } else {
-    last_countable_row + 1
-  }
-
-  prove flow.of_row(sheet, end - 1) is not none
-  prove if player.song.loop_start is not none { flow.of_row(sheet, player.row + 1) is not none }
-  timing.rows_take_time(sheet, player.song.sample_rate, player.row + 1, end)
+  deck.is_within_reach(player.deck)
 }
 
 // Each frame of a song is in only one row and tick.
@@ -316,22 +134,5 @@ pub proof fn meet_on_a_frame(a: Player, b: Player) {
 
   claim a.row == b.row and a.tick == b.tick
 
-  comes_before(a, b)
-  comes_before(b, a)
-}
-
-proof fn comes_before(early: Player, late: Player) {
-  spec sheet = early.song.checkpoints.sheet
-
-  require identical(early.song, late.song)
-
-  claim if early.row < late.row { early.position() < late.position() }
-
-  if early.row < late.row {
-    flow.stays_ended(sheet, early.row + 1, late.row)
-    prove early.position() < early.song.frames_to(early.row + 1)
-
-    // The rows between them only add frames.
-    timing.rows_take_time(sheet, early.song.sample_rate, early.row + 1, late.row)
-  }
+  deck.meet_on_a_frame(a.deck, b.deck)
 }

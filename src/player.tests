@@ -4,6 +4,7 @@ import ./model
 import ./plain
 import ./score { Cell, Instrument, Row, Score }
 import ./songs { blank, random_song, song_of, strike }
+import ./timing
 
 fn player_of(written: Score, sample_rate: timing.SampleRate = 8000) -> Player {
   Player.new(Frozen.of(Song.load(written.pack(), sample_rate)))
@@ -120,7 +121,7 @@ test "so is every sample after a seek to any frame" (seed: u32, point: u16) {
   var player = player_of(written, 48_000)
   _ = player.listen(700)
   player.seek_frame(8 * Int(point) % player.song.length.frames)
-  (row, tick, skipped) = (player.row, player.tick, player.frames_into_tick)
+  (row, tick, skipped) = (player.row, player.tick, player.deck.frames_into_tick)
   expected = plain.samples(written, 48_000, skipped + 2000, row, tick)
   expect player.listen(300) + player.listen(1700) == expected[2 * skipped..]
 }
@@ -136,7 +137,7 @@ test "so it is in the longest ticks and rows, in buffers of any size" (seed: u32
     (written.speed, written.tempo) = (u8(speed), u8(tempo))
     var player = player_of(written, rate), pieces = List<i16>(), total = 0
     player.seek_frame(rng.below(player.song.length.frames))
-    (row, tick, skipped) = (player.row, player.tick, player.frames_into_tick)
+    (row, tick, skipped) = (player.row, player.tick, player.deck.frames_into_tick)
     while total < 31_000 {
       frames = rng.below(1 << rng.below(13))
       pieces.append(player.listen(frames))
@@ -176,7 +177,7 @@ test "seeking to a row gives the channels that playing there does" (seed: u32) {
 
     // The seeking player is left partway through a tick.
     _ = seeking.listen(7)
-    _ = playing.listen(playing.state.flow.speed * playing.tick_frames())
+    _ = playing.listen(timing.row_frames(playing.deck.state.flow, 8000))
   }
 }
 
