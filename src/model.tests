@@ -1,6 +1,7 @@
 // A slow and plain player for the tests to compare with. It works on the score as it was written,
 // and calls none of the package's code.
 import ./channel { Channel }
+import ./cue { Wait }
 import ./score { Cell, Effect, Place, Row, Score }
 
 pub data Control {
@@ -220,4 +221,32 @@ pub fn row_starts(
   }
 
   starts
+}
+
+// Returns the row and the frame at which a cue is taken, if it can't be before the earliest frame.
+pub fn cue_time(
+  score: Score,
+  first_order: Int,
+  rate: Int,
+  wait: Wait,
+  earliest: Int,
+) -> (Int, Int) {
+  (length, loop_row) = shape(score, first_order)
+  var limit = 2 * length + 256
+  loop {
+    played = controls(score, limit, first_order)
+    starts = row_starts(score, limit, rate, first_order)
+    next_rows = List.filled_by(played.size, row => row).filter(row => starts[row] >= earliest)
+    found = match wait {
+      :grid(grid) => next_rows.first_items(256).first_where(row => played[row].row % grid == 0)
+        else next_rows.get(255)
+      :end => next_rows.first_where(row => {
+        loop_row is some(first) and row > first and played[row] == played[first]
+      })
+    }
+
+    if found is some(row) { return (row, starts[row]) }
+    if played.size < limit { return (length, starts[length]) }
+    limit *= 2
+  }
 }

@@ -245,7 +245,7 @@ fn Song.early_row_around(self, frame: Int) -> Time {
 }
 
 // Returns the length of the loop.
-fn Song.lap_from(self, start: Time) -> Time {
+internal fn Song.lap_from(self, start: Time) -> Time {
   proved require @loop_start == some(start)
   claim result.rows == @length.rows - start.rows and result.frames == @length.frames - start.frames
   claim result.rows >= 1 and result.frames >= 1
