@@ -137,3 +137,17 @@ fn saw(phase: u32, step: u32) -> F32 {
   nearness = 1.0 - (1.0 - plain.abs()) * (F32(half_cycle) / F32(step))
   plain - if nearness > 0.0 { (nearness * nearness).copysign(plain) } else { 0.0 }
 }
+
+// Returns the target's samples, with the old song's under them for a fade of this many frames.
+pub fn faded(target: [i16], old_song: [i16], frames: Int) -> List<i16> {
+  List.filled_by(target.size, i => {
+    k = i / 2
+    under = if k < frames and i < old_song.size { Int(old_song[i]) } else { 0 }
+    i16(
+      (target[i] + under.sign() * (under.abs() * (frames - k)).floor_div(frames)).clamp(
+        -32_767,
+        32_767,
+      )
+    )
+  })
+}

@@ -1,0 +1,43 @@
+// Fades the old song out under the one that a cue has brought in.
+
+import ./deck { Deck }
+import ./timing { SampleRate }
+
+pub type FadeMs = Int where 2 <= it <= 10_000
+
+// From the shortest fade at the lowest sample rate to the longest at the highest.
+type FadeFrames = Int where 16 <= it <= 3_840_000
+
+pub type Fade { pub readonly frames: FadeFrames, pub readonly frames_left: Size }
+  where frames_left <= frames
+
+pub fn Fade.new(time: FadeMs, sample_rate: SampleRate) -> Fade {
+  frames = time * sample_rate / 1000
+  Fade { frames, frames_left: frames }
+}
+
+// The old song is rendered this many frames at a time, into a buffer that's on the stack.
+const piece_frames = 256
+
+// Plays the old song on, and adds it to the samples for as long as the fade lasts.
+pub fn Fade.add_to(edit self, edit samples: [i16], edit outgoing: Deck) {
+  claim @frames == old @frames and @frames_left == max(old @frames_left - samples.size / 2, 0)
+
+  var done = 0
+  while done < samples.size / 2 and @frames_left > 0 {
+    invariant @frames_left == old @frames_left - done
+    decreases @frames_left
+
+    size = min(min(samples.size / 2 - done, @frames_left), piece_frames)
+    var piece = [i16(0); 2 * piece_frames]
+    _ = outgoing.render(edit piece[..2 * size])
+    for i in 0..2 * size {
+      faded = Int(piece[i]) * (@frames_left - i / 2) / @frames
+      edit sample = samples[2 * done + i]
+      sample = i16((sample + faded).clamp(-32_767, 32_767))
+    }
+
+    done += size
+    @frames_left -= size
+  }
+}
