@@ -5,7 +5,9 @@ pub module
 must only panic explicitly
 
 import ./src/channel
+import ./src/cue
 import ./src/deck
+import ./src/fade
 import ./src/player
 import ./src/score
 import ./src/shape
@@ -23,6 +25,12 @@ pub type Channel = channel.Channel
 pub type Memory = channel.Memory
 pub type Pitch = channel.Pitch
 pub type Ticks = channel.Ticks
+
+// For changing from one song to another.
+pub type Wait = cue.Wait
+pub type Grid = cue.Grid
+pub type FadeMs = fade.FadeMs
+pub type OtherSampleRate = player.OtherSampleRate
 
 // For writing a song. `Score.pack` turns one into bytes.
 pub type Score = score.Score

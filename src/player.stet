@@ -1,11 +1,23 @@
-// What a game plays its songs with. The playing itself is done by a deck.
+// Plays a song, and changes to another when a cue says to. Each song is played by a deck.
 
 import ./channel { Channel, Ticks }
+import ./cue { Wait }
 import ./deck { Deck, OutsideSong, count_overflowed }
+import ./fade { Fade, FadeMs }
 import ./flow { Flow }
 import ./score { Place }
-import ./song { Song }
+import ./song { Song, Time }
+import ./timing { SampleRate }
 import ./track
+
+// The song and the deck are the target's while the cue waits. Taking it swaps them with the
+// player's, so after that they're the old song's.
+type Cue {
+  time: Time?,  // It's none once the cue has been taken.
+  song: Frozen<Song>,
+  deck: Deck,
+  fade: Fade,
+}
 
 pub type Player {
   pub readonly song: Frozen<Song>,
@@ -15,9 +27,31 @@ pub type Player {
   pub readonly tick: Ticks,
 
   deck: Deck,
+
+  // Rendering can't free memory, so a cue that's done with stays in one of these until a call that
+  // can.
+  next: Cue? = none,   // The one that waits, if any does.
+  taken: Cue? = none,  // The last that was taken, whose fade may be running.
 }
   // The fields that a game reads are the deck's.
   claim identical(@song, @deck.song) and @row == @deck.row and @tick == @deck.tick
+
+  claim if @taken is some(taken) { taken.time is none }
+
+  // A cue that waits is never left behind, and the song doesn't end before it.
+  claim if @next is some(next) and next.time is some(time) {
+    identical(next.song, next.deck.song)
+      and @deck.position() <= time.frames
+      and if @song.loop_start is none { time.frames <= @song.length.frames }
+  }
+
+pub data OtherSampleRate { player: SampleRate, target: SampleRate }
+
+OtherSampleRate is Shown {
+  fn text(self) -> Text {
+    "the target's sample rate is {@target}, and the player's is {@player}"
+  }
+}
 
 // How many frames playing from the start returns before it gets to where the player is.
 pub spec fn Player.position(self) -> Int { @deck.position() }
@@ -68,7 +102,7 @@ pub fn Player.channels(self) -> List<Channel> {
 }
 
 // Goes to the start of a row, with every channel as it would be if the song had played to there.
-// Notes that are still sounding begin their waves afresh.
+// Notes that are still sounding begin their waves afresh. It cancels any cue, and cuts any fade.
 pub fn Player.seek(edit self, row: Int) fails OutsideSong {
   // It steps through only a few rows, whatever the song's length and whichever the lap.
   claim Flow.next.calls.size < 32
@@ -77,13 +111,13 @@ pub fn Player.seek(edit self, row: Int) fails OutsideSong {
   claim terminates
   claim succeeds == @song.has_row(row) and identical(@song, old @song)
   claim if succeeds {
-    @row == row and @tick == 0 and @position() == @song.frames_to(row)
+    @row == row and @tick == 0 and @position() == @song.frames_to(row) and @has_only_its_song()
   } else {
     identical(self, old self)
   }
 
   @deck.seek(row)
-  (@row, @tick) = (@deck.row, @deck.tick)
+  (@row, @tick, @next, @taken) = (@deck.row, @deck.tick, none, none)
 }
 
 // Like `seek`, but goes to any frame, even partway through a tick, or to the end of a song that
@@ -94,10 +128,106 @@ pub fn Player.seek_frame(edit self, frame: Int) fails OutsideSong {
   claim terminates
   claim succeeds == (@song.has_frame(frame) or @song.ends_at(frame))
   claim identical(@song, old @song)
-  claim if succeeds { @position() == frame } else { identical(self, old self) }
+  claim if succeeds {
+    @position() == frame and @has_only_its_song()
+  } else {
+    identical(self, old self)
+  }
 
   @deck.seek_frame(frame)
-  (@row, @tick) = (@deck.row, @deck.tick)
+  (@row, @tick, @next, @taken) = (@deck.row, @deck.tick, none, none)
+}
+
+pub spec fn Player.has_only_its_song(self) -> Bool {
+  @cue_time() is none and @fade_frames_left() == 0
+}
+
+// Has the player change to a row of the target when the wait is over, while its old song fades out.
+// It returns the point in the old song at which that happens, and replaces any cue that waits.
+pub fn Player.cue(
+  edit self,
+  take target: Frozen<Song>,
+  row: Int,
+  wait: Wait,
+  fade_ms: FadeMs,
+) -> Time fails OutsideSong | OtherSampleRate {
+  spec before = old self
+  spec wanted = old target
+  claim never panics except [count_overflowed]
+  claim terminates
+  claim succeeds == (wanted.has_row(row) and wanted.sample_rate == before.song.sample_rate)
+  claim (fails OutsideSong(_)) == not wanted.has_row(row)
+  claim if fails { identical(self, before) }
+
+  claim if succeeds {
+    wait.ends_at(before.song, before.position() + before.fade_frames_left(), result)
+  }
+
+  // It's taken at once if that's where the player is, and otherwise the music is left as it was.
+  claim if succeeds and result.frames == before.position() {
+    identical(@song, wanted)
+      and @row == row
+      and @tick == 0
+      and @position() == wanted.frames_to(row)
+      and @cue_time() is none
+  }
+
+  claim if succeeds and result.frames != before.position() {
+    @cue_time() == some(result)
+      and @is_bound_for(wanted, wanted.frames_to(row))
+      and @plays_on_from(before, 0)
+  }
+
+  if not target.has_row(row) { fail OutsideSong {} }
+  if target.sample_rate != @song.sample_rate {
+    fail OtherSampleRate { player: @song.sample_rate, target: target.sample_rate }
+  }
+
+  // The target is made ready now, since `render` can't allocate.
+  var ready = Deck.new(target)
+  ready.seek(row)
+
+  now = @frame()
+  earliest = now.checked_add(@fade_frames_left()) else count_overflowed()
+  time = cue.time_for(wait, @deck, earliest)
+  @cancel_cue()
+  @next = Cue { time, song: target, deck: ready, fade: Fade.new(fade_ms, @song.sample_rate) }
+  if time.frames == now { @take_cue() }
+  time
+}
+
+// The answer of the cue that waits, or none if none does.
+pub fn Player.cue_time(self) -> Time? { (try @next).time }
+
+// Leaves any running fade alone, and lets go of the songs that the player has finished with.
+pub fn Player.cancel_cue(edit self) {
+  claim never panics
+  claim terminates
+  claim @cue_time() is none and @plays_on_from(old self, 0)
+
+  @next = none
+  if @fade_frames_left() == 0 { @taken = none }
+}
+
+// The song's end also ends a fade.
+fn Player.fade_frames_left(self) -> Size {
+  if @taken is some(taken) and not @has_ended() { taken.fade.frames_left } else { 0 }
+}
+
+// Whether a cue waits that leads to this frame of the target.
+pub spec fn Player.is_bound_for(self, target: Song, frame: Int) -> Bool {
+  @next is some(next)
+    and next.time is not none
+    and identical(next.song.value, target)
+    and next.deck.position() == frame
+}
+
+// Whether it's in the same song as an earlier player, and this much further through it and any
+// fade.
+pub spec fn Player.plays_on_from(self, earlier: Player, frames: Int) -> Bool {
+  identical(@song, earlier.song)
+    and @position() == earlier.position() + frames
+    and (@has_ended() or @fade_frames_left() == max(earlier.fade_frames_left() - frames, 0))
 }
 
 // Writes samples for the left and the right in turn, and returns how many frames it wrote. That
@@ -109,14 +239,60 @@ pub fn Player.render(edit self, edit samples: [i16]) -> Size {
   claim never allocates
   claim never frees
 
-  // The player moves on by just the frames that it returns.
-  claim identical(@song, old @song) and @position() == (old self).position() + result
+  // The player moves on by just the frames that it returns, and any past a cue's are the target's.
+  spec reached = (old self).position() + result
+  claim if old @next is some(next) and next.time is some(time) and reached >= time.frames {
+    identical(@song, next.song)
+      and @position() == next.deck.position() + (reached - time.frames)
+      and @cue_time() is none
+  } else {
+    @plays_on_from(old self, result) and identical(@next, old @next)
+  }
+
+  claim 2 * result == samples.size or (2 * result < samples.size and @has_ended())
+  claim every i in 2 * result..samples.size { samples[i] == 0 }
+
+  var written = 0
+  if @cue_time() is some(time) {
+    frames_to_cue = time.frames - @frame()
+    if frames_to_cue <= samples.size / 2 {
+      written = @play(edit samples[..2 * frames_to_cue])
+      @take_cue()
+    }
+  }
+
+  written + @play(edit samples[2 * written..])
+}
+
+// Like `render`, for a buffer that doesn't go past a cue.
+fn Player.play(edit self, edit samples: [i16]) -> Size {
+  require samples.size % 2 == 0
+  proved require if @cue_time() is some(time) { @position() + samples.size / 2 <= time.frames }
+  claim @plays_on_from(old self, result) and identical(@next, old @next)
   claim 2 * result == samples.size or (2 * result < samples.size and @has_ended())
   claim every i in 2 * result..samples.size { samples[i] == 0 }
 
   written = @deck.render(edit samples)
   (@row, @tick) = (@deck.row, @deck.tick)
+  if edit @taken is some(taken) {
+    taken.fade.add_to(edit samples[..2 * written], edit taken.deck)
+  }
+
   written
+}
+
+// It only swaps things, so that nothing is freed.
+fn Player.take_cue(edit self) {
+  proved require @cue_time() is some(time) and time.frames == @position()
+
+  swap(edit @next, edit @taken)
+  if edit @taken is some(taken) {
+    taken.time = none
+    swap(edit @song, edit taken.song)
+    swap(edit @deck, edit taken.deck)
+  }
+
+  (@row, @tick) = (@deck.row, @deck.tick)
 }
 
 // A player is never at a frame that can't be sought, until it has played past the last such row.

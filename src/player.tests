@@ -3,7 +3,7 @@ import random
 import ./model
 import ./plain
 import ./score { Cell, Instrument, Row, Score }
-import ./songs { blank, random_song, song_of, strike }
+import ./songs { blank, jump_to, level_music, random_song, song_of, strike }
 import ./timing
 
 fn player_of(written: Score, sample_rate: timing.SampleRate = 8000) -> Player {
@@ -289,4 +289,156 @@ test "so does seeking to the frame after its length, whether it ends or loops" (
     == (playing.place(), playing.song.loop_start is none)
   expect seeking.channels() == playing.channels()
   expect seeking.listen(100).size == playing.listen(100).size
+}
+
+fn section(first_order: Int, sample_rate: SampleRate = 48_000) -> Frozen<Song> {
+  Frozen.of(Song.load(level_music().pack(), sample_rate, first_order: first_order))
+}
+
+fn calm() -> Frozen<Song> { section(0) }
+fn battle() -> Frozen<Song> { section(2) }
+fn fanfare() -> Frozen<Song> { section(3) }
+
+fn played_for(take song: Frozen<Song>, frames: Size) -> Player {
+  var player = Player.new(song)
+  expect player.listen(frames).size == 2 * frames
+  player
+}
+
+// The samples of a new player that has sought a row.
+fn heard_from(take song: Frozen<Song>, row: Int, frames: Size) -> List<i16> {
+  var player = Player.new(song)
+  player.seek(row)
+  player.listen(frames)
+}
+
+// Calm, with a cue to Battle that's 14,560 frames away.
+fn about_to_fight(fade_ms: FadeMs = 100) -> Player {
+  var player = played_for(calm(), 20_000)
+  expect player.cue(battle(), 0, :grid(4), fade_ms) == Time { rows: 6, frames: 34_560 }
+  player
+}
+
+test "a cue is taken on its frame, and the old song fades out under the target" {
+  var player = about_to_fight()
+  expect player.cue_time() == Time { rows: 6, frames: 34_560 }
+  heard = player.listen(20_000)
+  uncued = heard_from(calm(), 0, 40_000)[2 * 20_000..]
+  target = heard_from(battle(), 0, 5440)
+  expect heard.size == 2 * 20_000 and heard[..2 * 14_560] == uncued[..2 * 14_560]
+  expect heard[2 * 14_560..] == plain.faded(target, uncued[2 * 14_560..], 4800)
+  expect heard[2 * 19_360..] == target[2 * 4800..]
+  expect player.song == battle() and player.cue_time() is none
+  expect (player.frame(), player.row, player.tick) == (5440, 1, 0)
+
+  size = each(1, 333)
+  var again = about_to_fight(), pieces = List<i16>()
+  for done in 0..20_000 by size { pieces.append(again.listen(min(size, 20_000 - done))) }
+  expect pieces == heard
+}
+
+test "a cue for the very frame that the player is at is taken at once" {
+  var player = played_for(calm(), 34_560)
+  expect player.cue(battle(), 0, :grid(4), 100) == Time { rows: 6, frames: 34_560 }
+  expect player.song == battle() and player.frame() == 0 and player.cue_time() is none
+
+  var late = played_for(calm(), 34_561)
+  expect late.cue(battle(), 0, :grid(4), 100) == Time { rows: 10, frames: 57_600 }
+  expect late.song == calm() and late.frame() == 34_561
+}
+
+test "a cue can wait for the end" {
+  (frame, rows, frames) =
+    each((0, 10, 57_600), (11_520, 10, 57_600), (57_600, 10, 57_600), (57_601, 18, 103_680))
+  var player = played_for(calm(), frame)
+  expect player.cue(battle(), 0, :end, 100) == Time { rows, frames }
+}
+
+test "a cue can go to any lap of its target" {
+  var player = played_for(calm(), 20_000)
+  _ = player.cue(battle(), 6_000_003, :grid(4), 100)
+  _ = player.listen(14_560)
+  expect (player.row, player.frame()) == (6_000_003, 28_800_014_400)
+  expect player.place() == Place { order: 2, row: 1 }
+  channel = player.channels()[0]
+  expect channel.pitch == 4800 and channel.volume == 255 and channel.memory.slide == 8
+}
+
+test "if the song ends first, a cue is taken at its end, or at once if it has ended" {
+  wait: Wait = each(:grid(4), :end)
+  var player = played_for(fanfare(), 1)
+  expect player.cue(calm(), 6, wait, 100) == Time { rows: 3, frames: 17_280 }
+  heard = player.listen(20_000)
+  expect heard.size == 2 * 20_000 and player.frame() == 37_281
+  expect heard[2 * 17_279..] == heard_from(calm(), 6, 2721)
+
+  var ended = played_for(fanfare(), 17_280)
+  expect ended.cue(calm(), 6, wait, 100) == Time { rows: 3, frames: 17_280 }
+  expect ended.song == calm() and ended.frame() == 34_560 and not ended.has_ended()
+
+  // There's nothing left to hear of the old song, but its fade still holds the next cue back.
+  expect ended.cue(battle(), 0, :grid(1), 100) == Time { rows: 7, frames: 40_320 }
+}
+
+// Battle at frame 5,440, with Calm's fade running until 48,000, and a cue to Fanfare after that.
+fn about_to_win() -> Player {
+  var player = about_to_fight(1000)
+  _ = player.listen(20_000)
+  expect player.cue(fanfare(), 0, :grid(1), 1000) == Time { rows: 10, frames: 48_000 }
+  player
+}
+
+test "a cue waits for a running fade, and the target's end ends its own" {
+  var player = about_to_win()
+  expect player.listen(100_000).size == 2 * 59_840 and player.has_ended()
+  expect player.cue(calm(), 0, :grid(1), 100) == Time { rows: 3, frames: 17_280 }
+  expect player.listen(6000) == heard_from(calm(), 0, 6000)
+}
+
+test "a seek cancels the cue and cuts the fade" {
+  var player = about_to_win()
+  if each(true, false) { player.seek(2) } else { player.seek_frame(9600) }
+  expect player.cue_time() is none
+  expect player.listen(100_000) == heard_from(battle(), 2, 100_000)
+}
+
+test "a failed cue or seek changes nothing, and a canceled cue leaves no trace" {
+  var player = about_to_fight()
+  before = player
+  expect player.cue(fanfare(), 3, :grid(4), 100) fails OutsideSong {}
+  expect player.cue(battle(), each(-1, (1 << 40) + 1), :grid(4), 100) fails OutsideSong {}
+  expect player.cue(section(2, 44_100), 0, :grid(4), 100) fails OtherSampleRate {
+    player: 48_000,
+    target: 44_100,
+  }
+
+  expect player.seek(-1) fails OutsideSong {}
+  expect player.seek_frame(-1) fails OutsideSong {}
+  expect player == before and player.cue_time() == Time { rows: 6, frames: 34_560 }
+
+  player.cancel_cue()
+  expect player.cue_time() is none
+  expect player.listen(100_000) == heard_from(calm(), 0, 120_000)[2 * 20_000..]
+}
+
+test "canceling a cue leaves a running fade alone" {
+  var player = about_to_win(), uncued = about_to_fight(1000)
+  player.cancel_cue()
+  expect player.listen(60_000) == uncued.listen(80_000)[2 * 20_000..]
+}
+
+test "a new cue replaces the one that waits, and its target can be the same song" {
+  var player = about_to_fight()
+  expect player.cue(player.song, 1, :end, 100) == Time { rows: 10, frames: 57_600 }
+  _ = player.listen(37_600)
+  expect player.song == calm() and (player.row, player.frame()) == (1, 5760)
+}
+
+test "a cue on a grid that the loop never lands on is taken after 256 rows" {
+  var player = player_of(song_of([[Row {}, Row {}, jump_to(0, 1)]]), 48_000)
+  _ = player.listen(1)
+  expect player.cue(calm(), 0, :grid(2), 100) == Time { rows: 2, frames: 11_520 }
+  expect player.cue(calm(), 0, :grid(4), 100) == Time { rows: 256, frames: 1_474_560 }
+  expect player.listen(1_474_559).all(sample => sample == 0)
+  expect player.song == calm() and player.frame() == 0
 }
