@@ -16,10 +16,10 @@ pub data Tone {
 }
 
 // Returns the channels at the start of each row, up to a limit.
-pub fn channels(score: Score, row_limit: Int) -> List<List<Channel>> {
+pub fn channels(score: Score, row_limit: Int, first_order: Int = 0) -> List<List<Channel>> {
   var now = List.filled(score.channel_count, Channel { instrument: score.instruments[0] })
   var rows = List<List<Channel>>()
-  for control in model.controls(score, row_limit) {
+  for control in model.controls(score, row_limit, first_order) {
     for edit channel in now { channel.begin_row() }
     for cell in score.patterns[score.orders[control.order]].rows[control.row].cells {
       now[cell.channel].play(cell, score.instruments)
@@ -33,11 +33,18 @@ pub fn channels(score: Score, row_limit: Int) -> List<List<Channel>> {
 }
 
 // Returns up to this many frames, from a seek to the given tick of a row.
-pub fn samples(score: Score, rate: Int, frames: Int, row: Int = 0, tick: Ticks = 0) -> List<i16> {
+pub fn samples(
+  score: Score,
+  rate: Int,
+  frames: Int,
+  row: Int = 0,
+  tick: Ticks = 0,
+  first_order: Int = 0,
+) -> List<i16> {
   row_limit = row + frames / (rate / 103) + 2  // No row is shorter than a 103rd of a second.
-  rows = channels(score, row_limit)
+  rows = channels(score, row_limit, first_order)
   var current = List.filled(score.channel_count, Tone {}), first_tick = tick, out = List<i16>()
-  for later, control in model.controls(score, row_limit)[row..] {
+  for later, control in model.controls(score, row_limit, first_order)[row..] {
     tick_frames = (5 * rate + control.tempo) / (2 * control.tempo)
     for number in first_tick..control.speed {
       var tones = List<Tone>()

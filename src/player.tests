@@ -1,5 +1,6 @@
 import math { tau }
 import random
+import ./jukebox { Jukebox, Tape }
 import ./model
 import ./plain
 import ./score { Cell, Instrument, Row, Score }
@@ -441,4 +442,61 @@ test "a cue on a grid that the loop never lands on is taken after 256 rows" {
   expect player.cue(calm(), 0, :grid(4), 100) == Time { rows: 256, frames: 1_474_560 }
   expect player.listen(1_474_559).all(sample => sample == 0)
   expect player.song == calm() and player.frame() == 0
+}
+
+// It's often on the second lap, or near the end of a song that has no loop.
+fn any_row(song: Song, edit rng: random.Rng) -> Int {
+  rows = song.length.rows
+  if song.loop_start is none { max(rows - 1 - rng.below(12), 0) } else { rng.below(2 * rows) }
+}
+
+test "any mix of cues, cancels, seeks and buffers sounds as the plain version does" (seed: u32) {
+  set_time_limit(120s)
+  var rng = random.new(seed)
+  scores = [random_song(seed), Score { ..random_song(seed +% 1, 18), gain: 90 }]
+  var player = player_of(scores[0]), expected = Jukebox { tape: Tape.new(scores[0], 0, 0) }
+  var frames_left = jukebox.max_frames
+  for _ in 0..30 {
+    match rng.below(12) {
+      0 => {
+        row = any_row(player.song, edit rng)
+        player.seek(row)
+        expected = Jukebox { tape: Tape.new(expected.tape.score, expected.tape.order, row) }
+      }
+      1 => {
+        player.cancel_cue()
+        expected.cued = none
+      }
+      2..=4 => {
+        written = scores[rng.below(2)]
+        order = rng.below(written.orders.size)
+        target = Frozen.of(Song.load(written.pack(), jukebox.rate, first_order: order))
+        (row, fade_ms) = (any_row(target, edit rng), 2 + rng.below(1 << rng.below(9)))
+        wait: Wait = if rng.below(6) == 0 { :end } else { :grid(1 + rng.below(3)) }
+        time = player.cue(target, row, wait, fade_ms)
+        expect (time.rows, time.frames)
+          == expected.cue(Tape.new(written, order, row), wait, fade_ms)
+      }
+      else => {
+        // Some buffers end just before a cue, on it or just after it.
+        var frames = rng.below(1 << rng.below(11))
+        if player.cue_time() is some(time) and rng.below(2) == 0 {
+          frames = min(time.frames - player.frame() - 1 + rng.below(3), 1000)
+        }
+
+        frames = min(frames, frames_left)
+        frames_left -= frames
+        expect player.listen(frames) == expected.listen(frames)
+      }
+    }
+
+    expect player.frame() == expected.tape.frame()
+      and player.has_ended() == expected.tape.has_ended()
+    expect player.cue_time().map(time => (time.rows, time.frames)) == expected.cued?.time
+
+    var sought = Player.new(player.song)
+    sought.seek_frame(expected.tape.frame())
+    expect (player.row, player.tick, player.place()) == (sought.row, sought.tick, sought.place())
+    expect player.channels() == sought.channels()
+  }
 }
