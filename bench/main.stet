@@ -1,4 +1,4 @@
-// Times loading, seeking and rendering, on songs in which every channel is busy on every row, and
+// Times loading, seeking, cueing and rendering, on songs in which every channel is busy on every row, and
 // on some whose channels take many laps to settle.
 import random
 import tracker { Cell, Count, Effect, Instrument, Pattern, Player, Plays, Row, Score, Song, Wave }
@@ -85,12 +85,23 @@ fn measure(score: Score, max_rows: Size = 100_000) {
     for _ in 0..100 { _ = player.render(edit buffer) }
   })
 
+  // A cue takes longest when it has to look past the longest fade, for the widest grid.
+  cue = time(1000, () => { _ = player.cue(song, rng.below(1000 * rows), :grid(4), 100) })
+  player.seek(0)
+  _ = player.cue(song, 1, :grid(1), 10_000)
+  slowest_cue = time(1000, () => { _ = player.cue(song, rng.below(1000 * rows), :grid(256), 100) })
+  player.cancel_cue()
+  fade = time(10, () => {
+    for _ in 0..100 { _ = player.render(edit buffer) }
+  })
+
   minutes = song.length.frames / sample_rate / 60
   Console.print(
     "{score.channel_count} channels, {rows} rows, {minutes} minutes, {bytes.size} bytes"
   )
   Console.print("  load {load}, seek {seek}, seek to a later lap {later_seek}")
-  Console.print("  a second of sound {render} (last sample {buffer[959]})")
+  Console.print("  cue {cue}, cue under a long fade {slowest_cue}")
+  Console.print("  a second of sound {render}, of a fade {fade} (last sample {buffer[959]})")
 }
 
 fn main() {
@@ -98,6 +109,7 @@ fn main() {
   measure(busy_song(32, 32, 4))
   measure(busy_song(32, 64, 64), max_rows: 1 << 20)
   measure(busy_song(256, 256, 1))  // The largest file that has no repeats.
+  measure(Score { ..busy_song(8, 8, 1), speed: 1, tempo: 255 })  // The shortest rows.
   measure(drifting_song(1))
   measure(drifting_song(16))
 }
