@@ -1,5 +1,5 @@
-// Times loading, seeking, cueing and rendering, on songs in which every channel is busy on every row, and
-// on some whose channels take many laps to settle.
+// Times loading, seeking, cueing and rendering, on songs in which every channel is busy on every
+// row, and on some whose channels take many laps to settle.
 import random
 import tracker { Cell, Count, Effect, Instrument, Pattern, Player, Plays, Row, Score, Song, Wave }
 
@@ -89,7 +89,10 @@ fn measure(score: Score, max_rows: Size = 100_000) {
   cue = time(1000, () => { _ = player.cue(song, rng.below(1000 * rows), :grid(4), 100) })
   player.seek(0)
   _ = player.cue(song, 1, :grid(1), 10_000)
-  slowest_cue = time(1000, () => { _ = player.cue(song, rng.below(1000 * rows), :grid(256), 100) })
+  slowest_cue = time(1000, () => {
+    _ = player.cue(song, rng.below(1000 * rows), :grid(256), 100)
+  })
+
   player.cancel_cue()
   fade = time(10, () => {
     for _ in 0..100 { _ = player.render(edit buffer) }

@@ -36,11 +36,15 @@ pub type Player {
   // The fields that a game reads are the deck's.
   claim identical(@song, @deck.song) and @row == @deck.row and @tick == @deck.tick
 
-  claim if @taken is some(taken) { taken.time is none }
+  claim if @taken is some(taken) {
+    taken.time is none and taken.fade.frames <= 10 * @song.sample_rate
+  }
 
   // A cue that waits is never left behind, and the song doesn't end before it.
   claim if @next is some(next) and next.time is some(time) {
     identical(next.song, next.deck.song)
+      and next.song.sample_rate == @song.sample_rate
+      and next.fade.frames <= 10 * @song.sample_rate
       and @deck.position() <= time.frames
       and if @song.loop_start is none { time.frames <= @song.length.frames }
   }
@@ -153,6 +157,10 @@ pub fn Player.cue(
 ) -> Time fails OutsideSong | OtherSampleRate {
   spec before = old self
   spec wanted = old target
+
+  // It steps through only so many rows, whatever the songs' lengths and whichever the laps.
+  claim Flow.next.calls.size < 1400
+
   claim never panics except [count_overflowed]
   claim terminates
   claim succeeds == (wanted.has_row(row) and wanted.sample_rate == before.song.sample_rate)

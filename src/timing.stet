@@ -22,6 +22,7 @@ pub fn tick_frames(tempo: Tempo, sample_rate: SampleRate) -> TickLength {
 
 pub fn row_frames(during: Flow, sample_rate: SampleRate) -> Int {
   claim 1 <= result <= max_row_frames
+  claim 103 * result >= sample_rate  // No row is shorter than a 103rd of a second.
 
   during.speed * tick_frames(during.tempo, sample_rate)
 }
@@ -41,6 +42,15 @@ pub proof fn rows_take_time(sheet: Sheet, rate: SampleRate, row: Int, later: Int
   decreases later
 
   if row < later { rows_take_time(sheet, rate, row, later - 1) }
+}
+
+pub proof fn earlier_rows_start_sooner(sheet: Sheet, rate: SampleRate, later: Int) {
+  require flow.of_row(sheet, later - 1) is not none
+  claim every row in 0..later {
+    frames_before(sheet, rate, row) < frames_before(sheet, rate, later)
+  } by {
+    rows_take_time(sheet, rate, row, later)
+  }
 }
 
 pub spec fn frames_in(sheet: Sheet, rate: SampleRate, start: Int, rows: Int) -> Int {
