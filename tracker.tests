@@ -12,6 +12,8 @@ fn try_out(bytes: [u8]) -> Bool {
     expect listener.frame() == frame and listener.render(edit buffer) > 0
     listener.seek_frame(max(frame - 1, 0))
     expect listener.render(edit buffer) > 0
+    expect listener.cue(listener.song, row, :grid(4), 2).frames >= frame
+    _ = listener.render(edit buffer)
   }
 
   true
@@ -52,6 +54,11 @@ test "the last of 256 channels and instruments can play the last row of the last
   var listener = Player.new(Frozen.of(Song.load(largest.pack(), 8000))), buffer = [i16(0); 2000]
   listener.seek(510)
   expect listener.place() == Place { order: 255, row: 255 }
+  expect listener.render(edit buffer) == 960 and buffer.any(sample => sample != 0)
+
+  last_section = Frozen.of(Song.load(largest.pack(), 8000, first_order: 255))
+  _ = listener.cue(last_section, 255, :end, 2)
+  expect listener.place() == Place { order: 255, row: 255 } and listener.row == 255
   expect listener.render(edit buffer) == 960 and buffer.any(sample => sample != 0)
 }
 

@@ -500,3 +500,15 @@ test "any mix of cues, cancels, seeks and buffers sounds as the plain version do
     expect player.channels() == sought.channels()
   }
 }
+
+test "the longest fade can be played from the slowest song's last countable row" {
+  slowest = song_of([[Row { ..strike(40), speed: 255, tempo: 32 }]], 0)
+  var player = player_of(slowest, 384_000)
+  far = player.song
+  player.seek(1 << 40)
+  _ = player.cue(far, 1 << 40, :end, 10_000)
+  alone = heard_from(far, 1 << 40, 3_840_010)
+  expect player.cue(far, 0, :grid(256), 2)
+    == Time { rows: (1 << 40) + 1, frames: 7_650_000 * ((1 << 40) + 1) }
+  expect player.listen(3_840_010) == plain.faded(alone, alone, 3_840_000)
+}
