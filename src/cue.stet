@@ -1,6 +1,6 @@
 // Works out when a cue will be taken.
 
-import ./deck { Deck, count_overflowed }
+import ./deck { count_overflowed }
 import ./flow { Flow }
 import ./song { Song, Time, skips_laps }
 import ./timing { row_frames }
@@ -15,9 +15,8 @@ pub type Wait =
 // A loop may never land on the grid, so a cue settles for the last of this many rows.
 const max_rows_waited = 256
 
-// The longest fade lasts for up to 1,030 rows. A cue steps through those and the ones that it waits
-// for, after finding the frame of the row that's playing.
-const max_steps = 1030 + max_rows_waited + flow.spacing
+// A cue steps through those, after finding the first one and its control state from a milestone.
+const max_steps = max_rows_waited + 1 + 2 * flow.spacing
 
 // Whether a cue could be taken at the start of a row, if it can't be before the earliest frame.
 pub spec fn Wait.accepts(self, song: Song, earliest: Int, row: Int) -> Bool {
@@ -38,60 +37,58 @@ pub spec fn Wait.ends_at(self, song: Song, earliest: Int, time: Time) -> Bool {
     and every row in 0..time.rows { not @accepts(song, earliest, row) }
 }
 
-// Returns the point in the deck's song at which a cue is taken, if it can't be before this frame.
-pub fn time_for(wait: Wait, playing: Deck, earliest: Int) -> Time {
-  proved require 0 <= earliest - playing.position() <= 10 * playing.song.sample_rate
-  claim Flow.next.calls.size <= max_steps
-  claim wait.ends_at(playing.song, earliest, result)
+// Returns the point in the song at which a cue is taken, if it can't be before this frame.
+pub fn time_for(wait: Wait, song: Song, earliest: Int) -> Time {
+  proved require earliest >= 0
+  claim Flow.next.calls.size < max_steps
+  claim wait.ends_at(song, earliest, result)
 
-  // It's never a frame that has passed, or that the song won't get to.
-  claim result.frames >= playing.position()
-  claim if playing.song.loop_start is none { result.frames <= playing.song.length.frames }
+  // It's only early if the song ends first, and it's never a frame that the song won't get to.
+  claim result.frames >= earliest or song.ends_at(result.frames)
+  claim if song.loop_start is none { result.frames <= song.length.frames }
 
   time = match wait {
-    :grid(grid) => next_on_grid(playing, grid, earliest)
-    :end => next_end(playing.song, earliest)
+    :grid(grid) => next_on_grid(song, grid, earliest)
+    :end => next_end(song, earliest)
   }
 
-  proof if playing.song.loop_start is none {
-    sheet = playing.song.checkpoints.sheet
-    prove flow.of_row(sheet, playing.song.length.rows - 1) is not none
-    deck.is_within_reach(playing)
-    timing.rows_take_time(sheet, playing.song.sample_rate, time.rows, playing.song.length.rows)
+  proof if song.loop_start is none {
+    prove flow.of_row(song.checkpoints.sheet, song.length.rows - 1) is not none
+    timing.rows_take_time(song.checkpoints.sheet, song.sample_rate, time.rows, song.length.rows)
   }
 
   time
 }
 
-fn next_on_grid(playing: Deck, grid: Grid, earliest: Int) -> Time {
-  proved require 0 <= earliest - playing.position() <= 10 * playing.song.sample_rate
-  claim Flow.next.calls.size <= max_steps
-  claim Wait.grid(grid).ends_at(playing.song, earliest, result)
+fn next_on_grid(song: Song, grid: Grid, earliest: Int) -> Time {
+  spec sheet = song.checkpoints.sheet
+  proved require earliest >= 0
+  claim Flow.next.calls.size < max_steps
+  claim Wait.grid(grid).ends_at(song, earliest, result)
 
-  song = playing.song
-  var current = playing.state.flow, rows_waited = 0
-  var start = Time { rows: playing.row, frames: song.start_of(playing.row) else count_overflowed() }
-  proof flow.stays_ended(song.checkpoints.sheet, max(playing.row - 1, 0), playing.row)
-  proof timing.earlier_rows_start_sooner(song.checkpoints.sheet, song.sample_rate, playing.row)
+  first = song.start_around(earliest) else {
+    proof timing.earlier_rows_start_sooner(sheet, song.sample_rate, song.length.rows)
+    return song.length
+  }
+
+  proof flow.stays_ended(sheet, max(first.rows - 1, 0), first.rows)
+  proof timing.earlier_rows_start_sooner(sheet, song.sample_rate, first.rows)
+  var start = first, current = song.flow_at(first.rows), rows_waited = 0
   loop {
-    spec steps = start.rows - playing.row
-
-    invariant start.rows >= playing.row and start.frames == song.frames_to(start.rows)
-    invariant flow.of_row(song.checkpoints.sheet, start.rows) == some(current)
+    invariant start.frames == song.frames_to(start.rows)
+      and flow.of_row(sheet, start.rows) == some(current)
     invariant 0 <= rows_waited < max_rows_waited
+    invariant first.rows <= start.rows - rows_waited <= first.rows + 1
+    invariant start == first or start.frames >= earliest
     invariant every row in 0..start.rows { not Wait.grid(grid).accepts(song, earliest, row) }
     invariant every row in 0..start.rows {
       (song.frames_to(row) >= earliest) == (row >= start.rows - rows_waited)
     }
 
-    invariant rows_waited <= start.rows and if rows_waited > 0 { start.frames >= earliest }
-    invariant if steps > 0 {
-      (steps - 1) * song.sample_rate <= 103 * (start.frames - playing.position())
-    }
+    invariant Flow.next.calls.size < 2 * flow.spacing + start.rows - first.rows
+    decreases first.rows + max_rows_waited + 1 - start.rows
 
-    invariant steps <= 1031 + rows_waited and Flow.next.calls.size < flow.spacing + steps
-    decreases max(earliest - start.frames, 0) + max_rows_waited - rows_waited
-
+    // The first row doesn't count if it has begun by the earliest frame.
     if start.frames >= earliest {
       rows_waited += 1
       if current.place.row % grid == 0 or rows_waited == max_rows_waited { return start }

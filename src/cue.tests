@@ -3,15 +3,9 @@ import ./model
 import ./score { Row, Score }
 import ./songs { blank, jump_to, level_music, random_song, repeated, song_of }
 
-fn deck_at(written: Score, frame: Int, first_order: Int = 0) -> Deck {
-  var made = Deck.new(Frozen.of(Song.load(written.pack(), 48_000, first_order: first_order)))
-  made.seek_frame(frame)
-  made
-}
-
-// Returns the row and the frame at which a cue that's given on this frame is taken.
-fn answer(written: Score, frame: Int, wait: Wait, first_order: Int = 0) -> (Int, Int) {
-  time = time_for(wait, deck_at(written, frame, first_order), frame)
+// Returns the row and the frame at which a cue is taken, if it can't be before this frame.
+fn answer(written: Score, earliest: Int, wait: Wait, first_order: Int = 0) -> (Int, Int) {
+  time = time_for(wait, Song.load(written.pack(), 48_000, first_order: first_order), earliest)
   (time.rows, time.frames)
 }
 
@@ -30,8 +24,7 @@ test "the end is when the song comes round to its loop point, and not when it fi
 
 test "if the song ends first, the answer is its length" {
   wait: Wait = each(:grid(4), :end)
-  expect answer(level_music(), each(1, 17_279, 17_280), wait, first_order: 3) == (3, 17_280)
-  expect time_for(wait, deck_at(level_music(), 0, 3), 20_000) == Time { rows: 3, frames: 17_280 }
+  expect answer(level_music(), each(1, 17_279, 17_280, 20_000), wait, first_order: 3) == (3, 17_280)
 }
 
 test "if none of the next 256 rows is on the grid, the last of them is taken" {
@@ -39,8 +32,8 @@ test "if none of the next 256 rows is on the grid, the last of them is taken" {
   expect answer(written, 1, :grid(4)) == (256, 1_474_560)
   expect answer(written, 1, :grid(2)) == (2, 11_520)
 
-  // Rows that begin under a fade aren't among them.
-  expect time_for(:grid(4), deck_at(written, 1), 10 * 5760).rows == 265
+  // Rows that begin before the earliest frame aren't among them.
+  expect answer(written, 10 * 5760, :grid(4)).0 == 265
 }
 
 test "the 256th row is taken even if it's the song's last" {
@@ -49,11 +42,9 @@ test "the 256th row is taken even if it's the song's last" {
   expect answer(song_of([blank(256)]), 1, :grid(256)) == (256, 256 * 5760)
 }
 
-test "a deck that has played past the last row that can be sought still gets an answer" {
-  var far = deck_at(song_of([blank(8)], 0), 5760 << 40), buffer = [i16(0); 2 * 6000]
-  _ = far.render(edit buffer)
+test "a frame past the last row that can be sought still gets an answer" {
   for (wait, rows) in [(Wait.grid(4), (1 << 40) + 4), (Wait.end, (1 << 40) + 8)] {
-    expect time_for(wait, far, far.frame()) == Time { rows, frames: 5760 * rows }
+    expect answer(song_of([blank(8)], 0), (5760 << 40) + 6000, wait) == (rows, 5760 * rows)
   }
 }
 
@@ -61,17 +52,16 @@ test "the answer is the model's, in any section and on any lap" (seed: u32) {
   written = random_song(seed)
   var rng = random.new(seed)
   order = rng.below(written.orders.size)
-  var playing = deck_at(written, 0, order)
-  length = playing.song.length
+  section = Song.load(written.pack(), 48_000, first_order: order)
+  rows = section.length.rows
   for _ in 0..6 {
-    // Half of the frames are at the start of a row, or next to it.
-    row = rng.below(if playing.song.loop_start is none { length.rows } else { 3 * length.rows })
-    playing.seek(row)
+    // Some of the frames are at the start of a row, or next to it.
+    row = rng.below(if section.loop_start is none { rows } else { 3 * rows })
     offset = if rng.below(2) == 0 { rng.below(2) } else { rng.below(400) }
-    playing.seek_frame(playing.frame() + offset)
-    earliest = playing.frame() + rng.below(2) * rng.below(20_000)
+    frame = section.frame_of(row) else panic("the section has that row")
+    earliest = frame + offset + rng.below(2) * rng.below(20_000)
     for wait in [Wait.end, Wait.grid(1 + rng.below(12)), Wait.grid(256)] {
-      time = time_for(wait, playing, earliest)
+      time = time_for(wait, section, earliest)
       expect (time.rows, time.frames) == model.cue_time(written, order, 48_000, wait, earliest)
     }
   }

@@ -12,7 +12,7 @@ pub type Fade { pub readonly frames: FadeFrames, pub readonly frames_left: Size 
   where frames_left <= frames
 
 pub fn Fade.new(time: FadeMs, sample_rate: SampleRate) -> Fade {
-  claim result.frames <= 10 * sample_rate and result.frames_left == result.frames
+  claim result.frames_left == result.frames
 
   frames = time * sample_rate / 1000
   Fade { frames, frames_left: frames }

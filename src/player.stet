@@ -36,15 +36,12 @@ pub type Player {
   // The fields that a game reads are the deck's.
   claim identical(@song, @deck.song) and @row == @deck.row and @tick == @deck.tick
 
-  claim if @taken is some(taken) {
-    taken.time is none and taken.fade.frames <= 10 * @song.sample_rate
-  }
+  claim if @taken is some(taken) { taken.time is none }
 
   // A cue that waits is never left behind, and the song doesn't end before it.
   claim if @next is some(next) and next.time is some(time) {
     identical(next.song, next.deck.song)
       and next.song.sample_rate == @song.sample_rate
-      and next.fade.frames <= 10 * @song.sample_rate
       and @deck.position() <= time.frames
       and if @song.loop_start is none { time.frames <= @song.length.frames }
   }
@@ -159,7 +156,7 @@ pub fn Player.cue(
   spec wanted = old target
 
   // It steps through only so many rows, whatever the songs' lengths and whichever the laps.
-  claim Flow.next.calls.size < 1400
+  claim Flow.next.calls.size < 420
 
   claim never panics except [count_overflowed]
   claim terminates
@@ -197,7 +194,8 @@ pub fn Player.cue(
 
   now = @frame()
   earliest = now.checked_add(@fade_frames_left()) else count_overflowed()
-  time = cue.time_for(wait, @deck, earliest)
+  time = cue.time_for(wait, @song, earliest)
+  proof if @song.loop_start is none { deck.is_within_reach(@deck) }
   @cancel_cue()
   @next = Cue { time, song: target, deck: ready, fade: Fade.new(fade_ms, @song.sample_rate) }
   if time.frames == now { @take_cue() }

@@ -512,3 +512,12 @@ test "the longest fade can be played from the slowest song's last countable row"
     == Time { rows: (1 << 40) + 1, frames: 7_650_000 * ((1 << 40) + 1) }
   expect player.listen(3_840_010) == plain.faded(alone, alone, 3_840_000)
 }
+
+test "a player that has played past the last row that can be sought can still be cued" {
+  var player = player_of(song_of([blank(8)], 0), 48_000)
+  player.seek(1 << 40)
+  _ = player.listen(6000)
+  expect player.cue(battle(), 0, :grid(4), 100).rows == (1 << 40) + 4
+  _ = player.listen(4 * 5760 - 6000)
+  expect player.song == battle() and player.frame() == 0
+}

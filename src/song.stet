@@ -3,6 +3,7 @@
 must not panic
 
 import ./checkpoints { Checkpoints }
+import ./drift { Laps }
 import ./first_rows { FirstRows, Recorder }
 import ./flow { Flow, last_countable_row, spacing }
 import ./score { Place }
@@ -209,24 +210,62 @@ pub fn Song.row_around(self, frame: Int) -> Time? {
   claim if result is some(start) { @has_row(start.rows) and @is_start_around(start, frame) }
 
   if frame < 0 { return none }
-  var found = Time { rows: 0, frames: 0 }
-  if frame < @length.frames {
-    found = @early_row_around(frame)
-  } else {
-    start = try @loop_start
-    lap = @lap_from(start)
-    count = (frame - start.frames) / lap.frames
-    first = @early_row_around(start.frames + (frame - start.frames) % lap.frames)
-    proof rows_are_in_order(self, first.rows + 1, start.rows)
-    proof skips_laps(self, start, first.rows, count)
-    proof skips_laps(self, start, first.rows + 1, count)
-    proof rows_are_in_order(self, 0, first.rows + count * lap.rows)
-    found = Time { rows: first.rows + count * lap.rows, frames: first.frames + count * lap.frames }
-  }
-
+  found = try @start_around(frame)
   proof rows_are_in_order(self, found.rows + 1, last_countable_row + 1)
   proof rows_are_in_order(self, last_countable_row + 1, found.rows)
   if @has_row(found.rows) { found } else { none }
+}
+
+// Like `row_around`, but it goes on past the last row that can be sought, as a player can.
+internal fn Song.start_around(self, frame: Int) -> Time? {
+  proved require frame >= 0
+  claim Flow.next.calls.size < spacing
+  claim (result is none) == (@loop_start is none and frame >= @length.frames)
+  claim if result is some(found) {
+    @is_start_around(found, frame) and flow.of_row(@checkpoints.sheet, found.rows) is not none
+  }
+
+  if frame < @length.frames { return @early_row_around(frame) }
+  start = try @loop_start
+  lap = @lap_from(start)
+  count = (frame - start.frames) / lap.frames
+  first = @early_row_around(start.frames + (frame - start.frames) % lap.frames)
+  proof rows_are_in_order(self, first.rows + 1, start.rows)
+  proof skips_laps(self, start, first.rows, count)
+  proof skips_laps(self, start, first.rows + 1, count)
+  proof rows_are_in_order(self, 0, first.rows + count * lap.rows)
+  Time { rows: first.rows + count * lap.rows, frames: first.frames + count * lap.frames }
+}
+
+// The control state of a row, on any lap.
+internal fn Song.flow_at(self, row: Int) -> Flow {
+  spec sheet = @checkpoints.sheet
+  proved require row >= 0 and flow.of_row(sheet, row) is not none
+  claim Flow.next.calls.size < spacing
+  claim flow.of_row(sheet, row) == some(result)
+
+  var first_time = row
+  if @loop_start is some(start) and row >= @length.rows {
+    lap = @lap_from(start)
+    first_time = start.rows + (row - start.rows) % lap.rows
+    proof drift.laps_flow_alike(
+      sheet,
+      Laps { first_row: start.rows, rows: lap.rows },
+      (row - start.rows) / lap.rows,
+      first_time - start.rows,
+    )
+  }
+
+  milestone = first_time / spacing
+  var current = @milestones[milestone].flow
+  for passed in milestone * spacing..first_time {
+    invariant flow.of_row(sheet, passed) == some(current)
+
+    prove flow.of_row(sheet, passed + 1) is not none
+    current = current.following(@checkpoints.sheet)
+  }
+
+  current
 }
 
 pub spec fn Song.is_start_around(self, start: Time, frame: Int) -> Bool {

@@ -22,7 +22,6 @@ pub fn tick_frames(tempo: Tempo, sample_rate: SampleRate) -> TickLength {
 
 pub fn row_frames(during: Flow, sample_rate: SampleRate) -> Int {
   claim 1 <= result <= max_row_frames
-  claim 103 * result >= sample_rate  // No row is shorter than a 103rd of a second.
 
   during.speed * tick_frames(during.tempo, sample_rate)
 }
