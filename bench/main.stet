@@ -85,15 +85,16 @@ fn measure(score: Score, max_rows: Size = 100_000) {
     for _ in 0..100 { _ = player.render(edit buffer) }
   })
 
-  // A cue takes longest when it has to look past the longest fade, for the widest grid.
   cue = time(1000, () => { _ = player.cue(song, rng.below(1000 * rows), :grid(4), 100) })
-  player.seek(0)
-  _ = player.cue(song, 1, :grid(1), 10_000)
-  slowest_cue = time(1000, () => {
+
+  // A cue takes longest when it has to look 256 rows ahead, as it does here in a busy song.
+  player.seek_frame(1)
+  widest_cue = time(1000, () => {
     _ = player.cue(song, rng.below(1000 * rows), :grid(256), 100)
   })
 
-  player.cancel_cue()
+  player.seek(0)
+  _ = player.cue(song, 1, :grid(1), 10_000)
   fade = time(10, () => {
     for _ in 0..100 { _ = player.render(edit buffer) }
   })
@@ -103,7 +104,7 @@ fn measure(score: Score, max_rows: Size = 100_000) {
     "{score.channel_count} channels, {rows} rows, {minutes} minutes, {bytes.size} bytes"
   )
   Console.print("  load {load}, seek {seek}, seek to a later lap {later_seek}")
-  Console.print("  cue {cue}, cue under a long fade {slowest_cue}")
+  Console.print("  cue {cue}, cue on the widest grid {widest_cue}")
   Console.print("  a second of sound {render}, of a fade {fade} (last sample {buffer[959]})")
 }
 
