@@ -1,5 +1,5 @@
 # tracker
-A tick-driven player for pattern-based game music. It reads a song from packed bytes, and plays its slides, arpeggios, vibrato, tempo changes, jumps and nested repeats on simple oscillators. A silent first pass finds the song's length and its true loop, and leaves checkpoints so that a seek takes microseconds.
+A tick-driven player for pattern-based game music. It reads a song from packed bytes, and plays its slides, arpeggios, vibrato, tempo changes, jumps and nested repeats on simple oscillators. A silent first pass finds the song's length and its true loop, and leaves checkpoints so that a seek takes microseconds. One file can hold several sections, and a game can cue a change from one to another on the beat.
 
 Add it with `stet add PATH/TO/THIS/FOLDER music/tracker`, and then:
 
@@ -43,13 +43,34 @@ fn main() {
 | `song.first_row_at(place)` | Finds when a row of an order is first heard, for a seek to a place in the grid. |
 | `player.render(edit samples)` | Fills a buffer of even size with 16-bit stereo, and returns the number of frames. It goes round the loop forever, or returns fewer at the song's end. |
 | `player.seek(row)`, `player.seek_frame(frame)` | Go anywhere, on any lap of the loop, or fail with `OutsideSong`. In a song with no loop, `seek_frame(song.length.frames)` leaves the player ended, as playing there does. |
-| `player.row`, `tick`, `frame()`, `place()`, `has_ended()` | Say where the player is. |
+| `player.cue(target, row, wait, fade_ms)` | Changes to a row of any song when the wait is over, and returns the row and frame at which it will. It fails with `OutsideSong` or `OtherSampleRate`. |
+| `player.cue_time()`, `player.cancel_cue()` | Give that answer again, or none if no cue waits, and cancel the cue. |
+| `player.song`, `row`, `tick`, `frame()`, `place()`, `has_ended()` | Say where the player is. |
 | `player.channels()` | Returns each channel's pitch, volume and effect memory. |
 | `score.pack()` | Writes a song in the format that [FORMAT.md](FORMAT.md) describes. src/score.stet has the fields. |
 
 Rows are numbered as they're heard, so each play of a repeat and each lap of the loop has new ones. [NOTES.md](NOTES.md) has the finer rules of the effects.
 
 **A warning for composers:** a jump that leaves a repeat gives up its count, even if the song jumps back in. So a repeat that makes such a detour on every play never finishes. That's a real endless loop, and nothing after it is heard.
+
+## Sections and cues
+A section is a song that's loaded from another of its file's orders. It has its own length and loop, and its rows and frames count from 0.
+
+```stet
+calm = Frozen.of(Song.load(bytes, 48_000))
+battle = Frozen.of(Song.load(bytes, 48_000, first_order: 2))
+var player = Player.new(calm)
+
+// Go to the battle's row 0 on the next beat, while the calm loop fades out over 100 ms.
+time = player.cue(battle, 0, :grid(4), 100)
+Console.print("the battle begins at frame {time.frames}")
+```
+
+`:grid(n)`, from 1 to 256, waits for the next row whose number in its pattern is a multiple of n, and for at most 256 rows. `:end` waits until the song next comes round to its loop point. Either one also waits for an earlier cue's fade to finish, and is taken at the song's end if that comes first. The fade is from 2 to 10,000 ms.
+
+Keep calling `render`, which changes songs on that very frame. After it, all that the player reports is the target's. A new cue replaces the one that waits, and a seek cancels it and cuts any fade.
+
+Since `render` frees nothing, a player holds on to a song that has faded out until your next `cue`, `cancel_cue` or seek. Those calls may allocate or free memory.
 
 ## The demo
 It plays the tune in demo/tune.stet, or a packed song that you name after the output, into a WAV file.
@@ -85,7 +106,9 @@ Both divisions round down. So at 100,000 or less, the limit is:
 
 The slowest load that we've found at 100,000 takes about 1.2 s, and is of a 69 MB file (test/hostile).
 
-A player takes about 32 KB. `render` mixes ahead to the end of the tick, by at most 1,536 frames, so with small buffers some calls do the work of several.
+A cue takes 2 to 5 µs more than a seek in its target, or about 10 µs more on the widest grid, and 40 µs in all in the slowest song that we've found. A second of a fade takes the time of both songs, and about 0.5 ms more.
+
+A player takes about 32 KB, and up to three times that once it's been cued. `render` mixes ahead to the end of the tick, by at most 1,536 frames, so with small buffers some calls do the work of several.
 
 ## What's proved
 `stet prove --list-claims` lists the claims. They take two steps as the definition of playing: `Flow.next`, which says what row follows another, and `track.of_row`, which takes one channel through each row in turn.
@@ -94,24 +117,30 @@ A player takes about 32 KB. `render` mixes ahead to the end of the tick, by at m
 - **A seek lands where it's asked to.** `seek` goes to the first frame of the row, and `seek_frame` to that very frame. They fail only for a point that's outside the song or past row 2^40, and then change nothing. The end of a song with no loop is a frame that can be sought, but isn't in any row.
 - **A saved position can be restored.** `seek_frame` accepts any `frame()` that a player of the same song reports, as far as row 2^40, even after the song has ended. It gives the row, tick, place, channels and `has_ended()` that the player had there.
 - **A song is given a loop only if it never ends.** So coming back to a row in a counted repeat isn't taken for the loop. That the repeat then finishes is only tested. A looping song's places, repeat counts, speeds and tempos recur from `loop_start.rows` on, from no earlier row, and in no shorter lap. A song with no loop ends after exactly `length.rows`.
-- **Frames are exact.** `length`, `loop_start`, `frame_of`, `row_around` and `frame()` all count the frames of the rows that are played, and every lap has as many. A tick is within half a frame of 2.5 / tempo seconds. `render` moves on by just the frames that it returns. It fills the buffer until `length.frames` of a song with no loop, and leaves silence after that.
+- **Frames are exact.** `length`, `loop_start`, `frame_of`, `row_around` and `frame()` all count the frames of the rows that are played, and every lap has as many. A tick is within half a frame of 2.5 / tempo seconds. `render` moves on by just the frames that it returns, and any that come after a cue's frame are the target's. It fills the buffer until `length.frames` of a song with no loop and no cue, and leaves silence after that.
 - **A seek's work is limited,** whatever the song's length and whichever the lap. `seek` steps through fewer than 32 rows, and `seek_frame` fewer than 64, after at most one lookup for each channel. That each step and lookup is quick is only measured.
+- **A section begins at the top of its order,** and all that's proved here of a song is proved from any first order.
+- **A cue answers with the first row that its wait allows,** from the player's frame or the end of a running fade, or with the song's length if there's no such row. It fails just when the target hasn't the row or has another sample rate, and then changes nothing.
+- **A cue is taken on exactly the frame that it answered,** whatever the buffers' sizes. Until then they're filled, and `cue_time()` gives that answer. On that frame, the player has the row, frame, place and channels of a new one that has sought the target's row. After `cancel_cue` no cue waits, and after a seek that succeeds no fade runs either.
+- **A cue's work is limited.** It steps through fewer than 420 rows, whatever the songs, the laps and the fades.
 - **No song gets past `max_rows`,** which is 100,000 if you leave it out.
 - **A load's work is limited.** Once the bytes are read, it steps through at most 13 million rows, counting all its passes, or 130 for each of a higher `max_rows`. It reads no clock. How long the reading and the steps take is only measured.
-- **A song is only refused for having too many rows if it has more than `max_rows`** (or 2^40). One that ends within that many is only refused if it's damaged.
-- **No song can make the player panic or run forever.** For any bytes, loading, seeking, rendering and asking where the player is all come to an end, without a panic. That leaves out how long a load takes, running out of memory, and the checks below.
-- `render` never allocates or frees memory, so it suits an audio callback.
+- **A song is only refused for having too many rows if it has more than `max_rows`** (or 2^40). One that ends within that many is only refused if it's damaged or hasn't the order that you name.
+- **No song can make the player panic or run forever.** For any bytes, loading, seeking, cueing, rendering and asking where the player is all come to an end, without a panic. That leaves out how long a load takes, running out of memory, and the checks below.
+- `render` never allocates or frees memory, even as it takes a cue, so it suits an audio callback.
 
-`stet add` still reports one call of `panic`, which is the count below, and three loops, since it doesn't use the claims that show that they end.
+`stet add` still reports one call of `panic`, which is the count below, and four loops, since it doesn't use the claims that show that they end.
 
 ## What's checked at run time
 - `render` panics if its buffer's size is odd.
-- `frame()` and `render` panic if the count of frames or of rows outgrows an Int. From the furthest seek, that takes over 60,000 years of playing.
+- A sample rate, a grid or a fade that's outside its range is a caller's mistake, and panics. `Grid.of(n)` and `FadeMs.of(ms)` test one first.
+- `frame()`, `cue` and `render` panic if the count of frames or of rows outgrows an Int. From the furthest seek, that takes over 60,000 years of playing.
 - `Channel.play`, which the player doesn't call, panics if its cell names an instrument that it isn't given.
 
 ## What's only tested
 - That those two steps do what FORMAT.md and NOTES.md say. They, and the fields that `channels()` returns, are compared on random songs with a plain player that goes tick by tick (src/model.tests).
 - That a counted repeat finishes, even with jumps inside it. Random songs with no restart and no jump back have to end (src/shape.tests).
-- That a song is read as it was written, and which songs are refused as damaged or for their unsettled channels.
+- That a song is read as it was written, and which songs are refused as damaged, for a missing order or for their unsettled channels.
 - How much time and memory a load takes (src/drift.tests and test/unsettled.stet check the passes and their limit, and test/load_time.sh times the slowest songs that we know of), and the answers of `first_row_at`.
+- How long a fade lasts and how it sounds, and that the target sounds as it would on a new player. Random cues, cancels, seeks and buffers are compared, sample for sample, with a plain player (src/jukebox.tests).
 - The values of the samples: wave shapes, tuning, levels, the lack of clicks, the silence of a bank's spare lanes, and that buffer sizes make no difference. The vector code is compared exactly with a plain version, which takes one channel and one sample at a time (src/plain.tests).
