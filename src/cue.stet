@@ -47,17 +47,10 @@ pub fn time_for(wait: Wait, song: Song, earliest: Int) -> Time {
   claim result.frames >= earliest or song.ends_at(result.frames)
   claim if song.loop_start is none { result.frames <= song.length.frames }
 
-  time = match wait {
+  match wait {
     :grid(grid) => next_on_grid(song, grid, earliest)
     :end => next_end(song, earliest)
   }
-
-  proof if song.loop_start is none {
-    prove flow.of_row(song.checkpoints.sheet, song.length.rows - 1) is not none
-    timing.rows_take_time(song.checkpoints.sheet, song.sample_rate, time.rows, song.length.rows)
-  }
-
-  time
 }
 
 fn next_on_grid(song: Song, grid: Grid, earliest: Int) -> Time {

@@ -212,7 +212,6 @@ pub fn Song.row_around(self, frame: Int) -> Time? {
   if frame < 0 { return none }
   found = try @start_around(frame)
   proof rows_are_in_order(self, found.rows + 1, last_countable_row + 1)
-  proof rows_are_in_order(self, last_countable_row + 1, found.rows)
   if @has_row(found.rows) { found } else { none }
 }
 

@@ -47,8 +47,6 @@ pub proof fn earlier_rows_start_sooner(sheet: Sheet, rate: SampleRate, later: In
   require flow.of_row(sheet, later - 1) is not none
   claim every row in 0..later {
     frames_before(sheet, rate, row) < frames_before(sheet, rate, later)
-  } by {
-    rows_take_time(sheet, rate, row, later)
   }
 }
 
