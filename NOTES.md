@@ -15,6 +15,8 @@ None.
 9. Every rule for a song holds for each section, which is a song that's loaded from any of its file's orders.
 10. A cue is taken on exactly the frame that it answered, whatever the buffers' sizes, with the channels that playing the target from its start gives that row.
 11. A cue is as instant as a seek, and rendering never allocates or frees memory.
+12. Muting changes only the sound. A muted channel plays on unheard, and all else that the player reports is as it would have been.
+13. While no share is moving, the samples are exactly those that I'd get if the muted channels had no cells.
 
 ## Other rules
 - The package has its own packed format, and doesn't read MOD, XM or IT files.
@@ -38,7 +40,14 @@ None.
 - A cue for the end waits for the next time that the song comes round to its loop point. Reaching it the first time doesn't count.
 - For either, a row counts as next if it begins at or after the player's frame, and at or after the end of any running fade. If the song ends first, the cue answers with its length and is taken there, or at once if it has already ended.
 - A cue is taken as soon as the player is at its frame, even if that's when it's given or at the very end of a buffer. From then on, all that the player reports is the target's, and seeks are in the target.
-- A fade lasts F frames, which is its time at the sample rate, rounded down. The old song plays on under it as if there had been no cue. In frame k, from 0, each old sample is multiplied by (F − k) / F and rounded toward zero. It's added to that of a new player that has sought the target's row, and the sum is clipped to ±32,767, as any mix is.
+- A fade lasts F frames, which is its time at the sample rate, rounded down. The old song plays on under it as if there had been no cue. In frame k, from 0, each old sample is multiplied by (F − k) / F and rounded toward zero. It's added to that of a new player that has sought the target's row, with the same shares, and the sum is clipped to ±32,767, as any mix is.
 - The target's end also ends the fade. The old song's end doesn't, so a fade of silence still holds the next cue back.
 - Only one cue waits, so a new one replaces it. Canceling it leaves any running fade alone. A seek that succeeds cancels the cue and cuts the fade. A failed cue or seek changes nothing.
 - A cue fails if its row can't be sought in the target, or else if the target has another sample rate. A player that has played on past row 2^40 can still be cued.
+- Any channel from 0 to 255 can be muted, even one that the song doesn't have. None is at first, and asking gives what was last set.
+- Each channel's sound is multiplied by its share before the mix is clipped. That's 1 if it's heard, and 0 if it's muted.
+- A change of mute begins with the next buffer, and takes R frames, which is 2 ms at the sample rate, rounded down. Its first frame has the old share, which then moves by 1/R with each frame. While it moves, rounding may put a sample out by 2.
+- A change that's undone on the way turns back from the share that the next frame would have had. Setting a channel to what it already is does nothing.
+- Shares move with the frames that `render` returns, whether or not the song has their channels. So an empty buffer doesn't move them, and nor does the silence after a song's end.
+- A seek that succeeds finishes any change at once. A change is also whole at once if `render` has returned no frame since the player was made or last sought. Taking a cue doesn't count as a seek.
+- Mutes and shares belong to one player. They last through laps, seeks and cues, and apply to both songs of a fade.
