@@ -69,9 +69,7 @@ pub fn Deck.new(take song: Frozen<Song>) -> Deck {
 
   first = song.checkpoints.state_at(0)
   voices = List.filled(first.banks.size, Voices.new())
-
-  // A ramp takes 2 ms, and the shortest tick is nearly 10.
-  mixer = Box.of(Mixer.new(song.sample_rate / 500))
+  mixer = Box.of(Mixer.new(timing.ramp_frames(song.sample_rate)))
   var deck = Deck { song, row: 0, tick: 0, frames_into_tick: 0, state: first, voices, mixer }
   deck.begin_row(0)
   deck

@@ -12,6 +12,10 @@ pub type SampleRate = Int where 8000 <= it <= 384_000
 pub type TickLength = Int where 78 <= it <= 30_000
 const max_row_frames = 255 * 30_000
 
+// A sudden change of level would click, so it takes 2 ms. The shortest tick is nearly 10.
+pub type RampLength = Int where 16 <= it <= 768
+pub fn ramp_frames(sample_rate: SampleRate) -> RampLength { sample_rate / 500 }
+
 // A tick is a whole number of frames, so that every lap of the loop is exactly as long as the last.
 pub fn tick_frames(tempo: Tempo, sample_rate: SampleRate) -> TickLength {
   // It's within half a frame of 2.5 / tempo seconds.

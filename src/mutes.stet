@@ -1,0 +1,66 @@
+// Which of a player's channels are muted, and what share of each one's sound is heard.
+
+import ./timing { RampLength }
+
+// A channel's sound is multiplied by parts / whole. With each frame, the share moves by one part
+// toward 0 if the channel is muted, and toward the whole if it isn't.
+pub data Share { parts: u16, whole: RampLength, is_muted: Bool }
+
+pub fn Share.goal(self) -> u16 {
+  if @is_muted { 0 } else { u16(@whole) }
+}
+
+pub fn Share.is_moving(self) -> Bool { @parts != @goal() }
+
+pub fn Share.after(self, frames: Size) -> Share {
+  parts = if @is_muted { max(@parts - frames, 0) } else { min(@parts + frames, @whole) }
+  Share { ..self, parts: u16(parts) }
+}
+
+const channel_count = 256
+
+pub type Mutes {
+  ramp_frames: RampLength,
+  muted: [Bool; channel_count] = [false; channel_count],
+  parts: [u16; channel_count],
+
+  // No share is moving after this many more frames, so most buffers needn't look at any.
+  moving_frames: Size = 0,
+
+  // Until a frame is heard there's nothing to click, so a change is whole at once.
+  has_played: Bool = false,
+}
+
+pub fn Mutes.new(ramp_frames: RampLength) -> Mutes {
+  Mutes { ramp_frames, parts: [u16(ramp_frames); channel_count] }
+}
+
+// The channel's share in the next frame.
+pub fn Mutes.share(self, channel: u8) -> Share {
+  Share { parts: @parts[channel], whole: @ramp_frames, is_muted: @muted[channel] }
+}
+
+pub fn Mutes.set(edit self, channel: u8, is_muted: Bool) {
+  if @muted[channel] == is_muted { return }
+  @muted[channel] = is_muted
+  if @has_played { @moving_frames = @ramp_frames } else { @parts[channel] = @share(channel).goal() }
+}
+
+// Whether any share might still be moving, this many frames from now.
+pub fn Mutes.may_be_moving_after(self, frames: Size) -> Bool { frames < @moving_frames }
+
+// Moves the shares on by frames that have been heard.
+pub fn Mutes.pass(edit self, frames: Size) {
+  if frames == 0 { return }
+  @has_played = true
+  if @moving_frames == 0 { return }
+  for i in 0..channel_count { @parts[i] = @share(u8(i)).after(frames).parts }
+  @moving_frames = max(@moving_frames - frames, 0)
+}
+
+// For a seek, which cuts the sound. It finishes every change, and any that's made before the next
+// frame.
+pub fn Mutes.cut(edit self) {
+  @pass(@moving_frames)
+  @has_played = false
+}
