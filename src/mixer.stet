@@ -1,5 +1,6 @@
 // Adds tones up into 16-bit samples, a block of a tick at a time.
 
+import ./mutes { Share }
 import ./sketch { Sketch }
 import ./tone { Heights, Level, Phases, Strips, TickFrames, Tone, block_frames, peak }
 import ./tone { array_of, quarter_cycle, strip_frames }
@@ -25,6 +26,8 @@ pub type Mixer {
   // Where the block is in its tick.
   pub readonly start: TickFrames = 0,
   strips: Strips = 0,
+
+  first: TickFrames = 0,  // The first frame that's wanted, which can be partway through a strip.
 }
 
 pub fn Mixer.new(ramp_frames: TickFrames) -> Mixer {
@@ -45,7 +48,7 @@ pub fn Mixer.new(ramp_frames: TickFrames) -> Mixer {
 pub fn Mixer.begin(edit self, first: TickFrames, end: TickFrames) -> TickFrames {
   proved require first <= end
 
-  @start = first - first % strip_frames
+  (@first, @start) = (first, first - first % strip_frames)
   reached = min(end, @start + block_frames)
   @strips = (reached - @start).ceil_div(strip_frames)
   reached
@@ -78,7 +81,25 @@ type Run {
   strips: Strips,
 } where skipped + ramped <= max_ramp_strips
 
-pub simd fn Mixer.add(edit self, sound: Tone) {
+// Adds a tone times its share, which is that of the first frame that's wanted.
+pub inline fn Mixer.add_share(edit self, sound: Tone, share: Share) {
+  if share.is_moving() { @add_moving(sound, share) } else if not share.is_muted { @add(sound) }
+}
+
+pub simd fn Mixer.add(edit self, sound: Tone) { @add_scaled(sound, (_, height) => height) }
+
+// A share that gets to its goal is exactly 0 or 1, so the rest of the block is as if it had never
+// moved.
+simd fn Mixer.add_moving(edit self, sound: Tone, share: Share) {
+  (whole, slope) = (F32(share.whole), F32(if share.is_muted { -1 } else { 1 }))
+  parts_at_start = F32(share.parts) - slope * F32(@first - @start)
+  @add_scaled(sound, (frame, height) => {
+    height * ((parts_at_start + slope * F32(i32(frame))).clamp(0.0, whole) / whole)
+  })
+}
+
+// `scale` is given a frame of the block and the wave's height there, and returns the part to add.
+inline fn Mixer.add_scaled(edit self, sound: Tone, scale: fn(Int, F32) -> F32) {
   skipped = min(@start / strip_frames, @ramp_strips)
   ramped = if sound.from == sound.to { 0 } else { min(@ramp_strips - skipped, @strips) }
   strips = if sound.to == Level {} { ramped } else { @strips }
@@ -89,15 +110,15 @@ pub simd fn Mixer.add(edit self, sound: Tone) {
   match sound.wave {
     :square | :pulse | :saw => {
       @sketch.draw(run.sound, strips)
-      @add_strips(run, phase, peak, (sketch, at, _) => strip_of(k => sketch.height(at + k)))
+      @add_strips(run, phase, peak, scale, (sketch, at, _) => strip_of(k => sketch.height(at + k)))
     }
-    :triangle => @add_wave(run, phase +% quarter_cycle, 1.0, tone.triangle)
-    :sine => @add_wave(run, phase +% quarter_cycle, 1.0, tone.sine)
-    :noise if sound.step > max_slow_noise_step => @add_wave(run, phase, peak, tone.noise)
+    :triangle => @add_wave(run, phase +% quarter_cycle, 1.0, scale, tone.triangle)
+    :sine => @add_wave(run, phase +% quarter_cycle, 1.0, scale, tone.sine)
+    :noise if sound.step > max_slow_noise_step => @add_wave(run, phase, peak, scale, tone.noise)
     :noise => {
       var first = phase
       offsets = tone.strip_of_phases(0, sound.step)
-      @add_strips(run, phase, peak, (_, _, _) => {
+      @add_strips(run, phase, peak, scale, (_, _, _) => {
         heights = slow_noise(first, offsets)
         first +%= sound.step *% strip_frames
         heights
@@ -108,8 +129,15 @@ pub simd fn Mixer.add(edit self, sound: Tone) {
 
 inline fn strip_of(height: fn(Int) -> F32) -> Heights { array_of(F32(0), height) }
 
-inline fn Mixer.add_wave(edit self, run: Run, phase: u32, top: F32, wave: fn(u32) -> F32) {
-  @add_strips(run, phase, top, (_, _, phases) => strip_of(k => wave(phases[k])))
+inline fn Mixer.add_wave(
+  edit self,
+  run: Run,
+  phase: u32,
+  top: F32,
+  scale: fn(Int, F32) -> F32,
+  wave: fn(u32) -> F32,
+) {
+  @add_strips(run, phase, top, scale, (_, _, phases) => strip_of(k => wave(phases[k])))
 }
 
 // `wave` is given each strip's first frame and its phases, and returns heights that go up to `top`.
@@ -118,6 +146,7 @@ inline fn Mixer.add_strips(
   run: Run,
   phase: u32,
   top: F32,
+  scale: fn(Int, F32) -> F32,
   wave: fn(Sketch, Int, Phases) -> Heights,
 ) {
   Tone { step, from, to, .. } = run.sound
@@ -126,7 +155,8 @@ inline fn Mixer.add_strips(
   var phases = tone.strip_of_phases(phase, step)
   for i in 0..run.ramped {
     at = i * strip_frames
-    heights = wave(@sketch, at, phases)
+    drawn = wave(@sketch, at, phases)
+    heights = strip_of(k => scale(at + k, drawn[k]))
     rest = strip_of(k => @unfinished[(run.skipped + i) * strip_frames + k])
     for k in 0..strip_frames { @left[at + k] += heights[k] * (left + left_gap * rest[k]) }
     for k in 0..strip_frames { @right[at + k] += heights[k] * (right + right_gap * rest[k]) }
@@ -135,7 +165,8 @@ inline fn Mixer.add_strips(
 
   for i in run.ramped..run.strips {
     at = i * strip_frames
-    heights = wave(@sketch, at, phases)
+    drawn = wave(@sketch, at, phases)
+    heights = strip_of(k => scale(at + k, drawn[k]))
     for k in 0..strip_frames { @left[at + k] += heights[k] * left }
     for k in 0..strip_frames { @right[at + k] += heights[k] * right }
     for k in 0..strip_frames { phases[k] +%= step *% strip_frames }

@@ -132,3 +132,24 @@ test "a finished block leaves nothing behind for the next" {
   mixer.finish()
   expect mixer.samples.all(sample => sample == 0)
 }
+
+test "a tone is multiplied by its share in each frame" (wave: Wave, is_muted: Bool, seed: u32) {
+  var rng = random.new(seed)
+  (first, whole) = (rng.below(50), 16 + rng.below(753))
+  share = Share { parts: u16(rng.choice([0, whole, rng.below(whole)]) else 0), whole, is_muted }
+  sound = Tone { ..steady(wave, rng.float() / 4.0 + 0.0001), from: Level { right: 2.0 } }
+  unscaled = mixed(sound, first, 800)
+
+  var mixer = Mixer.new(16)
+  _ = mixer.begin(first, first + 800)
+  mixer.add_share(sound, share)
+  for frame in 0..800 {
+    (at, now) = (first - mixer.start + frame, share.after(frame))
+    fraction = F64(now.parts) / F64(whole)
+
+    // It's exact as soon as the share stops.
+    slack = if now.is_moving() { 0.000001 } else { 0.0 }
+    expect (F64(mixer.left[at]) - F64(unscaled.left[at]) * fraction).abs() <= slack
+    expect (F64(mixer.right[at]) - F64(unscaled.right[at]) * fraction).abs() <= slack
+  }
+}
