@@ -1,8 +1,10 @@
 // Plays one song into the caller's buffers, and seeks in it.
 
+import ./change { lanes }
 import ./channel { Channel, Ticks }
 import ./flow { Flow, last_countable_row }
 import ./mixer { Mixer }
+import ./mutes { Mutes }
 import ./score { Place }
 import ./song { Song }
 import ./state { State }
@@ -193,8 +195,9 @@ fn Deck.go_to(edit self, row: Int, frames_into_row: Int) {
   @begin_row(0)
 }
 
-// Returns how many frames it wrote. If the song ends, the rest of the buffer is silence.
-pub fn Deck.render(edit self, edit samples: [i16]) -> Size {
+// Returns how many frames it wrote. If the song ends, the rest of the buffer is silence. The
+// shares are those of `lead` frames before the buffer.
+pub fn Deck.render(edit self, edit samples: [i16], mutes: Mutes, lead: Size) -> Size {
   require samples.size % 2 == 0
   claim never panics except [count_overflowed]
   claim terminates
@@ -212,7 +215,7 @@ pub fn Deck.render(edit self, edit samples: [i16]) -> Size {
     invariant @position() == (old self).position() + written
     decreases samples.size - written
 
-    size = @mix_up_to(samples.size / 2 - written)
+    size = @mix_up_to(samples.size / 2 - written, mutes, lead + written)
     first = @frames_into_tick - @mixer.start
     samples[2 * written..2 * (written + size)].copy_from(
       @mixer.samples[2 * first..2 * (first + size)]
@@ -227,16 +230,22 @@ pub fn Deck.render(edit self, edit samples: [i16]) -> Size {
 }
 
 // Sees that the mixer has the next frame, and returns how many of those that are wanted it has.
-fn Deck.mix_up_to(edit self, frames: Int) -> Int {
+fn Deck.mix_up_to(edit self, frames: Int, mutes: Mutes, lead: Size) -> Int {
   proved require frames >= 1
   claim 1 <= result <= frames and @frames_into_tick + result <= min(@mixed_end, @tick_frames())
 
   tick_frames = @tick_frames()
   wanted = min(frames, tick_frames - @frames_into_tick)
-  if @frames_into_tick >= @mixed_end {
-    end = if @has_just_sought { @frames_into_tick + wanted } else { tick_frames }
+
+  // What was mixed ahead of a change of mute has the old shares, so it's mixed again.
+  is_changing = mutes.may_be_moving_after(lead)
+  if @frames_into_tick >= @mixed_end or is_changing {
+    end = if @has_just_sought or is_changing { @frames_into_tick + wanted } else { tick_frames }
     @mixed_end = @mixer.begin(@frames_into_tick, end)
-    for voices in @voices { voices.add_to(edit @mixer) }
+    for i, voices in @voices {
+      voices.add_to(edit @mixer, k => mutes.share(u8(i * lanes + k)).after(lead))
+    }
+
     @mixer.finish()
   }
 

@@ -1,6 +1,7 @@
 // Fades the old song out under the one that a cue has brought in.
 
 import ./deck { Deck }
+import ./mutes { Mutes }
 import ./timing { SampleRate }
 
 pub type FadeMs = Int where 2 <= it <= 10_000
@@ -22,7 +23,7 @@ pub fn Fade.new(time: FadeMs, sample_rate: SampleRate) -> Fade {
 const piece_frames = 256
 
 // Plays the old song on, and adds it to the samples for as long as the fade lasts.
-pub fn Fade.add_to(edit self, edit samples: [i16], edit outgoing: Deck) {
+pub fn Fade.add_to(edit self, edit samples: [i16], edit outgoing: Deck, mutes: Mutes) {
   claim @frames == old @frames and @frames_left == max(old @frames_left - samples.size / 2, 0)
 
   var done = 0
@@ -32,7 +33,7 @@ pub fn Fade.add_to(edit self, edit samples: [i16], edit outgoing: Deck) {
 
     size = min(min(samples.size / 2 - done, @frames_left), piece_frames)
     var piece = [i16(0); 2 * piece_frames]
-    _ = outgoing.render(edit piece[..2 * size])
+    _ = outgoing.render(edit piece[..2 * size], mutes, done)
     for i in 0..2 * size {
       faded = Int(piece[i]) * (@frames_left - i / 2) / @frames
       edit sample = samples[2 * done + i]

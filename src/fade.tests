@@ -5,6 +5,8 @@ import ./songs { random_song, song_of, strike }
 
 fn deck_of(written: Score) -> Deck { Deck.new(Frozen.of(Song.load(written.pack(), 8000))) }
 
+fn unmuted() -> Mutes { Mutes.new(16) }
+
 test "a fade's frames are its time at the sample rate, rounded down" {
   expect Fade.new(100, 48_000).frames == 4800 and Fade.new(7, 44_100).frames == 308
   expect Fade.new(2, 8000).frames == 16 and Fade.new(10_000, 384_000).frames == 3_840_000
@@ -21,8 +23,8 @@ test "the old song starts at its full level, is rounded toward zero, and is clip
   (frame, sign) = each((100, 1), (600, -1))
   var outgoing = deck_of(loud), fade = Fade.new(2, 8000), samples = [i16(5 * sign); 2 * 17]
   var skipped = List.filled(2 * frame, i16(0))
-  _ = outgoing.render(edit skipped)
-  fade.add_to(edit samples, edit outgoing)
+  _ = outgoing.render(edit skipped, unmuted(), 0)
+  fade.add_to(edit samples, edit outgoing, unmuted())
   expect samples[0] == 32_767 * sign and samples[2] == (5 + 30_719) * sign
   expect samples[31] == (5 + 2047) * sign and samples[32] == 5 * sign and fade.frames_left == 0
 }
@@ -35,7 +37,7 @@ test "a fade is the plain version's, in pieces of any size" (seed: u32, time: u8
 
   var fade = Fade.new(fade_ms, 8000), outgoing = deck_of(old_song)
   split = 2 * (cut % (samples.size / 2))
-  fade.add_to(edit samples[..split], edit outgoing)
-  fade.add_to(edit samples[split..], edit outgoing)
+  fade.add_to(edit samples[..split], edit outgoing, unmuted())
+  fade.add_to(edit samples[split..], edit outgoing, unmuted())
   expect samples == expected
 }

@@ -5,6 +5,7 @@ import ./cue { Wait }
 import ./deck { Deck, OutsideSong, count_overflowed }
 import ./fade { Fade, FadeMs }
 import ./flow { Flow }
+import ./mutes { Mutes }
 import ./score { Place }
 import ./song { Song, Time }
 import ./timing { SampleRate }
@@ -27,6 +28,7 @@ pub type Player {
   pub readonly tick: Ticks,
 
   deck: Deck,
+  mutes: Mutes,
 
   // Rendering can't free memory, so a cue that's done with stays in one of these until a call that
   // can.
@@ -63,7 +65,8 @@ pub fn Player.new(take song: Frozen<Song>) -> Player {
   claim terminates
   claim identical(result.song, old song) and result.row == 0 and result.position() == 0
 
-  Player { song, row: 0, tick: 0, deck: Deck.new(song) }
+  mutes = Mutes.new(timing.ramp_frames(song.sample_rate))
+  Player { song, row: 0, tick: 0, deck: Deck.new(song), mutes }
 }
 
 // A song with no loop ends just after the last tick of its last row.
@@ -103,7 +106,8 @@ pub fn Player.channels(self) -> List<Channel> {
 }
 
 // Goes to the start of a row, with every channel as it would be if the song had played to there.
-// Notes that are still sounding begin their waves afresh. It cancels any cue, and cuts any fade.
+// Notes that are still sounding begin their waves afresh. It cancels any cue, cuts any fade, and
+// finishes any change of mute.
 pub fn Player.seek(edit self, row: Int) fails OutsideSong {
   // It steps through only a few rows, whatever the song's length and whichever the lap.
   claim Flow.next.calls.size < 32
@@ -119,6 +123,7 @@ pub fn Player.seek(edit self, row: Int) fails OutsideSong {
 
   @deck.seek(row)
   (@row, @tick, @next, @taken) = (@deck.row, @deck.tick, none, none)
+  @mutes.cut()
 }
 
 // Like `seek`, but goes to any frame, even partway through a tick, or to the end of a song that
@@ -137,6 +142,7 @@ pub fn Player.seek_frame(edit self, frame: Int) fails OutsideSong {
 
   @deck.seek_frame(frame)
   (@row, @tick, @next, @taken) = (@deck.row, @deck.tick, none, none)
+  @mutes.cut()
 }
 
 pub spec fn Player.has_only_its_song(self) -> Bool {
@@ -236,6 +242,12 @@ pub spec fn Player.plays_on_from(self, earlier: Player, frames: Int) -> Bool {
     and (@has_ended() or @fade_frames_left() == max(earlier.fade_frames_left() - frames, 0))
 }
 
+// Mutes or unmutes a channel, over the first 2 ms that are rendered next, or at once if nothing has
+// been since the player was made or last sought. The song needn't have the channel.
+pub fn Player.set_muted(edit self, channel: u8, is_muted: Bool) { @mutes.set(channel, is_muted) }
+
+pub fn Player.is_muted(self, channel: u8) -> Bool { @mutes.share(channel).is_muted }
+
 // Writes samples for the left and the right in turn, and returns how many frames it wrote. That
 // fills the buffer unless the song ends, and then the rest of the buffer is silence.
 pub fn Player.render(edit self, edit samples: [i16]) -> Size {
@@ -278,12 +290,13 @@ fn Player.play(edit self, edit samples: [i16]) -> Size {
   claim 2 * result == samples.size or (2 * result < samples.size and @has_ended())
   claim every i in 2 * result..samples.size { samples[i] == 0 }
 
-  written = @deck.render(edit samples)
+  written = @deck.render(edit samples, @mutes, 0)
   (@row, @tick) = (@deck.row, @deck.tick)
   if edit @taken is some(taken) {
-    taken.fade.add_to(edit samples[..2 * written], edit taken.deck)
+    taken.fade.add_to(edit samples[..2 * written], edit taken.deck, @mutes)
   }
 
+  @mutes.pass(written)
   written
 }
 

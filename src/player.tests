@@ -521,3 +521,154 @@ test "a player that has played past the last row that can be sought can still be
   _ = player.listen(4 * 5760 - 6000)
   expect player.song == battle() and player.frame() == 0
 }
+
+// A sine on the left, and on the right a square that's at 8,223 from frame 96 to 2,900.
+fn duet() -> Score {
+  first = Row {
+    cells: [Cell { channel: 0, note: 60 }, Cell { channel: 1, note: 0, instrument: 1 }],
+  }
+
+  slide = Row { cells: [Cell { channel: 1, effect: :slide_up(8) }] }
+  Score {
+    ..song_of([[first, Row {}, slide, Row {}]], 0),
+    instruments: [Instrument { wave: :sine, pan: 0 }, Instrument { wave: :square, pan: 255 }],
+    gain: 64,
+  }
+}
+
+fn without_cells(take written: Score, is_dropped: fn(u8) -> Bool) -> Score {
+  for edit pattern in written.patterns {
+    for edit row in pattern.rows { row.cells.retain(cell => not is_dropped(cell.channel)) }
+  }
+
+  written
+}
+
+// Side 0 is the left, and 1 is the right.
+fn side_of(samples: [i16], side: Int) -> List<i16> {
+  List.filled_by(samples.size / 2, frame => samples[2 * frame + side])
+}
+
+fn is_silent(samples: [i16]) -> Bool { samples.all(sample => sample == 0) }
+
+fn is_near(sample: i16, expected: Int) -> Bool { (sample - expected).abs() <= 2 }
+
+test "a channel that's muted from the start is never heard, except on other players" {
+  var player = player_of(duet(), 48_000), other = Player.new(player.song)
+  player.set_muted(1, true)
+  (heard, whole) = (player.listen(46_080), other.listen(46_080))
+  expect is_silent(side_of(heard, 1)) and side_of(heard, 0) == side_of(whole, 0)
+  expect player.is_muted(1) and not player.is_muted(0) and not other.is_muted(1)
+  expect whole == plain.samples(duet(), 48_000, 46_080)
+  expect side_of(whole, 1)[96..2901].all(sample => sample == 8223)
+}
+
+test "muting and unmuting each take 2 ms" {
+  // A tick has 960 frames, so the other two are partway through one that has been mixed ahead.
+  first = each(960, 500, 901)
+  var player = player_of(duet(), 48_000), heard = player.listen(first)
+  player.set_muted(1, true)
+  heard.append(player.listen(960))
+  player.set_muted(1, false)
+  heard.append(player.listen(30_000))
+
+  right = side_of(heard, 1)[first..]
+  expect is_near(right[0], 8223) and is_near(right[24], 6167) and is_near(right[48], 4111)
+  expect right[95] != 0 and is_silent(right[96..960])
+  expect is_near(right[960], 0) and is_near(right[1008], 4111)
+  settled = 2 * (first + 1056)
+  expect heard[settled..] == samples_of(duet(), heard.size / 2, 48_000)[settled..]
+}
+
+test "that's 88 frames at 44,100" {
+  var player = player_of(duet(), 44_100), heard = player.listen(882)
+  player.set_muted(1, true)
+  right = side_of(heard + player.listen(2000), 1)
+  expect is_near(right[926], 4111) and right[969] != 0 and is_silent(right[970..])
+}
+
+test "a change that's undone on the way turns back from where it is" {
+  var player = player_of(duet(), 48_000)
+  _ = player.listen(500)
+  player.set_muted(1, true)
+  _ = player.listen(48)
+  player.set_muted(1, false)
+  right = side_of(player.listen(100), 1)
+  expect is_near(right[0], 4111) and is_near(right[24], 6167) and right[47] < 8223
+  expect right[48..].all(sample => sample == 8223)
+}
+
+test "a muted channel plays on, and stays muted through a seek" {
+  var player = player_of(duet(), 48_000)
+  player.set_muted(1, true)
+  _ = player.listen(17_280)
+  played = player.channels()[1]
+  expect player.row == 3 and (played.pitch, played.volume, played.memory.slide) == (192, 255, 8)
+  player.seek(7)
+  sought = player.channels()[1]
+  expect (sought.pitch, sought.volume, sought.memory.slide) == (192, 255, 8)
+  expect player.is_muted(1) and is_silent(side_of(player.listen(6000), 1))
+}
+
+test "a change is whole at once on either side of a seek, even after an empty buffer" {
+  var player = player_of(duet(), 48_000)
+  _ = player.listen(500)
+  player.set_muted(1, true)
+  _ = player.listen(10)
+  before = player
+  expect player.seek(-1) fails OutsideSong {}
+  expect player.seek_frame(-1) fails OutsideSong {}
+  expect player == before
+
+  if each(true, false) { player.seek(0) } else { player.seek_frame(300) }
+  _ = player.listen(0)
+  player.set_muted(0, true)
+  expect is_silent(player.listen(2000))
+}
+
+test "a mute that's undone at once, or of a channel that isn't there, changes no sample" {
+  var player = player_of(duet(), 48_000), heard = player.listen(960)
+  player.set_muted(1, true)
+  player.set_muted(1, false)
+  player.set_muted(200, true)
+  expect heard + player.listen(5000) == samples_of(duet(), 5960, 48_000)
+  for channel in 0..256 { expect player.is_muted(u8(channel)) == (channel == 200) }
+}
+
+// Plays the duet's first channel, and cues the whole duet.
+fn joined_by_duet(muted: u8?) -> List<i16> {
+  alone = Score { ..without_cells(duet(), channel => channel == 1), channel_count: 1 }
+  var player = player_of(alone, 48_000)
+  if muted is some(channel) { player.set_muted(channel, true) }
+  heard = player.listen(960)
+  target = player_of(duet(), 48_000).song
+  expect player.cue(target, 0, :grid(1), 100) == Time { rows: 1, frames: 5760 }
+  heard + player.listen(20_000)
+}
+
+test "a mute lasts through a cue, and applies to both songs of the fade" {
+  muted = each(0, 1)
+  (heard, whole) = (joined_by_duet(u8(muted)), joined_by_duet(none))
+  expect is_silent(side_of(heard, muted)) and not is_silent(side_of(whole, muted))
+  expect side_of(heard, 1 - muted) == side_of(whole, 1 - muted)
+}
+
+test "a song whose channels are all muted still ends on time" {
+  var player = player_of(Score { ..duet(), restart: none }, 48_000)
+  player.set_muted(0, true)
+  player.set_muted(1, true)
+  heard = player.listen(30_000)
+  expect heard.size == 2 * 23_040 and is_silent(heard) and player.has_ended()
+}
+
+test "a share doesn't move after the song's end, and a cue doesn't finish its change" {
+  var player = player_of(Score { ..duet(), restart: none }, 48_000)
+  _ = player.listen(23_040 - 24)
+  player.set_muted(1, true)
+  expect player.listen(500).size == 2 * 24
+  _ = player.cue(player.song, 0, :end, 2)
+
+  // The note is halfway through its own rise, and its share is down to a quarter.
+  right = side_of(player.listen(200), 1)
+  expect is_near(right[48], 8223 / 8) and is_silent(right[72..])
+}

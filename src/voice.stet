@@ -4,6 +4,7 @@ import ./bank { Bank }
 import ./change { Instruments, Lane, lanes }
 import ./channel { Pitch, Ticks, max_pitch, semitone }
 import ./mixer { Mixer }
+import ./mutes { Share }
 import ./score { Wave }
 import ./tone { Level, TickFrames, Tone, array_of }
 import ./track { vibrato_steps }
@@ -94,15 +95,16 @@ pub simd fn Voices.begin_tick(
 }
 
 // The lanes go in order, since a sum of floats depends on that.
-pub fn Voices.add_to(self, edit mixer: Mixer) {
+pub fn Voices.add_to(self, edit mixer: Mixer, share_of: fn(Lane) -> Share) {
   var waiting = @current_heard | @replaced_heard
   while waiting != 0 {
     decreases waiting
 
     k = waiting.trailing_zeros()
     waiting &= waiting - 1
-    mixer.add(@current.tone(k, Level { left: @to_left[k], right: @to_right[k] }))
-    if (@replaced_heard >> k) & 1 != 0 { mixer.add(@replaced.tone(k, Level {})) }
+    share = share_of(k)
+    mixer.add_share(@current.tone(k, Level { left: @to_left[k], right: @to_right[k] }), share)
+    if (@replaced_heard >> k) & 1 != 0 { mixer.add_share(@replaced.tone(k, Level {}), share) }
   }
 }
 
