@@ -1,5 +1,6 @@
 // Plays one song into the caller's buffers, and seeks in it.
 
+import hint
 import ./change { lanes }
 import ./channel { Channel, Ticks }
 import ./flow { Flow, last_countable_row }
@@ -230,7 +231,7 @@ pub fn Deck.render(edit self, edit samples: [i16], mutes: Mutes, lead: Size) -> 
 }
 
 // Sees that the mixer has the next frame, and returns how many of those that are wanted it has.
-fn Deck.mix_up_to(edit self, frames: Int, mutes: Mutes, lead: Size) -> Int {
+inline fn Deck.mix_up_to(edit self, frames: Int, mutes: Mutes, lead: Size) -> Int {
   proved require frames >= 1
   claim 1 <= result <= frames and @frames_into_tick + result <= min(@mixed_end, @tick_frames())
 
@@ -242,14 +243,20 @@ fn Deck.mix_up_to(edit self, frames: Int, mutes: Mutes, lead: Size) -> Int {
   if @frames_into_tick >= @mixed_end or is_changing {
     end = if @has_just_sought or is_changing { @frames_into_tick + wanted } else { tick_frames }
     @mixed_end = @mixer.begin(@frames_into_tick, end)
-    for i, voices in @voices {
-      voices.add_to(edit @mixer, k => mutes.share(u8(i * lanes + k)).after(lead))
-    }
-
-    @mixer.finish()
+    mix(@voices, edit @mixer, mutes, lead)
   }
 
   min(wanted, @mixed_end - @frames_into_tick)
+}
+
+// Most small buffers mix nothing, and are quicker with this kept out of their way.
+fn mix(banks: [Voices], edit mixer: Mixer, mutes: Mutes, lead: Size) {
+  hint.no_inline()
+  for i, voices in banks {
+    voices.add_to(edit mixer, k => mutes.share(u8(i * lanes + k)).after(lead))
+  }
+
+  mixer.finish()
 }
 
 // Moves on by some frames, as far as the start of the next tick.
