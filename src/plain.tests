@@ -41,9 +41,27 @@ pub fn samples(
   tick: Ticks = 0,
   first_order: Int = 0,
 ) -> List<i16> {
+  whole = List.filled(score.channel_count, F32(1))
+  ticks(score, rate, frames, row, tick, first_order)
+    .flat_map(each => { mixed(each.tones, 0, each.frames, rate / 500, whole) })
+}
+
+// It has two tones for each channel.
+pub data Tick { tones: List<Tone>, frames: Int }
+
+// Returns the ticks that those samples are mixed from. The last may be cut short.
+pub fn ticks(
+  score: Score,
+  rate: Int,
+  frames: Int,
+  row: Int,
+  tick: Ticks,
+  first_order: Int,
+) -> List<Tick> {
   row_limit = row + frames / (rate / 103) + 2  // No row is shorter than a 103rd of a second.
   rows = channels(score, row_limit, first_order)
-  var current = List.filled(score.channel_count, Tone {}), first_tick = tick, out = List<i16>()
+  var current = List.filled(score.channel_count, Tone {}), first_tick = tick
+  var out = List<Tick>(), frames_left = frames
   for later, control in model.controls(score, row_limit, first_order)[row..] {
     tick_frames = (5 * rate + control.tempo) / (2 * control.tempo)
     for number in first_tick..control.speed {
@@ -55,8 +73,9 @@ pub fn samples(
         current[i].from = current[i].to
       }
 
-      out.append(mixed(tones, 0, min(tick_frames, frames - out.size / 2), rate / 500))
-      if out.size == 2 * frames { return out }
+      out.push(Tick { tones, frames: min(tick_frames, frames_left) })
+      frames_left -= tick_frames
+      if frames_left <= 0 { return out }
     }
 
     first_tick = 0
@@ -92,15 +111,15 @@ pub fn step_of(wave: Wave, pitch: Int, rate: Int) -> u32? {
   u32(try (cycles * 4_294_967_296.0).round().to_int(1, (1 << 31) - 1))
 }
 
-// Returns the frames of a tick from `start` up to `end`.
-pub fn mixed(tones: [Tone], start: Int, end: Int, ramp_frames: Int) -> List<i16> {
+// Returns the frames of a tick from `start` up to `end`, with each channel at its share.
+pub fn mixed(tones: [Tone], start: Int, end: Int, ramp_frames: Int, shares: [F32]) -> List<i16> {
   var out = List<i16>()
   for frame in start..end {
     unfinished = F32(max(ramp_frames - frame, 0)) * (1.0 / F32(ramp_frames))
     var left = F32(0), right = F32(0)
-    for Tone { wave, phase, step, from, to } in tones {
+    for i, Tone { wave, phase, step, from, to } in tones {
       if from == Level {} and to == Level {} { continue }
-      sample = height(wave, phase +% step *% u32(frame), step)
+      sample = height(wave, phase +% step *% u32(frame), step) * shares[i / 2]
       left += sample * (to.left + (from.left - to.left) * unfinished)
       right += sample * (to.right + (from.right - to.right) * unfinished)
     }

@@ -450,18 +450,24 @@ fn any_row(song: Song, edit rng: random.Rng) -> Int {
   if song.loop_start is none { max(rows - 1 - rng.below(12), 0) } else { rng.below(2 * rows) }
 }
 
-test "any mix of cues, cancels, seeks and buffers sounds as the plain version does" (seed: u32) {
-  set_time_limit(120s)
+// Takes a player and the plain version through the same random steps.
+fn compare_with_jukebox(seed: u32, has_mutes: Bool) {
   var rng = random.new(seed)
   scores = [random_song(seed), Score { ..random_song(seed +% 1, 18), gain: 90 }]
   var player = player_of(scores[0]), expected = Jukebox { tape: Tape.new(scores[0], 0, 0) }
   var frames_left = jukebox.max_frames
   for _ in 0..30 {
+    while has_mutes and rng.below(3) > 0 {
+      channel = rng.below(if rng.below(2) == 0 { 3 } else { jukebox.max_channels })
+      expected.muted[channel] = rng.below(2) == 0
+      player.set_muted(u8(channel), expected.muted[channel])
+    }
+
     match rng.below(12) {
       0 => {
         row = any_row(player.song, edit rng)
         player.seek(row)
-        expected = Jukebox { tape: Tape.new(expected.tape.score, expected.tape.order, row) }
+        expected.seek(row)
       }
       1 => {
         player.cancel_cue()
@@ -490,15 +496,25 @@ test "any mix of cues, cancels, seeks and buffers sounds as the plain version do
       }
     }
 
-    expect player.frame() == expected.tape.frame()
-      and player.has_ended() == expected.tape.has_ended()
+    expect player.frame() == expected.tape.frame and player.has_ended() == expected.tape.has_ended()
     expect player.cue_time().map(time => (time.rows, time.frames)) == expected.cued?.time
 
     var sought = Player.new(player.song)
-    sought.seek_frame(expected.tape.frame())
+    sought.seek_frame(expected.tape.frame)
     expect (player.row, player.tick, player.place()) == (sought.row, sought.tick, sought.place())
     expect player.channels() == sought.channels()
+    for channel, is_muted in expected.muted { expect player.is_muted(u8(channel)) == is_muted }
   }
+}
+
+test "any mix of cues, cancels, seeks and buffers sounds as the plain version does" (seed: u32) {
+  set_time_limit(120s)
+  compare_with_jukebox(seed, has_mutes: false)
+}
+
+test "so it does with changes of mute among them" (seed: u32) {
+  set_time_limit(120s)
+  compare_with_jukebox(seed, has_mutes: true)
 }
 
 test "the longest fade can be played from the slowest song's last countable row" {
@@ -671,4 +687,68 @@ test "a share doesn't move after the song's end, and a cue doesn't finish its ch
   // The note is halfway through its own rise, and its share is down to a quarter.
   right = side_of(player.listen(200), 1)
   expect is_near(right[48], 8223 / 8) and is_silent(right[72..])
+}
+
+test "once the shares stop, it's as if the muted channels had no cells" (
+  seed: u32,
+  rate: SampleRate,
+) {
+  set_time_limit(120s)
+  var rng = random.new(seed)
+  written = Score { ..random_song(seed, 1 + rng.below(40)), gain: u8(rng.below(256)) }
+  var player = player_of(written, rate), frame = 0
+  for _ in 0..3 {
+    for channel in 0..256 { player.set_muted(u8(channel), rng.below(2) == 0) }
+    settled = if frame == 0 { 0 } else { rate / 500 }
+    frames = settled + 1 + rng.below(1000)
+    heard = player.listen(frames)
+    bare =
+      samples_of(without_cells(written, channel => player.is_muted(channel)), frame + frames, rate)
+    expect 2 * frame + heard.size == bare.size
+    for i in 2 * settled..heard.size { expect heard[i] == bare[2 * frame + i] }
+    frame += heard.size / 2
+  }
+}
+
+test "while they move, a sample is within 2 of the sum of the shares" (
+  seed: u32,
+  rate: SampleRate,
+) {
+  var rng = random.new(seed)
+  written = Score { ..random_song(seed, 2), gain: 255 }
+  (first, ramp) = (1 + rng.below(1500), rate / 500)
+  var player = player_of(written, rate)
+  player.set_muted(1, true)
+  _ = player.listen(first)
+  player.set_muted(0, true)
+  player.set_muted(1, false)
+
+  // A channel by itself is never too loud, so these aren't clipped.
+  leaving = samples_of(without_cells(written, channel => channel == 1), first + ramp, rate)
+  coming = samples_of(without_cells(written, channel => channel == 0), first + ramp, rate)
+  for i, sample in player.listen(ramp) {
+    (at, share) = (2 * first + i, F64(i / 2) / F64(ramp))
+    sum = F64(leaving[at]) * (1.0 - share) + F64(coming[at]) * share
+    expect F64(sample).is_near(sum, 2.0)
+  }
+}
+
+test "a share is taken before the mix is clipped" {
+  // Each of these squares is at 32,767 by itself.
+  both = Row { cells: [Cell { channel: 0, note: 0 }, Cell { channel: 1, note: 0 }] }
+  var player = player_of(solo(Instrument { wave: :square }, [both]), 48_000)
+  _ = player.listen(200)
+  player.set_muted(0, true)
+  player.set_muted(1, true)
+  left = side_of(player.listen(100), 0)
+  expect is_near(left[0], 32_767) and is_near(left[48], 32_767) and is_near(left[72], 16_383)
+}
+
+test "the last of 256 channels can be muted, in both songs of a fade" {
+  row = Row { cells: [Cell { channel: 255, note: 60 }] }
+  var player = player_of(Score { ..song_of([[row, Row {}]], 0), channel_count: 256 })
+  _ = player.cue(player.song, 0, :end, 1000)
+  expect not is_silent(player.listen(2000))
+  player.set_muted(255, true)
+  expect not is_silent(player.listen(16)) and is_silent(player.listen(2000))
 }
