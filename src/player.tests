@@ -752,3 +752,15 @@ test "the last of 256 channels can be muted, in both songs of a fade" {
   player.set_muted(255, true)
   expect not is_silent(player.listen(16)) and is_silent(player.listen(2000))
 }
+
+test "a change that's longer than a piece of a fade moves evenly in the old song" {
+  var player = player_of(duet(), 384_000)
+  _ = player.cue(player_of(song_of([blank(1)]), 384_000).song, 0, :grid(1), 10_000)
+  _ = player.listen(1000)
+  var unmuted = copy player
+  player.set_muted(1, true)
+  whole = side_of(unmuted.listen(1000), 1)
+  for frame, sample in side_of(player.listen(1000), 1) {
+    expect whole[frame] > 8000 and is_near(sample, whole[frame] * max(768 - frame, 0) / 768)
+  }
+}
