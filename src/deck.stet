@@ -198,7 +198,7 @@ fn Deck.go_to(edit self, row: Int, frames_into_row: Int) {
 
 // Returns how many frames it wrote. If the song ends, the rest of the buffer is silence. The
 // shares are those of `lead` frames before the buffer.
-pub fn Deck.render(edit self, edit samples: [i16], mutes: Mutes, lead: Size) -> Size {
+pub fn Deck.render(edit self, edit samples: [i16], mutes: Mutes, lead: u32) -> Size {
   require samples.size % 2 == 0
   claim never panics except [count_overflowed]
   claim terminates
@@ -251,6 +251,8 @@ inline fn Deck.mix_up_to(edit self, frames: Int, mutes: Mutes, lead: Size) -> In
 
 // Most small buffers mix nothing, and are quicker with this kept out of their way.
 fn mix(banks: [Voices], edit mixer: Mixer, mutes: Mutes, lead: Size) {
+  proved require banks.size * lanes <= 256
+
   hint.no_inline()
   for i, voices in banks {
     voices.add_to(edit mixer, k => mutes.share(u8(i * lanes + k)).after(lead))

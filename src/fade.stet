@@ -33,7 +33,7 @@ pub fn Fade.add_to(edit self, edit samples: [i16], edit outgoing: Deck, mutes: M
 
     size = min(min(samples.size / 2 - done, @frames_left), piece_frames)
     var piece = [i16(0); 2 * piece_frames]
-    _ = outgoing.render(edit piece[..2 * size], mutes, done)
+    _ = outgoing.render(edit piece[..2 * size], mutes, u32(done))
     for i in 0..2 * size {
       faded = Int(piece[i]) * (@frames_left - i / 2) / @frames
       edit sample = samples[2 * done + i]

@@ -38,6 +38,9 @@ pub type Player {
   // The fields that a game reads are the deck's.
   claim identical(@song, @deck.song) and @row == @deck.row and @tick == @deck.tick
 
+  // A change of mute takes 2 ms, rounded down.
+  claim @mutes.ramp_frames == 2 * @song.sample_rate / 1000
+
   claim if @taken is some(taken) { taken.time is none }
 
   // A cue that waits is never left behind, and the song doesn't end before it.
@@ -64,6 +67,9 @@ pub fn Player.new(take song: Frozen<Song>) -> Player {
   claim never panics
   claim terminates
   claim identical(result.song, old song) and result.row == 0 and result.position() == 0
+  claim not result.mutes.has_played and every channel: u8 {
+    not result.is_muted(channel) and result.mutes.share(channel).frames_to_goal() == 0
+  }
 
   mutes = Mutes.new(timing.ramp_frames(song.sample_rate))
   Player { song, row: 0, tick: 0, deck: Deck.new(song), mutes }
@@ -121,6 +127,8 @@ pub fn Player.seek(edit self, row: Int) fails OutsideSong {
     identical(self, old self)
   }
 
+  claim if succeeds { @mutes.is_cut_from(old @mutes) }
+
   @deck.seek(row)
   (@row, @tick, @next, @taken) = (@deck.row, @deck.tick, none, none)
   @mutes.cut()
@@ -139,6 +147,8 @@ pub fn Player.seek_frame(edit self, frame: Int) fails OutsideSong {
   } else {
     identical(self, old self)
   }
+
+  claim if succeeds { @mutes.is_cut_from(old @mutes) }
 
   @deck.seek_frame(frame)
   (@row, @tick, @next, @taken) = (@deck.row, @deck.tick, none, none)
@@ -169,6 +179,7 @@ pub fn Player.cue(
   claim succeeds == (wanted.has_row(row) and wanted.sample_rate == before.song.sample_rate)
   claim (fails OutsideSong(_)) == not wanted.has_row(row)
   claim if fails { identical(self, before) }
+  claim identical(@mutes, before.mutes)
 
   claim if succeeds {
     wait.ends_at(before.song, before.position() + before.fade_frames_left(), result)
@@ -216,6 +227,7 @@ pub fn Player.cancel_cue(edit self) {
   claim never panics
   claim terminates
   claim @cue_time() is none and @plays_on_from(old self, 0)
+  claim identical(@mutes, old @mutes)
 
   @next = none
   if @fade_frames_left() == 0 { @taken = none }
@@ -244,7 +256,32 @@ pub spec fn Player.plays_on_from(self, earlier: Player, frames: Int) -> Bool {
 
 // Mutes or unmutes a channel, over the first 2 ms that are rendered next, or at once if nothing has
 // been since the player was made or last sought. The song needn't have the channel.
-pub fn Player.set_muted(edit self, channel: u8, is_muted: Bool) { @mutes.set(channel, is_muted) }
+pub fn Player.set_muted(edit self, channel: u8, is_muted: Bool) {
+  spec before = old @mutes
+
+  claim never panics
+  claim terminates
+  claim never allocates
+  claim never frees
+  claim @is_muted(channel) == is_muted
+
+  // The share goes on from where it is, unless nothing has been heard yet.
+  claim if before.has_played {
+    @mutes.share(channel).parts == before.share(channel).parts
+  } else {
+    @mutes.share(channel).frames_to_goal() == 0
+  }
+
+  // Nothing else changes.
+  claim every other: u8 {
+    other == channel or @mutes.share(other) == before.share(other)
+  }
+
+  claim @mutes.has_played == before.has_played
+  claim identical(self, Player { ..old self, mutes: @mutes })
+
+  @mutes.set(channel, is_muted)
+}
 
 pub fn Player.is_muted(self, channel: u8) -> Bool { @mutes.share(channel).is_muted }
 
@@ -269,6 +306,7 @@ pub fn Player.render(edit self, edit samples: [i16]) -> Size {
 
   claim 2 * result == samples.size or (2 * result < samples.size and @has_ended())
   claim every i in 2 * result..samples.size { samples[i] == 0 }
+  claim @mutes.follows(old @mutes, result)
 
   var written = 0
   if @cue_time() is some(time) {
@@ -289,12 +327,18 @@ fn Player.play(edit self, edit samples: [i16]) -> Size {
   claim @plays_on_from(old self, result) and identical(@next, old @next)
   claim 2 * result == samples.size or (2 * result < samples.size and @has_ended())
   claim every i in 2 * result..samples.size { samples[i] == 0 }
+  claim @mutes.follows(old @mutes, result)
 
   written = @deck.render(edit samples, @mutes, 0)
   (@row, @tick) = (@deck.row, @deck.tick)
   if edit @taken is some(taken) {
+    spec frames_left = taken.fade.frames_left
     taken.fade.add_to(edit samples[..2 * written], edit taken.deck, @mutes)
+    prove taken.fade.frames_left == max(frames_left - written, 0)
   }
+
+  // A player that's still playing was before too, so its fade was running.
+  prove @has_ended() or not (old self).has_ended()
 
   @mutes.pass(written)
   written
