@@ -62,3 +62,30 @@ pub fn takes_cue_on_time(
     and cued.channels() == sought.channels()
     and cued.cue_time() is none
 }
+
+// Two players that differ in a mute get as many frames from a buffer, and then report the same.
+pub fn muting_changes_only_the_sound(
+  original: Player,
+  channel: u8,
+  is_muted: Bool,
+  edit samples: [i16],
+) -> Bool {
+  proved require samples.size % 2 == 0
+  claim result
+
+  var changed = copy original, left_alone = copy original
+  changed.set_muted(channel, is_muted)
+  frames = changed.render(edit samples)
+  usual_frames = left_alone.render(edit samples)
+
+  // Neither can go past the end at which the other stopped.
+  proof player.stops_at_the_end(changed)
+  proof player.stops_at_the_end(left_alone)
+  prove frames == usual_frames
+  if frames != usual_frames { return false }
+  proof player.meet_on_a_frame(changed, left_alone)
+  (changed.row, changed.tick, changed.frame(), changed.place())
+      == (left_alone.row, left_alone.tick, left_alone.frame(), left_alone.place())
+    and (changed.has_ended(), changed.cue_time()) == (left_alone.has_ended(), left_alone.cue_time())
+    and changed.channels() == left_alone.channels()
+}

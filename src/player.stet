@@ -367,6 +367,12 @@ pub proof fn is_within_reach(player: Player) {
   deck.is_within_reach(player.deck)
 }
 
+pub proof fn stops_at_the_end(player: Player) {
+  claim if player.song.loop_start is none { player.position() <= player.song.length.frames }
+
+  if player.song.loop_start is none { deck.is_within_reach(player.deck) }
+}
+
 // Each frame of a song is in only one row and tick.
 pub proof fn meet_on_a_frame(a: Player, b: Player) {
   require identical(a.song, b.song), a.position() == b.position()
