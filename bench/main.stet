@@ -1,5 +1,5 @@
-// Times loading, seeking, cueing and rendering, on songs in which every channel is busy on every
-// row, and on some whose channels take many laps to settle.
+// Times loading, seeking, cueing, muting and rendering, on songs in which every channel is busy on
+// every row, and on some whose channels take many laps to settle.
 import random
 import tracker { Cell, Count, Effect, Instrument, Pattern, Player, Plays, Row, Score, Song, Wave }
 
@@ -99,13 +99,25 @@ fn measure(score: Score, max_rows: Size = 100_000) {
     for _ in 0..100 { _ = player.render(edit buffer) }
   })
 
+  last_sample = buffer[959]
+
+  // Muting takes longest when every channel changes before every buffer.
+  player.seek(0)
+  muting = time(10, () => {
+    for i in 0..100 {
+      for channel in 0..score.channel_count { player.set_muted(u8(channel), i % 2 == 0) }
+      _ = player.render(edit buffer)
+    }
+  })
+
   minutes = song.length.frames / sample_rate / 60
   Console.print(
     "{score.channel_count} channels, {rows} rows, {minutes} minutes, {bytes.size} bytes"
   )
   Console.print("  load {load}, seek {seek}, seek to a later lap {later_seek}")
   Console.print("  cue {cue}, cue on the widest grid {widest_cue}")
-  Console.print("  a second of sound {render}, of a fade {fade} (last sample {buffer[959]})")
+  Console.print("  a second of sound {render}, of a fade {fade} (last sample {last_sample})")
+  Console.print("  a second of changing every mute {muting}")
 }
 
 fn main() {
