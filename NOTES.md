@@ -1,7 +1,7 @@
 # Notes
 
 ## Open questions
-None.
+- Does "out by 2", while a share moves, have to hold for a mix whose channels are far too loud and cancel each other? The mix is summed in 32-bit floats, muted or not. With 256 squares at full gain, half high and half low, a sample was out by 2.5 from exact arithmetic, and with 64 by 1.4. It's left so, since a wider sum for every frame would change the sound and speed of programs that mute nothing, and one for just the 2 ms would take a second mixer.
 
 ## Rules that always hold
 1. Seeking to a row gives every channel the same pitch, volume and effect memory as playing there from the start.

@@ -1,5 +1,5 @@
 # tracker
-A tick-driven player for pattern-based game music. It reads a song from packed bytes, and plays its slides, arpeggios, vibrato, tempo changes, jumps and nested repeats on simple oscillators. A silent first pass finds the song's length and its true loop, and leaves checkpoints so that a seek takes microseconds. One file can hold several sections, and a game can cue a change from one to another on the beat.
+A tick-driven player for pattern-based game music. It reads a song from packed bytes, and plays its slides, arpeggios, vibrato, tempo changes, jumps and nested repeats on simple oscillators. A silent first pass finds the song's length and its true loop, and leaves checkpoints so that a seek takes microseconds. One file can hold several sections, and a game can cue a change from one to another on the beat, or mute any channel.
 
 Add it with `stet add PATH/TO/THIS/FOLDER music/tracker`, and then:
 
@@ -45,6 +45,7 @@ fn main() {
 | `player.seek(row)`, `player.seek_frame(frame)` | Go anywhere, on any lap of the loop, or fail with `OutsideSong`. In a song with no loop, `seek_frame(song.length.frames)` leaves the player ended, as playing there does. |
 | `player.cue(target, row, wait, fade_ms)` | Changes to a row of any song when the wait is over, and returns the row and frame at which it will. It fails with `OutsideSong` or `OtherSampleRate`. |
 | `player.cue_time()`, `player.cancel_cue()` | Give that answer again, or none if no cue waits, and cancel the cue. |
+| `player.set_muted(channel, is_muted)`, `player.is_muted(channel)` | Mute or unmute a channel from 0 to 255, and ask what was last set. |
 | `player.song`, `row`, `tick`, `frame()`, `place()`, `has_ended()` | Say where the player is. |
 | `player.channels()` | Returns each channel's pitch, volume and effect memory. |
 | `score.pack()` | Writes a song in the format that [FORMAT.md](FORMAT.md) describes. src/score.stet has the fields. |
@@ -71,6 +72,20 @@ Console.print("the battle begins at frame {time.frames}")
 Keep calling `render`, which changes songs on that very frame. After it, all that the player reports is the target's. A new cue replaces the one that waits, and a seek cancels it and cuts any fade.
 
 Since `render` frees nothing, a player holds on to a song that has faded out until your next `cue`, `cancel_cue` or seek. Those calls may allocate or free memory.
+
+## Muting
+```stet
+const drums = 3
+var player = Player.new(calm)
+player.set_muted(drums, true)  // Nothing has been rendered, so the level begins without them.
+
+// Later, as often as you like:
+player.set_muted(drums, not is_enemy_near)
+```
+
+A change begins with the next buffer and takes 2 ms, so that it doesn't click. It's whole at once if no frame has been rendered since the player was made or last sought, and a seek finishes it. A muted channel plays on unheard, so it comes back in step.
+
+Mutes belong to the player. They last through laps, seeks and cues, and apply to both songs of a fade. You can mute a channel that only a later song has.
 
 ## The demo
 It plays the tune in demo/tune.stet, or a packed song that you name after the output, into a WAV file.
@@ -108,7 +123,9 @@ The slowest load that we've found at 100,000 takes about 1.2 s, and is of a 69 M
 
 A cue takes 2 to 5 µs more than a seek in its target, or about 10 µs more on the widest grid, and 40 µs in all in the slowest song that we've found. A second of a fade takes the time of both songs, and about 0.5 ms more.
 
-A player takes about 32 KB, and up to three times that once it's been cued. `render` mixes ahead to the end of the tick, by at most 1,536 frames, so with small buffers some calls do the work of several.
+A muted channel isn't mixed. Changing every channel's mute before every 10 ms buffer makes rendering two or three times as slow.
+
+A player takes about 33 KB, and up to three times that once it's been cued. `render` mixes ahead to the end of the tick, by at most 1,536 frames, so with small buffers some calls do the work of several. It doesn't during the 2 ms of a change of mute, when very small buffers cost more.
 
 ## What's proved
 `stet prove --list-claims` lists the claims. They take two steps as the definition of playing: `Flow.next`, which says what row follows another, and `track.of_row`, which takes one channel through each row in turn.
@@ -123,11 +140,14 @@ A player takes about 32 KB, and up to three times that once it's been cued. `ren
 - **A cue answers with the first row that its wait allows,** from the player's frame or the end of a running fade, or with the song's length if there's no such row. It fails just when the target hasn't the row or has another sample rate, and then changes nothing.
 - **A cue is taken on exactly the frame that it answered,** whatever the buffers' sizes. Until then they're filled, and `cue_time()` gives that answer. On that frame, the player has the row, frame, place and channels of a new one that has sought the target's row. After `cancel_cue` no cue waits, and after a seek that succeeds no fade runs either.
 - **A cue's work is limited.** It steps through fewer than 420 rows, whatever the songs, the laps and the fades.
+- **Muting changes nothing else that a player reports.** All that's proved here holds whatever is muted. With or without a change of mute, the next buffer gets as many frames, and leaves the same row, tick, frame, place, channels, `has_ended()` and `cue_time()`.
+- **A mute lasts until you change it,** through rendering, seeks and cues. None is set at first, and setting one leaves the others alone.
+- **A channel's share of the mix moves evenly,** from where it is, by 1/R with each frame that `render` returns, where R is the frames in 2 ms. It stops at 0 or 1. A seek that succeeds takes it there at once, and so does a change with no frame rendered since the player was made or sought. That the samples follow the shares is only tested.
 - **No song gets past `max_rows`,** which is 100,000 if you leave it out.
 - **A load's work is limited.** Once the bytes are read, it steps through at most 13 million rows, counting all its passes, or 130 for each of a higher `max_rows`. It reads no clock. How long the reading and the steps take is only measured.
 - **A song is only refused for having too many rows if it has more than `max_rows`** (or 2^40). One that ends within that many is only refused if it's damaged or hasn't the order that you name.
-- **No song can make the player panic or run forever.** For any bytes, loading, seeking, cueing, rendering and asking where the player is all come to an end, without a panic. That leaves out how long a load takes, running out of memory, and the checks below.
-- `render` never allocates or frees memory, even as it takes a cue, so it suits an audio callback.
+- **No song can make the player panic or run forever.** For any bytes, loading, seeking, cueing, muting, rendering and asking where the player is all come to an end, without a panic. That leaves out how long a load takes, running out of memory, and the checks below.
+- `render` never allocates or frees memory, even as it takes a cue, so it suits an audio callback. Nor does `set_muted`.
 
 `stet add` still reports one call of `panic`, which is the count below, and four loops, since it doesn't use the claims that show that they end.
 
@@ -143,4 +163,5 @@ A player takes about 32 KB, and up to three times that once it's been cued. `ren
 - That a song is read as it was written, and which songs are refused as damaged, for a missing order or for their unsettled channels.
 - How much time and memory a load takes (src/drift.tests and test/unsettled.stet check the passes and their limit, and test/load_time.sh times the slowest songs that we know of), and the answers of `first_row_at`.
 - How long a fade lasts and how it sounds, and that the target sounds as it would on a new player. Random cues, cancels, seeks and buffers are compared, sample for sample, with a plain player (src/jukebox.tests).
+- How a mute sounds. Once the shares stop, the samples are compared exactly with those of the song without the muted channels' cells. Random changes of mute, among cues, seeks and buffers, are compared sample for sample with that plain player.
 - The values of the samples: wave shapes, tuning, levels, the lack of clicks, the silence of a bank's spare lanes, and that buffer sizes make no difference. The vector code is compared exactly with a plain version, which takes one channel and one sample at a time (src/plain.tests).
