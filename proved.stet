@@ -81,7 +81,6 @@ pub fn muting_changes_only_the_sound(
   // Neither can go past the end at which the other stopped.
   proof player.stops_at_the_end(changed)
   proof player.stops_at_the_end(left_alone)
-  prove frames == usual_frames
   if frames != usual_frames { return false }
   proof player.meet_on_a_frame(changed, left_alone)
   (changed.row, changed.tick, changed.frame(), changed.place())

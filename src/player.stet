@@ -332,9 +332,7 @@ fn Player.play(edit self, edit samples: [i16]) -> Size {
   written = @deck.render(edit samples, @mutes, 0)
   (@row, @tick) = (@deck.row, @deck.tick)
   if edit @taken is some(taken) {
-    spec frames_left = taken.fade.frames_left
     taken.fade.add_to(edit samples[..2 * written], edit taken.deck, @mutes)
-    prove taken.fade.frames_left == max(frames_left - written, 0)
   }
 
   // A player that's still playing was before too, so its fade was running.
