@@ -75,7 +75,7 @@ Since `render` frees nothing, a player holds on to a song that has faded out unt
 
 ## Muting
 ```stet
-const drums = 3
+drums: u8 = 3
 var player = Player.new(calm)
 player.set_muted(drums, true)  // Nothing has been rendered, so the level begins without them.
 
