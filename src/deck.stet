@@ -1,6 +1,5 @@
 // Plays one song into the caller's buffers, and seeks in it.
 
-import hint
 import ./change { lanes }
 import ./channel { Channel, Ticks }
 import ./flow { Flow, last_countable_row }
@@ -249,11 +248,10 @@ inline fn Deck.mix_up_to(edit self, frames: Int, mutes: Mutes, lead: Size) -> In
   min(wanted, @mixed_end - @frames_into_tick)
 }
 
-// Most small buffers mix nothing, and are quicker with this kept out of their way.
+// Fills the mixer's block, whose first frame is `lead` after the one that the shares are for.
 fn mix(banks: [Voices], edit mixer: Mixer, mutes: Mutes, lead: Size) {
   proved require banks.size * lanes <= 256
 
-  hint.no_inline()
   for i, voices in banks {
     voices.add_to(edit mixer, k => mutes.share(u8(i * lanes + k)).after(lead))
   }
