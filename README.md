@@ -128,26 +128,39 @@ A muted channel isn't mixed. Changing every channel's mute before every 10 ms bu
 A player takes about 33 KB, and up to three times that once it's been cued. `render` mixes ahead to the end of the tick, by at most 1,536 frames, so with small buffers some calls do the work of several. It doesn't during the 2 ms of a change of mute, when very small buffers cost more.
 
 ## What's proved
-`stet prove --list-claims` lists the claims. They take two steps as the definition of playing: `Flow.next`, which says what row follows another, and `track.of_row`, which takes one channel through each row in turn.
+`stet prove --list-claims` lists the claims. Three gaps run through them all, and are only tested:
+- **What the sound is.** The proofs say where a player is and what its channels hold, but not what samples that makes.
+- **What a song means.** The proofs take the song as it was read, and two functions as the definition of playing it: `Flow.next` says which row follows another, and `track.of_row` takes one channel through the rows. They don't show that these, or the reader, follow FORMAT.md and NOTES.md.
+- **How long a fade lasts,** and so how long it holds the next cue back.
 
-- **Seeking matches playing.** After any mix of playing and seeking, on any lap, a player is at the place that playing from the start gives its row. Each of its channels has the pitch, volume and effect memory that playing gives that row and tick. This covers the vector code that steps the channels, the checkpoints, and notes that are held from lap to lap.
-- **A seek lands where it's asked to.** `seek` goes to the first frame of the row, and `seek_frame` to that very frame. They fail only for a point that's outside the song or past row 2^40, and then change nothing. The end of a song with no loop is a frame that can be sought, but isn't in any row.
+### Songs
+- **A song is given a loop only if it never ends.** Its places, repeat counts, speeds and tempos recur from `loop_start.rows` on, from no earlier row, and in no shorter lap. A song with no loop ends after exactly `length.rows`.
+- **A counted repeat isn't mistaken for the loop.** The proved part is that coming back to a row with another count isn't taken for it. That the plays are counted, so that the repeat finishes, is only tested.
+- **Frames are exact.** `length`, `loop_start`, `frame_of`, `row_around` and `frame()` all count the frames of the rows that are played, and every lap has as many. A tick is within half a frame of 2.5 / tempo seconds.
+- **A section begins at the top of its order.** All that's proved of a song holds for a section too.
+- **A song that loads is no longer than `max_rows`,** which is 100,000 if you leave it out. A loop counts once.
+- **A song is only refused for its `:rows` if it has more than `max_rows`** (or 2^40). Within that many, a song that ends is only refused as `Damaged` or for `NoSuchOrder`. One that loops can also be refused for its `:unsettled_channels`.
+
+### Playing and seeking
+- **`render` moves the player on by just the frames that it returns.** It fills the buffer unless the song ends with no cue waiting, and then the rest is silence.
+- **Seeking matches playing.** After any mix of playing and seeking, on any lap, a player is at the place that playing from the start gives its row. Each of its channels has the pitch, volume and effect memory that playing gives that row and tick.
+- **A seek lands where it's asked to.** `seek` goes to the first frame of the row, and `seek_frame` to that very frame, which may be the end of a song with no loop. They fail only for a point that's outside the song or past row 2^40, and then change nothing.
 - **A saved position can be restored.** `seek_frame` accepts any `frame()` that a player of the same song reports, as far as row 2^40, even after the song has ended. It gives the row, tick, place, channels and `has_ended()` that the player had there.
-- **A song is given a loop only if it never ends.** So coming back to a row in a counted repeat isn't taken for the loop. That the repeat then finishes is only tested. A looping song's places, repeat counts, speeds and tempos recur from `loop_start.rows` on, from no earlier row, and in no shorter lap. A song with no loop ends after exactly `length.rows`.
-- **Frames are exact.** `length`, `loop_start`, `frame_of`, `row_around` and `frame()` all count the frames of the rows that are played, and every lap has as many. A tick is within half a frame of 2.5 / tempo seconds. `render` moves on by just the frames that it returns, and any that come after a cue's frame are the target's. It fills the buffer until `length.frames` of a song with no loop and no cue, and leaves silence after that.
-- **A seek's work is limited,** whatever the song's length and whichever the lap. `seek` steps through fewer than 32 rows, and `seek_frame` fewer than 64, after at most one lookup for each channel. That each step and lookup is quick is only measured.
-- **A section begins at the top of its order,** and all that's proved here of a song is proved from any first order.
-- **A cue answers with the first row that its wait allows,** from the player's frame or the end of a running fade, or with the song's length if there's no such row. It fails just when the target hasn't the row or has another sample rate, and then changes nothing.
-- **A cue is taken on exactly the frame that it answered,** whatever the buffers' sizes. Until then they're filled, and `cue_time()` gives that answer. On that frame, the player has the row, frame, place and channels of a new one that has sought the target's row. After `cancel_cue` no cue waits, and after a seek that succeeds no fade runs either.
-- **A cue's work is limited.** It steps through fewer than 420 rows, whatever the songs, the laps and the fades.
+
+### Cues
+- **A cue answers with the first row that its wait allows,** counting from the player's frame, or from the end of a running fade. If there's no such row, it answers with the song's length. It fails just when the target hasn't the row or has another sample rate, and then changes nothing.
+- **A cue is taken on exactly the frame that it answered,** whatever the buffers' sizes. Until then, `cue_time()` gives that answer. On that frame, the player has the row, frame, place and channels of a new one that has sought the target's row, and it plays on from there.
+- **No cue waits after `cancel_cue`, or after a seek that succeeds.** The seek also stops any fade.
+
+### Muting
 - **Muting changes nothing else that a player reports.** All that's proved here holds whatever is muted. With or without a change of mute, the next buffer gets as many frames, and leaves the same row, tick, frame, place, channels, `has_ended()` and `cue_time()`.
 - **A mute lasts until you change it,** through rendering, seeks and cues. None is set at first, and setting one leaves the others alone.
-- **A channel's share of the mix moves evenly,** from where it is, by 1/R with each frame that `render` returns, where R is the frames in 2 ms. It stops at 0 or 1. A seek that succeeds takes it there at once, and so does a change with no frame rendered since the player was made or sought. That the samples follow the shares is only tested.
-- **No song gets past `max_rows`,** which is 100,000 if you leave it out.
-- **A load's work is limited.** Once the bytes are read, it steps through at most 13 million rows, counting all its passes, or 130 for each of a higher `max_rows`. It reads no clock. How long the reading and the steps take is only measured.
-- **A song is only refused for having too many rows if it has more than `max_rows`** (or 2^40). One that ends within that many is only refused if it's damaged or hasn't the order that you name.
-- **No song can make the player panic or run forever.** For any bytes, loading, seeking, cueing, muting, rendering and asking where the player is all come to an end, without a panic. That leaves out how long a load takes, running out of memory, and the checks below.
-- `render` never allocates or frees memory, even as it takes a cue, so it suits an audio callback. Nor does `set_muted`.
+- **A change of mute moves evenly, and takes at most 2 ms.** The player keeps a share for each channel, from 0 for muted to 1 for heard. Each frame that `render` returns moves it one equal step, from where it is. A seek that succeeds finishes the change, and it's whole at once if no frame has been rendered since the player was made or sought. That the samples follow the shares is only tested.
+
+### Safety and speed
+- **No song can make the player panic or run forever.** For any bytes, loading, seeking, cueing, muting, rendering and asking where the player is all come to an end, without a panic. That leaves out running out of memory, and the checks in the next section.
+- **Each call steps through only so many rows,** whatever the song and whichever the lap. That's fewer than 32 for `seek`, 64 for `seek_frame` and 420 for `cue`. For a load it's at most 13 million, or 130 times `max_rows` if you raise that. How long the calls take, with their other work, is only measured (see Speed).
+- **`render` and `set_muted` never allocate or free memory,** even as a cue is taken, so they suit an audio callback. That doesn't cover a JavaScript build.
 
 `stet add` still reports one call of `panic`, which is the count below, and four loops, since it doesn't use the claims that show that they end.
 
@@ -158,7 +171,7 @@ A player takes about 33 KB, and up to three times that once it's been cued. `ren
 - `Channel.play`, which the player doesn't call, panics if its cell names an instrument that it isn't given.
 
 ## What's only tested
-- That those two steps do what FORMAT.md and NOTES.md say. They, and the fields that `channels()` returns, are compared on random songs with a plain player that goes tick by tick (src/model.tests).
+- That `Flow.next` and `track.of_row` do what FORMAT.md and NOTES.md say. They, and the fields that `channels()` returns, are compared on random songs with a plain player that goes tick by tick (src/model.tests).
 - That a counted repeat finishes, even with jumps inside it. Random songs with no restart and no jump back have to end (src/shape.tests).
 - That a song is read as it was written, and which songs are refused as damaged, for a missing order or for their unsettled channels.
 - How much time and memory a load takes (src/drift.tests and test/unsettled.stet check the passes and their limit, and test/load_time.sh times the slowest songs that we know of), and the answers of `first_row_at`.
