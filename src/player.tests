@@ -4,7 +4,7 @@ import ./jukebox { Jukebox, Tape }
 import ./model
 import ./plain
 import ./score { Cell, Instrument, Row, Score }
-import ./songs { blank, jump_to, level_music, random_song, song_of, strike }
+import ./songs { blank, jump_to, level_music, random_song, song_of, square_song, strike }
 import ./timing
 
 fn player_of(written: Score, sample_rate: timing.SampleRate = 8000) -> Player {
@@ -353,6 +353,38 @@ test "a cue can wait for the end" {
     each((0, 10, 57_600), (11_520, 10, 57_600), (57_600, 10, 57_600), (57_601, 18, 103_680))
   var player = played_for(calm(), frame)
   expect player.cue(battle(), 0, :end, 100) == Time { rows, frames }
+}
+
+fn loaded(written: Score, first_order: Int = 0) -> Frozen<Song> {
+  Frozen.of(Song.load(written.pack(), 48_000, first_order: first_order))
+}
+
+// Returns the answer to a cue for the end that's given at this frame.
+fn end_after(take song: Frozen<Song>, frame: Int) -> Time {
+  var player = Player.new(song)
+  player.seek_frame(frame)
+  player.cue(calm(), 0, :end, 100)
+}
+
+test "a change of tempo that's never set back moves the loop point, but not the end" {
+  last = blank(60) + [Row { tempo: 120 }] + blank(3)
+  slowing = loaded(square_song([blank(64), blank(64), blank(64), last], 0))
+  expect slowing.length == Time { rows: 508, frames: 2_987_520 } and slowing.loop_start?.rows == 252
+  expect end_after(slowing, 250 * 5760) == Time { rows: 256, frames: 1_475_520 }
+  expect end_after(slowing, each(1_475_521, 2_987_520)) == Time { rows: 512, frames: 3_011_520 }
+
+  far = slowing.frame_of(256_000_001) else panic("it loops")
+  expect end_after(slowing, far) == Time { rows: 256_000_256, frames: 1_536_001_475_520 }
+}
+
+test "so does a change of speed, after an intro or in a section" {
+  rows: List<Row> = [Row { repeats_begun: 1 }, Row { repeats_ended: [2] }, Row {}, Row { speed: 3 }]
+  written = square_song([blank(2), rows], 1)
+  quickening = loaded(written)
+  expect quickening.length.rows == 13 and quickening.loop_start?.rows == 7
+  expect end_after(quickening, 0) == Time { rows: 8, frames: 43_200 }
+  expect end_after(quickening, 43_201) == Time { rows: 14, frames: 60_480 }
+  expect end_after(loaded(written, first_order: 1), 0) == Time { rows: 6, frames: 31_680 }
 }
 
 test "a cue can go to any lap of its target" {

@@ -80,6 +80,12 @@ pub fn level_music() -> Score {
   Score { ..written, channel_count: 1, instruments: [Instrument { wave: :sine }] }
 }
 
+// A song of one channel, whose only instrument is a square.
+pub fn square_song(patterns: [List<Row>], restart: u8? = none) -> Score {
+  instruments: List<Instrument> = [Instrument { wave: :square }]
+  Score { ..song_of(patterns, restart), channel_count: 1, instruments }
+}
+
 // A small song that's crowded with repeats, jumps and effects.
 pub fn random_song(seed: u32, channel_count: Count = 3) -> Score {
   var rng = random.new(seed)
