@@ -2,6 +2,7 @@
 
 import ./deck { count_overflowed }
 import ./flow { Flow }
+import ./route
 import ./song { Song, Time, skips_laps }
 import ./timing { row_frames }
 
@@ -24,9 +25,7 @@ pub spec fn Wait.accepts(self, song: Song, earliest: Int, row: Int) -> Bool {
   row >= 0 and song.frames_to(row) >= earliest and match self {
     :grid(grid) =>
       played.place.row % grid == 0 or (row >= 255 and song.frames_to(row - 255) >= earliest)
-    :end => song.loop_start is some(start)
-      and row >= song.length.rows
-      and (row - song.length.rows) % (song.length.rows - start.rows) == 0
+    :end => route.comes_round(song.checkpoints.sheet, row)
   }
 }
 

@@ -1,7 +1,7 @@
 import random
 import ./model
 import ./score { Row, Score }
-import ./songs { blank, jump_to, level_music, random_song, repeated, song_of }
+import ./songs { blank, jump_to, jumpy_song, level_music, random_song, repeated, song_of }
 
 // Returns the row and the frame at which a cue is taken, if it can't be before this frame.
 fn answer(written: Score, earliest: Int, wait: Wait, first_order: Int = 0) -> (Int, Int) {
@@ -63,6 +63,34 @@ test "the answer is the model's, in any section and on any lap" (seed: u32) {
     for wait in [Wait.end, Wait.grid(1 + rng.below(12)), Wait.grid(256)] {
       time = time_for(wait, section, earliest)
       expect (time.rows, time.frames) == model.cue_time(written, order, 48_000, wait, earliest)
+    }
+  }
+}
+
+// Returns the rows of a section's first few ends, and of one that's a million laps on.
+fn end_rows(written: Score, first_order: Int) -> List<Int> {
+  section = Song.load(written.pack(), 48_000, first_order: first_order)
+  var ends: List<Time> = [time_for(:end, section, 0)]
+  for i in 0..3 { ends.push(time_for(:end, section, ends[i].frames + 1)) }
+  if section.frame_of(1_000_000 * (ends[1].rows - ends[0].rows)) is some(far) {
+    ends.push(time_for(:end, section, far))
+  }
+
+  ends.map(end => end.rows)
+}
+
+test "no change of speed or tempo moves an end, on any lap" (seed: u32) {
+  var rng = random.new(seed)
+  for written in [random_song(seed), jumpy_song(seed, (_, any_row) => any_row)] {
+    order = rng.below(written.orders.size)
+    var changed = model.steady(written)
+    expected = end_rows(changed, order)
+    for _ in 0..4 {
+      edit pattern = changed.patterns[rng.below(changed.patterns.size)]
+      edit row = pattern.rows[rng.below(pattern.rows.size)]
+      pace = u8(32 + rng.below(224))
+      if rng.below(2) == 0 { row.speed = pace } else { row.tempo = pace }
+      expect end_rows(changed, order) == expected
     }
   }
 }

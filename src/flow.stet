@@ -3,7 +3,7 @@
 must not panic
 
 import ./score { Place, Speed, Tempo }
-import ./sheet { Sheet, has_place, max_nesting }
+import ./sheet { Repeat, Sheet, has_place, max_nesting }
 
 // A song's control state during one row. It holds all that decides which rows follow and how long
 // they last, so if it ever recurs, the song goes round forever. A counted repeat comes back to the
@@ -19,6 +19,11 @@ pub data Flow {
   // How often the repeat at each depth has gone back. It's 0 at a depth that has no open repeat.
   returns: [u8; max_nesting],
 }
+
+// The part of that which decides which rows follow.
+pub data Route { place: Place, returns: [u8; max_nesting] }
+
+pub fn Flow.route(self) -> Route { Route { place: @place, returns: @returns } }
 
 // A song that loops has rows without end, but any later row's frame might not fit in an Int. The
 // quickest song takes 340 years to get this far.
@@ -48,14 +53,8 @@ pub fn Flow.next(self, sheet: Sheet) -> Flow? {
 
   row = sheet.row(@place)
   var flow = self
-  for repeat in sheet.repeats[row.repeats.start..row.repeats.end] {
-    edit returns = flow.returns[repeat.depth]
-    if returns < repeat.plays - 1 {
-      returns += 1
-      return flow.at(sheet, Place { ..@place, row: repeat.first_row })
-    }
-
-    returns = 0
+  if go_back(edit flow.returns, sheet.repeats[row.repeats.start..row.repeats.end]) is some(top) {
+    return flow.at(sheet, Place { ..@place, row: top })
   }
 
   is_last_row = Int(@place.row) + 1 >= sheet.orders[@place.order].size
@@ -75,6 +74,25 @@ pub fn Flow.next(self, sheet: Sheet) -> Flow? {
     :jump(place) => flow.at(sheet, place)
     :stop => none
   }
+}
+
+// Counts a play of the repeats that end with a row. If one goes back, it returns the row to go to.
+fn go_back(edit returns: [u8; max_nesting], ending: [Repeat]) -> u8? {
+  claim if result is some(row) {
+    any repeat in ending { repeat.first_row == row }
+  }
+
+  for repeat in ending {
+    edit count = returns[repeat.depth]
+    if count < repeat.plays - 1 {
+      count += 1
+      return repeat.first_row
+    }
+
+    count = 0
+  }
+
+  none
 }
 
 // Like `next`, for a row that's known not to be the last.

@@ -223,6 +223,15 @@ pub fn row_starts(
   starts
 }
 
+// The song as it would be if none of its rows set a speed or a tempo.
+pub fn steady(take score: Score) -> Score {
+  for edit pattern in score.patterns {
+    for edit row in pattern.rows { (row.speed, row.tempo) = (none, none) }
+  }
+
+  score
+}
+
 // Returns the row and the frame at which a cue is taken, if it can't be before the earliest frame.
 pub fn cue_time(
   score: Score,
@@ -231,7 +240,7 @@ pub fn cue_time(
   wait: Wait,
   earliest: Int,
 ) -> (Int, Int) {
-  (length, loop_row) = shape(score, first_order)
+  (length, loop_row) = shape(steady(score), first_order)
   var limit = 2 * length + 256
   loop {
     played = controls(score, limit, first_order)
@@ -240,9 +249,12 @@ pub fn cue_time(
     found = match wait {
       :grid(grid) => next_rows.first_items(256).first_where(row => played[row].row % grid == 0)
         else next_rows.get(255)
-      :end => next_rows.first_where(row => {
-        loop_row is some(first) and row > first and played[row] == played[first]
-      })
+      :end => {
+        unchanged = controls(steady(score), limit, first_order)
+        next_rows.first_where(row => {
+          loop_row is some(first) and row > first and unchanged[row] == unchanged[first]
+        })
+      }
     }
 
     if found is some(row) { return (row, starts[row]) }
