@@ -17,6 +17,7 @@
 11. A cue is as instant as a seek, and rendering never allocates or frees memory.
 12. Muting changes only the sound. A muted channel plays on unheard, and all else that the player reports is as it would have been.
 13. While no share is moving, the samples are exactly those that I'd get if the muted channels had no cells.
+14. Changes of speed and tempo never change which rows count as a song's end, on any lap.
 
 ## Other rules
 - The package has its own packed format, and doesn't read MOD, XM or IT files.
@@ -37,7 +38,7 @@
 - A section begins at its order's top row, with the file's opening speed and tempo, and with channels as at any song's start. Its rows and frames count from 0 there, and `max_rows` counts only its rows. Jumps, the restart and places keep the file's order numbers.
 - Damage anywhere in a file is refused, from any order. Only a sound file is refused for an order that isn't there.
 - A cue on a grid waits for the next row whose number in its pattern is a multiple of the grid. If none of the next 256 rows is, it takes the last of those.
-- A cue for the end waits for the next time that the song comes round to its loop point. Reaching it the first time doesn't count.
+- A cue for the end waits for the next of the rows at which the song would come round to its loop point if none of its rows set a speed or a tempo. Reaching that point the first time doesn't count, and the frames are those that are really played. So the first end can come before the song's `length`.
 - For either, a row counts as next if it begins at or after the player's frame, and at or after the end of any running fade. If the song ends first, the cue answers with its length and is taken there, or at once if it has already ended.
 - A cue is taken as soon as the player is at its frame, even if that's when it's given or at the very end of a buffer. From then on, all that the player reports is the target's, and seeks are in the target.
 - A fade lasts F frames, which is its time at the sample rate, rounded down. The old song plays on under it as if there had been no cue. In frame k, from 0, each old sample is multiplied by (F − k) / F and rounded toward zero. It's added to that of a new player that has sought the target's row, with the same shares, and the sum is clipped to ±32,767, as any mix is.

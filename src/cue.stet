@@ -3,7 +3,7 @@
 import ./deck { count_overflowed }
 import ./flow { Flow }
 import ./route
-import ./song { Song, Time, skips_laps }
+import ./song { Song, Time, has_ends, skips_laps }
 import ./timing { row_frames }
 
 pub type Grid = Int where 1 <= it <= 256
@@ -11,7 +11,7 @@ pub type Grid = Int where 1 <= it <= 256
 // What a cue waits for.
 pub type Wait =
   | grid(Grid)  // The next row whose number in its pattern is a multiple of this.
-  | end         // The next time that the song comes round to its loop point.
+  | end         // The next time that the song comes round, whatever its speeds and tempos.
 
 // A loop may never land on the grid, so a cue settles for the last of this many rows.
 const max_rows_waited = 256
@@ -94,13 +94,23 @@ fn next_on_grid(song: Song, grid: Grid, earliest: Int) -> Time {
 fn next_end(song: Song, earliest: Int) -> Time {
   claim Wait.end.ends_at(song, earliest, result)
 
-  start = song.loop_start else return song.length
-  if earliest <= song.length.frames { return song.length }
+  prove every row in 0..song.first_end.rows {
+    not route.comes_round(song.checkpoints.sheet, row)
+  } by {
+    has_ends(song, row)
+  }
+
+  proof has_ends(song, song.first_end.rows)
+  first = song.first_end
+  start = song.loop_start else return first
+  if earliest <= first.frames { return first }
   lap = song.lap_from(start)
-  count = (earliest - song.length.frames).ceil_div(lap.frames)
-  proof is_first_end(song, start, earliest, count)
+  count = (earliest - first.frames).ceil_div(lap.frames)
   frames = count.checked_mul(lap.frames) else count_overflowed()
-  later_by(song.length, Time { rows: count * lap.rows, frames })
+  end = later_by(first, Time { rows: count * lap.rows, frames })
+  prove end.rows == first.rows + count * lap.rows
+  proof is_first_end(song, start, earliest, count)
+  end
 }
 
 fn later_by(time: Time, distance: Time) -> Time {
@@ -110,25 +120,32 @@ fn later_by(time: Time, distance: Time) -> Time {
   }
 }
 
-// The song comes round to its loop point once in each lap, so one that's fewer laps on is too
-// early.
+// The song comes round once in each lap, so an end that's fewer laps on is too early.
 proof fn is_first_end(song: Song, start: Time, earliest: Int, count: Int) {
   spec lap_rows = song.length.rows - start.rows
   spec lap_frames = song.length.frames - start.frames
-  spec end = song.length.rows + count * lap_rows
+  spec end = song.first_end.rows + count * lap_rows
 
-  require song.loop_start == some(start), count >= 1, lap_frames >= 1
-  require (count - 1) * lap_frames < earliest - song.length.frames <= count * lap_frames
+  require song.loop_start == some(start), count >= 1, lap_frames >= 1, end <= Int.max_value()
+  require (count - 1) * lap_frames < earliest - song.first_end.frames <= count * lap_frames
 
-  claim song.frames_to(end) == song.length.frames + count * lap_frames
-  claim Wait.end.accepts(song, earliest, end)
+  claim song.frames_to(end) == song.first_end.frames + count * lap_frames
+  claim Wait.end.accepts(song, earliest, end) by {
+    has_ends(song, end)
+    prove (end - song.first_end.rows) % lap_rows == 0
+    prove count * lap_rows >= 1
+    prove route.comes_round(song.checkpoints.sheet, end)
+  }
+
   claim every row in 0..end { not Wait.end.accepts(song, earliest, row) } by {
+    has_ends(song, row)
     if Wait.end.accepts(song, earliest, row) {
-      laps = (row - song.length.rows) / lap_rows
-      skips_laps(song, start, song.length.rows, laps)
+      laps = (row - song.first_end.rows) / lap_rows
+      skips_laps(song, start, song.first_end.rows, laps)
       prove laps < count
     }
   }
 
-  skips_laps(song, start, song.length.rows, count)
+  has_ends(song, end)
+  skips_laps(song, start, song.first_end.rows, count)
 }

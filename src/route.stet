@@ -24,6 +24,8 @@ pub spec fn loops_from(sheet: Sheet, top: Int, lap: Int) -> Bool {
 
 // Whether the song is back at the top of its route's loop as this row begins.
 pub spec fn comes_round(sheet: Sheet, row: Int) -> Bool {
+  opaque
+
   any top in 0..row { loops_from(sheet, top, row - top) }
 }
 
@@ -64,4 +66,54 @@ pub proof fn pace_moves_no_end(a: Sheet, b: Sheet, row: Int) {
   claim comes_round(a, row) == comes_round(b, row)
 
   prove every each: Int { of_row(a, each) == of_row(b, each) } by { routes_are_alike(a, b, each) }
+}
+
+// Once a route has recurred, each later one does too.
+pub proof fn keeps_recurring(sheet: Sheet, top: Int, lap: Int, row: Int) {
+  claim if recurs(sheet, top, lap) and row >= top { recurs(sheet, row, lap) }
+  decreases row
+
+  if recurs(sheet, top, lap) and row > top {
+    keeps_recurring(sheet, top, lap, row - 1)
+    flow.stays_ended(sheet, row, row - 1 + lap)
+    if flow.of_row(sheet, row - 1) is some(one)
+        and flow.of_row(sheet, row - 1 + lap) is some(other) {
+      steps_alike(sheet, sheet, one, other)
+    }
+  }
+}
+
+pub proof fn laps_are_alike(sheet: Sheet, row: Int, lap: Int, count: Int) {
+  require recurs(sheet, row, lap), count >= 0
+  claim of_row(sheet, row + count * lap) == of_row(sheet, row)
+  decreases count
+
+  if count > 0 {
+    laps_are_alike(sheet, row, lap, count - 1)
+    keeps_recurring(sheet, row, lap, row + (count - 1) * lap)
+  }
+}
+
+// After a lap of its route, a song's whole control state recurs.
+pub proof fn pace_settles(sheet: Sheet, top: Int, lap: Int) {
+  require recurs(sheet, top, lap)
+  claim flow.recurs(sheet, top + lap, lap)
+
+  sets_pace_alike(sheet, top, lap, top + lap)
+}
+
+// By any row, two laps have set the same speed, or else neither has set one. So it is with tempos.
+proof fn sets_pace_alike(sheet: Sheet, top: Int, lap: Int, row: Int) {
+  require recurs(sheet, top, lap), row >= top
+  claim flow.of_row(sheet, top) is some(a_top)
+    and flow.of_row(sheet, top + lap) is some(b_top)
+    and flow.of_row(sheet, row) is some(a)
+    and flow.of_row(sheet, row + lap) is some(b)
+    and a.route() == b.route()
+    and (a.speed == b.speed or (a.speed == a_top.speed and b.speed == b_top.speed))
+    and (a.tempo == b.tempo or (a.tempo == a_top.tempo and b.tempo == b_top.tempo))
+  decreases row
+
+  keeps_recurring(sheet, top, lap, row)
+  if row > top { sets_pace_alike(sheet, top, lap, row - 1) }
 }

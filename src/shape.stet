@@ -3,11 +3,19 @@
 must not panic
 
 import ./flow { Flow }
+import ./route
 import ./sheet { Sheet }
 
 // Rows are numbered from 0 in the order that they're heard, so a repeat's rows get new numbers each
 // time. After the last, the song either ends or goes on exactly as it did from loop_start.
-pub data Shape { row_count: Int, loop_start: Int? }
+pub data Shape {
+  row_count: Int,
+  loop_start: Int?,
+
+  // The row at which it ends, or its route first comes round. That's sooner than row_count if the
+  // loop only starts once the speed and the tempo have settled.
+  first_end: Int,
+}
 
 // What a song has too much of: rows, or work on channels that keep changing from lap to lap.
 pub type Excess = rows | unsettled_channels
@@ -48,6 +56,15 @@ pub spec fn Shape.describes(self, sheet: Sheet) -> Bool {
   }
 }
 
+pub spec fn Shape.has_first_end_of(self, sheet: Sheet) -> Bool {
+  if @loop_start is some(start) {
+    lap = @row_count - start
+    @first_end <= @row_count and route.loops_from(sheet, @first_end - lap, lap)
+  } else {
+    @first_end == @row_count
+  }
+}
+
 spec fn has_no_loop_below(sheet: Sheet, lap: Int) -> Bool {
   every row: Int {
     every period in 1..lap { not flow.recurs(sheet, row, period) }
@@ -65,7 +82,7 @@ pub fn find(sheet: Sheet, max_rows: Size) -> Shape fails TooLong {
 
   claim terminates
   claim if succeeds {
-    result.describes(sheet) and 1 <= result.row_count <= max_rows
+    result.describes(sheet) and result.has_first_end_of(sheet) and 1 <= result.row_count <= max_rows
   }
 
   claim if fails TooLong(refusal) {
@@ -75,12 +92,12 @@ pub fn find(sheet: Sheet, max_rows: Size) -> Shape fails TooLong {
   shape = match search(sheet, max_rows) {
     :ends(row_count) => {
       proof ends_once(sheet, row_count)
-      Shape { row_count, loop_start: none }
+      Shape { row_count, loop_start: none, first_end: row_count }
     }
     :recurs(row, lap) => {
-      start = first_to_recur(sheet, row, lap)
+      (start, top) = first_to_recur(sheet, row, lap)
       proof first_return_is_shortest(sheet, row, lap)
-      Shape { row_count: start + lap, loop_start: start }
+      Shape { row_count: start + lap, loop_start: start, first_end: top + lap }
     }
   }
 
@@ -138,12 +155,14 @@ fn search(sheet: Sheet, max_rows: Size) -> Outcome fails TooLong {
   }
 }
 
-// Returns the first row whose state comes again a lap later, given one whose state does.
-fn first_to_recur(sheet: Sheet, known: Int, lap: Int) -> Int {
+// Returns the first row whose state comes again a lap later, given one whose state does, and then
+// the first whose route does.
+fn first_to_recur(sheet: Sheet, known: Int, lap: Int) -> (Int, Int) {
   proved require flow.recurs(sheet, known, lap)
   claim Flow.next.calls.size <= lap + 2 * known
-  claim result <= known and flow.recurs(sheet, result, lap)
-  claim every row in 0..result { flow.of_row(sheet, row) != flow.of_row(sheet, row + lap) }
+  claim result.0 <= known and flow.recurs(sheet, result.0, lap)
+  claim every row in 0..result.0 { flow.of_row(sheet, row) != flow.of_row(sheet, row + lap) }
+  claim result.1 <= result.0 and route.loops_from(sheet, result.1, lap)
 
   var behind = flow.first(sheet), ahead = behind
   for row in 0..lap {
@@ -153,18 +172,22 @@ fn first_to_recur(sheet: Sheet, known: Int, lap: Int) -> Int {
     ahead = ahead.following(sheet)
   }
 
+  var top = 0
   for row in 0..known {
     invariant flow.of_row(sheet, row) == some(behind)
     invariant flow.of_row(sheet, row + lap) == some(ahead)
+    invariant 0 <= top <= row and not route.recurs(sheet, top - 1, lap)
+    invariant top == row or route.recurs(sheet, top, lap)
 
-    if behind == ahead { return row }
+    if behind == ahead { return (row, top) }
+    if behind.route() != ahead.route() { top = row + 1 }
     proof flow.keeps_recurring(sheet, known, lap, row + 1)
     proof flow.keeps_recurring(sheet, known, lap, row + 1 + lap)
     behind = behind.following(sheet)
     ahead = ahead.following(sheet)
   }
 
-  known
+  (known, top)
 }
 
 proof fn ends_once(sheet: Sheet, rows: Int) {
@@ -225,5 +248,71 @@ proof fn outlasts_fewer_rows(sheet: Sheet, shape: Shape, rows: Int) {
         flow.keeps_recurring(sheet, earlier, rows - earlier, shape.row_count)
       }
     }
+  }
+}
+
+// A song comes round at its first end and once in each lap after that, and nowhere else.
+pub proof fn finds_each_end(sheet: Sheet, shape: Shape, row: Int) {
+  require shape.describes(sheet), shape.has_first_end_of(sheet)
+  claim route.comes_round(sheet, row) == shape.comes_round(row)
+
+  prove every top in 0..row {
+    if route.loops_from(sheet, top, row - top) { shape.comes_round(row) }
+  } by {
+    if route.loops_from(sheet, top, row - top) { is_an_end(sheet, shape, top, row - top) }
+  }
+
+  if shape.loop_start is some(start) and shape.comes_round(row) {
+    lap = shape.row_count - start
+    top = shape.first_end - lap
+    loops_over_laps(sheet, top, lap, (row - shape.first_end) / lap + 1)
+    prove route.loops_from(sheet, top, row - top)
+  }
+}
+
+pub spec fn Shape.comes_round(self, row: Int) -> Bool {
+  @loop_start is some(start)
+    and row >= @first_end
+    and (row - @first_end) % (@row_count - start) == 0
+}
+
+proof fn loops_over_laps(sheet: Sheet, top: Int, lap: Int, count: Int) {
+  require route.loops_from(sheet, top, lap), count >= 1
+  claim route.loops_from(sheet, top, count * lap)
+
+  route.laps_are_alike(sheet, top, lap, count)
+  route.keeps_recurring(sheet, top, lap, top - 1 + lap)
+  route.laps_are_alike(sheet, top - 1 + lap, lap, count - 1)
+}
+
+proof fn is_an_end(sheet: Sheet, shape: Shape, top: Int, period: Int) {
+  require shape.describes(sheet),
+    shape.has_first_end_of(sheet),
+    route.loops_from(sheet, top, period)
+  claim shape.comes_round(top + period)
+
+  route.pace_settles(sheet, top, period)
+  flow.keeps_recurring(sheet, top + period, period, shape.row_count)
+  if shape.loop_start is some(start) {
+    lap = shape.row_count - start
+    first_top = shape.first_end - lap
+    shares_period(sheet, start, lap, top + period, period)
+    is_whole_laps(sheet, start, lap, period)
+    loops_over_laps(sheet, first_top, lap, period / lap)
+    route.keeps_recurring(sheet, top, period, first_top - 1)
+    route.keeps_recurring(sheet, first_top, period, top - 1)
+    prove top == first_top
+  }
+}
+
+proof fn is_whole_laps(sheet: Sheet, start: Int, lap: Int, period: Int) {
+  require flow.recurs(sheet, start, lap), has_no_loop_below(sheet, lap)
+  require flow.recurs(sheet, start, period)
+  claim period % lap == 0 and period >= lap
+  decreases period
+
+  if period > lap {
+    flow.keeps_recurring(sheet, start, lap, start + period - lap)
+    is_whole_laps(sheet, start, lap, period - lap)
   }
 }

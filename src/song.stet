@@ -6,6 +6,7 @@ import ./checkpoints { Checkpoints }
 import ./drift { Laps }
 import ./first_rows { FirstRows, Recorder }
 import ./flow { Flow, last_countable_row, spacing }
+import ./route
 import ./score { Place }
 import ./shape { Shape, TooLong }
 import ./sheet { Damaged, NoSuchOrder, Sheet }
@@ -33,12 +34,16 @@ pub type Song {
   // Where it carries on from after that, or none if it ends.
   pub readonly loop_start: Time?,
 
+  // Where it ends, or where its route first comes round, as it then does once in each lap.
+  internal readonly first_end: Time,
+
   internal readonly checkpoints: Checkpoints,
   milestones: List<Milestone>,
   first_rows: FirstRows,
 }
   // A counted repeat is never mistaken for the loop: a song has one only if it really never ends.
-  claim shape_of(@length, @loop_start).describes(@checkpoints.sheet)
+  claim shape_of(@length, @loop_start, @first_end).describes(@checkpoints.sheet)
+  claim shape_of(@length, @loop_start, @first_end).has_first_end_of(@checkpoints.sheet)
   claim 1 <= @length.rows <= last_countable_row
 
   // Each count of frames is that of the rows that are played up to that point.
@@ -46,6 +51,7 @@ pub type Song {
   claim if @loop_start is some(start) {
     start.frames == frames_before(@checkpoints.sheet, @sample_rate, start.rows)
   }
+  claim @first_end.frames == frames_before(@checkpoints.sheet, @sample_rate, @first_end.rows)
   claim mark_rows(@milestones, @checkpoints.sheet, @sample_rate, @length.rows)
 
 // The frame on which a row starts when the song is played from the top.
@@ -112,7 +118,7 @@ pub fn Song.load(
   var milestones = List<Milestone>(), loop_start: Time? = none
   milestones.reserve_exact(found.row_count.ceil_div(spacing))
   var places = Recorder(unpacked.orders.size)
-  var current = flow.first(unpacked), frame = 0
+  var current = flow.first(unpacked), frame = 0, end_frame = 0
   for row in 0..found.row_count {
     invariant if found.loop_start is some(start) and start < row {
       loop_start is some(time)
@@ -124,6 +130,7 @@ pub fn Song.load(
 
     invariant flow.of_row(unpacked, max(row - 1, 0)) == some(current)
     invariant frame == frames_before(unpacked, sample_rate, row)
+    invariant end_frame == frames_before(unpacked, sample_rate, min(row, found.first_end))
     invariant mark_rows(milestones, unpacked, sample_rate, row)
 
     prove flow.of_row(unpacked, row) is not none
@@ -132,6 +139,7 @@ pub fn Song.load(
     if found.loop_start == row { loop_start = Time { rows: row, frames: frame } }
     places.add(row, current.place)
     frame += row_frames(current, sample_rate)
+    if row < found.first_end { end_frame = frame }
   }
 
   length = Time { rows: found.row_count, frames: frame }
@@ -140,6 +148,7 @@ pub fn Song.load(
     sample_rate,
     length,
     loop_start,
+    first_end: Time { rows: found.first_end, frames: end_frame },
     checkpoints: recorded,
     milestones,
     first_rows: places.finish(),
@@ -153,10 +162,11 @@ pub proof fn plain_load_is_limited(bytes: [u8], sample_rate: SampleRate, first_o
   }
 }
 
-spec fn shape_of(length: Time, loop_start: Time?) -> Shape {
+spec fn shape_of(length: Time, loop_start: Time?, first_end: Time) -> Shape {
   Shape {
     row_count: length.rows,
     loop_start: if loop_start is some(start) { start.rows } else { none },
+    first_end: first_end.rows,
   }
 }
 
@@ -286,7 +296,7 @@ fn Song.early_row_around(self, frame: Int) -> Time {
 internal fn Song.lap_from(self, start: Time) -> Time {
   proved require @loop_start == some(start)
   claim result.rows == @length.rows - start.rows and result.frames == @length.frames - start.frames
-  claim result.rows >= 1 and result.frames >= 1
+  claim 1 <= result.rows <= result.frames
 
   proof rows_are_in_order(self, start.rows, @length.rows)
   Time { rows: @length.rows - start.rows, frames: @length.frames - start.frames }
@@ -341,4 +351,21 @@ pub proof fn skips_laps(song: Song, start: Time, row: Int, count: Int) {
     == song.frames_to(row) + count * (song.length.frames - start.frames)
 
   timing.laps_are_as_long(song.checkpoints.sheet, song.sample_rate, start.rows, lap, row, count)
+}
+
+// A song comes round at its first end and once in each lap after that, and nowhere else.
+pub proof fn has_ends(song: Song, row: Int) {
+  spec sheet = song.checkpoints.sheet
+
+  claim route.comes_round(sheet, row)
+    == (song.loop_start is some(start)
+      and row >= song.first_end.rows
+      and (row - song.first_end.rows) % (song.length.rows - start.rows) == 0)
+  claim if song.loop_start is some(start) { song.first_end.rows >= start.rows }
+
+  shape.finds_each_end(sheet, shape_of(song.length, song.loop_start, song.first_end), row)
+  if song.loop_start is some(start) {
+    lap = song.length.rows - start.rows
+    route.pace_settles(sheet, song.first_end.rows - lap, lap)
+  }
 }
