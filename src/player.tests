@@ -428,6 +428,32 @@ test "a cue waits for a running fade, and the target's end ends its own" {
   expect player.listen(6000) == heard_from(calm(), 0, 6000)
 }
 
+fn hum() -> Frozen<Song> { loaded(square_song([[strike(0)] + blank(3)], 0)) }
+fn jingle() -> Frozen<Song> { loaded(square_song([[strike(0)] + blank(2)])) }
+fn one_blank_row(restart: u8? = none) -> Frozen<Song> { loaded(square_song([blank(1)], restart)) }
+
+// Returns the left samples from Hum's start, when it's cued away at its frame 960.
+fn hum_into(take target: Frozen<Song>, row: Int, fade_ms: FadeMs) -> List<i16> {
+  var player = Player.new(hum()), heard = player.listen(960)
+  expect player.cue(target, row, :grid(1), fade_ms) == Time { rows: 1, frames: 5760 }
+  heard.append(player.listen(110_000))
+  expect player.has_ended() == (player.song.loop_start is none)
+  side_of(heard, 0)
+}
+
+test "a fade is shortened to fit a target that ends, so the old song isn't cut off" {
+  left = hum_into(one_blank_row(), 0, 2000)
+  expect left.size == 11_520 and [left[5760], left[8640], left[11_519]] == [-8223, 4111, -1]
+  expect left == hum_into(one_blank_row(), 0, 120)
+  expect hum_into(jingle(), 1, 1000) == hum_into(jingle(), 1, 240)
+}
+
+test "it isn't shortened for a target that loops" {
+  left = hum_into(one_blank_row(restart: 0), 0, 2000)
+  expect left[53_760] == 4111
+  expect left[5760 + 95_980] != 0 and is_silent(left[5760 + 96_000..])
+}
+
 test "a seek cancels the cue and cuts the fade" {
   var player = about_to_win()
   if each(true, false) { player.seek(2) } else { player.seek_frame(9600) }
