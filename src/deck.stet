@@ -54,6 +54,11 @@ pub spec fn Deck.position(self) -> Int {
   @song.frames_to(@row) + @tick * @tick_frames() + @frames_into_tick
 }
 
+// Whether the song has at least this many more frames.
+pub spec fn Deck.lasts_for(self, frames: Int) -> Bool {
+  @song.loop_start is not none or @position() + frames <= @song.length.frames
+}
+
 // From the furthest seek, it takes over 60,000 years of playing to get here.
 pub fn count_overflowed() -> never { panic("the song has played for too long to count") }
 

@@ -19,16 +19,19 @@ pub data Tape {
   score: Score,
   order: Int,
   frame: Int,
+  end: Int?,  // The frame after its last, or none if it loops.
   ticks: List<plain.Tick>,
   tick: Int = 0,
   frames_into_tick: Int = 0,
 }
 
 pub fn Tape.new(score: Score, order: Int, row: Int) -> Tape {
+  (rows, loop_row) = model.shape(score, order)
   Tape {
     score,
     order,
     frame: model.row_starts(score, row, rate, order)[row],
+    end: if loop_row is none { model.row_starts(score, rows, rate, order)[rows] } else { none },
     ticks: plain.ticks(score, rate, max_frames + 1, row, 0, order),
   }
 }
@@ -66,7 +69,12 @@ pub fn Jukebox.seek(edit self, row: Int) {
 pub fn Jukebox.cue(edit self, target: Tape, wait: Wait, fade_ms: Int) -> (Int, Int) {
   earliest = @tape.frame + (@fading.map(fade => fade.frames - fade.done) else 0)
   time = model.cue_time(@tape.score, @tape.order, rate, wait, earliest)
-  @cued = Cued { time, target, fade_frames: fade_ms * rate / 1000 }
+  var fade_frames = fade_ms * rate / 1000
+  if target.end is some(end) and target.frame + fade_frames > end {
+    fade_frames = end - target.frame
+  }
+
+  @cued = Cued { time, target, fade_frames }
   @catch_up()
   time
 }
@@ -103,7 +111,8 @@ fn Jukebox.next_shares(edit self) -> List<F32> {
 }
 
 fn Jukebox.catch_up(edit self) {
-  if @fading is some(fade) and (fade.done == fade.frames or @tape.has_ended()) { @fading = none }
+  if @fading is some(fade) and fade.done == fade.frames { @fading = none }
+  expect @fading is none or not @tape.has_ended()
   if @cued is some(cued) and cued.time.1 == @tape.frame {
     expect @fading is none
     @fading = Fading { tape: @tape, frames: cued.fade_frames }

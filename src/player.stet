@@ -41,7 +41,14 @@ pub type Player {
   // A change of mute takes 2 ms, rounded down.
   claim @mutes.ramp_frames == 2 * @song.sample_rate / 1000
 
-  claim if @taken is some(taken) { taken.time is none }
+  // No fade is cut short: it's over by the song's end, and by the cue that waits.
+  claim if @taken is some(taken) {
+    taken.time is none and @deck.lasts_for(taken.fade.frames_left)
+  }
+  claim if @next is some(next) and next.time is some(time) {
+    next.deck.lasts_for(next.fade.frames_left)
+      and if @taken is some(taken) { @deck.position() + taken.fade.frames_left <= time.frames }
+  }
 
   // A cue that waits is never left behind, and the song doesn't end before it.
   claim if @next is some(next) and next.time is some(time) {
@@ -251,7 +258,7 @@ pub spec fn Player.is_bound_for(self, target: Song, frame: Int) -> Bool {
 pub spec fn Player.plays_on_from(self, earlier: Player, frames: Int) -> Bool {
   identical(@song, earlier.song)
     and @position() == earlier.position() + frames
-    and (@has_ended() or @fade_frames_left() == max(earlier.fade_frames_left() - frames, 0))
+    and @fade_frames_left() == max(earlier.fade_frames_left() - frames, 0)
 }
 
 // Mutes or unmutes a channel, over the first 2 ms that are rendered next, or at once if nothing has
@@ -345,6 +352,7 @@ fn Player.play(edit self, edit samples: [i16]) -> Size {
 // It only swaps things, so that nothing is freed.
 fn Player.take_cue(edit self) {
   proved require @cue_time() is some(time) and time.frames == @position()
+  proved require if @taken is some(taken) { taken.fade.frames_left == 0 }
 
   swap(edit @next, edit @taken)
   if edit @taken is some(taken) {
