@@ -67,7 +67,7 @@ time = player.cue(battle, 0, :grid(4), 100)
 Console.print("the battle begins at frame {time.frames}")
 ```
 
-`:grid(n)`, from 1 to 256, waits for the next row whose number in its pattern is a multiple of n, and for at most 256 rows. `:end` waits until the song next comes round, as it does at a restart. A change of speed or tempo can move `loop_start` and `length`, but never moves those rows. Either one also waits for an earlier cue's fade to finish, and is taken at the song's end if that comes first. The fade is from 2 to 10,000 ms.
+`:grid(n)`, from 1 to 256, waits for the next row whose number in its pattern is a multiple of n, and for at most 256 rows. `:end` waits until the song next comes round, as it does at a restart. A change of speed or tempo can move `loop_start` and `length`, but never moves those rows. Either one also waits for an earlier cue's fade to finish, and is taken at the song's end if that comes first. The fade is from 2 to 10,000 ms. If the target would end sooner, the fade is shortened to fit, so the old song has faded out by then.
 
 Keep calling `render`, which changes songs on that very frame. After it, all that the player reports is the target's. A new cue replaces the one that waits, and a seek cancels it and cuts any fade.
 
@@ -128,10 +128,9 @@ A muted channel isn't mixed. Changing every channel's mute before every 10 ms bu
 A player takes about 33 KB, and up to three times that once it's been cued. `render` mixes ahead to the end of the tick, by at most 1,536 frames, so with small buffers some calls do the work of several. It doesn't during the 2 ms of a change of mute, when very small buffers cost more.
 
 ## What's proved
-`stet prove --list-claims` lists the claims. Three gaps run through them all, and are only tested:
+`stet prove --list-claims` lists the claims. Two gaps run through them all, and are only tested:
 - **What the sound is.** The proofs say where a player is and what its channels hold, but not what samples that makes.
 - **What a song means.** The proofs take the song as it was read, and two functions as the definition of playing it: `Flow.next` says which row follows another, and `track.of_row` takes one channel through the rows. They don't show that these, or the reader, follow FORMAT.md and NOTES.md.
-- **How long a fade lasts,** and so how long it holds the next cue back.
 
 ### Songs
 - **A song is given a loop only if it never ends.** Its places, repeat counts, speeds and tempos recur from `loop_start.rows` on, from no earlier row, and in no shorter lap. A song with no loop ends after exactly `length.rows`.
@@ -151,6 +150,7 @@ A player takes about 33 KB, and up to three times that once it's been cued. `ren
 - **A cue answers with the first row that its wait allows,** counting from the player's frame, or from the end of a running fade. If there's no such row, it answers with the song's length. It fails just when the target hasn't the row or has another sample rate, and then changes nothing.
 - **A change of speed or tempo never moves an end.** `:end` allows just the rows at which the song's places and repeat counts come back to the top of their loop. Two songs with the same orders, jumps and repeats have the same such rows, on every lap.
 - **A cue is taken on exactly the frame that it answered,** whatever the buffers' sizes. Until then, `cue_time()` gives that answer. On that frame, the player has the row, frame, place and channels of a new one that has sought the target's row, and it plays on from there.
+- **A fade is never cut short, except by a seek.** It's given the time that you ask for, or else all the frames that the target has left. Each frame that `render` returns moves it on by one, and it's over before the target ends or another cue is taken. That the samples follow its slope is only tested.
 - **No cue waits after `cancel_cue`, or after a seek that succeeds.** The seek also stops any fade.
 
 ### Muting
@@ -176,6 +176,6 @@ A player takes about 33 KB, and up to three times that once it's been cued. `ren
 - That a counted repeat finishes, even with jumps inside it. Random songs with no restart and no jump back have to end (src/shape.tests).
 - That a song is read as it was written, and which songs are refused as damaged, for a missing order or for their unsettled channels.
 - How much time and memory a load takes (src/drift.tests and test/unsettled.stet check the passes and their limit, and test/load_time.sh times the slowest songs that we know of), and the answers of `first_row_at`.
-- How long a fade lasts and how it sounds, and that the target sounds as it would on a new player. Random cues, cancels, seeks and buffers are compared, sample for sample, with a plain player (src/jukebox.tests).
+- How a fade sounds, and that the target sounds as it would on a new player. Random cues, cancels, seeks and buffers are compared, sample for sample, with a plain player (src/jukebox.tests).
 - How a mute sounds. Once the shares stop, the samples are compared exactly with those of the song without the muted channels' cells. Random changes of mute, among cues, seeks and buffers, are compared sample for sample with that plain player.
 - The values of the samples: wave shapes, tuning, levels, the lack of clicks, the silence of a bank's spare lanes, and that buffer sizes make no difference. The vector code is compared exactly with a plain version, which takes one channel and one sample at a time (src/plain.tests).

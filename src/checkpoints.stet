@@ -191,7 +191,8 @@ fn Trail.settle(
 
 pub fn Checkpoints.state_at(self, row: Int) -> State {
   proved require 0 <= row <= last_countable_row and flow.of_row(@sheet, row) is not none
-  claim Flow.next.calls.size < spacing and Drift.track_at.calls.size <= @sheet.channel_count
+  claim Flow.next.calls.size <= min(row, spacing - 1)
+  claim Drift.track_at.calls.size <= @sheet.channel_count
   claim result.is_at(@sheet, row)
 
   like = @earliest_like(row)
@@ -211,6 +212,7 @@ data Likeness { row: Int, lap: Int }
 fn Checkpoints.earliest_like(self, row: Int) -> Likeness {
   proved require row >= 0 and flow.of_row(@sheet, row) is not none
   claim 0 <= result.row < @trail.flows.size * spacing and 0 <= result.lap <= row
+  claim result.row <= row
   claim if result.lap == 0 {
     result.row == row
   } else {

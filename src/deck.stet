@@ -69,6 +69,7 @@ OutsideSong is Shown {
 }
 
 pub fn Deck.new(take song: Frozen<Song>) -> Deck {
+  claim Flow.next never called
   claim never panics
   claim terminates
   claim identical(result.song, old song) and result.position() == 0
@@ -118,6 +119,14 @@ pub fn Deck.frame(self) -> Int {
   start.checked_add(@tick * @tick_frames() + @frames_into_tick) else count_overflowed()
 }
 
+// How many more frames the song has, or none if it loops.
+pub fn Deck.frames_to_end(self) -> Int? {
+  claim result
+    == if @song.loop_start is none { some(@song.length.frames - @position()) } else { none }
+
+  if @song.loop_start is none { @song.length.frames - @frame() } else { none }
+}
+
 fn Deck.tick_frames(self) -> Int { timing.tick_frames(@state.flow.tempo, @song.sample_rate) }
 
 pub fn Deck.channels(self) -> List<Channel> {
@@ -140,13 +149,16 @@ pub fn Deck.seek(edit self, row: Int) fails OutsideSong {
   claim terminates
   claim succeeds == @song.has_row(row) and identical(@song, old @song)
   claim if succeeds {
-    @row == row and @tick == 0 and @position() == @song.frames_to(row)
+    @row == row and @tick == 0 and @position() == @song.frames_to(row) and @lasts_for(1)
   } else {
     identical(self, old self)
   }
 
   if not @song.has_row(row) { fail OutsideSong {} }
   @go_to(row, 0)
+  proof if @song.loop_start is none {
+    timing.rows_take_time(@song.checkpoints.sheet, @song.sample_rate, row, @song.length.rows)
+  }
 }
 
 pub fn Deck.seek_frame(edit self, frame: Int) fails OutsideSong {

@@ -6,16 +6,19 @@ import ./timing { SampleRate }
 
 pub type FadeMs = Int where 2 <= it <= 10_000
 
-// From the shortest fade at the lowest sample rate to the longest at the highest.
-type FadeFrames = Int where 16 <= it <= 3_840_000
+// The most is the longest fade at the highest sample rate.
+type FadeFrames = Int where 1 <= it <= 3_840_000
 
 pub type Fade { pub readonly frames: FadeFrames, pub readonly frames_left: Size }
   where frames_left <= frames
 
-pub fn Fade.new(time: FadeMs, sample_rate: SampleRate) -> Fade {
+// If the target ends, the fade is shortened to fit the frames that it has.
+pub fn Fade.new(time: FadeMs, sample_rate: SampleRate, target_frames: Int? = none) -> Fade {
+  proved require if target_frames is some(count) { count >= 1 }
   claim result.frames_left == result.frames
 
-  frames = time * sample_rate / 1000
+  wanted = time * sample_rate / 1000
+  frames = min(wanted, target_frames else wanted)
   Fade { frames, frames_left: frames }
 }
 

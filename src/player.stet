@@ -207,6 +207,19 @@ pub fn Player.cue(
       and @plays_on_from(before, 0)
   }
 
+  // The fade takes the time that was asked for, or else all that the target has.
+  spec asked = fade_ms * wanted.sample_rate / 1000
+  claim if succeeds {
+    (if @cue_time() is none { @taken } else { @next }) is some(made)
+      and made.fade.frames_left == made.fade.frames
+      and made.fade.frames
+        == if wanted.loop_start is none {
+          min(asked, wanted.length.frames - wanted.frames_to(row))
+        } else {
+          asked
+        }
+  }
+
   if not target.has_row(row) { fail OutsideSong {} }
   if target.sample_rate != @song.sample_rate {
     fail OtherSampleRate { player: @song.sample_rate, target: target.sample_rate }
@@ -220,8 +233,9 @@ pub fn Player.cue(
   earliest = now.checked_add(@fade_frames_left()) else count_overflowed()
   time = cue.time_for(wait, @song, earliest)
   proof if @song.loop_start is none { deck.is_within_reach(@deck) }
+  fade_out = Fade.new(fade_ms, @song.sample_rate, ready.frames_to_end())
   @cancel_cue()
-  @next = Cue { time, song: target, deck: ready, fade: Fade.new(fade_ms, @song.sample_rate) }
+  @next = Cue { time, song: target, deck: ready, fade: fade_out }
   if time.frames == now { @take_cue() }
   time
 }
@@ -240,9 +254,8 @@ pub fn Player.cancel_cue(edit self) {
   if @fade_frames_left() == 0 { @taken = none }
 }
 
-// The song's end also ends a fade.
 fn Player.fade_frames_left(self) -> Size {
-  if @taken is some(taken) and not @has_ended() { taken.fade.frames_left } else { 0 }
+  if @taken is some(taken) { taken.fade.frames_left } else { 0 }
 }
 
 // Whether a cue waits that leads to this frame of the target.
@@ -307,6 +320,7 @@ pub fn Player.render(edit self, edit samples: [i16]) -> Size {
     identical(@song, next.song)
       and @position() == next.deck.position() + (reached - time.frames)
       and @cue_time() is none
+      and @fade_frames_left() == max(next.fade.frames_left - (reached - time.frames), 0)
   } else {
     @plays_on_from(old self, result) and identical(@next, old @next)
   }
@@ -337,13 +351,11 @@ fn Player.play(edit self, edit samples: [i16]) -> Size {
   claim @mutes.follows(old @mutes, result)
 
   written = @deck.render(edit samples, @mutes, 0)
+  proof if @song.loop_start is none { deck.is_within_reach(@deck) }
   (@row, @tick) = (@deck.row, @deck.tick)
   if edit @taken is some(taken) {
     taken.fade.add_to(edit samples[..2 * written], edit taken.deck, @mutes)
   }
-
-  // A player that's still playing was before too, so its fade was running.
-  prove @has_ended() or not (old self).has_ended()
 
   @mutes.pass(written)
   written

@@ -421,7 +421,7 @@ fn about_to_win() -> Player {
   player
 }
 
-test "a cue waits for a running fade, and the target's end ends its own" {
+test "a cue waits for a running fade, and its own is over by its target's end" {
   var player = about_to_win()
   expect player.listen(100_000).size == 2 * 59_840 and player.has_ended()
   expect player.cue(calm(), 0, :grid(1), 100) == Time { rows: 3, frames: 17_280 }
@@ -813,7 +813,7 @@ test "the last of 256 channels can be muted, in both songs of a fade" {
 
 test "a change that's longer than a piece of a fade moves evenly in the old song" {
   var player = player_of(duet(), 384_000)
-  _ = player.cue(player_of(song_of([blank(1)]), 384_000).song, 0, :grid(1), 10_000)
+  _ = player.cue(player_of(song_of([blank(1)], 0), 384_000).song, 0, :grid(1), 10_000)
   _ = player.listen(1000)
   var unmuted = copy player
   player.set_muted(1, true)
