@@ -747,6 +747,37 @@ test "a share doesn't move after the song's end, and a cue doesn't finish its ch
   expect is_near(right[48], 8223 / 8) and is_silent(right[72..])
 }
 
+test "a mute that's made at or after a song's end is whole when the next song begins" {
+  moment = each("before the end", "after the end", "after the cue")
+  var player = played_for(one_blank_row(), 5750)
+  if moment == "before the end" { player.set_muted(0, true) }
+  expect player.listen(each(10, 500)).size == 2 * 10 and player.has_ended()
+  if moment == "after the end" { player.set_muted(0, true) }
+  expect player.listen(48_000).is_empty()
+  _ = player.cue(hum(), 0, :grid(1), 2)
+  if moment == "after the cue" { player.set_muted(0, true) }
+  expect player.listen(2000) == List.filled(2 * 2000, i16(0))
+}
+
+test "so is an unmute" {
+  var player = Player.new(one_blank_row())
+  player.set_muted(0, true)
+  _ = player.listen(5760)
+  player.set_muted(0, false)
+  _ = player.cue(hum(), 0, :grid(1), 2)
+  expect player.listen(2000) == heard_from(hum(), 0, 2000)
+}
+
+test "a player whose cue is taken at its song's end hasn't ended, so its shares move on" {
+  var player = played_for(one_blank_row(), 5750)
+  _ = player.cue(hum(), 0, :grid(1), 2)
+  player.set_muted(0, true)
+  first = each(0, 10)
+  left = side_of(player.listen(first) + player.listen(2010 - first), 0)[10..]
+  expect heard_from(hum(), 0, 39)[2 * 38] == 3255
+  expect is_near(left[38], 1627) and left[85] != 0 and is_silent(left[86..])
+}
+
 test "once the shares stop, it's as if the muted channels had no cells" (
   seed: u32,
   rate: SampleRate,
