@@ -58,7 +58,8 @@ pub data Jukebox {
   fading: Fading? = none,
   muted: [Bool; max_channels] = [false; max_channels],
 
-  // These are the next frame's. There are none if no frame has been played since a seek.
+  // These are the next frame's. There are none if no frame has been played since a seek, or
+  // since the player ended.
   shares: List<F32>? = none,
 }
 
@@ -118,4 +119,6 @@ fn Jukebox.catch_up(edit self) {
     @fading = Fading { tape: @tape, frames: cued.fade_frames }
     (@tape, @cued) = (cued.target, none)
   }
+
+  if @tape.has_ended() { @shares = none }
 }

@@ -58,6 +58,17 @@ pub type Player {
       and if @song.loop_start is none { time.frames <= @song.length.frames }
   }
 
+  claim every pub method {
+    if (old self).is_at_rest_if_ended() { @is_at_rest_if_ended() }
+  }
+
+// Whether a player that has ended has no change of mute under way, and will make any at once.
+pub spec fn Player.is_at_rest_if_ended(self) -> Bool {
+  if @has_ended() {
+    not @mutes.has_played and every channel: u8 { @mutes.share(channel).frames_to_goal() == 0 }
+  }
+}
+
 pub data OtherSampleRate { player: SampleRate, target: SampleRate }
 
 OtherSampleRate is Shown {
@@ -327,7 +338,11 @@ pub fn Player.render(edit self, edit samples: [i16]) -> Size {
 
   claim 2 * result == samples.size or (2 * result < samples.size and @has_ended())
   claim every i in 2 * result..samples.size { samples[i] == 0 }
-  claim @mutes.follows(old @mutes, result)
+  claim if @has_ended() {
+    @mutes.is_cut_from(old @mutes)
+  } else {
+    @mutes.follows(old @mutes, result)
+  }
 
   var written = 0
   if @cue_time() is some(time) {
