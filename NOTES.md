@@ -50,6 +50,6 @@
 - Each channel's sound is multiplied by its share before the mix is clipped. That's 1 if it's heard, and 0 if it's muted.
 - A change of mute begins with the next buffer, and takes R frames, which is 2 ms at the sample rate, rounded down. Its first frame has the old share, which then moves by 1/R with each frame. While it moves, rounding may put a sample out by 2.
 - A change that's undone on the way turns back from the share that the next frame would have had. Setting a channel to what it already is does nothing.
-- Shares move with the frames that `render` returns, whether or not the song has their channels. So an empty buffer doesn't move them, and nor does the silence after a song's end.
-- A seek that succeeds finishes any change at once. A change is also whole at once if `render` has returned no frame since the player was made or last sought. Taking a cue doesn't count as a seek.
+- Shares move with the frames that `render` returns, whether or not the song has their channels. So an empty buffer doesn't move them.
+- A seek that succeeds finishes any change at once, and so does the player's ending. A change is also whole at once if `render` has returned no frame since the player was made, last sought or ended. Taking a cue counts as neither, so a player whose waiting cue is taken at its song's end hasn't ended, and its shares move on.
 - Mutes and shares belong to one player. They last through laps, seeks and cues, and apply to both songs of a fade.

@@ -83,7 +83,7 @@ player.set_muted(drums, true)  // Nothing has been rendered, so the level begins
 player.set_muted(drums, not is_enemy_near)
 ```
 
-A change begins with the next buffer and takes 2 ms, so that it doesn't click. It's whole at once if no frame has been rendered since the player was made or last sought, and a seek finishes it. A muted channel plays on unheard, so it comes back in step.
+A change begins with the next buffer and takes 2 ms, so that it doesn't click. It's whole at once if no frame has been rendered since the player was made, last sought or ended, and a seek or the player's end finishes it. A player whose waiting cue is taken at its song's end hasn't ended. A muted channel plays on unheard, so it comes back in step.
 
 Mutes belong to the player. They last through laps, seeks and cues, and apply to both songs of a fade. You can mute a channel that only a later song has.
 
@@ -156,7 +156,7 @@ A player takes about 33 KB, and up to three times that once it's been cued. `ren
 ### Muting
 - **Muting changes nothing else that a player reports.** All that's proved here holds whatever is muted. With or without a change of mute, the next buffer gets as many frames, and leaves the same row, tick, frame, place, channels, `has_ended()` and `cue_time()`.
 - **A mute lasts until you change it,** through rendering, seeks and cues. None is set at first, and setting one leaves the others alone.
-- **A change of mute moves evenly, and takes at most 2 ms.** The player keeps a share for each channel, from 0 for muted to 1 for heard. Each frame that `render` returns moves it one equal step, from where it is. A seek that succeeds finishes the change, and it's whole at once if no frame has been rendered since the player was made or sought. That the samples follow the shares is only tested.
+- **A change of mute moves evenly, and takes at most 2 ms.** The player keeps a share for each channel, from 0 for muted to 1 for heard. Each frame that `render` returns moves it one equal step, from where it is. A seek that succeeds finishes the change, and so does a `render` that leaves the player ended. It's whole at once if no frame has been rendered since either, or since the player was made. That the samples follow the shares is only tested.
 
 ### Safety and speed
 - **No song can make the player panic or run forever.** For any bytes, loading, seeking, cueing, muting, rendering and asking where the player is all come to an end, without a panic. That leaves out running out of memory, and the checks in the next section.

@@ -94,8 +94,8 @@ pub fn Mutes.pass(edit self, frames: Size) {
   @moving_frames = max(@moving_frames - frames, 0)
 }
 
-// For a seek, which cuts the sound. It finishes every change, and any that's made before the next
-// frame.
+// For a seek or the player's end, which cut the sound. It finishes every change, and any that's
+// made before the next frame.
 pub fn Mutes.cut(edit self) {
   claim @is_cut_from(old self) and @ramp_frames == old @ramp_frames
 

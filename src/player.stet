@@ -286,7 +286,7 @@ pub spec fn Player.plays_on_from(self, earlier: Player, frames: Int) -> Bool {
 }
 
 // Mutes or unmutes a channel, over the first 2 ms that are rendered next, or at once if nothing has
-// been since the player was made or last sought. The song needn't have the channel.
+// been since the player was made, last sought or ended. The song needn't have the channel.
 pub fn Player.set_muted(edit self, channel: u8, is_muted: Bool) {
   spec before = old @mutes
 
@@ -353,7 +353,9 @@ pub fn Player.render(edit self, edit samples: [i16]) -> Size {
     }
   }
 
-  written + @play(edit samples[2 * written..])
+  written += @play(edit samples[2 * written..])
+  if @has_ended() { @mutes.cut() }
+  written
 }
 
 // Like `render`, for a buffer that doesn't go past a cue.

@@ -735,16 +735,19 @@ test "a song whose channels are all muted still ends on time" {
   expect heard.size == 2 * 23_040 and is_silent(heard) and player.has_ended()
 }
 
-test "a share doesn't move after the song's end, and a cue doesn't finish its change" {
+test "a share moves evenly up to the song's last frame, and the end finishes its change" {
   var player = player_of(Score { ..duet(), restart: none }, 48_000)
   _ = player.listen(23_040 - 24)
+  var unmuted = copy player
   player.set_muted(1, true)
-  expect player.listen(500).size == 2 * 24
-  _ = player.cue(player.song, 0, :end, 2)
+  (last, whole) = (side_of(player.listen(500), 1), side_of(unmuted.listen(500), 1))
+  expect last.size == 24 and whole[23].abs() > 8000
+  for frame, sample in last {
+    expect is_near(sample, Int(whole[frame]) * (96 - frame) / 96)
+  }
 
-  // The note is halfway through its own rise, and its share is down to a quarter.
-  right = side_of(player.listen(200), 1)
-  expect is_near(right[48], 8223 / 8) and is_silent(right[72..])
+  _ = player.cue(player.song, 0, :end, 2)
+  expect is_silent(side_of(player.listen(200), 1))
 }
 
 test "a mute that's made at or after a song's end is whole when the next song begins" {
