@@ -454,6 +454,29 @@ test "it isn't shortened for a target that loops" {
   expect left[5760 + 95_980] != 0 and is_silent(left[5760 + 96_000..])
 }
 
+test "a fade with nothing to fade doesn't hold the next cue back" {
+  frame = each(5760, 960)
+  var player = played_for(one_blank_row(), frame)
+  _ = player.cue(hum(), 0, :grid(1), 10_000)
+  _ = player.listen(5760 - frame + 960)
+  expect player.song == hum() and player.frame() == 960
+  expect player.cue(hum(), 0, :grid(1), 100) == Time { rows: 1, frames: 5760 }
+}
+
+test "a fade holds a cue back until its old song ends, which doesn't change its slope" {
+  var player = played_for(jingle(), 960)
+  expect player.cue(hum(), 0, :grid(1), 1000) == Time { rows: 1, frames: 5760 }
+  _ = player.listen(4800)
+  var heard = player.listen(960)
+  expect player.cue(hum(), 0, :grid(1), 100) == Time { rows: 2, frames: 11_520 }
+  heard.append(player.listen(11_520 - 960))
+  expect heard == plain.faded(
+    heard_from(hum(), 0, 11_520),
+    heard_from(jingle(), 0, 17_280)[2 * 5760..],
+    48_000,
+  )
+}
+
 test "a seek cancels the cue and cuts the fade" {
   var player = about_to_win()
   if each(true, false) { player.seek(2) } else { player.seek_frame(9600) }
