@@ -68,7 +68,14 @@ pub fn Jukebox.seek(edit self, row: Int) {
 }
 
 pub fn Jukebox.cue(edit self, target: Tape, wait: Wait, fade_ms: Int) -> (Int, Int) {
-  earliest = @tape.frame + (@fading.map(fade => fade.frames - fade.done) else 0)
+  var earliest = @tape.frame
+  if @fading is some(fade) {
+    earliest += min(
+      fade.frames - fade.done,
+      fade.tape.end.map(end => end - fade.tape.frame) else fade.frames,
+    )
+  }
+
   time = model.cue_time(@tape.score, @tape.order, rate, wait, earliest)
   var fade_frames = fade_ms * rate / 1000
   if target.end is some(end) and target.frame + fade_frames > end {
@@ -112,11 +119,14 @@ fn Jukebox.next_shares(edit self) -> List<F32> {
 }
 
 fn Jukebox.catch_up(edit self) {
-  if @fading is some(fade) and fade.done == fade.frames { @fading = none }
+  if @fading is some(fade) and (fade.done == fade.frames or fade.tape.has_ended()) {
+    @fading = none
+  }
+
   expect @fading is none or not @tape.has_ended()
   if @cued is some(cued) and cued.time.1 == @tape.frame {
     expect @fading is none
-    @fading = Fading { tape: @tape, frames: cued.fade_frames }
+    if not @tape.has_ended() { @fading = Fading { tape: @tape, frames: cued.fade_frames } }
     (@tape, @cued) = (cued.target, none)
   }
 

@@ -50,6 +50,9 @@ pub type Player {
       and if @taken is some(taken) { @deck.position() + taken.fade.frames_left <= time.frames }
   }
 
+  // A fade only runs, and so only holds a cue back, while its old song has frames to play.
+  claim if @taken is some(taken) { taken.deck.lasts_for(taken.fade.frames_left) }
+
   // A cue that waits is never left behind, and the song doesn't end before it.
   claim if @next is some(next) and next.time is some(time) {
     identical(next.song, next.deck.song)
