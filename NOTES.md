@@ -43,7 +43,7 @@
 - For either, a row counts as next if it begins at or after the player's frame, and at or after the end of any running fade. If the song ends first, the cue answers with its length and is taken there, or at once if it has already ended.
 - A cue is taken as soon as the player is at its frame, even if that's when it's given or at the very end of a buffer. From then on, all that the player reports is the target's, and seeks are in the target.
 - A fade lasts F frames, which is its time at the sample rate, rounded down. If the target has no loop, F is no more than the frames from the cued row to the target's end. The old song plays on under it as if there had been no cue. In frame k, from 0, each old sample is multiplied by (F − k) / F and rounded toward zero. It's added to that of a new player that has sought the target's row, with the same shares, and the sum is clipped to ±32,767, as any mix is.
-- The old song's end doesn't end the fade, so a fade of silence still holds the next cue back.
+- A fade runs, and so holds the next cue back, until it or its old song ends, whichever is first. The old song's end doesn't change its slope. An old song that plays on in silence, or is muted, hasn't ended.
 - Only one cue waits, so a new one replaces it. Canceling it leaves any running fade alone. A seek that succeeds cancels the cue and cuts the fade. A failed cue or seek changes nothing.
 - A cue fails if its row can't be sought in the target, or else if the target has another sample rate. A player that has played on past row 2^40 can still be cued.
 - Any channel from 0 to 255 can be muted, even one that the song doesn't have. None is at first, and asking gives what was last set.

@@ -67,7 +67,7 @@ time = player.cue(battle, 0, :grid(4), 100)
 Console.print("the battle begins at frame {time.frames}")
 ```
 
-`:grid(n)`, from 1 to 256, waits for the next row whose number in its pattern is a multiple of n, and for at most 256 rows. `:end` waits until the song next comes round, as it does at a restart. A change of speed or tempo can move `loop_start` and `length`, but never moves those rows. Either one also waits for an earlier cue's fade to finish, and is taken at the song's end if that comes first. The fade is from 2 to 10,000 ms. If the target would end sooner, the fade is shortened to fit, so the old song has faded out by then.
+`:grid(n)`, from 1 to 256, waits for the next row whose number in its pattern is a multiple of n, and for at most 256 rows. `:end` waits until the song next comes round, as it does at a restart. A change of speed or tempo can move `loop_start` and `length`, but never moves those rows. Either one also waits until an earlier cue's fade finishes or the song that it's fading ends, and is taken at the song's end if that comes first. The fade is from 2 to 10,000 ms. If the target would end sooner, the fade is shortened to fit, so the old song has faded out by then.
 
 Keep calling `render`, which changes songs on that very frame. After it, all that the player reports is the target's. A new cue replaces the one that waits, and a seek cancels it and cuts any fade.
 
@@ -150,7 +150,7 @@ A player takes about 33 KB, and up to three times that once it's been cued. `ren
 - **A cue answers with the first row that its wait allows,** counting from the player's frame, or from the end of a running fade. If there's no such row, it answers with the song's length. It fails just when the target hasn't the row or has another sample rate, and then changes nothing.
 - **A change of speed or tempo never moves an end.** `:end` allows just the rows at which the song's places and repeat counts come back to the top of their loop. Two songs with the same orders, jumps and repeats have the same such rows, on every lap.
 - **A cue is taken on exactly the frame that it answered,** whatever the buffers' sizes. Until then, `cue_time()` gives that answer. On that frame, the player has the row, frame, place and channels of a new one that has sought the target's row, and it plays on from there.
-- **A fade is never cut short, except by a seek.** It's given the time that you ask for, or else all the frames that the target has left. Each frame that `render` returns moves it on by one, and it's over before the target ends or another cue is taken. That the samples follow its slope is only tested.
+- **A fade runs until its level is 0 or its old song ends, unless you seek.** Its slope takes the time that you ask for, or all the frames that the target has left if that's less. Each frame that `render` returns moves it on by one. It's over by the time that the target ends or another cue is taken, and once it's over it holds no cue back. That the samples follow its level is only tested.
 - **No cue waits after `cancel_cue`, or after a seek that succeeds.** The seek also stops any fade.
 
 ### Muting

@@ -50,8 +50,11 @@ pub type Player {
       and if @taken is some(taken) { @deck.position() + taken.fade.frames_left <= time.frames }
   }
 
-  // A fade only runs, and so only holds a cue back, while its old song has frames to play.
-  claim if @taken is some(taken) { taken.deck.lasts_for(taken.fade.frames_left) }
+  // A fade runs, and so holds a cue back, for just as long as its old song can be heard.
+  claim if @taken is some(taken) { taken.fade.runs_down(taken.deck.song, taken.deck.position()) }
+  claim if @next is some(next) and next.time is some(time) {
+    next.fade.runs_down(@song, time.frames)
+  }
 
   // A cue that waits is never left behind, and the song doesn't end before it.
   claim if @next is some(next) and next.time is some(time) {
@@ -225,7 +228,7 @@ pub fn Player.cue(
   spec asked = fade_ms * wanted.sample_rate / 1000
   claim if succeeds {
     (if @cue_time() is none { @taken } else { @next }) is some(made)
-      and made.fade.frames_left == made.fade.frames
+      and made.fade.level == made.fade.frames
       and made.fade.frames
         == if wanted.loop_start is none {
           min(asked, wanted.length.frames - wanted.frames_to(row))
@@ -247,7 +250,8 @@ pub fn Player.cue(
   earliest = now.checked_add(@fade_frames_left()) else count_overflowed()
   time = cue.time_for(wait, @song, earliest)
   proof if @song.loop_start is none { deck.is_within_reach(@deck) }
-  fade_out = Fade.new(fade_ms, @song.sample_rate, ready.frames_to_end())
+  old_frames: Int? = if @song.loop_start is none { @song.length.frames - time.frames } else { none }
+  fade_out = Fade.new(fade_ms, @song.sample_rate, ready.frames_to_end(), old_frames)
   @cancel_cue()
   @next = Cue { time, song: target, deck: ready, fade: fade_out }
   if time.frames == now { @take_cue() }

@@ -409,8 +409,8 @@ test "if the song ends first, a cue is taken at its end, or at once if it has en
   expect ended.cue(calm(), 6, wait, 100) == Time { rows: 3, frames: 17_280 }
   expect ended.song == calm() and ended.frame() == 34_560 and not ended.has_ended()
 
-  // There's nothing left to hear of the old song, but its fade still holds the next cue back.
-  expect ended.cue(battle(), 0, :grid(1), 100) == Time { rows: 7, frames: 40_320 }
+  // There's nothing left to hear of the old song, so its fade doesn't hold the next cue back.
+  expect ended.cue(battle(), 0, :grid(1), 100) == Time { rows: 6, frames: 34_560 }
 }
 
 // Battle at frame 5,440, with Calm's fade running until 48,000, and a cue to Fanfare after that.
