@@ -71,6 +71,8 @@ Console.print("the battle begins at frame {time.frames}")
 
 Keep calling `render`, which changes songs on that very frame. After it, all that the player reports is the target's. A new cue replaces the one that waits, and a seek cancels it and cuts any fade.
 
+**A long fade can double or cancel a held note.** The target begins its waves afresh and at full level, so that its first beat isn't softened. If the old song is holding the same note, as it may be when you cue within one song, the two can add up to twice its level, which clips in a loud song, or nearly cancel. A short fade keeps that brief.
+
 Since `render` frees nothing, a player holds on to a song that has faded out until your next `cue`, `cancel_cue` or seek. Those calls may allocate or free memory.
 
 ## Muting

@@ -477,6 +477,20 @@ test "a fade holds a cue back until its old song ends, which doesn't change its 
   )
 }
 
+test "a cue within one song can double or cancel a held note, for as long as its fade lasts" {
+  (note, expected) = each((u8(53), 16_200), (u8(55), 1000))
+  written = square_song([[strike(note)] + blank(15)], 0)
+  held = loaded(Score { ..written, instruments: [Instrument { wave: :sine }] })
+  var long = played_for(held, 960), short = copy long
+  _ = long.cue(held, 1, :grid(1), 1000)
+  _ = short.cue(held, 1, :grid(1), 10)
+  expect long.listen(4800).max() == 8223 and short.listen(4800).max() == 8223
+
+  peak = long.listen(960)[2 * 96..].max() else panic("it has samples")
+  expect (peak - expected).abs() < 100
+  expect short.listen(5000)[2 * 480..] == heard_from(held, 1, 5000)[2 * 480..]
+}
+
 test "a seek cancels the cue and cuts the fade" {
   var player = about_to_win()
   if each(true, false) { player.seek(2) } else { player.seek_frame(9600) }
