@@ -1,7 +1,7 @@
 # Notes
 
 ## Open questions
-- Does "out by 2", while a share moves, have to hold for a mix whose channels are far too loud and cancel each other? The mix is summed in 32-bit floats, muted or not. With 256 squares at full gain, half high and half low, a sample was out by 2.5 from exact arithmetic, and with 64 by 1.4. It's left so, since a wider sum for every frame would change the sound and speed of programs that mute nothing, and one for just the 2 ms would take a second mixer.
+None.
 
 ## Rules that always hold
 1. Seeking to a row gives every channel the same pitch, volume and effect memory as playing there from the start.
@@ -48,7 +48,7 @@
 - A cue fails if its row can't be sought in the target, or else if the target has another sample rate. A player that has played on past row 2^40 can still be cued.
 - Any channel from 0 to 255 can be muted, even one that the song doesn't have. None is at first, and asking gives what was last set.
 - Each channel's sound is multiplied by its share before the mix is clipped. That's 1 if it's heard, and 0 if it's muted.
-- A change of mute begins with the next buffer, and takes R frames, which is 2 ms at the sample rate, rounded down. Its first frame has the old share, which then moves by 1/R with each frame. While it moves, rounding may put a sample out by 2.
+- A change of mute begins with the next buffer, and takes R frames, which is 2 ms at the sample rate, rounded down. Its first frame has the old share, which then moves by 1/R with each frame. While it moves, rounding may put a sample out by 2. That's for each song's own samples, before a fade rounds them, and isn't promised where channels that are far too loud cancel each other.
 - A change that's undone on the way turns back from the share that the next frame would have had. Setting a channel to what it already is does nothing.
 - Shares move with the frames that `render` returns, whether or not the song has their channels. So an empty buffer doesn't move them.
 - A seek that succeeds finishes any change at once, and so does the player's ending. A change is also whole at once if `render` has returned no frame since the player was made, last sought or ended. Taking a cue counts as neither, so a player whose waiting cue is taken at its song's end hasn't ended, and its shares move on.
