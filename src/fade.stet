@@ -55,10 +55,11 @@ pub fn Fade.add_to(edit self, edit samples: [i16], edit outgoing: Deck, mutes: M
   claim identical(outgoing.song, old outgoing.song)
     and @runs_down(outgoing.song, outgoing.position())
   claim @frames == old @frames and @frames_left == max(old @frames_left - samples.size / 2, 0)
+  claim old @level - @level == old @frames_left - @frames_left
 
   var done = 0
   while done < samples.size / 2 and @frames_left > 0 {
-    invariant @frames_left == old @frames_left - done
+    invariant @frames_left == old @frames_left - done and @level == old @level - done
     invariant identical(outgoing.song, old outgoing.song)
       and @runs_down(outgoing.song, outgoing.position())
     decreases @frames_left
