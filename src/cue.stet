@@ -100,7 +100,6 @@ fn next_end(song: Song, earliest: Int) -> Time {
     has_ends(song, row)
   }
 
-  proof has_ends(song, song.first_end.rows)
   first = song.first_end
   start = song.loop_start else return first
   if earliest <= first.frames { return first }
@@ -131,10 +130,8 @@ proof fn is_first_end(song: Song, start: Time, earliest: Int, count: Int) {
 
   claim song.frames_to(end) == song.first_end.frames + count * lap_frames
   claim Wait.end.accepts(song, earliest, end) by {
-    has_ends(song, end)
     prove (end - song.first_end.rows) % lap_rows == 0
     prove count * lap_rows >= 1
-    prove route.comes_round(song.checkpoints.sheet, end)
   }
 
   claim every row in 0..end { not Wait.end.accepts(song, earliest, row) } by {

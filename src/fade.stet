@@ -60,8 +60,6 @@ pub fn Fade.add_to(edit self, edit samples: [i16], edit outgoing: Deck, mutes: M
   var done = 0
   while done < samples.size / 2 and @frames_left > 0 {
     invariant @frames_left == old @frames_left - done and @level == old @level - done
-    invariant identical(outgoing.song, old outgoing.song)
-      and @runs_down(outgoing.song, outgoing.position())
     decreases @frames_left
 
     size = min(min(samples.size / 2 - done, @frames_left), piece_frames)

@@ -56,6 +56,7 @@ pub spec fn Shape.describes(self, sheet: Sheet) -> Bool {
   }
 }
 
+// Whether first_end is the song's end, or else a lap after the top of its route's loop.
 pub spec fn Shape.has_first_end_of(self, sheet: Sheet) -> Bool {
   if @loop_start is some(start) {
     lap = @row_count - start
@@ -63,6 +64,13 @@ pub spec fn Shape.has_first_end_of(self, sheet: Sheet) -> Bool {
   } else {
     @first_end == @row_count
   }
+}
+
+// Whether a row is the first end of a song that loops, or whole laps after it.
+pub spec fn Shape.comes_round(self, row: Int) -> Bool {
+  @loop_start is some(start)
+    and row >= @first_end
+    and (row - @first_end) % (@row_count - start) == 0
 }
 
 spec fn has_no_loop_below(sheet: Sheet, lap: Int) -> Bool {
@@ -266,14 +274,7 @@ pub proof fn finds_each_end(sheet: Sheet, shape: Shape, row: Int) {
     lap = shape.row_count - start
     top = shape.first_end - lap
     loops_over_laps(sheet, top, lap, (row - shape.first_end) / lap + 1)
-    prove route.loops_from(sheet, top, row - top)
   }
-}
-
-pub spec fn Shape.comes_round(self, row: Int) -> Bool {
-  @loop_start is some(start)
-    and row >= @first_end
-    and (row - @first_end) % (@row_count - start) == 0
 }
 
 proof fn loops_over_laps(sheet: Sheet, top: Int, lap: Int, count: Int) {
@@ -285,6 +286,7 @@ proof fn loops_over_laps(sheet: Sheet, top: Int, lap: Int, count: Int) {
   route.laps_are_alike(sheet, top - 1 + lap, lap, count - 1)
 }
 
+// Any loop of the route is some laps of the song's, and has the same top.
 proof fn is_an_end(sheet: Sheet, shape: Shape, top: Int, period: Int) {
   require shape.describes(sheet),
     shape.has_first_end_of(sheet),
@@ -301,6 +303,8 @@ proof fn is_an_end(sheet: Sheet, shape: Shape, top: Int, period: Int) {
     loops_over_laps(sheet, first_top, lap, period / lap)
     route.keeps_recurring(sheet, top, period, first_top - 1)
     route.keeps_recurring(sheet, first_top, period, top - 1)
+
+    // If either came first, the route would recur from the row before the other.
     prove top == first_top
   }
 }

@@ -353,7 +353,7 @@ pub proof fn skips_laps(song: Song, start: Time, row: Int, count: Int) {
   timing.laps_are_as_long(song.checkpoints.sheet, song.sample_rate, start.rows, lap, row, count)
 }
 
-// A song comes round at its first end and once in each lap after that, and nowhere else.
+// The rows at which a song comes round are whole laps apart, and none is before its loop point.
 pub proof fn has_ends(song: Song, row: Int) {
   spec sheet = song.checkpoints.sheet
 
