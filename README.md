@@ -150,7 +150,7 @@ A player takes about 33 KB, and up to three times that once it's been cued. `ren
 
 ### Cues
 - **A cue answers with the first row that its wait allows,** counting from the player's frame, or from the end of a running fade. If there's no such row, it answers with the song's length. It fails just when the target hasn't the row or has another sample rate, and then changes nothing.
-- **A change of speed or tempo never moves an end.** `:end` allows just the rows at which the song's places and repeat counts come back to the top of their loop. Two songs with the same orders, jumps and repeats have the same such rows, on every lap.
+- **A change of speed or tempo never moves an end.** `:end` allows just the rows at which the song's places and repeat counts come back to the top of their loop. Two songs that begin at the same order, with the same orders, jumps, repeats and restart, have the same such rows, on every lap.
 - **A cue is taken on exactly the frame that it answered,** whatever the buffers' sizes. Until then, `cue_time()` gives that answer. On that frame, the player has the row, frame, place and channels of a new one that has sought the target's row, and it plays on from there.
 - **A fade runs until its level is 0 or its old song ends, unless you seek.** Its slope takes the time that you ask for, or all the frames that the target has left if that's less. Each frame that `render` returns moves it on by one. It's over by the time that the target ends or another cue is taken, and once it's over it holds no cue back. That the samples follow its level is only tested.
 - **No cue waits after `cancel_cue`, or after a seek that succeeds.** The seek also stops any fade.
@@ -178,6 +178,7 @@ A player takes about 33 KB, and up to three times that once it's been cued. `ren
 - That a counted repeat finishes, even with jumps inside it. Random songs with no restart and no jump back have to end (src/shape.tests).
 - That a song is read as it was written, and which songs are refused as damaged, for a missing order or for their unsettled channels.
 - How much time and memory a load takes (src/drift.tests and test/unsettled.stet check the passes and their limit, and test/load_time.sh times the slowest songs that we know of), and the answers of `first_row_at`.
+- That a song's ends are the very rows at which it would come round to its `loop_start` if none of its rows set a speed or a tempo. They're compared on random songs with those of the song with such changes removed (src/cue.tests).
 - How a fade sounds, and that the target sounds as it would on a new player. Random cues, cancels, seeks and buffers are compared, sample for sample, with a plain player (src/jukebox.tests).
 - How a mute sounds. Once the shares stop, the samples are compared exactly with those of the song without the muted channels' cells. Random changes of mute, among cues, seeks and buffers, are compared sample for sample with that plain player.
 - The values of the samples: wave shapes, tuning, levels, the lack of clicks, the silence of a bank's spare lanes, and that buffer sizes make no difference. The vector code is compared exactly with a plain version, which takes one channel and one sample at a time (src/plain.tests).
