@@ -33,7 +33,7 @@ test "a song with one byte changed is refused or plays" {
   expect 10 < accepted < bytes.size
 }
 
-test "so is a random song with a few bits flipped" (seed: u32) {
+test "a random song with a few bits flipped is refused or plays" (seed: u32) {
   var bytes = random_song(seed).pack(), rng = random.new(seed)
   for _ in 0..3 {
     bytes[rng.below(bytes.size)] ^= u8(1) << rng.below(8)

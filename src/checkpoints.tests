@@ -29,7 +29,7 @@ test "each row's state is what the model gets by playing every tick" (seed: u32)
   }
 }
 
-test "so is a row's state on the later laps of the loop" (seed: u32) {
+test "a row's state on the later laps of the loop is the model's" (seed: u32) {
   written = random_song(seed)
   recorded = checkpoints_of(written)
   played = model.ticks(written, 64 + 5 * model.shape(written).0)

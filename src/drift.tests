@@ -42,7 +42,7 @@ test "a note that slides and glides for a thousand laps takes a few stretches" {
   expect stretches_of(held_over([row_with(:slide_up(2)), row_with(:glide(1))], 90), 1100) <= 7
 }
 
-test "so does one that fades out, and is struck again by a glide" {
+test "a note that fades out, and is struck again by a glide, takes a few stretches" {
   glide = Row { cells: [Cell { channel: 0, note: 72, effect: :glide(1) }] }
   rows: List<Row> = [
     glide,

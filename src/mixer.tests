@@ -103,7 +103,7 @@ test "every height is the plain version's" (wave: Wave, seed: u32, strips: Strip
   expect is_exact(wave, u32(rng.below(1 << 32)), step, strips)
 }
 
-test "so it is when an edge is on or just beside a frame" (seed: u32) {
+test "heights are the plain version's when an edge is on or just beside a frame" (seed: u32) {
   var rng = random.new(seed)
   step = u32(min_patched_step + (rng.below(max_patched_step) >> rng.below(12)))
   frame = rng.choice([-1, 0, 1, rng.below(block_frames), block_frames - 1, block_frames]) else 0
@@ -112,7 +112,7 @@ test "so it is when an edge is on or just beside a frame" (seed: u32) {
   for wave in [Wave.square, :pulse, :saw] { expect is_exact(wave, phase, step) }
 }
 
-test "and on both sides of each step at which the method changes" {
+test "heights are the plain version's on both sides of each step at which the method changes" {
   wave = each(Wave.square, :pulse, :saw, :noise)
   for limit in [min_patched_step, max_patched_step, max_slow_noise_step] {
     for step in limit - 1..=limit + 1 {

@@ -112,12 +112,12 @@ test "every sample is the plain version's" (seed: u32, rate: timing.SampleRate) 
   }
 }
 
-test "so it is with many channels" (seed: u32) {
+test "every sample of a song with many channels is the plain version's" (seed: u32) {
   written = Score { ..random_song(seed, 16 + seed % 20), gain: 20 }
   expect samples_of(written, 900) == plain.samples(written, 8000, 900)
 }
 
-test "so is every sample after a seek to any frame" (seed: u32, point: u16) {
+test "every sample after a seek to any frame is the plain version's" (seed: u32, point: u16) {
   written = random_song(seed)
   var player = player_of(written, 48_000)
   _ = player.listen(700)
@@ -127,7 +127,7 @@ test "so is every sample after a seek to any frame" (seed: u32, point: u16) {
   expect player.listen(300) + player.listen(1700) == expected[2 * skipped..]
 }
 
-test "so it is in the longest ticks and rows, in buffers of any size" (seed: u32) {
+test "the longest ticks and rows give the plain version's samples, in any buffers" (seed: u32) {
   set_time_limit(120s)
   var written = random_song(seed), rng = random.new(seed)
   for edit pattern in written.patterns {
@@ -199,7 +199,7 @@ test "a section has the model's channels, whether it's played or sought" (seed: 
   }
 }
 
-test "after a seek, the samples are the same too once each note has been struck again" {
+test "after a seek, a channel's samples match playing from 2 ms into its next note" {
   written = song_of([[strike(60), Row {}, strike(64), Row {}]])
   var player = player_of(written)
   whole = player.listen(4 * 960)
@@ -245,7 +245,7 @@ test "a seek to the end of a song leaves the player ended, and it can go back fr
   expect not player.has_ended() and player.listen(512).size == 2
 }
 
-test "in a song that loops, that frame begins the next lap" {
+test "a seek to the length of a song that loops begins the next lap" {
   var player = player_of(fading_slide(0), 48_000)
   player.seek_frame(11_520)
   expect (player.row, player.tick) == (2, 0) and not player.has_ended()
@@ -278,7 +278,9 @@ test "seeking to a frame gives what playing there does" (seed: u32, steps: List<
   }
 }
 
-test "so does seeking to the frame after its length, whether it ends or loops" (seed: u32) {
+test "seeking to a song's length gives what playing there does, with or without a loop" (
+  seed: u32,
+) {
   var playing = player_of(random_song(seed)), seeking = player_of(random_song(seed))
   length = playing.song.length
   playing.seek(max(length.rows - 3, 0))
@@ -366,7 +368,7 @@ fn end_after(take song: Frozen<Song>, frame: Int) -> Time {
   player.cue(calm(), 0, :end, 100)
 }
 
-test "a change of tempo that's never set back moves the loop point, but not the end" {
+test "a change of tempo that's never set back moves the loop point, but not a cue for the end" {
   last = blank(60) + [Row { tempo: 120 }] + blank(3)
   slowing = loaded(square_song([blank(64), blank(64), blank(64), last], 0))
   expect slowing.length == Time { rows: 508, frames: 2_987_520 } and slowing.loop_start?.rows == 252
@@ -377,7 +379,7 @@ test "a change of tempo that's never set back moves the loop point, but not the 
   expect end_after(slowing, far) == Time { rows: 256_000_256, frames: 1_536_001_475_520 }
 }
 
-test "so does a change of speed, after an intro or in a section" {
+test "a change of speed doesn't move a cue for the end, after an intro or in a section" {
   rows: List<Row> = [Row { repeats_begun: 1 }, Row { repeats_ended: [2] }, Row {}, Row { speed: 3 }]
   written = square_song([blank(2), rows], 1)
   quickening = loaded(written)
@@ -448,7 +450,7 @@ test "a fade is shortened to fit a target that ends, so the old song isn't cut o
   expect hum_into(jingle(), 1, 1000) == hum_into(jingle(), 1, 240)
 }
 
-test "it isn't shortened for a target that loops" {
+test "a fade isn't shortened for a target that loops" {
   left = hum_into(one_blank_row(restart: 0), 0, 2000)
   expect left[53_760] == 4111
   expect left[5760 + 95_980] != 0 and is_silent(left[5760 + 96_000..])
@@ -607,7 +609,7 @@ test "any mix of cues, cancels, seeks and buffers sounds as the plain version do
   compare_with_jukebox(seed, has_mutes: false)
 }
 
-test "so it does with changes of mute among them" (seed: u32) {
+test "any mix of mutes, cues, seeks and buffers sounds as the plain version does" (seed: u32) {
   set_time_limit(120s)
   compare_with_jukebox(seed, has_mutes: true)
 }
@@ -691,14 +693,14 @@ test "muting and unmuting each take 2 ms" {
   expect heard[settled..] == samples_of(duet(), heard.size / 2, 48_000)[settled..]
 }
 
-test "that's 88 frames at 44,100" {
+test "a change of mute takes 88 frames at 44,100" {
   var player = player_of(duet(), 44_100), heard = player.listen(882)
   player.set_muted(1, true)
   right = side_of(heard + player.listen(2000), 1)
   expect is_near(right[926], 4111) and right[969] != 0 and is_silent(right[970..])
 }
 
-test "a change that's undone on the way turns back from where it is" {
+test "a change of mute that's undone on the way turns back from where it is" {
   var player = player_of(duet(), 48_000)
   _ = player.listen(500)
   player.set_muted(1, true)
@@ -721,7 +723,7 @@ test "a muted channel plays on, and stays muted through a seek" {
   expect player.is_muted(1) and is_silent(side_of(player.listen(6000), 1))
 }
 
-test "a change is whole at once on either side of a seek, even after an empty buffer" {
+test "a change of mute is whole at once on either side of a seek, even after an empty buffer" {
   var player = player_of(duet(), 48_000)
   _ = player.listen(500)
   player.set_muted(1, true)
@@ -799,7 +801,7 @@ test "a mute that's made at or after a song's end is whole when the next song be
   expect player.listen(2000) == List.filled(2 * 2000, i16(0))
 }
 
-test "so is an unmute" {
+test "an unmute that's made after a song's end is whole when the next song begins" {
   var player = Player.new(one_blank_row())
   player.set_muted(0, true)
   _ = player.listen(5760)
@@ -839,7 +841,7 @@ test "once the shares stop, it's as if the muted channels had no cells" (
   }
 }
 
-test "while they move, a sample is within 2 of the sum of the shares" (
+test "while the shares move, a sample is within 2 of the sum of each channel's share" (
   seed: u32,
   rate: SampleRate,
 ) {
@@ -882,7 +884,7 @@ test "the last of 256 channels can be muted, in both songs of a fade" {
   expect not is_silent(player.listen(16)) and is_silent(player.listen(2000))
 }
 
-test "a change that's longer than a piece of a fade moves evenly in the old song" {
+test "a change of mute that's longer than a piece of a fade moves evenly in the old song" {
   var player = player_of(duet(), 384_000)
   _ = player.cue(player_of(song_of([blank(1)], 0), 384_000).song, 0, :grid(1), 10_000)
   _ = player.listen(1000)

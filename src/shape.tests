@@ -47,7 +47,7 @@ test "a jump that always leaves a repeat unfinished is a loop" {
     == (2, 0)
 }
 
-test "so is a repeat that's left and jumped back into on every play" {
+test "a repeat that's left and jumped back into on every play is a loop" {
   rows: List<Row> = [Row { ..jump_to(1, 0), repeats_begun: 1 }, Row { repeats_ended: [2] }]
   written = song_of([rows, [jump_to(0, 1)]])
 

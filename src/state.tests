@@ -15,7 +15,11 @@ test "channels in banks do what they do one at a time" (seed: u32, channel_count
   for count in [3, 1 + channel_count % 50] { expect_plain_channels(random_song(seed, count), 60) }
 }
 
-test "so they do with any cells, at any speed" (cells: List<Cell>, speeds: List<u8>, fade: u8) {
+test "channels in banks match plain ones with any cells, at any speed" (
+  cells: List<Cell>,
+  speeds: List<u8>,
+  fade: u8,
+) {
   rows = List.filled_by(min(cells.size, 99) + 1, i => Row {
     cells: cells[i..].first_items(1).map(cell => Cell { ..cell, channel: 15 + cell.channel % 2 }),
     speed: max(speeds.get(i) else 255, 1),
