@@ -1,9 +1,6 @@
 import ./plain
-import ./score { Instrument, Row, Score }
-import ./song { Song }
-import ./songs { random_song, song_of, strike }
-
-fn deck_of(written: Score) -> Deck { Deck.new(Frozen.of(Song.load(written.pack(), 8000))) }
+import ./score { Row, Score }
+import ./songs { loaded, random_song, solo, strike }
 
 fn unmuted() -> Mutes { Mutes.new(16) }
 
@@ -25,14 +22,11 @@ test "a short target makes a fade steeper, and a short old song only stops it ea
 
 test "the old song starts at its full level, is rounded toward zero, and is clipped in the sum" {
   // The lowest note's square wave is at 32,767 for 489 frames, and then at -32,767.
-  loud = Score {
-    ..song_of([[strike(0), Row {}]]),
-    instruments: [Instrument { wave: :square }],
-    gain: 255,
-  }
-
+  loud = solo([[strike(0), Row {}]], gain: 255)
   (frame, sign) = each((100, 1), (600, -1))
-  var outgoing = deck_of(loud), fade = Fade.new(2, 8000), samples = [i16(5 * sign); 2 * 17]
+  var outgoing = Deck.new(loaded(loud, 8000))
+  var fade = Fade.new(2, 8000)
+  var samples = [i16(5 * sign); 2 * 17]
   var skipped = List.filled(2 * frame, i16(0))
   _ = outgoing.render(edit skipped, unmuted(), 0)
   fade.add_to(edit samples, edit outgoing, unmuted())
@@ -46,7 +40,7 @@ test "a fade is the plain version's, in pieces of any size" (seed: u32, time: u8
   fade_ms = 2 + Int(time)
   expected = plain.faded(samples, plain.samples(old_song, 8000, 2500), 8 * fade_ms)
 
-  var outgoing = deck_of(old_song)
+  var outgoing = Deck.new(loaded(old_song, 8000))
   var fade = Fade.new(fade_ms, 8000, old_frames: outgoing.frames_to_end())
   split = 2 * (cut % (samples.size / 2))
   fade.add_to(edit samples[..split], edit outgoing, unmuted())

@@ -4,12 +4,8 @@ import ./jukebox { Jukebox, Tape }
 import ./model
 import ./plain
 import ./score { Cell, Instrument, Row, Score }
-import ./songs { blank, jump_to, level_music, random_song, song_of, square_song, strike }
+import ./songs { blank, jump_to, level_music, loaded, random_song, solo, song_of, strike }
 import ./timing
-
-fn player_of(written: Score, sample_rate: timing.SampleRate = 8000) -> Player {
-  Player.new(Frozen.of(Song.load(written.pack(), sample_rate)))
-}
 
 // Returns the samples of up to this many frames.
 fn Player.listen(edit self, frames: Size) -> List<i16> {
@@ -20,18 +16,17 @@ fn Player.listen(edit self, frames: Size) -> List<i16> {
   samples
 }
 
-fn samples_of(written: Score, frames: Size, sample_rate: timing.SampleRate = 8000) -> List<i16> {
-  var player = player_of(written, sample_rate)
+// The samples of a new player, which first seeks a row if it's given one.
+fn samples_of(take song: Frozen<Song>, frames: Size, from_row: Int? = none) -> List<i16> {
+  var player = Player.new(song)
+  if from_row is some(row) { player.seek(row) }
   player.listen(frames)
-}
-
-fn solo(instrument: Instrument, rows: List<Row>) -> Score {
-  Score { ..song_of([rows]), instruments: [instrument], gain: 255 }
 }
 
 test "note 69 is an unbroken 440 Hz, across ticks and rows" {
   rate = each(8000, 44_100)
-  samples = samples_of(solo(Instrument { wave: :sine }, [strike(69), Row {}]), 1900, rate)
+  written = solo([[strike(69), Row {}]], instrument: Instrument { wave: :sine }, gain: 255)
+  samples = samples_of(loaded(written, rate), 1900)
   for frame in 100..1900 {
     expected = 32_767.0 * (tau * 440.0 * F64(frame) / F64(rate)).sin()
     expect F64(samples[2 * frame]).is_near(expected, 2.0)
@@ -41,7 +36,8 @@ test "note 69 is an unbroken 440 Hz, across ticks and rows" {
 
 test "an arpeggio is heard, tick by tick" {
   row = Row { tempo: 50, cells: [Cell { channel: 0, note: 69, effect: :arpeggio(12, 7) }] }
-  samples = samples_of(solo(Instrument { wave: :sine }, [row]), 1600)
+  written = solo([[row]], instrument: Instrument { wave: :sine }, gain: 255)
+  samples = samples_of(loaded(written, 8000), 1600)
   for tick, cycles in [22, 44, 33, 22] {
     frames = List.filled_by(399, i => 400 * tick + i)
     rises = frames.count(frame => samples[2 * frame] <= 0 and samples[2 * frame + 2] > 0)
@@ -51,29 +47,31 @@ test "an arpeggio is heard, tick by tick" {
 
 test "volume, gain and pan set the level" {
   instrument = Instrument { wave: :square, volume: 51, pan: 64 }
-  samples = samples_of(Score { ..solo(instrument, [strike(0)]), gain: 85 }, 100)
+  samples = samples_of(loaded(solo([[strike(0)]], instrument: instrument, gain: 85), 8000), 100)
   expect samples[198..] == [32_767 / 15, 32_767 / 30]
 }
 
 test "a mix that's too loud is clipped" {
   both = Row { cells: [Cell { channel: 0, note: 30 }, Cell { channel: 1, note: 30 }] }
-  samples = samples_of(solo(Instrument { wave: :square }, [both]), 900)
+  samples = samples_of(loaded(Score { ..song_of([[both]]), gain: 255 }, 8000), 900)
   expect samples.max() == 32_767 and samples.min() == -32_767
 }
 
 test "a note that's too high for the sample rate is silent" {
-  expect samples_of(solo(Instrument { wave: :saw }, [strike(120)]), 900).all(sample => sample == 0)
+  written = solo([[strike(120)]], instrument: Instrument { wave: :saw }, gain: 255)
+  expect samples_of(loaded(written, 8000), 900).all(sample => sample == 0)
 }
 
 test "striking or silencing a note doesn't click" {
   off = Row { cells: [Cell { channel: 0, volume: 0 }] }
-  written = solo(Instrument { wave: :sine }, [strike(40), strike(43), strike(38), off])
-  samples = samples_of(written, 30_000, 48_000)
+  rows: List<Row> = [strike(40), strike(43), strike(38), off]
+  written = solo([rows], instrument: Instrument { wave: :sine }, gain: 255)
+  samples = samples_of(loaded(written, 48_000), 30_000)
   for i in 2..samples.size { expect (Int(samples[i]) - samples[i - 2]).abs() < 900 }
 }
 
 test "a song with no loop gives exactly its length, and then silence" {
-  var player = player_of(song_of([[strike(60), Row { tempo: 77 }]]))
+  var player = Player.new(loaded(song_of([[strike(60), Row { tempo: 77 }]]), 8000))
   expect player.listen(player.song.length.frames - 1).size == 2 * (960 + 6 * 260 - 1)
   expect not player.has_ended()
   expect player.listen(50).size == 2 and player.has_ended()
@@ -86,7 +84,7 @@ test "a loop whose notes all start afresh repeats sample for sample" {
     [blank(1), [strike(60), Row { ..strike(67), tempo: 133 }, Row { ..off, tempo: 125 }]],
     1,
   )
-  var player = player_of(written)
+  var player = Player.new(loaded(written, 8000))
   start = player.song.loop_start else panic("it has a restart")
   _ = player.listen(start.frames)
   lap = player.listen(player.song.length.frames - start.frames)
@@ -94,7 +92,7 @@ test "a loop whose notes all start afresh repeats sample for sample" {
 }
 
 test "the sound doesn't depend on the sizes of the buffers" (seed: u32, sizes: List<u8>) {
-  var player = player_of(random_song(seed)), pieces = List<i16>(), total = 0
+  var player = Player.new(loaded(random_song(seed), 8000)), pieces = List<i16>(), total = 0
   for size in sizes.first_items(20) {
     for frames in [1, Int(size), 300] {
       pieces.append(player.listen(frames))
@@ -102,24 +100,25 @@ test "the sound doesn't depend on the sizes of the buffers" (seed: u32, sizes: L
     }
   }
 
-  expect pieces == samples_of(random_song(seed), total)
+  expect pieces == samples_of(loaded(random_song(seed), 8000), total)
 }
 
 test "every sample is the plain version's" (seed: u32, rate: timing.SampleRate) {
   written = random_song(seed)
   for sample_rate in [8000, rate] {
-    expect samples_of(written, 4000, sample_rate) == plain.samples(written, sample_rate, 4000)
+    expect samples_of(loaded(written, sample_rate), 4000)
+      == plain.samples(written, sample_rate, 4000)
   }
 }
 
 test "every sample of a song with many channels is the plain version's" (seed: u32) {
   written = Score { ..random_song(seed, 16 + seed % 20), gain: 20 }
-  expect samples_of(written, 900) == plain.samples(written, 8000, 900)
+  expect samples_of(loaded(written, 8000), 900) == plain.samples(written, 8000, 900)
 }
 
 test "every sample after a seek to any frame is the plain version's" (seed: u32, point: u16) {
   written = random_song(seed)
-  var player = player_of(written, 48_000)
+  var player = Player.new(loaded(written, 48_000))
   _ = player.listen(700)
   player.seek_frame(8 * Int(point) % player.song.length.frames)
   (row, tick, skipped) = (player.row, player.tick, player.deck.frames_into_tick)
@@ -136,7 +135,7 @@ test "the longest ticks and rows give the plain version's samples, in any buffer
 
   for (speed, tempo, rate) in [(1, 32, 384_000), (255, 255, 8000)] {
     (written.speed, written.tempo) = (u8(speed), u8(tempo))
-    var player = player_of(written, rate), pieces = List<i16>(), total = 0
+    var player = Player.new(loaded(written, rate)), pieces = List<i16>(), total = 0
     player.seek_frame(rng.below(player.song.length.frames))
     (row, tick, skipped) = (player.row, player.tick, player.deck.frames_into_tick)
     while total < 31_000 {
@@ -151,7 +150,7 @@ test "the longest ticks and rows give the plain version's samples, in any buffer
 
 test "every tick is the model's, and starts on its frame" (seed: u32) {
   written = random_song(seed)
-  var player = player_of(written)
+  var player = Player.new(loaded(written, 8000))
   controls = model.controls(written, 30)
   starts = model.row_starts(written, 30, 8000)
   for row, ticks in model.ticks(written, 30) {
@@ -169,7 +168,8 @@ test "every tick is the model's, and starts on its frame" (seed: u32) {
 }
 
 test "seeking to a row gives the channels that playing there does" (seed: u32) {
-  var playing = player_of(random_song(seed)), seeking = player_of(random_song(seed))
+  var playing = Player.new(loaded(random_song(seed), 8000))
+  var seeking = Player.new(loaded(random_song(seed), 8000))
   while playing.row < 80 and not playing.has_ended() {
     row = playing.row
     seeking.seek(row)
@@ -185,7 +185,7 @@ test "seeking to a row gives the channels that playing there does" (seed: u32) {
 test "a section has the model's channels, whether it's played or sought" (seed: u32, order: u8) {
   written = random_song(seed)
   first_order = order % written.orders.size
-  section = Frozen.of(Song.load(written.pack(), 8000, first_order: first_order))
+  section = loaded(written, 8000, first_order)
   var playing = Player.new(section), seeking = Player.new(section)
   controls = model.controls(written, 80, first_order)
   starts = model.row_starts(written, 80, 8000, first_order)
@@ -201,7 +201,7 @@ test "a section has the model's channels, whether it's played or sought" (seed: 
 
 test "after a seek, a channel's samples match playing from 2 ms into its next note" {
   written = song_of([[strike(60), Row {}, strike(64), Row {}]])
-  var player = player_of(written)
+  var player = Player.new(loaded(written, 8000))
   whole = player.listen(4 * 960)
   player.seek(1)
   expect player.listen(3 * 960)[2 * (960 + 16)..] == whole[2 * (2 * 960 + 16)..]
@@ -210,7 +210,7 @@ test "after a seek, a channel's samples match playing from 2 ms into its next no
 }
 
 test "a seek outside the song is refused, and changes nothing" {
-  var player = player_of(song_of([[strike(60), Row {}]]))
+  var player = Player.new(loaded(song_of([[strike(60), Row {}]]), 8000))
   _ = player.listen(100)
   before = player
   expect player.seek(each(-1, 2, Int.min_value(), Int.max_value())) fails OutsideSong {}
@@ -221,12 +221,11 @@ test "a seek outside the song is refused, and changes nothing" {
 // A note fades for two rows, and slides up in the second.
 fn fading_slide(restart: u8?) -> Score {
   slide = Row { cells: [Cell { channel: 0, effect: :slide_up(8) }] }
-  written = solo(Instrument { wave: :saw, fade: 2 }, [strike(60), slide])
-  Score { ..written, channel_count: 1, restart }
+  solo([[strike(60), slide]], restart, Instrument { wave: :saw, fade: 2 }, gain: 255)
 }
 
 test "a seek to the end of a song leaves the player ended, and it can go back from there" {
-  var player = player_of(fading_slide(none), 48_000)
+  var player = Player.new(loaded(fading_slide(none), 48_000))
   expect player.song.length.frames == 11_520
   player.seek_frame(11_520)
   expect (player.row, player.tick, player.frame()) == (1, 6, 11_520) and player.has_ended()
@@ -246,14 +245,14 @@ test "a seek to the end of a song leaves the player ended, and it can go back fr
 }
 
 test "a seek to the length of a song that loops begins the next lap" {
-  var player = player_of(fading_slide(0), 48_000)
+  var player = Player.new(loaded(fading_slide(0), 48_000))
   player.seek_frame(11_520)
   expect (player.row, player.tick) == (2, 0) and not player.has_ended()
   expect player.channels()[0].pitch == 3840 and player.channels()[0].volume == 255
 }
 
 test "a song that loops can be sought as far as frames can be counted" {
-  var player = player_of(song_of([[strike(60), Row {}]], 0))
+  var player = Player.new(loaded(song_of([[strike(60), Row {}]], 0), 8000))
   player.seek(1 << 40)
   expect player.listen(1000).size == 2000 and player.row == (1 << 40) + 1
   expect player.frame() == (960 << 40) + 1000
@@ -262,13 +261,15 @@ test "a song that loops can be sought as far as frames can be counted" {
 }
 
 test "the slowest song's last countable row still has a frame" {
-  var player = player_of(song_of([[Row { speed: 255, tempo: 32 }]], 0), 384_000)
+  var player = Player.new(loaded(song_of([[Row { speed: 255, tempo: 32 }]], 0), 384_000))
   player.seek(1 << 40)
   expect player.frame() == (255 * 30_000) << 40 and player.listen(30_001).size == 60_002
 }
 
 test "seeking to a frame gives what playing there does" (seed: u32, steps: List<u8>) {
-  var playing = player_of(random_song(seed)), seeking = player_of(random_song(seed)), frame = 0
+  var playing = Player.new(loaded(random_song(seed), 8000))
+  var seeking = Player.new(loaded(random_song(seed), 8000))
+  var frame = 0
   for step in steps.first_items(20) {
     frame += playing.listen(5 * Int(step)).size / 2
     expect playing.frame() == frame
@@ -281,7 +282,8 @@ test "seeking to a frame gives what playing there does" (seed: u32, steps: List<
 test "seeking to a song's length gives what playing there does, with or without a loop" (
   seed: u32,
 ) {
-  var playing = player_of(random_song(seed)), seeking = player_of(random_song(seed))
+  var playing = Player.new(loaded(random_song(seed), 8000))
+  var seeking = Player.new(loaded(random_song(seed), 8000))
   length = playing.song.length
   playing.seek(max(length.rows - 3, 0))
   _ = playing.listen(length.frames - playing.frame())
@@ -294,25 +296,14 @@ test "seeking to a song's length gives what playing there does, with or without 
   expect seeking.listen(100).size == playing.listen(100).size
 }
 
-fn section(first_order: Int, sample_rate: SampleRate = 48_000) -> Frozen<Song> {
-  Frozen.of(Song.load(level_music().pack(), sample_rate, first_order: first_order))
-}
-
-fn calm() -> Frozen<Song> { section(0) }
-fn battle() -> Frozen<Song> { section(2) }
-fn fanfare() -> Frozen<Song> { section(3) }
+fn calm() -> Frozen<Song> { loaded(level_music(), 48_000) }
+fn battle() -> Frozen<Song> { loaded(level_music(), 48_000, first_order: 2) }
+fn fanfare() -> Frozen<Song> { loaded(level_music(), 48_000, first_order: 3) }
 
 fn played_for(take song: Frozen<Song>, frames: Size) -> Player {
   var player = Player.new(song)
   expect player.listen(frames).size == 2 * frames
   player
-}
-
-// The samples of a new player that has sought a row.
-fn heard_from(take song: Frozen<Song>, row: Int, frames: Size) -> List<i16> {
-  var player = Player.new(song)
-  player.seek(row)
-  player.listen(frames)
 }
 
 // Calm, with a cue to Battle that's 14,560 frames away.
@@ -326,8 +317,8 @@ test "a cue is taken on its frame, and the old song fades out under the target" 
   var player = about_to_fight()
   expect player.cue_time() == Time { rows: 6, frames: 34_560 }
   heard = player.listen(20_000)
-  uncued = heard_from(calm(), 0, 40_000)[2 * 20_000..]
-  target = heard_from(battle(), 0, 5440)
+  uncued = samples_of(calm(), 40_000, from_row: 0)[2 * 20_000..]
+  target = samples_of(battle(), 5440, from_row: 0)
   expect heard.size == 2 * 20_000 and heard[..2 * 14_560] == uncued[..2 * 14_560]
   expect heard[2 * 14_560..] == plain.faded(target, uncued[2 * 14_560..], 4800)
   expect heard[2 * 19_360..] == target[2 * 4800..]
@@ -357,10 +348,6 @@ test "a cue can wait for the end" {
   expect player.cue(battle(), 0, :end, 100) == Time { rows, frames }
 }
 
-fn loaded(written: Score, first_order: Int = 0) -> Frozen<Song> {
-  Frozen.of(Song.load(written.pack(), 48_000, first_order: first_order))
-}
-
 // Returns the answer to a cue for the end that's given at this frame.
 fn end_after(take song: Frozen<Song>, frame: Int) -> Time {
   var player = Player.new(song)
@@ -370,7 +357,7 @@ fn end_after(take song: Frozen<Song>, frame: Int) -> Time {
 
 test "a change of tempo that's never set back moves the loop point, but not a cue for the end" {
   last = blank(60) + [Row { tempo: 120 }] + blank(3)
-  slowing = loaded(square_song([blank(64), blank(64), blank(64), last], 0))
+  slowing = loaded(solo([blank(64), blank(64), blank(64), last], 0), 48_000)
   expect slowing.length == Time { rows: 508, frames: 2_987_520 } and slowing.loop_start?.rows == 252
   expect end_after(slowing, 250 * 5760) == Time { rows: 256, frames: 1_475_520 }
   expect end_after(slowing, each(1_475_521, 2_987_520)) == Time { rows: 512, frames: 3_011_520 }
@@ -381,12 +368,12 @@ test "a change of tempo that's never set back moves the loop point, but not a cu
 
 test "a change of speed doesn't move a cue for the end, after an intro or in a section" {
   rows: List<Row> = [Row { repeats_begun: 1 }, Row { repeats_ended: [2] }, Row {}, Row { speed: 3 }]
-  written = square_song([blank(2), rows], 1)
-  quickening = loaded(written)
+  written = solo([blank(2), rows], 1)
+  quickening = loaded(written, 48_000)
   expect quickening.length.rows == 13 and quickening.loop_start?.rows == 7
   expect end_after(quickening, 0) == Time { rows: 8, frames: 43_200 }
   expect end_after(quickening, 43_201) == Time { rows: 14, frames: 60_480 }
-  expect end_after(loaded(written, first_order: 1), 0) == Time { rows: 6, frames: 31_680 }
+  expect end_after(loaded(written, 48_000, first_order: 1), 0) == Time { rows: 6, frames: 31_680 }
 }
 
 test "a cue can go to any lap of its target" {
@@ -405,7 +392,7 @@ test "if the song ends first, a cue is taken at its end, or at once if it has en
   expect player.cue(calm(), 6, wait, 100) == Time { rows: 3, frames: 17_280 }
   heard = player.listen(20_000)
   expect heard.size == 2 * 20_000 and player.frame() == 37_281
-  expect heard[2 * 17_279..] == heard_from(calm(), 6, 2721)
+  expect heard[2 * 17_279..] == samples_of(calm(), 2721, from_row: 6)
 
   var ended = played_for(fanfare(), 17_280)
   expect ended.cue(calm(), 6, wait, 100) == Time { rows: 3, frames: 17_280 }
@@ -427,12 +414,12 @@ test "a cue waits for a running fade, and its own is over by its target's end" {
   var player = about_to_win()
   expect player.listen(100_000).size == 2 * 59_840 and player.has_ended()
   expect player.cue(calm(), 0, :grid(1), 100) == Time { rows: 3, frames: 17_280 }
-  expect player.listen(6000) == heard_from(calm(), 0, 6000)
+  expect player.listen(6000) == samples_of(calm(), 6000, from_row: 0)
 }
 
-fn hum() -> Frozen<Song> { loaded(square_song([[strike(0)] + blank(3)], 0)) }
-fn jingle() -> Frozen<Song> { loaded(square_song([[strike(0)] + blank(2)])) }
-fn one_blank_row(restart: u8? = none) -> Frozen<Song> { loaded(square_song([blank(1)], restart)) }
+fn hum() -> Frozen<Song> { loaded(solo([[strike(0)] + blank(3)], 0), 48_000) }
+fn jingle() -> Frozen<Song> { loaded(solo([[strike(0)] + blank(2)]), 48_000) }
+fn one_blank_row(restart: u8? = none) -> Frozen<Song> { loaded(solo([blank(1)], restart), 48_000) }
 
 // Returns the left samples from Hum's start, when it's cued away at its frame 960.
 fn hum_into(take target: Frozen<Song>, row: Int, fade_ms: FadeMs) -> List<i16> {
@@ -473,16 +460,15 @@ test "a fade holds a cue back until its old song ends, which doesn't change its 
   expect player.cue(hum(), 0, :grid(1), 100) == Time { rows: 2, frames: 11_520 }
   heard.append(player.listen(11_520 - 960))
   expect heard == plain.faded(
-    heard_from(hum(), 0, 11_520),
-    heard_from(jingle(), 0, 17_280)[2 * 5760..],
+    samples_of(hum(), 11_520, from_row: 0),
+    samples_of(jingle(), 17_280, from_row: 0)[2 * 5760..],
     48_000,
   )
 }
 
 test "a cue within one song can double or cancel a held note, for as long as its fade lasts" {
   (note, expected) = each((u8(53), 16_200), (u8(55), 1000))
-  written = square_song([[strike(note)] + blank(15)], 0)
-  held = loaded(Score { ..written, instruments: [Instrument { wave: :sine }] })
+  held = loaded(solo([[strike(note)] + blank(15)], 0, Instrument { wave: :sine }), 48_000)
   var long = played_for(held, 960), short = copy long
   _ = long.cue(held, 1, :grid(1), 1000)
   _ = short.cue(held, 1, :grid(1), 10)
@@ -490,14 +476,14 @@ test "a cue within one song can double or cancel a held note, for as long as its
 
   peak = long.listen(960)[2 * 96..].max() else panic("it has samples")
   expect (peak - expected).abs() < 100
-  expect short.listen(5000)[2 * 480..] == heard_from(held, 1, 5000)[2 * 480..]
+  expect short.listen(5000)[2 * 480..] == samples_of(held, 5000, from_row: 1)[2 * 480..]
 }
 
 test "a seek cancels the cue and cuts the fade" {
   var player = about_to_win()
   if each(true, false) { player.seek(2) } else { player.seek_frame(9600) }
   expect player.cue_time() is none
-  expect player.listen(100_000) == heard_from(battle(), 2, 100_000)
+  expect player.listen(100_000) == samples_of(battle(), 100_000, from_row: 2)
 }
 
 test "a failed cue or seek changes nothing, and a canceled cue leaves no trace" {
@@ -505,7 +491,8 @@ test "a failed cue or seek changes nothing, and a canceled cue leaves no trace" 
   before = player
   expect player.cue(fanfare(), 3, :grid(4), 100) fails OutsideSong {}
   expect player.cue(battle(), each(-1, (1 << 40) + 1), :grid(4), 100) fails OutsideSong {}
-  expect player.cue(section(2, 44_100), 0, :grid(4), 100) fails OtherSampleRate {
+  slower = loaded(level_music(), 44_100, first_order: 2)
+  expect player.cue(slower, 0, :grid(4), 100) fails OtherSampleRate {
     player: 48_000,
     target: 44_100,
   }
@@ -516,7 +503,7 @@ test "a failed cue or seek changes nothing, and a canceled cue leaves no trace" 
 
   player.cancel_cue()
   expect player.cue_time() is none
-  expect player.listen(100_000) == heard_from(calm(), 0, 120_000)[2 * 20_000..]
+  expect player.listen(100_000) == samples_of(calm(), 120_000, from_row: 0)[2 * 20_000..]
 }
 
 test "canceling a cue leaves a running fade alone" {
@@ -533,7 +520,7 @@ test "a new cue replaces the one that waits, and its target can be the same song
 }
 
 test "a cue on a grid that the loop never lands on is taken after 256 rows" {
-  var player = player_of(song_of([[Row {}, Row {}, jump_to(0, 1)]]), 48_000)
+  var player = Player.new(loaded(song_of([[Row {}, Row {}, jump_to(0, 1)]]), 48_000))
   _ = player.listen(1)
   expect player.cue(calm(), 0, :grid(2), 100) == Time { rows: 2, frames: 11_520 }
   expect player.cue(calm(), 0, :grid(4), 100) == Time { rows: 256, frames: 1_474_560 }
@@ -551,7 +538,8 @@ fn any_row(song: Song, edit rng: random.Rng) -> Int {
 fn compare_with_jukebox(seed: u32, has_mutes: Bool) {
   var rng = random.new(seed)
   scores = [random_song(seed), Score { ..random_song(seed +% 1, 18), gain: 90 }]
-  var player = player_of(scores[0]), expected = Jukebox { tape: Tape.new(scores[0], 0, 0) }
+  var player = Player.new(loaded(scores[0], jukebox.rate))
+  var expected = Jukebox { tape: Tape.new(scores[0], 0, 0) }
   var frames_left = jukebox.max_frames
   for _ in 0..30 {
     while has_mutes and rng.below(3) > 0 {
@@ -573,7 +561,7 @@ fn compare_with_jukebox(seed: u32, has_mutes: Bool) {
       2..=4 => {
         written = scores[rng.below(2)]
         order = rng.below(written.orders.size)
-        target = Frozen.of(Song.load(written.pack(), jukebox.rate, first_order: order))
+        target = loaded(written, jukebox.rate, order)
         (row, fade_ms) = (any_row(target, edit rng), 2 + rng.below(1 << rng.below(9)))
         wait: Wait = if rng.below(6) == 0 { :end } else { :grid(1 + rng.below(3)) }
         time = player.cue(target, row, wait, fade_ms)
@@ -616,18 +604,18 @@ test "any mix of mutes, cues, seeks and buffers sounds as the plain version does
 
 test "the longest fade can be played from the slowest song's last countable row" {
   slowest = song_of([[Row { ..strike(40), speed: 255, tempo: 32 }]], 0)
-  var player = player_of(slowest, 384_000)
+  var player = Player.new(loaded(slowest, 384_000))
   far = player.song
   player.seek(1 << 40)
   _ = player.cue(far, 1 << 40, :end, 10_000)
-  alone = heard_from(far, 1 << 40, 3_840_010)
+  alone = samples_of(far, 3_840_010, from_row: 1 << 40)
   expect player.cue(far, 0, :grid(256), 2)
     == Time { rows: (1 << 40) + 1, frames: 7_650_000 * ((1 << 40) + 1) }
   expect player.listen(3_840_010) == plain.faded(alone, alone, 3_840_000)
 }
 
 test "a player that has played past the last row that can be sought can still be cued" {
-  var player = player_of(song_of([blank(8)], 0), 48_000)
+  var player = Player.new(loaded(song_of([blank(8)], 0), 48_000))
   player.seek(1 << 40)
   _ = player.listen(6000)
   expect player.cue(battle(), 0, :grid(4), 100).rows == (1 << 40) + 4
@@ -667,7 +655,7 @@ fn is_silent(samples: [i16]) -> Bool { samples.all(sample => sample == 0) }
 fn is_near(sample: i16, expected: Int) -> Bool { (sample - expected).abs() <= 2 }
 
 test "a channel that's muted from the start is never heard, except on other players" {
-  var player = player_of(duet(), 48_000), other = Player.new(player.song)
+  var player = Player.new(loaded(duet(), 48_000)), other = Player.new(player.song)
   player.set_muted(1, true)
   (heard, whole) = (player.listen(46_080), other.listen(46_080))
   expect is_silent(side_of(heard, 1)) and side_of(heard, 0) == side_of(whole, 0)
@@ -679,7 +667,7 @@ test "a channel that's muted from the start is never heard, except on other play
 test "muting and unmuting each take 2 ms" {
   // A tick has 960 frames, so the other two are partway through one that has been mixed ahead.
   first = each(960, 500, 901)
-  var player = player_of(duet(), 48_000), heard = player.listen(first)
+  var player = Player.new(loaded(duet(), 48_000)), heard = player.listen(first)
   player.set_muted(1, true)
   heard.append(player.listen(960))
   player.set_muted(1, false)
@@ -690,18 +678,18 @@ test "muting and unmuting each take 2 ms" {
   expect right[95] != 0 and is_silent(right[96..960])
   expect is_near(right[960], 0) and is_near(right[1008], 4111)
   settled = 2 * (first + 1056)
-  expect heard[settled..] == samples_of(duet(), heard.size / 2, 48_000)[settled..]
+  expect heard[settled..] == samples_of(loaded(duet(), 48_000), heard.size / 2)[settled..]
 }
 
 test "a change of mute takes 88 frames at 44,100" {
-  var player = player_of(duet(), 44_100), heard = player.listen(882)
+  var player = Player.new(loaded(duet(), 44_100)), heard = player.listen(882)
   player.set_muted(1, true)
   right = side_of(heard + player.listen(2000), 1)
   expect is_near(right[926], 4111) and right[969] != 0 and is_silent(right[970..])
 }
 
 test "a change of mute that's undone on the way turns back from where it is" {
-  var player = player_of(duet(), 48_000)
+  var player = Player.new(loaded(duet(), 48_000))
   _ = player.listen(500)
   player.set_muted(1, true)
   _ = player.listen(48)
@@ -712,7 +700,7 @@ test "a change of mute that's undone on the way turns back from where it is" {
 }
 
 test "a muted channel plays on, and stays muted through a seek" {
-  var player = player_of(duet(), 48_000)
+  var player = Player.new(loaded(duet(), 48_000))
   player.set_muted(1, true)
   _ = player.listen(17_280)
   played = player.channels()[1]
@@ -724,7 +712,7 @@ test "a muted channel plays on, and stays muted through a seek" {
 }
 
 test "a change of mute is whole at once on either side of a seek, even after an empty buffer" {
-  var player = player_of(duet(), 48_000)
+  var player = Player.new(loaded(duet(), 48_000))
   _ = player.listen(500)
   player.set_muted(1, true)
   _ = player.listen(10)
@@ -740,21 +728,21 @@ test "a change of mute is whole at once on either side of a seek, even after an 
 }
 
 test "a mute that's undone at once, or of a channel that isn't there, changes no sample" {
-  var player = player_of(duet(), 48_000), heard = player.listen(960)
+  var player = Player.new(loaded(duet(), 48_000)), heard = player.listen(960)
   player.set_muted(1, true)
   player.set_muted(1, false)
   player.set_muted(200, true)
-  expect heard + player.listen(5000) == samples_of(duet(), 5960, 48_000)
+  expect heard + player.listen(5000) == samples_of(loaded(duet(), 48_000), 5960)
   for channel in 0..256 { expect player.is_muted(u8(channel)) == (channel == 200) }
 }
 
 // Plays the duet's first channel, and cues the whole duet.
 fn joined_by_duet(muted: u8?) -> List<i16> {
   alone = Score { ..without_cells(duet(), channel => channel == 1), channel_count: 1 }
-  var player = player_of(alone, 48_000)
+  var player = Player.new(loaded(alone, 48_000))
   if muted is some(channel) { player.set_muted(channel, true) }
   heard = player.listen(960)
-  target = player_of(duet(), 48_000).song
+  target = loaded(duet(), 48_000)
   expect player.cue(target, 0, :grid(1), 100) == Time { rows: 1, frames: 5760 }
   heard + player.listen(20_000)
 }
@@ -767,7 +755,7 @@ test "a mute lasts through a cue, and applies to both songs of the fade" {
 }
 
 test "a song whose channels are all muted still ends on time" {
-  var player = player_of(Score { ..duet(), restart: none }, 48_000)
+  var player = Player.new(loaded(Score { ..duet(), restart: none }, 48_000))
   player.set_muted(0, true)
   player.set_muted(1, true)
   heard = player.listen(30_000)
@@ -775,7 +763,7 @@ test "a song whose channels are all muted still ends on time" {
 }
 
 test "a share moves evenly up to the song's last frame, and the end finishes its change" {
-  var player = player_of(Score { ..duet(), restart: none }, 48_000)
+  var player = Player.new(loaded(Score { ..duet(), restart: none }, 48_000))
   _ = player.listen(23_040 - 24)
   var unmuted = copy player
   player.set_muted(1, true)
@@ -807,7 +795,7 @@ test "an unmute that's made after a song's end is whole when the next song begin
   _ = player.listen(5760)
   player.set_muted(0, false)
   _ = player.cue(hum(), 0, :grid(1), 2)
-  expect player.listen(2000) == heard_from(hum(), 0, 2000)
+  expect player.listen(2000) == samples_of(hum(), 2000, from_row: 0)
 }
 
 test "a player whose cue is taken at its song's end hasn't ended, so its shares move on" {
@@ -816,7 +804,7 @@ test "a player whose cue is taken at its song's end hasn't ended, so its shares 
   player.set_muted(0, true)
   first = each(0, 10)
   left = side_of(player.listen(first) + player.listen(2010 - first), 0)[10..]
-  expect heard_from(hum(), 0, 39)[2 * 38] == 3255
+  expect samples_of(hum(), 39, from_row: 0)[2 * 38] == 3255
   expect is_near(left[38], 1627) and left[85] != 0 and is_silent(left[86..])
 }
 
@@ -827,14 +815,14 @@ test "once the shares stop, it's as if the muted channels had no cells" (
   set_time_limit(120s)
   var rng = random.new(seed)
   written = Score { ..random_song(seed, 1 + rng.below(40)), gain: u8(rng.below(256)) }
-  var player = player_of(written, rate), frame = 0
+  var player = Player.new(loaded(written, rate)), frame = 0
   for _ in 0..3 {
     for channel in 0..256 { player.set_muted(u8(channel), rng.below(2) == 0) }
     settled = if frame == 0 { 0 } else { rate / 500 }
     frames = settled + 1 + rng.below(1000)
     heard = player.listen(frames)
-    bare =
-      samples_of(without_cells(written, channel => player.is_muted(channel)), frame + frames, rate)
+    left_over = without_cells(written, channel => player.is_muted(channel))
+    bare = samples_of(loaded(left_over, rate), frame + frames)
     expect 2 * frame + heard.size == bare.size
     for i in 2 * settled..heard.size { expect heard[i] == bare[2 * frame + i] }
     frame += heard.size / 2
@@ -848,15 +836,15 @@ test "while the shares move, a sample is within 2 of the sum of each channel's s
   var rng = random.new(seed)
   written = Score { ..random_song(seed, 2), gain: 255 }
   (first, ramp) = (1 + rng.below(1500), rate / 500)
-  var player = player_of(written, rate)
+  var player = Player.new(loaded(written, rate))
   player.set_muted(1, true)
   _ = player.listen(first)
   player.set_muted(0, true)
   player.set_muted(1, false)
 
   // A channel by itself is never too loud, so these aren't clipped.
-  leaving = samples_of(without_cells(written, channel => channel == 1), first + ramp, rate)
-  coming = samples_of(without_cells(written, channel => channel == 0), first + ramp, rate)
+  leaving = samples_of(loaded(without_cells(written, channel => channel == 1), rate), first + ramp)
+  coming = samples_of(loaded(without_cells(written, channel => channel == 0), rate), first + ramp)
   for i, sample in player.listen(ramp) {
     (at, share) = (2 * first + i, F64(i / 2) / F64(ramp))
     sum = F64(leaving[at]) * (1.0 - share) + F64(coming[at]) * share
@@ -867,7 +855,7 @@ test "while the shares move, a sample is within 2 of the sum of each channel's s
 test "a share is taken before the mix is clipped" {
   // Each of these squares is at 32,767 by itself.
   both = Row { cells: [Cell { channel: 0, note: 0 }, Cell { channel: 1, note: 0 }] }
-  var player = player_of(solo(Instrument { wave: :square }, [both]), 48_000)
+  var player = Player.new(loaded(Score { ..song_of([[both]]), gain: 255 }, 48_000))
   _ = player.listen(200)
   player.set_muted(0, true)
   player.set_muted(1, true)
@@ -877,7 +865,7 @@ test "a share is taken before the mix is clipped" {
 
 test "the last of 256 channels can be muted, in both songs of a fade" {
   row = Row { cells: [Cell { channel: 255, note: 60 }] }
-  var player = player_of(Score { ..song_of([[row, Row {}]], 0), channel_count: 256 })
+  var player = Player.new(loaded(Score { ..song_of([[row, Row {}]], 0), channel_count: 256 }, 8000))
   _ = player.cue(player.song, 0, :end, 1000)
   expect not is_silent(player.listen(2000))
   player.set_muted(255, true)
@@ -885,8 +873,8 @@ test "the last of 256 channels can be muted, in both songs of a fade" {
 }
 
 test "a change of mute that's longer than a piece of a fade moves evenly in the old song" {
-  var player = player_of(duet(), 384_000)
-  _ = player.cue(player_of(song_of([blank(1)], 0), 384_000).song, 0, :grid(1), 10_000)
+  var player = Player.new(loaded(duet(), 384_000))
+  _ = player.cue(loaded(song_of([blank(1)], 0), 384_000), 0, :grid(1), 10_000)
   _ = player.listen(1000)
   var unmuted = copy player
   player.set_muted(1, true)

@@ -1,6 +1,12 @@
 // Songs for the tests of every module.
 import random
 import ./score { Cell, Count, Effect, Instrument, Note, Pattern, Place, Plays, Row, Score, Wave }
+import ./song { Song }
+import ./timing { SampleRate }
+
+pub fn loaded(written: Score, sample_rate: SampleRate, first_order: Int = 0) -> Frozen<Song> {
+  Frozen.of(Song.load(written.pack(), sample_rate, first_order: first_order))
+}
 
 // A song of two channels that plays each of the patterns once.
 pub fn song_of(patterns: [List<Row>], restart: u8? = none) -> Score {
@@ -11,6 +17,16 @@ pub fn song_of(patterns: [List<Row>], restart: u8? = none) -> Score {
     orders: List.filled_by(patterns.size, i => u8(i)),
     restart,
   }
+}
+
+// Like `song_of`, but with one channel and one instrument.
+pub fn solo(
+  patterns: [List<Row>],
+  restart: u8? = none,
+  instrument: Instrument = Instrument { wave: :square },
+  gain: u8 = 64,
+) -> Score {
+  Score { ..song_of(patterns, restart), channel_count: 1, instruments: [instrument], gain }
 }
 
 pub fn blank(count: Size) -> List<Row> { List.filled(count, Row {}) }
@@ -70,20 +86,14 @@ pub fn level_music() -> Score {
     jump_to(2, 0),
   ]
 
-  written = song_of([
+  patterns: List<List<Row>> = [
     [strike(60), Row {}],
     [strike(64)] + blank(6) + [jump_to(1, 0)],
     battle,
     [strike(84), Row {}, Row {}],
-  ])
+  ]
 
-  Score { ..written, channel_count: 1, instruments: [Instrument { wave: :sine }] }
-}
-
-// A song of one channel, whose only instrument is a square.
-pub fn square_song(patterns: [List<Row>], restart: u8? = none) -> Score {
-  instruments: List<Instrument> = [Instrument { wave: :square }]
-  Score { ..song_of(patterns, restart), channel_count: 1, instruments }
+  solo(patterns, instrument: Instrument { wave: :sine })
 }
 
 // A small song that's crowded with repeats, jumps and effects.
