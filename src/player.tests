@@ -1,4 +1,3 @@
-import math { tau }
 import random
 import ./jukebox { Jukebox, Tape }
 import ./model
@@ -8,122 +7,48 @@ import ./songs { blank, jump_to, level_music, loaded, random_song, solo, song_of
 import ./timing
 
 // Returns the samples of up to this many frames.
-fn Player.listen(edit self, frames: Size) -> List<i16> {
+pub fn listen(edit player: Player, frames: Size) -> List<i16> {
   var samples = List.filled(2 * frames, i16(99))
-  written = @render(edit samples)
+  written = player.render(edit samples)
   expect samples[2 * written..].all(sample => sample == 0)
   samples.truncate(2 * written)
   samples
 }
 
 // The samples of a new player, which first seeks a row if it's given one.
-fn samples_of(take song: Frozen<Song>, frames: Size, from_row: Int? = none) -> List<i16> {
+pub fn samples_of(take song: Frozen<Song>, frames: Size, from_row: Int? = none) -> List<i16> {
   var player = Player.new(song)
   if from_row is some(row) { player.seek(row) }
-  player.listen(frames)
+  listen(edit player, frames)
 }
 
-test "note 69 is an unbroken 440 Hz, across ticks and rows" {
-  rate = each(8000, 44_100)
-  written = solo([[strike(69), Row {}]], instrument: Instrument { wave: :sine }, gain: 255)
-  samples = samples_of(loaded(written, rate), 1900)
-  for frame in 100..1900 {
-    expected = 32_767.0 * (tau * 440.0 * F64(frame) / F64(rate)).sin()
-    expect F64(samples[2 * frame]).is_near(expected, 2.0)
-    expect samples[2 * frame + 1] == samples[2 * frame]
-  }
+pub fn played_for(take song: Frozen<Song>, frames: Size) -> Player {
+  var player = Player.new(song)
+  expect listen(edit player, frames).size == 2 * frames
+  player
 }
 
-test "an arpeggio is heard, tick by tick" {
-  row = Row { tempo: 50, cells: [Cell { channel: 0, note: 69, effect: :arpeggio(12, 7) }] }
-  written = solo([[row]], instrument: Instrument { wave: :sine }, gain: 255)
-  samples = samples_of(loaded(written, 8000), 1600)
-  for tick, cycles in [22, 44, 33, 22] {
-    frames = List.filled_by(399, i => 400 * tick + i)
-    rises = frames.count(frame => samples[2 * frame] <= 0 and samples[2 * frame + 2] > 0)
-    expect (rises - cycles).abs() <= 1
-  }
+// Side 0 is the left, and 1 is the right.
+pub fn side_of(samples: [i16], side: Int) -> List<i16> {
+  List.filled_by(samples.size / 2, frame => samples[2 * frame + side])
 }
 
-test "volume, gain and pan set the level" {
-  instrument = Instrument { wave: :square, volume: 51, pan: 64 }
-  samples = samples_of(loaded(solo([[strike(0)]], instrument: instrument, gain: 85), 8000), 100)
-  expect samples[198..] == [32_767 / 15, 32_767 / 30]
-}
+pub fn is_silent(samples: [i16]) -> Bool { samples.all(sample => sample == 0) }
+pub fn hum() -> Frozen<Song> { loaded(solo([[strike(0)] + blank(3)], 0), 48_000) }
+pub fn jingle() -> Frozen<Song> { loaded(solo([[strike(0)] + blank(2)]), 48_000) }
 
-test "a mix that's too loud is clipped" {
-  both = Row { cells: [Cell { channel: 0, note: 30 }, Cell { channel: 1, note: 30 }] }
-  samples = samples_of(loaded(Score { ..song_of([[both]]), gain: 255 }, 8000), 900)
-  expect samples.max() == 32_767 and samples.min() == -32_767
-}
-
-test "a note that's too high for the sample rate is silent" {
-  written = solo([[strike(120)]], instrument: Instrument { wave: :saw }, gain: 255)
-  expect samples_of(loaded(written, 8000), 900).all(sample => sample == 0)
-}
-
-test "striking or silencing a note doesn't click" {
-  off = Row { cells: [Cell { channel: 0, volume: 0 }] }
-  rows: List<Row> = [strike(40), strike(43), strike(38), off]
-  written = solo([rows], instrument: Instrument { wave: :sine }, gain: 255)
-  samples = samples_of(loaded(written, 48_000), 30_000)
-  for i in 2..samples.size { expect (Int(samples[i]) - samples[i - 2]).abs() < 900 }
-}
-
-test "a song with no loop gives exactly its length, and then silence" {
-  var player = Player.new(loaded(song_of([[strike(60), Row { tempo: 77 }]]), 8000))
-  expect player.listen(player.song.length.frames - 1).size == 2 * (960 + 6 * 260 - 1)
-  expect not player.has_ended()
-  expect player.listen(50).size == 2 and player.has_ended()
-  expect player.listen(50).is_empty() and player.row == 1
-}
-
-test "a loop whose notes all start afresh repeats sample for sample" {
-  off = Row { cells: [Cell { channel: 0, volume: 0 }] }
-  written = song_of(
-    [blank(1), [strike(60), Row { ..strike(67), tempo: 133 }, Row { ..off, tempo: 125 }]],
-    1,
-  )
-  var player = Player.new(loaded(written, 8000))
-  start = player.song.loop_start else panic("it has a restart")
-  _ = player.listen(start.frames)
-  lap = player.listen(player.song.length.frames - start.frames)
-  for _ in 0..3 { expect player.listen(lap.size / 2) == lap }
-}
-
-test "the sound doesn't depend on the sizes of the buffers" (seed: u32, sizes: List<u8>) {
-  var player = Player.new(loaded(random_song(seed), 8000)), pieces = List<i16>(), total = 0
-  for size in sizes.first_items(20) {
-    for frames in [1, Int(size), 300] {
-      pieces.append(player.listen(frames))
-      total += frames
-    }
-  }
-
-  expect pieces == samples_of(loaded(random_song(seed), 8000), total)
-}
-
-test "every sample is the plain version's" (seed: u32, rate: timing.SampleRate) {
-  written = random_song(seed)
-  for sample_rate in [8000, rate] {
-    expect samples_of(loaded(written, sample_rate), 4000)
-      == plain.samples(written, sample_rate, 4000)
-  }
-}
-
-test "every sample of a song with many channels is the plain version's" (seed: u32) {
-  written = Score { ..random_song(seed, 16 + seed % 20), gain: 20 }
-  expect samples_of(loaded(written, 8000), 900) == plain.samples(written, 8000, 900)
+pub fn one_blank_row(restart: u8? = none) -> Frozen<Song> {
+  loaded(solo([blank(1)], restart), 48_000)
 }
 
 test "every sample after a seek to any frame is the plain version's" (seed: u32, point: u16) {
   written = random_song(seed)
   var player = Player.new(loaded(written, 48_000))
-  _ = player.listen(700)
+  _ = listen(edit player, 700)
   player.seek_frame(8 * Int(point) % player.song.length.frames)
   (row, tick, skipped) = (player.row, player.tick, player.deck.frames_into_tick)
   expected = plain.samples(written, 48_000, skipped + 2000, row, tick)
-  expect player.listen(300) + player.listen(1700) == expected[2 * skipped..]
+  expect listen(edit player, 300) + listen(edit player, 1700) == expected[2 * skipped..]
 }
 
 test "the longest ticks and rows give the plain version's samples, in any buffers" (seed: u32) {
@@ -140,31 +65,12 @@ test "the longest ticks and rows give the plain version's samples, in any buffer
     (row, tick, skipped) = (player.row, player.tick, player.deck.frames_into_tick)
     while total < 31_000 {
       frames = rng.below(1 << rng.below(13))
-      pieces.append(player.listen(frames))
+      pieces.append(listen(edit player, frames))
       total += frames
     }
 
     expect pieces == plain.samples(written, rate, skipped + total, row, tick)[2 * skipped..]
   }
-}
-
-test "every tick is the model's, and starts on its frame" (seed: u32) {
-  written = random_song(seed)
-  var player = Player.new(loaded(written, 8000))
-  controls = model.controls(written, 30)
-  starts = model.row_starts(written, 30, 8000)
-  for row, ticks in model.ticks(written, 30) {
-    frames = (starts[row + 1] - starts[row]) / ticks.size
-    for tick, voices in ticks {
-      for part in [frames - 1, 1] {
-        expect (player.row, player.tick, player.place()) == (row, tick, controls[row].place())
-        expect model.agree(written, player.channels(), voices)
-        expect player.listen(part).size == 2 * part
-      }
-    }
-  }
-
-  if controls.size < 30 { expect player.has_ended() }
 }
 
 test "seeking to a row gives the channels that playing there does" (seed: u32) {
@@ -177,8 +83,8 @@ test "seeking to a row gives the channels that playing there does" (seed: u32) {
     expect seeking.channels() == playing.channels()
 
     // The seeking player is left partway through a tick.
-    _ = seeking.listen(7)
-    _ = playing.listen(timing.row_frames(playing.deck.state.flow, 8000))
+    _ = listen(edit seeking, 7)
+    _ = listen(edit playing, timing.row_frames(playing.deck.state.flow, 8000))
   }
 }
 
@@ -195,23 +101,23 @@ test "a section has the model's channels, whether it's played or sought" (seed: 
     expect playing.place() == controls[row].place() and seeking.place() == playing.place()
     expect model.agree(written, playing.channels(), ticks[0])
     expect seeking.channels() == playing.channels()
-    _ = playing.listen(starts[row + 1] - starts[row])
+    _ = listen(edit playing, starts[row + 1] - starts[row])
   }
 }
 
 test "after a seek, a channel's samples match playing from 2 ms into its next note" {
   written = song_of([[strike(60), Row {}, strike(64), Row {}]])
   var player = Player.new(loaded(written, 8000))
-  whole = player.listen(4 * 960)
+  whole = listen(edit player, 4 * 960)
   player.seek(1)
-  expect player.listen(3 * 960)[2 * (960 + 16)..] == whole[2 * (2 * 960 + 16)..]
+  expect listen(edit player, 3 * 960)[2 * (960 + 16)..] == whole[2 * (2 * 960 + 16)..]
   player.seek(0)
-  expect player.listen(4 * 960) == whole
+  expect listen(edit player, 4 * 960) == whole
 }
 
 test "a seek outside the song is refused, and changes nothing" {
   var player = Player.new(loaded(song_of([[strike(60), Row {}]]), 8000))
-  _ = player.listen(100)
+  _ = listen(edit player, 100)
   before = player
   expect player.seek(each(-1, 2, Int.min_value(), Int.max_value())) fails OutsideSong {}
   expect player.seek_frame(each(-1, 2 * 960 + 1, Int.max_value())) fails OutsideSong {}
@@ -232,7 +138,7 @@ test "a seek to the end of a song leaves the player ended, and it can go back fr
   expect player.place() == Place { order: 0, row: 1 }
   held = player.channels()[0]
   expect held.pitch == 4032 and held.volume == 231 and held.memory.slide == 8
-  expect player.listen(512).is_empty()
+  expect listen(edit player, 512).is_empty()
 
   ended = player
   expect player.seek_frame(11_521) fails OutsideSong {}
@@ -241,7 +147,7 @@ test "a seek to the end of a song leaves the player ended, and it can go back fr
   expect player.song.row_around(11_520) is none and player.song.frame_of(2) is none
 
   player.seek_frame(11_519)
-  expect not player.has_ended() and player.listen(512).size == 2
+  expect not player.has_ended() and listen(edit player, 512).size == 2
 }
 
 test "a seek to the length of a song that loops begins the next lap" {
@@ -254,7 +160,7 @@ test "a seek to the length of a song that loops begins the next lap" {
 test "a song that loops can be sought as far as frames can be counted" {
   var player = Player.new(loaded(song_of([[strike(60), Row {}]], 0), 8000))
   player.seek(1 << 40)
-  expect player.listen(1000).size == 2000 and player.row == (1 << 40) + 1
+  expect listen(edit player, 1000).size == 2000 and player.row == (1 << 40) + 1
   expect player.frame() == (960 << 40) + 1000
   expect player.seek(Int.max_value()) fails OutsideSong {}
   expect player.seek_frame(Int.max_value()) fails OutsideSong {}
@@ -263,7 +169,7 @@ test "a song that loops can be sought as far as frames can be counted" {
 test "the slowest song's last countable row still has a frame" {
   var player = Player.new(loaded(song_of([[Row { speed: 255, tempo: 32 }]], 0), 384_000))
   player.seek(1 << 40)
-  expect player.frame() == (255 * 30_000) << 40 and player.listen(30_001).size == 60_002
+  expect player.frame() == (255 * 30_000) << 40 and listen(edit player, 30_001).size == 60_002
 }
 
 test "seeking to a frame gives what playing there does" (seed: u32, steps: List<u8>) {
@@ -271,7 +177,7 @@ test "seeking to a frame gives what playing there does" (seed: u32, steps: List<
   var seeking = Player.new(loaded(random_song(seed), 8000))
   var frame = 0
   for step in steps.first_items(20) {
-    frame += playing.listen(5 * Int(step)).size / 2
+    frame += listen(edit playing, 5 * Int(step)).size / 2
     expect playing.frame() == frame
     seeking.seek_frame(frame)
     expect (seeking.row, seeking.tick, seeking.frame()) == (playing.row, playing.tick, frame)
@@ -286,25 +192,19 @@ test "seeking to a song's length gives what playing there does, with or without 
   var seeking = Player.new(loaded(random_song(seed), 8000))
   length = playing.song.length
   playing.seek(max(length.rows - 3, 0))
-  _ = playing.listen(length.frames - playing.frame())
-  _ = seeking.listen(7)
+  _ = listen(edit playing, length.frames - playing.frame())
+  _ = listen(edit seeking, 7)
   seeking.seek_frame(playing.frame())
   expect (seeking.row, seeking.tick, seeking.frame()) == (playing.row, playing.tick, length.frames)
   expect (seeking.place(), seeking.has_ended())
     == (playing.place(), playing.song.loop_start is none)
   expect seeking.channels() == playing.channels()
-  expect seeking.listen(100).size == playing.listen(100).size
+  expect listen(edit seeking, 100).size == listen(edit playing, 100).size
 }
 
 fn calm() -> Frozen<Song> { loaded(level_music(), 48_000) }
 fn battle() -> Frozen<Song> { loaded(level_music(), 48_000, first_order: 2) }
 fn fanfare() -> Frozen<Song> { loaded(level_music(), 48_000, first_order: 3) }
-
-fn played_for(take song: Frozen<Song>, frames: Size) -> Player {
-  var player = Player.new(song)
-  expect player.listen(frames).size == 2 * frames
-  player
-}
 
 // Calm, with a cue to Battle that's 14,560 frames away.
 fn about_to_fight(fade_ms: FadeMs = 100) -> Player {
@@ -316,7 +216,7 @@ fn about_to_fight(fade_ms: FadeMs = 100) -> Player {
 test "a cue is taken on its frame, and the old song fades out under the target" {
   var player = about_to_fight()
   expect player.cue_time() == Time { rows: 6, frames: 34_560 }
-  heard = player.listen(20_000)
+  heard = listen(edit player, 20_000)
   uncued = samples_of(calm(), 40_000, from_row: 0)[2 * 20_000..]
   target = samples_of(battle(), 5440, from_row: 0)
   expect heard.size == 2 * 20_000 and heard[..2 * 14_560] == uncued[..2 * 14_560]
@@ -327,7 +227,7 @@ test "a cue is taken on its frame, and the old song fades out under the target" 
 
   size = each(1, 333)
   var again = about_to_fight(), pieces = List<i16>()
-  for done in 0..20_000 by size { pieces.append(again.listen(min(size, 20_000 - done))) }
+  for done in 0..20_000 by size { pieces.append(listen(edit again, min(size, 20_000 - done))) }
   expect pieces == heard
 }
 
@@ -379,7 +279,7 @@ test "a change of speed doesn't move a cue for the end, after an intro or in a s
 test "a cue can go to any lap of its target" {
   var player = played_for(calm(), 20_000)
   _ = player.cue(battle(), 6_000_003, :grid(4), 100)
-  _ = player.listen(14_560)
+  _ = listen(edit player, 14_560)
   expect (player.row, player.frame()) == (6_000_003, 28_800_014_400)
   expect player.place() == Place { order: 2, row: 1 }
   channel = player.channels()[0]
@@ -390,7 +290,7 @@ test "if the song ends first, a cue is taken at its end, or at once if it has en
   wait: Wait = each(:grid(4), :end)
   var player = played_for(fanfare(), 1)
   expect player.cue(calm(), 6, wait, 100) == Time { rows: 3, frames: 17_280 }
-  heard = player.listen(20_000)
+  heard = listen(edit player, 20_000)
   expect heard.size == 2 * 20_000 and player.frame() == 37_281
   expect heard[2 * 17_279..] == samples_of(calm(), 2721, from_row: 6)
 
@@ -405,27 +305,23 @@ test "if the song ends first, a cue is taken at its end, or at once if it has en
 // Battle at frame 5,440, with Calm's fade running until 48,000, and a cue to Fanfare after that.
 fn about_to_win() -> Player {
   var player = about_to_fight(1000)
-  _ = player.listen(20_000)
+  _ = listen(edit player, 20_000)
   expect player.cue(fanfare(), 0, :grid(1), 1000) == Time { rows: 10, frames: 48_000 }
   player
 }
 
 test "a cue waits for a running fade, and its own is over by its target's end" {
   var player = about_to_win()
-  expect player.listen(100_000).size == 2 * 59_840 and player.has_ended()
+  expect listen(edit player, 100_000).size == 2 * 59_840 and player.has_ended()
   expect player.cue(calm(), 0, :grid(1), 100) == Time { rows: 3, frames: 17_280 }
-  expect player.listen(6000) == samples_of(calm(), 6000, from_row: 0)
+  expect listen(edit player, 6000) == samples_of(calm(), 6000, from_row: 0)
 }
-
-fn hum() -> Frozen<Song> { loaded(solo([[strike(0)] + blank(3)], 0), 48_000) }
-fn jingle() -> Frozen<Song> { loaded(solo([[strike(0)] + blank(2)]), 48_000) }
-fn one_blank_row(restart: u8? = none) -> Frozen<Song> { loaded(solo([blank(1)], restart), 48_000) }
 
 // Returns the left samples from Hum's start, when it's cued away at its frame 960.
 fn hum_into(take target: Frozen<Song>, row: Int, fade_ms: FadeMs) -> List<i16> {
-  var player = Player.new(hum()), heard = player.listen(960)
+  var player = Player.new(hum()), heard = listen(edit player, 960)
   expect player.cue(target, row, :grid(1), fade_ms) == Time { rows: 1, frames: 5760 }
-  heard.append(player.listen(110_000))
+  heard.append(listen(edit player, 110_000))
   expect player.has_ended() == (player.song.loop_start is none)
   side_of(heard, 0)
 }
@@ -447,7 +343,7 @@ test "a fade with nothing to fade doesn't hold the next cue back" {
   frame = each(5760, 960)
   var player = played_for(one_blank_row(), frame)
   _ = player.cue(hum(), 0, :grid(1), 10_000)
-  _ = player.listen(5760 - frame + 960)
+  _ = listen(edit player, 5760 - frame + 960)
   expect player.song == hum() and player.frame() == 960
   expect player.cue(hum(), 0, :grid(1), 100) == Time { rows: 1, frames: 5760 }
 }
@@ -455,10 +351,10 @@ test "a fade with nothing to fade doesn't hold the next cue back" {
 test "a fade holds a cue back until its old song ends, which doesn't change its slope" {
   var player = played_for(jingle(), 960)
   expect player.cue(hum(), 0, :grid(1), 1000) == Time { rows: 1, frames: 5760 }
-  _ = player.listen(4800)
-  var heard = player.listen(960)
+  _ = listen(edit player, 4800)
+  var heard = listen(edit player, 960)
   expect player.cue(hum(), 0, :grid(1), 100) == Time { rows: 2, frames: 11_520 }
-  heard.append(player.listen(11_520 - 960))
+  heard.append(listen(edit player, 11_520 - 960))
   expect heard == plain.faded(
     samples_of(hum(), 11_520, from_row: 0),
     samples_of(jingle(), 17_280, from_row: 0)[2 * 5760..],
@@ -472,18 +368,18 @@ test "a cue within one song can double or cancel a held note, for as long as its
   var long = played_for(held, 960), short = copy long
   _ = long.cue(held, 1, :grid(1), 1000)
   _ = short.cue(held, 1, :grid(1), 10)
-  expect long.listen(4800).max() == 8223 and short.listen(4800).max() == 8223
+  expect listen(edit long, 4800).max() == 8223 and listen(edit short, 4800).max() == 8223
 
-  peak = long.listen(960)[2 * 96..].max() else panic("it has samples")
+  peak = listen(edit long, 960)[2 * 96..].max() else panic("it has samples")
   expect (peak - expected).abs() < 100
-  expect short.listen(5000)[2 * 480..] == samples_of(held, 5000, from_row: 1)[2 * 480..]
+  expect listen(edit short, 5000)[2 * 480..] == samples_of(held, 5000, from_row: 1)[2 * 480..]
 }
 
 test "a seek cancels the cue and cuts the fade" {
   var player = about_to_win()
   if each(true, false) { player.seek(2) } else { player.seek_frame(9600) }
   expect player.cue_time() is none
-  expect player.listen(100_000) == samples_of(battle(), 100_000, from_row: 2)
+  expect listen(edit player, 100_000) == samples_of(battle(), 100_000, from_row: 2)
 }
 
 test "a failed cue or seek changes nothing, and a canceled cue leaves no trace" {
@@ -503,28 +399,28 @@ test "a failed cue or seek changes nothing, and a canceled cue leaves no trace" 
 
   player.cancel_cue()
   expect player.cue_time() is none
-  expect player.listen(100_000) == samples_of(calm(), 120_000, from_row: 0)[2 * 20_000..]
+  expect listen(edit player, 100_000) == samples_of(calm(), 120_000, from_row: 0)[2 * 20_000..]
 }
 
 test "canceling a cue leaves a running fade alone" {
   var player = about_to_win(), uncued = about_to_fight(1000)
   player.cancel_cue()
-  expect player.listen(60_000) == uncued.listen(80_000)[2 * 20_000..]
+  expect listen(edit player, 60_000) == listen(edit uncued, 80_000)[2 * 20_000..]
 }
 
 test "a new cue replaces the one that waits, and its target can be the same song" {
   var player = about_to_fight()
   expect player.cue(player.song, 1, :end, 100) == Time { rows: 10, frames: 57_600 }
-  _ = player.listen(37_600)
+  _ = listen(edit player, 37_600)
   expect player.song == calm() and (player.row, player.frame()) == (1, 5760)
 }
 
 test "a cue on a grid that the loop never lands on is taken after 256 rows" {
   var player = Player.new(loaded(song_of([[Row {}, Row {}, jump_to(0, 1)]]), 48_000))
-  _ = player.listen(1)
+  _ = listen(edit player, 1)
   expect player.cue(calm(), 0, :grid(2), 100) == Time { rows: 2, frames: 11_520 }
   expect player.cue(calm(), 0, :grid(4), 100) == Time { rows: 256, frames: 1_474_560 }
-  expect player.listen(1_474_559).all(sample => sample == 0)
+  expect listen(edit player, 1_474_559).all(sample => sample == 0)
   expect player.song == calm() and player.frame() == 0
 }
 
@@ -577,7 +473,7 @@ fn compare_with_jukebox(seed: u32, has_mutes: Bool) {
 
         frames = min(frames, frames_left)
         frames_left -= frames
-        expect player.listen(frames) == expected.listen(frames)
+        expect listen(edit player, frames) == expected.listen(frames)
       }
     }
 
@@ -611,15 +507,15 @@ test "the longest fade can be played from the slowest song's last countable row"
   alone = samples_of(far, 3_840_010, from_row: 1 << 40)
   expect player.cue(far, 0, :grid(256), 2)
     == Time { rows: (1 << 40) + 1, frames: 7_650_000 * ((1 << 40) + 1) }
-  expect player.listen(3_840_010) == plain.faded(alone, alone, 3_840_000)
+  expect listen(edit player, 3_840_010) == plain.faded(alone, alone, 3_840_000)
 }
 
 test "a player that has played past the last row that can be sought can still be cued" {
   var player = Player.new(loaded(song_of([blank(8)], 0), 48_000))
   player.seek(1 << 40)
-  _ = player.listen(6000)
+  _ = listen(edit player, 6000)
   expect player.cue(battle(), 0, :grid(4), 100).rows == (1 << 40) + 4
-  _ = player.listen(4 * 5760 - 6000)
+  _ = listen(edit player, 4 * 5760 - 6000)
   expect player.song == battle() and player.frame() == 0
 }
 
@@ -645,19 +541,12 @@ fn without_cells(take written: Score, is_dropped: fn(u8) -> Bool) -> Score {
   written
 }
 
-// Side 0 is the left, and 1 is the right.
-fn side_of(samples: [i16], side: Int) -> List<i16> {
-  List.filled_by(samples.size / 2, frame => samples[2 * frame + side])
-}
-
-fn is_silent(samples: [i16]) -> Bool { samples.all(sample => sample == 0) }
-
 fn is_near(sample: i16, expected: Int) -> Bool { (sample - expected).abs() <= 2 }
 
 test "a channel that's muted from the start is never heard, except on other players" {
   var player = Player.new(loaded(duet(), 48_000)), other = Player.new(player.song)
   player.set_muted(1, true)
-  (heard, whole) = (player.listen(46_080), other.listen(46_080))
+  (heard, whole) = (listen(edit player, 46_080), listen(edit other, 46_080))
   expect is_silent(side_of(heard, 1)) and side_of(heard, 0) == side_of(whole, 0)
   expect player.is_muted(1) and not player.is_muted(0) and not other.is_muted(1)
   expect whole == plain.samples(duet(), 48_000, 46_080)
@@ -667,11 +556,11 @@ test "a channel that's muted from the start is never heard, except on other play
 test "muting and unmuting each take 2 ms" {
   // A tick has 960 frames, so the other two are partway through one that has been mixed ahead.
   first = each(960, 500, 901)
-  var player = Player.new(loaded(duet(), 48_000)), heard = player.listen(first)
+  var player = Player.new(loaded(duet(), 48_000)), heard = listen(edit player, first)
   player.set_muted(1, true)
-  heard.append(player.listen(960))
+  heard.append(listen(edit player, 960))
   player.set_muted(1, false)
-  heard.append(player.listen(30_000))
+  heard.append(listen(edit player, 30_000))
 
   right = side_of(heard, 1)[first..]
   expect is_near(right[0], 8223) and is_near(right[24], 6167) and is_near(right[48], 4111)
@@ -682,19 +571,19 @@ test "muting and unmuting each take 2 ms" {
 }
 
 test "a change of mute takes 88 frames at 44,100" {
-  var player = Player.new(loaded(duet(), 44_100)), heard = player.listen(882)
+  var player = Player.new(loaded(duet(), 44_100)), heard = listen(edit player, 882)
   player.set_muted(1, true)
-  right = side_of(heard + player.listen(2000), 1)
+  right = side_of(heard + listen(edit player, 2000), 1)
   expect is_near(right[926], 4111) and right[969] != 0 and is_silent(right[970..])
 }
 
 test "a change of mute that's undone on the way turns back from where it is" {
   var player = Player.new(loaded(duet(), 48_000))
-  _ = player.listen(500)
+  _ = listen(edit player, 500)
   player.set_muted(1, true)
-  _ = player.listen(48)
+  _ = listen(edit player, 48)
   player.set_muted(1, false)
-  right = side_of(player.listen(100), 1)
+  right = side_of(listen(edit player, 100), 1)
   expect is_near(right[0], 4111) and is_near(right[24], 6167) and right[47] < 8223
   expect right[48..].all(sample => sample == 8223)
 }
@@ -702,37 +591,37 @@ test "a change of mute that's undone on the way turns back from where it is" {
 test "a muted channel plays on, and stays muted through a seek" {
   var player = Player.new(loaded(duet(), 48_000))
   player.set_muted(1, true)
-  _ = player.listen(17_280)
+  _ = listen(edit player, 17_280)
   played = player.channels()[1]
   expect player.row == 3 and (played.pitch, played.volume, played.memory.slide) == (192, 255, 8)
   player.seek(7)
   sought = player.channels()[1]
   expect (sought.pitch, sought.volume, sought.memory.slide) == (192, 255, 8)
-  expect player.is_muted(1) and is_silent(side_of(player.listen(6000), 1))
+  expect player.is_muted(1) and is_silent(side_of(listen(edit player, 6000), 1))
 }
 
 test "a change of mute is whole at once on either side of a seek, even after an empty buffer" {
   var player = Player.new(loaded(duet(), 48_000))
-  _ = player.listen(500)
+  _ = listen(edit player, 500)
   player.set_muted(1, true)
-  _ = player.listen(10)
+  _ = listen(edit player, 10)
   before = player
   expect player.seek(-1) fails OutsideSong {}
   expect player.seek_frame(-1) fails OutsideSong {}
   expect player == before
 
   if each(true, false) { player.seek(0) } else { player.seek_frame(300) }
-  _ = player.listen(0)
+  _ = listen(edit player, 0)
   player.set_muted(0, true)
-  expect is_silent(player.listen(2000))
+  expect is_silent(listen(edit player, 2000))
 }
 
 test "a mute that's undone at once, or of a channel that isn't there, changes no sample" {
-  var player = Player.new(loaded(duet(), 48_000)), heard = player.listen(960)
+  var player = Player.new(loaded(duet(), 48_000)), heard = listen(edit player, 960)
   player.set_muted(1, true)
   player.set_muted(1, false)
   player.set_muted(200, true)
-  expect heard + player.listen(5000) == samples_of(loaded(duet(), 48_000), 5960)
+  expect heard + listen(edit player, 5000) == samples_of(loaded(duet(), 48_000), 5960)
   for channel in 0..256 { expect player.is_muted(u8(channel)) == (channel == 200) }
 }
 
@@ -741,10 +630,10 @@ fn joined_by_duet(muted: u8?) -> List<i16> {
   alone = Score { ..without_cells(duet(), channel => channel == 1), channel_count: 1 }
   var player = Player.new(loaded(alone, 48_000))
   if muted is some(channel) { player.set_muted(channel, true) }
-  heard = player.listen(960)
+  heard = listen(edit player, 960)
   target = loaded(duet(), 48_000)
   expect player.cue(target, 0, :grid(1), 100) == Time { rows: 1, frames: 5760 }
-  heard + player.listen(20_000)
+  heard + listen(edit player, 20_000)
 }
 
 test "a mute lasts through a cue, and applies to both songs of the fade" {
@@ -758,44 +647,44 @@ test "a song whose channels are all muted still ends on time" {
   var player = Player.new(loaded(Score { ..duet(), restart: none }, 48_000))
   player.set_muted(0, true)
   player.set_muted(1, true)
-  heard = player.listen(30_000)
+  heard = listen(edit player, 30_000)
   expect heard.size == 2 * 23_040 and is_silent(heard) and player.has_ended()
 }
 
 test "a share moves evenly up to the song's last frame, and the end finishes its change" {
   var player = Player.new(loaded(Score { ..duet(), restart: none }, 48_000))
-  _ = player.listen(23_040 - 24)
+  _ = listen(edit player, 23_040 - 24)
   var unmuted = copy player
   player.set_muted(1, true)
-  (last, whole) = (side_of(player.listen(500), 1), side_of(unmuted.listen(500), 1))
+  (last, whole) = (side_of(listen(edit player, 500), 1), side_of(listen(edit unmuted, 500), 1))
   expect last.size == 24 and whole[23].abs() > 8000
   for frame, sample in last {
     expect is_near(sample, Int(whole[frame]) * (96 - frame) / 96)
   }
 
   _ = player.cue(player.song, 0, :end, 2)
-  expect is_silent(side_of(player.listen(200), 1))
+  expect is_silent(side_of(listen(edit player, 200), 1))
 }
 
 test "a mute that's made at or after a song's end is whole when the next song begins" {
   moment = each("before the end", "after the end", "after the cue")
   var player = played_for(one_blank_row(), 5750)
   if moment == "before the end" { player.set_muted(0, true) }
-  expect player.listen(each(10, 500)).size == 2 * 10 and player.has_ended()
+  expect listen(edit player, each(10, 500)).size == 2 * 10 and player.has_ended()
   if moment == "after the end" { player.set_muted(0, true) }
-  expect player.listen(48_000).is_empty()
+  expect listen(edit player, 48_000).is_empty()
   _ = player.cue(hum(), 0, :grid(1), 2)
   if moment == "after the cue" { player.set_muted(0, true) }
-  expect player.listen(2000) == List.filled(2 * 2000, i16(0))
+  expect listen(edit player, 2000) == List.filled(2 * 2000, i16(0))
 }
 
 test "an unmute that's made after a song's end is whole when the next song begins" {
   var player = Player.new(one_blank_row())
   player.set_muted(0, true)
-  _ = player.listen(5760)
+  _ = listen(edit player, 5760)
   player.set_muted(0, false)
   _ = player.cue(hum(), 0, :grid(1), 2)
-  expect player.listen(2000) == samples_of(hum(), 2000, from_row: 0)
+  expect listen(edit player, 2000) == samples_of(hum(), 2000, from_row: 0)
 }
 
 test "a player whose cue is taken at its song's end hasn't ended, so its shares move on" {
@@ -803,7 +692,7 @@ test "a player whose cue is taken at its song's end hasn't ended, so its shares 
   _ = player.cue(hum(), 0, :grid(1), 2)
   player.set_muted(0, true)
   first = each(0, 10)
-  left = side_of(player.listen(first) + player.listen(2010 - first), 0)[10..]
+  left = side_of(listen(edit player, first) + listen(edit player, 2010 - first), 0)[10..]
   expect samples_of(hum(), 39, from_row: 0)[2 * 38] == 3255
   expect is_near(left[38], 1627) and left[85] != 0 and is_silent(left[86..])
 }
@@ -820,7 +709,7 @@ test "once the shares stop, it's as if the muted channels had no cells" (
     for channel in 0..256 { player.set_muted(u8(channel), rng.below(2) == 0) }
     settled = if frame == 0 { 0 } else { rate / 500 }
     frames = settled + 1 + rng.below(1000)
-    heard = player.listen(frames)
+    heard = listen(edit player, frames)
     left_over = without_cells(written, channel => player.is_muted(channel))
     bare = samples_of(loaded(left_over, rate), frame + frames)
     expect 2 * frame + heard.size == bare.size
@@ -838,14 +727,14 @@ test "while the shares move, a sample is within 2 of the sum of each channel's s
   (first, ramp) = (1 + rng.below(1500), rate / 500)
   var player = Player.new(loaded(written, rate))
   player.set_muted(1, true)
-  _ = player.listen(first)
+  _ = listen(edit player, first)
   player.set_muted(0, true)
   player.set_muted(1, false)
 
   // A channel by itself is never too loud, so these aren't clipped.
   leaving = samples_of(loaded(without_cells(written, channel => channel == 1), rate), first + ramp)
   coming = samples_of(loaded(without_cells(written, channel => channel == 0), rate), first + ramp)
-  for i, sample in player.listen(ramp) {
+  for i, sample in listen(edit player, ramp) {
     (at, share) = (2 * first + i, F64(i / 2) / F64(ramp))
     sum = F64(leaving[at]) * (1.0 - share) + F64(coming[at]) * share
     expect F64(sample).is_near(sum, 2.0)
@@ -856,10 +745,10 @@ test "a share is taken before the mix is clipped" {
   // Each of these squares is at 32,767 by itself.
   both = Row { cells: [Cell { channel: 0, note: 0 }, Cell { channel: 1, note: 0 }] }
   var player = Player.new(loaded(Score { ..song_of([[both]]), gain: 255 }, 48_000))
-  _ = player.listen(200)
+  _ = listen(edit player, 200)
   player.set_muted(0, true)
   player.set_muted(1, true)
-  left = side_of(player.listen(100), 0)
+  left = side_of(listen(edit player, 100), 0)
   expect is_near(left[0], 32_767) and is_near(left[48], 32_767) and is_near(left[72], 16_383)
 }
 
@@ -867,19 +756,19 @@ test "the last of 256 channels can be muted, in both songs of a fade" {
   row = Row { cells: [Cell { channel: 255, note: 60 }] }
   var player = Player.new(loaded(Score { ..song_of([[row, Row {}]], 0), channel_count: 256 }, 8000))
   _ = player.cue(player.song, 0, :end, 1000)
-  expect not is_silent(player.listen(2000))
+  expect not is_silent(listen(edit player, 2000))
   player.set_muted(255, true)
-  expect not is_silent(player.listen(16)) and is_silent(player.listen(2000))
+  expect not is_silent(listen(edit player, 16)) and is_silent(listen(edit player, 2000))
 }
 
 test "a change of mute that's longer than a piece of a fade moves evenly in the old song" {
   var player = Player.new(loaded(duet(), 384_000))
   _ = player.cue(loaded(song_of([blank(1)], 0), 384_000), 0, :grid(1), 10_000)
-  _ = player.listen(1000)
+  _ = listen(edit player, 1000)
   var unmuted = copy player
   player.set_muted(1, true)
-  whole = side_of(unmuted.listen(1000), 1)
-  for frame, sample in side_of(player.listen(1000), 1) {
+  whole = side_of(listen(edit unmuted, 1000), 1)
+  for frame, sample in side_of(listen(edit player, 1000), 1) {
     expect whole[frame] > 8000 and is_near(sample, whole[frame] * max(768 - frame, 0) / 768)
   }
 }
