@@ -85,6 +85,24 @@ test "a cue can go to any lap of its target" {
   expect channel.pitch == 4800 and channel.volume == 255 and channel.memory.slide == 8
 }
 
+test "a grid counts each play of a repeat, and no row that's skipped" {
+  rows: List<Row> = [
+    Row { repeats_begun: 1 },
+    Row { repeats_ended: [2] },
+    Row { exit: :next_order },
+    Row {},
+  ]
+
+  skipping = loaded(solo([rows, blank(8)], 1), 48_000)
+  (frame, row, frames) = each((1, 2, 11_520), (11_521, 5, 28_800))
+  var player = played_for(skipping, frame)
+  expect player.cue(hum(), 0, :grid(4), 100) == Time { rows: row, frames }
+
+  expect skipping.first_row_at(Place { order: 0, row: 2 }) == 4
+  expect skipping.first_row_at(Place { order: 0, row: 3 }) is none
+  expect skipping.first_row_at(Place { order: 1, row: 0 }) == 5
+}
+
 test "a cue on a grid that the loop never lands on is taken after 256 rows" {
   var player = Player.new(loaded(song_of([[Row {}, Row {}, jump_to(0, 1)]]), 48_000))
   _ = listen(edit player, 1)
@@ -99,6 +117,14 @@ test "a cue can wait for the end" {
     each((0, 10, 57_600), (11_520, 10, 57_600), (57_600, 10, 57_600), (57_601, 18, 103_680))
   var player = played_for(calm(), frame)
   expect player.cue(battle(), 0, :end, 100) == Time { rows, frames }
+}
+
+test "a cue for the end passes a row that has the first row's place but another count" {
+  rows: List<Row> = [Row { ..jump_to(1, 0), repeats_begun: 1 }, Row { repeats_ended: [2] }]
+  detour = loaded(solo([rows, [jump_to(0, 1)]]), 48_000)
+  expect detour.length.rows == 4 and detour.loop_start?.rows == 1
+  expect end_after(detour, 0) == Time { rows: 4, frames: 23_040 }
+  expect end_after(detour, 23_041) == Time { rows: 7, frames: 40_320 }
 }
 
 test "a change of tempo that's never set back moves the loop point, but not a cue for the end" {
@@ -169,6 +195,16 @@ test "a fade isn't shortened for a target that loops" {
   expect left[5760 + 95_980] != 0 and is_silent(left[5760 + 96_000..])
 }
 
+test "a shortened fade holds a cue back until its target ends, and none of it is heard after" {
+  var player = played_for(hum(), 960)
+  _ = player.cue(jingle(), 0, :grid(1), 1000)
+  _ = listen(edit player, 5760)
+  expect player.song == jingle() and player.frame() == 960
+  expect player.cue(hum(), 0, :grid(1), 100) == Time { rows: 3, frames: 17_280 }
+  heard = listen(edit player, 20_000)
+  expect heard.size == 2 * 20_000 and heard.last_items(2 * 3680) == samples_of(hum(), 3680)
+}
+
 test "a fade with nothing to fade doesn't hold the next cue back" {
   frame = each(5760, 960)
   var player = played_for(one_blank_row(), frame)
@@ -190,6 +226,17 @@ test "a fade holds a cue back until its old song ends, which doesn't change its 
     samples_of(jingle(), 17_280, from_row: 0)[2 * 5760..],
     48_000,
   )
+}
+
+test "an old song that's muted hasn't ended, so its fade holds the next cue back" {
+  var player = Player.new(hum())
+  player.set_muted(0, true)
+  _ = listen(edit player, 960)
+  expect player.cue(hum(), 0, :grid(1), 1000) == Time { rows: 1, frames: 5760 }
+  _ = listen(edit player, 5760)
+  expect player.frame() == 960
+  expect player.cue(hum(), 0, :grid(1), 100) == Time { rows: 9, frames: 51_840 }
+  expect player.cue(hum(), 0, :end, 100) == Time { rows: 12, frames: 69_120 }
 }
 
 test "a cue within one song can double or cancel a held note, for as long as its fade lasts" {
@@ -257,4 +304,19 @@ test "a failed cue or seek changes nothing, and a canceled cue leaves no trace" 
   player.cancel_cue()
   expect player.cue_time() is none
   expect listen(edit player, 100_000) == samples_of(calm(), 120_000, from_row: 0)[2 * 20_000..]
+}
+
+test "a failed cue says why, and a row that isn't there comes before another sample rate" {
+  (row, message) = each(
+    (3, "the song never gets to that point"),
+    (2, "the target's sample rate is 44100, and the player's is 48000"),
+  )
+
+  var player = played_for(hum(), 960)
+  _ = player.cue(loaded(solo([[strike(0)] + blank(2)]), 44_100), row, :grid(1), 100) catch refusal {
+    expect "{refusal}" == message
+    return
+  }
+
+  panic("it was cued")
 }

@@ -2,7 +2,7 @@
 import math { tau }
 import ./model
 import ./plain
-import ./player { Player, is_silent, listen, samples_of }
+import ./player { Player, is_silent, listen, played_for, samples_of, side_of }
 import ./score { Cell, Instrument, Row, Score }
 import ./songs { blank, loaded, random_song, solo, song_of, strike }
 import ./timing { SampleRate }
@@ -52,6 +52,26 @@ test "striking or silencing a note doesn't click" {
   written = solo([rows], instrument: Instrument { wave: :sine }, gain: 255)
   samples = samples_of(loaded(written, 48_000), 30_000)
   for i in 2..samples.size { expect (Int(samples[i]) - samples[i - 2]).abs() < 900 }
+}
+
+test "a volume slide brings a silenced note back, with the fade and pan of a new instrument" {
+  off = Row { cells: [Cell { channel: 0, volume: 0 }] }
+  rise = Row { cells: [Cell { channel: 0, instrument: 1, effect: :volume_up(10) }] }
+  var written = solo([[strike(0), off, rise, Row {}]])
+  written.instruments.push(Instrument { wave: :square, volume: 10, fade: 5, pan: 0 })
+  revived = loaded(written, 48_000)
+
+  var played = played_for(revived, 3 * 5760), sought = Player.new(revived)
+  sought.seek(3)
+  expect played.channels()[0].pitch == 0 and played.channels()[0].volume == 30
+  expect sought.channels() == played.channels()
+  _ = listen(edit played, 5760)
+  expect played.has_ended() and played.channels()[0].volume == 0
+
+  samples = samples_of(revived, 4 * 5760)
+  (left, right) = (side_of(samples, 0), side_of(samples, 1))
+  expect left[5855] != 0 and is_silent(left[5856..12_480]) and not is_silent(left[12_480..13_440])
+  expect right[5855] != 0 and is_silent(right[5856..])
 }
 
 test "a song with no loop gives exactly its length, and then silence" {

@@ -1,6 +1,6 @@
 import ./model
 import ./score { Instrument, Row, Score }
-import ./songs { blank, level_music, random_song, repeated, sampler, song_of }
+import ./songs { blank, level_music, random_song, repeated, sampler, solo, song_of, strike }
 import ./timing { tick_frames }
 
 test "at the usual speed and tempo, a row lasts 120 ms" {
@@ -18,11 +18,26 @@ test "a tick is rounded to the nearest frame" {
   expect tick_frames(130, 44_100) == 848 and tick_frames(140, 44_100) == 788
 }
 
+test "rounded ticks add up, so four minutes as written are a little longer or shorter" {
+  bytes = Score { ..solo([blank(64)]), orders: List.filled(35, u8(0)), tempo: 140 }.pack()
+  expect Song.load(bytes, 44_100).length.frames == 10_590_720
+  expect Song.load(bytes, 48_000).length.frames == 11_518_080
+}
+
 test "a song that's too long or damaged isn't loaded" {
   bytes = sampler().pack()
   expect Song.load(bytes, 8000, max_rows: 20).length.rows == 20
   expect Song.load(bytes, 8000, max_rows: 19) fails TooLong { max_rows: 19, excess: :rows }
   expect Song.load(bytes[1..], 8000) fails Damaged { problem: :not_a_song, offset: 0 }
+}
+
+test "a song that's refused for its rows is told the limit" {
+  _ = Song.load(solo([[strike(0)] + blank(3)], 0).pack(), 48_000, max_rows: 3) catch refusal {
+    expect "{refusal}" == "the song plays for more than max_rows, which is 3"
+    return
+  }
+
+  panic("it was loaded")
 }
 
 test "a load that names no limit takes 100,000 rows, and no more" {
