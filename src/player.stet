@@ -10,15 +10,7 @@ import ./score { Place }
 import ./song { Song, Time }
 import ./timing { SampleRate }
 import ./track
-
-// The song and the deck are the target's while the cue waits. Taking it swaps them with the
-// player's, so after that they're the old song's.
-type Cue {
-  time: Time?,  // It's none once the cue has been taken.
-  song: Frozen<Song>,
-  deck: Deck,
-  fade: Fade,
-}
+import ./transition { Spent, Transition }
 
 pub type Player {
   pub readonly song: Frozen<Song>,
@@ -30,10 +22,9 @@ pub type Player {
   deck: Deck,
   mutes: Mutes,
 
-  // Rendering can't free memory, so a cue that's done with stays in one of these until a call that
-  // can.
-  next: Cue? = none,   // The one that waits, if any does.
-  taken: Cue? = none,  // The last that was taken, whose fade may be running.
+  waiting: Transition? = none,  // A cue that hasn't been taken. Its other song is the target.
+  fading: Transition? = none,   // A fade that's running. Its other song is the old one.
+  spent: Spent = Spent.new(),
 }
   // The fields that a game reads are the deck's.
   claim identical(@song, @deck.song) and @row == @deck.row and @tick == @deck.tick
@@ -42,27 +33,31 @@ pub type Player {
   claim @mutes.ramp_frames == 2 * @song.sample_rate / 1000
 
   // No fade is cut short: it's over by the song's end, and by the cue that waits.
-  claim if @taken is some(taken) {
-    taken.time is none and @deck.lasts_for(taken.fade.frames_left)
-  }
-  claim if @next is some(next) and next.time is some(time) {
-    next.deck.lasts_for(next.fade.frames_left)
-      and if @taken is some(taken) { @deck.position() + taken.fade.frames_left <= time.frames }
+  claim if @fading is some(fading) { @deck.lasts_for(fading.fade.frames_left) }
+  claim if @waiting is some(waiting) {
+    waiting.other_deck.lasts_for(waiting.fade.frames_left)
+      and if @fading is some(fading) {
+        @deck.position() + fading.fade.frames_left <= waiting.time.frames
+      }
   }
 
   // A fade runs, and so holds a cue back, for just as long as its old song can be heard.
-  claim if @taken is some(taken) { taken.fade.runs_down(taken.deck.song, taken.deck.position()) }
-  claim if @next is some(next) and next.time is some(time) {
-    next.fade.runs_down(@song, time.frames)
+  claim if @fading is some(fading) {
+    fading.fade.frames_left > 0
+      and fading.fade.runs_down(fading.other_deck.song, fading.other_deck.position())
   }
+  claim if @waiting is some(waiting) { waiting.fade.runs_down(@song, waiting.time.frames) }
 
   // A cue that waits is never left behind, and the song doesn't end before it.
-  claim if @next is some(next) and next.time is some(time) {
-    identical(next.song, next.deck.song)
-      and next.song.sample_rate == @song.sample_rate
-      and @deck.position() <= time.frames
-      and if @song.loop_start is none { time.frames <= @song.length.frames }
+  claim if @waiting is some(waiting) {
+    identical(waiting.other_song, waiting.other_deck.song)
+      and waiting.other_song.sample_rate == @song.sample_rate
+      and @deck.position() <= waiting.time.frames
+      and if @song.loop_start is none { waiting.time.frames <= @song.length.frames }
   }
+
+  // Each transition will have somewhere to go when it's over.
+  claim Int(@waiting is not none) + Int(@fading is not none) <= @spent.room()
 
   claim every pub method {
     if (old self).is_at_rest_if_ended() { @is_at_rest_if_ended() }
@@ -154,7 +149,8 @@ pub fn Player.seek(edit self, row: Int) fails OutsideSong {
   claim if succeeds { @mutes.is_cut_from(old @mutes) }
 
   @deck.seek(row)
-  (@row, @tick, @next, @taken) = (@deck.row, @deck.tick, none, none)
+  (@row, @tick) = (@deck.row, @deck.tick)
+  (@waiting, @fading, @spent) = (none, none, Spent.new())
   @mutes.cut()
 }
 
@@ -175,7 +171,8 @@ pub fn Player.seek_frame(edit self, frame: Int) fails OutsideSong {
   claim if succeeds { @mutes.is_cut_from(old @mutes) }
 
   @deck.seek_frame(frame)
-  (@row, @tick, @next, @taken) = (@deck.row, @deck.tick, none, none)
+  (@row, @tick) = (@deck.row, @deck.tick)
+  (@waiting, @fading, @spent) = (none, none, Spent.new())
   @mutes.cut()
 }
 
@@ -226,15 +223,18 @@ pub fn Player.cue(
 
   // The fade takes the time that was asked for, or else all that the target has.
   spec asked = fade_ms * wanted.sample_rate / 1000
+  spec fade_frames = if wanted.loop_start is none {
+    min(asked, wanted.length.frames - wanted.frames_to(row))
+  } else {
+    asked
+  }
+
   claim if succeeds {
-    (if @cue_time() is none { @taken } else { @next }) is some(made)
-      and made.fade.level == made.fade.frames
-      and made.fade.frames
-        == if wanted.loop_start is none {
-          min(asked, wanted.length.frames - wanted.frames_to(row))
-        } else {
-          asked
-        }
+    if (if @waiting is none { @fading } else { @waiting }) is some(made) {
+      made.fade.frames == fade_frames and made.fade.level == fade_frames
+    } else {
+      before.has_ended()  // There's nothing to fade.
+    }
   }
 
   if not target.has_row(row) { fail OutsideSong {} }
@@ -253,13 +253,13 @@ pub fn Player.cue(
   old_frames: Int? = if @song.loop_start is none { @song.length.frames - time.frames } else { none }
   fade_out = Fade.new(fade_ms, @song.sample_rate, ready.frames_to_end(), old_frames)
   @cancel_cue()
-  @next = Cue { time, song: target, deck: ready, fade: fade_out }
+  @waiting = Transition { time, fade: fade_out, other_song: target, other_deck: ready }
   if time.frames == now { @take_cue() }
   time
 }
 
 // The answer of the cue that waits, or none if none does.
-pub fn Player.cue_time(self) -> Time? { (try @next).time }
+pub fn Player.cue_time(self) -> Time? { @waiting?.time }
 
 // Leaves any running fade alone, and lets go of the songs that the player has finished with.
 pub fn Player.cancel_cue(edit self) {
@@ -268,20 +268,18 @@ pub fn Player.cancel_cue(edit self) {
   claim @cue_time() is none and @plays_on_from(old self, 0)
   claim identical(@mutes, old @mutes)
 
-  @next = none
-  if @fade_frames_left() == 0 { @taken = none }
+  (@waiting, @spent) = (none, Spent.new())
 }
 
 fn Player.fade_frames_left(self) -> Size {
-  if @taken is some(taken) { taken.fade.frames_left } else { 0 }
+  if @fading is some(fading) { fading.fade.frames_left } else { 0 }
 }
 
 // Whether a cue waits that leads to this frame of the target.
 pub spec fn Player.is_bound_for(self, target: Song, frame: Int) -> Bool {
-  @next is some(next)
-    and next.time is not none
-    and identical(next.song.value, target)
-    and next.deck.position() == frame
+  @waiting is some(waiting)
+    and identical(waiting.other_song.value, target)
+    and waiting.other_deck.position() == frame
 }
 
 // Whether it's in the same song as an earlier player, and this much further through it and any
@@ -334,13 +332,14 @@ pub fn Player.render(edit self, edit samples: [i16]) -> Size {
 
   // The player moves on by just the frames that it returns, and any past a cue's are the target's.
   spec reached = (old self).position() + result
-  claim if old @next is some(next) and next.time is some(time) and reached >= time.frames {
-    identical(@song, next.song)
-      and @position() == next.deck.position() + (reached - time.frames)
+  claim if old @waiting is some(waiting) and reached >= waiting.time.frames {
+    past_cue = reached - waiting.time.frames
+    identical(@song, waiting.other_song)
+      and @position() == waiting.other_deck.position() + past_cue
       and @cue_time() is none
-      and @fade_frames_left() == max(next.fade.frames_left - (reached - time.frames), 0)
+      and @fade_frames_left() == max(waiting.fade.frames_left - past_cue, 0)
   } else {
-    @plays_on_from(old self, result) and identical(@next, old @next)
+    @plays_on_from(old self, result) and identical(@waiting, old @waiting)
   }
 
   claim 2 * result == samples.size or (2 * result < samples.size and @has_ended())
@@ -369,7 +368,7 @@ pub fn Player.render(edit self, edit samples: [i16]) -> Size {
 fn Player.play(edit self, edit samples: [i16]) -> Size {
   require samples.size % 2 == 0
   proved require if @cue_time() is some(time) { @position() + samples.size / 2 <= time.frames }
-  claim @plays_on_from(old self, result) and identical(@next, old @next)
+  claim @plays_on_from(old self, result) and identical(@waiting, old @waiting)
   claim 2 * result == samples.size or (2 * result < samples.size and @has_ended())
   claim every i in 2 * result..samples.size { samples[i] == 0 }
   claim @mutes.follows(old @mutes, result)
@@ -377,8 +376,9 @@ fn Player.play(edit self, edit samples: [i16]) -> Size {
   written = @deck.render(edit samples, @mutes, 0)
   proof if @song.loop_start is none { deck.is_within_reach(@deck) }
   (@row, @tick) = (@deck.row, @deck.tick)
-  if edit @taken is some(taken) {
-    taken.fade.add_to(edit samples[..2 * written], edit taken.deck, @mutes)
+  if edit @fading is some(fading) {
+    fading.fade.add_to(edit samples[..2 * written], edit fading.other_deck, @mutes)
+    @spent.keep_if_finished(edit @fading)
   }
 
   @mutes.pass(written)
@@ -388,16 +388,16 @@ fn Player.play(edit self, edit samples: [i16]) -> Size {
 // It only swaps things, so that nothing is freed.
 fn Player.take_cue(edit self) {
   proved require @cue_time() is some(time) and time.frames == @position()
-  proved require if @taken is some(taken) { taken.fade.frames_left == 0 }
+  proved require @fading is none
 
-  swap(edit @next, edit @taken)
-  if edit @taken is some(taken) {
-    taken.time = none
-    swap(edit @song, edit taken.song)
-    swap(edit @deck, edit taken.deck)
+  swap(edit @waiting, edit @fading)
+  if edit @fading is some(fading) {
+    swap(edit @song, edit fading.other_song)
+    swap(edit @deck, edit fading.other_deck)
   }
 
   (@row, @tick) = (@deck.row, @deck.tick)
+  @spent.keep_if_finished(edit @fading)  // The old song may have ended already.
 }
 
 // A player is never at a frame that can't be sought, until it has played past the last such row.

@@ -1,5 +1,5 @@
-// The helpers that the player's tests share, and the tests that mix all of its calls. The rest are
-// in player_sound.tests, player_seeks.tests, player_cues.tests and player_mutes.tests.
+// The helpers that the player's tests share, and the tests that mix its calls or look inside it.
+// The rest are in player_sound.tests, player_seeks.tests, player_cues.tests and player_mutes.tests.
 import random
 import ./jukebox { Jukebox, Tape }
 import ./score { Score }
@@ -120,4 +120,24 @@ test "any mix of cues, cancels, seeks and buffers sounds as the plain version do
 test "any mix of mutes, cues, seeks and buffers sounds as the plain version does" (seed: u32) {
   set_time_limit(120s)
   compare_with_jukebox(seed, has_mutes: true)
+}
+
+test "one buffer can finish two fades, whose songs are kept until a call that may free them" {
+  var player = played_for(hum(), 960)
+  _ = player.cue(hum(), 0, :grid(1), 100)
+  _ = listen(edit player, 4800)
+  _ = player.cue(jingle(), 0, :grid(1), 100)
+  expect player.waiting is not none and player.fading is not none and player.spent == Spent.new()
+
+  _ = listen(edit player, 5760 + 4800)
+  expect player.song == jingle() and player.waiting is none and player.fading is none
+  expect player.spent != Spent.new()
+
+  match each("cue", "cancel", "seek") {
+    "cue" => { _ = player.cue(hum(), 0, :end, 100) }
+    "cancel" => player.cancel_cue()
+    else => player.seek(0)
+  }
+
+  expect player.spent == Spent.new()
 }
