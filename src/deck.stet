@@ -124,7 +124,8 @@ pub fn Deck.frames_to_end(self) -> Int? {
   claim result
     == if @song.loop_start is none { some(@song.length.frames - @position()) } else { none }
 
-  if @song.loop_start is none { @song.length.frames - @frame() } else { none }
+  // Finding the frame takes some steps, which a song that loops can do without.
+  if @song.loop_start is none { @song.frames_to_end(@frame()) } else { none }
 }
 
 fn Deck.tick_frames(self) -> Int { timing.tick_frames(@state.flow.tempo, @song.sample_rate) }

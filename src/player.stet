@@ -26,7 +26,8 @@ pub type Player {
   fading: Transition? = none,   // A fade that's running. Its other song is the old one.
   spent: Spent = Spent.new(),
 }
-  // The fields that a game reads are the deck's.
+  // The fields that a game reads are the deck's. `seek_by`, `play` and `take_cue` each copy them
+  // after moving the deck, since a player can't be passed to a helper until this holds again.
   claim identical(@song, @deck.song) and @row == @deck.row and @tick == @deck.tick
 
   // A change of mute takes 2 ms, rounded down.
@@ -148,10 +149,7 @@ pub fn Player.seek(edit self, row: Int) fails OutsideSong {
 
   claim if succeeds { @mutes.is_cut_from(old @mutes) }
 
-  @deck.seek(row)
-  (@row, @tick) = (@deck.row, @deck.tick)
-  (@waiting, @fading, @spent) = (none, none, Spent.new())
-  @mutes.cut()
+  @seek_by(deck => deck.seek(row))
 }
 
 // Like `seek`, but goes to any frame, even partway through a tick, or to the end of a song that
@@ -170,7 +168,12 @@ pub fn Player.seek_frame(edit self, frame: Int) fails OutsideSong {
 
   claim if succeeds { @mutes.is_cut_from(old @mutes) }
 
-  @deck.seek_frame(frame)
+  @seek_by(deck => deck.seek_frame(frame))
+}
+
+// Moves the deck, and then cuts off all that belonged to where it was.
+inline fn Player.seek_by(edit self, move: fn(edit Deck) fails OutsideSong) fails OutsideSong {
+  move(edit @deck)
   (@row, @tick) = (@deck.row, @deck.tick)
   (@waiting, @fading, @spent) = (none, none, Spent.new())
   @mutes.cut()
@@ -250,7 +253,7 @@ pub fn Player.cue(
   earliest = now.checked_add(@fade_frames_left()) else count_overflowed()
   time = cue.time_for(wait, @song, earliest)
   proof if @song.loop_start is none { deck.is_within_reach(@deck) }
-  old_frames: Int? = if @song.loop_start is none { @song.length.frames - time.frames } else { none }
+  old_frames = @song.frames_to_end(time.frames)
   fade_out = Fade.new(fade_ms, @song.sample_rate, ready.frames_to_end(), old_frames)
   @cancel_cue()
   @waiting = Transition { time, fade: fade_out, other_song: target, other_deck: ready }

@@ -69,6 +69,13 @@ internal fn Song.ends_at(self, frame: Int) -> Bool {
   @loop_start is none and frame == @length.frames
 }
 
+// How many frames the song has from this one on, or none if it loops.
+internal fn Song.frames_to_end(self, frame: Int) -> Int? {
+  proved require frame >= 0
+
+  if @loop_start is none { @length.frames - frame } else { none }
+}
+
 // That's over three hours at the usual speed and tempo.
 const default_max_rows = 100_000
 
