@@ -5,7 +5,7 @@ must not panic
 
 import ./drift { Allowance, Drift, Laps, begin_alike }
 import ./flow { Flow, last_countable_row, spacing }
-import ./shape { Shape, TooLong }
+import ./shape { Loop, Shape, TooLong }
 import ./sheet { Sheet }
 import ./state { State }
 import ./track { Track }
@@ -112,14 +112,14 @@ pub fn Checkpoints.record(take sheet: Sheet, shape: Shape, max_rows: Size) -> Ch
   proved require shape.describes(sheet) and 1 <= shape.row_count <= last_countable_row
   claim Flow.next.calls.size <= 2 * shape.row_count + spacing + drift.most_rows(max_rows)
   claim never fails TooLong { excess: :rows, .. }
-  claim if succeeds { result.sheet == old sheet } else { shape.loop_start is not none }
+  claim if succeeds { result.sheet == old sheet } else { shape.looping is not none }
 
   // Most songs that loop have settled a few rows into their second lap.
   var trail = Trail {}, current = state.first(sheet), settled: Settled? = none
   trail.channels.reserve_exact((shape.row_count / spacing + 3) * sheet.channel_count)
   trail.add(sheet, current)
   trail.extend(sheet, edit current, 0, shape.row_count - 1)
-  if shape.loop_start is some(start) {
+  if shape.looping is some(Loop { start, .. }) {
     settled = trail.settle(sheet, edit current, start, shape.row_count - start, max_rows)
   }
 

@@ -94,21 +94,20 @@ fn next_on_grid(song: Song, grid: Grid, earliest: Int) -> Time {
 fn next_end(song: Song, earliest: Int) -> Time {
   claim Wait.end.ends_at(song, earliest, result)
 
-  prove every row in 0..song.first_end.rows {
+  prove every row in 0..(song.first_round else song.length).rows {
     not route.comes_round(song.checkpoints.sheet, row)
   } by {
     has_ends(song, row)
   }
 
-  first = song.first_end
-  start = song.loop_start else return first
+  (some(start), some(first)) = (song.loop_start, song.first_round) else return song.length
   if earliest <= first.frames { return first }
   lap = song.lap_from(start)
   count = (earliest - first.frames).ceil_div(lap.frames)
   frames = count.checked_mul(lap.frames) else count_overflowed()
   end = later_by(first, Time { rows: count * lap.rows, frames })
   prove end.rows == first.rows + count * lap.rows
-  proof is_first_end(song, start, earliest, count)
+  proof is_first_end(song, start, first, earliest, count)
   end
 }
 
@@ -120,29 +119,30 @@ fn later_by(time: Time, distance: Time) -> Time {
 }
 
 // The song comes round once in each lap, so an end that's fewer laps on is too early.
-proof fn is_first_end(song: Song, start: Time, earliest: Int, count: Int) {
+proof fn is_first_end(song: Song, start: Time, first: Time, earliest: Int, count: Int) {
   spec lap_rows = song.length.rows - start.rows
   spec lap_frames = song.length.frames - start.frames
-  spec end = song.first_end.rows + count * lap_rows
+  spec end = first.rows + count * lap_rows
 
-  require song.loop_start == some(start), count >= 1, lap_frames >= 1, end <= Int.max_value()
-  require (count - 1) * lap_frames < earliest - song.first_end.frames <= count * lap_frames
+  require song.loop_start == some(start), song.first_round == some(first)
+  require count >= 1, lap_frames >= 1, end <= Int.max_value()
+  require (count - 1) * lap_frames < earliest - first.frames <= count * lap_frames
 
-  claim song.frames_to(end) == song.first_end.frames + count * lap_frames
+  claim song.frames_to(end) == first.frames + count * lap_frames
   claim Wait.end.accepts(song, earliest, end) by {
-    prove (end - song.first_end.rows) % lap_rows == 0
+    prove (end - first.rows) % lap_rows == 0
     prove count * lap_rows >= 1
   }
 
   claim every row in 0..end { not Wait.end.accepts(song, earliest, row) } by {
     has_ends(song, row)
     if Wait.end.accepts(song, earliest, row) {
-      laps = (row - song.first_end.rows) / lap_rows
-      skips_laps(song, start, song.first_end.rows, laps)
+      laps = (row - first.rows) / lap_rows
+      skips_laps(song, start, first.rows, laps)
       prove laps < count
     }
   }
 
   has_ends(song, end)
-  skips_laps(song, start, song.first_end.rows, count)
+  skips_laps(song, start, first.rows, count)
 }

@@ -7,14 +7,15 @@ import ./route
 import ./sheet { Sheet }
 
 // Rows are numbered from 0 in the order that they're heard, so a repeat's rows get new numbers each
-// time. After the last, the song either ends or goes on exactly as it did from loop_start.
-pub data Shape {
-  row_count: Int,
-  loop_start: Int?,
+// time. After the last, the song either ends or goes on exactly as it did from its loop's start.
+pub data Shape { row_count: Int, looping: Loop? }
 
-  // The row at which it ends, or its route first comes round. That's sooner than row_count if the
-  // loop only starts once the speed and the tempo have settled.
-  first_end: Int,
+pub data Loop {
+  start: Int,
+
+  // The row at which the song first comes round, which is a lap after the top of its route's loop.
+  // That's sooner than row_count if the loop only starts once the speed and the tempo have settled.
+  first_round: Int,
 }
 
 // What a song has too much of: rows, or work on channels that keep changing from lap to lap.
@@ -41,7 +42,7 @@ pub spec fn outlasts(sheet: Sheet, rows: Int) -> Bool {
 // Whether playing from the start really does this: ends after row_count rows, or never ends and
 // repeats from loop_start, and from no earlier row and in no shorter laps.
 pub spec fn Shape.describes(self, sheet: Sheet) -> Bool {
-  if @loop_start is some(start) {
+  if @looping is some(Loop { start, .. }) {
     lap = @row_count - start
     0 <= start and lap > 0 and has_no_loop_below(sheet, lap) and every row: Int {
       if row >= 0 {
@@ -56,21 +57,19 @@ pub spec fn Shape.describes(self, sheet: Sheet) -> Bool {
   }
 }
 
-// Whether first_end is the song's end, or else a lap after the top of its route's loop.
-pub spec fn Shape.has_first_end_of(self, sheet: Sheet) -> Bool {
-  if @loop_start is some(start) {
+// Whether a song that loops really does first come round where this says.
+pub spec fn Shape.has_first_round_of(self, sheet: Sheet) -> Bool {
+  if @looping is some(Loop { start, first_round }) {
     lap = @row_count - start
-    @first_end <= @row_count and route.loops_from(sheet, @first_end - lap, lap)
-  } else {
-    @first_end == @row_count
+    first_round <= @row_count and route.loops_from(sheet, first_round - lap, lap)
   }
 }
 
-// Whether a row is the first end of a song that loops, or whole laps after it.
+// Whether the song loops, and a row is its first_round or whole laps after that.
 pub spec fn Shape.comes_round(self, row: Int) -> Bool {
-  @loop_start is some(start)
-    and row >= @first_end
-    and (row - @first_end) % (@row_count - start) == 0
+  @looping is some(Loop { start, first_round })
+    and row >= first_round
+    and (row - first_round) % (@row_count - start) == 0
 }
 
 spec fn has_no_loop_below(sheet: Sheet, lap: Int) -> Bool {
@@ -90,7 +89,9 @@ pub fn find(sheet: Sheet, max_rows: Size) -> Shape fails TooLong {
 
   claim terminates
   claim if succeeds {
-    result.describes(sheet) and result.has_first_end_of(sheet) and 1 <= result.row_count <= max_rows
+    result.describes(sheet)
+      and result.has_first_round_of(sheet)
+      and 1 <= result.row_count <= max_rows
   }
 
   claim if fails TooLong(refusal) {
@@ -100,12 +101,12 @@ pub fn find(sheet: Sheet, max_rows: Size) -> Shape fails TooLong {
   shape = match search(sheet, max_rows) {
     :ends(row_count) => {
       proof ends_once(sheet, row_count)
-      Shape { row_count, loop_start: none, first_end: row_count }
+      Shape { row_count, looping: none }
     }
     :recurs(row, lap) => {
-      (start, top) = first_to_recur(sheet, row, lap)
+      looping = find_loop(sheet, row, lap)
       proof first_return_is_shortest(sheet, row, lap)
-      Shape { row_count: start + lap, loop_start: start, first_end: top + lap }
+      Shape { row_count: looping.start + lap, looping }
     }
   }
 
@@ -163,16 +164,56 @@ fn search(sheet: Sheet, max_rows: Size) -> Outcome fails TooLong {
   }
 }
 
-// Returns the first row whose state comes again a lap later, given one whose state does, and then
-// the first whose route does.
-fn first_to_recur(sheet: Sheet, known: Int, lap: Int) -> (Int, Int) {
-  proved require flow.recurs(sheet, known, lap)
+// Goes through the song with two states that are a lap apart. Their routes agree from the top of
+// the route's loop. Their paces agree too from the loop's start, which is the known row or before.
+fn find_loop(sheet: Sheet, known: Int, lap: Int) -> Loop {
+  proved require flow.recurs(sheet, known, lap) and known + lap <= Int.max_value()
   claim Flow.next.calls.size <= lap + 2 * known
-  claim result.0 <= known and flow.recurs(sheet, result.0, lap)
-  claim every row in 0..result.0 { flow.of_row(sheet, row) != flow.of_row(sheet, row + lap) }
-  claim result.1 <= result.0 and route.loops_from(sheet, result.1, lap)
+  claim result.start <= known and flow.recurs(sheet, result.start, lap)
+  claim every row in 0..result.start { flow.of_row(sheet, row) != flow.of_row(sheet, row + lap) }
+  claim result.first_round <= result.start + lap
+    and route.loops_from(sheet, result.first_round - lap, lap)
 
-  var behind = flow.first(sheet), ahead = behind
+  var pair = LapApart.new(sheet, known, lap)
+  while pair.behind.route() != pair.ahead.route() {
+    invariant pair.is_before_loop(sheet, lap) and pair.row <= known
+    invariant not route.recurs(sheet, pair.row - 1, lap)
+    invariant Flow.next.calls.size <= lap + 2 * pair.row
+    decreases known - pair.row
+
+    pair.step(sheet, known, lap)
+  }
+
+  top = pair.row
+  while pair.behind != pair.ahead {
+    invariant pair.is_before_loop(sheet, lap) and top <= pair.row <= known
+    invariant Flow.next.calls.size <= lap + 2 * pair.row
+    decreases known - pair.row
+
+    pair.step(sheet, known, lap)
+  }
+
+  Loop { start: pair.row, first_round: top + lap }
+}
+
+// The control states of a row, and of the one that's a lap after it.
+type LapApart { row: Int, behind: Flow, ahead: Flow }
+
+// Whether they're really those, and no earlier row's came again a lap later.
+spec fn LapApart.is_before_loop(self, sheet: Sheet, lap: Int) -> Bool {
+  @row >= 0
+    and flow.of_row(sheet, @row) == some(@behind)
+    and flow.of_row(sheet, @row + lap) == some(@ahead)
+    and every row in 0..@row { flow.of_row(sheet, row) != flow.of_row(sheet, row + lap) }
+}
+
+fn LapApart.new(sheet: Sheet, known: Int, lap: Int) -> LapApart {
+  proved require flow.recurs(sheet, known, lap)
+  claim Flow.next.calls.size <= lap
+  claim result.row == 0 and result.is_before_loop(sheet, lap)
+
+  behind = flow.first(sheet)
+  var ahead = behind
   for row in 0..lap {
     invariant flow.of_row(sheet, row) == some(ahead)
 
@@ -180,22 +221,18 @@ fn first_to_recur(sheet: Sheet, known: Int, lap: Int) -> (Int, Int) {
     ahead = ahead.following(sheet)
   }
 
-  var top = 0
-  for row in 0..known {
-    invariant flow.of_row(sheet, row) == some(behind)
-    invariant flow.of_row(sheet, row + lap) == some(ahead)
-    invariant 0 <= top <= row and not route.recurs(sheet, top - 1, lap)
-    invariant top == row or route.recurs(sheet, top, lap)
+  LapApart { row: 0, behind, ahead }
+}
 
-    if behind == ahead { return (row, top) }
-    if behind.route() != ahead.route() { top = row + 1 }
-    proof flow.keeps_recurring(sheet, known, lap, row + 1)
-    proof flow.keeps_recurring(sheet, known, lap, row + 1 + lap)
-    behind = behind.following(sheet)
-    ahead = ahead.following(sheet)
-  }
+fn LapApart.step(edit self, sheet: Sheet, known: Int, lap: Int) {
+  proved require flow.recurs(sheet, known, lap) and @row < known
+  proved require @is_before_loop(sheet, lap) and @behind != @ahead
+  claim Flow.next.calls.size <= 2
+  claim @row == old @row + 1 and @is_before_loop(sheet, lap)
 
-  (known, top)
+  proof flow.keeps_recurring(sheet, known, lap, @row + 1)
+  proof flow.keeps_recurring(sheet, known, lap, @row + 1 + lap)
+  (@row, @behind, @ahead) = (@row + 1, @behind.following(sheet), @ahead.following(sheet))
 }
 
 proof fn ends_once(sheet: Sheet, rows: Int) {
@@ -250,7 +287,7 @@ proof fn outlasts_fewer_rows(sheet: Sheet, shape: Shape, rows: Int) {
 
   prove every earlier in 0..rows { not flow.recurs(sheet, earlier, rows - earlier) } by {
     if flow.recurs(sheet, earlier, rows - earlier) {
-      if shape.loop_start is some(start) {
+      if shape.looping is some(Loop { start, .. }) {
         shares_period(sheet, earlier, rows - earlier, start, shape.row_count - start)
       } else {
         flow.keeps_recurring(sheet, earlier, rows - earlier, shape.row_count)
@@ -259,9 +296,9 @@ proof fn outlasts_fewer_rows(sheet: Sheet, shape: Shape, rows: Int) {
   }
 }
 
-// A song comes round at its first end and once in each lap after that, and nowhere else.
+// A song comes round at its first_round and once in each lap after that, and nowhere else.
 pub proof fn finds_each_end(sheet: Sheet, shape: Shape, row: Int) {
-  require shape.describes(sheet), shape.has_first_end_of(sheet)
+  require shape.describes(sheet), shape.has_first_round_of(sheet)
   claim route.comes_round(sheet, row) == shape.comes_round(row)
 
   prove every top in 0..row {
@@ -270,10 +307,9 @@ pub proof fn finds_each_end(sheet: Sheet, shape: Shape, row: Int) {
     if route.loops_from(sheet, top, row - top) { is_an_end(sheet, shape, top, row - top) }
   }
 
-  if shape.loop_start is some(start) and shape.comes_round(row) {
+  if shape.looping is some(Loop { start, first_round }) and shape.comes_round(row) {
     lap = shape.row_count - start
-    top = shape.first_end - lap
-    loops_over_laps(sheet, top, lap, (row - shape.first_end) / lap + 1)
+    loops_over_laps(sheet, first_round - lap, lap, (row - first_round) / lap + 1)
   }
 }
 
@@ -289,15 +325,15 @@ proof fn loops_over_laps(sheet: Sheet, top: Int, lap: Int, count: Int) {
 // Any loop of the route is some laps of the song's, and has the same top.
 proof fn is_an_end(sheet: Sheet, shape: Shape, top: Int, period: Int) {
   require shape.describes(sheet),
-    shape.has_first_end_of(sheet),
+    shape.has_first_round_of(sheet),
     route.loops_from(sheet, top, period)
   claim shape.comes_round(top + period)
 
   route.pace_settles(sheet, top, period)
   flow.keeps_recurring(sheet, top + period, period, shape.row_count)
-  if shape.loop_start is some(start) {
+  if shape.looping is some(Loop { start, first_round }) {
     lap = shape.row_count - start
-    first_top = shape.first_end - lap
+    first_top = first_round - lap
     shares_period(sheet, start, lap, top + period, period)
     is_whole_laps(sheet, start, lap, period)
     loops_over_laps(sheet, first_top, lap, period / lap)

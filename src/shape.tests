@@ -4,7 +4,7 @@ import ./songs { blank, jump_to, jumpy_song, random_song, song_of, straight_song
 
 fn shape_of(written: Score, max_rows: Size = 1_000_000) -> (Int, Int?) {
   shape = find(sheet.unpack(written.pack()), max_rows)
-  (shape.row_count, shape.loop_start)
+  (shape.row_count, shape.looping?.start)
 }
 
 test "a song ends, or loops to its restart or a jump's target" {

@@ -8,7 +8,7 @@ import ./first_rows { FirstRows, Recorder }
 import ./flow { Flow, last_countable_row, spacing }
 import ./route
 import ./score { Place }
-import ./shape { Shape, TooLong }
+import ./shape { Loop, Shape, TooLong }
 import ./sheet { Damaged, NoSuchOrder, Sheet }
 import ./timing { SampleRate, frames_before, row_frames }
 
@@ -34,16 +34,18 @@ pub type Song {
   // Where it carries on from after that, or none if it ends.
   pub readonly loop_start: Time?,
 
-  // Where it ends, or where its route first comes round, as it then does once in each lap.
-  internal readonly first_end: Time,
+  // Where it first comes round, as it then does once in each lap, or none if it ends.
+  internal readonly first_round: Time?,
 
   internal readonly checkpoints: Checkpoints,
   milestones: List<Milestone>,
   first_rows: FirstRows,
 }
+  claim (@first_round is none) == (@loop_start is none)
+
   // A counted repeat is never mistaken for the loop: a song has one only if it really never ends.
-  claim shape_of(@length, @loop_start, @first_end).describes(@checkpoints.sheet)
-  claim shape_of(@length, @loop_start, @first_end).has_first_end_of(@checkpoints.sheet)
+  claim shape_of(@length, @loop_start, @first_round).describes(@checkpoints.sheet)
+  claim shape_of(@length, @loop_start, @first_round).has_first_round_of(@checkpoints.sheet)
   claim 1 <= @length.rows <= last_countable_row
 
   // Each count of frames is that of the rows that are played up to that point.
@@ -51,7 +53,9 @@ pub type Song {
   claim if @loop_start is some(start) {
     start.frames == frames_before(@checkpoints.sheet, @sample_rate, start.rows)
   }
-  claim @first_end.frames == frames_before(@checkpoints.sheet, @sample_rate, @first_end.rows)
+  claim if @first_round is some(first) {
+    first.frames == frames_before(@checkpoints.sheet, @sample_rate, first.rows)
+  }
   claim mark_rows(@milestones, @checkpoints.sheet, @sample_rate, @length.rows)
 
 // The frame on which a row starts when the song is played from the top.
@@ -125,9 +129,10 @@ pub fn Song.load(
   var milestones = List<Milestone>(), loop_start: Time? = none
   milestones.reserve_exact(found.row_count.ceil_div(spacing))
   var places = Recorder(unpacked.orders.size)
-  var current = flow.first(unpacked), frame = 0, end_frame = 0
+  var current = flow.first(unpacked), frame = 0, round_frame = 0
+  round_row = found.looping?.first_round else 0
   for row in 0..found.row_count {
-    invariant if found.loop_start is some(start) and start < row {
+    invariant if found.looping is some(Loop { start, .. }) and start < row {
       loop_start is some(time)
         and time.rows == start
         and time.frames == frames_before(unpacked, sample_rate, start)
@@ -137,16 +142,16 @@ pub fn Song.load(
 
     invariant flow.of_row(unpacked, max(row - 1, 0)) == some(current)
     invariant frame == frames_before(unpacked, sample_rate, row)
-    invariant end_frame == frames_before(unpacked, sample_rate, min(row, found.first_end))
+    invariant round_frame == frames_before(unpacked, sample_rate, min(row, round_row))
     invariant mark_rows(milestones, unpacked, sample_rate, row)
 
     prove flow.of_row(unpacked, row) is not none
     if row > 0 { current = current.following(unpacked) }
     if row % spacing == 0 { milestones.push(Milestone { flow: current, frame }) }
-    if found.loop_start == row { loop_start = Time { rows: row, frames: frame } }
+    if found.looping?.start == row { loop_start = Time { rows: row, frames: frame } }
     places.add(row, current.place)
     frame += row_frames(current, sample_rate)
-    if row < found.first_end { end_frame = frame }
+    if row < round_row { round_frame = frame }
   }
 
   length = Time { rows: found.row_count, frames: frame }
@@ -155,7 +160,11 @@ pub fn Song.load(
     sample_rate,
     length,
     loop_start,
-    first_end: Time { rows: found.first_end, frames: end_frame },
+    first_round: if loop_start is none {
+      none
+    } else {
+      Time { rows: round_row, frames: round_frame }
+    },
     checkpoints: recorded,
     milestones,
     first_rows: places.finish(),
@@ -169,11 +178,14 @@ pub proof fn plain_load_is_limited(bytes: [u8], sample_rate: SampleRate, first_o
   }
 }
 
-spec fn shape_of(length: Time, loop_start: Time?, first_end: Time) -> Shape {
+spec fn shape_of(length: Time, loop_start: Time?, first_round: Time?) -> Shape {
   Shape {
     row_count: length.rows,
-    loop_start: if loop_start is some(start) { start.rows } else { none },
-    first_end: first_end.rows,
+    looping: if loop_start is some(start) and first_round is some(first) {
+      Loop { start: start.rows, first_round: first.rows }
+    } else {
+      none
+    },
   }
 }
 
@@ -366,13 +378,16 @@ pub proof fn has_ends(song: Song, row: Int) {
 
   claim route.comes_round(sheet, row)
     == (song.loop_start is some(start)
-      and row >= song.first_end.rows
-      and (row - song.first_end.rows) % (song.length.rows - start.rows) == 0)
-  claim if song.loop_start is some(start) { song.first_end.rows >= start.rows }
+      and song.first_round is some(first)
+      and row >= first.rows
+      and (row - first.rows) % (song.length.rows - start.rows) == 0)
+  claim if song.loop_start is some(start) and song.first_round is some(first) {
+    first.rows >= start.rows
+  }
 
-  shape.finds_each_end(sheet, shape_of(song.length, song.loop_start, song.first_end), row)
-  if song.loop_start is some(start) {
+  shape.finds_each_end(sheet, shape_of(song.length, song.loop_start, song.first_round), row)
+  if song.loop_start is some(start) and song.first_round is some(first) {
     lap = song.length.rows - start.rows
-    route.pace_settles(sheet, song.first_end.rows - lap, lap)
+    route.pace_settles(sheet, first.rows - lap, lap)
   }
 }
