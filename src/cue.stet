@@ -1,9 +1,12 @@
 // Works out when a cue will be taken.
+//
+// Here as elsewhere, a song "ends" when it stops, one that loops "comes round" once in each lap,
+// and a wait "is over". Only the public name `:end` covers both of the first two.
 
 import ./deck { count_overflowed }
 import ./flow { Flow }
 import ./route
-import ./song { Song, Time, has_ends, skips_laps }
+import ./song { Song, Time, comes_round_once_a_lap, skips_laps }
 import ./timing { row_frames }
 
 pub type Grid = Int where 1 <= it <= 256
@@ -11,7 +14,7 @@ pub type Grid = Int where 1 <= it <= 256
 // What a cue waits for.
 pub type Wait =
   | grid(Grid)  // The next row whose number in its pattern is a multiple of this.
-  | end         // The next time that the song comes round, whatever its speeds and tempos.
+  | end         // The next time that the song comes round, or its end if it has no loop.
 
 // A loop may never land on the grid, so a cue settles for the last of this many rows.
 const max_rows_waited = 256
@@ -30,7 +33,7 @@ pub spec fn Wait.accepts(self, song: Song, earliest: Int, row: Int) -> Bool {
 }
 
 // Whether this is the start of the first such row, or else the end of a song that has none.
-pub spec fn Wait.ends_at(self, song: Song, earliest: Int, time: Time) -> Bool {
+pub spec fn Wait.is_over_at(self, song: Song, earliest: Int, time: Time) -> Bool {
   time.frames == song.frames_to(time.rows)
     and (@accepts(song, earliest, time.rows) or (song.loop_start is none and time == song.length))
     and every row in 0..time.rows { not @accepts(song, earliest, row) }
@@ -40,7 +43,7 @@ pub spec fn Wait.ends_at(self, song: Song, earliest: Int, time: Time) -> Bool {
 pub fn time_for(wait: Wait, song: Song, earliest: Int) -> Time {
   proved require earliest >= 0
   claim Flow.next.calls.size < max_steps
-  claim wait.ends_at(song, earliest, result)
+  claim wait.is_over_at(song, earliest, result)
 
   // It's only early if the song ends first, and it's never a frame that the song won't get to.
   claim result.frames >= earliest or song.ends_at(result.frames)
@@ -48,7 +51,7 @@ pub fn time_for(wait: Wait, song: Song, earliest: Int) -> Time {
 
   match wait {
     :grid(grid) => next_on_grid(song, grid, earliest)
-    :end => next_end(song, earliest)
+    :end => next_round(song, earliest)
   }
 }
 
@@ -56,7 +59,7 @@ fn next_on_grid(song: Song, grid: Grid, earliest: Int) -> Time {
   spec sheet = song.checkpoints.sheet
   proved require earliest >= 0
   claim Flow.next.calls.size < max_steps
-  claim Wait.grid(grid).ends_at(song, earliest, result)
+  claim Wait.grid(grid).is_over_at(song, earliest, result)
 
   first = song.start_around(earliest) else {
     proof timing.earlier_rows_start_sooner(sheet, song.sample_rate, song.length.rows)
@@ -91,13 +94,13 @@ fn next_on_grid(song: Song, grid: Grid, earliest: Int) -> Time {
   }
 }
 
-fn next_end(song: Song, earliest: Int) -> Time {
-  claim Wait.end.ends_at(song, earliest, result)
+fn next_round(song: Song, earliest: Int) -> Time {
+  claim Wait.end.is_over_at(song, earliest, result)
 
   prove every row in 0..(song.first_round else song.length).rows {
     not route.comes_round(song.checkpoints.sheet, row)
   } by {
-    has_ends(song, row)
+    comes_round_once_a_lap(song, row)
   }
 
   (some(start), some(first)) = (song.loop_start, song.first_round) else return song.length
@@ -105,10 +108,10 @@ fn next_end(song: Song, earliest: Int) -> Time {
   lap = song.lap_from(start)
   count = (earliest - first.frames).ceil_div(lap.frames)
   frames = count.checked_mul(lap.frames) else count_overflowed()
-  end = later_by(first, Time { rows: count * lap.rows, frames })
-  prove end.rows == first.rows + count * lap.rows
-  proof is_first_end(song, start, first, earliest, count)
-  end
+  round = later_by(first, Time { rows: count * lap.rows, frames })
+  prove round.rows == first.rows + count * lap.rows
+  proof no_round_comes_sooner(song, start, first, earliest, count)
+  round
 }
 
 fn later_by(time: Time, distance: Time) -> Time {
@@ -118,24 +121,24 @@ fn later_by(time: Time, distance: Time) -> Time {
   }
 }
 
-// The song comes round once in each lap, so an end that's fewer laps on is too early.
-proof fn is_first_end(song: Song, start: Time, first: Time, earliest: Int, count: Int) {
+// The song comes round once in each lap, so a round that's fewer laps on is too early.
+proof fn no_round_comes_sooner(song: Song, start: Time, first: Time, earliest: Int, count: Int) {
   spec lap_rows = song.length.rows - start.rows
   spec lap_frames = song.length.frames - start.frames
-  spec end = first.rows + count * lap_rows
+  spec round = first.rows + count * lap_rows
 
   require song.loop_start == some(start), song.first_round == some(first)
-  require count >= 1, lap_frames >= 1, end <= Int.max_value()
+  require count >= 1, lap_frames >= 1, round <= Int.max_value()
   require (count - 1) * lap_frames < earliest - first.frames <= count * lap_frames
 
-  claim song.frames_to(end) == first.frames + count * lap_frames
-  claim Wait.end.accepts(song, earliest, end) by {
-    prove (end - first.rows) % lap_rows == 0
+  claim song.frames_to(round) == first.frames + count * lap_frames
+  claim Wait.end.accepts(song, earliest, round) by {
+    prove (round - first.rows) % lap_rows == 0
     prove count * lap_rows >= 1
   }
 
-  claim every row in 0..end { not Wait.end.accepts(song, earliest, row) } by {
-    has_ends(song, row)
+  claim every row in 0..round { not Wait.end.accepts(song, earliest, row) } by {
+    comes_round_once_a_lap(song, row)
     if Wait.end.accepts(song, earliest, row) {
       laps = (row - first.rows) / lap_rows
       skips_laps(song, start, first.rows, laps)
@@ -143,6 +146,6 @@ proof fn is_first_end(song: Song, start: Time, first: Time, earliest: Int, count
     }
   }
 
-  has_ends(song, end)
+  comes_round_once_a_lap(song, round)
   skips_laps(song, start, first.rows, count)
 }

@@ -16,7 +16,7 @@ test "a grid goes by a row's number in its pattern, and a row that's just beginn
   expect answer(level_music(), 34_561, :grid(4)) == (10, 57_600)
 }
 
-test "the end is when the song comes round to its loop point, and not when it first gets there" {
+test "`:end` waits until the song comes round, and not until it first gets to its loop point" {
   expect answer(level_music(), each(0, 11_520, 57_600), :end) == (10, 57_600)
   expect answer(level_music(), each(57_601, 103_680), :end) == (18, 103_680)
   expect answer(level_music(), 0, :end, first_order: 2) == (6, 28_800)
@@ -67,30 +67,30 @@ test "the answer is the model's, in any section and on any lap" (seed: u32) {
   }
 }
 
-// Returns the rows of a section's first few ends, and of one that's a million laps on.
-fn end_rows(written: Score, first_order: Int) -> List<Int> {
+// Returns the first few rows that `:end` waits for in a section, and one that's a million laps on.
+fn awaited_rows(written: Score, first_order: Int) -> List<Int> {
   section = Song.load(written.pack(), 48_000, first_order: first_order)
-  var ends: List<Time> = [time_for(:end, section, 0)]
-  for i in 0..3 { ends.push(time_for(:end, section, ends[i].frames + 1)) }
-  if section.frame_of(1_000_000 * (ends[1].rows - ends[0].rows)) is some(far) {
-    ends.push(time_for(:end, section, far))
+  var times: List<Time> = [time_for(:end, section, 0)]
+  for i in 0..3 { times.push(time_for(:end, section, times[i].frames + 1)) }
+  if section.frame_of(1_000_000 * (times[1].rows - times[0].rows)) is some(far) {
+    times.push(time_for(:end, section, far))
   }
 
-  ends.map(end => end.rows)
+  times.map(time => time.rows)
 }
 
-test "no change of speed or tempo moves an end, on any lap" (seed: u32) {
+test "no change of speed or tempo moves a row that `:end` waits for, on any lap" (seed: u32) {
   var rng = random.new(seed)
   for written in [random_song(seed), jumpy_song(seed, (_, any_row) => any_row)] {
     order = rng.below(written.orders.size)
     var changed = model.steady(written)
-    expected = end_rows(changed, order)
+    expected = awaited_rows(changed, order)
     for _ in 0..4 {
       edit pattern = changed.patterns[rng.below(changed.patterns.size)]
       edit row = pattern.rows[rng.below(pattern.rows.size)]
       pace = u8(32 + rng.below(224))
       if rng.below(2) == 0 { row.speed = pace } else { row.tempo = pace }
-      expect end_rows(changed, order) == expected
+      expect awaited_rows(changed, order) == expected
     }
   }
 }

@@ -206,7 +206,7 @@ pub fn Player.cue(
   claim identical(@mutes, before.mutes)
 
   claim if succeeds {
-    wait.ends_at(before.song, before.position() + before.fade_frames_left(), result)
+    wait.is_over_at(before.song, before.position() + before.fade_frames_left(), result)
   }
 
   // It's taken at once if that's where the player is, and otherwise the music is left as it was.

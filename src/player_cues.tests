@@ -30,7 +30,7 @@ fn about_to_win() -> Player {
 }
 
 // Returns the answer to a cue for the end that's given at this frame.
-fn end_after(take song: Frozen<Song>, frame: Int) -> Time {
+fn end_cue_time(take song: Frozen<Song>, frame: Int) -> Time {
   var player = Player.new(song)
   player.seek_frame(frame)
   player.cue(calm(), 0, :end, 100)
@@ -123,19 +123,19 @@ test "a cue for the end passes a row that has the first row's place but another 
   rows: List<Row> = [Row { ..jump_to(1, 0), repeats_begun: 1 }, Row { repeats_ended: [2] }]
   detour = loaded(solo([rows, [jump_to(0, 1)]]), 48_000)
   expect detour.length.rows == 4 and detour.loop_start?.rows == 1
-  expect end_after(detour, 0) == Time { rows: 4, frames: 23_040 }
-  expect end_after(detour, 23_041) == Time { rows: 7, frames: 40_320 }
+  expect end_cue_time(detour, 0) == Time { rows: 4, frames: 23_040 }
+  expect end_cue_time(detour, 23_041) == Time { rows: 7, frames: 40_320 }
 }
 
 test "a change of tempo that's never set back moves the loop point, but not a cue for the end" {
   last = blank(60) + [Row { tempo: 120 }] + blank(3)
   slowing = loaded(solo([blank(64), blank(64), blank(64), last], 0), 48_000)
   expect slowing.length == Time { rows: 508, frames: 2_987_520 } and slowing.loop_start?.rows == 252
-  expect end_after(slowing, 250 * 5760) == Time { rows: 256, frames: 1_475_520 }
-  expect end_after(slowing, each(1_475_521, 2_987_520)) == Time { rows: 512, frames: 3_011_520 }
+  expect end_cue_time(slowing, 250 * 5760) == Time { rows: 256, frames: 1_475_520 }
+  expect end_cue_time(slowing, each(1_475_521, 2_987_520)) == Time { rows: 512, frames: 3_011_520 }
 
   far = slowing.frame_of(256_000_001) else panic("it loops")
-  expect end_after(slowing, far) == Time { rows: 256_000_256, frames: 1_536_001_475_520 }
+  expect end_cue_time(slowing, far) == Time { rows: 256_000_256, frames: 1_536_001_475_520 }
 }
 
 test "a change of speed doesn't move a cue for the end, after an intro or in a section" {
@@ -143,9 +143,10 @@ test "a change of speed doesn't move a cue for the end, after an intro or in a s
   written = solo([blank(2), rows], 1)
   quickening = loaded(written, 48_000)
   expect quickening.length.rows == 13 and quickening.loop_start?.rows == 7
-  expect end_after(quickening, 0) == Time { rows: 8, frames: 43_200 }
-  expect end_after(quickening, 43_201) == Time { rows: 14, frames: 60_480 }
-  expect end_after(loaded(written, 48_000, first_order: 1), 0) == Time { rows: 6, frames: 31_680 }
+  expect end_cue_time(quickening, 0) == Time { rows: 8, frames: 43_200 }
+  expect end_cue_time(quickening, 43_201) == Time { rows: 14, frames: 60_480 }
+  expect end_cue_time(loaded(written, 48_000, first_order: 1), 0)
+    == Time { rows: 6, frames: 31_680 }
 }
 
 test "if the song ends first, a cue is taken at its end, or at once if it has ended" {

@@ -60,8 +60,8 @@ proof fn routes_are_alike(a: Sheet, b: Sheet, row: Int) {
   }
 }
 
-// Changes of speed and tempo never change which rows count as a song's end, on any lap.
-pub proof fn pace_moves_no_end(a: Sheet, b: Sheet, row: Int) {
+// Changes of speed and tempo never change the rows at which a song comes round, on any lap.
+pub proof fn pace_moves_no_round(a: Sheet, b: Sheet, row: Int) {
   require are_laid_out_alike(a, b)
   claim comes_round(a, row) == comes_round(b, row)
 

@@ -297,14 +297,16 @@ proof fn outlasts_fewer_rows(sheet: Sheet, shape: Shape, rows: Int) {
 }
 
 // A song comes round at its first_round and once in each lap after that, and nowhere else.
-pub proof fn finds_each_end(sheet: Sheet, shape: Shape, row: Int) {
+pub proof fn finds_each_round(sheet: Sheet, shape: Shape, row: Int) {
   require shape.describes(sheet), shape.has_first_round_of(sheet)
   claim route.comes_round(sheet, row) == shape.comes_round(row)
 
   prove every top in 0..row {
     if route.loops_from(sheet, top, row - top) { shape.comes_round(row) }
   } by {
-    if route.loops_from(sheet, top, row - top) { is_an_end(sheet, shape, top, row - top) }
+    if route.loops_from(sheet, top, row - top) {
+      route_loops_in_whole_laps(sheet, shape, top, row - top)
+    }
   }
 
   if shape.looping is some(Loop { start, first_round }) and shape.comes_round(row) {
@@ -323,7 +325,7 @@ proof fn loops_over_laps(sheet: Sheet, top: Int, lap: Int, count: Int) {
 }
 
 // Any loop of the route is some laps of the song's, and has the same top.
-proof fn is_an_end(sheet: Sheet, shape: Shape, top: Int, period: Int) {
+proof fn route_loops_in_whole_laps(sheet: Sheet, shape: Shape, top: Int, period: Int) {
   require shape.describes(sheet),
     shape.has_first_round_of(sheet),
     route.loops_from(sheet, top, period)

@@ -373,7 +373,7 @@ pub proof fn skips_laps(song: Song, start: Time, row: Int, count: Int) {
 }
 
 // The rows at which a song comes round are whole laps apart, and none is before its loop point.
-pub proof fn has_ends(song: Song, row: Int) {
+pub proof fn comes_round_once_a_lap(song: Song, row: Int) {
   spec sheet = song.checkpoints.sheet
 
   claim route.comes_round(sheet, row)
@@ -385,7 +385,7 @@ pub proof fn has_ends(song: Song, row: Int) {
     first.rows >= start.rows
   }
 
-  shape.finds_each_end(sheet, shape_of(song.length, song.loop_start, song.first_round), row)
+  shape.finds_each_round(sheet, shape_of(song.length, song.loop_start, song.first_round), row)
   if song.loop_start is some(start) and song.first_round is some(first) {
     lap = song.length.rows - start.rows
     route.pace_settles(sheet, first.rows - lap, lap)
