@@ -18,7 +18,7 @@ import ./src/timing
 // For playing a song.
 pub type Song = song.Song
 pub type SampleRate = timing.SampleRate
-pub type Time = song.Time
+pub type Time = timing.Time
 pub type Player = player.Player
 pub type OutsideSong = deck.OutsideSong
 pub type Channel = channel.Channel

@@ -107,12 +107,19 @@ pub type Checkpoints {
     flow.of_row(@sheet, @trail.flows.size * spacing) is none
   }
 
+// Whether each of the song's first rows has a checkpoint at it, or fewer than `spacing` before it.
+pub spec fn Checkpoints.cover(self, rows: Int) -> Bool { rows <= @trail.flows.size * spacing }
+
 pub fn Checkpoints.record(take sheet: Sheet, shape: Shape, max_rows: Size) -> Checkpoints
     fails TooLong {
   proved require shape.describes(sheet) and 1 <= shape.row_count <= last_countable_row
   claim Flow.next.calls.size <= 2 * shape.row_count + spacing + drift.most_rows(max_rows)
   claim never fails TooLong { excess: :rows, .. }
-  claim if succeeds { result.sheet == old sheet } else { shape.looping is not none }
+  claim if succeeds {
+    result.sheet == old sheet and result.cover(shape.row_count)
+  } else {
+    shape.looping is not none
+  }
 
   // Most songs that loop have settled a few rows into their second lap.
   var trail = Trail {}, current = state.first(sheet), settled: Settled? = none
@@ -165,6 +172,7 @@ fn Trail.settle(
   claim Flow.next.calls.size <= lap + spacing + drift.most_rows(max_rows)
   claim never fails TooLong { excess: :rows, .. }
   claim if succeeds { @is_of(sheet) and result.describes(sheet) }
+  claim if succeeds { start + lap <= @flows.size * spacing }
   claim if succeeds {
     result.laps.first_row % spacing == 0 and result.laps.start_of(1) <= @flows.size * spacing
   }
@@ -187,6 +195,14 @@ fn Trail.settle(
 
     (row, index) = (first_row + lap, index + 1)
   }
+}
+
+// The control state that a checkpoint has.
+pub fn Checkpoints.flow_of(self, index: Int) -> Flow {
+  proved require index >= 0 and @cover(index * spacing + 1)
+  claim flow.of_row(@sheet, index * spacing) == some(result)
+
+  @trail.flows[index]
 }
 
 pub fn Checkpoints.state_at(self, row: Int) -> State {

@@ -6,8 +6,8 @@
 import ./deck { count_overflowed }
 import ./flow { Flow }
 import ./route
-import ./song { Song, Time, comes_round_once_a_lap, skips_laps }
-import ./timing { row_frames }
+import ./song { Song, comes_round_once_a_lap, skips_laps }
+import ./timing { Time, row_frames }
 
 pub type Grid = Int where 1 <= it <= 256
 
@@ -19,8 +19,8 @@ pub type Wait =
 // A loop may never land on the grid, so a cue settles for the last of this many rows.
 const max_rows_waited = 256
 
-// A cue steps through those, after finding the first one and its control state from a milestone.
-const max_steps = max_rows_waited + 1 + 2 * flow.spacing
+// A cue steps through those, after finding the first one from a checkpoint.
+const max_steps = max_rows_waited + 1 + flow.spacing
 
 // Whether a cue could be taken at the start of a row, if it can't be before the earliest frame.
 pub spec fn Wait.accepts(self, song: Song, earliest: Int, row: Int) -> Bool {
@@ -61,14 +61,15 @@ fn next_on_grid(song: Song, grid: Grid, earliest: Int) -> Time {
   claim Flow.next.calls.size < max_steps
   claim Wait.grid(grid).is_over_at(song, earliest, result)
 
-  first = song.start_around(earliest) else {
+  found = song.start_around(earliest) else {
     proof timing.earlier_rows_start_sooner(sheet, song.sample_rate, song.length.rows)
     return song.length
   }
 
+  first = found.time
   proof flow.stays_ended(sheet, max(first.rows - 1, 0), first.rows)
   proof timing.earlier_rows_start_sooner(sheet, song.sample_rate, first.rows)
-  var start = first, current = song.flow_at(first.rows), rows_waited = 0
+  var start = first, current = found.flow, rows_waited = 0
   loop {
     invariant start.frames == song.frames_to(start.rows)
       and flow.of_row(sheet, start.rows) == some(current)
@@ -80,7 +81,7 @@ fn next_on_grid(song: Song, grid: Grid, earliest: Int) -> Time {
       (song.frames_to(row) >= earliest) == (row >= start.rows - rows_waited)
     }
 
-    invariant Flow.next.calls.size < 2 * flow.spacing + start.rows - first.rows
+    invariant Flow.next.calls.size < flow.spacing + start.rows - first.rows
     decreases first.rows + max_rows_waited + 1 - start.rows
 
     // The first row doesn't count if it has begun by the earliest frame.

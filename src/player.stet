@@ -7,8 +7,8 @@ import ./fade { Fade, FadeMs }
 import ./flow { Flow }
 import ./mutes { Mutes }
 import ./score { Place }
-import ./song { Song, Time }
-import ./timing { SampleRate }
+import ./song { Song }
+import ./timing { SampleRate, Time }
 import ./track
 import ./transition { Spent, Transition }
 

@@ -6,8 +6,9 @@ import ./plain
 import ./player { OtherSampleRate, Player, hum, is_silent, jingle, listen, one_blank_row }
 import ./player { played_for, samples_of, side_of }
 import ./score { Instrument, Place, Row }
-import ./song { Song, Time }
+import ./song { Song }
 import ./songs { blank, jump_to, level_music, loaded, solo, song_of, strike }
+import ./timing { Time }
 
 // The sections of a level's music, at 48,000 frames a second, as Hum and Jingle are.
 fn calm() -> Frozen<Song> { loaded(level_music(), 48_000) }

@@ -4,9 +4,8 @@ import ./deck { OutsideSong }
 import ./plain
 import ./player { Player, hum, is_silent, listen, one_blank_row, played_for, samples_of, side_of }
 import ./score { Cell, Instrument, Row, Score }
-import ./song { Time }
 import ./songs { blank, loaded, random_song, song_of }
-import ./timing { SampleRate }
+import ./timing { SampleRate, Time }
 
 // A sine on the left, and on the right a square that's at 8,223 from frame 96 to 2,900.
 fn duet() -> Score {

@@ -4,26 +4,13 @@ must not panic
 
 import ./checkpoints { Checkpoints }
 import ./drift { Laps }
-import ./first_rows { FirstRows, Recorder }
 import ./flow { Flow, last_countable_row, spacing }
 import ./route
 import ./score { Place }
 import ./shape { Loop, Shape, TooLong }
-import ./sheet { Damaged, NoSuchOrder, Sheet }
-import ./timing { SampleRate, frames_before, row_frames }
-
-// A distance from the start of a song. Rows are counted as they're heard, with every repeat.
-pub data Time { rows: Int, frames: Int }
-
-// The control state of a row that has a checkpoint, and the frame on which it starts.
-data Milestone { flow: Flow, frame: Int }
-
-spec fn mark_rows(milestones: [Milestone], sheet: Sheet, rate: SampleRate, rows: Int) -> Bool {
-  milestones.size == (rows + spacing - 1) / spacing and every i, each in milestones {
-    flow.of_row(sheet, i * spacing) == some(each.flow)
-      and each.frame == frames_before(sheet, rate, i * spacing)
-  }
-}
+import ./sheet { Damaged, NoSuchOrder }
+import ./timeline { RowStart, Timeline }
+import ./timing { SampleRate, Time, frames_before }
 
 pub type Song {
   pub readonly sample_rate: SampleRate,
@@ -38,8 +25,7 @@ pub type Song {
   internal readonly first_round: Time?,
 
   internal readonly checkpoints: Checkpoints,
-  milestones: List<Milestone>,
-  first_rows: FirstRows,
+  timeline: Timeline,
 }
   claim (@first_round is none) == (@loop_start is none)
 
@@ -56,7 +42,8 @@ pub type Song {
   claim if @first_round is some(first) {
     first.frames == frames_before(@checkpoints.sheet, @sample_rate, first.rows)
   }
-  claim mark_rows(@milestones, @checkpoints.sheet, @sample_rate, @length.rows)
+  claim @timeline.is_of(@checkpoints)
+  claim @timeline.sample_rate == @sample_rate and @timeline.length == @length
 
 // The frame on which a row starts when the song is played from the top.
 pub spec fn Song.frames_to(self, row: Int) -> Int {
@@ -125,49 +112,15 @@ pub fn Song.load(
 
   unpacked = sheet.unpack(bytes, first_order)
   found = shape.find(unpacked, min(max_rows, last_countable_row))
-
-  var milestones = List<Milestone>(), loop_start: Time? = none
-  milestones.reserve_exact(found.row_count.ceil_div(spacing))
-  var places = Recorder(unpacked.orders.size)
-  var current = flow.first(unpacked), frame = 0, round_frame = 0
-  round_row = found.looping?.first_round else 0
-  for row in 0..found.row_count {
-    invariant if found.looping is some(Loop { start, .. }) and start < row {
-      loop_start is some(time)
-        and time.rows == start
-        and time.frames == frames_before(unpacked, sample_rate, start)
-    } else {
-      loop_start is none
-    }
-
-    invariant flow.of_row(unpacked, max(row - 1, 0)) == some(current)
-    invariant frame == frames_before(unpacked, sample_rate, row)
-    invariant round_frame == frames_before(unpacked, sample_rate, min(row, round_row))
-    invariant mark_rows(milestones, unpacked, sample_rate, row)
-
-    prove flow.of_row(unpacked, row) is not none
-    if row > 0 { current = current.following(unpacked) }
-    if row % spacing == 0 { milestones.push(Milestone { flow: current, frame }) }
-    if found.looping?.start == row { loop_start = Time { rows: row, frames: frame } }
-    places.add(row, current.place)
-    frame += row_frames(current, sample_rate)
-    if row < round_row { round_frame = frame }
-  }
-
-  length = Time { rows: found.row_count, frames: frame }
   recorded = Checkpoints.record(unpacked, found, max_rows)
+  timeline = Timeline.record(recorded, sample_rate, found.row_count)
   Song {
     sample_rate,
-    length,
-    loop_start,
-    first_round: if loop_start is none {
-      none
-    } else {
-      Time { rows: round_row, frames: round_frame }
-    },
+    length: timeline.length,
+    loop_start: found.looping.map(looping => timeline.time_of(recorded, looping.start)),
+    first_round: found.looping.map(looping => timeline.time_of(recorded, looping.first_round)),
     checkpoints: recorded,
-    milestones,
-    first_rows: places.finish(),
+    timeline,
   }
 }
 
@@ -198,7 +151,7 @@ pub fn Song.has_row(self, row: Int) -> Bool {
 }
 
 // Returns the row at which a place in the grid is first heard, or none if it never is.
-pub fn Song.first_row_at(self, place: Place) -> Int? { @first_rows.get(place) }
+pub fn Song.first_row_at(self, place: Place) -> Int? { @timeline.first_rows.get(place) }
 
 // Returns the frame on which a row starts, or none if the song never gets to it.
 pub fn Song.frame_of(self, row: Int) -> Int? {
@@ -228,7 +181,7 @@ internal fn Song.start_of(self, row: Int) -> Int? {
     skipped = try count.checked_mul(lap.frames)
   }
 
-  skipped.checked_add(@walk(first_time, Int.max_value()).frames)
+  skipped.checked_add(@timeline.time_of(@checkpoints, first_time).frames)
 }
 
 // Returns the start of the row that a frame is in, or none if the song never gets to it.
@@ -239,76 +192,46 @@ pub fn Song.row_around(self, frame: Int) -> Time? {
   claim if result is some(start) { @has_row(start.rows) and @is_start_around(start, frame) }
 
   if frame < 0 { return none }
-  found = try @start_around(frame)
+  found = (try @start_around(frame)).time
   proof rows_are_in_order(self, found.rows + 1, last_countable_row + 1)
   if @has_row(found.rows) { found } else { none }
 }
 
 // Like `row_around`, but it goes on past the last row that can be sought, as a player can.
-internal fn Song.start_around(self, frame: Int) -> Time? {
+internal fn Song.start_around(self, frame: Int) -> RowStart? {
   proved require frame >= 0
   claim Flow.next.calls.size < spacing
   claim (result is none) == (@loop_start is none and frame >= @length.frames)
   claim if result is some(found) {
-    @is_start_around(found, frame) and flow.of_row(@checkpoints.sheet, found.rows) is not none
+    @is_start_around(found.time, frame)
+      and flow.of_row(@checkpoints.sheet, found.time.rows) == some(found.flow)
   }
 
-  if frame < @length.frames { return @early_row_around(frame) }
+  if frame < @length.frames { return @timeline.row_around(@checkpoints, frame) }
   start = try @loop_start
   lap = @lap_from(start)
   count = (frame - start.frames) / lap.frames
-  first = @early_row_around(start.frames + (frame - start.frames) % lap.frames)
+  found = @timeline.row_around(@checkpoints, start.frames + (frame - start.frames) % lap.frames)
+  first = found.time
   proof rows_are_in_order(self, first.rows + 1, start.rows)
   proof skips_laps(self, start, first.rows, count)
   proof skips_laps(self, start, first.rows + 1, count)
   proof rows_are_in_order(self, 0, first.rows + count * lap.rows)
-  Time { rows: first.rows + count * lap.rows, frames: first.frames + count * lap.frames }
-}
+  proof drift.laps_flow_alike(
+    @checkpoints.sheet,
+    Laps { first_row: start.rows, rows: lap.rows },
+    count,
+    first.rows - start.rows,
+  )
 
-// The control state of a row, on any lap.
-internal fn Song.flow_at(self, row: Int) -> Flow {
-  spec sheet = @checkpoints.sheet
-  proved require row >= 0 and flow.of_row(sheet, row) is not none
-  claim Flow.next.calls.size < spacing
-  claim flow.of_row(sheet, row) == some(result)
-
-  var first_time = row
-  if @loop_start is some(start) and row >= @length.rows {
-    lap = @lap_from(start)
-    first_time = start.rows + (row - start.rows) % lap.rows
-    proof drift.laps_flow_alike(
-      sheet,
-      Laps { first_row: start.rows, rows: lap.rows },
-      (row - start.rows) / lap.rows,
-      first_time - start.rows,
-    )
-  }
-
-  milestone = first_time / spacing
-  var current = @milestones[milestone].flow
-  for passed in milestone * spacing..first_time {
-    invariant flow.of_row(sheet, passed) == some(current)
-
-    prove flow.of_row(sheet, passed + 1) is not none
-    current = current.following(@checkpoints.sheet)
-  }
-
-  current
+  time = Time { rows: first.rows + count * lap.rows, frames: first.frames + count * lap.frames }
+  RowStart { time, flow: found.flow }
 }
 
 pub spec fn Song.is_start_around(self, start: Time, frame: Int) -> Bool {
   start.rows >= 0
     and start.frames == @frames_to(start.rows)
     and start.frames <= frame < @frames_to(start.rows + 1)
-}
-
-// Like `row_around`, for a frame that comes before the song ends or goes round again.
-fn Song.early_row_around(self, frame: Int) -> Time {
-  proved require 0 <= frame < @length.frames
-  claim result.rows < @length.rows and @is_start_around(result, frame)
-
-  next_milestone = @milestones.partition_point(each => each.frame <= frame)
-  @walk(min(next_milestone * spacing, @length.rows) - 1, frame)
 }
 
 // Returns the length of the loop.
@@ -319,30 +242,6 @@ internal fn Song.lap_from(self, start: Time) -> Time {
 
   proof rows_are_in_order(self, start.rows, @length.rows)
   Time { rows: @length.rows - start.rows, frames: @length.frames - start.frames }
-}
-
-// Goes from the milestone before a row toward that row, but not into one that starts after
-// last_frame. It returns the start of the row that it got to.
-fn Song.walk(self, last_row: Int, last_frame: Int) -> Time {
-  proved require 0 <= last_row < @length.rows
-    and @frames_to(last_row / spacing * spacing) <= last_frame
-  claim Flow.next.calls.size < spacing
-  claim 0 <= result.rows <= last_row and result.frames == @frames_to(result.rows) <= last_frame
-  claim result.rows == last_row or last_frame < @frames_to(result.rows + 1)
-
-  milestone = last_row / spacing
-  var current = @milestones[milestone].flow, frames = @milestones[milestone].frame
-  for row in milestone * spacing..last_row {
-    invariant flow.of_row(@checkpoints.sheet, row) == some(current)
-    invariant frames == @frames_to(row) <= last_frame
-
-    next = frames + row_frames(current, @sample_rate)
-    if next > last_frame { return Time { rows: row, frames } }
-    prove flow.of_row(@checkpoints.sheet, row + 1) is not none
-    (current, frames) = (current.following(@checkpoints.sheet), next)
-  }
-
-  Time { rows: last_row, frames }
 }
 
 proof fn rows_are_in_order(song: Song, row: Int, later: Int) {

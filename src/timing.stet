@@ -9,6 +9,9 @@ import ./sheet { Sheet }
 // In frames a second. A frame is a sample for the left and one for the right.
 pub type SampleRate = Int where 8000 <= it <= 384_000
 
+// A distance from the start of a song. Rows are counted as they're heard, with every repeat.
+pub data Time { rows: Int, frames: Int }
+
 pub type TickLength = Int where 78 <= it <= 30_000
 const max_row_frames = 255 * 30_000
 

@@ -2,7 +2,8 @@
 
 import ./deck { Deck }
 import ./fade { Fade }
-import ./song { Song, Time }
+import ./song { Song }
+import ./timing { Time }
 
 // A transition waits, then fades, and is then spent, and a player has a field for each stage. They
 // share this type because `render` mustn't free anything, so it can only move a song by a swap.
