@@ -61,7 +61,7 @@ fn next_on_grid(song: Song, grid: Grid, earliest: Int) -> Time {
   claim Flow.next.calls.size < max_steps
   claim Wait.grid(grid).is_over_at(song, earliest, result)
 
-  found = song.start_around(earliest) else {
+  found = song.unlimited_row_around(earliest) else {
     proof timing.earlier_rows_start_sooner(sheet, song.sample_rate, song.length.rows)
     return song.length
   }

@@ -115,7 +115,7 @@ pub fn Deck.frame(self) -> Int {
   claim terminates
   claim result == @position()
 
-  start = @song.start_of(@row) else count_overflowed()
+  start = @song.unlimited_frame_of(@row) else count_overflowed()
   start.checked_add(@tick * @tick_frames() + @frames_into_tick) else count_overflowed()
 }
 

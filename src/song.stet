@@ -160,11 +160,12 @@ pub fn Song.frame_of(self, row: Int) -> Int? {
   claim if result is some(frame) { frame == @frames_to(row) }
 
   if not @has_row(row) { return none }
-  @start_of(row)
+  @unlimited_frame_of(row)
 }
 
-// A player can go on past the last row that can be sought. This is none if its frame is too large.
-internal fn Song.start_of(self, row: Int) -> Int? {
+// Like `frame_of`, but it goes on past the last row that can be sought, as a player can. It's none
+// if the frame is too large for an Int.
+internal fn Song.unlimited_frame_of(self, row: Int) -> Int? {
   proved require row >= 0 and flow.of_row(@checkpoints.sheet, row) is not none
   claim if result is some(frame) {
     frame == @frames_to(row)
@@ -172,15 +173,12 @@ internal fn Song.start_of(self, row: Int) -> Int? {
     @frames_to(row) > Int.max_value()
   }
 
-  var first_time = row, skipped = 0
-  if @loop_start is some(start) and row >= @length.rows {
-    lap = @lap_from(start)
-    count = (row - start.rows) / lap.rows
-    first_time = start.rows + (row - start.rows) % lap.rows
-    proof skips_laps(self, start, first_time, count)
-    skipped = try count.checked_mul(lap.frames)
-  }
-
+  if row < @length.rows { return @timeline.time_of(@checkpoints, row).frames }
+  start = try @loop_start
+  lap = @lap_from(start)
+  Folded { first_time, laps } = fold_back(row, start.rows, lap.rows)
+  proof skips_laps(self, start, first_time, laps)
+  skipped = try laps.checked_mul(lap.frames)
   skipped.checked_add(@timeline.time_of(@checkpoints, first_time).frames)
 }
 
@@ -192,13 +190,13 @@ pub fn Song.row_around(self, frame: Int) -> Time? {
   claim if result is some(start) { @has_row(start.rows) and @is_start_around(start, frame) }
 
   if frame < 0 { return none }
-  found = (try @start_around(frame)).time
+  found = (try @unlimited_row_around(frame)).time
   proof rows_are_in_order(self, found.rows + 1, last_countable_row + 1)
   if @has_row(found.rows) { found } else { none }
 }
 
 // Like `row_around`, but it goes on past the last row that can be sought, as a player can.
-internal fn Song.start_around(self, frame: Int) -> RowStart? {
+internal fn Song.unlimited_row_around(self, frame: Int) -> RowStart? {
   proved require frame >= 0
   claim Flow.next.calls.size < spacing
   claim (result is none) == (@loop_start is none and frame >= @length.frames)
@@ -210,21 +208,21 @@ internal fn Song.start_around(self, frame: Int) -> RowStart? {
   if frame < @length.frames { return @timeline.row_around(@checkpoints, frame) }
   start = try @loop_start
   lap = @lap_from(start)
-  count = (frame - start.frames) / lap.frames
-  found = @timeline.row_around(@checkpoints, start.frames + (frame - start.frames) % lap.frames)
+  Folded { first_time, laps } = fold_back(frame, start.frames, lap.frames)
+  found = @timeline.row_around(@checkpoints, first_time)
   first = found.time
   proof rows_are_in_order(self, first.rows + 1, start.rows)
-  proof skips_laps(self, start, first.rows, count)
-  proof skips_laps(self, start, first.rows + 1, count)
-  proof rows_are_in_order(self, 0, first.rows + count * lap.rows)
+  proof skips_laps(self, start, first.rows, laps)
+  proof skips_laps(self, start, first.rows + 1, laps)
+  proof rows_are_in_order(self, 0, first.rows + laps * lap.rows)
   proof drift.laps_flow_alike(
     @checkpoints.sheet,
     Laps { first_row: start.rows, rows: lap.rows },
-    count,
+    laps,
     first.rows - start.rows,
   )
 
-  time = Time { rows: first.rows + count * lap.rows, frames: first.frames + count * lap.frames }
+  time = Time { rows: first.rows + laps * lap.rows, frames: first.frames + laps * lap.frames }
   RowStart { time, flow: found.flow }
 }
 
@@ -232,6 +230,18 @@ pub spec fn Song.is_start_around(self, start: Time, frame: Int) -> Bool {
   start.rows >= 0
     and start.frames == @frames_to(start.rows)
     and start.frames <= frame < @frames_to(start.rows + 1)
+}
+
+// A row or a frame of the loop's first lap, and how many laps later it's meant.
+data Folded { first_time: Int, laps: Int }
+
+// The point, the loop's start and its lap are all in rows, or all in frames.
+fn fold_back(point: Int, start: Int, lap: Int) -> Folded {
+  proved require 0 <= start <= point and lap >= 1
+  claim start <= result.first_time < start + lap and result.laps >= 0
+  claim point == result.first_time + result.laps * lap
+
+  Folded { first_time: start + (point - start) % lap, laps: (point - start) / lap }
 }
 
 // Returns the length of the loop.
