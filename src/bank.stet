@@ -228,7 +228,7 @@ pub inline fn Bank.vibrato_after(self, k: Lane, ticks: Ticks) -> VibratoStep {
   u8((@vibrato_step[k] + u16(ticks) * @vibrato_rate(k)) % vibrato_steps)
 }
 
-// These three are the changes that each tick of the row makes.
+// These two are the changes that each tick of the row makes.
 pub inline fn Bank.volume_rate(self, k: Lane) -> i16 {
   rise = if @effect[k] == volume_up { i16(@volume_memory[k]) } else { 0 }
   fall = if @effect[k] == volume_down { i16(@volume_memory[k]) } else { 0 }
@@ -237,12 +237,6 @@ pub inline fn Bank.volume_rate(self, k: Lane) -> i16 {
 
 pub inline fn Bank.vibrato_rate(self, k: Lane) -> u8 {
   if @effect[k] == vibrato { @vibrato_memory[k] >> 4 } else { 0 }
-}
-
-// It leaves out a glide, whose direction depends on the pitch.
-pub fn Bank.slide_rate(self, k: Lane) -> Int {
-  direction = Int(@effect[k] == slide_up) - Int(@effect[k] == slide_down)
-  direction * @slide_memory[k] * (semitone / 16)
 }
 
 pub fn Bank.track(self, k: Lane) -> Track {

@@ -1,4 +1,9 @@
 // What a channel remembers, and how cells and ticks change it.
+//
+// The player never calls `Channel.begin_row` or `Channel.play`, since it plays cells sixteen
+// channels at a time in bank.stet. They stay because they're public, and because they're the plain
+// version that the tests compare the banks with (plain.tests). So they mustn't share bank.stet's
+// code.
 
 import math { tau }
 import ./score { Cell, Effect, Instrument, Nibble }

@@ -1,9 +1,10 @@
 // Adds tones up into 16-bit samples, a block of a tick at a time.
 
+import ./array { array_of }
 import ./mutes { Share }
 import ./sketch { Sketch }
 import ./tone { Heights, Level, Phases, Strips, TickFrames, Tone, block_frames, peak }
-import ./tone { array_of, quarter_cycle, strip_frames }
+import ./tone { quarter_cycle, strip_frames }
 
 // The ramp lasts 2 ms, at up to 384 kHz.
 const max_ramp_strips = 48

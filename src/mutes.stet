@@ -1,7 +1,7 @@
 // Which of a player's channels are muted, and what share of each one's sound is heard.
 
+import ./array { array_of }
 import ./timing { RampLength }
-import ./tone { array_of }
 
 // A channel's sound is multiplied by parts / whole. With each frame, the share moves by one part
 // toward 0 if the channel is muted, and toward the whole if it isn't.
@@ -38,24 +38,25 @@ pub type Mutes {
   // No share is moving after this many more frames, so most buffers needn't look at any.
   moving_frames: Size = 0,
 
-  // Until a frame is heard there's nothing to click, so a change is whole at once.
-  pub readonly has_played: Bool = false,
+  // It's false at first and after a `cut`. Until a frame is heard there's nothing to click, so a
+  // change is whole at once.
+  pub readonly has_played_since_cut: Bool = false,
 }
   claim every i in 0..channel_count {
     @parts[i] <= @ramp_frames and @share(u8(i)).frames_to_goal() <= @moving_frames
   }
 
-  claim @has_played or @moving_frames == 0
+  claim @has_played_since_cut or @moving_frames == 0
 
 // Whether the same channels are muted as earlier, and each share has moved on by these frames.
 pub spec fn Mutes.follows(self, earlier: Mutes, frames: Size) -> Bool {
-  @has_played == (earlier.has_played or frames > 0)
+  @has_played_since_cut == (earlier.has_played_since_cut or frames > 0)
     and every channel: u8 { @share(channel) == earlier.share(channel).after(frames) }
 }
 
 // Whether the same channels are muted as earlier, and every change is whole, as the next will be.
 pub spec fn Mutes.is_cut_from(self, earlier: Mutes) -> Bool {
-  not @has_played and every channel: u8 {
+  not @has_played_since_cut and every channel: u8 {
     @share(channel).is_muted == earlier.share(channel).is_muted
       and @share(channel).frames_to_goal() == 0
   }
@@ -73,7 +74,7 @@ pub fn Mutes.share(self, channel: u8) -> Share {
 pub fn Mutes.set(edit self, channel: u8, is_muted: Bool) {
   if @muted[channel] == is_muted { return }
   @muted[channel] = is_muted
-  if @has_played {
+  if @has_played_since_cut {
     @moving_frames = @ramp_frames
   } else {
     @parts[channel] = if is_muted { 0 } else { u16(@ramp_frames) }
@@ -88,7 +89,7 @@ pub fn Mutes.pass(edit self, frames: Size) {
   claim @follows(old self, frames) and @ramp_frames == old @ramp_frames
 
   if frames == 0 { return }
-  @has_played = true
+  @has_played_since_cut = true
   if @moving_frames == 0 { return }
   @parts = array_of(u16(0), i => @share(u8(i)).after(frames).parts)
   @moving_frames = max(@moving_frames - frames, 0)
@@ -100,5 +101,5 @@ pub fn Mutes.cut(edit self) {
   claim @is_cut_from(old self) and @ramp_frames == old @ramp_frames
 
   @pass(@moving_frames)
-  @has_played = false
+  @has_played_since_cut = false
 }

@@ -67,7 +67,8 @@ pub type Player {
 // Whether a player that has ended has no change of mute under way, and will make any at once.
 pub spec fn Player.is_at_rest_if_ended(self) -> Bool {
   if @has_ended() {
-    not @mutes.has_played and every channel: u8 { @mutes.share(channel).frames_to_goal() == 0 }
+    not @mutes.has_played_since_cut
+      and every channel: u8 { @mutes.share(channel).frames_to_goal() == 0 }
   }
 }
 
@@ -87,7 +88,7 @@ pub fn Player.new(take song: Frozen<Song>) -> Player {
   claim never panics
   claim terminates
   claim identical(result.song, old song) and result.row == 0 and result.position() == 0
-  claim not result.mutes.has_played and every channel: u8 {
+  claim not result.mutes.has_played_since_cut and every channel: u8 {
     not result.is_muted(channel) and result.mutes.share(channel).frames_to_goal() == 0
   }
 
@@ -305,7 +306,7 @@ pub fn Player.set_muted(edit self, channel: u8, is_muted: Bool) {
   claim @is_muted(channel) == is_muted
 
   // The share goes on from where it is, unless nothing has been heard yet.
-  claim if before.has_played {
+  claim if before.has_played_since_cut {
     @mutes.share(channel).parts == before.share(channel).parts
   } else {
     @mutes.share(channel).frames_to_goal() == 0
@@ -316,7 +317,7 @@ pub fn Player.set_muted(edit self, channel: u8, is_muted: Bool) {
     other == channel or @mutes.share(other) == before.share(other)
   }
 
-  claim @mutes.has_played == before.has_played
+  claim @mutes.has_played_since_cut == before.has_played_since_cut
   claim identical(self, Player { ..old self, mutes: @mutes })
 
   @mutes.set(channel, is_muted)

@@ -71,7 +71,7 @@ pub type Sheet {
   claim every order in @orders {
     repeats_go_back(@row_numbers, @rows, @repeats, order.start, order.size)
   }
-  claim @row_numbers.size <= max_rows
+  claim @row_numbers.size <= max_written_rows
     and @bounds.size == @row_numbers.size * banks_for(@channel_count) + 1
   claim are_bounds(@bounds, @changes.size)
 
@@ -79,7 +79,8 @@ pub type Sheet {
 const max_run_changes = 4 * lanes
 const max_row_changes = 4 * score.max_count
 
-const max_rows = score.max_count * score.max_count
+// The most rows that a file's patterns can have in all.
+const max_written_rows = score.max_count * score.max_count
 
 pub spec fn has_place(orders: [PatternRows], place: Place) -> Bool {
   place.order < orders.size and place.row < orders[place.order].size
@@ -324,7 +325,10 @@ fn read_rows(
     result.channel_count == channel_count and result.orders == old orders
   }
 
-  claim if succeeds { result.is_sound() and result.row_numbers.size <= max_rows }
+  claim if succeeds {
+    result.is_sound() and result.row_numbers.size <= max_written_rows
+  }
+
   claim if succeeds {
     every each in patterns { result.has_rows(each.start, each.size) }
   }

@@ -1,8 +1,9 @@
 // Draws the waves that have edges. Rounding an edge off takes most of their arithmetic, but changes
 // only the frame on either side of it. So a wave is drawn sheer, and those frames are then patched.
 
+import ./array { array_of }
 import ./tone { Heights, Phases, Strips, Tone, block_frames, half_cycle, peak, quarter_cycle }
-import ./tone { array_of, strip_frames }
+import ./tone { strip_frames }
 
 // With a smaller step, a phase's rounding to a float lets an edge reach a third frame.
 pub const min_patched_step = 1 << 19

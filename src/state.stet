@@ -94,10 +94,10 @@ pub fn State.step(edit self, sheet: Sheet) -> Bool {
 pub spec fn State.follows(self, before: State, sheet: Sheet) -> Bool {
   before.flow.is_in(sheet)
     and before.flow.next(sheet) == some(@flow)
-    and @has_played(before, sheet, before.flow.speed)
+    and @has_begun_row(before, sheet, before.flow.speed)
 }
 
-spec fn State.has_played(self, before: State, sheet: Sheet, ticks: u8) -> Bool {
+spec fn State.has_begun_row(self, before: State, sheet: Sheet, ticks: u8) -> Bool {
   before.fits(sheet) and @fits(sheet) and @flow.is_in(sheet) and every i in 0..sheet.channel_count {
     cell = track.cell_at(sheet, @flow, u8(i))
     @track(i) == before.track(i).after(ticks, sheet.instruments).playing(cell, sheet.instruments)
@@ -112,7 +112,7 @@ pub proof fn steps_to_next_row(before: State, after: State, sheet: Sheet, row: I
 // Passes the ticks of the last row, and plays the cells of the one that the flow is on.
 simd fn State.begin_row(edit self, sheet: Sheet, ticks: u8) {
   proved require @fits(sheet) and @flow.is_in(sheet)
-  claim @flow == old @flow and @has_played(old self, sheet, ticks)
+  claim @flow == old @flow and @has_begun_row(old self, sheet, ticks)
 
   for number, edit each in @banks {
     invariant every i in 0..number {

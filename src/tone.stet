@@ -4,6 +4,7 @@
 // The samples are exactly those of src/plain.tests. So a sum or a product may be scaled by a power
 // of two, or fused with an exact one, but not otherwise fused or reordered.
 
+import ./array { array_of }
 import ./score { Wave }
 
 // The peak of a wave in each speaker, in the units of a 16-bit sample.
@@ -100,11 +101,4 @@ pub type Strips = Int where 0 <= it <= block_strips
 
 pub inline fn strip_of_phases(first: u32, step: u32) -> Phases {
   array_of(u32(0), k => first +% step *% u32(k))
-}
-
-// The blank is only what the array holds until it's filled.
-pub inline fn array_of<T: Plain, n>(blank: T, item: fn(Int) -> T) -> [T; n] {
-  var items = [blank; n]
-  for i in 0..n { items[i] = item(i) }
-  items
 }

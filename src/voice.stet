@@ -1,12 +1,13 @@
 // Turns a bank's channels into sound, one tick at a time.
 
+import ./array { array_of }
 import ./bank { Bank }
 import ./change { Instruments, Lane, lanes }
 import ./channel { Pitch, Ticks, max_pitch, semitone }
 import ./mixer { Mixer }
 import ./mutes { Share }
 import ./score { Wave }
-import ./tone { Level, TickFrames, Tone, array_of }
+import ./tone { Level, TickFrames, Tone }
 import ./track { vibrato_steps }
 
 type WaveNumber = u8 where it <= Int(Wave.noise)
