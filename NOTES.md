@@ -10,7 +10,7 @@ None.
 3. The length and the loop point are exact: they match the samples that the player returns, and the loop is the earliest and shortest there is.
 4. A seek or a cue to any row feels instant, however long the song is. Rendering never allocates or frees memory.
 5. The sound doesn't depend on the sizes of the buffers that I ask for.
-6. No bytes can hang or crash my game. A damaged song is refused when it's loaded. With no `max_rows`, or one of 100,000 or less, a load succeeds or is refused in under 2 s on the machine of README.md's table. Whether a song is refused depends only on its bytes, its first order and `max_rows`.
+6. No bytes can hang or crash my game. A damaged song is refused when it's loaded. With no `max_rows`, or one of 100,000 or less, a load succeeds or is refused in under 2 s on the machine of SPEED.md's table. Whether a song is refused depends only on its bytes, its first order and `max_rows`.
 7. Every rule for a song holds for each section.
 8. A cue is taken on exactly the frame that it answered, whatever the buffers' sizes, with the channels that playing the target from its start gives that row.
 9. Changes of speed and tempo never change the rows at which a song comes round, on any lap.
@@ -27,6 +27,7 @@ None.
 - A note that rings on across the loop doesn't move the loop point. The player carries such a note over, and a seek to a later lap does too, but a program that loops one lap's samples by itself won't.
 - A repeat that ends on a row is finished before that row's jump or stop is taken. A jump from one row of a repeat to another, in the same order, keeps its count. A skip to the next order gives it up, as a jump out does, and a jump into a repeat counts as its first play.
 - A section begins with the file's opening speed and tempo, and with channels as at any song's start. `max_rows` counts only its rows. Its jumps, restart and places use the file's order numbers.
+- A song that loops is refused if its channels take more work to follow from lap to lap than the limit in SPEED.md.
 - Damage anywhere in a file is refused, from any order. Only a sound file is refused for an order that isn't there.
 
 ### Notes and effects
