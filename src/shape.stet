@@ -175,21 +175,21 @@ fn find_loop(sheet: Sheet, known: Int, lap: Int) -> Loop {
     and route.loops_from(sheet, result.first_round - lap, lap)
 
   var pair = LapApart.new(sheet, known, lap)
-  while pair.behind.route() != pair.ahead.route() {
-    invariant pair.is_before_loop(sheet, lap) and pair.row <= known
-    invariant not route.recurs(sheet, pair.row - 1, lap)
-    invariant Flow.next.calls.size <= lap + 2 * pair.row
-    decreases known - pair.row
+  for row in 0..known {
+    invariant pair.row == row and pair.is_before_loop(sheet, lap)
+    invariant not route.recurs(sheet, row - 1, lap)
+    invariant Flow.next.calls.size <= lap + 2 * row
 
+    if pair.behind.route() == pair.ahead.route() { break }
     pair.step(sheet, known, lap)
   }
 
   top = pair.row
-  while pair.behind != pair.ahead {
-    invariant pair.is_before_loop(sheet, lap) and top <= pair.row <= known
-    invariant Flow.next.calls.size <= lap + 2 * pair.row
-    decreases known - pair.row
+  for row in top..known {
+    invariant pair.row == row and pair.is_before_loop(sheet, lap)
+    invariant Flow.next.calls.size <= lap + 2 * row
 
+    if pair.behind == pair.ahead { break }
     pair.step(sheet, known, lap)
   }
 
