@@ -19,10 +19,7 @@ None.
 
 ## Other rules
 ### Songs, loops and sections
-- The package has its own packed format, and doesn't read MOD, XM or IT files.
-- The sample rate is from 8,000 to 384,000.
-- A row past 2^40 can't be sought, even in a song that loops.
-- A tick is rounded to a whole number of frames, so that every lap has the same length. At 44.1 kHz, that's within 0.12% of the tempo.
+- Ticks are rounded so that every lap has the same length. At 44.1 kHz, that's within 0.12% of the tempo.
 - The loop is found from the control state, which is the place in the song, the repeat counters, the speed and the tempo. So if the first lap is played at another speed or tempo than later ones, the loop starts at the row from which they agree. A repeat's counter is part of it even if a jump is about to give that repeat up, so the loop can start later than the ear would put it.
 - A note that rings on across the loop doesn't move the loop point. The player carries such a note over, and a seek to a later lap does too, but a program that loops one lap's samples by itself won't.
 - A repeat that ends on a row is finished before that row's jump or stop is taken. A jump from one row of a repeat to another, in the same order, keeps its count. A skip to the next order gives it up, as a jump out does, and a jump into a repeat counts as its first play.
@@ -43,14 +40,14 @@ None.
 ### Cues and fades
 - If none of the next 256 rows is on a cue's grid, the cue takes the last of those.
 - A song comes round at the rows at which it would come back to its loop point if none of its rows set a speed or a tempo. Reaching that point the first time doesn't count, and the frames are those that are really played. So a cue for `:end` can be taken before the song's `length`.
-- A cue can take a row that begins on the player's very frame, or on the frame at which a running fade is over. If the song ends first, the cue answers with its length, and it's taken at once if the song has already ended.
+- A cue can take a row that begins on the player's very frame, or on the frame at which a running fade is over. In a song that has already ended, it's taken at once.
 - A cue is taken as soon as the player is at its frame, even if that's when it's given or at the very end of a buffer. From then on, seeks are in the target.
 - A cue that has both a row that can't be sought and another sample rate fails for the row. A player can be cued even when it has played on past row 2^40.
 - A fade lasts F frames, which is its time at the sample rate, rounded down, or the frames from the cued row to the target's end if those are fewer. The old song plays on under it as if there had been no cue. In frame k, from 0, each old sample is multiplied by (F − k) / F and rounded toward zero. It's added to that of a new player that has sought the target's row, with the same shares, and the sum is clipped to ±32,767, as any mix is.
 - An old song that plays on in silence, or is muted, hasn't ended, so its fade still holds the next cue back.
 
 ### Muting
-- Each channel's sound is multiplied by its share before the mix is clipped. That's 1 if it's heard, and 0 if it's muted.
+- Each channel's sound is multiplied by its share before the mix is clipped.
 - A change of mute takes R frames, which is 2 ms at the sample rate, rounded down. Its first frame has the old share, which then moves by 1/R with each frame. While it moves, rounding may put a sample out by 2. That's for each song's own samples, before a fade rounds them, and isn't promised where channels that are far too loud cancel each other.
 - A change that's undone on the way turns back from the share that the next frame would have had. Setting a channel to what it already is does nothing.
 - Shares move with the frames that `render` returns, whether or not the song has their channels. So an empty buffer doesn't move them.

@@ -20,7 +20,7 @@ A muted channel isn't mixed. Changing every channel's mute before every 10 ms bu
 A player takes about 33 KB, and up to three times that once it's been cued. `render` mixes ahead to the end of the tick, by at most 1,536 frames, so with small buffers some calls do the work of several. It doesn't during the 2 ms of a change of mute, when very small buffers cost more.
 
 ## Unsettled channels
-A seek to a later lap is as quick, whatever the channels do, because the load follows each channel that's still changing from lap to lap. A note that's held under slides, glides, fades or vibrato takes a few more passes over the loop, for that channel alone. With one such note, a loop of 16,320 rows and 16 channels loads in 3 ms, and a seek to any lap takes 1 µs. A note that keeps fading out and being struck again by a glide, on a different row of each lap, can take a few hundred passes.
+A seek to a later lap is as quick as one to the first, whatever the channels do, because the load follows each channel that's still changing from lap to lap. A note that's held under slides, glides, fades or vibrato takes a few more passes over the loop, for that channel alone. With one such note, a loop of 16,320 rows and 16 channels loads in 3 ms, and a seek to any lap takes 1 µs. A note that keeps fading out and being struck again by a glide, on a different row of each lap, can take a few hundred passes.
 
 `max_rows` limits that work too. A song that needs more is refused for its `:unsettled_channels`, and **raising `max_rows` is the way past that.** A pass counts as the rows of the loop, and the limit is on all the passes of all the channels. It's lower for a wide or a large song, whose rows take longer to step through:
 
