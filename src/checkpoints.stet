@@ -37,7 +37,6 @@ fn Trail.add(edit self, sheet: Sheet, current: State) {
 
   @flows.push(current.flow)
   current.save_channels(sheet, edit @channels)
-  prove every i in old @channels.size..@channels.size { @channels[i] == saved_at(sheet, i) }
 }
 
 fn Trail.state(self, sheet: Sheet, index: Int) -> State {

@@ -378,7 +378,6 @@ fn Player.play(edit self, edit samples: [i16]) -> Size {
   claim @mutes.follows(old @mutes, result)
 
   written = @deck.render(edit samples, @mutes, 0)
-  proof if @song.loop_start is none { deck.is_within_reach(@deck) }
   (@row, @tick) = (@deck.row, @deck.tick)
   if edit @fading is some(fading) {
     fading.fade.add_to(edit samples[..2 * written], edit fading.other_deck, @mutes)

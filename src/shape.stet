@@ -177,8 +177,10 @@ fn find_loop(sheet: Sheet, known: Int, lap: Int) -> Loop {
   var pair = LapApart.new(sheet, known, lap)
   for row in 0..known {
     invariant pair.row == row and pair.is_before_loop(sheet, lap)
-    invariant not route.recurs(sheet, row - 1, lap)
     invariant Flow.next.calls.size <= lap + 2 * row
+
+    // The routes differed on the row before, so the row where they agree is the top.
+    invariant not route.recurs(sheet, row - 1, lap)
 
     if pair.behind.route() == pair.ahead.route() { break }
     pair.step(sheet, known, lap)

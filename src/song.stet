@@ -191,7 +191,6 @@ pub fn Song.row_around(self, frame: Int) -> Time? {
 
   if frame < 0 { return none }
   found = (try @unlimited_row_around(frame)).time
-  proof rows_are_in_order(self, found.rows + 1, last_countable_row + 1)
   if @has_row(found.rows) { found } else { none }
 }
 
@@ -212,6 +211,8 @@ internal fn Song.unlimited_row_around(self, frame: Int) -> RowStart? {
   found = @timeline.row_around(@checkpoints, first_time)
   first = found.time
   proof rows_are_in_order(self, first.rows + 1, start.rows)
+
+  // Whole laps move the row's start and the next row's alike, so the frame stays between them.
   proof skips_laps(self, start, first.rows, laps)
   proof skips_laps(self, start, first.rows + 1, laps)
   proof rows_are_in_order(self, 0, first.rows + laps * lap.rows)

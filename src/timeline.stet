@@ -48,9 +48,6 @@ pub fn Timeline.record(checkpoints: Checkpoints, sample_rate: SampleRate, rows: 
     invariant flow.of_row(sheet, max(row - 1, 0)) == some(current)
     invariant frames == frames_before(sheet, sample_rate, row)
     invariant checkpoint_frames.size == (row + spacing - 1) / spacing
-    invariant every i, frame in checkpoint_frames {
-      frame == frames_before(sheet, sample_rate, i * spacing)
-    }
 
     proof flow.stays_ended(sheet, row, rows - 1)
     if row > 0 { current = current.following(sheet) }
@@ -103,7 +100,6 @@ fn Timeline.walk(self, checkpoints: Checkpoints, last_row: Int, last_frame: Int)
   var current = checkpoints.flow_of(index), frames = @checkpoint_frames[index]
   for row in index * spacing..last_row {
     invariant flow.of_row(checkpoints.sheet, row) == some(current)
-    invariant frames == @frames_to(checkpoints, row) <= last_frame
 
     next = frames + row_frames(current, @sample_rate)
     if next > last_frame {
